@@ -1,0 +1,20 @@
+# Notes
+
+## Open questions
+SPEC.md leaves these open, and each changes what customers pay. The program does as follows.
+- **Do tiers count from zero, or from the end of the allowance?** From the end of the allowance.
+  With 100 units free and a first tier up to 1,000, the 1,100th unit is still in the first tier.
+- **Does a partial month shrink anything but the allowance?** No. A customer who was active for one
+  day pays the whole minimum, and has the whole cap and the same tier boundaries.
+- **Which way does a shrunken allowance round?** Down, to a whole unit.
+- **May a unit cost less than a cent?** Yes. Each line of a bill is rounded to a whole cent, with
+  halves going up, and the total is the sum of the rounded lines.
+
+## Rules that must always hold
+1. My bill's lines add up to its total.
+2. Every unit that I used is counted in exactly one line.
+3. If my usage is exactly on a boundary, it belongs to the lower tier.
+4. The SIMD code charges me what the plain version would, to the cent.
+5. I never pay more than my cap or less than my minimum, and I pay for no unit within my allowance.
+6. I get exactly one bill, and a comparison shows the totals that my two bills would have.
+7. Bad input produces no bills at all, and never some of them.
