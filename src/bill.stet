@@ -1,0 +1,17 @@
+// What a bill is made from, and what it says.
+import ./prices { Units }
+
+pub type MonthDays = Int where 28 <= it <= 31
+pub type Days = Int where 1 <= it <= 31
+
+// One customer's month: the units that they used, and how many days they were active.
+pub data Usage { units: Units, days: Days }
+
+pub type Item =
+  | allowance   // free units
+  | tier(Size)  // units at the price of the plan's tier with this index
+  | minimum     // what it takes to reach the minimum charge
+  | cap         // a credit for what's above the cap
+
+pub data Line { item: Item, units: Units, cents: Int }
+pub data Bill { lines: List<Line>, total: Int }
