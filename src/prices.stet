@@ -6,9 +6,10 @@ pub const max_units = 1_000_000_000_000
 pub const max_price = 10_000_000_000  // $10,000 a unit
 
 pub const millionths_per_cent = 10_000
+pub const max_cents = max_units * (max_price / millionths_per_cent)
 
 pub type Units = Int where 0 <= it <= max_units
-pub type Cents = Int where 0 <= it <= max_units * (max_price / millionths_per_cent)
+pub type Cents = Int where 0 <= it <= max_cents
 
 // The price of one unit, in millionths of a dollar.
 pub type Price = Int where 0 <= it <= max_price

@@ -1,5 +1,6 @@
 // Plans for the tests of several modules.
-import ./prices { Plan, Pricing, Tier, max_units }
+import sim
+import ./prices { Plan, Pricing, Tier, max_cents, max_price, max_units }
 
 // The first 1,000 billable units cost 10 cents each, the next 4,000 cost 5, and the rest half a
 // cent.
@@ -14,5 +15,31 @@ pub fn three_tiers(pricing: Pricing) -> Plan {
       Tier { above: 1000, up_to: 5000, price: 50_000 },
       Tier { above: 5000, up_to: max_units, price: 5000 },
     ],
+  }
+}
+
+// A number from 0 to `most`, which is about as likely to have any number of digits as any other.
+pub fn any_number(most: Int) -> Int {
+  var limit = most
+  for _ in 0..Sim.below("{most}".size) { limit /= 10 }
+  if Sim.below(8) == 0 { limit } else { Sim.below(limit + 1) }
+}
+
+pub fn any_plan() -> Plan {
+  var boundaries = List.filled_by(Sim.below(7), _ => any_number(max_units - 2) + 1).sorted()
+  boundaries.dedup()
+  var tiers = List<Tier>(), above = 0
+  for up_to in boundaries + [max_units] {
+    tiers.push(Tier { above, up_to, price: any_number(max_price) })
+    above = up_to
+  }
+
+  minimum = sim.one_of([0, any_number(max_cents)])
+  Plan {
+    allowance: any_number(max_units),
+    minimum,
+    cap: if Sim.below(2) == 0 { none } else { minimum + any_number(max_cents - minimum) },
+    pricing: sim.one_of(Pricing.all),
+    tiers,
   }
 }
