@@ -33,6 +33,10 @@ pub data Plan { allowance: Units, minimum: Cents, cap: Cents?, pricing: Pricing,
 
 pub type PriceList = Map<Text, Plan>
 
+pub fn listed_plan(price_list: PriceList, name: Str) -> read Plan {
+  price_list.get(name) else panic("plans are checked before anyone is charged")
+}
+
 pub table Flaw      | message: Str {
   no_tiers          | "it needs at least one tier"
   missing_boundary  | "every tier but the last needs an up_to"

@@ -4,7 +4,8 @@ import parallel
 import csv/split
 import ./bill { Days, MonthDays, Usage }
 import ./cells
-import ./prices { Units }
+import ./charges { Charges }
+import ./prices { PriceList, Units }
 
 // A batch of this much input stays in a core's cache while it's charged and written.
 const usual_batch_bytes = 64 * 1024
@@ -40,12 +41,35 @@ pub data Row { line: Int, group: Size, slot: Size, name_start: Size, name_end: S
 pub type Batch {
   pub readonly rows: List<Row> = [],
   pub readonly plans: Set<Text> = Set(),
-  pub readonly groups: List<List<Usage>> = [],
+  groups: List<List<Usage>> = [],
   names: List<u8> = [],
 }
 
 // The customer as a CSV cell, which is spelled in just one way however the file quoted it.
 pub fn Batch.customer(self, row: Row) -> [u8] { @names[row.name_start..row.name_end] }
+
+pub fn Batch.usage(self, row: Row) -> Usage { @groups[row.group][row.slot] }
+
+// Returns the charges of each group. Every plan in the batch must be in the price list.
+pub fn Batch.charge(self, price_list: PriceList, month_days: MonthDays) -> List<Charges> {
+  List.filled_by(@groups.size, group => {
+    plan = prices.listed_plan(price_list, @plans.key_at(group))
+    charges.compute(plan, month_days, @groups[group])
+  })
+}
+
+pub data UnlistedPlan { line: Int, name: Text }
+
+// Fails at the first row whose plan isn't in the price list.
+pub fn check_plans(batches: [Batch], price_list: PriceList) {
+  for batch in batches {
+    if batch.plans.all(name => price_list.has(name)) { continue }
+    for row in batch.rows {
+      name = batch.plans.key_at(row.group)
+      if not price_list.has(name) { fail UnlistedPlan { line: row.line, name } }
+    }
+  }
+}
 
 fn Batch.add(edit self, line: Int, customer_cell: [u8], plan: Str, usage: Usage) {
   group = @plans.position(plan) else {

@@ -3,7 +3,7 @@ const header = "customer,plan,units,days\n"
 // Each row as "line: customer|plan|units|days".
 fn describe(batches: [Batch]) -> List<Text> {
   batches.flat_map(batch => batch.rows.map(row => {
-    usage = batch.groups[row.group][row.slot]
+    usage = batch.usage(row)
     customer = batch.customer(row).utf8_lossy()
     "{row.line}: {customer}|{batch.plans.key_at(row.group)}|{usage.units}|{usage.days}"
   }))
