@@ -8,6 +8,7 @@ import time
 import ./bill { MonthDays }
 import ./itemize
 import ./prices { PriceList }
+import ./repeats
 import ./usage { Batch }
 
 // Turns a month of metered usage into itemized bills.
@@ -82,9 +83,15 @@ fn bad_input(file: cli.File, problem: Str) -> Failure {
 
 fn read_usage(file: cli.File, month_days: MonthDays) -> List<Batch> {
   bytes = read_input(file)
-  usage.read(bytes, month_days) catch e {
+  batches = usage.read(bytes, month_days) catch e {
     fail bad_input(file, "line {e.line}: {e.mistake.message()}")
   }
+
+  repeats.check(batches) catch e {
+    fail bad_input(file, "line {e.line}: this customer is also on line {e.first_line}")
+  }
+
+  batches
 }
 
 // Also checks that the list has a plan for every customer.

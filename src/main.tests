@@ -41,6 +41,7 @@ test "bad usage gives no bills, and leaves the old ones alone" {
   (row, message) = each(
     ("fay,starter,1,31", "days must be a whole number from 1 to 30"),
     ("fay,starter,lots,1", "units must be a whole number from 0 to 1,000,000,000,000"),
+    ("bo,bulk,1,1", "this customer is also on line 3"),
     ("fay,gold,1,1", `plan "gold" isn't in current.json`),
   )
 
