@@ -6,14 +6,16 @@ import parallel
 import system
 import time
 import ./bill { MonthDays }
+import ./compare
 import ./itemize
 import ./prices { PriceList }
 import ./repeats
 import ./usage { Batch }
 
-// Turns a month of metered usage into itemized bills.
+// Turns a month of metered usage into itemized bills, and compares price lists.
 type Command =
   | bill(usage: cli.File, prices: cli.File, Options)  // write every customer's itemized bill
+  | compare(usage: cli.File, current: cli.File, proposed: cli.File, Options)  // who gains or loses
 
 data Options {
   month: time.YearMonth,  // the month that's billed, such as 2027-01
@@ -47,6 +49,8 @@ fn main() -> u8 {
 fn run(command: Command) {
   match command {
     :bill(usage_file, prices_file, options) => bill_customers(usage_file, prices_file, options)
+    :compare(usage_file, current, proposed, options) =>
+      compare_prices(usage_file, current, proposed, options)
   }
 }
 
@@ -58,6 +62,20 @@ fn bill_customers(usage_file: cli.File, prices_file: cli.File, options: Options)
   write_table(options.out, itemize.header, batches, batch => {
     itemize.write_bills(batch, price_list, month_days)
   })
+}
+
+fn compare_prices(usage_file: cli.File, current: cli.File, proposed: cli.File, options: Options) {
+  for input in [usage_file, current, proposed] { refuse_to_overwrite(input, options.out) }
+  month_days = options.month_days()
+  batches = read_usage(usage_file, month_days)
+  proposal = compare.Proposal {
+    current: read_prices(current, batches, usage_file),
+    proposed: read_prices(proposed, batches, usage_file),
+    month_days,
+  }
+
+  write_table(options.out, compare.header, batches, batch => proposal.write_rows(batch))
+  io.print_error(proposal.summary(batches))
 }
 
 fn Options.month_days(self) -> MonthDays { @month.last_day().day }

@@ -1,17 +1,24 @@
-// These tests run the real main on a simulated machine. The example's bills were worked out by
+// These tests run the real main on a simulated machine. The example's results were worked out by
 // hand.
 import server/scenarios { CommandResult, check_all_or_nothing, read_file, run_command, write_file }
 
 const example_usage: Str = embed "../example/usage.csv"
 const example_prices: Str = embed "../example/current.json"
 const example_bills: Str = embed "../example/bills.csv"
+const example_proposal: Str = embed "../example/proposed.json"
+const example_comparison: Str = embed "../example/comparison.csv"
 
 const bill_example = "bill usage.csv current.json --month 2026-11"
+const compare_example = "compare usage.csv current.json proposed.json --month 2026-11"
 
 with scenarios
 
 fn with_example(scene: fn()) {
-  files = [("usage.csv", example_usage.bytes), ("current.json", example_prices.bytes)]
+  files = [
+    ("usage.csv", example_usage.bytes),
+    ("current.json", example_prices.bytes),
+    ("proposed.json", example_proposal.bytes),
+  ]
   scenarios.run(main, autostart: false, files: files, scene)
 }
 
@@ -81,5 +88,32 @@ test "whatever fails, the saved bills are the old ones or all of the new ones" {
   with_example(() => {
     write_file("bills.csv", "old")
     check_all_or_nothing("{bill_example} -o bills.csv")
+  })
+}
+
+test "the example's comparison says who gains and who loses" {
+  summary = """
+    Gain:    2 customers, paying 52.50 less in all. The most is 50.00, for "Dee, Inc.".
+    Lose:    2 customers, paying 53.00 more in all. The most is 50.00, for eve.
+    Same:    1 customer
+    Revenue: 1,008.75 now, 1,009.25 proposed (+0.50)
+
+    """
+
+  with_example(() => {
+    expect run_command(compare_example)
+      == CommandResult { stdout: example_comparison, stderr: summary }
+    expect run_command("{compare_example} -o changes.csv") == CommandResult { stderr: summary }
+    expect read_file("changes.csv") == example_comparison
+  })
+}
+
+test "a proposal must have every plan that's in use, and can't be overwritten" {
+  with_example(() => {
+    expect run_command("{compare_example} -o proposed.json")
+      == refusal(2, "--out is one of the inputs")
+    write_file("proposed.json", example_proposal.replace("bulk", "wholesale"))
+    expect run_command(compare_example)
+      == refusal(1, `usage.csv: line 5: plan "bulk" isn't in proposed.json`)
   })
 }

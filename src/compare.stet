@@ -1,0 +1,122 @@
+// Compares what each customer pays now with what they'd pay under a proposed price list.
+import parallel
+import ./bill { MonthDays }
+import ./cells
+import ./prices { Cents, PriceList }
+import ./usage { Batch, Row }
+
+pub const header = "customer,plan,units,current,proposed,change,outcome\n"
+
+// Both lists must have every customer's plan.
+pub data Proposal { current: PriceList, proposed: PriceList, month_days: MonthDays }
+
+table Outcome | last_cell: Str {
+  gains       | ",gains\n"
+  loses       | ",loses\n"
+  same        | ",same\n"
+}
+
+// This is from the customer's side: to gain is to pay less.
+fn outcome(current: Cents, proposed: Cents) -> Outcome {
+  if proposed < current { :gains } else if proposed > current { :loses } else { :same }
+}
+
+// Passes on each row with its current and proposed totals.
+fn Proposal.each_pair(self, batch: Batch, add: fn(Row, Cents, Cents)) {
+  current = batch.charge(@current, @month_days)
+  proposed = batch.charge(@proposed, @month_days)
+  for row in batch.rows {
+    add(row, current[row.group].total(row.slot), proposed[row.group].total(row.slot))
+  }
+}
+
+pub fn Proposal.write_rows(self, batch: Batch) -> List<u8> {
+  plan_cells = batch.plans.map(name => ",{cells.text_cell(name)},")
+  var out = List<u8>()
+  @each_pair(batch, (row, current, proposed) => {
+    out.extend(batch.customer(row))
+    out.extend(plan_cells[row.group])
+    out.extend_number(batch.usage(row).units, 10)
+    for cents in [current, proposed, proposed - current] {
+      out.push(',')
+      cells.add_dollars(edit out, cents)
+    }
+
+    out.extend(outcome(current, proposed).last_cell)
+  })
+
+  out
+}
+
+// The customers who gain, or those who lose. A sum of many bills may not fit in an Int.
+data Side { count: Int = 0, cents: i128 = 0, most: Int = 0, most_for: List<u8> = [] }
+
+// Adds customers who come later in the file, so that the first of them wins a tie.
+fn Side.add(edit self, count: Int, cents: i128, most: Int, most_for: [u8]) {
+  @count += count
+  @cents += cents
+  if most > @most {
+    @most = most
+    @most_for = copy most_for
+  }
+}
+
+fn Side.join(edit self, later: Side) { @add(later.count, later.cents, later.most, later.most_for) }
+
+fn Side.describe(self, direction: Str) -> Text {
+  customers = @count.with_noun("customer", "customers")
+  if @count == 0 { return customers }
+  most = "The most is {dollars(@most)}, for {@most_for.utf8_lossy()}."
+  "{customers}, paying {dollars(@cents)} {direction} in all. {most}"
+}
+
+data Tally {
+  gains: Side = Side {},
+  loses: Side = Side {},
+  same: Int = 0,
+  current: i128 = 0,
+  proposed: i128 = 0,
+}
+
+fn Proposal.tally(self, batch: Batch) -> Tally {
+  var tally = Tally {}
+  @each_pair(batch, (row, current, proposed) => {
+    tally.current += current
+    tally.proposed += proposed
+    difference = (proposed - current).abs()
+    match outcome(current, proposed) {
+      :gains => tally.gains.add(1, difference, difference, batch.customer(row))
+      :loses => tally.loses.add(1, difference, difference, batch.customer(row))
+      :same => tally.same += 1
+    }
+  })
+
+  tally
+}
+
+// A few lines for a person to read, with no line break after the last.
+pub fn Proposal.summary(self, batches: [Batch]) -> Text {
+  var all = Tally {}
+  for tally in parallel.map(batches, batch => @tally(batch)) {
+    all.gains.join(tally.gains)
+    all.loses.join(tally.loses)
+    all.same += tally.same
+    all.current += tally.current
+    all.proposed += tally.proposed
+  }
+
+  change = all.proposed - all.current
+  signed_change = if change < 0 { "-{dollars(-change)}" } else { "+{dollars(change)}" }
+  """
+    Gain:    {all.gains.describe("less")}
+    Lose:    {all.loses.describe("more")}
+    Same:    {all.same.with_noun("customer", "customers")}
+    Revenue: {dollars(all.current)} now, {dollars(all.proposed)} proposed ({signed_change})
+    """
+}
+
+fn dollars(cents: i128) -> Text {
+  require cents >= 0
+
+  "{"{cents / 100}".with_commas()}.{Int(cents % 100).zero_pad(2)}"
+}
