@@ -116,6 +116,7 @@ fn read_piece(piece: Piece, month_days: MonthDays) -> Batch {
   }
 
   var batch = Batch {}, reader = csv.reader(text, ',')
+  batch.rows.reserve_exact(count_line_breaks(piece.bytes) + 1)
   if piece.has_header and not (next_row(edit reader, piece) and is_header(reader)) {
     fail BadLine { line: 1, mistake: :wrong_header }
   }
