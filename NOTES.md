@@ -18,3 +18,18 @@ SPEC.md leaves these open, and each changes what customers pay. The program does
 5. I never pay more than my cap or less than my minimum, and I pay for no unit within my allowance.
 6. I get exactly one bill, and a comparison shows the totals that my two bills would have.
 7. Bad input produces no bills at all, and never some of them.
+
+## Other rules that a user would notice
+- Customers come out in the order of the usage file. A line with no units and no amount is left out,
+  so a bill may be just its total.
+- A customer who's listed twice is refused, even on different plans, so nobody can change plans
+  partway through a month. Names are compared byte for byte, with no trimming.
+- `days` is at least 1. Someone who was never active belongs out of the file, or they'd owe a minimum.
+- A comparison keeps each customer on the plan of the same name, and is refused if either list lacks it.
+- With volume pricing, one more unit can lower a bill, and a free allowance can raise one by keeping a
+  customer out of a cheaper tier.
+- If several customers tie for the largest gain or loss, the summary names the first.
+- An unknown field in a price list is refused, and so is a price or an amount with too many places.
+- Names are written as they were given. The output is for programs, and a spreadsheet would run a name
+  that starts with `=` as a formula.
+- `--out` is refused if it names one of the inputs.
