@@ -34,6 +34,8 @@ pub type WholeCents = Int where 0 <= it <= max_price / millionths_per_cent
 pub type Millionths = Int where 0 <= it < millionths_per_cent
 
 pub fn SplitPrice.new(price: Price) -> SplitPrice {
+  claim result.cents * 10_000 + result.millionths == price
+
   SplitPrice { cents: price / millionths_per_cent, millionths: price % millionths_per_cent }
 }
 
