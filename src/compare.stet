@@ -23,10 +23,10 @@ fn outcome(current: Cents, proposed: Cents) -> Outcome {
 
 // Passes on each row with its current and proposed totals.
 fn Proposal.each_pair(self, batch: Batch, add: fn(Row, Cents, Cents)) {
-  current = batch.charge(@current, @month_days)
-  proposed = batch.charge(@proposed, @month_days)
-  for row in batch.rows {
-    add(row, current[row.group].total(row.slot), proposed[row.group].total(row.slot))
+  (current, slots) = batch.charge(@current, @month_days)
+  (proposed, _) = batch.charge(@proposed, @month_days)
+  for index, row in batch.rows {
+    add(row, current[row.plan].total(slots[index]), proposed[row.plan].total(slots[index]))
   }
 }
 
@@ -35,8 +35,8 @@ pub fn Proposal.write_rows(self, batch: Batch) -> List<u8> {
   var out = List<u8>()
   @each_pair(batch, (row, current, proposed) => {
     out.extend(batch.customer(row))
-    out.extend(plan_cells[row.group])
-    out.extend_number(batch.usage(row).units, 10)
+    out.extend(plan_cells[row.plan])
+    out.extend_number(row.units, 10)
     for cents in [current, proposed, proposed - current] {
       out.push(',')
       cells.add_dollars(edit out, cents)

@@ -40,22 +40,22 @@ fn Frames.of_line(self, line: Line) -> read Frame {
 
 // Every plan in the batch must be in the price list.
 pub fn write_bills(batch: Batch, price_list: PriceList, month_days: MonthDays) -> List<u8> {
-  charged = batch.charge(price_list, month_days)
+  (charged, slots) = batch.charge(price_list, month_days)
   frames = batch.plans.map(name => Frames(name, prices.listed_plan(price_list, name)))
   var out = List<u8>()
-  for row in batch.rows {
+  for index, row in batch.rows {
     customer = batch.customer(row)
-    frame = frames[row.group]
+    frame = frames[row.plan]
     var units = 0, cents = 0
-    charged[row.group].each_line(row.slot, line => {
+    charged[row.plan].each_line(slots[index], line => {
       add_row(edit out, customer, frame.of_line(line), line.units, line.cents)
       units += line.units
       cents += line.cents
     })
 
-    total = charged[row.group].total(row.slot)
+    total = charged[row.plan].total(slots[index])
     if cents != total { panic("a bill's lines don't add up to its total") }
-    if units != batch.usage(row).units { panic("a bill's lines don't count each unit once") }
+    if units != row.units { panic("a bill's lines don't count each unit once") }
     add_row(edit out, customer, frame.total, units, total)
   }
 

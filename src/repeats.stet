@@ -24,14 +24,14 @@ fn check_by(batches: [Batch], hash: pure fn([u8]) -> u64) {
 
   var first_lines = Map<List<u8>, Int>()
   for batch in batches {
-    for row in batch.rows {
+    for index, row in batch.rows {
       name = batch.customer(row)
       if not suspects.has(hash(name)) { continue }
       if first_lines.get(name) is some(first_line) {
-        fail RepeatedCustomer { line: row.line, first_line }
+        fail RepeatedCustomer { line: batch.line_of(index), first_line }
       }
 
-      first_lines.put(copy name, row.line)
+      first_lines.put(copy name, batch.line_of(index))
     }
   }
 }

@@ -1,4 +1,4 @@
-// Plans for the tests of several modules.
+// Plans and usage files for the tests of several modules.
 import sim
 import ./prices { Plan, Pricing, Tier, max_cents, max_price, max_units }
 
@@ -42,4 +42,36 @@ pub fn any_plan() -> Plan {
     pricing: sim.one_of(Pricing.all),
     tiers,
   }
+}
+
+pub const plan_names: List<Text> = [
+  "pro",
+  "",
+  "enterprise",
+  "a,b",
+  "a plan with a very long name, for 2027",
+]
+
+// A valid file for a month of 30 days, with every shape of row and no customer twice.
+pub fn any_usage_file(rows: Int) -> Text {
+  var file = "customer,plan,units,days"
+  prefix = sim.one_of(["", "c", "customer_"])
+  for number in 0..rows {
+    filler = sim.one_of(["", "", "x", "é", "xx", ",", "\"", "\n"]).repeat(any_number(40))
+    row = [
+      "{prefix}{number}{filler}",
+      sim.one_of(plan_names),
+      any_number(max_units).zero_pad(sim.one_of([1, 1, 1, 9, 20])),
+      (1 + Sim.below(30)).zero_pad(sim.one_of([1, 1, 1, 2, 3])),
+    ]
+    file.add(sim.one_of(["\n", "\n", "\n", "\r\n", "\n\n"]))
+    file.add(row.map(cell => any_spelling(cell)).join(","))
+  }
+
+  file + sim.one_of(["\n", "\r\n", ""])
+}
+
+fn any_spelling(cell: Str) -> Text {
+  needs_quotes = cell.has(',') or cell.has('"') or cell.has('\n')
+  if needs_quotes or Sim.below(20) == 0 { "\"{cell.replace("\"", "\"\"")}\"" } else { cell }
 }

@@ -1,6 +1,11 @@
 // Reads a month's usage from CSV, on all cores, into batches that are ready to charge.
+part simple_rows
+
 import csv
+import hint
+import masks
 import parallel
+import cpu/simd512
 import csv/split
 import ./bill { Days, MonthDays, Usage }
 import ./cells
@@ -33,29 +38,55 @@ pub fn Mistake.message(self) -> Text {
 
 pub data BadLine { line: Int, mistake: Mistake }
 
-// A row's usage is `groups[group][slot]` in its batch, and its plan is `plans.key_at(group)`.
-pub data Row { line: Int, group: Size, slot: Size, name_start: Size, name_end: Size }
+// Every batch's text is followed by this many bytes, so that a vector can be loaded from anywhere
+// in it.
+pub const padding = 96
 
-// Consecutive rows of the file. Their usage is grouped by plan, so that all the lanes of a vector
-// have the same prices.
+// The customer is in the batch's text, and `plan` is a position in the batch's plans.
+pub data Row { name_start: Size, name_size: Size, units: Units, days: u8, plan: u32 }
+
+pub fn Row.usage(self) -> Usage { Usage { units: @units, days: @days } }
+
+// From this row on, each row is on the line after the one before.
+data LineMark { row: Size, line: Int }
+
+// Consecutive rows of the file.
 pub type Batch {
+  pub readonly text: List<u8> = [],
   pub readonly rows: List<Row> = [],
   pub readonly plans: Set<Text> = Set(),
-  groups: List<List<Usage>> = [],
-  names: List<u8> = [],
+  marks: List<LineMark> = [],
 }
 
 // The customer as a CSV cell, which is spelled in just one way however the file quoted it.
-pub fn Batch.customer(self, row: Row) -> [u8] { @names[row.name_start..row.name_end] }
+pub fn Batch.customer(self, row: Row) -> [u8] {
+  @text[row.name_start..row.name_start + row.name_size]
+}
 
-pub fn Batch.usage(self, row: Row) -> Usage { @groups[row.group][row.slot] }
+pub fn Batch.line_of(self, row: Size) -> Int {
+  mark = @marks[@marks.partition_point(mark => mark.row <= row) - 1]
+  mark.line + (row - mark.row)
+}
 
-// Returns the charges of each group. Every plan in the batch must be in the price list.
-pub fn Batch.charge(self, price_list: PriceList, month_days: MonthDays) -> List<Charges> {
-  List.filled_by(@groups.size, group => {
+// Returns the charges of each plan, and each row's slot in them. Every plan in the batch must be in
+// the price list.
+pub fn Batch.charge(
+  self,
+  price_list: PriceList,
+  month_days: MonthDays,
+) -> (List<Charges>, List<Size>) {
+  var groups = List.filled(@plans.size, List<Usage>()), slots = List<Size>()
+  for row in @rows {
+    slots.push(groups[row.plan].size)
+    groups[row.plan].push(row.usage())
+  }
+
+  charged = List.filled_by(groups.size, group => {
     plan = prices.listed_plan(price_list, @plans.key_at(group))
-    charges.compute(plan, month_days, @groups[group])
+    charges.compute(plan, month_days, groups[group])
   })
+
+  (charged, slots)
 }
 
 pub data UnlistedPlan { line: Int, name: Text }
@@ -64,24 +95,11 @@ pub data UnlistedPlan { line: Int, name: Text }
 pub fn check_plans(batches: [Batch], price_list: PriceList) {
   for batch in batches {
     if batch.plans.all(name => price_list.has(name)) { continue }
-    for row in batch.rows {
-      name = batch.plans.key_at(row.group)
-      if not price_list.has(name) { fail UnlistedPlan { line: row.line, name } }
+    for index, row in batch.rows {
+      name = batch.plans.key_at(row.plan)
+      if not price_list.has(name) { fail UnlistedPlan { line: batch.line_of(index), name } }
     }
   }
-}
-
-fn Batch.add(edit self, line: Int, customer_cell: [u8], plan: Str, usage: Usage) {
-  group = @plans.position(plan) else {
-    @plans.add(plan)
-    @groups.push([])
-    @groups.size - 1
-  }
-
-  name_start = @names.size
-  @names.extend(customer_cell)
-  @rows.push(Row { line, group, slot: @groups[group].size, name_start, name_end: @names.size })
-  @groups[group].push(usage)
 }
 
 // Whole rows of the file. Each piece but the first starts with the line break before its first row,
@@ -103,26 +121,100 @@ pub fn read(
     start = next_start
   }
 
-  parallel.map(pieces, piece => read_piece(piece, month_days))
+  parallel.map(pieces, piece => {
+    var batch = Batch { text: concat([piece.bytes, [u8(0); padding]]) }
+    batch.parse(0, piece.bytes.size, piece.first_line, piece.has_header, month_days)
+    batch
+  })
 }
 
 simd fn count_line_breaks(bytes: [u8]) -> Int { bytes.count(byte => byte == '\n') }
 
-fn read_piece(piece: Piece, month_days: MonthDays) -> Batch {
-  text = piece.bytes.utf8() else {
-    at = piece.bytes.find_invalid_utf8() else panic("it isn't UTF-8")
-    line = piece.first_line + count_line_breaks(piece.bytes[..at])
+// Reads the rows of the piece that's in the text from `start` to `end`. Runs of simple rows take a
+// quick path, and the CSV reader has the last word on all the others.
+fn Batch.parse(
+  edit self,
+  start: Size,
+  end: Size,
+  first_line: Int,
+  has_header: Bool,
+  month_days: MonthDays,
+) {
+  if @text[start..end].find_invalid_utf8() is some(offset) {
+    line = first_line + count_line_breaks(@text[start..start + offset])
     fail BadLine { line, mistake: :not_utf8 }
   }
 
-  var batch = Batch {}, reader = csv.reader(text, ',')
-  batch.rows.reserve_exact(count_line_breaks(piece.bytes) + 1)
-  if piece.has_header and not (next_row(edit reader, piece) and is_header(reader)) {
-    fail BadLine { line: 1, mistake: :wrong_header }
+  var at: Size = start + 1, line = first_line + 1, finder = PlanFinder {}
+  if has_header {
+    check_header(@text[start..end])
+    at = end_of_row(@text[..end], start)
   }
 
-  while next_row(edit reader, piece) {
-    line = piece.first_line + reader.line - 1
+  while at < end {
+    rows_before = @rows.size
+    @mark_line(line)
+    at = read_simple_rows(@text, at, end, month_days, edit finder, edit @plans, edit @rows)
+    line += @rows.size - rows_before
+    if at >= end { break }
+
+    var run_end = end_of_row(@text[..end], at)
+    while run_end < end and not looks_simple(@text[run_end..]) {
+      run_end = end_of_row(@text[..end], run_end)
+    }
+
+    line += @read_any_rows(at, run_end, line, month_days)
+    at = run_end
+  }
+}
+
+// Records the line that the next row is on.
+fn Batch.mark_line(edit self, line: Int) {
+  if @marks.last() is some(mark) and mark.line + (@rows.size - mark.row) == line { return }
+  @marks.push(LineMark { row: @rows.size, line })
+}
+
+// Returns where the next row starts, which is after the first line break that's outside quotes.
+fn end_of_row(text: [u8], start: Size) -> Size {
+  var at = start, is_quoted = false
+  while text[at..].find_in(quote_or_line_break) is some(offset) {
+    at += offset + 1
+    if text[at - 1] == '"' { is_quoted = not is_quoted } else if not is_quoted { return at }
+  }
+
+  text.size
+}
+
+const quote_or_line_break = ascii_set("\"\n")
+
+fn looks_simple(text: [u8]) -> Bool {
+  text[..longest_simple_row].find_in(quote_or_line_break) is some(at) and text[at] == '\n'
+}
+
+fn check_header(piece: [u8]) {
+  var reader = csv.reader(piece.utf8() else panic("it was checked"), ',')
+  if not (next_row(edit reader, 1) and is_header(reader)) {
+    fail BadLine { line: 1, mistake: :wrong_header }
+  }
+}
+
+fn is_header(reader: csv.Reader) -> Bool {
+  reader.line == 1 and reader.row is ["customer", "plan", "units", "days"]
+}
+
+// Reads rows of any shape, which start on `first_line`, and returns how many line breaks they have.
+fn Batch.read_any_rows(
+  edit self,
+  start: Size,
+  end: Size,
+  first_line: Int,
+  month_days: MonthDays,
+) -> Int {
+  // A name's cell is never longer than it was in the file, so the names can overwrite the rows.
+  source = @text[start - 1..end].utf8_lossy()
+  var reader = csv.reader(source, ','), name_start = start
+  while next_row(edit reader, first_line - 1) {
+    line = first_line + reader.line - 2
     [customer, plan, units, days] = reader.row
       else fail BadLine { line, mistake: :wrong_cell_count }
 
@@ -132,20 +224,34 @@ fn read_piece(piece: Piece, month_days: MonthDays) -> Batch {
       days: parse_days(days, month_days) else fail BadLine { line, mistake: :bad_days(month_days) },
     }
 
-    batch.add(line, cells.text_cell(customer), plan, usage)
+    name = cells.text_cell(customer)
+    @text[name_start..name_start + name.size].copy_from(name.bytes)
+    @mark_line(line)
+    @rows.push(Row {
+      name_start,
+      name_size: name.size,
+      units: usage.units,
+      days: u8(usage.days),
+      plan: add_plan(edit @plans, plan),
+    })
+
+    name_start += name.size
   }
 
-  batch
+  count_line_breaks(source.bytes[1..])
 }
 
-fn next_row(edit reader: csv.Reader, piece: Piece) -> Bool {
+fn next_row(edit reader: csv.Reader, first_line: Int) -> Bool {
   reader.next() catch e {
-    fail BadLine { line: piece.first_line + e.line - 1, mistake: :not_csv(e.kind) }
+    fail BadLine { line: first_line + e.line - 1, mistake: :not_csv(e.kind) }
   }
 }
 
-fn is_header(reader: csv.Reader) -> Bool {
-  reader.line == 1 and reader.row is ["customer", "plan", "units", "days"]
+fn add_plan(edit plans: Set<Text>, name: Str) -> u32 {
+  u32(plans.position(name) else {
+    plans.add(name)
+    plans.size - 1
+  })
 }
 
 fn parse_units(cell: [u8]) -> Units? { Units.of(try cell.parse_digits(10)) }

@@ -1,18 +1,21 @@
+import sim
+import ./samples
+
 const header = "customer,plan,units,days\n"
 
 // Each row as "line: customer|plan|units|days".
 fn describe(batches: [Batch]) -> List<Text> {
-  batches.flat_map(batch => batch.rows.map(row => {
-    usage = batch.usage(row)
+  batches.flat_map(batch => List.filled_by(batch.rows.size, index => {
+    row = batch.rows[index]
     customer = batch.customer(row).utf8_lossy()
-    "{row.line}: {customer}|{batch.plans.key_at(row.group)}|{usage.units}|{usage.days}"
+    "{batch.line_of(index)}: {customer}|{batch.plans.key_at(row.plan)}|{row.units}|{row.days}"
   }))
 }
 
-test "rows keep their order, and their usage is grouped by plan" {
+test "rows keep their order, and share their plans" {
   batches = read(header + "a,pro,5,30\nb,free,0,1\nc,pro,1000000000000,9", 30)
   expect describe(batches) == ["2: a|pro|5|30", "3: b|free|0|1", "4: c|pro|1000000000000|9"]
-  expect batches[0].groups.map(group => group.size) == [2, 1]
+  expect batches[0].rows.map(row => row.plan) == [0, 1, 0]
 }
 
 test "a month may have no customers" { expect describe(read(header, 30)) == [] }
@@ -55,4 +58,64 @@ test "the first mistake is reported with its line, whichever batch it's in" {
 test "bytes that aren't UTF-8 are reported with their line" {
   file = concat([header, "a,pro,1,1\n", [0xff], ",pro,1,1\n"])
   expect read(file, 30, each(1, 1000)) fails BadLine { line: 3, mistake: :not_utf8 }
+}
+
+// The plain version gives the whole file to the CSV reader, and describes its rows.
+fn plain_read(file: Str, month_days: MonthDays) -> List<Text> {
+  var reader = csv.reader(file, ','), rows = List<Text>()
+  while (reader.next() catch e { fail BadLine { line: e.line, mistake: :not_csv(e.kind) } }) {
+    line = reader.line
+    if line == 1 { continue }
+    [customer, plan, units_cell, days_cell] = reader.row
+      else fail BadLine { line, mistake: :wrong_cell_count }
+
+    if customer.is_empty() { fail BadLine { line, mistake: :no_customer } }
+    units = units_cell.parse_digits(10) else -1
+    days = days_cell.parse_digits(10) else -1
+    if not (0 <= units <= 1_000_000_000_000) { fail BadLine { line, mistake: :bad_units } }
+    if not (1 <= days <= month_days) { fail BadLine { line, mistake: :bad_days(month_days) } }
+    rows.push("{line}: {cells.text_cell(customer)}|{plan}|{units}|{days}")
+  }
+
+  rows
+}
+
+fn expect_plain_rows(file: Str, batch_bytes: Size) {
+  expected = plain_read(file, 30) catch mistake {
+    expect read(file, 30, batch_bytes) fails mistake
+    return
+  }
+
+  expect describe(read(file, 30, batch_bytes)) == expected
+}
+
+test "generated files are read as the plain version reads them" (batch_bytes: u8) {
+  file = samples.any_usage_file(Sim.below(30))
+  trace(file)
+  expect_plain_rows(file, 1 + 4 * Int(batch_bytes))
+}
+
+test "a row with any one byte changed, added or dropped is read as the plain version reads it" {
+  row = each("ab,pro,12345678,30\n", "a,,0,7\r\n")
+  for at in 0..row.size {
+    for text in ["", ",", "\"", "\r", "\n", "/", ":", "0", "9", " ", "é", "\u{0}"] {
+      for rest in [row[at..], row[at + 1..]] {
+        expect_plain_rows("{header}x,pro,1,1\n{row[..at]}{text}{rest}y,pro,2,2\n", 1000)
+      }
+    }
+  }
+}
+
+test "a row may be as long as a vector, or a little more or less" {
+  ending = each("\n", "\r\n", "")
+  for size in 48..60 {
+    expect_plain_rows("{header}{"n".repeat(size)},pro,10,2{ending}", 1000)
+  }
+}
+
+test "plans that differ in just one byte are told apart" {
+  size = each(1, 7, 8, 9, 16, 17, 30)
+  plans = List.filled_by(size, at => "{"p".repeat(at)}\u{0}{"p".repeat(size - at - 1)}")
+  rows = (plans + ["p".repeat(size), "p".repeat(size - 1)]).map(plan => "c,{plan},1,1\n").join("")
+  expect_plain_rows(header + rows + rows, 10_000)
 }
