@@ -3,13 +3,26 @@
 // Every tier below a customer's final one is either full (graduated) or unused (volume), so its
 // line is the same for everyone and is worked out once. That leaves a lane with one search and one
 // multiplication, however many tiers there are, and both kinds of pricing take the same path.
-import cpu/simd512
-import ./bill { Bill, Line, MonthDays, Usage }
-import ./lane_math { SplitPrice }
+import ./bill { Bill, Days, Line, MonthDays, Usage }
+import ./lane_math { DailyAllowance, SplitPrice }
 import ./plain
 import ./prices { Cents, Plan, Units, max_cents }
 
-const lanes = 8
+pub const lanes = 8
+pub type Lane = Int where 0 <= it < lanes
+
+// The usage of eight customers.
+pub data Lanes { units: [Units; lanes] = [0; lanes], days: [Days; lanes] = [1; lanes] }
+
+// The charges of eight customers. The subtotal is before the minimum and the cap.
+pub data Block {
+  free: [Units; lanes],
+  tier: [Size; lanes],
+  tier_units: [Units; lanes],
+  tier_cents: [Int; lanes],
+  subtotal: [Int; lanes],
+  total: [Int; lanes],
+}
 
 // What a lane needs to know about its final tier.
 data Step {
@@ -19,26 +32,15 @@ data Step {
   lower_cents: Cents,
 } where lower_units <= above
 
-// The charges of eight customers. The subtotal is before the minimum and the cap.
-data Block {
-  free: [Units; lanes],
-  tier: [Size; lanes],
-  tier_units: [Units; lanes],
-  tier_cents: [Int; lanes],
-  subtotal: [Int; lanes],
-  total: [Int; lanes],
-}
+// A plan for one month, with everything worked out that doesn't depend on the customer.
+pub type Tariff {
+  pub readonly plan: Plan,
+  pub readonly full_tiers: List<Line>,
+  allowance: DailyAllowance,
+  steps: List<Step>,
+} where steps.size > 0
 
-// A customer is known here by their slot, which is their position in the usage that was charged.
-pub type Charges { blocks: List<Block>, full_tiers: List<Line> }
-
-pub fn compute(plan: Plan, month_days: MonthDays, usage: [Usage]) -> Charges {
-  require usage.all(one => one.days <= month_days)
-
-  tested claim every slot, one in usage {
-    result.bill(slot) == plain.bill_for(plan, month_days, one)
-  }
-
+pub fn Tariff.new(plan: Plan, month_days: MonthDays) -> Tariff {
   var steps = List<Step>(), full_tiers = List<Line>(), lower_units = 0, lower_cents = 0
   for index, tier in plan.tiers {
     price = SplitPrice(tier.price)
@@ -52,74 +54,49 @@ pub fn compute(plan: Plan, month_days: MonthDays, usage: [Usage]) -> Charges {
     }
   }
 
-  var blocks = List<Block>()
-  blocks.reserve(usage.size.ceil_div(lanes))
-  whole = usage.size - usage.size % lanes
-  add_blocks(plan, steps, month_days, usage[..whole], edit blocks)
-  if whole < usage.size {
-    var padded = [Usage { units: 0, days: 1 }; lanes]
-    padded[..usage.size - whole].copy_from(usage[whole..])
-    add_blocks(plan, steps, month_days, padded, edit blocks)
-  }
-
-  Charges { blocks, full_tiers }
+  Tariff { plan, full_tiers, allowance: DailyAllowance(plan.allowance, month_days), steps }
 }
 
-simd fn add_blocks(
-  plan: Plan,
-  steps: [Step],
-  month_days: MonthDays,
-  usage: [Usage],
-  edit blocks: List<Block>,
-) {
-  require steps.size > 0, usage.size % lanes == 0
-
-  simd512.enable()  // AVX-512 takes about half the time of AVX2, where the processor has it.
-  allowance = lane_math.DailyAllowance(plan.allowance, month_days)
-  minimum = plan.minimum
-  cap = plan.cap else max_cents
-  first_price = steps[0].price
-  for at in 0..usage.size by lanes {
-    var free: [Units; lanes] = [0; lanes], billable: [Units; lanes] = [0; lanes]
-    for k in 0..lanes {
-      free[k] = min(usage[at + k].units, allowance.for_days(usage[at + k].days))
-      billable[k] = usage[at + k].units - free[k]
-    }
-
-    // Each lane keeps the last step that it's past. On a boundary, it isn't past.
-    var tier: [Size; lanes] = [0; lanes], tier_units = billable
-    var lower_cents: [Cents; lanes] = [0; lanes]
-    var cents = [first_price.cents; lanes], millionths = [first_price.millionths; lanes]
-    for index in 1..steps.size {
-      step = steps[index]
-      for k in 0..lanes {
-        is_past = billable[k] > step.above
-        tier[k] = if is_past { index } else { tier[k] }
-        tier_units[k] = if is_past { billable[k] - step.lower_units } else { tier_units[k] }
-        lower_cents[k] = if is_past { step.lower_cents } else { lower_cents[k] }
-        cents[k] = if is_past { step.price.cents } else { cents[k] }
-        millionths[k] = if is_past { step.price.millionths } else { millionths[k] }
-      }
-    }
-
-    var tier_cents = [0; lanes], subtotal = [0; lanes], total = [0; lanes]
-    for k in 0..lanes {
-      price = SplitPrice { cents: cents[k], millionths: millionths[k] }
-      tier_cents[k] = price.cents_for(tier_units[k])
-      subtotal[k] = lower_cents[k] + tier_cents[k]
-      total[k] = min(max(subtotal[k], minimum), cap)
-    }
-
-    blocks.push(Block { free, tier, tier_units, tier_cents, subtotal, total })
+// Call this from a `simd fn`. Nobody's days may be more than the month's.
+pub inline fn Tariff.charge(self, usage: Lanes) -> Block {
+  var free: [Units; lanes] = [0; lanes], billable: [Units; lanes] = [0; lanes]
+  for k in 0..lanes {
+    free[k] = min(usage.units[k], @allowance.for_days(usage.days[k]))
+    billable[k] = usage.units[k] - free[k]
   }
-}
 
-pub fn Charges.total(self, slot: Size) -> Int { @blocks[slot / lanes].total[slot % lanes] }
+  // Each lane keeps the last step that it's past. On a boundary, it isn't past.
+  first_price = @steps[0].price
+  var tier: [Size; lanes] = [0; lanes], tier_units = billable
+  var lower_cents: [Cents; lanes] = [0; lanes]
+  var cents = [first_price.cents; lanes], millionths = [first_price.millionths; lanes]
+  for index in 1..@steps.size {
+    step = @steps[index]
+    for k in 0..lanes {
+      is_past = billable[k] > step.above
+      tier[k] = if is_past { index } else { tier[k] }
+      tier_units[k] = if is_past { billable[k] - step.lower_units } else { tier_units[k] }
+      lower_cents[k] = if is_past { step.lower_cents } else { lower_cents[k] }
+      cents[k] = if is_past { step.price.cents } else { cents[k] }
+      millionths[k] = if is_past { step.price.millionths } else { millionths[k] }
+    }
+  }
+
+  minimum = @plan.minimum
+  cap = @plan.cap else max_cents
+  var tier_cents = [0; lanes], subtotal = [0; lanes], total = [0; lanes]
+  for k in 0..lanes {
+    price = SplitPrice { cents: cents[k], millionths: millionths[k] }
+    tier_cents[k] = price.cents_for(tier_units[k])
+    subtotal[k] = lower_cents[k] + tier_cents[k]
+    total[k] = min(max(subtotal[k], minimum), cap)
+  }
+
+  Block { free, tier, tier_units, tier_cents, subtotal, total }
+}
 
 // Passes on the lines of one customer's bill, in order. A line with nothing on it is left out.
-pub inline fn Charges.each_line(self, slot: Size, add: fn(Line)) {
-  block = @blocks[slot / lanes]
-  k = slot % lanes
+pub inline fn Tariff.each_line(self, block: Block, k: Lane, add: fn(Line)) {
   if block.free[k] > 0 {
     add(Line { item: :allowance, units: block.free[k], cents: 0 })
   }
@@ -135,8 +112,20 @@ pub inline fn Charges.each_line(self, slot: Size, add: fn(Line)) {
   }
 }
 
-fn Charges.bill(self, slot: Size) -> Bill {
-  var lines = List<Line>()
-  @each_line(slot, line => lines.push(line))
-  Bill { lines, total: @total(slot) }
+// Takes the three steps above as the command does, so that one claim covers them all.
+fn bills_for(plan: Plan, month_days: MonthDays, usage: Lanes) -> List<Bill> {
+  require usage.days.all(days => days <= month_days)
+
+  tested claim result.size == lanes and every k in 0..lanes {
+    result[k]
+      == plain.bill_for(plan, month_days, Usage { units: usage.units[k], days: usage.days[k] })
+  }
+
+  tariff = Tariff(plan, month_days)
+  block = tariff.charge(usage)
+  List.filled_by(lanes, k => {
+    var lines = List<Line>()
+    tariff.each_line(block, k, line => lines.push(line))
+    Bill { lines, total: block.total[k] }
+  })
 }

@@ -3,9 +3,11 @@ import ./prices { Pricing, Tier, max_price, max_units }
 import ./samples { any_number, any_plan, three_tiers }
 
 fn expect_plain_bills(plan: Plan, month_days: MonthDays, usage: [Usage]) {
-  charges = compute(plan, month_days, usage)
-  for slot, one in usage {
-    expect charges.bill(slot) == plain.bill_for(plan, month_days, one)
+  for some_usage in usage.chunks(lanes) {
+    var vector = Lanes {}
+    for k, one in some_usage { (vector.units[k], vector.days[k]) = (one.units, one.days) }
+    bills = bills_for(plan, month_days, vector)
+    for k, one in some_usage { expect bills[k] == plain.bill_for(plan, month_days, one) }
   }
 }
 

@@ -1,14 +1,32 @@
 // Compares what each customer pays now with what they'd pay under a proposed price list.
 import parallel
+import cpu/simd512
 import ./bill { MonthDays }
 import ./cells
+import ./charges { Tariff, lanes }
+import ./groups { Groups }
 import ./prices { Cents, PriceList }
 import ./usage { Batch, Row }
 
 pub const header = "customer,plan,units,current,proposed,change,outcome\n"
 
-// Both lists must have every customer's plan.
-pub data Proposal { current: PriceList, proposed: PriceList, month_days: MonthDays }
+data ComparedPlan { current: Tariff, proposed: Tariff }
+
+// The plans that are in both price lists, which every customer's plan must be.
+pub type Proposal { plans: Map<Text, ComparedPlan> }
+
+pub fn Proposal.new(current: PriceList, proposed: PriceList, month_days: MonthDays) -> Proposal {
+  var plans = Map<Text, ComparedPlan>()
+  for name, current_plan in current {
+    proposed_plan = proposed.get(name) else continue
+    plans[name] = ComparedPlan {
+      current: Tariff(current_plan, month_days),
+      proposed: Tariff(proposed_plan, month_days),
+    }
+  }
+
+  Proposal { plans }
+}
 
 table Outcome | last_cell: Str {
   gains       | ",gains\n"
@@ -21,12 +39,34 @@ fn outcome(current: Cents, proposed: Cents) -> Outcome {
   if proposed < current { :gains } else if proposed > current { :loses } else { :same }
 }
 
+data Totals { current: [Int; lanes], proposed: [Int; lanes] }
+
+simd fn Proposal.charge(self, batch: Batch, groups: Groups) -> List<Totals> {
+  simd512.enable()
+  var totals = List<Totals>()
+  for plan in 0..batch.plans.size {
+    compared = prices.listed(@plans, batch.plans.key_at(plan))
+    (first, end) = groups.blocks_of(plan)
+    for usage in groups.blocks[first..end] {
+      totals.push(Totals {
+        current: compared.current.charge(usage).total,
+        proposed: compared.proposed.charge(usage).total,
+      })
+    }
+  }
+
+  totals
+}
+
 // Passes on each row with its current and proposed totals.
 fn Proposal.each_pair(self, batch: Batch, add: fn(Row, Cents, Cents)) {
-  (current, slots) = batch.charge(@current, @month_days)
-  (proposed, _) = batch.charge(@proposed, @month_days)
+  var groups = Groups()
+  groups.fill(batch)
+  totals = @charge(batch, groups)
   for index, row in batch.rows {
-    add(row, current[row.plan].total(slots[index]), proposed[row.plan].total(slots[index]))
+    slot = groups.slots[index]
+    block = totals[slot / lanes]
+    add(row, block.current[slot % lanes], block.proposed[slot % lanes])
   }
 }
 

@@ -6,7 +6,7 @@ fn flat_rate(price: Str) -> PriceList {
 fn summary_of(units: [Int], current: Str, proposed: Str) -> List<Text> {
   rows = List.filled_by(units.size, i => "c{i},p,{units[i]},30\n").join("")
   batches = usage.read("customer,plan,units,days\n{rows}", 30, batch_bytes: each(1, 40, 1000))
-  proposal = Proposal { current: flat_rate(current), proposed: flat_rate(proposed), month_days: 30 }
+  proposal = Proposal(flat_rate(current), flat_rate(proposed), 30)
   proposal.summary(batches).lines().map(line => Text(line))
 }
 

@@ -1,6 +1,9 @@
 // Writes itemized bills as CSV.
+import cpu/simd512
 import ./bill { Line, MonthDays }
 import ./cells
+import ./charges { Block, Tariff, lanes }
+import ./groups { Groups }
 import ./prices { Plan, PriceList }
 import ./usage { Batch }
 
@@ -38,28 +41,65 @@ fn Frames.of_line(self, line: Line) -> read Frame {
   }
 }
 
-// Every plan in the batch must be in the price list.
-pub fn write_bills(batch: Batch, price_list: PriceList, month_days: MonthDays) -> List<u8> {
-  (charged, slots) = batch.charge(price_list, month_days)
-  frames = batch.plans.map(name => Frames(name, prices.listed_plan(price_list, name)))
-  var out = List<u8>()
-  for index, row in batch.rows {
-    customer = batch.customer(row)
-    frame = frames[row.plan]
-    var units = 0, cents = 0
-    charged[row.plan].each_line(slots[index], line => {
-      add_row(edit out, customer, frame.of_line(line), line.units, line.cents)
-      units += line.units
-      cents += line.cents
-    })
+data BilledPlan { tariff: Tariff, frames: Frames }
 
-    total = charged[row.plan].total(slots[index])
-    if cents != total { panic("a bill's lines don't add up to its total") }
-    if units != row.units { panic("a bill's lines don't count each unit once") }
-    add_row(edit out, customer, frame.total, units, total)
+// A price list that's ready to bill with.
+pub type Biller { plans: Map<Text, BilledPlan> }
+
+pub fn Biller.new(price_list: PriceList, month_days: MonthDays) -> Biller {
+  var plans = Map<Text, BilledPlan>()
+  for name, plan in price_list {
+    plans[name] = BilledPlan { tariff: Tariff(plan, month_days), frames: Frames(name, plan) }
+  }
+
+  Biller { plans }
+}
+
+simd fn Biller.charge(self, batch: Batch, groups: Groups) -> List<Block> {
+  simd512.enable()  // AVX-512 takes about half the time of AVX2, where the processor has it.
+  var blocks = List<Block>()
+  for plan in 0..batch.plans.size {
+    tariff = prices.listed(@plans, batch.plans.key_at(plan)).tariff
+    (first, end) = groups.blocks_of(plan)
+    for usage in groups.blocks[first..end] { blocks.push(tariff.charge(usage)) }
+  }
+
+  blocks
+}
+
+// Every plan in the batch must be in the price list.
+pub fn Biller.write_bills(self, batch: Batch) -> List<u8> {
+  var groups = Groups(), out = List<u8>()
+  groups.fill(batch)
+  blocks = @charge(batch, groups)
+  positions = batch.plans.map(name => @plans.position(name) else panic("it was charged"))
+  for index, row in batch.rows {
+    slot = groups.slots[index]
+    @plans.value_at(positions[row.plan])
+      .add_bill(edit out, batch.customer(row), row.units, blocks[slot / lanes], slot % lanes)
   }
 
   out
+}
+
+fn BilledPlan.add_bill(
+  self,
+  edit out: List<u8>,
+  customer: [u8],
+  used: Int,
+  block: Block,
+  k: charges.Lane,
+) {
+  var units = 0, cents = 0
+  @tariff.each_line(block, k, line => {
+    add_row(edit out, customer, @frames.of_line(line), line.units, line.cents)
+    units += line.units
+    cents += line.cents
+  })
+
+  if cents != block.total[k] { panic("a bill's lines don't add up to its total") }
+  if units != used { panic("a bill's lines don't count each unit once") }
+  add_row(edit out, customer, @frames.total, units, cents)
 }
 
 fn add_row(edit out: List<u8>, customer: [u8], frame: Frame, units: Int, cents: Int) {

@@ -58,21 +58,19 @@ fn bill_customers(usage_file: cli.File, prices_file: cli.File, options: Options)
   for input in [usage_file, prices_file] { refuse_to_overwrite(input, options.out) }
   month_days = options.month_days()
   batches = read_usage(usage_file, month_days)
-  price_list = read_prices(prices_file, batches, usage_file)
-  write_table(options.out, itemize.header, batches, batch => {
-    itemize.write_bills(batch, price_list, month_days)
-  })
+  biller = itemize.Biller(read_prices(prices_file, batches, usage_file), month_days)
+  write_table(options.out, itemize.header, batches, batch => biller.write_bills(batch))
 }
 
 fn compare_prices(usage_file: cli.File, current: cli.File, proposed: cli.File, options: Options) {
   for input in [usage_file, current, proposed] { refuse_to_overwrite(input, options.out) }
   month_days = options.month_days()
   batches = read_usage(usage_file, month_days)
-  proposal = compare.Proposal {
-    current: read_prices(current, batches, usage_file),
-    proposed: read_prices(proposed, batches, usage_file),
+  proposal = compare.Proposal(
+    read_prices(current, batches, usage_file),
+    read_prices(proposed, batches, usage_file),
     month_days,
-  }
+  )
 
   write_table(options.out, compare.header, batches, batch => proposal.write_rows(batch))
   io.print_error(proposal.summary(batches))

@@ -33,8 +33,9 @@ pub data Plan { allowance: Units, minimum: Cents, cap: Cents?, pricing: Pricing,
 
 pub type PriceList = Map<Text, Plan>
 
-pub fn listed_plan(price_list: PriceList, name: Str) -> read Plan {
-  price_list.get(name) else panic("plans are checked before anyone is charged")
+// Finds what has been worked out for a plan of the price list.
+pub fn listed<T>(by_plan: Map<Text, T>, name: Str) -> read T {
+  by_plan.get(name) else panic("plans are checked before anyone is charged")
 }
 
 pub table Flaw      | message: Str {

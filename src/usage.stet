@@ -9,7 +9,6 @@ import cpu/simd512
 import csv/split
 import ./bill { Days, MonthDays, Usage }
 import ./cells
-import ./charges { Charges }
 import ./prices { PriceList, Units }
 
 // A batch of this much input stays in a core's cache while it's charged and written.
@@ -45,8 +44,6 @@ pub const padding = 96
 // The customer is in the batch's text, and `plan` is a position in the batch's plans.
 pub data Row { name_start: Size, name_size: Size, units: Units, days: u8, plan: u32 }
 
-pub fn Row.usage(self) -> Usage { Usage { units: @units, days: @days } }
-
 // From this row on, each row is on the line after the one before.
 data LineMark { row: Size, line: Int }
 
@@ -66,27 +63,6 @@ pub fn Batch.customer(self, row: Row) -> [u8] {
 pub fn Batch.line_of(self, row: Size) -> Int {
   mark = @marks[@marks.partition_point(mark => mark.row <= row) - 1]
   mark.line + (row - mark.row)
-}
-
-// Returns the charges of each plan, and each row's slot in them. Every plan in the batch must be in
-// the price list.
-pub fn Batch.charge(
-  self,
-  price_list: PriceList,
-  month_days: MonthDays,
-) -> (List<Charges>, List<Size>) {
-  var groups = List.filled(@plans.size, List<Usage>()), slots = List<Size>()
-  for row in @rows {
-    slots.push(groups[row.plan].size)
-    groups[row.plan].push(row.usage())
-  }
-
-  charged = List.filled_by(groups.size, group => {
-    plan = prices.listed_plan(price_list, @plans.key_at(group))
-    charges.compute(plan, month_days, groups[group])
-  })
-
-  (charged, slots)
 }
 
 pub data UnlistedPlan { line: Int, name: Text }

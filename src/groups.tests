@@ -1,0 +1,17 @@
+import sim
+import ./samples
+
+test "each row has a slot of its own, among its plan's blocks" (_seed: u8) {
+  var groups = Groups()
+  for batch in usage.read(samples.any_usage_file(Sim.below(60)), 30, batch_bytes: 1000) {
+    groups.fill(batch)
+    expect Set.of(groups.slots[..batch.rows.size]).size == batch.rows.size
+    for index, row in batch.rows {
+      slot = Int(groups.slots[index])
+      (first, end) = groups.blocks_of(row.plan)
+      block = groups.blocks[slot / lanes]
+      expect first <= slot / lanes < end
+      expect (block.units[slot % lanes], block.days[slot % lanes]) == (row.units, Int(row.days))
+    }
+  }
+}
