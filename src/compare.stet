@@ -1,12 +1,12 @@
 // Compares what each customer pays now with what they'd pay under a proposed price list.
-import parallel
 import cpu/simd512
 import ./bill { MonthDays }
 import ./cells
 import ./charges { Tariff, lanes }
 import ./groups { Groups }
+import ./page { Page }
 import ./prices { Cents, PriceList }
-import ./usage { Batch, Row }
+import ./usage { Batch }
 
 pub const header = "customer,plan,units,current,proposed,change,outcome\n"
 
@@ -39,11 +39,11 @@ fn outcome(current: Cents, proposed: Cents) -> Outcome {
   if proposed < current { :gains } else if proposed > current { :loses } else { :same }
 }
 
-data Totals { current: [Int; lanes], proposed: [Int; lanes] }
+pub data Totals { current: [Int; lanes], proposed: [Int; lanes] }
 
-simd fn Proposal.charge(self, batch: Batch, groups: Groups) -> List<Totals> {
+simd fn Proposal.charge(self, batch: Batch, groups: Groups, edit totals: List<Totals>) {
   simd512.enable()
-  var totals = List<Totals>()
+  totals.clear()
   for plan in 0..batch.plans.size {
     compared = prices.listed(@plans, batch.plans.key_at(plan))
     (first, end) = groups.blocks_of(plan)
@@ -54,26 +54,24 @@ simd fn Proposal.charge(self, batch: Batch, groups: Groups) -> List<Totals> {
       })
     }
   }
-
-  totals
 }
 
-// Passes on each row with its current and proposed totals.
-fn Proposal.each_pair(self, batch: Batch, add: fn(Row, Cents, Cents)) {
-  var groups = Groups()
-  groups.fill(batch)
-  totals = @charge(batch, groups)
+pub fn Proposal.write_rows(
+  self,
+  batch: Batch,
+  groups: Groups,
+  edit totals: List<Totals>,
+  edit page: Page,
+) -> Tally {
+  @charge(batch, groups, edit totals)
+  plan_cells = batch.plans.map(name => ",{cells.text_cell(name)},")
+  var out = List<u8>(), tally = Tally {}
   for index, row in batch.rows {
     slot = groups.slots[index]
-    block = totals[slot / lanes]
-    add(row, block.current[slot % lanes], block.proposed[slot % lanes])
-  }
-}
-
-pub fn Proposal.write_rows(self, batch: Batch) -> List<u8> {
-  plan_cells = batch.plans.map(name => ",{cells.text_cell(name)},")
-  var out = List<u8>()
-  @each_pair(batch, (row, current, proposed) => {
+    current = totals[slot / lanes].current[slot % lanes]
+    proposed = totals[slot / lanes].proposed[slot % lanes]
+    tally.add(batch.customer(row), current, proposed)
+    out.clear()
     out.extend(batch.customer(row))
     out.extend(plan_cells[row.plan])
     out.extend_number(row.units, 10)
@@ -83,13 +81,14 @@ pub fn Proposal.write_rows(self, batch: Batch) -> List<u8> {
     }
 
     out.extend(outcome(current, proposed).last_cell)
-  })
+    page.add(out)
+  }
 
-  out
+  tally
 }
 
 // The customers who gain, or those who lose. A sum of many bills may not fit in an Int.
-data Side { count: Int = 0, cents: i128 = 0, most: Int = 0, most_for: List<u8> = [] }
+pub data Side { count: Int = 0, cents: i128 = 0, most: Int = 0, most_for: List<u8> = [] }
 
 // Adds customers who come later in the file, so that the first of them wins a tie.
 fn Side.add(edit self, count: Int, cents: i128, most: Int, most_for: [u8]) {
@@ -110,7 +109,7 @@ fn Side.describe(self, direction: Str) -> Text {
   "{customers}, paying {dollars(@cents)} {direction} in all. {most}"
 }
 
-data Tally {
+pub data Tally {
   gains: Side = Side {},
   loses: Side = Side {},
   same: Int = 0,
@@ -118,40 +117,34 @@ data Tally {
   proposed: i128 = 0,
 }
 
-fn Proposal.tally(self, batch: Batch) -> Tally {
-  var tally = Tally {}
-  @each_pair(batch, (row, current, proposed) => {
-    tally.current += current
-    tally.proposed += proposed
-    difference = (proposed - current).abs()
-    match outcome(current, proposed) {
-      :gains => tally.gains.add(1, difference, difference, batch.customer(row))
-      :loses => tally.loses.add(1, difference, difference, batch.customer(row))
-      :same => tally.same += 1
-    }
-  })
+fn Tally.add(edit self, customer: [u8], current: Cents, proposed: Cents) {
+  @current += current
+  @proposed += proposed
+  difference = (proposed - current).abs()
+  match outcome(current, proposed) {
+    :gains => @gains.add(1, difference, difference, customer)
+    :loses => @loses.add(1, difference, difference, customer)
+    :same => @same += 1
+  }
+}
 
-  tally
+pub fn Tally.join(edit self, later: Tally) {
+  @gains.join(later.gains)
+  @loses.join(later.loses)
+  @same += later.same
+  @current += later.current
+  @proposed += later.proposed
 }
 
 // A few lines for a person to read, with no line break after the last.
-pub fn Proposal.summary(self, batches: [Batch]) -> Text {
-  var all = Tally {}
-  for tally in parallel.map(batches, batch => @tally(batch)) {
-    all.gains.join(tally.gains)
-    all.loses.join(tally.loses)
-    all.same += tally.same
-    all.current += tally.current
-    all.proposed += tally.proposed
-  }
-
-  change = all.proposed - all.current
+pub fn Tally.summary(self) -> Text {
+  change = @proposed - @current
   signed_change = if change < 0 { "-{dollars(-change)}" } else { "+{dollars(change)}" }
   """
-    Gain:    {all.gains.describe("less")}
-    Lose:    {all.loses.describe("more")}
-    Same:    {all.same.with_noun("customer", "customers")}
-    Revenue: {dollars(all.current)} now, {dollars(all.proposed)} proposed ({signed_change})
+    Gain:    {@gains.describe("less")}
+    Lose:    {@loses.describe("more")}
+    Same:    {@same.with_noun("customer", "customers")}
+    Revenue: {dollars(@current)} now, {dollars(@proposed)} proposed ({signed_change})
     """
 }
 

@@ -7,7 +7,13 @@ fn summary_of(units: [Int], current: Str, proposed: Str) -> List<Text> {
   rows = List.filled_by(units.size, i => "c{i},p,{units[i]},30\n").join("")
   batches = usage.read("customer,plan,units,days\n{rows}", 30, batch_bytes: each(1, 40, 1000))
   proposal = Proposal(flat_rate(current), flat_rate(proposed), 30)
-  proposal.summary(batches).lines().map(line => Text(line))
+  var tally = Tally {}, groups = Groups(), totals = List<Totals>(), page = Page {}
+  for batch in batches {
+    groups.fill(batch)
+    tally.join(proposal.write_rows(batch, groups, edit totals, edit page))
+  }
+
+  tally.summary().lines().map(line => Text(line))
 }
 
 test "the first customer wins a tie for the largest change" {

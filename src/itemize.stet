@@ -4,6 +4,7 @@ import ./bill { Line, MonthDays }
 import ./cells
 import ./charges { Block, Tariff, lanes }
 import ./groups { Groups }
+import ./page { Page }
 import ./prices { Plan, PriceList }
 import ./usage { Batch }
 
@@ -55,31 +56,34 @@ pub fn Biller.new(price_list: PriceList, month_days: MonthDays) -> Biller {
   Biller { plans }
 }
 
-simd fn Biller.charge(self, batch: Batch, groups: Groups) -> List<Block> {
+simd fn Biller.charge(self, batch: Batch, groups: Groups, edit blocks: List<Block>) {
   simd512.enable()  // AVX-512 takes about half the time of AVX2, where the processor has it.
-  var blocks = List<Block>()
+  blocks.clear()
   for plan in 0..batch.plans.size {
     tariff = prices.listed(@plans, batch.plans.key_at(plan)).tariff
     (first, end) = groups.blocks_of(plan)
     for usage in groups.blocks[first..end] { blocks.push(tariff.charge(usage)) }
   }
-
-  blocks
 }
 
 // Every plan in the batch must be in the price list.
-pub fn Biller.write_bills(self, batch: Batch) -> List<u8> {
-  var groups = Groups(), out = List<u8>()
-  groups.fill(batch)
-  blocks = @charge(batch, groups)
+pub fn Biller.write_bills(
+  self,
+  batch: Batch,
+  groups: Groups,
+  edit blocks: List<Block>,
+  edit page: Page,
+) {
+  @charge(batch, groups, edit blocks)
   positions = batch.plans.map(name => @plans.position(name) else panic("it was charged"))
+  var out = List<u8>()
   for index, row in batch.rows {
     slot = groups.slots[index]
+    out.clear()
     @plans.value_at(positions[row.plan])
       .add_bill(edit out, batch.customer(row), row.units, blocks[slot / lanes], slot % lanes)
+    page.add(out)
   }
-
-  out
 }
 
 fn BilledPlan.add_bill(

@@ -2,14 +2,15 @@
 import cli
 import io
 import json
-import parallel
 import system
 import time
 import ./bill { MonthDays }
-import ./compare
+import ./compare { Tally }
 import ./itemize
+import ./output
 import ./prices { PriceList }
 import ./repeats
+import ./reports { Report, Shelf, Spares }
 import ./usage { Batch }
 
 // Turns a month of metered usage into itemized bills, and compares price lists.
@@ -33,9 +34,6 @@ table Trouble | exit_code: u8 {
 
 data Failure { trouble: Trouble, message: Text }
 
-// This many batches are written out before the next are started, to limit the memory they take.
-const batches_at_once = 32
-
 fn main() -> u8 {
   command = cli.read<Command>("billing") catch e { return cli.report(e) }
   run(command) catch failure {
@@ -47,10 +45,12 @@ fn main() -> u8 {
 }
 
 fn run(command: Command) {
-  match command {
-    :bill(usage_file, prices_file, options) => bill_customers(usage_file, prices_file, options)
-    :compare(usage_file, current, proposed, options) =>
-      compare_prices(usage_file, current, proposed, options)
+  with Spares = Shelf {} {
+    match command {
+      :bill(usage_file, prices_file, options) => bill_customers(usage_file, prices_file, options)
+      :compare(usage_file, current, proposed, options) =>
+        compare_prices(usage_file, current, proposed, options)
+    }
   }
 }
 
@@ -59,7 +59,7 @@ fn bill_customers(usage_file: cli.File, prices_file: cli.File, options: Options)
   month_days = options.month_days()
   batches = read_usage(usage_file, month_days)
   biller = itemize.Biller(read_prices(prices_file, batches, usage_file), month_days)
-  write_table(options.out, itemize.header, batches, batch => biller.write_bills(batch))
+  _ = write_report(:bills(biller), batches, options.out)
 }
 
 fn compare_prices(usage_file: cli.File, current: cli.File, proposed: cli.File, options: Options) {
@@ -72,8 +72,7 @@ fn compare_prices(usage_file: cli.File, current: cli.File, proposed: cli.File, o
     month_days,
   )
 
-  write_table(options.out, compare.header, batches, batch => proposal.write_rows(batch))
-  io.print_error(proposal.summary(batches))
+  io.print_error(write_report(:comparison(proposal), batches, options.out).summary())
 }
 
 fn Options.month_days(self) -> MonthDays { @month.last_day().day }
@@ -127,13 +126,8 @@ fn read_prices(file: cli.File, batches: [Batch], usage_file: cli.File) -> PriceL
   price_list
 }
 
-fn write_table(out: cli.File?, header: Str, batches: [Batch], rows_of: pure fn(Batch) -> List<u8>) {
-  io.save_or_print(out?.path(), add => {
-    add(header)
-    for some_batches in batches.chunks(batches_at_once) {
-      for rows in parallel.map(some_batches, batch => rows_of(batch)) { add(rows) }
-    }
-  }) catch e {
+fn write_report(report: Report, batches: [Batch], out: cli.File?) -> Tally {
+  output.write(report, batches, out?.path()) catch e {
     fail Failure { trouble: :output_lost, message: "the output wasn't written: {e}" }
   }
 }

@@ -10,3 +10,9 @@ diff "$example/bills.csv" bills.csv
 # Usage may come through a pipe.
 cat "$example/usage.csv" | "$PROGRAM" bill /dev/stdin "$example/current.json" -m 2026-11 > piped.csv
 diff bills.csv piped.csv
+
+# A reader that leaves early ends the command quietly, as it would any other.
+{ echo customer,plan,units,days; seq -f 'c%g,starter,12500,30' 20000; } > many.csv
+{ "$PROGRAM" bill many.csv "$example/current.json" -m 2026-11 2> errors || echo $? > code; } | head -1
+test "$(cat code)" = 141
+test ! -s errors

@@ -1,0 +1,56 @@
+// Writes a report's sections in order, while other cores work on the ones that follow.
+import cores
+import io
+import ./compare { Tally }
+import ./reports { Report, Section, Spares }
+import ./usage { Batch }
+
+// This many batches are written out before the next are started, to limit the memory they take.
+const batches_at_once = 32
+
+pub fn write(report: Report, batches: [Batch], out: Path?) -> Tally {
+  if out is none { return print(report, batches) }
+
+  // Only this core may call `add`, so here the cores take turns with the writing.
+  var tally = Tally {}
+  io.save_or_print(out, add => {
+    add(report.header())
+    for some_batches in batches.chunks(batches_at_once) {
+      for section in take cores.map(some_batches, batch => section_of(report, batch)) {
+        add(section.page.bytes())
+        finish(section, edit tally)
+      }
+    }
+  })
+
+  tally
+}
+
+fn print(report: Report, batches: [Batch]) -> Tally {
+  print_now(report.header())
+  cores.fold(
+    batches,
+    :in_order,
+    Tally {},
+    batch => section_of(report, batch),
+    (edit tally, take section) => {
+      print_now(section.page.bytes())
+      finish(section, edit tally)
+    },
+  )
+}
+
+// Unlike `io.write_stdout`, this lets a closed pipe end the program in the usual way.
+fn print_now(bytes: [u8]) {
+  Stdout.write(bytes)
+  if Stdout.flush() is :failed(reason) { fail io.Error { path: "standard output", reason } }
+}
+
+fn section_of(report: Report, batch: Batch) -> Section {
+  reports.with_workspace((edit workspace) => report.section(batch, edit workspace))
+}
+
+fn finish(take section: Section, edit tally: Tally) {
+  tally.join(section.tally)
+  Spares.return_page(take section.page)
+}
