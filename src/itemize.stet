@@ -1,12 +1,18 @@
 // Writes itemized bills as CSV.
+part quick_bills
+
 import cpu/simd512
 import ./bill { Line, MonthDays }
 import ./cells
-import ./charges { Block, Tariff, lanes }
+import ./charges { Block, Lanes, Tariff, lanes }
 import ./groups { Groups }
+import ./numerals {
+  Amounts, Numerals, ShortCents, ShortNumber, Snippet, max_short_cents, max_short_number, snippet,
+  spell, spell_amounts,
+}
 import ./page { Page }
 import ./prices { Plan, PriceList }
-import ./usage { Batch }
+import ./usage { Batch, Row }
 
 pub const header = "customer,plan,item,units,unit_price,amount\n"
 
@@ -42,27 +48,30 @@ fn Frames.of_line(self, line: Line) -> read Frame {
   }
 }
 
-data BilledPlan { tariff: Tariff, frames: Frames }
+data BilledPlan { tariff: Tariff, frames: Frames, first_tier_text: Size? = none }
 
 // A price list that's ready to bill with.
-pub type Biller { plans: Map<Text, BilledPlan> }
+pub type Biller { plans: Map<Text, BilledPlan>, tiers: List<TierText> }
 
 pub fn Biller.new(price_list: PriceList, month_days: MonthDays) -> Biller {
-  var plans = Map<Text, BilledPlan>()
+  var plans = Map<Text, BilledPlan>(), tiers = List<TierText>()
   for name, plan in price_list {
-    plans[name] = BilledPlan { tariff: Tariff(plan, month_days), frames: Frames(name, plan) }
+    var billed = BilledPlan { tariff: Tariff(plan, month_days), frames: Frames(name, plan) }
+    if billed.tier_texts() is some(texts) {
+      billed.first_tier_text = tiers.size
+      tiers.extend(texts)
+    }
+
+    plans[name] = billed
   }
 
-  Biller { plans }
+  Biller { plans, tiers }
 }
 
-simd fn Biller.charge(self, batch: Batch, groups: Groups, edit blocks: List<Block>) {
+simd fn BilledPlan.charge(self, usage: [Lanes], edit blocks: List<SpelledBlock>) {
   simd512.enable()  // AVX-512 takes about half the time of AVX2, where the processor has it.
-  blocks.clear()
-  for plan in 0..batch.plans.size {
-    tariff = prices.listed(@plans, batch.plans.key_at(plan)).tariff
-    (first, end) = groups.blocks_of(plan)
-    for usage in groups.blocks[first..end] { blocks.push(tariff.charge(usage)) }
+  for vector in usage {
+    blocks.push(spell_block(vector, @tariff.charge(vector), @first_tier_text))
   }
 }
 
@@ -71,18 +80,36 @@ pub fn Biller.write_bills(
   self,
   batch: Batch,
   groups: Groups,
-  edit blocks: List<Block>,
+  edit blocks: List<SpelledBlock>,
   edit page: Page,
 ) {
-  @charge(batch, groups, edit blocks)
-  positions = batch.plans.map(name => @plans.position(name) else panic("it was charged"))
-  var out = List<u8>()
-  for index, row in batch.rows {
-    slot = groups.slots[index]
-    out.clear()
-    @plans.value_at(positions[row.plan])
-      .add_bill(edit out, batch.customer(row), row.units, blocks[slot / lanes], slot % lanes)
-    page.add(out)
+  blocks.clear()
+  for plan in 0..batch.plans.size {
+    (first, end) = groups.blocks_of(plan)
+    prices.listed(@plans, batch.plans.key_at(plan)).charge(groups.blocks[first..end], edit blocks)
+  }
+
+  slots = groups.slots[..batch.rows.size]
+  var next: Size = 0, bill = List<u8>()
+  loop {
+    page.make_room(room_for_bill(0))
+    (next, page.size) = write_quick_bills(
+      @tiers,
+      batch.text,
+      batch.rows,
+      slots,
+      blocks,
+      next,
+      edit page.buffer,
+      page.size,
+    )
+    row = batch.rows.get(next) else break
+    plan = prices.listed(@plans, batch.plans.key_at(row.plan))
+    block = blocks[slots[next] / lanes].charges
+    bill.clear()
+    plan.add_bill(edit bill, batch.customer(row), row.units, block, slots[next] % lanes)
+    page.add(bill)
+    next += 1
   }
 }
 

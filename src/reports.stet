@@ -1,8 +1,7 @@
 // What a command makes of each batch, and the memory that it does that in.
-import ./charges { Block }
 import ./compare { Proposal, Tally, Totals }
 import ./groups { Groups }
-import ./itemize { Biller }
+import ./itemize { Biller, SpelledBlock }
 import ./page { Page }
 import ./usage { Batch }
 
@@ -34,7 +33,7 @@ pub fn Report.section(self, batch: Batch, edit workspace: Workspace) -> Section 
 
 pub data Workspace {
   groups: Groups = Groups(),
-  blocks: List<Block> = [],
+  blocks: List<SpelledBlock> = [],
   totals: List<Totals> = [],
 }
 

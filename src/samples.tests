@@ -1,6 +1,6 @@
 // Plans and usage files for the tests of several modules.
 import sim
-import ./prices { Plan, Pricing, Tier, max_cents, max_price, max_units }
+import ./prices { Plan, PriceList, Pricing, Tier, max_cents, max_price, max_units }
 
 // The first 1,000 billable units cost 10 cents each, the next 4,000 cost 5, and the rest half a
 // cent.
@@ -74,4 +74,24 @@ pub fn any_usage_file(rows: Int) -> Text {
 fn any_spelling(cell: Str) -> Text {
   needs_quotes = cell.has(',') or cell.has('"') or cell.has('\n')
   if needs_quotes or Sim.below(20) == 0 { "\"{cell.replace("\"", "\"\"")}\"" } else { cell }
+}
+
+pub fn usage_file(rows: [Text]) -> Text { "customer,plan,units,days\n{rows.join("\n")}\n" }
+
+// Has every plan that `any_usage_file` uses. Half of them are like real ones, with small numbers.
+pub fn any_price_list() -> PriceList {
+  Map.of(plan_names, name => {
+    minimum = any_number(1000)
+    small = Plan {
+      ..three_tiers(sim.one_of(Pricing.all)),
+      minimum,
+      cap: minimum + any_number(1_000_000),
+    }
+
+    (name, if Sim.below(2) == 0 { small } else { any_plan() })
+  })
+}
+
+pub fn dollars(cents: Int) -> Text {
+  "{if cents < 0 { "-" } else { "" }}{cents.abs() / 100}.{(cents.abs() % 100).zero_pad(2)}"
 }

@@ -1,0 +1,76 @@
+import ./bill { Usage }
+import ./plain
+import ./prices { Tier, max_units }
+import ./samples
+
+// The plain version's bills, written a cell at a time.
+fn plain_bills(batch: Batch, price_list: PriceList) -> List<u8> {
+  var out = List<u8>()
+  for row in batch.rows {
+    name = batch.plans.key_at(row.plan)
+    plan = price_list[name]
+    start = "{batch.customer(row).utf8_lossy()},{cells.text_cell(name)}"
+    bill = plain.bill_for(plan, 30, Usage { units: row.units, days: row.days })
+    for line in bill.lines {
+      (item, price) = match line.item {
+        :allowance => (Text("allowance"), Text("0.00"))
+        :tier(index) => ("tier {index + 1}", cells.price_cell(plan.tiers[index].price))
+        :minimum => ("minimum", "")
+        :cap => ("cap", "")
+      }
+
+      out.extend("{start},{item},{line.units},{price},{samples.dollars(line.cents)}\n")
+    }
+
+    out.extend("{start},total,{row.units},,{samples.dollars(bill.total)}\n")
+  }
+
+  out
+}
+
+fn expect_plain_bills(file: Str, price_list: PriceList) {
+  biller = Biller(price_list, 30)
+  var groups = Groups(), blocks = List<SpelledBlock>(), page = Page {}
+  for batch in usage.read(file, 30, batch_bytes: 2000) {
+    groups.fill(batch)
+    page.size = 0
+    biller.write_bills(batch, groups, edit blocks, edit page)
+    expect page.bytes().utf8_lossy() == plain_bills(batch, price_list).utf8_lossy()
+  }
+}
+
+test "generated bills are the plain version's, byte for byte" (rows: u8) {
+  file = samples.any_usage_file(rows % 64)
+  price_list = samples.any_price_list()
+  trace((file, price_list))
+  expect_plain_bills(file, price_list)
+}
+
+test "names and numbers at the limits of the quick way are written in full" {
+  plan = Plan { ..samples.three_tiers(each(:graduated, :volume)), minimum: 10, cap: 20_000 }
+  for size in 1..70 {
+    name = "n".repeat(size)
+    rows = ["{name},p,0,30", "{name},p,99999999,1", "c,p,100000000,30", "c,{name},6000,30"]
+    expect_plain_bills(samples.usage_file(rows), Map.of_pairs([("p", plan), (name, plan)]))
+  }
+
+  // At a dollar a unit, this crosses 2^32 cents.
+  costly = Plan { ..plan, tiers: [Tier { above: 0, up_to: max_units, price: 1_000_000 }] }
+  rows: List<Text> = ["a,p,42949772,30", "b,p,42949773,30"]
+  expect_plain_bills(
+    samples.usage_file(rows),
+    Map.of_pairs([("p", Plan { ..costly, cap: each(none, 10) })]),
+  )
+}
+
+test "a bill may have hundreds of lines" {
+  tiers = List.filled_by(300, i => Tier {
+    above: i,
+    up_to: if i < 299 { i + 1 } else { max_units },
+    price: i,
+  })
+
+  plan = Plan { ..samples.three_tiers(:graduated), tiers }
+  rows = List.filled_by(9, i => "c{i},p,{i * 53},30")
+  expect_plain_bills(samples.usage_file(rows), Map.of_pairs([("p", plan)]))
+}

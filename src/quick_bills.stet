@@ -1,0 +1,171 @@
+// The quick way to write a bill, from text that's prepared for each tier and numbers that are
+// spelled in vectors. It leaves a bill to `add_bill` if a name or a number is too long.
+part of itemize
+
+const longest_name = 64
+const longest_frame = 64
+
+// No line takes more room than this, even with sizes as large as their types allow.
+const line_room = 1536
+
+// The charges of eight customers, and their numbers as text.
+pub data SpelledBlock {
+  charges: Block,
+  // A position in the Biller's `tiers`, or -1 if the bill is too long for the quick way.
+  tier_text: [Int; lanes],
+  units: Numerals,
+  free: Numerals,
+  tier_units: Numerals,
+  tier_cents: Amounts,
+  adjustment: Amounts,
+  total: Amounts,
+}
+
+// All the text for a bill that ends in one tier. Each part starts just after the customer.
+data TierText {
+  allowance: Snippet<longest_frame>,
+  tier: Snippet<longest_frame>,
+  price: Snippet<16>,
+  adjustments: [Snippet<longest_frame>; 2],  // for the minimum, and for the cap
+  total: Snippet<longest_frame>,
+  // The lines of the full tiers below are the last `full_count` before this tier's own.
+  full_line: Snippet<longest_frame>,
+  full_count: Size,
+  full_units: Int,
+  full_cents: Int,
+}
+
+// Returns none if any of the plan's text is too long.
+fn BilledPlan.tier_texts(self) -> List<TierText>? {
+  var texts = List<TierText>(), full_count = 0, full_units = 0, full_cents = 0
+  for index, frame in @frames.tiers {
+    // No bill has the last tier as a full one.
+    full_tier = if index + 1 < @frames.tiers.size { @tariff.full_tiers.get(index) } else { none }
+    var full_line = List<u8>()
+    if full_tier is some(line) { add_row(edit full_line, "", frame, line.units, line.cents) }
+    texts.push(TierText {
+      allowance: try snippet<longest_frame>(@frames.allowance.before),
+      tier: try snippet<longest_frame>(frame.before),
+      price: try snippet<16>(frame.after),
+      adjustments: [
+        try snippet<longest_frame>("{@frames.minimum.before}0{@frames.minimum.after}"),
+        try snippet<longest_frame>("{@frames.cap.before}0{@frames.cap.after}-"),
+      ],
+      total: try snippet<longest_frame>(@frames.total.before),
+      full_line: try snippet<longest_frame>(full_line),
+      full_count,
+      full_units,
+      full_cents,
+    })
+
+    if full_tier is some(line) {
+      full_count += 1
+      full_units += line.units
+      full_cents += line.cents
+    }
+  }
+
+  texts
+}
+
+inline fn spell_block(usage: Lanes, charges: Block, first_tier_text: Size?) -> SpelledBlock {
+  var tier_text = [0; lanes]
+  var units: [ShortNumber; lanes] = [0; lanes], free = copy units, tier_units = copy units
+  var tier_cents: [ShortCents; lanes] = [0; lanes]
+  var adjustment = copy tier_cents
+  var total = copy tier_cents
+  has_text = first_tier_text is not none
+  first = first_tier_text else 0
+  for k in 0..lanes {
+    is_short = has_text
+      & (usage.units[k] <= max_short_number)
+      & (max(charges.subtotal[k], charges.total[k]) <= max_short_cents)
+    tier_text[k] = if is_short { first + charges.tier[k] } else { -1 }
+    units[k] = if is_short { usage.units[k] } else { 0 }
+    free[k] = if is_short { charges.free[k] } else { 0 }
+    tier_units[k] = if is_short { charges.tier_units[k] } else { 0 }
+    tier_cents[k] = if is_short { charges.tier_cents[k] } else { 0 }
+    adjustment[k] = if is_short { (charges.total[k] - charges.subtotal[k]).abs() } else { 0 }
+    total[k] = if is_short { charges.total[k] } else { 0 }
+  }
+
+  SpelledBlock {
+    charges,
+    tier_text,
+    units: spell(units),
+    free: spell(free),
+    tier_units: spell(tier_units),
+    tier_cents: spell_amounts(tier_cents, '\n'),
+    adjustment: spell_amounts(adjustment, '\n'),
+    total: spell_amounts(total, '\n'),
+  }
+}
+
+// Writes bills from row `first` on, until one is too long or may not fit. Returns that row, and
+// where the output ends.
+simd fn write_quick_bills(
+  tiers: [TierText],
+  text: [u8],
+  rows: [Row],
+  slots: [u32],
+  blocks: [SpelledBlock],
+  first: Size,
+  edit out: [u8],
+  start: Size,
+) -> (Size, Size) {
+  require slots.size == rows.size
+
+  simd512.enable()
+  var at = start
+  for index in first..rows.size {
+    row = rows[index]
+    block = blocks[slots[index] / lanes]
+    k = slots[index] % lanes
+    position = block.tier_text[k]
+    if position < 0 or row.name_size > longest_name { return (index, at) }
+    tier = tiers[position]
+    if at + room_for_bill(tier.full_count) > out.size { return (index, at) }
+
+    var name = Snippet<longest_name> { bytes: [0; longest_name], size: u8(row.name_size) }
+    name.bytes.copy_from(text[row.name_start..row.name_start + longest_name])
+    charges = block.charges
+    adjustment = charges.total[k] - charges.subtotal[k]
+    if tier.full_cents + charges.tier_cents[k] + adjustment != charges.total[k] {
+      panic("a bill's lines don't add up to its total")
+    }
+
+    if charges.free[k] + tier.full_units + charges.tier_units[k] != row.units {
+      panic("a bill's lines don't count each unit once")
+    }
+
+    // Which lines a bill has is hard to predict. So each is written, and then kept or written over.
+    edit top = out[at..at + line_room]
+    var end = block.free.put(k, edit top, tier.allowance.put(edit top, name.put(edit top, 0)))
+    top[end..end + 16].copy_from(",0.00,0.00\n     ")
+    at += (end + 11) * Int(charges.free[k] > 0)
+
+    for lower in tiers[position - tier.full_count..position] {
+      edit middle = out[at..at + line_room]
+      at += lower.full_line.put(edit middle, name.put(edit middle, 0))
+    }
+
+    edit rest = out[at..at + 3 * line_room]
+    end = tier.tier.put(edit rest, name.put(edit rest, 0))
+    end = tier.price.put(edit rest, block.tier_units.put(k, edit rest, end))
+    end = block.tier_cents.put(k, edit rest, end)
+    after_tier = if charges.tier_units[k] > 0 { end } else { 0 }
+
+    end = tier.adjustments[Int(adjustment < 0)].put(edit rest, name.put(edit rest, after_tier))
+    end = block.adjustment.put(k, edit rest, end)
+    after_adjustment = if adjustment != 0 { end } else { after_tier }
+
+    end = tier.total.put(edit rest, name.put(edit rest, after_adjustment))
+    end = block.units.put(k, edit rest, end)
+    rest.store_le16(end, 0x2c2c)  // two commas
+    at += block.total.put(k, edit rest, end + 2)
+  }
+
+  (rows.size, at)
+}
+
+fn room_for_bill(full_count: Size) -> Int { (full_count + 4) * line_room }
