@@ -21,7 +21,7 @@ pub data Block {
   tier_units: [Units; lanes],
   tier_cents: [Int; lanes],
   subtotal: [Int; lanes],
-  total: [Int; lanes],
+  total: [Cents; lanes],
 }
 
 // What a lane needs to know about its final tier.
@@ -84,7 +84,7 @@ pub inline fn Tariff.charge(self, usage: Lanes) -> Block {
 
   minimum = @plan.minimum
   cap = @plan.cap else max_cents
-  var tier_cents = [0; lanes], subtotal = [0; lanes], total = [0; lanes]
+  var tier_cents = [0; lanes], subtotal = [0; lanes], total: [Cents; lanes] = [0; lanes]
   for k in 0..lanes {
     price = SplitPrice { cents: cents[k], millionths: millionths[k] }
     tier_cents[k] = price.cents_for(tier_units[k])

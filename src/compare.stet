@@ -2,15 +2,21 @@
 import cpu/simd512
 import ./bill { MonthDays }
 import ./cells
-import ./charges { Tariff, lanes }
+import ./charges { Lanes, Tariff, lanes }
 import ./groups { Groups }
+import ./numerals {
+  Amounts, Numerals, ShortCents, ShortNumber, Snippet, max_short_cents, max_short_number, snippet,
+  spell, spell_amounts,
+}
 import ./page { Page }
 import ./prices { Cents, PriceList }
-import ./usage { Batch }
+import ./tally { Tally }
+import ./usage { Batch, Row }
 
 pub const header = "customer,plan,units,current,proposed,change,outcome\n"
 
-data ComparedPlan { current: Tariff, proposed: Tariff }
+// The plan's cell has a comma on each side.
+data ComparedPlan { current: Tariff, proposed: Tariff, cell: Text }
 
 // The plans that are in both price lists, which every customer's plan must be.
 pub type Proposal { plans: Map<Text, ComparedPlan> }
@@ -22,6 +28,7 @@ pub fn Proposal.new(current: PriceList, proposed: PriceList, month_days: MonthDa
     plans[name] = ComparedPlan {
       current: Tariff(current_plan, month_days),
       proposed: Tariff(proposed_plan, month_days),
+      cell: ",{cells.text_cell(name)},",
     }
   }
 
@@ -29,9 +36,9 @@ pub fn Proposal.new(current: PriceList, proposed: PriceList, month_days: MonthDa
 }
 
 table Outcome | last_cell: Str {
-  gains       | ",gains\n"
-  loses       | ",loses\n"
-  same        | ",same\n"
+  gains       | "gains\n"
+  same        | "same\n"
+  loses       | "loses\n"
 }
 
 // This is from the customer's side: to gain is to pay less.
@@ -39,20 +46,49 @@ fn outcome(current: Cents, proposed: Cents) -> Outcome {
   if proposed < current { :gains } else if proposed > current { :loses } else { :same }
 }
 
-pub data Totals { current: [Int; lanes], proposed: [Int; lanes] }
+// The totals of eight customers, and their numbers as text unless one is too long for that.
+pub data ComparedBlock {
+  current: [Cents; lanes],
+  proposed: [Cents; lanes],
+  is_short: [Bool; lanes],
+  units: Numerals,
+  current_text: Amounts,
+  proposed_text: Amounts,
+  change_text: Amounts,
+}
 
-simd fn Proposal.charge(self, batch: Batch, groups: Groups, edit totals: List<Totals>) {
+// Memory to compare a batch in. The totals are in the order of its rows.
+pub data Scratch {
+  blocks: List<ComparedBlock> = [],
+  current: List<Cents> = [],
+  proposed: List<Cents> = [],
+}
+
+simd fn ComparedPlan.charge(self, usage: [Lanes], edit blocks: List<ComparedBlock>) {
   simd512.enable()
-  totals.clear()
-  for plan in 0..batch.plans.size {
-    compared = prices.listed(@plans, batch.plans.key_at(plan))
-    (first, end) = groups.blocks_of(plan)
-    for usage in groups.blocks[first..end] {
-      totals.push(Totals {
-        current: compared.current.charge(usage).total,
-        proposed: compared.proposed.charge(usage).total,
-      })
+  for vector in usage {
+    current: [Cents; lanes] = @current.charge(vector).total
+    proposed: [Cents; lanes] = @proposed.charge(vector).total
+    var is_short = [false; lanes], units: [ShortNumber; lanes] = [0; lanes]
+    var now: [ShortCents; lanes] = [0; lanes], then = copy now, change = copy now
+    for k in 0..lanes {
+      is_short[k] =
+        (vector.units[k] <= max_short_number) & (max(current[k], proposed[k]) <= max_short_cents)
+      units[k] = min(vector.units[k], max_short_number)
+      now[k] = min(current[k], max_short_cents)
+      then[k] = min(proposed[k], max_short_cents)
+      change[k] = (then[k] - now[k]).abs()
     }
+
+    blocks.push(ComparedBlock {
+      current,
+      proposed,
+      is_short,
+      units: spell(units),
+      current_text: spell_amounts(now, ','),
+      proposed_text: spell_amounts(then, ','),
+      change_text: spell_amounts(change, ','),
+    })
   }
 }
 
@@ -60,96 +96,125 @@ pub fn Proposal.write_rows(
   self,
   batch: Batch,
   groups: Groups,
-  edit totals: List<Totals>,
+  edit scratch: Scratch,
   edit page: Page,
 ) -> Tally {
-  @charge(batch, groups, edit totals)
-  plan_cells = batch.plans.map(name => ",{cells.text_cell(name)},")
-  var out = List<u8>(), tally = Tally {}
-  for index, row in batch.rows {
-    slot = groups.slots[index]
-    current = totals[slot / lanes].current[slot % lanes]
-    proposed = totals[slot / lanes].proposed[slot % lanes]
-    tally.add(batch.customer(row), current, proposed)
-    out.clear()
-    out.extend(batch.customer(row))
-    out.extend(plan_cells[row.plan])
-    out.extend_number(row.units, 10)
-    for cents in [current, proposed, proposed - current] {
-      out.push(',')
-      cells.add_dollars(edit out, cents)
+  var plan_cells = List<Snippet<longest_cell>?>()
+  scratch.blocks.clear()
+  for index in 0..batch.plans.size {
+    plan = prices.listed(@plans, batch.plans.key_at(index))
+    (first, end) = groups.blocks_of(index)
+    plan.charge(groups.blocks[first..end], edit scratch.blocks)
+    plan_cells.push(snippet<longest_cell>(plan.cell))
+  }
+
+  count = batch.rows.size
+  scratch.current.grow_to(count, 0)
+  scratch.proposed.grow_to(count, 0)
+  var next: Size = 0, text = List<u8>()
+  loop {
+    page.make_room(row_room)
+    (next, page.size) = write_quick_rows(
+      plan_cells,
+      batch.text,
+      batch.rows,
+      groups.slots[..count],
+      scratch.blocks,
+      next,
+      edit scratch.current[..count],
+      edit scratch.proposed[..count],
+      edit page.buffer,
+      page.size,
+    )
+    row = batch.rows.get(next) else break
+    plan = prices.listed(@plans, batch.plans.key_at(row.plan))
+    text.clear()
+    plan.add_row(
+      edit text,
+      batch.customer(row),
+      row.units,
+      scratch.current[next],
+      scratch.proposed[next],
+    )
+    page.add(text)
+    next += 1
+  }
+
+  Tally.of(
+    scratch.current[..count],
+    scratch.proposed[..count],
+    index => copy batch.customer(batch.rows[index]),
+  )
+}
+
+fn ComparedPlan.add_row(
+  self,
+  edit out: List<u8>,
+  customer: [u8],
+  units: Int,
+  current: Cents,
+  proposed: Cents,
+) {
+  out.extend(customer)
+  out.extend(@cell)
+  out.extend_number(units, 10)
+  out.push(',')
+  for cents in [current, proposed, proposed - current] {
+    cells.add_dollars(edit out, cents)
+    out.push(',')
+  }
+
+  out.extend(outcome(current, proposed).last_cell)
+}
+
+const longest_cell = 64
+
+// No quick row takes more room than this, even with sizes as large as their types allow.
+const row_room = 2048
+
+const last_cells: List<Snippet<8>> =
+  Outcome.all.map(one => snippet<8>(one.last_cell) else panic("it's short"))
+
+// Writes rows from `first` on, until one is too long or may not fit. Returns that row, and where
+// the output ends. It notes the totals of every row that it reaches.
+simd fn write_quick_rows(
+  plan_cells: [Snippet<longest_cell>?],
+  text: [u8],
+  rows: [Row],
+  slots: [u32],
+  blocks: [ComparedBlock],
+  first: Size,
+  edit current: [Cents],
+  edit proposed: [Cents],
+  edit out: [u8],
+  start: Size,
+) -> (Size, Size) {
+  require slots.size == rows.size, current.size == rows.size, proposed.size == rows.size
+
+  simd512.enable()
+  var at = start
+  for index in first..rows.size {
+    row = rows[index]
+    block = blocks[slots[index] / lanes]
+    k = slots[index] % lanes
+    (now, then) = (block.current[k], block.proposed[k])
+    (current[index], proposed[index]) = (now, then)
+    plan_cell = plan_cells[row.plan] else return (index, at)
+    if not block.is_short[k] or row.name_size > longest_cell or at + row_room > out.size {
+      return (index, at)
     }
 
-    out.extend(outcome(current, proposed).last_cell)
-    page.add(out)
+    edit line = out[at..at + row_room]
+    line[..longest_cell].copy_from(text[row.name_start..row.name_start + longest_cell])
+    var end = block.units.put(k, edit line, plan_cell.put(edit line, row.name_size))
+    line[end] = ','
+    end = block.proposed_text.put(k, edit line, block.current_text.put(k, edit line, end + 1))
+
+    // The outcome is hard to predict, so the sign is always written, and then kept or written over.
+    line[end] = '-'
+    end = block.change_text.put(k, edit line, end + Int(then < now))
+    at += last_cells[1 + Int(then > now) - Int(then < now)].put(edit line, end)
   }
 
-  tally
-}
-
-// The customers who gain, or those who lose. A sum of many bills may not fit in an Int.
-pub data Side { count: Int = 0, cents: i128 = 0, most: Int = 0, most_for: List<u8> = [] }
-
-// Adds customers who come later in the file, so that the first of them wins a tie.
-fn Side.add(edit self, count: Int, cents: i128, most: Int, most_for: [u8]) {
-  @count += count
-  @cents += cents
-  if most > @most {
-    @most = most
-    @most_for = copy most_for
-  }
-}
-
-fn Side.join(edit self, later: Side) { @add(later.count, later.cents, later.most, later.most_for) }
-
-fn Side.describe(self, direction: Str) -> Text {
-  customers = @count.with_noun("customer", "customers")
-  if @count == 0 { return customers }
-  most = "The most is {dollars(@most)}, for {@most_for.utf8_lossy()}."
-  "{customers}, paying {dollars(@cents)} {direction} in all. {most}"
-}
-
-pub data Tally {
-  gains: Side = Side {},
-  loses: Side = Side {},
-  same: Int = 0,
-  current: i128 = 0,
-  proposed: i128 = 0,
-}
-
-fn Tally.add(edit self, customer: [u8], current: Cents, proposed: Cents) {
-  @current += current
-  @proposed += proposed
-  difference = (proposed - current).abs()
-  match outcome(current, proposed) {
-    :gains => @gains.add(1, difference, difference, customer)
-    :loses => @loses.add(1, difference, difference, customer)
-    :same => @same += 1
-  }
-}
-
-pub fn Tally.join(edit self, later: Tally) {
-  @gains.join(later.gains)
-  @loses.join(later.loses)
-  @same += later.same
-  @current += later.current
-  @proposed += later.proposed
-}
-
-// A few lines for a person to read, with no line break after the last.
-pub fn Tally.summary(self) -> Text {
-  change = @proposed - @current
-  signed_change = if change < 0 { "-{dollars(-change)}" } else { "+{dollars(change)}" }
-  """
-    Gain:    {@gains.describe("less")}
-    Lose:    {@loses.describe("more")}
-    Same:    {@same.with_noun("customer", "customers")}
-    Revenue: {dollars(@current)} now, {dollars(@proposed)} proposed ({signed_change})
-    """
-}
-
-fn dollars(cents: i128) -> Text {
-  require cents >= 0
-
-  "{"{cents / 100}".with_commas()}.{Int(cents % 100).zero_pad(2)}"
+  (rows.size, at)
 }

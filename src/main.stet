@@ -5,12 +5,13 @@ import json
 import system
 import time
 import ./bill { MonthDays }
-import ./compare { Tally }
+import ./compare
 import ./itemize
 import ./output
 import ./prices { PriceList }
 import ./repeats
 import ./reports { Report, Shelf, Spares }
+import ./tally { Tally }
 import ./usage { Batch }
 
 // Turns a month of metered usage into itemized bills, and compares price lists.

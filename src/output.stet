@@ -1,8 +1,8 @@
 // Writes a report's sections in order, while other cores work on the ones that follow.
 import cores
 import io
-import ./compare { Tally }
 import ./reports { Report, Section, Spares }
+import ./tally { Tally }
 import ./usage { Batch }
 
 // This many batches are written out before the next are started, to limit the memory they take.

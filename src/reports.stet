@@ -1,8 +1,9 @@
 // What a command makes of each batch, and the memory that it does that in.
-import ./compare { Proposal, Tally, Totals }
+import ./compare { Proposal }
 import ./groups { Groups }
 import ./itemize { Biller, SpelledBlock }
 import ./page { Page }
+import ./tally { Tally }
 import ./usage { Batch }
 
 pub type Report = bills(Biller) | comparison(Proposal)
@@ -24,7 +25,7 @@ pub fn Report.section(self, batch: Batch, edit workspace: Workspace) -> Section 
   match self {
     :bills(biller) => biller.write_bills(batch, workspace.groups, edit workspace.blocks, edit page)
     :comparison(proposal) => {
-      tally = proposal.write_rows(batch, workspace.groups, edit workspace.totals, edit page)
+      tally = proposal.write_rows(batch, workspace.groups, edit workspace.scratch, edit page)
     }
   }
 
@@ -34,7 +35,7 @@ pub fn Report.section(self, batch: Batch, edit workspace: Workspace) -> Section 
 pub data Workspace {
   groups: Groups = Groups(),
   blocks: List<SpelledBlock> = [],
-  totals: List<Totals> = [],
+  scratch: compare.Scratch = compare.Scratch {},
 }
 
 pub fn with_workspace<R: Owned, E>(work: fn(edit Workspace) -> R fails E) -> R {
