@@ -2,6 +2,7 @@
 import cli
 import io
 import json
+import parallel
 import system
 import time
 import ./bill { MonthDays }
@@ -103,7 +104,7 @@ fn read_usage(file: cli.File, month_days: MonthDays) -> List<Batch> {
     fail bad_input(file, "line {e.line}: {e.mistake.message()}")
   }
 
-  repeats.check(batches) catch e {
+  repeats.check(parallel.map(batches, repeats.fingerprints), at => copy batches[at]) catch e {
     fail bad_input(file, "line {e.line}: this customer is also on line {e.first_line}")
   }
 

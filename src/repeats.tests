@@ -3,8 +3,16 @@ fn batches_of(names: [Text]) -> List<Batch> {
   usage.read("customer,plan,units,days\n{rows}", 30, batch_bytes: 32)
 }
 
+fn check_all(batches: [Batch]) { check(batches.map(fingerprints), at => copy batches[at]) }
+
+// Uses a hash that's the same for many names.
+fn check_by_size(batches: [Batch]) {
+  all = batches.map(batch => fingerprints_by(batch, name => u64(name.size)))
+  check_by(all, at => copy batches[at], name => u64(name.size))
+}
+
 test "quotes don't make a different customer, but capitals do" {
-  expect check(batches_of(["ada", "Ada", `"ada"`])) fails RepeatedCustomer {
+  expect check_all(batches_of(["ada", "Ada", `"ada"`])) fails RepeatedCustomer {
     line: 4,
     first_line: 2,
   }
@@ -15,11 +23,31 @@ test "the first repeat is found, even if different names have the same hash" (id
   for at, id in ids {
     earlier = ids[..at].find(id) else continue
     repeat = RepeatedCustomer { line: at + 2, first_line: earlier + 2 }
-    expect check(batches) fails repeat
-    expect check_by(batches, name => u64(name.size)) fails repeat
+    expect check_all(batches) fails repeat
+    expect check_by_size(batches) fails repeat
     return
   }
 
-  expect check(batches) succeeds
-  expect check_by(batches, name => u64(name.size)) succeeds
+  expect check_all(batches) succeeds
+  expect check_by_size(batches) succeeds
+}
+
+test "every repeated value is found, and no other" (seeds: List<u8>, spread: u32) {
+  values = seeds.map(seed => u32(seed) *% spread)
+  expected = List.filled_by(values.size, i => i).filter(i => values.count(v => v == values[i]) > 1)
+  expect repeated_positions(values).sorted() == expected
+}
+
+test "each byte of a name counts in its hash, so that like names aren't all suspects" {
+  var prints = Set<Fingerprint>(), count = 0
+  for size in 1..70 {
+    for at in 0..=size {
+      var name = List.filled(size, u8('a'))
+      if at < size { name[at] = 'b' }
+      prints.add(Fingerprint.of(hash_name(name)))
+      count += 1
+    }
+  }
+
+  expect prints.size == count
 }
