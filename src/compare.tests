@@ -9,7 +9,8 @@ fn flat_rate(price: Str) -> PriceList {
 
 fn summary_of(units: [Int], current: Str, proposed: Str) -> List<Text> {
   rows = List.filled_by(units.size, i => "c{i},p,{units[i]},30\n").join("")
-  batches = usage.read("customer,plan,units,days\n{rows}", 30, batch_bytes: each(1, 40, 1000))
+  batches =
+    samples.read_batches("customer,plan,units,days\n{rows}", 30, batch_bytes: each(1, 40, 1000))
   proposal = Proposal(flat_rate(current), flat_rate(proposed), 30)
   var tally = Tally {}, groups = Groups(), scratch = Scratch {}, page = Page {}
   for batch in batches {
@@ -71,7 +72,7 @@ fn plain_comparison(batch: Batch, current: PriceList, proposed: PriceList) -> (T
 fn expect_plain_comparison(file: Str, current: PriceList, proposed: PriceList) {
   proposal = Proposal(current, proposed, 30)
   var groups = Groups(), scratch = Scratch {}, page = Page {}
-  for batch in usage.read(file, 30, batch_bytes: 2000) {
+  for batch in samples.read_batches(file, 30, batch_bytes: 2000) {
     groups.fill(batch)
     page.size = 0
     tally = proposal.write_rows(batch, groups, edit scratch, edit page)

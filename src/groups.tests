@@ -3,7 +3,7 @@ import ./samples
 
 test "each row has a slot of its own, among its plan's blocks" (_seed: u8) {
   var groups = Groups()
-  for batch in usage.read(samples.any_usage_file(Sim.below(60)), 30, batch_bytes: 1000) {
+  for batch in samples.read_batches(samples.any_usage_file(Sim.below(60)), 30, batch_bytes: 1000) {
     groups.fill(batch)
     expect Set.of(groups.slots[..batch.rows.size]).size == batch.rows.size
     for index, row in batch.rows {

@@ -31,7 +31,7 @@ fn plain_bills(batch: Batch, price_list: PriceList) -> List<u8> {
 fn expect_plain_bills(file: Str, price_list: PriceList) {
   biller = Biller(price_list, 30)
   var groups = Groups(), blocks = List<SpelledBlock>(), page = Page {}
-  for batch in usage.read(file, 30, batch_bytes: 2000) {
+  for batch in samples.read_batches(file, 30, batch_bytes: 2000) {
     groups.fill(batch)
     page.size = 0
     biller.write_bills(batch, groups, edit blocks, edit page)

@@ -2,7 +2,6 @@
 import cli
 import io
 import json
-import parallel
 import system
 import time
 import ./bill { MonthDays }
@@ -13,7 +12,7 @@ import ./prices { PriceList }
 import ./repeats
 import ./reports { Report, Shelf, Spares }
 import ./tally { Tally }
-import ./usage { Batch }
+import ./usage { PackedBatch }
 
 // Turns a month of metered usage into itemized bills, and compares price lists.
 type Command =
@@ -98,13 +97,23 @@ fn bad_input(file: cli.File, problem: Str) -> Failure {
   Failure { trouble: :bad_input, message: "{file.text()}: {problem}" }
 }
 
-fn read_usage(file: cli.File, month_days: MonthDays) -> List<Batch> {
+fn read_usage(file: cli.File, month_days: MonthDays) -> List<PackedBatch> {
   bytes = read_input(file)
-  batches = usage.read(bytes, month_days) catch e {
+  kept = usage.read(
+    bytes,
+    month_days,
+    keep: batch => (batch.pack(), repeats.fingerprints(batch)),
+  ) catch e {
     fail bad_input(file, "line {e.line}: {e.mistake.message()}")
   }
 
-  repeats.check(parallel.map(batches, repeats.fingerprints), at => copy batches[at]) catch e {
+  var batches = List<PackedBatch>(), fingerprints = List<repeats.Fingerprints>()
+  for (batch, prints) in take kept {
+    batches.push(batch)
+    fingerprints.push(prints)
+  }
+
+  repeats.check(fingerprints, at => batches[at].unpacked()) catch e {
     fail bad_input(file, "line {e.line}: this customer is also on line {e.first_line}")
   }
 
@@ -112,7 +121,7 @@ fn read_usage(file: cli.File, month_days: MonthDays) -> List<Batch> {
 }
 
 // Also checks that the list has a plan for every customer.
-fn read_prices(file: cli.File, batches: [Batch], usage_file: cli.File) -> PriceList {
+fn read_prices(file: cli.File, batches: [PackedBatch], usage_file: cli.File) -> PriceList {
   bytes = read_input(file)
   price_list = prices.read(bytes) catch e {
     fail match e {
@@ -128,7 +137,7 @@ fn read_prices(file: cli.File, batches: [Batch], usage_file: cli.File) -> PriceL
   price_list
 }
 
-fn write_report(report: Report, batches: [Batch], out: cli.File?) -> Tally {
+fn write_report(report: Report, batches: [PackedBatch], out: cli.File?) -> Tally {
   output.write(report, batches, out?.path()) catch e {
     fail Failure { trouble: :output_lost, message: "the output wasn't written: {e}" }
   }

@@ -3,12 +3,12 @@ import cores
 import io
 import ./reports { Report, Section, Spares }
 import ./tally { Tally }
-import ./usage { Batch }
+import ./usage { PackedBatch }
 
 // This many batches are written out before the next are started, to limit the memory they take.
 const batches_at_once = 32
 
-pub fn write(report: Report, batches: [Batch], out: Path?) -> Tally {
+pub fn write(report: Report, batches: [PackedBatch], out: Path?) -> Tally {
   if out is none { return print(report, batches) }
 
   // Only this core may call `add`, so here the cores take turns with the writing.
@@ -26,7 +26,7 @@ pub fn write(report: Report, batches: [Batch], out: Path?) -> Tally {
   tally
 }
 
-fn print(report: Report, batches: [Batch]) -> Tally {
+fn print(report: Report, batches: [PackedBatch]) -> Tally {
   print_now(report.header())
   cores.fold(
     batches,
@@ -46,8 +46,11 @@ fn print_now(bytes: [u8]) {
   if Stdout.flush() is :failed(reason) { fail io.Error { path: "standard output", reason } }
 }
 
-fn section_of(report: Report, batch: Batch) -> Section {
-  reports.with_workspace((edit workspace) => report.section(batch, edit workspace))
+fn section_of(report: Report, batch: PackedBatch) -> Section {
+  reports.with_workspace((edit workspace) => {
+    workspace.batch.unpack(batch)
+    report.section(edit workspace)
+  })
 }
 
 fn finish(take section: Section, edit tally: Tally) {

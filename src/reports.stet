@@ -18,14 +18,16 @@ pub fn Report.header(self) -> Str {
 // One batch's rows of output. Only a comparison has anything in its tally.
 pub data Section { page: Page, tally: Tally }
 
-// Every plan in the batch must be in the report's price lists.
-pub fn Report.section(self, batch: Batch, edit workspace: Workspace) -> Section {
+// Every plan in the workspace's batch must be in the report's price lists.
+pub fn Report.section(self, edit workspace: Workspace) -> Section {
   var page = Spares.take_page(), tally = Tally {}
-  workspace.groups.fill(batch)
+  workspace.groups.fill(workspace.batch)
   match self {
-    :bills(biller) => biller.write_bills(batch, workspace.groups, edit workspace.blocks, edit page)
+    :bills(biller) =>
+      biller.write_bills(workspace.batch, workspace.groups, edit workspace.blocks, edit page)
     :comparison(proposal) => {
-      tally = proposal.write_rows(batch, workspace.groups, edit workspace.scratch, edit page)
+      tally =
+        proposal.write_rows(workspace.batch, workspace.groups, edit workspace.scratch, edit page)
     }
   }
 
@@ -33,6 +35,7 @@ pub fn Report.section(self, batch: Batch, edit workspace: Workspace) -> Section 
 }
 
 pub data Workspace {
+  batch: Batch = Batch(),
   groups: Groups = Groups(),
   blocks: List<SpelledBlock> = [],
   scratch: compare.Scratch = compare.Scratch {},

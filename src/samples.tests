@@ -1,6 +1,8 @@
 // Plans and usage files for the tests of several modules.
 import sim
+import ./bill { MonthDays }
 import ./prices { Plan, PriceList, Pricing, Tier, max_cents, max_price, max_units }
+import ./usage { Batch }
 
 // The first 1,000 billable units cost 10 cents each, the next 4,000 cost 5, and the rest half a
 // cent.
@@ -94,4 +96,8 @@ pub fn any_price_list() -> PriceList {
 
 pub fn dollars(cents: Int) -> Text {
   "{if cents < 0 { "-" } else { "" }}{cents.abs() / 100}.{(cents.abs() % 100).zero_pad(2)}"
+}
+
+pub fn read_batches(file: [u8], month_days: MonthDays, batch_bytes: Int = 1000) -> List<Batch> {
+  usage.read(file, month_days, batch_bytes, batch => copy batch)
 }

@@ -1,5 +1,5 @@
 // Reads a month's usage from CSV, on all cores, into batches that are ready to charge.
-part simple_rows
+part packing, simple_rows
 
 import csv
 import hint
@@ -13,6 +13,9 @@ import ./prices { PriceList, Units }
 
 // A batch of this much input stays in a core's cache while it's charged and written.
 const usual_batch_bytes = 64 * 1024
+
+// A row has at least six bytes, so this keeps a batch under 2^16 rows.
+pub type BatchBytes = Int where 0 < it <= 256 * 1024
 
 pub type Mistake =
   | not_utf8
@@ -60,6 +63,8 @@ pub fn Batch.customer(self, row: Row) -> [u8] {
   @text[row.name_start..row.name_start + row.name_size]
 }
 
+pub fn Batch.new() -> Batch { Batch {} }
+
 pub fn Batch.line_of(self, row: Size) -> Int {
   mark = @marks[@marks.partition_point(mark => mark.row <= row) - 1]
   mark.line + (row - mark.row)
@@ -68,13 +73,12 @@ pub fn Batch.line_of(self, row: Size) -> Int {
 pub data UnlistedPlan { line: Int, name: Text }
 
 // Fails at the first row whose plan isn't in the price list.
-pub fn check_plans(batches: [Batch], price_list: PriceList) {
-  for batch in batches {
-    if batch.plans.all(name => price_list.has(name)) { continue }
-    for index, row in batch.rows {
-      name = batch.plans.key_at(row.plan)
-      if not price_list.has(name) { fail UnlistedPlan { line: batch.line_of(index), name } }
-    }
+pub fn check_plans(batches: [PackedBatch], price_list: PriceList) {
+  packed = batches.first_where(one => one.plans.any(name => not price_list.has(name))) else return
+  batch = packed.unpacked()
+  for index, row in batch.rows {
+    name = batch.plans.key_at(row.plan)
+    if not price_list.has(name) { fail UnlistedPlan { line: batch.line_of(index), name } }
   }
 }
 
@@ -82,13 +86,13 @@ pub fn check_plans(batches: [Batch], price_list: PriceList) {
 // so that the CSV reader never takes the start of a name for a byte-order mark.
 data Piece { bytes: [u8], first_line: Int, has_header: Bool }
 
-pub fn read(
+// Returns what `keep` makes of each batch.
+pub fn read<T: Owned>(
   file: [u8],
   month_days: MonthDays,
-  batch_bytes: Size = usual_batch_bytes,
-) -> List<Batch> {
-  require batch_bytes > 0
-
+  batch_bytes: BatchBytes = usual_batch_bytes,
+  keep: pure fn(Batch) -> T,
+) -> List<T> {
   var pieces = List<Piece>(), start = 0, first_line = 1
   for end in split.split_offsets(file, batch_bytes) + [file.size] {
     pieces.push(Piece { bytes: file[start..end], first_line, has_header: pieces.is_empty() })
@@ -100,7 +104,7 @@ pub fn read(
   parallel.map(pieces, piece => {
     var batch = Batch { text: concat([piece.bytes, [u8(0); padding]]) }
     batch.parse(0, piece.bytes.size, piece.first_line, piece.has_header, month_days)
-    batch
+    keep(batch)
   })
 }
 

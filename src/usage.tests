@@ -1,5 +1,5 @@
 import sim
-import ./samples
+import ./samples { read_batches }
 
 const header = "customer,plan,units,days\n"
 
@@ -13,25 +13,25 @@ fn describe(batches: [Batch]) -> List<Text> {
 }
 
 test "rows keep their order, and share their plans" {
-  batches = read(header + "a,pro,5,30\nb,free,0,1\nc,pro,1000000000000,9", 30)
+  batches = read_batches(header + "a,pro,5,30\nb,free,0,1\nc,pro,1000000000000,9", 30)
   expect describe(batches) == ["2: a|pro|5|30", "3: b|free|0|1", "4: c|pro|1000000000000|9"]
   expect batches[0].rows.map(row => row.plan) == [0, 1, 0]
 }
 
-test "a month may have no customers" { expect describe(read(header, 30)) == [] }
+test "a month may have no customers" { expect describe(read_batches(header, 30)) == [] }
 
 test "any CSV reads the same, wherever it's cut into batches" {
   file =
     "\u{feff}customer,\"plan\",units,days\r\n\"a\",pro,1,2\r\n\n\"b,\n\"\"c\",\"p,q\",\"3\",4\n"
       + "\u{feff}é,pro,05,6\n"
 
-  expect describe(read(file, 30, each(1..100)))
+  expect describe(read_batches(file, 30, each(1..100)))
     == ["2: a|pro|1|2", "4: \"b,\n\"\"c\"|p,q|3|4", "6: \u{feff}é|pro|5|6"]
 }
 
 test "the header must be the first line" {
   file = each("", "\n", "a,pro,1,1\n", "customer,plan,days,units\n", "\ncustomer,plan,units,days\n")
-  expect read(file, 30) fails BadLine { line: 1, mistake: :wrong_header }
+  expect read_batches(file, 30) fails BadLine { line: 1, mistake: :wrong_header }
 }
 
 test "the first mistake is reported with its line, whichever batch it's in" {
@@ -52,12 +52,12 @@ test "the first mistake is reported with its line, whichever batch it's in" {
   )
 
   file = "{header}a,pro,1,1\nb,pro,1,1\n{row}\nd,pro,x,1\n"
-  expect read(file, 28, each(1, 40, 1000)) fails BadLine { line: 4, mistake }
+  expect read_batches(file, 28, each(1, 40, 1000)) fails BadLine { line: 4, mistake }
 }
 
 test "bytes that aren't UTF-8 are reported with their line" {
   file = concat([header, "a,pro,1,1\n", [0xff], ",pro,1,1\n"])
-  expect read(file, 30, each(1, 1000)) fails BadLine { line: 3, mistake: :not_utf8 }
+  expect read_batches(file, 30, each(1, 1000)) fails BadLine { line: 3, mistake: :not_utf8 }
 }
 
 // The plain version gives the whole file to the CSV reader, and describes its rows.
@@ -82,11 +82,11 @@ fn plain_read(file: Str, month_days: MonthDays) -> List<Text> {
 
 fn expect_plain_rows(file: Str, batch_bytes: Size) {
   expected = plain_read(file, 30) catch mistake {
-    expect read(file, 30, batch_bytes) fails mistake
+    expect read_batches(file, 30, batch_bytes) fails mistake
     return
   }
 
-  expect describe(read(file, 30, batch_bytes)) == expected
+  expect describe(read_batches(file, 30, batch_bytes)) == expected
 }
 
 test "generated files are read as the plain version reads them" (batch_bytes: u8) {
@@ -118,4 +118,28 @@ test "plans that differ in just one byte are told apart" {
   plans = List.filled_by(size, at => "{"p".repeat(at)}\u{0}{"p".repeat(size - at - 1)}")
   rows = (plans + ["p".repeat(size), "p".repeat(size - 1)]).map(plan => "c,{plan},1,1\n").join("")
   expect_plain_rows(header + rows + rows, 10_000)
+}
+
+fn expect_unpacked_as_packed(file: Str, batch_bytes: BatchBytes) {
+  var unpacked = Batch()
+  for batch in read_batches(file, 30, batch_bytes) {
+    unpacked.unpack(batch.pack())
+    expect describe([unpacked]) == describe([batch])
+  }
+}
+
+test "packing loses nothing" (batch_bytes: u8) {
+  file = samples.any_usage_file(Sim.below(30))
+  trace(file)
+  expect_unpacked_as_packed(file, 1 + 4 * Int(batch_bytes))
+}
+
+test "packing keeps names that are a shared start or very long, and many plans" {
+  names = each(["cus", "cus_1"], ["12345678", "123456789"], ["a,p", "a"], ["a", "n".repeat(70_000)])
+  expect_unpacked_as_packed(
+    samples.usage_file(names.map(name => "{cells.text_cell(name)},p,0,1")),
+    100_000,
+  )
+  rows = List.filled_by(300, i => "c,{i},{prices.max_units - i},30")
+  expect_unpacked_as_packed(samples.usage_file(rows), 100_000)
 }
