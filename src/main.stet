@@ -6,6 +6,7 @@ import system
 import time
 import ./bill { MonthDays }
 import ./compare
+import ./held
 import ./itemize
 import ./output
 import ./prices { PriceList }
@@ -98,26 +99,14 @@ fn bad_input(file: cli.File, problem: Str) -> Failure {
 }
 
 fn read_usage(file: cli.File, month_days: MonthDays) -> List<PackedBatch> {
-  bytes = read_input(file)
-  kept = usage.read(
-    bytes,
-    month_days,
-    keep: batch => (batch.pack(), repeats.fingerprints(batch)),
-  ) catch e {
-    fail bad_input(file, "line {e.line}: {e.mistake.message()}")
+  held.read_usage(file.path(), month_days) catch e {
+    fail match e {
+      io.Error(reason) => Failure { trouble: :cannot_run, message: "{reason}" }
+      usage.BadLine(bad) => bad_input(file, "line {bad.line}: {bad.mistake.message()}")
+      repeats.RepeatedCustomer(repeat) =>
+        bad_input(file, "line {repeat.line}: this customer is also on line {repeat.first_line}")
+    }
   }
-
-  var batches = List<PackedBatch>(), fingerprints = List<repeats.Fingerprints>()
-  for (batch, prints) in take kept {
-    batches.push(batch)
-    fingerprints.push(prints)
-  }
-
-  repeats.check(fingerprints, at => batches[at].unpacked()) catch e {
-    fail bad_input(file, "line {e.line}: this customer is also on line {e.first_line}")
-  }
-
-  batches
 }
 
 // Also checks that the list has a plan for every customer.

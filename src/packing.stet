@@ -92,6 +92,11 @@ pub fn PackedBatch.unpacked(self) -> Batch {
   batch
 }
 
+// Accounts for the lines of the batches before this one.
+pub fn PackedBatch.move_down(edit self, lines: Int) {
+  for edit mark in @marks { mark.line += lines }
+}
+
 const copied_at_once = 32
 
 // Copies whole vectors, so both sides need room for one after the name.

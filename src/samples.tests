@@ -98,6 +98,24 @@ pub fn dollars(cents: Int) -> Text {
   "{if cents < 0 { "-" } else { "" }}{cents.abs() / 100}.{(cents.abs() % 100).zero_pad(2)}"
 }
 
+// The batches have their lines in the whole file.
 pub fn read_batches(file: [u8], month_days: MonthDays, batch_bytes: Int = 1000) -> List<Batch> {
-  usage.read(file, month_days, batch_bytes, batch => copy batch)
+  var batches = List<Batch>(), lines = 0
+  for batch in usage.read(file, month_days, batch_bytes, batch => copy batch) {
+    var packed = batch.pack()
+    packed.move_down(lines)
+    batches.push(packed.unpacked())
+    lines += batch.lines
+  }
+
+  batches
+}
+
+// Each row as "line: customer|plan|units|days".
+pub fn describe(batches: [Batch]) -> List<Text> {
+  batches.flat_map(batch => List.filled_by(batch.rows.size, index => {
+    row = batch.rows[index]
+    customer = batch.customer(row).utf8_lossy()
+    "{batch.line_of(index)}: {customer}|{batch.plans.key_at(row.plan)}|{row.units}|{row.days}"
+  }))
 }

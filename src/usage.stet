@@ -50,11 +50,13 @@ pub data Row { name_start: Size, name_size: Size, units: Units, days: u8, plan: 
 // From this row on, each row is on the line after the one before.
 data LineMark { row: Size, line: Int }
 
-// Consecutive rows of the file.
+// Consecutive rows of the file. It counts lines as if it were at the top, and `lines` is how far
+// below it the next batch is.
 pub type Batch {
   pub readonly text: List<u8> = [],
   pub readonly rows: List<Row> = [],
   pub readonly plans: Set<Text> = Set(),
+  pub readonly lines: Int = 0,
   marks: List<LineMark> = [],
 }
 
@@ -103,29 +105,40 @@ pub fn read<T: Owned>(
 
   parallel.map(pieces, piece => {
     var batch = Batch { text: concat([piece.bytes, [u8(0); padding]]) }
-    batch.parse(0, piece.bytes.size, piece.first_line, piece.has_header, month_days)
+    batch.parse(0, piece.bytes.size, piece.has_header, month_days) catch e {
+      fail BadLine { ..e, line: e.line + piece.first_line - 1 }
+    }
+
     keep(batch)
   })
+}
+
+// Replaces this batch with another piece, and keeps its memory. `load` puts the piece in the text,
+// with padding, and returns where it starts and ends.
+pub fn Batch.refill<E>(
+  edit self,
+  has_header: Bool,
+  month_days: MonthDays,
+  load: fn(edit List<u8>) -> (Size, Size) fails E,
+) {
+  @rows.clear()
+  @plans.clear()
+  @marks.clear()
+  (start, end) = load(edit @text)
+  @parse(start, end, has_header, month_days)
 }
 
 simd fn count_line_breaks(bytes: [u8]) -> Int { bytes.count(byte => byte == '\n') }
 
 // Reads the rows of the piece that's in the text from `start` to `end`. Runs of simple rows take a
 // quick path, and the CSV reader has the last word on all the others.
-fn Batch.parse(
-  edit self,
-  start: Size,
-  end: Size,
-  first_line: Int,
-  has_header: Bool,
-  month_days: MonthDays,
-) {
+fn Batch.parse(edit self, start: Size, end: Size, has_header: Bool, month_days: MonthDays) {
   if @text[start..end].find_invalid_utf8() is some(offset) {
-    line = first_line + count_line_breaks(@text[start..start + offset])
+    line = 1 + count_line_breaks(@text[start..start + offset])
     fail BadLine { line, mistake: :not_utf8 }
   }
 
-  var at: Size = start + 1, line = first_line + 1, finder = PlanFinder {}
+  var at: Size = start + 1, line = 2, finder = PlanFinder {}
   if has_header {
     check_header(@text[start..end])
     at = end_of_row(@text[..end], start)
@@ -146,6 +159,8 @@ fn Batch.parse(
     line += @read_any_rows(at, run_end, line, month_days)
     at = run_end
   }
+
+  @lines = line - 2
 }
 
 // Records the line that the next row is on.

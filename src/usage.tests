@@ -1,16 +1,7 @@
 import sim
-import ./samples { read_batches }
+import ./samples { describe, read_batches }
 
 const header = "customer,plan,units,days\n"
-
-// Each row as "line: customer|plan|units|days".
-fn describe(batches: [Batch]) -> List<Text> {
-  batches.flat_map(batch => List.filled_by(batch.rows.size, index => {
-    row = batch.rows[index]
-    customer = batch.customer(row).utf8_lossy()
-    "{batch.line_of(index)}: {customer}|{batch.plans.key_at(row.plan)}|{row.units}|{row.days}"
-  }))
-}
 
 test "rows keep their order, and share their plans" {
   batches = read_batches(header + "a,pro,5,30\nb,free,0,1\nc,pro,1000000000000,9", 30)
@@ -122,7 +113,7 @@ test "plans that differ in just one byte are told apart" {
 
 fn expect_unpacked_as_packed(file: Str, batch_bytes: BatchBytes) {
   var unpacked = Batch()
-  for batch in read_batches(file, 30, batch_bytes) {
+  for batch in read(file, 30, batch_bytes, batch => copy batch) {
     unpacked.unpack(batch.pack())
     expect describe([unpacked]) == describe([batch])
   }

@@ -1,0 +1,59 @@
+// Reads a whole month's usage into memory, so that all of it can be checked before any is billed.
+import cores
+import io
+import ./bill { MonthDays }
+import ./pieces { Pieces }
+import ./repeats { Fingerprints }
+import ./reports
+import ./usage { Batch, PackedBatch }
+
+data HeldBatch { packed: PackedBatch, fingerprints: Fingerprints, lines: Int }
+
+fn HeldBatch.new(batch: Batch) -> HeldBatch {
+  HeldBatch { packed: batch.pack(), fingerprints: repeats.fingerprints(batch), lines: batch.lines }
+}
+
+data Held { batches: List<PackedBatch> = [], fingerprints: List<Fingerprints> = [], lines: Int = 0 }
+
+fn Held.add(edit self, take next: HeldBatch) {
+  next.packed.move_down(@lines)
+  @lines += next.lines
+  @batches.push(take next.packed)
+  @fingerprints.push(take next.fingerprints)
+}
+
+pub fn read_usage(path: Path, month_days: MonthDays) -> List<PackedBatch> {
+  // Whatever goes wrong with the pieces, reading the file whole either works or says why it can't.
+  held = (try_pieces(path, month_days) catch _ { none }) else read_whole(path, month_days)
+  repeats.check(held.fingerprints, at => held.batches[at].unpacked())
+  take held.batches
+}
+
+fn try_pieces(path: Path, month_days: MonthDays) -> Held? {
+  read_pieces(try pieces.open(path, month_days))
+}
+
+fn read_pieces(file: Pieces) -> Held {
+  held = cores.fold(
+    file.numbers(),
+    :in_order,
+    Held {},
+    number => reports.with_workspace((edit workspace) => {
+      file.read(number, edit workspace.batch)
+      HeldBatch(workspace.batch)
+    }),
+    (edit so_far, take next) => so_far.add(next),
+  )
+
+  file.fail_if_changed()
+  held
+}
+
+fn read_whole(path: Path, month_days: MonthDays) -> Held {
+  var held = Held {}
+  for next in take usage.read(io.read(path), month_days, keep: batch => HeldBatch(batch)) {
+    held.add(next)
+  }
+
+  held
+}

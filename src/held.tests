@@ -1,0 +1,46 @@
+import sim
+import system { FakeDisk }
+import ./reports { Shelf, Spares }
+import ./samples { describe }
+
+with Spares = Shelf {}, Fs, Disk, FileInfo, FileControl = FakeDisk.new()
+
+fn open_in_pieces(file: Str, piece_bytes: Int) -> Pieces {
+  Fs.files["usage.csv"] = copy file.bytes
+  pieces.open("usage.csv", 30, piece_bytes) else panic("it's a file")
+}
+
+fn rows_of(batches: [PackedBatch]) -> List<Text> { describe(batches.map(one => one.unpacked())) }
+
+test "pieces give the whole file's rows, unless one is cut inside quotes" (size: u8) {
+  long_rows = List.filled_by(Sim.below(5), i => "{i}{"n".repeat(Sim.below(1500))},p,{i},1")
+  file = sim.one_of([samples.any_usage_file(Sim.below(20)), samples.usage_file(long_rows)])
+  trace(file)
+  expected = describe(samples.read_batches(file, 30))
+  in_pieces = read_pieces(open_in_pieces(file, 1 + Int(size))) catch _ {
+    expect expected.any(row => row.has('\n'))
+    return
+  }
+
+  expect rows_of(in_pieces.batches) == expected
+}
+
+test "any cut gives the same rows and lines" {
+  file = "\u{feff}customer,plan,units,days\r\na,p,1,2\n\n\n\"b,\",q,3,4\r\n\u{feff}é,p,5,6"
+    + each("", "\n")
+  expect rows_of(read_pieces(open_in_pieces(file, each(1..70))).batches)
+    == ["2: a|p|1|2", "5: \"b,\"|q|3|4", "6: \u{feff}é|p|5|6"]
+}
+
+test "a name that looks like rows is read whole if a piece ends inside it" {
+  name = "\"{"x,p,1,1\n".repeat(20_000)}\""
+  file = samples.usage_file(["{name},p,2,2", "z,p,3,3"])
+  expect read_pieces(open_in_pieces(file, 128 * 1024)) fails usage.BadLine { .. }
+  expect rows_of(read_usage("usage.csv", 30)) == ["2: {name}|p|2|2", "20003: z|p|3|3"]
+}
+
+test "pieces of a file that has changed aren't used" {
+  file = open_in_pieces(samples.usage_file(["a,p,1,1"]), 10)
+  io.open_to_write("usage.csv").resize(each(30, 40))
+  expect read_pieces(file) fails io.Error { reason: :changed, .. }
+}
