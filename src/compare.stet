@@ -35,6 +35,8 @@ pub fn Proposal.new(current: PriceList, proposed: PriceList, month_days: MonthDa
   Proposal { plans }
 }
 
+pub fn Proposal.has_plan(self, name: Str) -> Bool { @plans.has(name) }
+
 table Outcome | last_cell: Str {
   gains       | "gains\n"
   same        | "same\n"

@@ -68,6 +68,8 @@ pub fn Biller.new(price_list: PriceList, month_days: MonthDays) -> Biller {
   Biller { plans, tiers }
 }
 
+pub fn Biller.has_plan(self, name: Str) -> Bool { @plans.has(name) }
+
 simd fn BilledPlan.charge(self, usage: [Lanes], edit blocks: List<SpelledBlock>) {
   simd512.enable()  // AVX-512 takes about half the time of AVX2, where the processor has it.
   for vector in usage {

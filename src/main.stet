@@ -1,4 +1,4 @@
-// The command. It reads and checks all of its input before it writes anything.
+// The command. Nobody sees any of its output until all of its input has been checked.
 import cli
 import io
 import json
@@ -8,7 +8,9 @@ import ./bill { MonthDays }
 import ./compare
 import ./held
 import ./itemize
+import ./one_pass
 import ./output
+import ./pieces
 import ./prices { PriceList }
 import ./repeats
 import ./reports { Report, Shelf, Spares }
@@ -47,34 +49,56 @@ fn main() -> u8 {
 }
 
 fn run(command: Command) {
-  with Spares = Shelf {} {
-    match command {
-      :bill(usage_file, prices_file, options) => bill_customers(usage_file, prices_file, options)
-      :compare(usage_file, current, proposed, options) =>
-        compare_prices(usage_file, current, proposed, options)
+  match command {
+    :bill(usage_file, prices_file, options) => {
+      _ = make_report(usage_file, [prices_file], options, lists => {
+        :bills(itemize.Biller(lists[0], options.month_days()))
+      })
+    }
+    :compare(usage_file, current, proposed, options) => {
+      tally = make_report(usage_file, [current, proposed], options, lists => {
+        :comparison(compare.Proposal(lists[0], lists[1], options.month_days()))
+      })
+
+      io.print_error(tally.summary())
     }
   }
 }
 
-fn bill_customers(usage_file: cli.File, prices_file: cli.File, options: Options) {
-  for input in [usage_file, prices_file] { refuse_to_overwrite(input, options.out) }
-  month_days = options.month_days()
-  batches = read_usage(usage_file, month_days)
-  biller = itemize.Biller(read_prices(prices_file, batches, usage_file), month_days)
-  _ = write_report(:bills(biller), batches, options.out)
+fn make_report(
+  usage_file: cli.File,
+  price_files: [cli.File],
+  options: Options,
+  report_for: fn([PriceList]) -> Report,
+) -> Tally {
+  refuse_to_overwrite(usage_file, options.out)
+  for file in price_files { refuse_to_overwrite(file, options.out) }
+  with Spares = Shelf {} {
+    // Whatever stops the single pass, the steps after it either work or report the first trouble.
+    saved = try_one_pass(usage_file, price_files, options, report_for) catch _ { none }
+    if saved is some(tally) { return tally }
+
+    batches = read_usage(usage_file, options.month_days())
+    price_lists = price_files.map(file => read_prices(file, batches, usage_file))
+    output.write(report_for(price_lists), batches, options.out?.path()) catch e {
+      fail Failure { trouble: :output_lost, message: "the output wasn't written: {e}" }
+    }
+  }
 }
 
-fn compare_prices(usage_file: cli.File, current: cli.File, proposed: cli.File, options: Options) {
-  for input in [usage_file, current, proposed] { refuse_to_overwrite(input, options.out) }
-  month_days = options.month_days()
-  batches = read_usage(usage_file, month_days)
-  proposal = compare.Proposal(
-    read_prices(current, batches, usage_file),
-    read_prices(proposed, batches, usage_file),
-    month_days,
-  )
-
-  io.print_error(write_report(:comparison(proposal), batches, options.out).summary())
+// Returns none unless the output replaces a regular file, and all the inputs could be read again.
+fn try_one_pass(
+  usage_file: cli.File,
+  price_files: [cli.File],
+  options: Options,
+  report_for: fn([PriceList]) -> Report,
+) -> Tally? {
+  out = (try options.out).path()
+  if io.stat_no_follow(out) is some(stat) and stat.kind is not :file { return none }
+  if not price_files.all(file => pieces.is_regular_file(file.path())) { return none }
+  usage_pieces = try pieces.open(usage_file.path(), options.month_days())
+  price_lists = price_files.map(file => prices.read(io.read(file.path())))
+  one_pass.save(report_for(price_lists), usage_pieces, out)
 }
 
 fn Options.month_days(self) -> MonthDays { @month.last_day().day }
@@ -124,10 +148,4 @@ fn read_prices(file: cli.File, batches: [PackedBatch], usage_file: cli.File) -> 
   }
 
   price_list
-}
-
-fn write_report(report: Report, batches: [PackedBatch], out: cli.File?) -> Tally {
-  output.write(report, batches, out?.path()) catch e {
-    fail Failure { trouble: :output_lost, message: "the output wasn't written: {e}" }
-  }
 }

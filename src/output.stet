@@ -1,7 +1,7 @@
 // Writes a report's sections in order, while other cores work on the ones that follow.
 import cores
 import io
-import ./reports { Report, Section, Spares }
+import ./reports { Report, Section }
 import ./tally { Tally }
 import ./usage { PackedBatch }
 
@@ -18,7 +18,7 @@ pub fn write(report: Report, batches: [PackedBatch], out: Path?) -> Tally {
     for some_batches in batches.chunks(batches_at_once) {
       for section in take cores.map(some_batches, batch => section_of(report, batch)) {
         add(section.page.bytes())
-        finish(section, edit tally)
+        section.finish(edit tally)
       }
     }
   })
@@ -35,7 +35,7 @@ fn print(report: Report, batches: [PackedBatch]) -> Tally {
     batch => section_of(report, batch),
     (edit tally, take section) => {
       print_now(section.page.bytes())
-      finish(section, edit tally)
+      section.finish(edit tally)
     },
   )
 }
@@ -51,9 +51,4 @@ fn section_of(report: Report, batch: PackedBatch) -> Section {
     workspace.batch.unpack(batch)
     report.section(edit workspace)
   })
-}
-
-fn finish(take section: Section, edit tally: Tally) {
-  tally.join(section.tally)
-  Spares.return_page(take section.page)
 }

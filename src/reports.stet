@@ -15,8 +15,21 @@ pub fn Report.header(self) -> Str {
   }
 }
 
+pub fn Report.has_plan(self, name: Str) -> Bool {
+  match self {
+    :bills(biller) => biller.has_plan(name)
+    :comparison(proposal) => proposal.has_plan(name)
+  }
+}
+
 // One batch's rows of output. Only a comparison has anything in its tally.
 pub data Section { page: Page, tally: Tally }
+
+// Call this in the file's order, once the page has been written.
+pub fn Section.finish(take self, edit tally: Tally) {
+  tally.join(@tally)
+  Spares.return_page(take @page)
+}
 
 // Every plan in the workspace's batch must be in the report's price lists.
 pub fn Report.section(self, edit workspace: Workspace) -> Section {

@@ -1,0 +1,49 @@
+import io
+import system { FakeDisk }
+import ./itemize { Biller }
+import ./reports { Shelf, Spares }
+import ./samples
+
+with Spares = Shelf {}, Fs, Disk, FileInfo, FileControl = FakeDisk.new()
+
+// Returns the usage in many pieces, and leaves old bills on the disk.
+fn usage_ending_with(last_row: Str) -> Pieces {
+  rows = List.filled_by(40, i => "c{i},p,0,30")
+  io.save("usage.csv", samples.usage_file(rows + [Text(last_row)]))
+  io.save("bills.csv", "old")
+  pieces.open("usage.csv", 30, 50) else panic("it's a file")
+}
+
+fn bills() -> Report {
+  :bills(Biller(Map.of_pairs([("p", samples.three_tiers(:volume))]), 30))
+}
+
+test "the pieces are saved in order, however the cores take turns" {
+  file = usage_ending_with("c40,p,0,30")
+  simulate(() => {
+    _ = save(bills(), file, "bills.csv") catch _ { return }
+  })
+
+  expected = itemize.header + List.filled_by(41, i => "c{i},p,total,0,,0.00\n").join("")
+  expect Fs.files["bills.csv"] == expected.bytes or Fs.files["bills.csv"] == "old".bytes
+}
+
+test "good usage is saved" {
+  _ = save(bills(), usage_ending_with("z,p,1,30"), "bills.csv")
+  expect io.read_text("bills.csv").lines()[40..]
+    == ["c39,p,total,0,,0.00", "z,p,allowance,1,0.00,0.00", "z,p,total,1,,0.00"]
+}
+
+test "a mistake in the last piece saves nothing" {
+  file = usage_ending_with(each("c0,p,1,1", "z,gold,1,1", "z,p,1,31"))
+  expect save(bills(), file, "bills.csv") fails _
+  expect io.read_text("bills.csv") == "old"
+  expect io.list_names(".") == ["bills.csv", "usage.csv"]
+}
+
+test "usage that changes meanwhile saves nothing" {
+  file = usage_ending_with("z,p,1,1")
+  io.open_to_write("usage.csv").add("late,p,1,1\n")
+  expect save(bills(), file, "bills.csv") fails io.Error { reason: :changed, .. }
+  expect io.read_text("bills.csv") == "old"
+}
