@@ -6,6 +6,7 @@ import system
 import time
 import ./bill { MonthDays }
 import ./compare
+import ./draft
 import ./held
 import ./itemize
 import ./one_pass
@@ -93,12 +94,14 @@ fn try_one_pass(
   options: Options,
   report_for: fn([PriceList]) -> Report,
 ) -> Tally? {
-  out = (try options.out).path()
-  if io.stat_no_follow(out) is some(stat) and stat.kind is not :file { return none }
+  out = try options.out
+  if io.stat_no_follow(out.path()) is some(stat) and stat.kind is not :file { return none }
   if not price_files.all(file => pieces.is_regular_file(file.path())) { return none }
   usage_pieces = try pieces.open(usage_file.path(), options.month_days())
   price_lists = price_files.map(file => prices.read(io.read(file.path())))
-  one_pass.save(report_for(price_lists), usage_pieces, out)
+  report = report_for(price_lists)
+  name = out.text().cut_last('/').1 else out.text()
+  draft.save(out.path(), name, file => one_pass.write(report, usage_pieces, file))
 }
 
 fn Options.month_days(self) -> MonthDays { @month.last_day().day }

@@ -1,5 +1,6 @@
 import io
 import system { FakeDisk }
+import ./draft
 import ./itemize { Biller }
 import ./reports { Shelf, Spares }
 import ./samples
@@ -14,14 +15,15 @@ fn usage_ending_with(last_row: Str) -> Pieces {
   pieces.open("usage.csv", 30, 50) else panic("it's a file")
 }
 
-fn bills() -> Report {
-  :bills(Biller(Map.of_pairs([("p", samples.three_tiers(:volume))]), 30))
+fn save_bills(file: Pieces) -> Tally {
+  report = Report.bills(Biller(Map.of_pairs([("p", samples.three_tiers(:volume))]), 30))
+  draft.save("bills.csv", "bills.csv", out => write(report, file, out))
 }
 
 test "the pieces are saved in order, however the cores take turns" {
   file = usage_ending_with("c40,p,0,30")
   simulate(() => {
-    _ = save(bills(), file, "bills.csv") catch _ { return }
+    _ = save_bills(file) catch _ { return }
   })
 
   expected = itemize.header + List.filled_by(41, i => "c{i},p,total,0,,0.00\n").join("")
@@ -29,14 +31,14 @@ test "the pieces are saved in order, however the cores take turns" {
 }
 
 test "good usage is saved" {
-  _ = save(bills(), usage_ending_with("z,p,1,30"), "bills.csv")
+  _ = save_bills(usage_ending_with("z,p,1,30"))
   expect io.read_text("bills.csv").lines()[40..]
     == ["c39,p,total,0,,0.00", "z,p,allowance,1,0.00,0.00", "z,p,total,1,,0.00"]
 }
 
 test "a mistake in the last piece saves nothing" {
   file = usage_ending_with(each("c0,p,1,1", "z,gold,1,1", "z,p,1,31"))
-  expect save(bills(), file, "bills.csv") fails _
+  expect save_bills(file) fails _
   expect io.read_text("bills.csv") == "old"
   expect io.list_names(".") == ["bills.csv", "usage.csv"]
 }
@@ -44,6 +46,6 @@ test "a mistake in the last piece saves nothing" {
 test "usage that changes meanwhile saves nothing" {
   file = usage_ending_with("z,p,1,1")
   io.open_to_write("usage.csv").add("late,p,1,1\n")
-  expect save(bills(), file, "bills.csv") fails io.Error { reason: :changed, .. }
+  expect save_bills(file) fails io.Error { reason: :changed, .. }
   expect io.read_text("bills.csv") == "old"
 }

@@ -1,0 +1,43 @@
+import sim
+import system { FakeDisk }
+
+with Fs, Disk, FileInfo, FileControl = FakeDisk.new()
+
+// It's slow enough to be synced several times on the way.
+fn save_slowly() {
+  save(
+    "bills.csv",
+    "bills.csv",
+    file => for at, byte in "new".bytes {
+      file.write_at(at, [byte])
+      _ = tasks.sleep(time_between_syncs * 2)
+    },
+  )
+}
+
+test "whatever fails, the file is the old one or the new, and is the new if the save succeeded" {
+  io.save("bills.csv", "old")
+  var is_saved = false
+  simulate(() => {
+    save_slowly() catch _ { return }
+    is_saved = true
+  })
+
+  Disk.restart(Sim.below(9))  // The power fails.
+  expect Fs.files["bills.csv"] == "new".bytes
+    or (not is_saved and Fs.files["bills.csv"] == "old".bytes)
+}
+
+test "a sync that fails on the way fails the save, and leaves no draft" {
+  io.save("bills.csv", "old")
+  Disk.sync_yielding.answer_next(:failed(:other))
+  expect save_slowly() fails _
+  expect io.read_text("bills.csv") == "old"
+  expect io.list_names(".") == ["bills.csv"]
+}
+
+test "the draft is synced while it's written" {
+  save_slowly()
+  expect io.read_text("bills.csv") == "new"
+  expect Disk.sync_yielding.calls.size > 3
+}
