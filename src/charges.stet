@@ -14,13 +14,16 @@ pub type Lane = Int where 0 <= it < lanes
 // The usage of eight customers.
 pub data Lanes { units: [Units; lanes] = [0; lanes], days: [Days; lanes] = [1; lanes] }
 
+// An amount before the cap. The range is wide enough to need no guard in a vector.
+pub type Uncapped = Int where 0 <= it <= 3 * max_cents
+
 // The charges of eight customers. The subtotal is before the minimum and the cap.
 pub data Block {
   free: [Units; lanes],
   tier: [Size; lanes],
   tier_units: [Units; lanes],
-  tier_cents: [Int; lanes],
-  subtotal: [Int; lanes],
+  tier_cents: [Uncapped; lanes],
+  subtotal: [Uncapped; lanes],
   total: [Cents; lanes],
 }
 
@@ -84,7 +87,9 @@ pub inline fn Tariff.charge(self, usage: Lanes) -> Block {
 
   minimum = @plan.minimum
   cap = @plan.cap else max_cents
-  var tier_cents = [0; lanes], subtotal = [0; lanes], total: [Cents; lanes] = [0; lanes]
+  var tier_cents: [Uncapped; lanes] = [0; lanes]
+  var subtotal = copy tier_cents
+  var total: [Cents; lanes] = [0; lanes]
   for k in 0..lanes {
     price = SplitPrice { cents: cents[k], millionths: millionths[k] }
     tier_cents[k] = price.cents_for(tier_units[k])

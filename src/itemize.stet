@@ -11,7 +11,7 @@ import ./numerals {
   spell, spell_amounts,
 }
 import ./page { Page }
-import ./prices { Plan, PriceList }
+import ./prices { Cents, Plan, PriceList, Units }
 import ./usage { Batch, Row }
 
 pub const header = "customer,plan,item,units,unit_price,amount\n"

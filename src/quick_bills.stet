@@ -30,9 +30,9 @@ data TierText {
   total: Snippet<longest_frame>,
   // The lines of the full tiers below are the last `full_count` before this tier's own.
   full_line: Snippet<longest_frame>,
-  full_count: Size,
-  full_units: Int,
-  full_cents: Int,
+  full_count: u32,
+  full_units: Units,
+  full_cents: Cents,
 }
 
 // Returns none if any of the plan's text is too long.
@@ -53,7 +53,7 @@ fn BilledPlan.tier_texts(self) -> List<TierText>? {
       ],
       total: try snippet<longest_frame>(@frames.total.before),
       full_line: try snippet<longest_frame>(full_line),
-      full_count,
+      full_count: u32(full_count),
       full_units,
       full_cents,
     })
@@ -68,25 +68,25 @@ fn BilledPlan.tier_texts(self) -> List<TierText>? {
   texts
 }
 
+// A number that's too long is spelled as the longest that isn't, and then never used.
 inline fn spell_block(usage: Lanes, charges: Block, first_tier_text: Size?) -> SpelledBlock {
   var tier_text = [0; lanes]
   var units: [ShortNumber; lanes] = [0; lanes], free = copy units, tier_units = copy units
   var tier_cents: [ShortCents; lanes] = [0; lanes]
   var adjustment = copy tier_cents
   var total = copy tier_cents
-  has_text = first_tier_text is not none
   first = first_tier_text else 0
+  most_units = if first_tier_text is none { -1 } else { max_short_number }
   for k in 0..lanes {
-    is_short = has_text
-      & (usage.units[k] <= max_short_number)
-      & (max(charges.subtotal[k], charges.total[k]) <= max_short_cents)
-    tier_text[k] = if is_short { first + charges.tier[k] } else { -1 }
-    units[k] = if is_short { usage.units[k] } else { 0 }
-    free[k] = if is_short { charges.free[k] } else { 0 }
-    tier_units[k] = if is_short { charges.tier_units[k] } else { 0 }
-    tier_cents[k] = if is_short { charges.tier_cents[k] } else { 0 }
-    adjustment[k] = if is_short { (charges.total[k] - charges.subtotal[k]).abs() } else { 0 }
-    total[k] = if is_short { charges.total[k] } else { 0 }
+    excess =
+      max(usage.units[k] - most_units, max(charges.subtotal[k], charges.total[k]) - max_short_cents)
+    tier_text[k] = if excess > 0 { -1 } else { first + charges.tier[k] }
+    units[k] = min(usage.units[k], max_short_number)
+    free[k] = min(charges.free[k], max_short_number)
+    tier_units[k] = min(charges.tier_units[k], max_short_number)
+    tier_cents[k] = min(charges.tier_cents[k], max_short_cents)
+    adjustment[k] = min((charges.total[k] - charges.subtotal[k]).abs(), max_short_cents)
+    total[k] = min(charges.total[k], max_short_cents)
   }
 
   SpelledBlock {
