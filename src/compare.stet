@@ -5,13 +5,13 @@ import ./cells
 import ./charges { Lanes, Tariff, lanes }
 import ./groups { Groups }
 import ./numerals {
-  Amounts, Numerals, ShortCents, ShortNumber, Snippet, max_short_cents, max_short_number, snippet,
-  spell, spell_amounts,
+  Amounts, Numerals, ShortCents, ShortNumber, Snippet, max_short_cents, max_short_number, narrow,
+  snippet, wide, spell, spell_amounts,
 }
 import ./page { Page }
 import ./prices { Cents, PriceList }
 import ./tally { Tally }
-import ./usage { Batch, Row }
+import ./usage { Batch }
 
 pub const header = "customer,plan,units,current,proposed,change,outcome\n"
 
@@ -101,34 +101,30 @@ pub fn Proposal.write_rows(
   edit scratch: Scratch,
   edit page: Page,
 ) -> Tally {
-  var plan_cells = List<Snippet<longest_cell>?>()
+  var plan_cells = List<Snippet?>()
   scratch.blocks.clear()
   for index in 0..batch.plans.size {
     plan = prices.listed(@plans, batch.plans.key_at(index))
     (first, end) = groups.blocks_of(index)
     plan.charge(groups.blocks[first..end], edit scratch.blocks)
-    plan_cells.push(snippet<longest_cell>(plan.cell))
+    plan_cells.push(snippet(plan.cell))
   }
 
   count = batch.rows.size
   scratch.current.grow_to(count, 0)
   scratch.proposed.grow_to(count, 0)
   var next: Size = 0, text = List<u8>()
+  var is_narrow = plan_cells.all(cell => cell is some(short) and short.size <= narrow)
   loop {
     page.make_room(row_room)
-    (next, page.size) = write_quick_rows(
-      plan_cells,
-      batch.text,
-      batch.rows,
-      groups.slots[..count],
-      scratch.blocks,
-      next,
-      edit scratch.current[..count],
-      edit scratch.proposed[..count],
-      edit page.buffer,
-      page.size,
-    )
+    next = if is_narrow {
+      write_quick_rows<narrow>(plan_cells, batch, groups, next, edit scratch, edit page)
+    } else {
+      write_quick_rows<wide>(plan_cells, batch, groups, next, edit scratch, edit page)
+    }
+
     row = batch.rows.get(next) else break
+    if row.name_size > narrow { is_narrow = false }
     plan = prices.listed(@plans, batch.plans.key_at(row.plan))
     text.clear()
     plan.add_row(
@@ -169,54 +165,50 @@ fn ComparedPlan.add_row(
   out.extend(outcome(current, proposed).last_cell)
 }
 
-const longest_cell = 64
-
 // No quick row takes more room than this, even with sizes as large as their types allow.
 const row_room = 2048
 
-const last_cells: List<Snippet<8>> =
-  Outcome.all.map(one => snippet<8>(one.last_cell) else panic("it's short"))
+const last_cells: List<Snippet> =
+  Outcome.all.map(one => snippet(one.last_cell) else panic("it's short"))
 
-// Writes rows from `first` on, until one is too long or may not fit. Returns that row, and where
-// the output ends. It notes the totals of every row that it reaches.
-simd fn write_quick_rows(
-  plan_cells: [Snippet<longest_cell>?],
-  text: [u8],
-  rows: [Row],
-  slots: [u32],
-  blocks: [ComparedBlock],
+// Writes rows from `first` on, until one is too long or may not fit, and returns that row. It notes
+// the totals of every row that it reaches. Each plan's cell that isn't none has to fit in `width`.
+simd fn write_quick_rows<width>(
+  plan_cells: [Snippet?],
+  batch: Batch,
+  groups: Groups,
   first: Size,
-  edit current: [Cents],
-  edit proposed: [Cents],
-  edit out: [u8],
-  start: Size,
-) -> (Size, Size) {
-  require slots.size == rows.size, current.size == rows.size, proposed.size == rows.size
-
+  edit scratch: Scratch,
+  edit page: Page,
+) -> Size {
   simd512.enable()
-  var at = start
+  (text, rows) = (batch.text[..], batch.rows[..])
+  (slots, blocks) = (groups.slots[..rows.size], scratch.blocks[..])
+  edit current = scratch.current[..rows.size]
+  edit proposed = scratch.proposed[..rows.size]
+  edit out = page.buffer[..]
+  var at = page.size
   for index in first..rows.size {
     row = rows[index]
     block = blocks[slots[index] / lanes]
     k = slots[index] % lanes
     (now, then) = (block.current[k], block.proposed[k])
     (current[index], proposed[index]) = (now, then)
-    plan_cell = plan_cells[row.plan] else return (index, at)
-    if not block.is_short[k] or row.name_size > longest_cell or at + row_room > out.size {
-      return (index, at)
-    }
+    plan_cell = plan_cells[row.plan] else return index
+    if not block.is_short[k] or row.name_size > width or at + row_room > out.size { return index }
 
     edit line = out[at..at + row_room]
-    line[..longest_cell].copy_from(text[row.name_start..row.name_start + longest_cell])
-    var end = block.units.put(k, edit line, plan_cell.put(edit line, row.name_size))
+    line[..width].copy_from(text[row.name_start..row.name_start + width])
+    var end = block.units.put(k, edit line, plan_cell.put(width, edit line, row.name_size))
     line[end] = ','
     end = block.proposed_text.put(k, edit line, block.current_text.put(k, edit line, end + 1))
 
     // The outcome is hard to predict, so the sign is always written, and then kept or written over.
     line[end] = '-'
     end = block.change_text.put(k, edit line, end + Int(then < now))
-    at += last_cells[1 + Int(then > now) - Int(then < now)].put(edit line, end)
+    at += last_cells[1 + Int(then > now) - Int(then < now)].put(8, edit line, end)
+    page.size = at
   }
 
-  (rows.size, at)
+  rows.size
 }

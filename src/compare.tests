@@ -89,7 +89,7 @@ test "generated comparisons are the plain version's, byte for byte" (rows: u8) {
 
 test "names and numbers at the limits of the quick way are written in full" {
   (current, proposed) = (flat_rate(each("1", "0.01"))["p"], flat_rate(each("1", "0.01"))["p"])
-  for size in 60..68 {
+  for size in 28..68 {
     name = "n".repeat(size)
     rows = [42_949_672, 42_949_673, 99_999_999, 100_000_000].map(units => "c,p,{units},30")
     expect_plain_comparison(

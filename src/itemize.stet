@@ -7,12 +7,12 @@ import ./cells
 import ./charges { Block, Lanes, Tariff, lanes }
 import ./groups { Groups }
 import ./numerals {
-  Amounts, Numerals, ShortCents, ShortNumber, Snippet, max_short_cents, max_short_number, snippet,
-  spell, spell_amounts,
+  Amounts, Numerals, ShortCents, ShortNumber, Snippet, max_short_cents, max_short_number, narrow,
+  snippet, wide, spell, spell_amounts,
 }
 import ./page { Page }
 import ./prices { Cents, Plan, PriceList, Units }
-import ./usage { Batch, Row }
+import ./usage { Batch }
 
 pub const header = "customer,plan,item,units,unit_price,amount\n"
 
@@ -51,7 +51,7 @@ fn Frames.of_line(self, line: Line) -> read Frame {
 data BilledPlan { tariff: Tariff, frames: Frames, first_tier_text: Size? = none }
 
 // A price list that's ready to bill with.
-pub type Biller { plans: Map<Text, BilledPlan>, tiers: List<TierText> }
+pub type Biller { plans: Map<Text, BilledPlan>, tiers: List<TierText>, is_narrow: Bool }
 
 pub fn Biller.new(price_list: PriceList, month_days: MonthDays) -> Biller {
   var plans = Map<Text, BilledPlan>(), tiers = List<TierText>()
@@ -65,7 +65,7 @@ pub fn Biller.new(price_list: PriceList, month_days: MonthDays) -> Biller {
     plans[name] = billed
   }
 
-  Biller { plans, tiers }
+  Biller { plans, is_narrow: tiers.all(tier => tier.is_narrow()), tiers }
 }
 
 pub fn Biller.has_plan(self, name: Str) -> Bool { @plans.has(name) }
@@ -92,20 +92,17 @@ pub fn Biller.write_bills(
   }
 
   slots = groups.slots[..batch.rows.size]
-  var next: Size = 0, bill = List<u8>()
+  var next: Size = 0, bill = List<u8>(), is_narrow = @is_narrow
   loop {
     page.make_room(room_for_bill(0))
-    (next, page.size) = write_quick_bills(
-      @tiers,
-      batch.text,
-      batch.rows,
-      slots,
-      blocks,
-      next,
-      edit page.buffer,
-      page.size,
-    )
+    next = if is_narrow {
+      write_quick_bills<narrow>(@tiers, batch, slots, blocks, next, edit page)
+    } else {
+      write_quick_bills<wide>(@tiers, batch, slots, blocks, next, edit page)
+    }
+
     row = batch.rows.get(next) else break
+    if row.name_size > narrow { is_narrow = false }
     plan = prices.listed(@plans, batch.plans.key_at(row.plan))
     block = blocks[slots[next] / lanes].charges
     bill.clear()

@@ -52,6 +52,7 @@ test "names and numbers at the limits of the quick way are written in full" {
     name = "n".repeat(size)
     rows = ["{name},p,0,30", "{name},p,99999999,1", "c,p,100000000,30", "c,{name},6000,30"]
     expect_plain_bills(samples.usage_file(rows), Map.of_pairs([("p", plan), (name, plan)]))
+    expect_plain_bills(samples.usage_file(rows[..3]), Map.of_pairs([("p", plan)]))
   }
 
   // At a dollar a unit, this crosses 2^32 cents.

@@ -93,17 +93,22 @@ pub inline fn Amounts.put(self, k: Lane, edit out: [u8], at: Size) -> Size {
   point + 4
 }
 
-// Text that's copied as a whole vector, whatever its size.
-pub data Snippet<n> { bytes: [u8; n], size: u8 }
+// Text is copied as one vector, of either width. A narrow one is quicker, since a wide one nearly
+// always straddles two cache lines.
+pub const narrow = 32
+pub const wide = 64
 
-pub fn snippet<n>(text: [u8]) -> Snippet<n>? {
-  if text.size > n { return none }
-  var bytes = [u8(0); n]
+pub data Snippet { bytes: [u8; wide], size: u8 }
+
+pub fn snippet(text: [u8]) -> Snippet? {
+  if text.size > wide { return none }
+  var bytes = [u8(0); wide]
   bytes[..text.size].copy_from(text)
   Snippet { bytes, size: u8(text.size) }
 }
 
-pub inline fn Snippet.put<n>(self, edit out: [u8], at: Size) -> Size {
-  out[at..at + n].copy_from(@bytes)
+// The text has to fit in `width` bytes.
+pub inline fn Snippet.put(self, width: Size, edit out: [u8], at: Size) -> Size {
+  out[at..at + width].copy_from(@bytes[..width])
   at + @size
 }

@@ -2,9 +2,6 @@
 // spelled in vectors. It leaves a bill to `add_bill` if a name or a number is too long.
 part of itemize
 
-const longest_name = 64
-const longest_frame = 64
-
 // No line takes more room than this, even with sizes as large as their types allow.
 const line_room = 1536
 
@@ -23,13 +20,13 @@ pub data SpelledBlock {
 
 // All the text for a bill that ends in one tier. Each part starts just after the customer.
 data TierText {
-  allowance: Snippet<longest_frame>,
-  tier: Snippet<longest_frame>,
-  price: Snippet<16>,
-  adjustments: [Snippet<longest_frame>; 2],  // for the minimum, and for the cap
-  total: Snippet<longest_frame>,
+  allowance: Snippet,
+  tier: Snippet,
+  price: Snippet,             // at most 14 bytes
+  adjustments: [Snippet; 2],  // for the minimum, and for the cap
+  total: Snippet,
   // The lines of the full tiers below are the last `full_count` before this tier's own.
-  full_line: Snippet<longest_frame>,
+  full_line: Snippet,
   full_count: u32,
   full_units: Units,
   full_cents: Cents,
@@ -44,15 +41,15 @@ fn BilledPlan.tier_texts(self) -> List<TierText>? {
     var full_line = List<u8>()
     if full_tier is some(line) { add_row(edit full_line, "", frame, line.units, line.cents) }
     texts.push(TierText {
-      allowance: try snippet<longest_frame>(@frames.allowance.before),
-      tier: try snippet<longest_frame>(frame.before),
-      price: try snippet<16>(frame.after),
+      allowance: try snippet(@frames.allowance.before),
+      tier: try snippet(frame.before),
+      price: try snippet(frame.after),
       adjustments: [
-        try snippet<longest_frame>("{@frames.minimum.before}0{@frames.minimum.after}"),
-        try snippet<longest_frame>("{@frames.cap.before}0{@frames.cap.after}-"),
+        try snippet("{@frames.minimum.before}0{@frames.minimum.after}"),
+        try snippet("{@frames.cap.before}0{@frames.cap.after}-"),
       ],
-      total: try snippet<longest_frame>(@frames.total.before),
-      full_line: try snippet<longest_frame>(full_line),
+      total: try snippet(@frames.total.before),
+      full_line: try snippet(full_line),
       full_count: u32(full_count),
       full_units,
       full_cents,
@@ -101,33 +98,34 @@ inline fn spell_block(usage: Lanes, charges: Block, first_tier_text: Size?) -> S
   }
 }
 
-// Writes bills from row `first` on, until one is too long or may not fit. Returns that row, and
-// where the output ends.
-simd fn write_quick_bills(
+// Writes bills from row `first` on, until one is too long or may not fit, and returns that row. If
+// `width` is narrow, all the tiers have to be.
+simd fn write_quick_bills<width>(
   tiers: [TierText],
-  text: [u8],
-  rows: [Row],
+  batch: Batch,
   slots: [u32],
   blocks: [SpelledBlock],
   first: Size,
-  edit out: [u8],
-  start: Size,
-) -> (Size, Size) {
-  require slots.size == rows.size
+  edit page: Page,
+) -> Size {
+  require slots.size == batch.rows.size
 
   simd512.enable()
-  var at = start
+  (text, rows) = (batch.text[..], batch.rows[..])
+  edit out = page.buffer[..]
+  var at = page.size
   for index in first..rows.size {
     row = rows[index]
     block = blocks[slots[index] / lanes]
     k = slots[index] % lanes
     position = block.tier_text[k]
-    if position < 0 or row.name_size > longest_name { return (index, at) }
+    if position < 0 or row.name_size > width { return index }
     tier = tiers[position]
-    if at + room_for_bill(tier.full_count) > out.size { return (index, at) }
+    if at + room_for_bill(tier.full_count) > out.size { return index }
 
-    var name = Snippet<longest_name> { bytes: [0; longest_name], size: u8(row.name_size) }
-    name.bytes.copy_from(text[row.name_start..row.name_start + longest_name])
+    var name = [u8(0); width]
+    name.copy_from(text[row.name_start..row.name_start + width])
+    name_size = row.name_size
     charges = block.charges
     adjustment = charges.total[k] - charges.subtotal[k]
     if tier.full_cents + charges.tier_cents[k] + adjustment != charges.total[k] {
@@ -140,32 +138,50 @@ simd fn write_quick_bills(
 
     // Which lines a bill has is hard to predict. So each is written, and then kept or written over.
     edit top = out[at..at + line_room]
-    var end = block.free.put(k, edit top, tier.allowance.put(edit top, name.put(edit top, 0)))
+    var end = block.free.put(
+      k,
+      edit top,
+      tier.allowance.put(width, edit top, put_name(name, name_size, edit top, 0)),
+    )
     top[end..end + 16].copy_from(",0.00,0.00\n     ")
     at += (end + 11) * Int(charges.free[k] > 0)
 
     for lower in tiers[position - tier.full_count..position] {
       edit middle = out[at..at + line_room]
-      at += lower.full_line.put(edit middle, name.put(edit middle, 0))
+      at += lower.full_line.put(wide, edit middle, put_name(name, name_size, edit middle, 0))
     }
 
     edit rest = out[at..at + 3 * line_room]
-    end = tier.tier.put(edit rest, name.put(edit rest, 0))
-    end = tier.price.put(edit rest, block.tier_units.put(k, edit rest, end))
+    end = tier.tier.put(width, edit rest, put_name(name, name_size, edit rest, 0))
+    end = tier.price.put(16, edit rest, block.tier_units.put(k, edit rest, end))
     end = block.tier_cents.put(k, edit rest, end)
     after_tier = if charges.tier_units[k] > 0 { end } else { 0 }
 
-    end = tier.adjustments[Int(adjustment < 0)].put(edit rest, name.put(edit rest, after_tier))
+    end = tier.adjustments[Int(adjustment < 0)].put(
+      width,
+      edit rest,
+      put_name(name, name_size, edit rest, after_tier),
+    )
     end = block.adjustment.put(k, edit rest, end)
     after_adjustment = if adjustment != 0 { end } else { after_tier }
 
-    end = tier.total.put(edit rest, name.put(edit rest, after_adjustment))
+    end = tier.total.put(width, edit rest, put_name(name, name_size, edit rest, after_adjustment))
     end = block.units.put(k, edit rest, end)
     rest.store_le16(end, 0x2c2c)  // two commas
     at += block.total.put(k, edit rest, end + 2)
+    page.size = at
   }
 
-  (rows.size, at)
+  rows.size
+}
+
+inline fn put_name<width>(name: [u8; width], size: Size, edit out: [u8], at: Size) -> Size {
+  out[at..at + width].copy_from(name)
+  at + size
+}
+
+fn TierText.is_narrow(self) -> Bool {
+  [@allowance, @tier, @adjustments[0], @adjustments[1], @total].all(part => part.size <= narrow)
 }
 
 fn room_for_bill(full_count: Size) -> Int { (full_count + 4) * line_room }

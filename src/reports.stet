@@ -23,17 +23,18 @@ pub fn Report.has_plan(self, name: Str) -> Bool {
 }
 
 // One batch's rows of output. Only a comparison has anything in its tally.
-pub data Section { page: Page, tally: Tally }
+pub data Section { page: Page, tally: Tally, core: Int }
 
 // Call this in the file's order, once the page has been written.
 pub fn Section.finish(take self, edit tally: Tally) {
   tally.join(@tally)
-  Spares.return_page(take @page)
+  Spares.return_buffer(@core, take @page.buffer)
 }
 
 // Every plan in the workspace's batch must be in the report's price lists.
 pub fn Report.section(self, edit workspace: Workspace) -> Section {
-  var page = Spares.take_page(), tally = Tally {}
+  core = ThisCore.me()
+  var page = Page { buffer: Spares.take_buffer(core) }, tally = Tally {}
   workspace.groups.fill(workspace.batch)
   match self {
     :bills(biller) =>
@@ -44,7 +45,7 @@ pub fn Report.section(self, edit workspace: Workspace) -> Section {
     }
   }
 
-  Section { page, tally }
+  Section { page, tally, core }
 }
 
 pub data Workspace {
@@ -55,19 +56,36 @@ pub data Workspace {
 }
 
 pub fn with_workspace<R: Owned, E>(work: fn(edit Workspace) -> R fails E) -> R {
-  var workspace = Spares.take_workspace()
+  core = ThisCore.me()
+  var workspace = Spares.take_workspace(core)
   result = work(edit workspace)
-  Spares.return_workspace(workspace)
+  Spares.return_workspace(core, workspace)
   result
 }
 
-// Memory that the cores have finished with. Using it again saves clearing it, and it's usually
-// still in a cache.
-pub data Shelf { workspaces: List<Workspace> = [], pages: List<Page> = [] }
+// Memory that the cores have finished with, and which core last filled it. Using it again saves
+// clearing it, and it's usually still in that core's cache.
+pub data Shelf { workspaces: List<(Int, Workspace)> = [], buffers: List<(Int, List<u8>)> = [] }
 
-pub locked port Spares = Shelf { take_workspace, return_workspace, take_page, return_page }
+pub locked port Spares = Shelf { take_workspace, return_workspace, take_buffer, return_buffer }
 
-fn Shelf.take_workspace(edit self) -> Workspace { @workspaces.pop() else Workspace {} }
-fn Shelf.return_workspace(edit self, take workspace: Workspace) { @workspaces.push(workspace) }
-fn Shelf.take_page(edit self) -> Page { @pages.pop() else Page {} }
-fn Shelf.return_page(edit self, take page: Page) { @pages.push(Page { buffer: take page.buffer }) }
+fn Shelf.take_workspace(edit self, core: Int) -> Workspace {
+  take_spare(edit @workspaces, core) else Workspace {}
+}
+
+fn Shelf.return_workspace(edit self, core: Int, take workspace: Workspace) {
+  @workspaces.push((core, workspace))
+}
+
+fn Shelf.take_buffer(edit self, core: Int) -> List<u8> { take_spare(edit @buffers, core) else [] }
+
+fn Shelf.return_buffer(edit self, core: Int, take buffer: List<u8>) {
+  @buffers.push((core, buffer))
+}
+
+// Takes the core's own latest one, or else the one that has waited longest.
+fn take_spare<T>(edit spares: List<(Int, T)>, core: Int) -> T? {
+  if spares.is_empty() { return none }
+  (_, spare) = spares.remove(spares.find_last_where(one => one.0 == core) else 0)
+  spare
+}
