@@ -2,7 +2,6 @@
 part packing, simple_rows
 
 import csv
-import hint
 import masks
 import parallel
 import cpu/simd512
@@ -42,10 +41,12 @@ pub data BadLine { line: Int, mistake: Mistake }
 
 // Every batch's text is followed by this many bytes, so that a vector can be loaded from anywhere
 // in it.
-pub const padding = 96
+pub const padding = 160
 
 // The customer is in the batch's text, and `plan` is a position in the batch's plans.
 pub data Row { name_start: Size, name_size: Size, units: Units, days: u8, plan: u32 }
+
+const blank_row = Row { name_start: 0, name_size: 0, units: 0, days: 0, plan: 0 }
 
 // From this row on, each row is on the line after the one before.
 data LineMark { row: Size, line: Int }
@@ -138,7 +139,7 @@ fn Batch.parse(edit self, start: Size, end: Size, has_header: Bool, month_days: 
     fail BadLine { line, mistake: :not_utf8 }
   }
 
-  var at: Size = start + 1, line = 2, finder = PlanFinder {}
+  var at: Size = start + 1, line = 2, simple = SimpleReader {}
   if has_header {
     check_header(@text[start..end])
     at = end_of_row(@text[..end], start)
@@ -147,7 +148,7 @@ fn Batch.parse(edit self, start: Size, end: Size, has_header: Bool, month_days: 
   while at < end {
     rows_before = @rows.size
     @mark_line(line)
-    at = read_simple_rows(@text, at, end, month_days, edit finder, edit @plans, edit @rows)
+    at = simple.read(@text, at, end, month_days, edit @plans, edit @rows)
     line += @rows.size - rows_before
     if at >= end { break }
 
