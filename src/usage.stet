@@ -2,6 +2,7 @@
 part packing, simple_rows
 
 import csv
+import hint
 import masks
 import parallel
 import cpu/simd512
