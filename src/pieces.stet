@@ -26,8 +26,14 @@ pub fn open(
   file = io.open(path)
   stat = file.stat()
   if stat.size == 0 { return none }  // So are the files in /proc, whatever they hold.
-  if stat.size > 32 << 20 { cores.use_huge_pages() }
+  suit_runtime_to(stat.size, piece_bytes)
   Pieces { file, stat, piece_bytes, month_days }
+}
+
+// Starting cores takes longer than a small file does, and huge pages only pay for a large one.
+fn suit_runtime_to(file_size: Int, piece_bytes: BatchBytes) {
+  if file_size <= piece_bytes { cores.at_most(1) }
+  if file_size > 32 << 20 { cores.use_huge_pages() }
 }
 
 pub fn is_regular_file(path: Path) -> Bool { io.stat(path)?.kind is some(:file) }
