@@ -95,12 +95,12 @@ fn try_one_pass(
   report_for: fn([PriceList]) -> Report,
 ) -> Tally? {
   out = try options.out
+  name = try draft.last_name(out.text())
   if io.stat_no_follow(out.path()) is some(stat) and stat.kind is not :file { return none }
   if not price_files.all(file => pieces.is_regular_file(file.path())) { return none }
   usage_pieces = try pieces.open(usage_file.path(), options.month_days())
   price_lists = price_files.map(file => prices.read(io.read(file.path())))
   report = report_for(price_lists)
-  name = out.text().cut_last('/').1 else out.text()
   draft.save(out.path(), name, file => one_pass.write(report, usage_pieces, file))
 }
 

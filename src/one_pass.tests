@@ -22,12 +22,15 @@ fn save_bills(file: Pieces) -> Tally {
 
 test "the pieces are saved in order, however the cores take turns" {
   file = usage_ending_with("c40,p,0,30")
+  var is_saved = false
+  new = itemize.header + List.filled_by(41, i => "c{i},p,total,0,,0.00\n").join("")
   simulate(() => {
     _ = save_bills(file) catch _ { return }
+    is_saved = true
   })
 
-  expected = itemize.header + List.filled_by(41, i => "c{i},p,total,0,,0.00\n").join("")
-  expect Fs.files["bills.csv"] == expected.bytes or Fs.files["bills.csv"] == "old".bytes
+  expect Fs.files["bills.csv"] == new.bytes
+    or (not is_saved and Fs.files["bills.csv"] == "old".bytes)
 }
 
 test "good usage is saved" {

@@ -16,3 +16,13 @@ diff bills.csv piped.csv
 { "$PROGRAM" bill many.csv "$example/current.json" -m 2026-11 2> errors || echo $? > code; } | head -1
 test "$(cat code)" = 141
 test ! -s errors
+
+# The output's name needn't be UTF-8, and a file that's replaced keeps its mode.
+for name in "$(printf 'bills\377.csv')" private.csv; do
+  touch "$name" || continue  # Some file systems refuse such a name.
+  chmod 600 "$name"
+  "$PROGRAM" bill "$example/usage.csv" "$example/current.json" -m 2026-11 -o "$name" 2> errors
+  diff bills.csv "$name"
+  test ! -s errors
+  test "$(ls -l "$name" | cut -c 1-10)" = -rw-------
+done
