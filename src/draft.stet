@@ -8,15 +8,14 @@ const time_between_syncs = 20ms
 
 pub data NotSaved {}
 
-// The last part of a path, or none if its text may not spell that as the system does. Text replaces
-// bytes that aren't UTF-8, and a backslash is a separator on Windows.
-pub fn last_name(path: Str) -> Str? {
+// The last part of a path, or none if it has a backslash, which is a separator on Windows.
+pub fn last_name(path: [u8]) -> List<u8>? {
   name = path.cut_last('/').1 else path
-  if name.contains("\u{fffd}") or name.has('\\') { none } else { name }
+  if name.has('\\') { none } else { copy name }
 }
 
 // `fill` writes the new contents. `name` is the path's `last_name`.
-pub fn save<R: Owned, E>(path: Path, name: Str, fill: fn(FileId) -> R fails E) -> R {
+pub fn save<R: Owned, E>(path: Path, name: [u8], fill: fn(FileId) -> R fails E) -> R {
   // This starts a save and gives it up, so that a path which `io` refuses is refused here too.
   io.save_with(path, _ => fail NotSaved {}) catch NotSaved(_) {}
 

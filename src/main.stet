@@ -95,7 +95,7 @@ fn try_one_pass(
   report_for: fn([PriceList]) -> Report,
 ) -> Tally? {
   out = try options.out
-  name = try draft.last_name(out.text())
+  name = try draft.last_name(out.setting().exact_bytes())
   if io.stat_no_follow(out.path()) is some(stat) and stat.kind is not :file { return none }
   if not price_files.all(file => pieces.is_regular_file(file.path())) { return none }
   usage_pieces = try pieces.open(usage_file.path(), options.month_days())

@@ -113,7 +113,6 @@ const copied_at_once = 32
 inline fn copy_name(source: [u8], from: Int, edit target: [u8], to: Int, size: Int) {
   target[to..to + copied_at_once].copy_from(source[from..from + copied_at_once])
   if size <= copied_at_once { return }
-  hint.cold_path()
   for done in copied_at_once..size by copied_at_once {
     target[to + done..to + done + copied_at_once].copy_from(
       source[from + done..from + done + copied_at_once]

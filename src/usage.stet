@@ -1,8 +1,7 @@
-// Reads a month's usage from CSV, on all cores, into batches that are ready to charge.
+// Reads a month's usage from CSV, a batch of rows at a time.
 part packing, simple_rows
 
 import csv
-import hint
 import masks
 import parallel
 import cpu/simd512
