@@ -3,6 +3,7 @@
 
 The model here is written from README.md, with Python's unlimited integers.
 """
+import filecmp
 import os
 import random
 import subprocess
@@ -110,6 +111,32 @@ def expect_line(file, expected):
     assert actual == expected + "\n", f"expected {expected!r}, but got {actual!r}"
 
 
+def check_other_routes(arguments, saved, summary):
+    """Printing holds the usage in memory, and a pipe is read whole. Both must match --out."""
+    command = [os.environ["PROGRAM"], arguments[0], "/dev/stdin", *arguments[1:], "--month", MONTH]
+    with open("usage.csv", "rb") as usage:
+        for source in [dict(stdin=usage), dict(input=usage.read())]:
+            usage.seek(0)
+            with open("printed.csv", "wb") as printed:
+                done = subprocess.run(command, stdout=printed, stderr=subprocess.PIPE, **source)
+            assert (done.returncode, done.stderr.decode()) == (0, summary), done.stderr
+            assert filecmp.cmp("printed.csv", saved, shallow=False)
+
+
+def check_late_repeat(name):
+    """The customer on line 2 comes again at the very end, when all the others could be billed."""
+    with open("usage.csv", "a") as file:
+        file.write(f"{name},free,1,1\n")
+
+    message = f"billing: usage.csv: line {CUSTOMERS + 2}: this customer is also on line 2\n"
+    before = os.listdir()
+    for out in [[], ["-o", "refused.csv"]]:
+        command = [os.environ["PROGRAM"], "bill", "usage.csv", "current.json", "-m", MONTH, *out]
+        done = subprocess.run(command, capture_output=True, text=True)
+        assert (done.returncode, done.stdout, done.stderr) == (1, "", message), done.stderr
+        assert sorted(os.listdir()) == sorted(before)
+
+
 def main():
     customers = list(make_customers())
     save_prices("current.json", CURRENT)
@@ -149,6 +176,10 @@ def main():
         f"Revenue: {dollars(sums['now'], ',')} now, {dollars(sums['then'], ',')} proposed",
     ]:
         assert expected in summary, f"expected {expected!r} in {summary!r}"
+
+    check_other_routes(["bill", "current.json"], "bills.csv", "")
+    check_other_routes(["compare", "current.json", "proposed.json"], "changes.csv", summary)
+    check_late_repeat(customers[0][0])
 
 
 main()
