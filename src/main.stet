@@ -8,6 +8,7 @@ import ./bill { MonthDays }
 import ./compare
 import ./draft
 import ./held
+import ./interrupts
 import ./itemize
 import ./one_pass
 import ./output
@@ -101,7 +102,10 @@ fn try_one_pass(
   usage_pieces = try pieces.open(usage_file.path(), options.month_days())
   price_lists = price_files.map(file => prices.read(io.read(file.path())))
   report = report_for(price_lists)
-  draft.save(out.path(), name, file => one_pass.write(report, usage_pieces, file))
+  path = out.path()
+  interrupts.with_clean_stop(() => {
+    draft.save(path, name, file => one_pass.write(report, usage_pieces, file))
+  })
 }
 
 fn Options.month_days(self) -> MonthDays { @month.last_day().day }

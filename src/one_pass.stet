@@ -4,6 +4,7 @@
 // save fails, and nobody has seen any of it.
 import cores
 import system { FileId }
+import tasks
 import ./pieces { Pieces }
 import ./repeats { Fingerprints }
 import ./reports { Report }
@@ -11,6 +12,7 @@ import ./tally { Tally }
 import ./usage { Batch }
 
 pub data MissingPlan {}
+pub data Canceled {}
 
 data Progress { written: Size, tally: Tally = Tally {}, fingerprints: List<Fingerprints> = [] }
 
@@ -23,6 +25,7 @@ pub fn write(report: Report, file: Pieces, draft: FileId) -> Tally {
     :in_order,
     Progress { written: report.header().size },
     number => reports.with_workspace((edit workspace) => {
+      if not tasks.yield_now() { fail Canceled {} }
       file.read(number, edit workspace.batch)
       if not workspace.batch.plans.all(name => report.has_plan(name)) { fail MissingPlan {} }
       (report.section(edit workspace), repeats.fingerprints(workspace.batch))

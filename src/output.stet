@@ -1,6 +1,8 @@
 // Writes a report's sections in order, while other cores work on the ones that follow.
 import cores
 import io
+import tasks
+import ./interrupts
 import ./reports { Report, Section }
 import ./tally { Tally }
 import ./usage { PackedBatch }
@@ -9,13 +11,21 @@ import ./usage { PackedBatch }
 const batches_at_once = 32
 
 pub fn write(report: Report, batches: [PackedBatch], out: Path?) -> Tally {
-  if out is none { return print(report, batches) }
+  path = out else return print(report, batches)
 
+  // A pipe has no draft to remove, and a write to it may block, so a signal should end that at
+  // once.
+  if io.stat(path) is some(stat) and stat.kind is not :file { return save(report, batches, path) }
+  interrupts.with_clean_stop(() => save(report, batches, path))
+}
+
+fn save(report: Report, batches: [PackedBatch], out: Path) -> Tally {
   // Only this core may call `add`, so here the cores take turns with the writing.
   var tally = Tally {}
   io.save_or_print(out, add => {
     add(report.header())
     for some_batches in batches.chunks(batches_at_once) {
+      if not tasks.yield_now() { fail io.error(out, :canceled) }
       for section in take cores.map(some_batches, batch => section_of(report, batch)) {
         add(section.page.bytes())
         section.finish(edit tally)
