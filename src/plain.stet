@@ -3,9 +3,13 @@
 // code's arithmetic.
 import ./bill { Bill, Line, MonthDays, Usage }
 import ./prices { Plan, Price, Units, millionths_per_cent }
+import ./rules
 
 pub fn bill_for(plan: Plan, month_days: MonthDays, usage: Usage) -> Bill {
   require usage.days <= month_days
+
+  claim result.lines == rules.lines(plan, month_days, usage)
+  claim result.total == rules.total(plan, month_days, usage)
 
   claim result.lines.sum(line => line.cents) == result.total
   claim result.lines.sum(line => line.units) == usage.units
@@ -43,6 +47,7 @@ pub fn bill_for(plan: Plan, month_days: MonthDays, usage: Usage) -> Bill {
 }
 
 fn tier_lines(plan: Plan, billable: Units) -> List<Line> {
+  claim result == rules.tier_lines(plan, billable, plan.tiers.size)
   claim result.sum(line => line.units) == billable
   claim if billable == 0 { result.is_empty() }
   claim every line in result {
@@ -51,13 +56,18 @@ fn tier_lines(plan: Plan, billable: Units) -> List<Line> {
 
   var lines = List<Line>()
   for index, tier in plan.tiers {
+    invariant lines == rules.tier_lines(plan, billable, index)
     invariant if index < plan.tiers.size {
       lines.sum(line => line.units) == units_before(plan, billable, plan.tiers[index].above)
     } else {
       lines.sum(line => line.units) == billable
     }
 
-    if billable <= tier.above { break }
+    if billable <= tier.above {
+      proof rules.no_lines_from(plan, billable, index)
+      break
+    }
+
     units = match plan.pricing {
       :graduated => min(billable, tier.up_to) - tier.above
       :volume => if billable <= tier.up_to { billable } else { continue }

@@ -1,0 +1,178 @@
+// Exactly what a bill has to say, and the promises that follow from that. None of this is run. The
+// plain version and the SIMD code are each proved to give these lines and this total.
+import ./bill { Line, MonthDays, Usage }
+import ./prices { Plan, Price, Pricing, Tier, Units }
+
+// The allowance, shrunk to the days that the customer was active and rounded down.
+pub spec fn share(plan: Plan, month_days: MonthDays, usage: Usage) -> Int {
+  claim 0 <= result * month_days <= plan.allowance * usage.days < (result + 1) * month_days
+
+  plan.allowance * usage.days / month_days
+}
+
+pub spec fn free_units(plan: Plan, month_days: MonthDays, usage: Usage) -> Units {
+  min(usage.units, share(plan, month_days, usage))
+}
+
+pub spec fn billable_units(plan: Plan, month_days: MonthDays, usage: Usage) -> Units {
+  usage.units - free_units(plan, month_days, usage)
+}
+
+pub spec fn units_in(tier: Tier, pricing: Pricing, billable: Units) -> Units {
+  match pricing {
+    :graduated => max(min(billable, tier.up_to) - tier.above, 0)
+    :volume => if tier.above < billable <= tier.up_to { billable } else { 0 }
+  }
+}
+
+pub spec fn cents_for(units: Units, price: Price) -> Int {
+  // It's the nearest cent, and a half goes up.
+  claim -5000 < result * 10_000 - units * price <= 5000
+
+  (units * price + 5000) / 10_000
+}
+
+// A tier that holds no units has no line.
+pub spec fn tier_line(plan: Plan, billable: Units, index: Size) -> List<Line> {
+  require index < plan.tiers.size
+
+  tier = plan.tiers[index]
+  units = units_in(tier, plan.pricing, billable)
+  if units > 0 {
+    [Line { item: :tier(index), units, cents: cents_for(units, tier.price) }]
+  } else {
+    []
+  }
+}
+
+// The lines for the plan's first `count` tiers.
+pub spec fn tier_lines(plan: Plan, billable: Units, count: Size) -> List<Line> {
+  require count <= plan.tiers.size
+
+  if count == 0 { return [] }
+  tier_lines(plan, billable, count - 1) + tier_line(plan, billable, count - 1)
+}
+
+// What the tiers charge, before the minimum and the cap.
+pub spec fn subtotal(plan: Plan, billable: Units) -> Int {
+  claim 0 <= result <= billable * 1_000_000 by { tiers_add_up(plan, billable, plan.tiers.size) }
+
+  tier_lines(plan, billable, plan.tiers.size).sum(line => line.cents)
+}
+
+pub spec fn total(plan: Plan, month_days: MonthDays, usage: Usage) -> Int {
+  owed = max(subtotal(plan, billable_units(plan, month_days, usage)), plan.minimum)
+  if plan.cap is some(cap) { min(owed, cap) } else { owed }
+}
+
+pub spec fn allowance_line(free: Units) -> List<Line> {
+  if free > 0 { [Line { item: :allowance, units: free, cents: 0 }] } else { [] }
+}
+
+pub spec fn adjustment_line(cents: Int) -> List<Line> {
+  require Int.min_value() <= cents <= Int.max_value()
+
+  if cents == 0 { return [] }
+  [Line { item: if cents > 0 { :minimum } else { :cap }, units: 0, cents }]
+}
+
+pub spec fn lines(plan: Plan, month_days: MonthDays, usage: Usage) -> List<Line> {
+  billable = billable_units(plan, month_days, usage)
+  allowance_line(free_units(plan, month_days, usage))
+    + tier_lines(plan, billable, plan.tiers.size)
+    + adjustment_line(total(plan, month_days, usage) - subtotal(plan, billable))
+}
+
+// Rule 1.
+pub proof fn lines_add_up(plan: Plan, month_days: MonthDays, usage: Usage) {
+  claim lines(plan, month_days, usage).sum(line => line.cents) == total(plan, month_days, usage)
+}
+
+// Rule 2.
+pub proof fn units_are_counted_once(plan: Plan, month_days: MonthDays, usage: Usage) {
+  claim lines(plan, month_days, usage).sum(line => line.units) == usage.units
+
+  tiers_add_up(plan, billable_units(plan, month_days, usage), plan.tiers.size)
+}
+
+// Rule 3. From one unit past a tier's lower boundary to exactly on its upper one, that tier is on
+// the bill, and no higher one is.
+pub proof fn boundary_belongs_to_lower_tier(
+  plan: Plan,
+  month_days: MonthDays,
+  usage: Usage,
+  index: Size,
+) {
+  require index < plan.tiers.size
+  require plan.tiers[index].above
+    < usage.units - share(plan, month_days, usage)
+    <= plan.tiers[index].up_to
+
+  claim any line in lines(plan, month_days, usage) { line.item == :tier(index) }
+  claim every line in lines(plan, month_days, usage) {
+    if line.item is :tier(other) { other <= index }
+  }
+
+  tiers_rise(plan)
+  tiers_with_lines(plan, billable_units(plan, month_days, usage), plan.tiers.size, index)
+}
+
+// Rule 5.
+pub proof fn total_is_within_limits(plan: Plan, month_days: MonthDays, usage: Usage) {
+  claim total(plan, month_days, usage) >= plan.minimum
+  claim if plan.cap is some(cap) { total(plan, month_days, usage) <= cap }
+  claim if usage.units * month_days <= plan.allowance * usage.days {
+    total(plan, month_days, usage) == plan.minimum
+  }
+}
+
+pub proof fn tiers_rise(plan: Plan) {
+  claim every j in 0..plan.tiers.size {
+    every i in 0..j { plan.tiers[i].up_to <= plan.tiers[j].above }
+  }
+}
+
+pub proof fn no_lines_from(plan: Plan, billable: Units, index: Size) {
+  require index == plan.tiers.size
+    or (index < plan.tiers.size and billable <= plan.tiers[index].above)
+  decreases plan.tiers.size - index
+
+  claim tier_lines(plan, billable, plan.tiers.size) == tier_lines(plan, billable, index)
+
+  if index < plan.tiers.size { no_lines_from(plan, billable, index + 1) }
+}
+
+// The first `count` tiers hold the units up to their end, and charge at most the top price for
+// them.
+proof fn tiers_add_up(plan: Plan, billable: Units, count: Size) {
+  require count <= plan.tiers.size
+
+  spec end = if count == 0 { 0 } else { plan.tiers[count - 1].up_to }
+  spec units = if billable <= end { billable } else if plan.pricing is :graduated { end } else { 0 }
+  claim tier_lines(plan, billable, count).sum(line => line.units) == units
+  claim 0 <= tier_lines(plan, billable, count).sum(line => line.cents) <= units * 1_000_000
+
+  if count > 0 {
+    tiers_add_up(plan, billable, count - 1)
+    tier = plan.tiers[count - 1]
+    cents_are_bounded(units_in(tier, plan.pricing, billable), tier.price)
+  }
+}
+
+proof fn cents_are_bounded(units: Units, price: Price) {
+  claim 0 <= cents_for(units, price) <= units * 1_000_000
+}
+
+proof fn tiers_with_lines(plan: Plan, billable: Units, count: Size, index: Size) {
+  require count <= plan.tiers.size
+
+  claim if index < count and units_in(plan.tiers[index], plan.pricing, billable) > 0 {
+    any line in tier_lines(plan, billable, count) { line.item == :tier(index) }
+  }
+
+  claim every line in tier_lines(plan, billable, count) {
+    line.item is :tier(other) and other < count and billable > plan.tiers[other].above
+  }
+
+  if count > 0 { tiers_with_lines(plan, billable, count - 1, index) }
+}
