@@ -7,8 +7,21 @@ pub fn text_cell(text: Str) -> Text {
   if text.find_in(needs_quotes) is none { text } else { "\"{text.replace("\"", "\"\"")}\"" }
 }
 
-// Adds an amount in dollars, such as -12.05.
+// An amount in dollars, such as -12.05.
+pub spec fn dollars(cents: Int) -> List<u8> {
+  unsigned = decimal(cents.abs() / 100) + places(cents.abs())
+  if cents < 0 { ['-'] + unsigned } else { unsigned }
+}
+
+pub spec fn places(cents: Int) -> List<u8> {
+  require cents >= 0
+
+  ['.', u8('0' + cents / 10 % 10), u8('0' + cents % 10)]
+}
+
 pub fn add_dollars(edit out: List<u8>, cents: Int) {
+  claim out == old out + dollars(cents)
+
   if cents < 0 { out.push('-') }
   size = cents.abs()
   out.extend_number(size / 100, 10)
