@@ -1,6 +1,6 @@
 // Groups a batch's usage by plan, so that all the lanes of a vector have the same prices.
 import ./charges { Lanes, lanes }
-import ./usage { Batch }
+import ./usage { Batch, Row }
 
 // A row's usage is in lane `slot % lanes` of `blocks[slot / lanes]`. The lanes after a plan's last
 // customer hold leftovers, which are charged and then ignored. The lists are kept from one batch to
@@ -8,8 +8,28 @@ import ./usage { Batch }
 pub type Groups {
   pub readonly blocks: List<Lanes> = [],
   pub readonly slots: List<u32> = [],
-  first_blocks: List<Size> = [0],
+  pub readonly first_blocks: List<Size> = [0],
 }
+  claim @first_blocks.size > 0 and @first_blocks[0] == 0
+
+// Whether every row's usage is in its slot, which is in one of its own plan's blocks.
+pub spec fn Groups.holds(self, batch: Batch) -> Bool {
+  @first_blocks.size == batch.plans.size + 1
+    and @slots.size >= batch.rows.size
+    and every index, row in batch.rows {
+      row.plan < batch.plans.size
+        and @first_blocks[row.plan] <= @slots[index] / lanes < @first_blocks[row.plan + 1]
+        and is_in_slot(row, @blocks, @slots[index])
+    }
+}
+
+spec fn is_in_slot(row: Row, blocks: [Lanes], slot: u32) -> Bool {
+  slot / lanes < blocks.size
+    and blocks[slot / lanes].units[slot % lanes] == row.units
+    and blocks[slot / lanes].days[slot % lanes] == row.days
+}
+
+spec fn count_on(plan: Int, rows: [Row]) -> Int { rows.count(row => row.plan == plan) }
 
 pub fn Groups.new() -> Groups { Groups {} }
 
@@ -21,25 +41,62 @@ pub fn Groups.blocks_of(self, plan: Size) -> (Size, Size) {
 }
 
 pub fn Groups.fill(edit self, batch: Batch) {
+  claim @holds(batch)
+
   var next_slots = List.filled(batch.plans.size, 0)
-  for row in batch.rows { next_slots[row.plan] += 1 }
+  for index, row in batch.rows {
+    invariant every plan, count in next_slots { count == count_on(plan, batch.rows[..index]) }
+
+    next_slots[row.plan] += 1
+  }
 
   @first_blocks.truncate(1)
-  for edit next_slot in next_slots {
+  for plan in 0..next_slots.size {
+    invariant @first_blocks.size == plan + 1 and @first_blocks[0] == 0
+    invariant every j in 0..plan + 1 {
+      every i in 0..j { @first_blocks[i] <= @first_blocks[j] }
+    }
+
+    invariant every later in plan..next_slots.size {
+      next_slots[later] == count_on(later, batch.rows)
+    }
+
+    invariant every done in 0..plan { has_room(@first_blocks, done, next_slots[done], batch.rows) }
+
     first_block = @block_count()
-    @first_blocks.push(first_block + next_slot.ceil_div(lanes))
-    next_slot = first_block * lanes
+    @first_blocks.push(first_block + next_slots[plan].ceil_div(lanes))
+    next_slots[plan] = first_block * lanes
   }
 
   @blocks.grow_to(@block_count(), Lanes {})
   @slots.grow_to(batch.rows.size, 0)
   edit slots = @slots[..batch.rows.size]
   for index, row in batch.rows {
+    invariant every plan, next in next_slots {
+      has_room(@first_blocks, plan, next, batch.rows[index..])
+    }
+
+    invariant every i, done in batch.rows[..index] {
+      done.plan < next_slots.size
+        and @first_blocks[done.plan] * lanes <= slots[i] < next_slots[done.plan]
+        and is_in_slot(done, @blocks, slots[i])
+    }
+
     slot = u32(next_slots[row.plan])
+    prove batch.rows[index..] == [row] + batch.rows[index + 1..]
+    prove slot < @first_blocks[row.plan + 1] * lanes
+    prove every i in 0..index { slots[i] != slot }
     next_slots[row.plan] = Int(slot) + 1
     slots[index] = slot
     edit block = @blocks[slot / lanes]
     block.units[slot % lanes] = row.units
     block.days[slot % lanes] = row.days
   }
+}
+
+// Whether a plan's blocks have a slot for each of its customers among these rows, from `next` on.
+spec fn has_room(first_blocks: [Size], plan: Int, next: Int, rows: [Row]) -> Bool {
+  0 <= plan < first_blocks.size - 1
+    and first_blocks[plan] * lanes <= next
+    and next + count_on(plan, rows) <= first_blocks[plan + 1] * lanes
 }
