@@ -3,7 +3,18 @@ import ./prices { Price }
 
 const needs_quotes = ascii_set(",\"\r\n")
 
+// Text is quoted only if it has to be.
+pub spec fn quoted(text: [u8]) -> [u8] {
+  if text.any(byte => byte is ',' | '"' | '\r' | '\n') {
+    ['"'] + text.replace(`"`, `""`) + ['"']
+  } else {
+    text
+  }
+}
+
 pub fn text_cell(text: Str) -> Text {
+  claim result.bytes == quoted(text)
+
   if text.find_in(needs_quotes) is none { text } else { "\"{text.replace("\"", "\"\"")}\"" }
 }
 
@@ -29,9 +40,29 @@ pub fn add_dollars(edit out: List<u8>, cents: Int) {
 }
 
 // A unit's price in dollars, with as many places as it needs but at least two.
+pub spec fn fine_dollars(price: Price) -> List<u8> {
+  decimal(price / 1_000_000) + ['.'] + needed_places(price % 1_000_000, 6)
+}
+
+spec fn needed_places(fraction: Size, count: Size) -> List<u8> {
+  if count > 2 and fraction % 10 == 0 {
+    needed_places(fraction / 10, count - 1)
+  } else {
+    zero_padded(fraction, count)
+  }
+}
+
 pub fn price_cell(price: Price) -> Text {
-  places = (price % 1_000_000).zero_pad(6)
-  "{price / 1_000_000}.{places.trim_end_chars("0").pad_end(2, '0')}"
+  claim result.bytes == fine_dollars(price)
+
+  var fraction: Size = price % 1_000_000, count: Size = 6
+  while count > 2 and fraction % 10 == 0 {
+    invariant needed_places(fraction, count) == needed_places(price % 1_000_000, 6)
+
+    (fraction, count) = (fraction / 10, count - 1)
+  }
+
+  "{price / 1_000_000}.{fraction.zero_pad(count)}"
 }
 
 test "an amount always has two places, and its sign" {

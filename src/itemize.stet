@@ -2,10 +2,11 @@
 part quick_bills
 
 import cpu/simd512
-import ./bill { Line, MonthDays }
+import ./bill { Item, Line, MonthDays, Usage }
 import ./cells
 import ./charges { Block, Lanes, Tariff, lanes }
 import ./groups { Groups }
+import ./layout
 import ./numerals {
   Amounts, Numerals, ShortCents, ShortNumber, Snippet, max_short_cents, max_short_number, narrow,
   snippet, wide, spell, spell_amounts,
@@ -22,7 +23,24 @@ data Frame { before: Text, after: Text }
 // The text that's the same on every bill for one plan.
 data Frames { allowance: Frame, tiers: List<Frame>, minimum: Frame, cap: Frame, total: Frame }
 
+spec fn Frame.is_for(self, name: [u8], plan: Plan, item: Item) -> Bool {
+  @before.bytes == layout.label(name, layout.item_name(item))
+    and @after.bytes == layout.unit_price(plan, item)
+}
+
+spec fn Frames.are_for(self, name: [u8], plan: Plan) -> Bool {
+  @allowance.is_for(name, plan, :allowance)
+    and @minimum.is_for(name, plan, :minimum)
+    and @cap.is_for(name, plan, :cap)
+    and @total.before.bytes == layout.label(name, "total")
+    and @total.after == ",,"
+    and @tiers.size == plan.tiers.size
+    and every index, frame in @tiers { frame.is_for(name, plan, :tier(index)) }
+}
+
 fn Frames.new(name: Str, plan: Plan) -> Frames {
+  claim result.are_for(name, plan)
+
   plan_cell = cells.text_cell(name)
   Frames {
     allowance: Frame(plan_cell, "allowance", "0.00"),
@@ -48,7 +66,20 @@ fn Frames.of_line(self, line: Line) -> read Frame {
   }
 }
 
-data BilledPlan { tariff: Tariff, frames: Frames, first_tier_text: Size? = none }
+type BilledPlan { name: Text, tariff: Tariff, frames: Frames, first_tier_text: Size? = none }
+  claim @frames.are_for(@name, @tariff.plan)
+
+// The rows for the charges in one lane.
+spec fn BilledPlan.rows(
+  self,
+  customer: [u8],
+  used: Units,
+  block: Block,
+  k: charges.Lane,
+) -> List<u8> {
+  layout.line_rows(customer, @name, @tariff.plan, @tariff.lines(block, k))
+    + layout.total_row(customer, @name, used, block.total[k])
+}
 
 // A price list that's ready to bill with.
 pub type Biller { plans: Map<Text, BilledPlan>, tiers: List<TierText>, is_narrow: Bool }
@@ -56,7 +87,7 @@ pub type Biller { plans: Map<Text, BilledPlan>, tiers: List<TierText>, is_narrow
 pub fn Biller.new(price_list: PriceList, month_days: MonthDays) -> Biller {
   var plans = Map<Text, BilledPlan>(), tiers = List<TierText>()
   for name, plan in price_list {
-    var billed = BilledPlan { tariff: Tariff(plan, month_days), frames: Frames(name, plan) }
+    var billed = BilledPlan { name, tariff: Tariff(plan, month_days), frames: Frames(name, plan) }
     if billed.tier_texts() is some(texts) {
       billed.first_tier_text = tiers.size
       tiers.extend(texts)
@@ -116,23 +147,34 @@ fn BilledPlan.add_bill(
   self,
   edit out: List<u8>,
   customer: [u8],
-  used: Int,
+  used: Units,
   block: Block,
   k: charges.Lane,
 ) {
+  claim out == old out + @rows(customer, used, block, k)
+
   var units = 0, cents = 0
+  spec var done = List<Line>()
   @tariff.each_line(block, k, line => {
-    add_row(edit out, customer, @frames.of_line(line), line.units, line.cents)
+    invariant out == old out + layout.line_rows(customer, @name, @tariff.plan, done)
+
+    frame = @frames.of_line(line)
+    prove frame.is_for(@name, @tariff.plan, line.item)
+    add_row(edit out, customer, frame, line.units, line.cents)
+    spec done += [line]
     units += line.units
     cents += line.cents
   })
 
+  prove done == @tariff.lines(block, k)
   if cents != block.total[k] { panic("a bill's lines don't add up to its total") }
   if units != used { panic("a bill's lines don't count each unit once") }
   add_row(edit out, customer, @frames.total, units, cents)
 }
 
-fn add_row(edit out: List<u8>, customer: [u8], frame: Frame, units: Int, cents: Int) {
+fn add_row(edit out: List<u8>, customer: [u8], frame: Frame, units: Units, cents: Int) {
+  claim out == old out + customer + layout.row_end(frame.before, units, frame.after, cents)
+
   out.extend(customer)
   out.extend(frame.before)
   out.extend_number(units, 10)

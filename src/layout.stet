@@ -1,0 +1,63 @@
+// Exactly what the output has to be, byte for byte. None of this is run. The code that writes the
+// output is proved to give it.
+import ./bill { Item, Line, MonthDays, Usage }
+import ./cells
+import ./prices { Plan, Units }
+import ./rules
+
+// The cells between a row's customer and its units, with their commas.
+pub spec fn label(plan_name: [u8], item: [u8]) -> List<u8> {
+  [','] + cells.quoted(plan_name) + [','] + item + [',']
+}
+
+pub spec fn item_name(item: Item) -> [u8] {
+  match item {
+    :allowance => "allowance".bytes
+    :tier(index) => "tier ".bytes + decimal(index + 1)
+    :minimum => "minimum".bytes
+    :cap => "cap".bytes
+  }
+}
+
+// The cell between a line's units and its amount, with its commas.
+pub spec fn unit_price(plan: Plan, item: Item) -> [u8] {
+  match item {
+    :allowance => ",0.00,".bytes
+    :tier(index) if index < plan.tiers.size =>
+      [','] + cells.fine_dollars(plan.tiers[index].price) + [',']
+    else => ",,".bytes
+  }
+}
+
+// A row of a bill, after its customer.
+pub spec fn row_end(before: [u8], units: Units, after: [u8], cents: Int) -> List<u8> {
+  before + decimal(units) + after + cells.dollars(cents) + ['\n']
+}
+
+pub spec fn line_end(plan_name: [u8], plan: Plan, line: Line) -> List<u8> {
+  row_end(
+    label(plan_name, item_name(line.item)),
+    line.units,
+    unit_price(plan, line.item),
+    line.cents,
+  )
+}
+
+pub spec fn line_rows(customer: [u8], plan_name: [u8], plan: Plan, lines: [Line]) -> List<u8> {
+  lines.flat_map(line => customer + line_end(plan_name, plan, line))
+}
+
+pub spec fn total_row(customer: [u8], plan_name: [u8], units: Units, cents: Int) -> List<u8> {
+  customer + row_end(label(plan_name, "total"), units, ",,", cents)
+}
+
+pub spec fn bill_rows(
+  customer: [u8],
+  plan_name: [u8],
+  plan: Plan,
+  month_days: MonthDays,
+  used: Usage,
+) -> List<u8> {
+  line_rows(customer, plan_name, plan, rules.lines(plan, month_days, used))
+    + total_row(customer, plan_name, used.units, rules.total(plan, month_days, used))
+}
