@@ -41,10 +41,17 @@ pub fn add_dollars(edit out: List<u8>, cents: Int) {
 
 // A unit's price in dollars, with as many places as it needs but at least two.
 pub spec fn fine_dollars(price: Price) -> List<u8> {
+  claim result.size <= 12 by {
+    unfold decimal(price / 1_000_000) 5
+    unfold decimal(price % 1_000_000) 6
+  }
+
   decimal(price / 1_000_000) + ['.'] + needed_places(price % 1_000_000, 6)
 }
 
 spec fn needed_places(fraction: Size, count: Size) -> List<u8> {
+  claim result.size <= max(count, decimal(fraction).size)
+
   if count > 2 and fraction % 10 == 0 {
     needed_places(fraction / 10, count - 1)
   } else {

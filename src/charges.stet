@@ -30,6 +30,12 @@ pub data Block {
   total: [Cents; lanes],
 }
 
+// Whether no part of a lane's bill is larger than the whole, so that only the whole needs
+// measuring.
+pub spec fn Block.is_within(self, k: Lane, used: Units) -> Bool {
+  @free[k] <= used and @tier_units[k] <= used and @tier_cents[k] <= @subtotal[k]
+}
+
 // What a lane needs to know about its final tier.
 data Step {
   above: Units,
@@ -64,6 +70,8 @@ pub type Tariff {
   claim every days in 1..32 {
     @allowance.for_days(days) == @plan.allowance * days / @month_days
   }
+  claim every index, line in @full_tiers { line.item == :tier(index) }
+  claim @full_tiers.size == if @plan.pricing is :graduated { @plan.tiers.size } else { 0 }
   claim @steps.size == @plan.tiers.size
   claim every index, step in @steps { step.is_for(@plan, index) }
   claim every index in 0..@plan.tiers.size {
@@ -76,6 +84,7 @@ pub fn Tariff.new(plan: Plan, month_days: MonthDays) -> Tariff {
   var steps = List<Step>(), full_tiers = List<Line>(), lower_units = 0, lower_cents = 0
   for index, tier in plan.tiers {
     invariant steps.size == index and every i, step in steps { step.is_for(plan, i) }
+    invariant every i, line in full_tiers { line.item == :tier(i) }
     invariant full_tiers.size == if plan.pricing is :graduated { index } else { 0 }
     invariant every i in 0..index { full_tiers.first_items(i) == lines_below(plan, i) }
     invariant if index < plan.tiers.size {
@@ -126,6 +135,7 @@ pub spec fn Tariff.has_charged(self, usage: Usage, block: Block, k: Lane) -> Boo
 // Call this from a `simd fn`. Nobody's days may be more than the month's.
 pub inline fn Tariff.charge(self, usage: Lanes) -> Block {
   claim every k in 0..lanes { @has_charged(usage.at(k), result, k) }
+  claim every k in 0..lanes { result.is_within(k, usage.units[k]) }
 
   var free: [Units; lanes] = [0; lanes], billable: [Units; lanes] = [0; lanes]
   for k in 0..lanes {
@@ -185,6 +195,7 @@ pub inline fn Tariff.charge(self, usage: Lanes) -> Block {
   var subtotal = copy tier_cents
   var total: [Cents; lanes] = [0; lanes]
   for k in 0..lanes {
+    invariant every j in 0..k { tier_cents[j] <= subtotal[j] }
     invariant every j in 0..k {
       @is_bill(usage.at(j), free[j], tier[j], tier_units[j], tier_cents[j], subtotal[j], total[j])
     }

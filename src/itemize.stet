@@ -1,18 +1,19 @@
 // Writes itemized bills as CSV.
-part quick_bills
+part quick_bills, proofs/quick_bills
 
 import cpu/simd512
 import ./bill { Item, Line, MonthDays, Usage }
 import ./cells
-import ./charges { Block, Lanes, Tariff, lanes }
+import ./charges { Block, Lane, Lanes, Tariff, lanes }
 import ./groups { Groups }
 import ./layout
 import ./numerals {
   Amounts, Numerals, ShortCents, ShortNumber, Snippet, max_short_cents, max_short_number, narrow,
-  snippet, wide, spell, spell_amounts,
+  has_put, snippet, wide, spell, spell_amounts,
 }
 import ./page { Page }
 import ./prices { Cents, Plan, PriceList, Units }
+import ./rules
 import ./usage { Batch }
 
 pub const header = "customer,plan,item,units,unit_price,amount\n"
@@ -70,23 +71,24 @@ type BilledPlan { name: Text, tariff: Tariff, frames: Frames, first_tier_text: S
   claim @frames.are_for(@name, @tariff.plan)
 
 // The rows for the charges in one lane.
-spec fn BilledPlan.rows(
-  self,
-  customer: [u8],
-  used: Units,
-  block: Block,
-  k: charges.Lane,
-) -> List<u8> {
+spec fn BilledPlan.rows(self, customer: [u8], used: Units, block: Block, k: Lane) -> List<u8> {
   layout.line_rows(customer, @name, @tariff.plan, @tariff.lines(block, k))
     + layout.total_row(customer, @name, used, block.total[k])
 }
 
 // A price list that's ready to bill with.
 pub type Biller { plans: Map<Text, BilledPlan>, tiers: List<TierText>, is_narrow: Bool }
+  claim every tier in @tiers {
+    tier.fits(if @is_narrow { narrow } else { wide })
+  }
+  claim every _, billed in @plans { billed.has_texts_in(@tiers) }
 
 pub fn Biller.new(price_list: PriceList, month_days: MonthDays) -> Biller {
   var plans = Map<Text, BilledPlan>(), tiers = List<TierText>()
   for name, plan in price_list {
+    invariant every tier in tiers { tier.fits(wide) }
+    invariant every _, billed in plans { billed.has_texts_in(tiers) }
+
     var billed = BilledPlan { name, tariff: Tariff(plan, month_days), frames: Frames(name, plan) }
     if billed.tier_texts() is some(texts) {
       billed.first_tier_text = tiers.size
@@ -149,7 +151,7 @@ fn BilledPlan.add_bill(
   customer: [u8],
   used: Units,
   block: Block,
-  k: charges.Lane,
+  k: Lane,
 ) {
   claim out == old out + @rows(customer, used, block, k)
 

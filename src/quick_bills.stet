@@ -5,6 +5,9 @@ part of itemize
 // No line takes more room than this, even with sizes as large as their types allow.
 const line_room = 1536
 
+// A price and its commas always fit in this many bytes.
+const price_width = 16
+
 // The charges of eight customers, and their numbers as text.
 pub data SpelledBlock {
   charges: Block,
@@ -22,7 +25,7 @@ pub data SpelledBlock {
 data TierText {
   allowance: Snippet,
   tier: Snippet,
-  price: Snippet,             // at most 14 bytes
+  price: Snippet,
   adjustments: [Snippet; 2],  // for the minimum, and for the cap
   total: Snippet,
   // The lines of the full tiers below are the last `full_count` before this tier's own.
@@ -32,10 +35,33 @@ data TierText {
   full_cents: Cents,
 }
 
+spec fn TierText.is_for(self, billed: BilledPlan, index: Size) -> Bool {
+  (name, plan, full_tiers) = (billed.name, billed.tariff.plan, billed.tariff.full_tiers)
+  @allowance.text() == layout.label(name, "allowance")
+    and @tier.text() == layout.label(name, layout.item_name(:tier(index)))
+    and @price.text() == layout.unit_price(plan, :tier(index))
+    and @price.size <= price_width
+    and @adjustments[0].text() == layout.label(name, "minimum") + "0,,".bytes
+    and @adjustments[1].text() == layout.label(name, "cap") + "0,,-".bytes
+    and @total.text() == layout.label(name, "total")
+    and @full_count == min(index, full_tiers.size)
+    and if index + 1 < full_tiers.size {
+      @full_line.text() == layout.line_end(name, plan, full_tiers[index])
+    }
+}
+
 // Returns none if any of the plan's text is too long.
 fn BilledPlan.tier_texts(self) -> List<TierText>? {
+  claim if result is some(texts) {
+    texts.size == @tariff.plan.tiers.size
+      and every index, text in texts { text.is_for(self, index) }
+  }
+
   var texts = List<TierText>(), full_count = 0, full_units = 0, full_cents = 0
   for index, frame in @frames.tiers {
+    invariant texts.size == index and every i, text in texts { text.is_for(self, i) }
+    invariant index == @frames.tiers.size or full_count == min(index, @tariff.full_tiers.size)
+
     // No bill has the last tier as a full one.
     full_tier = if index + 1 < @frames.tiers.size { @tariff.full_tiers.get(index) } else { none }
     var full_line = List<u8>()
@@ -65,8 +91,29 @@ fn BilledPlan.tier_texts(self) -> List<TierText>? {
   texts
 }
 
+// Whether a lane's numerals are those of its charges.
+spec fn SpelledBlock.is_spelled(self, k: Lane, used: Units) -> Bool {
+  @units.text(k) == decimal(used)
+    and @free.text(k) == decimal(@charges.free[k])
+    and @tier_units.text(k) == decimal(@charges.tier_units[k])
+    and @tier_cents.text(k) == cells.dollars(@charges.tier_cents[k]) + ['\n']
+    and @adjustment.text(k)
+      == cells.dollars((@charges.total[k] - @charges.subtotal[k]).abs()) + ['\n']
+    and @total.text(k) == cells.dollars(@charges.total[k]) + ['\n']
+}
+
 // A number that's too long is spelled as the longest that isn't, and then never used.
 inline fn spell_block(usage: Lanes, charges: Block, first_tier_text: Size?) -> SpelledBlock {
+  proved require every k in 0..lanes { charges.is_within(k, usage.units[k]) }
+  claim result.charges == charges
+  claim every k in 0..lanes {
+    if result.tier_text[k] >= 0 {
+      first_tier_text is some(first)
+        and result.tier_text[k] == first + charges.tier[k]
+        and result.is_spelled(k, usage.units[k])
+    }
+  }
+
   var tier_text = [0; lanes]
   var units: [ShortNumber; lanes] = [0; lanes], free = copy units, tier_units = copy units
   var tier_cents: [ShortCents; lanes] = [0; lanes]
@@ -75,6 +122,19 @@ inline fn spell_block(usage: Lanes, charges: Block, first_tier_text: Size?) -> S
   first = first_tier_text else 0
   most_units = if first_tier_text is none { -1 } else { max_short_number }
   for k in 0..lanes {
+    invariant every j in 0..k {
+      if tier_text[j] >= 0 {
+        first_tier_text is not none
+          and tier_text[j] == first + charges.tier[j]
+          and units[j] == usage.units[j]
+          and free[j] == charges.free[j]
+          and tier_units[j] == charges.tier_units[j]
+          and tier_cents[j] == charges.tier_cents[j]
+          and adjustment[j] == (charges.total[j] - charges.subtotal[j]).abs()
+          and total[j] == charges.total[j]
+      }
+    }
+
     excess =
       max(usage.units[k] - most_units, max(charges.subtotal[k], charges.total[k]) - max_short_cents)
     tier_text[k] = if excess > 0 { -1 } else { first + charges.tier[k] }
@@ -98,8 +158,7 @@ inline fn spell_block(usage: Lanes, charges: Block, first_tier_text: Size?) -> S
   }
 }
 
-// Writes bills from row `first` on, until one is too long or may not fit, and returns that row. If
-// `width` is narrow, all the tiers have to be.
+// Writes bills from row `first` on, until one is too long or may not fit, and returns that row.
 simd fn write_quick_bills<width>(
   tiers: [TierText],
   batch: Batch,
@@ -109,6 +168,7 @@ simd fn write_quick_bills<width>(
   edit page: Page,
 ) -> Size {
   require slots.size == batch.rows.size
+  proved require every tier in tiers { tier.fits(width) }
 
   simd512.enable()
   (text, rows) = (batch.text[..], batch.rows[..])
@@ -136,51 +196,201 @@ simd fn write_quick_bills<width>(
       panic("a bill's lines don't count each unit once")
     }
 
-    // Which lines a bill has is hard to predict. So each is written, and then kept or written over.
-    edit top = out[at..at + line_room]
-    var end = block.free.put(
-      k,
-      edit top,
-      tier.allowance.put(width, edit top, put_name(name, name_size, edit top, 0)),
-    )
-    top[end..end + 16].copy_from(",0.00,0.00\n     ")
-    at += (end + 11) * Int(charges.free[k] > 0)
-
-    for lower in tiers[position - tier.full_count..position] {
-      edit middle = out[at..at + line_room]
-      at += lower.full_line.put(wide, edit middle, put_name(name, name_size, edit middle, 0))
-    }
-
-    edit rest = out[at..at + 3 * line_room]
-    end = tier.tier.put(width, edit rest, put_name(name, name_size, edit rest, 0))
-    end = tier.price.put(16, edit rest, block.tier_units.put(k, edit rest, end))
-    end = block.tier_cents.put(k, edit rest, end)
-    after_tier = if charges.tier_units[k] > 0 { end } else { 0 }
-
-    end = tier.adjustments[Int(adjustment < 0)].put(
-      width,
-      edit rest,
-      put_name(name, name_size, edit rest, after_tier),
-    )
-    end = block.adjustment.put(k, edit rest, end)
-    after_adjustment = if adjustment != 0 { end } else { after_tier }
-
-    end = tier.total.put(width, edit rest, put_name(name, name_size, edit rest, after_adjustment))
-    end = block.units.put(k, edit rest, end)
-    rest.store_le16(end, 0x2c2c)  // two commas
-    at += block.total.put(k, edit rest, end + 2)
+    at = put_bill(name, name_size, tiers, position, block, k, edit out, at)
     page.size = at
   }
 
   rows.size
 }
 
+// What the quick way writes for one lane, whose final tier has the text at `position`.
+spec fn quick_rows(
+  customer: [u8],
+  tiers: [TierText],
+  position: Int,
+  block: SpelledBlock,
+  k: Lane,
+) -> List<u8> {
+  opaque
+  tier = tiers.get(position) else return []
+  allowance_row(customer, tier, block, k)
+    + full_rows(customer, tiers[max(position - tier.full_count, 0)..position])
+    + last_rows(customer, tier, block, k)
+}
+
+spec fn allowance_row(customer: [u8], tier: TierText, block: SpelledBlock, k: Lane) -> List<u8> {
+  if block.charges.free[k] == 0 { return [] }
+  customer + tier.allowance.text() + block.free.text(k) + ",0.00,0.00\n".bytes
+}
+
+spec fn full_rows(customer: [u8], lower: [TierText]) -> List<u8> {
+  lower.flat_map(tier => customer + tier.full_line.text())
+}
+
+spec fn last_rows(customer: [u8], tier: TierText, block: SpelledBlock, k: Lane) -> List<u8> {
+  tier_row(customer, tier, block, k)
+    + adjustment_row(customer, tier, block, k)
+    + total_row(customer, tier, block, k)
+}
+
+spec fn tier_row(customer: [u8], tier: TierText, block: SpelledBlock, k: Lane) -> List<u8> {
+  if block.charges.tier_units[k] == 0 { return [] }
+  customer
+    + tier.tier.text()
+    + block.tier_units.text(k)
+    + tier.price.text()
+    + block.tier_cents.text(k)
+}
+
+spec fn adjustment_row(customer: [u8], tier: TierText, block: SpelledBlock, k: Lane) -> List<u8> {
+  adjustment = block.charges.total[k] - block.charges.subtotal[k]
+  if adjustment == 0 { return [] }
+  customer + tier.adjustments[Int(adjustment < 0)].text() + block.adjustment.text(k)
+}
+
+spec fn total_row(customer: [u8], tier: TierText, block: SpelledBlock, k: Lane) -> List<u8> {
+  customer + tier.total.text() + block.units.text(k) + ",,".bytes + block.total.text(k)
+}
+
+// Which lines a bill has is hard to predict. So each is written, and then kept or written over.
+inline fn put_bill<width>(
+  name: [u8; width],
+  size: Size,
+  tiers: [TierText],
+  position: Int,
+  block: SpelledBlock,
+  k: Lane,
+  edit out: [u8],
+  start: Size,
+) -> Size {
+  proved require size <= width and tiers.get(position) is some(text) and text.fits(width)
+  claim has_put(old out, out, start, result, quick_rows(name[..size], tiers, position, block, k))
+
+  tier = tiers[position]
+  edit top = out[start..start + line_room]
+  var at: Size = start + put_allowance(name, size, tier, block, k, edit top)
+  spec so_far = (old out)[..start] + allowance_row(name[..size], tier, block, k)
+  lower_tiers = tiers[position - tier.full_count..position]
+  for index, lower in lower_tiers {
+    invariant at <= out.size and out[..at] == so_far + full_rows(name[..size], lower_tiers[..index])
+
+    at = put_full_line(name, size, lower, edit out, at)
+  }
+
+  spec before = out
+  edit rest = out[at..at + 3 * line_room]
+  after_tier = put_tier(name, size, tier, block, k, edit rest)
+  after_adjustment = put_adjustment(name, size, tier, block, k, edit rest, after_tier)
+  end = put_total(name, size, tier, block, k, edit rest, after_adjustment)
+  prove rest[..end] == last_rows(name[..size], tier, block, k)
+  prove out[..at + end] == before[..at] + last_rows(name[..size], tier, block, k)
+  at + end
+}
+
+inline fn put_allowance<width>(
+  name: [u8; width],
+  size: Size,
+  tier: TierText,
+  block: SpelledBlock,
+  k: Lane,
+  edit out: [u8],
+) -> Size {
+  proved require size <= width and tier.fits(width)
+  claim has_put(old out, out, 0, result, allowance_row(name[..size], tier, block, k))
+
+  var end = tier.allowance.put(width, edit out, put_name(name, size, edit out, 0))
+  end = block.free.put(k, edit out, end)
+  out[end..end + 16].copy_from(",0.00,0.00\n     ")
+  (end + 11) * Int(block.charges.free[k] > 0)
+}
+
+inline fn put_full_line<width>(
+  name: [u8; width],
+  size: Size,
+  tier: TierText,
+  edit out: [u8],
+  at: Size,
+) -> Size {
+  proved require size <= width
+  claim has_put(old out, out, at, result, name[..size] + tier.full_line.text())
+
+  edit line = out[at..at + line_room]
+  at + tier.full_line.put(wide, edit line, put_name(name, size, edit line, 0))
+}
+
+inline fn put_tier<width>(
+  name: [u8; width],
+  size: Size,
+  tier: TierText,
+  block: SpelledBlock,
+  k: Lane,
+  edit out: [u8],
+) -> Size {
+  proved require size <= width and tier.fits(width)
+  claim has_put(old out, out, 0, result, tier_row(name[..size], tier, block, k))
+
+  var end = tier.tier.put(width, edit out, put_name(name, size, edit out, 0))
+  end = tier.price.put(price_width, edit out, block.tier_units.put(k, edit out, end))
+  end = block.tier_cents.put(k, edit out, end)
+  if block.charges.tier_units[k] > 0 { end } else { 0 }
+}
+
+inline fn put_adjustment<width>(
+  name: [u8; width],
+  size: Size,
+  tier: TierText,
+  block: SpelledBlock,
+  k: Lane,
+  edit out: [u8],
+  at: Size,
+) -> Size {
+  proved require size <= width and tier.fits(width)
+  claim has_put(old out, out, at, result, adjustment_row(name[..size], tier, block, k))
+
+  adjustment = block.charges.total[k] - block.charges.subtotal[k]
+  var end = put_name(name, size, edit out, at)
+  end = tier.adjustments[Int(adjustment < 0)].put(width, edit out, end)
+  end = block.adjustment.put(k, edit out, end)
+  if adjustment != 0 { end } else { at }
+}
+
+inline fn put_total<width>(
+  name: [u8; width],
+  size: Size,
+  tier: TierText,
+  block: SpelledBlock,
+  k: Lane,
+  edit out: [u8],
+  at: Size,
+) -> Size {
+  proved require size <= width and tier.fits(width)
+  claim has_put(old out, out, at, result, total_row(name[..size], tier, block, k))
+
+  var end = tier.total.put(width, edit out, put_name(name, size, edit out, at))
+  end = block.units.put(k, edit out, end)
+  out.store_le16(end, 0x2c2c)  // two commas
+  block.total.put(k, edit out, end + 2)
+}
+
 inline fn put_name<width>(name: [u8; width], size: Size, edit out: [u8], at: Size) -> Size {
+  claim if size <= width { has_put(old out, out, at, result, name[..size]) }
+
   out[at..at + width].copy_from(name)
   at + size
 }
 
+spec fn TierText.fits(self, width: Int) -> Bool {
+  @allowance.size <= width
+    and @tier.size <= width
+    and @price.size <= price_width
+    and @adjustments[0].size <= width
+    and @adjustments[1].size <= width
+    and @total.size <= width
+}
+
 fn TierText.is_narrow(self) -> Bool {
+  claim if result and @fits(wide) { @fits(narrow) }
+
   [@allowance, @tier, @adjustments[0], @adjustments[1], @total].all(part => part.size <= narrow)
 }
 
