@@ -77,17 +77,31 @@ spec fn BilledPlan.rows(self, customer: [u8], used: Units, block: Block, k: Lane
 }
 
 // A price list that's ready to bill with.
-pub type Biller { plans: Map<Text, BilledPlan>, tiers: List<TierText>, is_narrow: Bool }
+pub type Biller {
+  pub readonly price_list: ProofOnly<PriceList>,
+  pub readonly month_days: MonthDays,
+  plans: Map<Text, BilledPlan>,
+  tiers: List<TierText>,
+  is_narrow: Bool,
+}
   claim every tier in @tiers {
     tier.fits(if @is_narrow { narrow } else { wide })
   }
   claim every _, billed in @plans { billed.has_texts_in(@tiers) }
+  claim every name, billed in @plans { billed.is_for(name, @price_list, @month_days) }
+
+spec fn BilledPlan.is_for(self, name: Str, price_list: PriceList, month_days: MonthDays) -> Bool {
+  @name == name and price_list.get(name) == @tariff.plan and @tariff.month_days == month_days
+}
 
 pub fn Biller.new(price_list: PriceList, month_days: MonthDays) -> Biller {
+  claim identical(result.price_list, price_list) and result.month_days == month_days
+
   var plans = Map<Text, BilledPlan>(), tiers = List<TierText>()
   for name, plan in price_list {
     invariant every tier in tiers { tier.fits(wide) }
     invariant every _, billed in plans { billed.has_texts_in(tiers) }
+    invariant every key, billed in plans { billed.is_for(key, price_list, month_days) }
 
     var billed = BilledPlan { name, tariff: Tariff(plan, month_days), frames: Frames(name, plan) }
     if billed.tier_texts() is some(texts) {
@@ -98,15 +112,76 @@ pub fn Biller.new(price_list: PriceList, month_days: MonthDays) -> Biller {
     plans[name] = billed
   }
 
-  Biller { plans, is_narrow: tiers.all(tier => tier.is_narrow()), tiers }
+  Biller {
+    price_list: proof_only(price_list),
+    month_days,
+    plans,
+    is_narrow: tiers.all(tier => tier.is_narrow()),
+    tiers,
+  }
 }
 
 pub fn Biller.has_plan(self, name: Str) -> Bool { @plans.has(name) }
 
+// Whether a lane has the charges for this usage, and their text if it's for the quick way.
+spec fn BilledPlan.has_billed(self, used: Usage, block: SpelledBlock, k: Lane) -> Bool {
+  opaque
+  @tariff.has_charged(used, block.charges, k)
+    and if block.tier_text[k] >= 0 {
+      @first_tier_text is some(first)
+        and block.tier_text[k] == first + block.charges.tier[k]
+        and block.is_spelled(k, used.units)
+    }
+}
+
+spec fn BilledPlan.has_billed_all(self, vector: Lanes, block: SpelledBlock) -> Bool {
+  every k in 0..lanes { @has_billed(vector.at(k), block, k) }
+}
+
+// Whether every row's slot has its bill.
+spec fn Biller.has_billed(self, batch: Batch, slots: [u32], blocks: [SpelledBlock]) -> Bool {
+  slots.size == batch.rows.size and every index, row in batch.rows {
+    slots[index] / lanes < blocks.size
+      and @plans.get(batch.plan_of(row)) is some(billed)
+      and billed.has_billed(row.usage(), blocks[slots[index] / lanes], slots[index] % lanes)
+  }
+}
+
 simd fn BilledPlan.charge(self, usage: [Lanes], edit blocks: List<SpelledBlock>) {
+  claim blocks.size == old blocks.size + usage.size and (old blocks).is_prefix_of(blocks)
+  claim every at in old blocks.size..blocks.size {
+    @has_billed_all(usage[at - old blocks.size], blocks[at])
+  }
+
   simd512.enable()  // AVX-512 takes about half the time of AVX2, where the processor has it.
-  for vector in usage {
+  for index, vector in usage {
+    invariant blocks.size == old blocks.size + index and (old blocks).is_prefix_of(blocks)
+    invariant every at in old blocks.size..blocks.size {
+      @has_billed_all(usage[at - old blocks.size], blocks[at])
+    }
+
     blocks.push(spell_block(vector, @tariff.charge(vector), @first_tier_text))
+    prove @has_billed_all(vector, blocks[blocks.size - 1])
+  }
+}
+
+fn Biller.charge(self, batch: Batch, groups: Groups, edit blocks: List<SpelledBlock>) {
+  proved require groups.holds(batch)
+  claim @has_billed(batch, groups.slots[..batch.rows.size], blocks)
+
+  blocks.clear()
+  for plan in 0..batch.plans.size {
+    invariant blocks.size == groups.first_blocks[plan]
+    invariant every done in 0..plan {
+      groups.first_blocks[done + 1] <= min(blocks.size, groups.blocks.size)
+        and @plans.get(batch.plans.key_at(done)) is some(billed)
+        and every at in groups.first_blocks[done]..groups.first_blocks[done + 1] {
+          billed.has_billed_all(groups.blocks[at], blocks[at])
+        }
+    }
+
+    (first, end) = groups.blocks_of(plan)
+    prices.listed(@plans, batch.plans.key_at(plan)).charge(groups.blocks[first..end], edit blocks)
   }
 }
 
@@ -118,20 +193,23 @@ pub fn Biller.write_bills(
   edit blocks: List<SpelledBlock>,
   edit page: Page,
 ) {
-  blocks.clear()
-  for plan in 0..batch.plans.size {
-    (first, end) = groups.blocks_of(plan)
-    prices.listed(@plans, batch.plans.key_at(plan)).charge(groups.blocks[first..end], edit blocks)
-  }
+  proved require groups.holds(batch), page.size == 0
+  claim every row in batch.rows { @price_list.has(batch.plan_of(row)) }
+  claim page.holds(layout.bills(batch, batch.rows.size, @price_list, @month_days))
 
+  @charge(batch, groups, edit blocks)
   slots = groups.slots[..batch.rows.size]
   var next: Size = 0, bill = List<u8>(), is_narrow = @is_narrow
   loop {
+    invariant if is_narrow { @is_narrow }
+    invariant next <= batch.rows.size
+      and page.holds(layout.bills(batch, next, @price_list, @month_days))
+
     page.make_room(room_for_bill(0))
     next = if is_narrow {
-      write_quick_bills<narrow>(@tiers, batch, slots, blocks, next, edit page)
+      write_quick_bills<narrow>(self, batch, slots, blocks, next, edit page)
     } else {
-      write_quick_bills<wide>(@tiers, batch, slots, blocks, next, edit page)
+      write_quick_bills<wide>(self, batch, slots, blocks, next, edit page)
     }
 
     row = batch.rows.get(next) else break
@@ -140,6 +218,7 @@ pub fn Biller.write_bills(
     block = blocks[slots[next] / lanes].charges
     bill.clear()
     plan.add_bill(edit bill, batch.customer(row), row.units, block, slots[next] % lanes)
+    prove bill == layout.bill_for(batch, row, @price_list, @month_days)
     page.add(bill)
     next += 1
   }

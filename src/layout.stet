@@ -2,8 +2,9 @@
 // output is proved to give it.
 import ./bill { Item, Line, MonthDays, Usage }
 import ./cells
-import ./prices { Plan, Units }
+import ./prices { Plan, PriceList, Units }
 import ./rules
+import ./usage { Batch, Row }
 
 // The cells between a row's customer and its units, with their commas.
 pub spec fn label(plan_name: [u8], item: [u8]) -> List<u8> {
@@ -60,4 +61,29 @@ pub spec fn bill_rows(
 ) -> List<u8> {
   line_rows(customer, plan_name, plan, rules.lines(plan, month_days, used))
     + total_row(customer, plan_name, used.units, rules.total(plan, month_days, used))
+}
+
+pub spec fn bill_for(
+  batch: Batch,
+  row: Row,
+  price_list: PriceList,
+  month_days: MonthDays,
+) -> List<u8> {
+  opaque
+  plan = price_list.get(batch.plan_of(row)) else return []
+  bill_rows(batch.name_of(row), batch.plan_of(row), plan, month_days, row.usage())
+}
+
+// One bill for each of the batch's first `count` rows, in order.
+pub spec fn bills(
+  batch: Batch,
+  count: Size,
+  price_list: PriceList,
+  month_days: MonthDays,
+) -> List<u8> {
+  require count <= batch.rows.size
+
+  if count == 0 { return [] }
+  bills(batch, count - 1, price_list, month_days)
+    + bill_for(batch, batch.rows[count - 1], price_list, month_days)
 }

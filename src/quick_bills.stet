@@ -160,7 +160,7 @@ inline fn spell_block(usage: Lanes, charges: Block, first_tier_text: Size?) -> S
 
 // Writes bills from row `first` on, until one is too long or may not fit, and returns that row.
 simd fn write_quick_bills<width>(
-  tiers: [TierText],
+  biller: Biller,
   batch: Batch,
   slots: [u32],
   blocks: [SpelledBlock],
@@ -168,13 +168,21 @@ simd fn write_quick_bills<width>(
   edit page: Page,
 ) -> Size {
   require slots.size == batch.rows.size
-  proved require every tier in tiers { tier.fits(width) }
+  proved require every tier in biller.tiers { tier.fits(width) }
+  proved require biller.has_billed(batch, slots, blocks), first <= batch.rows.size
+  proved require page.holds(layout.bills(batch, first, biller.price_list, biller.month_days))
+
+  claim result <= batch.rows.size
+    and page.holds(layout.bills(batch, result, biller.price_list, biller.month_days))
 
   simd512.enable()
-  (text, rows) = (batch.text[..], batch.rows[..])
+  (text, rows, tiers) = (batch.text[..], batch.rows[..], biller.tiers[..])
   edit out = page.buffer[..]
   var at = page.size
   for index in first..rows.size {
+    invariant at == page.size and at <= out.size
+    invariant out[..at] == layout.bills(batch, index, biller.price_list, biller.month_days)
+
     row = rows[index]
     block = blocks[slots[index] / lanes]
     k = slots[index] % lanes
@@ -196,6 +204,8 @@ simd fn write_quick_bills<width>(
       panic("a bill's lines don't count each unit once")
     }
 
+    prove name[..name_size] == batch.name_of(row)
+    proof quick_rows_are_for(biller, batch, row, block, k)
     at = put_bill(name, name_size, tiers, position, block, k, edit out, at)
     page.size = at
   }

@@ -66,6 +66,18 @@ pub fn Batch.customer(self, row: Row) -> [u8] {
   @text[row.name_start..row.name_start + row.name_size]
 }
 
+// These say what a row stands for. Their defaults are for rows that the code would panic at.
+pub spec fn Batch.name_of(self, row: Row) -> [u8] {
+  if row.name_start + row.name_size > @text.size { return [] }
+  @text[row.name_start..row.name_start + row.name_size]
+}
+
+pub spec fn Batch.plan_of(self, row: Row) -> Text {
+  if row.plan < @plans.size { @plans.key_at(row.plan) } else { "" }
+}
+
+pub spec fn Row.usage(self) -> Usage { Usage { units: @units, days: Int(@days).clamp(1, 31) } }
+
 pub fn Batch.new() -> Batch { Batch {} }
 
 pub fn Batch.line_of(self, row: Size) -> Int {
