@@ -1,17 +1,21 @@
 // Compares what each customer pays now with what they'd pay under a proposed price list.
+part proofs/compare
+
 import cpu/simd512
-import ./bill { MonthDays }
+import ./bill { MonthDays, Usage }
 import ./cells
-import ./charges { Lanes, Tariff, lanes }
+import ./charges { Lane, Lanes, Tariff, lanes }
 import ./groups { Groups }
+import ./layout
 import ./numerals {
   Amounts, Numerals, ShortCents, ShortNumber, Snippet, max_short_cents, max_short_number, narrow,
-  snippet, wide, spell, spell_amounts,
+  has_put, snippet, wide, spell, spell_amounts,
 }
 import ./page { Page }
-import ./prices { Cents, PriceList }
+import ./prices { Cents, PriceList, Units }
+import ./rules
 import ./tally { Tally }
-import ./usage { Batch }
+import ./usage { Batch, Row }
 
 pub const header = "customer,plan,units,current,proposed,change,outcome\n"
 
@@ -19,11 +23,28 @@ pub const header = "customer,plan,units,current,proposed,change,outcome\n"
 data ComparedPlan { current: Tariff, proposed: Tariff, cell: Text }
 
 // The plans that are in both price lists, which every customer's plan must be.
-pub type Proposal { plans: Map<Text, ComparedPlan> }
+pub type Proposal {
+  pub readonly current: ProofOnly<PriceList>,
+  pub readonly proposed: ProofOnly<PriceList>,
+  pub readonly month_days: MonthDays,
+  plans: Map<Text, ComparedPlan>,
+}
+  claim every name, plan in @plans { plan.is_for(name, @current, @proposed, @month_days) }
+
+pub spec fn Proposal.rows(self, batch: Batch, count: Size) -> List<u8> {
+  require count <= batch.rows.size
+
+  layout.comparison(batch, count, @current, @proposed, @month_days)
+}
 
 pub fn Proposal.new(current: PriceList, proposed: PriceList, month_days: MonthDays) -> Proposal {
+  claim identical(result.current, current) and identical(result.proposed, proposed)
+  claim result.month_days == month_days
+
   var plans = Map<Text, ComparedPlan>()
   for name, current_plan in current {
+    invariant every key, plan in plans { plan.is_for(key, current, proposed, month_days) }
+
     proposed_plan = proposed.get(name) else continue
     plans[name] = ComparedPlan {
       current: Tariff(current_plan, month_days),
@@ -32,7 +53,7 @@ pub fn Proposal.new(current: PriceList, proposed: PriceList, month_days: MonthDa
     }
   }
 
-  Proposal { plans }
+  Proposal { current: proof_only(current), proposed: proof_only(proposed), month_days, plans }
 }
 
 pub fn Proposal.has_plan(self, name: Str) -> Bool { @plans.has(name) }
@@ -67,31 +88,86 @@ pub data Scratch {
 }
 
 simd fn ComparedPlan.charge(self, usage: [Lanes], edit blocks: List<ComparedBlock>) {
+  claim blocks.size == old blocks.size + usage.size and (old blocks).is_prefix_of(blocks)
+  claim every at in old blocks.size..blocks.size {
+    @has_compared_all(usage[at - old blocks.size], blocks[at])
+  }
+
   simd512.enable()
-  for vector in usage {
-    current: [Cents; lanes] = @current.charge(vector).total
-    proposed: [Cents; lanes] = @proposed.charge(vector).total
-    var is_short = [false; lanes], units: [ShortNumber; lanes] = [0; lanes]
-    var now: [ShortCents; lanes] = [0; lanes], then = copy now, change = copy now
-    for k in 0..lanes {
-      is_short[k] =
-        (vector.units[k] <= max_short_number) & (max(current[k], proposed[k]) <= max_short_cents)
-      units[k] = min(vector.units[k], max_short_number)
-      now[k] = min(current[k], max_short_cents)
-      then[k] = min(proposed[k], max_short_cents)
-      change[k] = (then[k] - now[k]).abs()
+  for index, vector in usage {
+    invariant blocks.size == old blocks.size + index and (old blocks).is_prefix_of(blocks)
+    invariant every at in old blocks.size..blocks.size {
+      @has_compared_all(usage[at - old blocks.size], blocks[at])
     }
 
-    blocks.push(ComparedBlock {
-      current,
-      proposed,
-      is_short,
-      units: spell(units),
-      current_text: spell_amounts(now, ','),
-      proposed_text: spell_amounts(then, ','),
-      change_text: spell_amounts(change, ','),
-    })
+    blocks.push(@compare(vector))
   }
+}
+
+inline fn ComparedPlan.compare(self, vector: Lanes) -> ComparedBlock {
+  claim @has_compared_all(vector, result)
+
+  current: [Cents; lanes] = @current.charge(vector).total
+  proposed: [Cents; lanes] = @proposed.charge(vector).total
+  var is_short = [false; lanes], units: [ShortNumber; lanes] = [0; lanes]
+  var now: [ShortCents; lanes] = [0; lanes], then = copy now, change = copy now
+  for k in 0..lanes {
+    invariant every j in 0..k {
+      if is_short[j] {
+        units[j] == vector.units[j]
+          and now[j] == current[j]
+          and then[j] == proposed[j]
+          and change[j] == (proposed[j] - current[j]).abs()
+      }
+    }
+
+    is_short[k] =
+      (vector.units[k] <= max_short_number) & (max(current[k], proposed[k]) <= max_short_cents)
+    units[k] = min(vector.units[k], max_short_number)
+    now[k] = min(current[k], max_short_cents)
+    then[k] = min(proposed[k], max_short_cents)
+    change[k] = (then[k] - now[k]).abs()
+  }
+
+  ComparedBlock {
+    current,
+    proposed,
+    is_short,
+    units: spell(units),
+    current_text: spell_amounts(now, ','),
+    proposed_text: spell_amounts(then, ','),
+    change_text: spell_amounts(change, ','),
+  }
+}
+
+fn Proposal.charge(self, batch: Batch, groups: Groups, edit blocks: List<ComparedBlock>) {
+  proved require groups.holds(batch)
+  claim @has_compared(batch, groups.slots, blocks)
+
+  blocks.clear()
+  for index in 0..batch.plans.size {
+    invariant blocks.size == groups.first_blocks[index]
+    invariant every done in 0..index {
+      groups.first_blocks[done + 1] <= min(blocks.size, groups.blocks.size)
+        and @plans.get(batch.plans.key_at(done)) is some(plan)
+        and every at in groups.first_blocks[done]..groups.first_blocks[done + 1] {
+          plan.has_compared_all(groups.blocks[at], blocks[at])
+        }
+    }
+
+    (first, end) = groups.blocks_of(index)
+    prices.listed(@plans, batch.plans.key_at(index)).charge(groups.blocks[first..end], edit blocks)
+  }
+}
+
+// Returns the cell for each of the batch's plans, or none if it's too long for the quick way.
+fn Proposal.plan_cells(self, batch: Batch) -> List<Snippet?> {
+  claim are_plan_cells(result, batch)
+
+  List.filled_by(
+    batch.plans.size,
+    index => snippet(prices.listed(@plans, batch.plans.key_at(index)).cell),
+  )
 }
 
 pub fn Proposal.write_rows(
@@ -101,26 +177,30 @@ pub fn Proposal.write_rows(
   edit scratch: Scratch,
   edit page: Page,
 ) -> Tally {
-  var plan_cells = List<Snippet?>()
-  scratch.blocks.clear()
-  for index in 0..batch.plans.size {
-    plan = prices.listed(@plans, batch.plans.key_at(index))
-    (first, end) = groups.blocks_of(index)
-    plan.charge(groups.blocks[first..end], edit scratch.blocks)
-    plan_cells.push(snippet(plan.cell))
+  proved require groups.holds(batch), page.size == 0
+  claim every row in batch.rows {
+    @current.has(batch.plan_of(row)) and @proposed.has(batch.plan_of(row))
   }
 
+  claim page.holds(@rows(batch, batch.rows.size))
+
+  @charge(batch, groups, edit scratch.blocks)
+  plan_cells = @plan_cells(batch)
   count = batch.rows.size
   scratch.current.grow_to(count, 0)
   scratch.proposed.grow_to(count, 0)
   var next: Size = 0, text = List<u8>()
   var is_narrow = plan_cells.all(cell => cell is some(short) and short.size <= narrow)
   loop {
+    invariant if is_narrow { all_fit(plan_cells, narrow) }
+    invariant next <= count and page.holds(@rows(batch, next))
+    invariant @has_totals(batch, next, scratch.current, scratch.proposed)
+
     page.make_room(row_room)
     next = if is_narrow {
-      write_quick_rows<narrow>(plan_cells, batch, groups, next, edit scratch, edit page)
+      write_quick_rows<narrow>(self, plan_cells, batch, groups, next, edit scratch, edit page)
     } else {
-      write_quick_rows<wide>(plan_cells, batch, groups, next, edit scratch, edit page)
+      write_quick_rows<wide>(self, plan_cells, batch, groups, next, edit scratch, edit page)
     }
 
     row = batch.rows.get(next) else break
@@ -134,6 +214,7 @@ pub fn Proposal.write_rows(
       scratch.current[next],
       scratch.proposed[next],
     )
+    prove text == layout.comparison_for(batch, row, @current, @proposed, @month_days)
     page.add(text)
     next += 1
   }
@@ -149,10 +230,12 @@ fn ComparedPlan.add_row(
   self,
   edit out: List<u8>,
   customer: [u8],
-  units: Int,
+  units: Units,
   current: Cents,
   proposed: Cents,
 ) {
+  claim out == old out + customer + @cell.bytes + layout.comparison_end(units, current, proposed)
+
   out.extend(customer)
   out.extend(@cell)
   out.extend_number(units, 10)
@@ -172,8 +255,9 @@ const last_cells: List<Snippet> =
   Outcome.all.map(one => snippet(one.last_cell) else panic("it's short"))
 
 // Writes rows from `first` on, until one is too long or may not fit, and returns that row. It notes
-// the totals of every row that it reaches. Each plan's cell that isn't none has to fit in `width`.
+// the totals of every row that it reaches.
 simd fn write_quick_rows<width>(
+  proposal: Proposal,
   plan_cells: [Snippet?],
   batch: Batch,
   groups: Groups,
@@ -181,6 +265,20 @@ simd fn write_quick_rows<width>(
   edit scratch: Scratch,
   edit page: Page,
 ) -> Size {
+  proved require are_plan_cells(plan_cells, batch), all_fit(plan_cells, width)
+  proved require proposal.has_compared(batch, groups.slots, scratch.blocks),
+    first <= batch.rows.size
+  proved require page.holds(proposal.rows(batch, first))
+  proved require proposal.has_totals(batch, first, scratch.current, scratch.proposed)
+
+  claim result <= batch.rows.size and page.holds(proposal.rows(batch, result))
+  claim proposal.has_totals(
+    batch,
+    min(result + 1, batch.rows.size),
+    scratch.current,
+    scratch.proposed,
+  )
+
   simd512.enable()
   (text, rows) = (batch.text[..], batch.rows[..])
   (slots, blocks) = (groups.slots[..rows.size], scratch.blocks[..])
@@ -189,26 +287,45 @@ simd fn write_quick_rows<width>(
   edit out = page.buffer[..]
   var at = page.size
   for index in first..rows.size {
+    invariant at == page.size and at <= out.size and out[..at] == proposal.rows(batch, index)
+    invariant proposal.has_totals(batch, index, current, proposed)
+
     row = rows[index]
     block = blocks[slots[index] / lanes]
     k = slots[index] % lanes
-    (now, then) = (block.current[k], block.proposed[k])
-    (current[index], proposed[index]) = (now, then)
+    proof lane_is_for(proposal, batch, row, block, k)
+    (current[index], proposed[index]) = (block.current[k], block.proposed[k])
     plan_cell = plan_cells[row.plan] else return index
     if not block.is_short[k] or row.name_size > width or at + row_room > out.size { return index }
 
     edit line = out[at..at + row_room]
     line[..width].copy_from(text[row.name_start..row.name_start + width])
-    var end = block.units.put(k, edit line, plan_cell.put(width, edit line, row.name_size))
-    line[end] = ','
-    end = block.proposed_text.put(k, edit line, block.current_text.put(k, edit line, end + 1))
-
-    // The outcome is hard to predict, so the sign is always written, and then kept or written over.
-    line[end] = '-'
-    end = block.change_text.put(k, edit line, end + Int(then < now))
-    at += last_cells[1 + Int(then > now) - Int(then < now)].put(8, edit line, end)
+    prove line[..row.name_size] == batch.name_of(row)
+    end = block.put(k, edit line, plan_cell.put(width, edit line, row.name_size))
+    prove line[..end]
+      == layout.comparison_for(batch, row, proposal.current, proposal.proposed, proposal.month_days)
+    at += end
     page.size = at
   }
 
   rows.size
+}
+
+inline fn ComparedBlock.put(self, k: Lane, edit out: [u8], at: Size) -> Size {
+  claim has_put(old out, out, at, result, @text(k))
+
+  (now, then) = (@current[k], @proposed[k])
+  var end = @units.put(k, edit out, at)
+  out[end] = ','
+  prove out[..end + 1] == (old out)[..at] + @units.text(k) + [',']
+  end = @proposed_text.put(k, edit out, @current_text.put(k, edit out, end + 1))
+
+  // The outcome is hard to predict, so the sign is always written, and then kept or written over.
+  spec unsigned = out[..end]
+  out[end] = '-'
+  prove out[..end + Int(then < now)] == unsigned + sign(then - now)
+  end = @change_text.put(k, edit out, end + Int(then < now))
+  last_cell = last_cells[1 + Int(then > now) - Int(then < now)]
+  prove last_cell.text() == layout.outcome_cell(now, then)
+  last_cell.put(8, edit out, end)
 }

@@ -87,3 +87,56 @@ pub spec fn bills(
   bills(batch, count - 1, price_list, month_days)
     + bill_for(batch, batch.rows[count - 1], price_list, month_days)
 }
+
+// The amount on the total row of this customer's bill.
+pub spec fn total_for(batch: Batch, row: Row, price_list: PriceList, month_days: MonthDays) -> Int {
+  opaque
+  plan = price_list.get(batch.plan_of(row)) else return 0
+  rules.total(plan, month_days, row.usage())
+}
+
+pub spec fn plan_cell(plan_name: [u8]) -> List<u8> { [','] + cells.quoted(plan_name) + [','] }
+
+// A row of a comparison, after its plan.
+pub spec fn comparison_end(units: Units, now: Int, then: Int) -> List<u8> {
+  decimal(units)
+    + [',']
+    + amount_cell(now)
+    + amount_cell(then)
+    + amount_cell(then - now)
+    + outcome_cell(now, then)
+}
+
+pub spec fn amount_cell(cents: Int) -> List<u8> { cells.dollars(cents) + [','] }
+
+pub spec fn outcome_cell(now: Int, then: Int) -> [u8] {
+  if then == now { "same\n".bytes } else if then > now { "loses\n".bytes } else { "gains\n".bytes }
+}
+
+pub spec fn comparison_for(
+  batch: Batch,
+  row: Row,
+  current: PriceList,
+  proposed: PriceList,
+  month_days: MonthDays,
+) -> List<u8> {
+  opaque
+  now = total_for(batch, row, current, month_days)
+  then = total_for(batch, row, proposed, month_days)
+  batch.name_of(row) + plan_cell(batch.plan_of(row)) + comparison_end(row.units, now, then)
+}
+
+// One row for each of the batch's first `count` rows, in order.
+pub spec fn comparison(
+  batch: Batch,
+  count: Size,
+  current: PriceList,
+  proposed: PriceList,
+  month_days: MonthDays,
+) -> List<u8> {
+  require count <= batch.rows.size
+
+  if count == 0 { return [] }
+  comparison(batch, count - 1, current, proposed, month_days)
+    + comparison_for(batch, batch.rows[count - 1], current, proposed, month_days)
+}
