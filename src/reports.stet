@@ -2,6 +2,7 @@
 import ./compare { Proposal }
 import ./groups { Groups }
 import ./itemize { Biller, SpelledBlock }
+import ./layout
 import ./page { Page }
 import ./tally { Tally }
 import ./usage { Batch }
@@ -31,8 +32,17 @@ pub fn Section.finish(take self, edit tally: Tally) {
   Spares.return_buffer(@core, take @page.buffer)
 }
 
+pub spec fn Report.rows(self, batch: Batch) -> List<u8> {
+  match self {
+    :bills(biller) => layout.bills(batch, batch.rows.size, biller.price_list, biller.month_days)
+    :comparison(proposal) => proposal.rows(batch, batch.rows.size)
+  }
+}
+
 // Every plan in the workspace's batch must be in the report's price lists.
 pub fn Report.section(self, edit workspace: Workspace) -> Section {
+  claim result.page.holds(@rows(old workspace.batch))
+
   core = ThisCore.me()
   var page = Page { buffer: Spares.take_buffer(core) }, tally = Tally {}
   workspace.groups.fill(workspace.batch)

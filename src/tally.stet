@@ -27,9 +27,61 @@ pub data Tally {
   proposed: i128 = 0,
 }
 
+// Whether the numbers are right for customers with these totals. The names are only tested.
+pub spec fn Tally.is_of(self, current: [Cents], proposed: [Cents]) -> Bool {
+  proposed.size == current.size
+    and are_savings(@gains.count, @gains.cents, @gains.most, current, proposed)
+    and are_savings(@loses.count, @loses.cents, @loses.most, proposed, current)
+    and @same == range_list(0, current.size).count(i => current[i] == proposed[i])
+    and @current == current.sum()
+    and @proposed == proposed.sum()
+}
+
+spec fn are_savings(count: Int, cents: Int, most: Int, before: [Cents], after: [Cents]) -> Bool {
+  after.size == before.size
+    and count == savers(before, after, before.size)
+    and cents == saved_by(before, after, before.size)
+    and most == most_saved(before, after, before.size)
+}
+
+// These three are about the first `count` customers.
+spec fn savers(before: [Cents], after: [Cents], count: Int) -> Int {
+  require count <= before.size, count <= after.size
+
+  range_list(0, count).count(i => after[i] < before[i])
+}
+
+spec fn saved_by(before: [Cents], after: [Cents], count: Int) -> Int {
+  require count <= before.size, count <= after.size
+
+  range_list(0, count).sum(i => max(before[i] - after[i], 0))
+}
+
+spec fn most_saved(before: [Cents], after: [Cents], count: Int) -> Int {
+  require count <= before.size, count <= after.size
+
+  if count <= 0 { return 0 }
+  max(most_saved(before, after, count - 1), before[count - 1] - after[count - 1])
+}
+
+// Everyone gains, loses or pays the same, and the revenue changes by what they gain and lose.
+proof fn sides_add_up(current: [Cents], proposed: [Cents], count: Size) {
+  require count <= current.size, count <= proposed.size
+
+  claim range_list(0, count).count(i => current[i] == proposed[i])
+    == count - savers(current, proposed, count) - savers(proposed, current, count)
+  claim proposed[..count].sum()
+    == current[..count].sum()
+      - saved_by(current, proposed, count)
+      + saved_by(proposed, current, count)
+
+  if count > 0 { sides_add_up(current, proposed, count - 1) }
+}
+
 // Tallies customers by their current and proposed totals. `name_at` gives the one at a position.
 pub fn Tally.of(current: [Cents], proposed: [Cents], name_at: fn(Size) -> List<u8>) -> Tally {
   require proposed.size == current.size
+  claim result.is_of(current, proposed) by { sides_add_up(current, proposed, current.size) }
 
   gains = savings(current, proposed)
   loses = savings(proposed, current)
@@ -48,10 +100,14 @@ data Savings { count: Int, cents: i128, most: Int }
 // Vectors have no 128-bit sums, so the high and low halves are added up separately.
 simd fn savings(before: [Cents], after: [Cents]) -> Savings {
   require after.size == before.size, before.size < 1 << 30
+  claim are_savings(result.count, result.cents, result.most, before, after)
 
   simd512.enable()
   var count = 0, high = 0, low = 0, most = 0
   for i in 0..before.size {
+    invariant count == savers(before, after, i) and most == most_saved(before, after, i)
+    invariant (high << 32) + low == saved_by(before, after, i)
+
     saved = max(before[i] - after[i], 0)
     count += Int(saved > 0)
     high += saved >> 32
@@ -64,10 +120,13 @@ simd fn savings(before: [Cents], after: [Cents]) -> Savings {
 
 simd fn sum_of(amounts: [Cents]) -> i128 {
   require amounts.size < 1 << 30
+  claim result == amounts.sum()
 
   simd512.enable()
   var high = 0, low = 0
-  for cents in amounts {
+  for i, cents in amounts {
+    invariant (high << 32) + low == amounts[..i].sum()
+
     high += cents >> 32
     low += cents & 0xffff_ffff
   }
@@ -87,9 +146,15 @@ simd fn first_to_save(before: [Cents], after: [Cents], cents: Int) -> Size? {
 }
 
 fn Savings.side(self, before: [Cents], after: [Cents], name_at: fn(Size) -> List<u8>) -> Side {
-  if @count == 0 { return Side {} }
-  first = first_to_save(before, after, @most) else panic("someone saves the most")
-  Side { count: @count, cents: @cents, most: @most, most_for: name_at(first) }
+  claim result.count == @count and result.cents == @cents and result.most == @most
+
+  var side = Side { count: @count, cents: @cents, most: @most }
+  if @count > 0 {
+    side.most_for =
+      name_at(first_to_save(before, after, @most) else panic("someone saves the most"))
+  }
+
+  side
 }
 
 pub fn Tally.join(edit self, later: Tally) {
