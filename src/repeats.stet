@@ -3,6 +3,8 @@
 // Each name is boiled down to a 40-bit fingerprint. Eight of its bits pick a bucket, which is small
 // enough to search in a core's cache, and only the other 32 are kept. Names are compared only where
 // their fingerprints are equal, which for twenty million customers is a few hundred of them.
+part proofs/repeats
+
 import cores
 import parallel
 import ./usage { Batch }
@@ -23,20 +25,53 @@ pub type Fingerprints { values: List<u32>, starts: [u16; buckets + 1] }
 pub fn fingerprints(batch: Batch) -> Fingerprints { fingerprints_by(batch, hash_name) }
 
 inline fn fingerprints_by(batch: Batch, hash: fn([u8]) -> u64) -> Fingerprints {
-  hashes = batch.rows.map(row => hash(batch.customer(row)))
+  into_buckets(batch.rows.map(row => hash(batch.customer(row))))
+}
+
+inline fn into_buckets(hashes: [u64]) -> Fingerprints {
+  claim every bucket in 0..buckets { result.of_bucket(u8(bucket)) == values_for(bucket, hashes) }
+
   var next = [u16(0); buckets], starts = [u16(0); buckets + 1]
-  for one in hashes { next[Fingerprint.of(one).bucket] += 1 }
-  for bucket in 0..buckets { starts[bucket + 1] = starts[bucket] + next[bucket] }
+  for index, one in hashes {
+    invariant every bucket in 0..buckets {
+      next[bucket] == values_for(bucket, hashes[..index]).size
+    }
+
+    next[Fingerprint.of(one).bucket] += 1
+  }
+
+  for bucket in 0..buckets {
+    invariant every done in 0..bucket { starts[done + 1] == starts[done] + next[done] }
+    invariant every j in 0..bucket + 1 {
+      every i in 0..j { starts[i] <= starts[j] }
+    }
+
+    starts[bucket + 1] = starts[bucket] + next[bucket]
+  }
 
   next.copy_from(starts[..buckets])
-  var values = List.filled(hashes.size, u32(0))
-  for one in hashes {
+  var values = List.filled(starts[buckets], u32(0))
+  for index, one in hashes {
+    invariant every bucket in 0..buckets {
+      starts[bucket] <= next[bucket] <= starts[bucket + 1]
+        and values[starts[bucket]..next[bucket]] == values_for(bucket, hashes[..index])
+    }
+
     print = Fingerprint.of(one)
+    proof values_grow(print.bucket, hashes, index + 1)
+    prove next[print.bucket] < starts[print.bucket + 1]
     values[next[print.bucket]] = print.value
     next[print.bucket] += 1
   }
 
   Fingerprints { values, starts }
+}
+
+spec fn values_for(bucket: Int, hashes: [u64]) -> List<u32> {
+  last = hashes.last() else return []
+  print = Fingerprint.of(last)
+  values_for(bucket, hashes[..hashes.size - 1])
+    + if print.bucket == bucket { [print.value] } else { [] }
 }
 
 // A poor hash would only make the check slower. The last 24 bytes are read as three words, which
@@ -106,15 +141,72 @@ fn suspected_rows(
   found
 }
 
+spec fn Fingerprints.of_bucket(self, bucket: u8) -> [u32] {
+  (start, end) = (@starts[bucket], @starts[Int(bucket) + 1])
+  if start <= end <= @values.size { @values[start..end] } else { [] }
+}
+
 inline fn Fingerprints.in_bucket(self, bucket: u8) -> [u32] {
   @values[@starts[bucket]..@starts[Int(bucket) + 1]]
 }
 
 // Returns the fingerprints in a bucket that occur more than once.
 fn suspects_in(all: [Fingerprints], bucket: u8) -> List<Suspect> {
+  claim every batch, prints in all {
+    every at, value in prints.of_bucket(bucket) {
+      if is_elsewhere(all, bucket, batch, at, value) {
+        result.has(Suspect { batch, print: Fingerprint { bucket, value } })
+      }
+    }
+  }
+
+  (values, ends) = gather(all, bucket)
+  positions = repeated_positions(values)
+  suspects = positions.map(position => Suspect {
+    batch: batch_of(position, ends),
+    print: Fingerprint { bucket, value: values[position] },
+  })
+
+  prove every batch, prints in all {
+    every at, value in prints.of_bucket(bucket) {
+      if is_elsewhere(all, bucket, batch, at, value) {
+        suspects.has(Suspect { batch, print: Fingerprint { bucket, value } })
+      }
+    }
+  } by {
+    stays_repeated(all, bucket, values, ends, batch, at)
+    prove positions.has(start_of(batch, ends) + at)
+    prove batch_of(start_of(batch, ends) + at, ends) == batch
+  }
+
+  suspects
+}
+
+// Whether a value is in a bucket anywhere but at this position of this batch.
+spec fn is_elsewhere(all: [Fingerprints], bucket: u8, batch: Int, at: Int, value: u32) -> Bool {
+  any other_batch, prints in all {
+    any other_at, other in prints.of_bucket(bucket) {
+      other == value and (other_batch != batch or other_at != at)
+    }
+  }
+}
+
+fn batch_of(position: Size, ends: [Size]) -> Size {
+  claim result <= ends.size and start_of(result, ends) <= position
+  claim result == ends.size or position < ends[result]
+
+  ends.partition_point(end => end <= position)
+}
+
+// Returns a bucket's values from all the batches, and where each batch's end.
+fn gather(all: [Fingerprints], bucket: u8) -> (List<u32>, List<Size>) {
+  claim result.1.size == all.size and is_gathered(all, bucket, result.0, result.1)
+
   var values = List<u32>(), ends = List<Size>()
   values.reserve(all.sum(prints => prints.in_bucket(bucket).size))
   for index, prints in all {
+    invariant ends.size == index and is_gathered(all, bucket, values, ends)
+
     if all.get(index + 8) is some(ahead) {
       ahead.values.prefetch(ahead.starts[bucket])
       ahead.values.prefetch(ahead.starts[Int(bucket) + 1])
@@ -124,38 +216,93 @@ fn suspects_in(all: [Fingerprints], bucket: u8) -> List<Suspect> {
     ends.push(values.size)
   }
 
-  repeated_positions(values).map(position => Suspect {
-    batch: ends.partition_point(end => end <= position),
-    print: Fingerprint { bucket, value: values[position] },
-  })
+  (values, ends)
+}
+
+spec fn is_repeated(values: [u32], at: Int) -> Bool {
+  0 <= at < values.size
+    and any other in 0..values.size { other != at and values[other] == values[at] }
 }
 
 // Returns the position of every value that occurs more than once. Two sieves leave a few in a
 // hundred, and only those are sorted.
 simd fn repeated_positions(values: [u32]) -> List<Size> {
-  var seen = Sieve(values.size * 16), seen_again = List<u32>()
-  for value in values {
-    if seen.has(value) { seen_again.push(value) }
-    seen.add(value)
+  claim every at in 0..values.size {
+    if is_repeated(values, at) { result.has(at) }
   }
 
-  // This one goes by a value's other end, so that it doesn't let the same strangers through.
-  var wanted = Sieve(seen_again.size * 64), candidates = List<(u32, Size)>()
-  for value in seen_again { wanted.add(value.swap_bytes()) }
-  for position, value in values {
-    if wanted.has(value.swap_bytes()) { candidates.push((value, position)) }
-  }
-
+  var candidates = candidates_among(values, seen_again(values))
+  spec unsorted = candidates
   candidates.sort_by_int(((value, _)) => value)
+  prove every candidate in unsorted { candidates.has(candidate) }
   var positions = List<Size>()
   for i, (value, position) in candidates {
+    invariant every done in 0..i {
+      if has_equal_neighbor(candidates, done) { positions.has(candidates[done].1) }
+    }
+
     if (i > 0 and candidates[i - 1].0 == value)
         or (i + 1 < candidates.size and candidates[i + 1].0 == value) {
       positions.push(position)
     }
   }
 
+  prove every at in 0..values.size {
+    if is_repeated(values, at) { positions.has(at) }
+  } by {
+    repeat_has_neighbor(values, candidates, at)
+  }
+
   positions
+}
+
+// Returns every value that came earlier too, and a few others.
+inline fn seen_again(values: [u32]) -> List<u32> {
+  claim every at, value in values {
+    every earlier in 0..at {
+      if values[earlier] == value { result.has(value) }
+    }
+  }
+
+  var seen = Sieve(values.size * 16), again = List<u32>()
+  for next, value in values {
+    invariant every done in 0..next { seen.has(values[done]) }
+    invariant every at in 0..next {
+      every earlier in 0..at {
+        if values[earlier] == values[at] { again.has(values[at]) }
+      }
+    }
+
+    if seen.has(value) { again.push(value) }
+    seen.add(value)
+  }
+
+  again
+}
+
+// Returns each of the wanted values with its position, and a few others.
+inline fn candidates_among(values: [u32], wanted: [u32]) -> List<(u32, Size)> {
+  claim every at, value in values {
+    if wanted.has(value) { result.has((value, at)) }
+  }
+
+  // This one goes by a value's other end, so that it doesn't let the same strangers through.
+  var sieve = Sieve(wanted.size * 64), candidates = List<(u32, Size)>()
+  for next, value in wanted {
+    invariant every done in 0..next { sieve.has(wanted[done].swap_bytes()) }
+
+    sieve.add(value.swap_bytes())
+  }
+
+  for position, value in values {
+    invariant every at in 0..position {
+      if wanted.has(values[at]) { candidates.has((values[at], at)) }
+    }
+
+    if sieve.has(value.swap_bytes()) { candidates.push((value, position)) }
+  }
+
+  candidates
 }
 
 // A set that has every value that was added, and may seem to have others.
@@ -170,5 +317,9 @@ inline fn Sieve.has(self, value: u32) -> Bool {
 }
 
 inline fn Sieve.add(edit self, value: u32) {
+  claim @has(value) and every other: u32 {
+    if (old self).has(other) { @has(other) }
+  }
+
   @words[Int(value >> 6) & (@words.size - 1)] |= u64(1) << Int(value & 63)
 }
