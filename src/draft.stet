@@ -16,9 +16,7 @@ pub fn last_name(path: [u8]) -> List<u8>? {
 
 // `fill` writes the new contents. `name` is the path's `last_name`.
 pub fn save<R: Owned, E>(path: Path, name: [u8], fill: fn(FileId) -> R fails E) -> R {
-  // This starts a save and gives it up, so that a path which `io` refuses is refused here too.
-  io.save_with(path, _ => fail NotSaved {}) catch NotSaved(_) {}
-
+  check_path(path)
   :ok(folder) = Disk.open_to_change(:path(path)) else fail NotSaved {}
   :ok(draft) = Disk.draft(folder, name, :writable, none) else fail NotSaved {}
   result = fill_and_sync(draft.id(), fill) catch e {
@@ -26,13 +24,21 @@ pub fn save<R: Owned, E>(path: Path, name: [u8], fill: fn(FileId) -> R fails E) 
     fail e
   }
 
+  publish(draft)
+  sync_whole(folder.id())
+  result
+}
+
+// Starts a save and gives it up, so that a path which `io` refuses is refused here too.
+fn check_path(path: Path) {
+  io.save_with(path, _ => fail NotSaved {}) catch NotSaved(_) {}
+}
+
+fn publish(draft: system.OpenFile) {
   if Disk.publish(draft, false, false) is not :done {
     _ = Disk.unlink(draft)
     fail NotSaved {}
   }
-
-  sync_whole(folder.id())
-  result
 }
 
 fn fill_and_sync<R: Owned, E>(draft: FileId, fill: fn(FileId) -> R fails E) -> R {

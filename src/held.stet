@@ -23,6 +23,8 @@ fn Held.add(edit self, take next: HeldBatch) {
 }
 
 pub fn read_usage(path: Path, month_days: MonthDays) -> List<PackedBatch> {
+  claim if succeeds { repeats.check returned _ }
+
   // Whatever goes wrong with the pieces, reading the file whole either works or says why it can't.
   held = (try_pieces(path, month_days) catch _ { none }) else read_whole(path, month_days)
   repeats.check(held.fingerprints, at => held.batches[at].unpacked())
@@ -34,6 +36,8 @@ fn try_pieces(path: Path, month_days: MonthDays) -> Held? {
 }
 
 fn read_pieces(file: Pieces) -> Held {
+  claim if succeeds { Pieces.fail_if_changed returned _ }
+
   held = cores.fold(
     file.numbers(),
     :in_order,

@@ -40,6 +40,11 @@ table Trouble | exit_code: u8 {
 
 data Failure { trouble: Trouble, message: Text }
 
+// Output leaves only by these two ways, and each has a claim below about what's checked first.
+claim never uses Stdout except [output.write, cli.read, cli.report]
+claim never uses files except [files.read, output.write, try_one_pass]
+claim never uses output.write except [make_report]
+
 fn main() -> u8 {
   command = cli.read<Command>("billing") catch e { return cli.report(e) }
   run(command) catch failure {
@@ -73,6 +78,17 @@ fn make_report(
   options: Options,
   report_for: fn([PriceList]) -> Report,
 ) -> Tally {
+  // Rule 7. What's written is the usage that was checked, and it was checked against every list.
+  claim before output.write(_, batches, _) {
+    last held.read_usage returned checked and identical(checked, batches)
+  }
+
+  claim before output.write(_, _, _) {
+    read_prices.calls.size == price_files.size and read_prices never failed
+  }
+
+  claim output.write.calls.size <= 1
+
   refuse_to_overwrite(usage_file, options.out)
   for file in price_files { refuse_to_overwrite(file, options.out) }
   with Spares = Shelf {} {
@@ -95,6 +111,11 @@ fn try_one_pass(
   options: Options,
   report_for: fn([PriceList]) -> Report,
 ) -> Tally? {
+  // Rule 7. The draft gets its name only once the whole pass has succeeded.
+  claim before draft.publish(_) { one_pass.write returned _ }
+  claim never uses Disk.publish except [draft.publish, draft.check_path]
+  claim never uses files except [files.read, draft.save, one_pass.write]
+
   out = try options.out
   name = try draft.last_name(out.setting().exact_bytes())
   if io.stat_no_follow(out.path()) is some(stat) and stat.kind is not :file { return none }
@@ -142,6 +163,12 @@ fn read_usage(file: cli.File, month_days: MonthDays) -> List<PackedBatch> {
 
 // Also checks that the list has a plan for every customer.
 fn read_prices(file: cli.File, batches: [PackedBatch], usage_file: cli.File) -> PriceList {
+  claim if succeeds {
+    any usage.check_plans(checked, price_list) returned _ {
+      identical(checked, batches) and identical(price_list, result)
+    }
+  }
+
   bytes = read_input(file)
   price_list = prices.read(bytes) catch e {
     fail match e {

@@ -19,6 +19,12 @@ data Progress { written: Size, tally: Tally = Tally {}, fingerprints: List<Finge
 // Writes into a draft, which must be dropped if this fails. The failure needn't be the input's
 // first mistake, or have the right line.
 pub fn write(report: Report, file: Pieces, draft: FileId) -> Tally {
+  claim if succeeds {
+    repeats.check returned _ and Pieces.fail_if_changed returned _
+  }
+
+  claim if succeeds { Pieces.read never failed }
+
   draft.write_at(0, report.header())
   progress = cores.fold(
     file.numbers(),
