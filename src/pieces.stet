@@ -4,6 +4,8 @@
 // first piece to end at a wrong guess has a quote that isn't closed. So if every piece can be read,
 // they were all cut between rows. If not, only reading the file whole can tell what's wrong, if
 // anything.
+part proofs/pieces
+
 import cores
 import io
 import ./bill { MonthDays }
@@ -39,6 +41,9 @@ fn suit_runtime_to(file_size: Int, piece_bytes: BatchBytes) {
 pub fn is_regular_file(path: Path) -> Bool { io.stat(path)?.kind is some(:file) }
 
 pub fn Pieces.numbers(self) -> List<Size> {
+  claim result.size * @piece_bytes >= @stat.size
+    and every index, number in result { number == index }
+
   List.filled_by(@stat.size.ceil_div(@piece_bytes), number => number)
 }
 
@@ -52,8 +57,38 @@ pub fn Pieces.read(self, number: Size, edit batch: Batch) {
   batch.refill(number == 0, @month_days, (edit text) => @load(number, edit text))
 }
 
+// Where in the file a piece's lines start, which is also where those of the piece before it end.
+spec fn cut(contents: [u8], piece_bytes: BatchBytes, number: Int) -> Int {
+  claim 0 <= result <= contents.size
+  claim if number * piece_bytes >= contents.size { result == contents.size }
+
+  if number <= 0 { 0 } else { next_line(contents, number * piece_bytes) }
+}
+
+spec fn next_line(contents: [u8], from: Int) -> Int {
+  require from >= 0
+  decreases contents.size - from
+  claim min(from, contents.size) <= result <= contents.size
+
+  if from >= contents.size { return contents.size }
+  if contents[from] == '\n' { from + 1 } else { next_line(contents, from + 1) }
+}
+
 // Returns where in the text the piece starts and ends.
 fn Pieces.load(self, number: Size, edit text: List<u8>) -> (Size, Size) {
+  require number * @piece_bytes < @stat.size
+
+  // Every byte is in exactly one piece, apart from the line break that a later piece starts with.
+  claim never uses files except [files.read]
+  claim every contents: List<u8> {
+    if succeeds and io.holds(@file.name, contents) and contents.size == @stat.size {
+      text[min(result.0 + Int(number > 0), result.1)..result.1]
+        == contents[cut(contents, @piece_bytes, number)..cut(contents, @piece_bytes, number + 1)]
+    }
+  } by {
+    is_between_cuts(contents, @piece_bytes, number, text, result.0, result.1)
+  }
+
   offset = number * @piece_bytes
   left = @stat.size - offset
   own = min(@piece_bytes, left)
@@ -61,6 +96,12 @@ fn Pieces.load(self, number: Size, edit text: List<u8>) -> (Size, Size) {
   @read_into(edit text, offset, 0, filled)
   start = if number == 0 { 0 } else { text[..own].find('\n') else return (0, 0) }
   loop {
+    invariant own <= filled <= min(left, text.size)
+    invariant number == 0 or text[..own].find('\n') == start
+    invariant every contents: List<u8> {
+      if io.holds(@file.name, contents) { appears_at(contents, text[..filled], offset) }
+    }
+
     if text[own..filled].find('\n') is some(at) { return (start, own + at + 1) }
     if filled == left { return (start, filled) }
     more = min(2 * filled, left)
@@ -70,6 +111,14 @@ fn Pieces.load(self, number: Size, edit text: List<u8>) -> (Size, Size) {
 }
 
 fn Pieces.read_into(self, edit text: List<u8>, offset: Size, start: Size, end: Size) {
+  claim if succeeds { end <= text.size }
+  claim if succeeds and start <= old text.size { text[..start] == (old text)[..start] }
+  claim every contents: List<u8> {
+    if succeeds and start < end and io.holds(@file.name, contents) {
+      appears_at(contents, text[start..end], offset + start)
+    }
+  }
+
   text.grow_to(end + usage.padding, 0)
   if @file.read_at(offset + start, edit text[start..end]) < end - start {
     fail @file.error(:changed)

@@ -1,0 +1,52 @@
+// Why the line breaks that `load` finds in its text are the file's cuts.
+part of pieces
+
+proof fn is_between_cuts(
+  contents: [u8],
+  piece_bytes: BatchBytes,
+  number: Size,
+  text: [u8],
+  start: Size,
+  end: Size,
+) {
+  spec offset = number * piece_bytes
+  spec own = min(piece_bytes, contents.size - offset)
+
+  require 0 < own
+    and max(own, end) <= text.size
+    and appears_at(contents, text[..max(own, end)], offset)
+  require if end == 0 {
+    number > 0 and every at in 0..own { text[at] != '\n' }
+  } else {
+    start < own <= end
+      and (if number == 0 { start == 0 } else { text[start] == '\n' })
+      and (every at in 0..start { text[at] != '\n' })
+      and (every at in own..end - 1 { text[at] != '\n' })
+      and (offset + end == contents.size or (end > own and text[end - 1] == '\n'))
+  }
+
+  claim text[min(start + Int(number > 0), end)..end]
+    == contents[cut(contents, piece_bytes, number)..cut(contents, piece_bytes, number + 1)]
+
+  prove every at in offset..offset + max(own, end) { contents[at] == text[at - offset] }
+  prove cut(contents, piece_bytes, number + 1) == next_line(contents, offset + own)
+  if end == 0 {
+    same_next_line(contents, offset, offset + own)
+  } else {
+    same_next_line(contents, offset, offset + start)
+    prove cut(contents, piece_bytes, number) == offset + start + Int(number > 0)
+    same_next_line(contents, offset + own, offset + max(own, end - 1))
+    prove next_line(contents, offset + own) == offset + end
+  }
+}
+
+proof fn same_next_line(contents: [u8], from: Int, to: Int) {
+  require 0 <= from <= to
+  decreases to - from
+
+  claim if to <= contents.size and (every at in from..to { contents[at] != '\n' }) {
+    next_line(contents, from) == next_line(contents, to)
+  }
+
+  if from < to { same_next_line(contents, from + 1, to) }
+}
