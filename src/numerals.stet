@@ -24,7 +24,7 @@ spec fn starts_word(text: [u8], word: u64, size: Int) -> Bool {
   size == text.size and size <= 8 and every i in 0..size { text[i] == byte_of(word, i) }
 }
 
-spec fn byte_of(word: u64, i: Int) -> u8 {
+pub spec fn byte_of(word: u64, i: Int) -> u8 {
   require 0 <= i < 8
 
   u8((word >> (8 * i)) & 0xff)
