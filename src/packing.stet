@@ -12,6 +12,22 @@ pub type PackedBatch {
   usage: Column,  // each row's units, then its days, then its plan in the lowest bits
   plans: Set<Text>,
   marks: List<LineMark>,
+  pub readonly original: ProofOnly<Batch>,
+}
+  claim @count == @original.rows.size and identical(@plans, @original.plans)
+  claim @plans.size.bit_width() <= 16
+  claim every index, row in @original.rows {
+    if row.is_in_range(@plans) { @usage.has(index, usage_word(row, @plans.size.bit_width())) }
+  }
+  claim every index, row in @original.rows { @name_sizes.has(index, row.name_size) }
+  claim every row in @original.rows { has_prefix(@original.text, row, @prefix, @prefix_size) }
+  claim has_tails(@name_tails, @original.text, @original.rows, @prefix_size, @count)
+
+// The reader makes no other kind of row.
+pub spec fn Row.is_in_range(self, plans: Set<Text>) -> Bool { @days <= 31 and @plan < plans.size }
+
+pub spec fn Row.has_usage_of(self, other: Row) -> Bool {
+  @units == other.units and @days == other.days and @plan == other.plan
 }
 
 type WordBytes = Int where 0 <= it <= 8
@@ -24,10 +40,19 @@ type PlanBits = Int where 0 <= it <= 16
 fn plan_bits(plans: Set<Text>) -> PlanBits { plans.size.bit_width() }
 
 pub simd fn Batch.pack(self) -> PackedBatch {
+  claim identical(result.original, self)
+
   (text, rows) = (@text[..], @rows[..])
   prefix = text.load_le64(rows.first()?.name_start else 0)
   var differences: u64 = 0, shortest = 8, longest = 0, name_bytes = 0, most_units = 0
-  for row in rows {
+  for index, row in rows {
+    invariant every done in rows[..index] {
+      shortest <= done.name_size <= longest
+        and done.units <= most_units
+        and agrees(text, done, prefix, differences)
+    }
+
+    proof adds_differences(text, row, prefix, differences)
     differences |= text.load_le64(row.name_start) ^ prefix
     shortest = min(shortest, row.name_size)
     longest = max(longest, row.name_size)
@@ -36,26 +61,44 @@ pub simd fn Batch.pack(self) -> PackedBatch {
   }
 
   prefix_size: WordBytes = min(differences.trailing_zeros() / 8, shortest)
+  proof low_bytes_are_zero(differences)
   var name_tails = List.filled(name_bytes - prefix_size * rows.size + copied_at_once, u8(0))
   pack_names(text, rows, prefix_size, edit name_tails)
   shift = plan_bits(@plans)
+  usage_bits = most_units.bit_width() + day_bits + shift
+  prove every row in rows {
+    if row.is_in_range(@plans) { usage_word(row, shift) < 1 << usage_bits }
+  } by {
+    word_fits(row, shift, most_units.bit_width())
+  }
+
   PackedBatch {
     count: rows.size,
     prefix,
     prefix_size,
     name_tails,
     name_sizes: Column.of(rows, longest.bit_width(), row => u64(row.name_size)),
-    usage: Column.of(rows, most_units.bit_width() + day_bits + shift, row => {
-      (((u64(row.units) << day_bits) | row.days) << shift) | row.plan
-    }),
+    usage: Column.of(rows, usage_bits, row => usage_word(row, shift)),
     plans: @plans,
     marks: @marks,
+    original: proof_only(self),
   }
 }
 
+inline fn usage_word(row: Row, shift: PlanBits) -> u64 {
+  (((u64(row.units) << day_bits) | row.days) << shift) | row.plan
+}
+
 simd fn pack_names(text: [u8], rows: [Row], prefix_size: WordBytes, edit tails: [u8]) {
+  proved require every row in rows { row.name_size >= prefix_size }
+  claim has_tails(tails, text, rows, prefix_size, rows.size)
+
   var at = 0
-  for row in rows {
+  for index, row in rows {
+    invariant at == tail_start(rows, prefix_size, index)
+      and has_tails(tails, text, rows, prefix_size, index)
+    invariant every done in 0..index { tail_start(rows, prefix_size, done + 1) <= at }
+
     copy_name(text, row.name_start + prefix_size, edit tails, at, row.name_size - prefix_size)
     at += row.name_size - prefix_size
   }
@@ -63,6 +106,13 @@ simd fn pack_names(text: [u8], rows: [Row], prefix_size: WordBytes, edit tails: 
 
 // Replaces this batch's rows, and keeps its memory.
 pub fn Batch.unpack(edit self, packed: PackedBatch) {
+  // Packing loses nothing, whatever this batch held before.
+  claim @rows.size == packed.original.rows.size and identical(@plans, packed.original.plans)
+  claim every index, was in packed.original.rows {
+    @name_of(@rows[index]) == packed.original.name_of(was)
+      and if was.is_in_range(@plans) { @rows[index].has_usage_of(was) }
+  }
+
   (@plans, @marks) = (packed.plans, packed.marks)
   @text.grow_to(packed.name_tails.size + packed.prefix_size * packed.count + padding, 0)
   @rows.truncate(packed.count)
@@ -73,27 +123,62 @@ pub fn Batch.unpack(edit self, packed: PackedBatch) {
 
 // The packed bytes are long gone from the caches, so these ask for them ahead of time.
 simd fn PackedBatch.unpack_usage(self, edit rows: [Row]) {
+  proved require rows.size == @count
+  claim every index, was in @original.rows {
+    if was.is_in_range(@plans) { rows[index].has_usage_of(was) }
+  }
+
   shift = plan_bits(@plans)
-  var ahead: Size = 0
-  @usage.each(edit rows, (edit row, usage) => {
-    @name_tails.prefetch(ahead)
-    ahead += 16
+  numbers = @usage.reader()
+  for index in 0..rows.size {
+    invariant every done in 0..index {
+      if @original.rows[done].is_in_range(@plans) { rows[done].has_usage_of(@original.rows[done]) }
+    }
+
+    @name_tails.prefetch(16 * index)
+    usage = numbers.at(index)
+    spec was = @original.rows[index]
+    proof word_has_usage(was, shift)
+    proof reads_back(@usage, numbers, index, usage_word(was, shift))
+    edit row = rows[index]
     row.units = usage >> shift >> day_bits
     row.days = u8((usage >> shift) & ((1 << day_bits) - 1))
     row.plan = u32(usage & ((1 << shift) - 1))
-  })
+  }
 }
 
 simd fn PackedBatch.unpack_names(self, edit rows: [Row], edit text: [u8]) {
+  proved require rows.size == @count
+  claim every index, row in rows {
+    row.has_usage_of((old rows)[index])
+      and has_name(text, row, @original.name_of(@original.rows[index]))
+  }
+
   (tails, prefix, prefix_size) = (@name_tails[..], @prefix, @prefix_size)
+  sizes = @name_sizes.reader()
   var from = 0, at = 0
-  @name_sizes.each(edit rows, (edit row, size) => {
+  for index in 0..rows.size {
+    invariant from == tail_start(@original.rows, prefix_size, index)
+    invariant every i, row in rows { row.has_usage_of((old rows)[i]) }
+    invariant every done in 0..index {
+      rows[done].name_start + rows[done].name_size <= at
+        and has_name(text, rows[done], @original.name_of(@original.rows[done]))
+    }
+
+    size = sizes.at(index)
+    spec was = @original.rows[index]
+    prove size == was.name_size by { reads_back(@name_sizes, sizes, index, was.name_size) }
+    prove has_prefix(@original.text, was, prefix, prefix_size)
+      and has_tail(tails, from, @original.text, was, prefix_size)
     text.store_le64(at, prefix)
+    prove every i in 0..8 { text[at + i] == byte_of(prefix, i) }
     copy_name(tails, from, edit text, at + prefix_size, size - prefix_size)
-    (row.name_start, row.name_size) = (at, size)
+    prove text[at..at + prefix_size] == @original.name_of(was)[..prefix_size]
+    prove text[at..at + size] == @original.name_of(was)
+    (rows[index].name_start, rows[index].name_size) = (at, size)
     from += size - prefix_size
     at += size
-  })
+  }
 }
 
 pub fn PackedBatch.unpacked(self) -> Batch {
@@ -111,12 +196,20 @@ const copied_at_once = 32
 
 // Copies whole vectors, so both sides need room for one after the name.
 inline fn copy_name(source: [u8], from: Int, edit target: [u8], to: Int, size: Int) {
+  proved require size >= 0
+  claim 0 <= from <= source.size - size
+    and has_put(old target, target, to, to + size, source[from..from + size])
+
   target[to..to + copied_at_once].copy_from(source[from..from + copied_at_once])
-  if size <= copied_at_once { return }
-  for done in copied_at_once..size by copied_at_once {
+  var done = copied_at_once
+  while done < size {
+    invariant from + done <= source.size
+      and has_put(old target, target, to, to + done, source[from..from + done])
+
     target[to + done..to + done + copied_at_once].copy_from(
       source[from + done..from + done + copied_at_once]
     )
+    done += copied_at_once
   }
 }
 
@@ -124,23 +217,41 @@ inline fn copy_name(source: [u8], from: Int, edit target: [u8], to: Int, size: I
 type Column { bytes: List<u8>, width: WordBytes }
 
 inline fn Column.of(rows: [Row], bits: Size, number: fn(Row) -> u64) -> Column {
+  claim every index, row in rows {
+    if number(row) < 1 << bits { result.has(index, number(row)) }
+  }
+
   width: WordBytes = bits.ceil_div(8)
   var bytes = List.filled(rows.size * width + 8, u8(0)), at = 0
-  for row in rows {
+  for index, row in rows {
+    invariant at == offset_of(index, width)
+    invariant every done in 0..index {
+      offset_of(done, width) + width <= at
+        and has_number(bytes, offset_of(done, width), width, number(rows[done]))
+    }
+
     bytes.store_le64(at, number(row))  // The next one writes over the spare bytes.
+    prove every i in 0..8 { bytes[at + i] == byte_of(number(row), i) }
     at += width
   }
 
+  prove 1 << bits <= 1 << (8 * width)
   Column { bytes, width }
 }
 
-inline fn Column.each(self, edit rows: [Row], use: fn(edit Row, Int)) {
-  (bytes, width) = (@bytes[..], @width)
-  mask = low_bytes[width] & ((1 << 62) - 1)  // No number has more bits than this.
-  var at = 0
-  for edit row in rows {
-    bytes.prefetch(at + 1024)
-    use(edit row, Int(bytes.load_le64(at) & mask))
-    at += width
-  }
+// What a loop needs to read a column, so that it can stay in registers.
+data ColumnReader { bytes: [u8], width: WordBytes, mask: Mask }
+type Mask = Int where 0 <= it < 1 << most_bits
+
+const most_bits = 62  // No number has more than this.
+
+inline fn Column.reader(self) -> ColumnReader {
+  claim result.is_for(self) by { cases @width }
+
+  ColumnReader { bytes: @bytes, width: @width, mask: (1 << min(8 * @width, most_bits)) - 1 }
+}
+
+inline fn ColumnReader.at(self, index: Size) -> Int {
+  @bytes.prefetch(index * @width + 1024)
+  Int(@bytes.load_le64(index * @width) & u64(@mask))
 }

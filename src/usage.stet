@@ -1,5 +1,5 @@
 // Reads a month's usage from CSV, a batch of rows at a time.
-part packing, simple_rows, proofs/simple_rows
+part packing, simple_rows, proofs/packing, proofs/simple_rows
 
 import csv
 import masks
@@ -8,7 +8,7 @@ import cpu/simd512
 import csv/split
 import ./bill { Days, MonthDays, Usage }
 import ./cells
-import ./numerals { byte_of }
+import ./numerals { byte_of, has_put }
 import ./prices { PriceList, Units }
 
 // A batch of this much input stays in a core's cache while it's charged and written.
