@@ -15,6 +15,7 @@ fn summary_of(units: [Int], current: Str, proposed: Str) -> List<Text> {
   var tally = Tally {}, groups = Groups(), scratch = Scratch {}, page = Page {}
   for batch in batches {
     groups.fill(batch)
+    page.size = 0
     tally.join(proposal.write_rows(batch, groups, edit scratch, edit page))
   }
 

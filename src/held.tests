@@ -44,3 +44,16 @@ test "pieces of a file that has changed aren't used" {
   io.open_to_write("usage.csv").resize(each(30, 40))
   expect read_pieces(file) fails io.Error { reason: :changed, .. }
 }
+
+test "with any byte damaged and any cut, pieces never accept what reading it whole wouldn't" {
+  good = samples.usage_file(["a,p,1,2", "\"b\nx,p,1,1\n\",p,3,4", "c,q,5,6"])
+  damage = each("", "\"", "\n", "\r", ",")
+  for at in 0..good.size {
+    file = "{good[..at]}{damage}{good[at + 1..]}"
+    whole = some(describe(samples.read_batches(file, 30))) catch _ { none }
+    for piece_bytes in [1, 7, 25, 34, 40, 50] {
+      in_pieces = read_pieces(open_in_pieces(file, piece_bytes)) catch _ { continue }
+      expect whole == rows_of(in_pieces.batches)
+    }
+  }
+}

@@ -1,6 +1,8 @@
 // These tests run the real main on a simulated machine. The example's results were worked out by
 // hand.
-import server/scenarios { CommandResult, check_all_or_nothing, read_file, run_command, write_file }
+import server/scenarios {
+  CommandResult, check_all_or_nothing, check_concurrent, read_file, run_command, write_file,
+}
 
 const example_usage: Str = embed "../example/usage.csv"
 const example_prices: Str = embed "../example/current.json"
@@ -48,6 +50,8 @@ test "bad usage gives no bills, and leaves the old ones alone" {
   (row, message) = each(
     ("fay,starter,1,31", "days must be a whole number from 1 to 30"),
     ("fay,starter,lots,1", "units must be a whole number from 0 to 1,000,000,000,000"),
+    ("fay,starter,1", "expected four cells: customer,plan,units,days"),
+    (",starter,1,1", "the customer is empty"),
     ("bo,bulk,1,1", "this customer is also on line 3"),
     ("fay,gold,1,1", `plan "gold" isn't in current.json`),
   )
@@ -115,5 +119,28 @@ test "a proposal must have every plan that's in use, and can't be overwritten" {
     write_file("proposed.json", example_proposal.replace("bulk", "wholesale"))
     expect run_command(compare_example)
       == refusal(1, `usage.csv: line 5: plan "bulk" isn't in proposed.json`)
+  })
+}
+
+test "two runs that save the same file leave all of one's output" {
+  with_example(() => check_concurrent("{bill_example} -o out.csv", "{compare_example} -o out.csv"))
+}
+
+test "bad input gives no comparison, and leaves the old one alone" {
+  (name, contents) = each(
+    ("usage.csv", "{example_usage}bo,bulk,1,1\n"),
+    ("usage.csv", "{example_usage}fay,bulk,1,31\n"),
+    ("usage.csv", ""),
+    ("current.json", example_prices.replace("bulk", "wholesale")),
+    ("proposed.json", example_proposal.replace("bulk", "wholesale")),
+  )
+
+  with_example(() => {
+    write_file(name, contents)
+    write_file("changes.csv", "old")
+    printed = run_command(compare_example)
+    expect (printed.exit_code, printed.stdout) == (1, "")
+    expect run_command("{compare_example} -o changes.csv") == printed
+    expect read_file("changes.csv") == "old"
   })
 }

@@ -1,19 +1,28 @@
 import io
+import sim
+import sockets
 import system { FakeDisk }
+import ./compare { Proposal }
 import ./draft
+import ./held
 import ./itemize { Biller }
+import ./output
 import ./reports { Shelf, Spares }
 import ./samples
 
+with Signals = sockets.FakeSignals.new()
 with Spares = Shelf {}, Fs, Disk, FileInfo, FileControl = FakeDisk.new()
 
 // Returns the usage in many pieces, and leaves old bills on the disk.
-fn usage_ending_with(last_row: Str) -> Pieces {
-  rows = List.filled_by(40, i => "c{i},p,0,30")
-  io.save("usage.csv", samples.usage_file(rows + [Text(last_row)]))
+fn in_pieces(rows: [Text], piece_bytes: Int = 50) -> Pieces {
+  io.save("usage.csv", samples.usage_file(rows))
   io.save("bills.csv", "old")
-  pieces.open("usage.csv", 30, 50) else panic("it's a file")
+  pieces.open("usage.csv", 30, piece_bytes) else panic("it's a file")
 }
+
+fn good_rows(count: Int) -> List<Text> { List.filled_by(count, i => "c{i},p,0,30") }
+
+fn usage_ending_with(last_row: Str) -> Pieces { in_pieces(good_rows(40) + [Text(last_row)]) }
 
 fn save_bills(file: Pieces) -> Tally {
   report = Report.bills(Biller(Map.of_pairs([("p", samples.three_tiers(:volume))]), 30))
@@ -51,4 +60,41 @@ test "usage that changes meanwhile saves nothing" {
   io.open_to_write("usage.csv").add("late,p,1,1\n")
   expect save_bills(file) fails io.Error { reason: :changed, .. }
   expect io.read_text("bills.csv") == "old"
+}
+
+fn expect_nothing_saved() {
+  expect io.read_text("bills.csv") == "old"
+  expect io.list_names(".") == ["bills.csv", "usage.csv"]
+}
+
+test "a mistake on any line saves nothing" {
+  var rows = good_rows(12)
+  rows[each(0..12)] = each("z,gold,1,1", "z,p,1,31", "z,p,1", "\"z,p,1,1", "z\",p,1,1")
+  expect save_bills(in_pieces(rows)) fails _
+  expect_nothing_saved()
+}
+
+test "a customer on any two lines saves nothing, even if one has quotes" {
+  var rows = good_rows(10)
+  later = each(1..10)
+  earlier = each(0..later)
+  rows[later] = each("c{earlier},p,1,1", "\"c{earlier}\",p,1,1")
+  expect save_bills(in_pieces(rows)) fails repeats.RepeatedCustomer { .. }
+  expect_nothing_saved()
+}
+
+test "one pass saves what holding the usage would, wherever it's cut" (size: u8) {
+  rows = List.filled_by(Sim.below(30), i => {
+    plan = samples.plan_names[Sim.below(3)]
+    "c{i},{plan},{samples.any_number(1_000_000_000)},{1 + Sim.below(30)}"
+  })
+
+  (current, proposed) = (samples.any_price_list(), samples.any_price_list())
+  trace((rows, current, proposed))
+  file = in_pieces(rows, 1 + Int(size))
+  for report in [Report.bills(Biller(current, 30)), :comparison(Proposal(current, proposed, 30))] {
+    tally = draft.save("bills.csv", "bills.csv", out => write(report, file, out))
+    expect tally == output.write(report, held.read_usage("usage.csv", 30), "held.csv")
+    expect io.read_text("bills.csv") == io.read_text("held.csv")
+  }
 }

@@ -134,3 +134,16 @@ test "packing keeps names that are a shared start or very long, and many plans" 
   rows = List.filled_by(300, i => "c,{i},{prices.max_units - i},30")
   expect_unpacked_as_packed(samples.usage_file(rows), 100_000)
 }
+
+test "a batch may have more plans than the quick reader has guesses" {
+  rows = List.filled_by(5000, i => "c,{i},1,1\n").join("")
+  expect_plain_rows(header + rows + rows, 200_000)
+}
+
+// A quick reader that gave up on every row would meet its claims.
+test "ordinary rows take the quick path" {
+  rows = "a,pro,0,1\nb,free,123456789012,30\r\nc,pro,5,07\n"
+  var reader = SimpleReader {}, plans = Set<Text>(), found = List<Row>()
+  expect reader.read(concat([rows, [u8(0); padding]]), 0, rows.size, 30, edit plans, edit found)
+    == rows.size
+}
