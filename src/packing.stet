@@ -130,13 +130,16 @@ simd fn PackedBatch.unpack_usage(self, edit rows: [Row]) {
 
   shift = plan_bits(@plans)
   numbers = @usage.reader()
+  var offset = 0
   for index in 0..rows.size {
+    invariant offset == index * numbers.width
     invariant every done in 0..index {
       if @original.rows[done].is_in_range(@plans) { rows[done].has_usage_of(@original.rows[done]) }
     }
 
     @name_tails.prefetch(16 * index)
-    usage = numbers.at(index)
+    usage = numbers.at(offset)
+    offset += numbers.width
     spec was = @original.rows[index]
     proof word_has_usage(was, shift)
     proof reads_back(@usage, numbers, index, usage_word(was, shift))
@@ -156,8 +159,9 @@ simd fn PackedBatch.unpack_names(self, edit rows: [Row], edit text: [u8]) {
 
   (tails, prefix, prefix_size) = (@name_tails[..], @prefix, @prefix_size)
   sizes = @name_sizes.reader()
-  var from = 0, at = 0
+  var offset = 0, from = 0, at = 0
   for index in 0..rows.size {
+    invariant offset == index * sizes.width
     invariant from == tail_start(@original.rows, prefix_size, index)
     invariant every i, row in rows { row.has_usage_of((old rows)[i]) }
     invariant every done in 0..index {
@@ -165,7 +169,8 @@ simd fn PackedBatch.unpack_names(self, edit rows: [Row], edit text: [u8]) {
         and has_name(text, rows[done], @original.name_of(@original.rows[done]))
     }
 
-    size = sizes.at(index)
+    size = sizes.at(offset)
+    offset += sizes.width
     spec was = @original.rows[index]
     prove size == was.name_size by { reads_back(@name_sizes, sizes, index, was.name_size) }
     prove has_prefix(@original.text, was, prefix, prefix_size)
@@ -201,6 +206,7 @@ inline fn copy_name(source: [u8], from: Int, edit target: [u8], to: Int, size: I
     and has_put(old target, target, to, to + size, source[from..from + size])
 
   target[to..to + copied_at_once].copy_from(source[from..from + copied_at_once])
+  if size <= copied_at_once { return }
   var done = copied_at_once
   while done < size {
     invariant from + done <= source.size
@@ -251,7 +257,7 @@ inline fn Column.reader(self) -> ColumnReader {
   ColumnReader { bytes: @bytes, width: @width, mask: (1 << min(8 * @width, most_bits)) - 1 }
 }
 
-inline fn ColumnReader.at(self, index: Size) -> Int {
-  @bytes.prefetch(index * @width + 1024)
-  Int(@bytes.load_le64(index * @width) & u64(@mask))
+inline fn ColumnReader.at(self, offset: Size) -> Int {
+  @bytes.prefetch(offset + 1024)
+  Int(@bytes.load_le64(offset) & u64(@mask))
 }
