@@ -63,11 +63,7 @@ pub fn price_cell(price: Price) -> Text {
   claim result.bytes == fine_dollars(price)
 
   var fraction: Size = price % 1_000_000, count: Size = 6
-  while count > 2 and fraction % 10 == 0 {
-    invariant needed_places(fraction, count) == needed_places(price % 1_000_000, 6)
-
-    (fraction, count) = (fraction / 10, count - 1)
-  }
+  while count > 2 and fraction % 10 == 0 { (fraction, count) = (fraction / 10, count - 1) }
 
   "{price / 1_000_000}.{fraction.zero_pad(count)}"
 }

@@ -43,8 +43,6 @@ pub fn Proposal.new(current: PriceList, proposed: PriceList, month_days: MonthDa
 
   var plans = Map<Text, ComparedPlan>()
   for name, current_plan in current {
-    invariant every key, plan in plans { plan.is_for(key, current, proposed, month_days) }
-
     proposed_plan = proposed.get(name) else continue
     plans[name] = ComparedPlan {
       current: Tariff(current_plan, month_days),
@@ -94,14 +92,7 @@ simd fn ComparedPlan.charge(self, usage: [Lanes], edit blocks: List<ComparedBloc
   }
 
   simd512.enable()
-  for index, vector in usage {
-    invariant blocks.size == old blocks.size + index and (old blocks).is_prefix_of(blocks)
-    invariant every at in old blocks.size..blocks.size {
-      @has_compared_all(usage[at - old blocks.size], blocks[at])
-    }
-
-    blocks.push(@compare(vector))
-  }
+  for vector in usage { blocks.push(@compare(vector)) }
 }
 
 inline fn ComparedPlan.compare(self, vector: Lanes) -> ComparedBlock {
@@ -196,7 +187,6 @@ pub fn Proposal.write_rows(
   loop {
     invariant if is_narrow { all_fit(plan_cells, narrow) }
     invariant next <= count and page.holds(@rows(batch, next))
-    invariant @has_totals(batch, next, scratch.current, scratch.proposed)
 
     page.make_room(row_room)
     next = if is_narrow {
@@ -290,7 +280,6 @@ simd fn write_quick_rows<width>(
   var at = page.size
   for index in first..rows.size {
     invariant at == page.size and at <= out.size and out[..at] == proposal.rows(batch, index)
-    invariant proposal.has_totals(batch, index, current, proposed)
 
     row = rows[index]
     block = blocks[slots[index] / lanes]
@@ -319,13 +308,10 @@ inline fn ComparedBlock.put(self, k: Lane, edit out: [u8], at: Size) -> Size {
   (now, then) = (@current[k], @proposed[k])
   var end = @units.put(k, edit out, at)
   out[end] = ','
-  prove out[..end + 1] == (old out)[..at] + @units.text(k) + [',']
   end = @proposed_text.put(k, edit out, @current_text.put(k, edit out, end + 1))
 
   // The outcome is hard to predict, so the sign is always written, and then kept or written over.
-  spec unsigned = out[..end]
   out[end] = '-'
-  prove out[..end + Int(then < now)] == unsigned + sign(then - now)
   end = @change_text.put(k, edit out, end + Int(then < now))
   last_cell = last_cells[1 + Int(then > now) - Int(then < now)]
   prove last_cell.text() == layout.outcome_cell(now, then)

@@ -57,10 +57,6 @@ pub fn Groups.fill(edit self, batch: Batch) {
       every i in 0..j { @first_blocks[i] <= @first_blocks[j] }
     }
 
-    invariant every later in plan..next_slots.size {
-      next_slots[later] == count_on(later, batch.rows)
-    }
-
     invariant every done in 0..plan { has_room(@first_blocks, done, next_slots[done], batch.rows) }
 
     first_block = @block_count()
@@ -84,7 +80,8 @@ pub fn Groups.fill(edit self, batch: Batch) {
 
     slot = u32(next_slots[row.plan])
     prove batch.rows[index..] == [row] + batch.rows[index + 1..]
-    prove slot < @first_blocks[row.plan + 1] * lanes
+
+    // No earlier row has this slot, so nobody's usage is written over.
     prove every i in 0..index { slots[i] != slot }
     next_slots[row.plan] = Int(slot) + 1
     slots[index] = slot

@@ -72,15 +72,7 @@ inline fn eight_digits(numbers: [ShortNumber; lanes]) -> [u64; lanes] {
     two_fours[k] = as_fours(numbers[k])
   }
 
-  fours = widths.quarters(two_fours)
-  prove every k in 0..lanes {
-    fours[4 * k] == numbers[k] / 10_000
-      and fours[4 * k + 1] == 0
-      and fours[4 * k + 2] == numbers[k] % 10_000
-      and fours[4 * k + 3] == 0
-  }
-
-  widths.from_quarters(as_digits(as_pairs(fours)))
+  widths.from_quarters(as_digits(as_pairs(widths.quarters(two_fours))))
 }
 
 // Returns a number's first four digits in the low half, and its last four in the high.
@@ -102,10 +94,6 @@ inline fn as_pairs(fours: [u16; 4 * lanes]) -> [u16; 4 * lanes] {
 
   var hundreds = [u16(0); 4 * lanes], rests = [u16(0); 4 * lanes]
   for j in 0..4 * lanes {
-    invariant every i in 0..j {
-      if fours[i] < 10_000 { hundreds[i] == fours[i] / 100 and rests[i] == fours[i] % 100 }
-    }
-
     hundreds[j] = u16((u32(fours[j]) * 5243) >> 16) >> 3
     rests[j] = fours[j] -% hundreds[j] *% 100
   }
@@ -129,13 +117,7 @@ inline fn as_digits<count>(pairs: [u16; count]) -> [u16; count] {
   }
 
   var digits = [u16(0); count]
-  for j in 0..count {
-    invariant every i in 0..j {
-      if pairs[i] < 100 { digits[i] == digit_pair(pairs[i]) }
-    }
-
-    digits[j] = two_digits(pairs[j])
-  }
+  for j in 0..count { digits[j] = two_digits(pairs[j]) }
 
   digits
 }
@@ -162,7 +144,6 @@ pub inline fn Numerals.put(self, k: Lane, edit out: [u8], at: Size) -> Size {
   claim has_put(old out, out, at, result, @text(k))
 
   out.store_le64(at, @words[k])
-  prove every i in 0..8 { out[at + i] == byte_of(@words[k], i) }
   at + @sizes[k]
 }
 
@@ -193,7 +174,6 @@ pub inline fn spell_amounts(amounts: [ShortCents; lanes], separator: u8) -> Amou
   }
 
   digits = widths.from_halves<lanes>(as_digits(widths.halves(cents)))
-  prove every k in 0..lanes { digits[k] == digit_pair(amounts[k] % 100) }
   for k in 0..lanes {
     invariant every j in 0..k {
       bytes_of(endings[j]) == cells.places(amounts[j]) + [separator]
@@ -211,7 +191,6 @@ pub inline fn Amounts.put(self, k: Lane, edit out: [u8], at: Size) -> Size {
 
   point = @dollars.put(k, edit out, at)
   out.store_le32(point, @endings[k])
-  prove out[point..point + 4] == bytes_of(@endings[k])
   point + 4
 }
 

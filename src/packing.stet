@@ -97,7 +97,6 @@ simd fn pack_names(text: [u8], rows: [Row], prefix_size: WordBytes, edit tails: 
   for index, row in rows {
     invariant at == tail_start(rows, prefix_size, index)
       and has_tails(tails, text, rows, prefix_size, index)
-    invariant every done in 0..index { tail_start(rows, prefix_size, done + 1) <= at }
 
     copy_name(text, row.name_start + prefix_size, edit tails, at, row.name_size - prefix_size)
     at += row.name_size - prefix_size
@@ -133,9 +132,6 @@ simd fn PackedBatch.unpack_usage(self, edit rows: [Row]) {
   var offset = 0
   for index in 0..rows.size {
     invariant offset == index * numbers.width
-    invariant every done in 0..index {
-      if @original.rows[done].is_in_range(@plans) { rows[done].has_usage_of(@original.rows[done]) }
-    }
 
     @name_tails.prefetch(16 * index)
     usage = numbers.at(offset)
@@ -163,7 +159,6 @@ simd fn PackedBatch.unpack_names(self, edit rows: [Row], edit text: [u8]) {
   for index in 0..rows.size {
     invariant offset == index * sizes.width
     invariant from == tail_start(@original.rows, prefix_size, index)
-    invariant every i, row in rows { row.has_usage_of((old rows)[i]) }
     invariant every done in 0..index {
       rows[done].name_start + rows[done].name_size <= at
         and has_name(text, rows[done], @original.name_of(@original.rows[done]))
@@ -173,13 +168,9 @@ simd fn PackedBatch.unpack_names(self, edit rows: [Row], edit text: [u8]) {
     offset += sizes.width
     spec was = @original.rows[index]
     prove size == was.name_size by { reads_back(@name_sizes, sizes, index, was.name_size) }
-    prove has_prefix(@original.text, was, prefix, prefix_size)
-      and has_tail(tails, from, @original.text, was, prefix_size)
     text.store_le64(at, prefix)
     prove every i in 0..8 { text[at + i] == byte_of(prefix, i) }
     copy_name(tails, from, edit text, at + prefix_size, size - prefix_size)
-    prove text[at..at + prefix_size] == @original.name_of(was)[..prefix_size]
-    prove text[at..at + size] == @original.name_of(was)
     (rows[index].name_start, rows[index].name_size) = (at, size)
     from += size - prefix_size
     at += size
@@ -209,9 +200,6 @@ inline fn copy_name(source: [u8], from: Int, edit target: [u8], to: Int, size: I
   if size <= copied_at_once { return }
   var done = copied_at_once
   while done < size {
-    invariant from + done <= source.size
-      and has_put(old target, target, to, to + done, source[from..from + done])
-
     target[to + done..to + done + copied_at_once].copy_from(
       source[from + done..from + done + copied_at_once]
     )
@@ -237,11 +225,9 @@ inline fn Column.of(rows: [Row], bits: Size, number: fn(Row) -> u64) -> Column {
     }
 
     bytes.store_le64(at, number(row))  // The next one writes over the spare bytes.
-    prove every i in 0..8 { bytes[at + i] == byte_of(number(row), i) }
     at += width
   }
 
-  prove 1 << bits <= 1 << (8 * width)
   Column { bytes, width }
 }
 
@@ -252,7 +238,7 @@ type Mask = Int where 0 <= it < 1 << most_bits
 const most_bits = 62  // No number has more than this.
 
 inline fn Column.reader(self) -> ColumnReader {
-  claim result.is_for(self) by { cases @width }
+  claim result.is_for(self)
 
   ColumnReader { bytes: @bytes, width: @width, mask: (1 << min(8 * @width, most_bits)) - 1 }
 }

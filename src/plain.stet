@@ -56,7 +56,6 @@ fn tier_lines(plan: Plan, billable: Units) -> List<Line> {
 
   var lines = List<Line>()
   for index, tier in plan.tiers {
-    invariant lines == rules.tier_lines(plan, billable, index)
     invariant if index < plan.tiers.size {
       lines.sum(line => line.units) == units_before(plan, billable, plan.tiers[index].above)
     } else {

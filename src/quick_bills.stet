@@ -181,6 +181,8 @@ simd fn write_quick_bills<width>(
   var at = page.size
   for index in first..rows.size {
     invariant at == page.size and at <= out.size
+
+    // Wide stores leave junk after `at`, but never before it.
     invariant out[..at] == layout.bills(batch, index, biller.price_list, biller.month_days)
 
     row = rows[index]
@@ -204,7 +206,6 @@ simd fn write_quick_bills<width>(
       panic("a bill's lines don't count each unit once")
     }
 
-    prove name[..name_size] == batch.name_of(row)
     proof quick_rows_are_for(biller, batch, row, block, k)
     at = put_bill(name, name_size, tiers, position, block, k, edit out, at)
     page.size = at
@@ -287,13 +288,11 @@ inline fn put_bill<width>(
     at = put_full_line(name, size, lower, edit out, at)
   }
 
-  spec before = out
   edit rest = out[at..at + 3 * line_room]
   after_tier = put_tier(name, size, tier, block, k, edit rest)
   after_adjustment = put_adjustment(name, size, tier, block, k, edit rest, after_tier)
   end = put_total(name, size, tier, block, k, edit rest, after_adjustment)
   prove rest[..end] == last_rows(name[..size], tier, block, k)
-  prove out[..at + end] == before[..at] + last_rows(name[..size], tier, block, k)
   at + end
 }
 

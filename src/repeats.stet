@@ -59,7 +59,6 @@ inline fn into_buckets(hashes: [u64]) -> Fingerprints {
 
     print = Fingerprint.of(one)
     proof values_grow(print.bucket, hashes, index + 1)
-    prove next[print.bucket] < starts[print.bucket + 1]
     values[next[print.bucket]] = print.value
     next[print.bucket] += 1
   }
@@ -175,8 +174,6 @@ fn suspects_in(all: [Fingerprints], bucket: u8) -> List<Suspect> {
     }
   } by {
     stays_repeated(all, bucket, values, ends, batch, at)
-    prove positions.has(start_of(batch, ends) + at)
-    prove batch_of(start_of(batch, ends) + at, ends) == batch
   }
 
   suspects
@@ -232,9 +229,7 @@ simd fn repeated_positions(values: [u32]) -> List<Size> {
   }
 
   var candidates = candidates_among(values, seen_again(values))
-  spec unsorted = candidates
   candidates.sort_by_int(((value, _)) => value)
-  prove every candidate in unsorted { candidates.has(candidate) }
   var positions = List<Size>()
   for i, (value, position) in candidates {
     invariant every done in 0..i {
@@ -245,12 +240,6 @@ simd fn repeated_positions(values: [u32]) -> List<Size> {
         or (i + 1 < candidates.size and candidates[i + 1].0 == value) {
       positions.push(position)
     }
-  }
-
-  prove every at in 0..values.size {
-    if is_repeated(values, at) { positions.has(at) }
-  } by {
-    repeat_has_neighbor(values, candidates, at)
   }
 
   positions
@@ -267,11 +256,6 @@ inline fn seen_again(values: [u32]) -> List<u32> {
   var seen = Sieve(values.size * 16), again = List<u32>()
   for next, value in values {
     invariant every done in 0..next { seen.has(values[done]) }
-    invariant every at in 0..next {
-      every earlier in 0..at {
-        if values[earlier] == values[at] { again.has(values[at]) }
-      }
-    }
 
     if seen.has(value) { again.push(value) }
     seen.add(value)

@@ -147,7 +147,6 @@ simd fn find_rows(
   simd512.enable()
   var at = start, count: Size = 0
   while count < rows_at_once {
-    invariant are_lines(found[..count], text, start, month_days, known_plans)
     invariant at == after_rows(text, start, found[..count]) and at <= max(start, end)
 
     if at >= end { break }
@@ -193,10 +192,7 @@ simd fn find_rows(
     }
 
     prove window == window_at(text, at)
-    spec earlier = found[..count]
     found[count] = row
-    prove found[..count + 1] == earlier + [row]
-    proof one_more_line(earlier, row, text, start, month_days, known_plans)
     count += 1
     at = after
   }
@@ -248,7 +244,6 @@ inline fn digits_at(window: [u8], start: Size, size: Int) -> u32? {
   }
 
   word = window.load_le64(start)
-  prove every i in 0..8 { byte_of(word, i) == window[start + i] }
   proof word_has_value(window[start..start + size], word)
   digits_in(word, size)
 }
@@ -262,9 +257,6 @@ inline fn digits_in(word: u64, size: Int) -> u32? {
     (every i in 0..8 {
       if i < size { '0' <= byte_of(word, i) <= '9' }
     }) and number == value_of_word(word, size)
-  } by {
-    cases size
-    unfold value_of_word(word, size) 9
   }
 
   digits = (word ^ (each_byte * '0')) <<% (64 - 8 * size)

@@ -106,7 +106,6 @@ simd fn savings(before: [Cents], after: [Cents]) -> Savings {
   var count = 0, high = 0, low = 0, most = 0
   for i in 0..before.size {
     invariant count == savers(before, after, i) and most == most_saved(before, after, i)
-    invariant (high << 32) + low == saved_by(before, after, i)
 
     saved = max(before[i] - after[i], 0)
     count += Int(saved > 0)
@@ -124,9 +123,7 @@ simd fn sum_of(amounts: [Cents]) -> i128 {
 
   simd512.enable()
   var high = 0, low = 0
-  for i, cents in amounts {
-    invariant (high << 32) + low == amounts[..i].sum()
-
+  for cents in amounts {
     high += cents >> 32
     low += cents & 0xffff_ffff
   }

@@ -19,11 +19,7 @@ pub inline fn from_quarters(parts: [u16; 32]) -> [u64; 8] {
 
   bytes = to_bytes(parts)
   var words = [u64(0); 8]
-  for k in 0..8 {
-    invariant every i in 0..k { bytes.load_le64(8 * i) == words[i] }
-
-    words[k] = bytes.load_le64(8 * k)
-  }
+  for k in 0..8 { words[k] = bytes.load_le64(8 * k) }
 
   words
 }
@@ -46,11 +42,7 @@ pub inline fn from_halves<n>(parts: [u16; 2 * n]) -> [u32; n] {
 
   bytes = to_bytes(parts)
   var words = [u32(0); n]
-  for k in 0..n {
-    invariant every i in 0..k { bytes.load_le32(4 * i) == words[i] }
-
-    words[k] = bytes.load_le32(4 * k)
-  }
+  for k in 0..n { words[k] = bytes.load_le32(4 * k) }
 
   words
 }
@@ -74,11 +66,7 @@ inline fn to_bytes<n>(parts: [u16; n]) -> [u8; 64] {
   claim every j in 0..n { result.load_le16(2 * j) == parts[j] }
 
   var bytes = [u8(0); 64]
-  for j in 0..n {
-    invariant every i in 0..j { bytes.load_le16(2 * i) == parts[i] }
-
-    bytes.store_le16(2 * j, parts[j])
-  }
+  for j in 0..n { bytes.store_le16(2 * j, parts[j]) }
 
   bytes
 }

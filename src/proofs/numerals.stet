@@ -35,8 +35,6 @@ proof fn decimal_has_digits(number: ShortNumber) {
   claim every i in 0..zeros { digits_of(number)[i] == 0 }
   claim zeros == 7 or digits_of(number)[zeros] != 0
   claim every i, digit in decimal(number) { digit == '0' + digits_of(number)[zeros + i] }
-
-  unfold decimal(number) 8
 }
 
 proof fn counts_zero_bytes(word: u64, zeros: Int) {

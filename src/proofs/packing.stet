@@ -30,22 +30,6 @@ proof fn reads_back(column: Column, reader: ColumnReader, index: Size, number: I
     index * reader.width + 8 <= reader.bytes.size
       and reader.bytes.load_le64(index * reader.width) & u64(reader.mask) == number
   }
-
-  if column.has(index, number) and number < 1 << most_bits {
-    at = offset_of(index, column.width)
-    word = column.bytes.load_le64(at)
-    prove every i in 0..8 { byte_of(word, i) == column.bytes[at + i] }
-    masks_spare_bytes(word, u64(number), column.width)
-  }
-}
-
-proof fn masks_spare_bytes(word: u64, number: u64, width: WordBytes) {
-  require number < 1 << (8 * width) and number < 1 << most_bits
-  require every i in 0..8 {
-    if i < width { byte_of(word, i) == byte_of(number, i) }
-  }
-
-  claim word & u64((1 << min(8 * width, most_bits)) - 1) == number by { cases width }
 }
 
 proof fn word_fits(row: Row, shift: PlanBits, unit_bits: Int) {
@@ -64,8 +48,6 @@ proof fn word_has_usage(row: Row, shift: PlanBits) {
       and word >> shift >> day_bits == row.units
       and (word >> shift) & 31 == row.days
       and word & ((1 << shift) - 1) == row.plan
-  } by {
-    cases shift
   }
 }
 
@@ -83,11 +65,6 @@ proof fn adds_differences(text: [u8], row: Row, prefix: u64, before: u64) {
         byte_of(before, i) == 0 and text[row.name_start + i] == byte_of(prefix, i)
       }
     }
-  }
-
-  if row.name_start + 8 <= text.size {
-    word = text.load_le64(row.name_start)
-    prove every i in 0..8 { byte_of(word, i) == text[row.name_start + i] }
   }
 }
 

@@ -29,14 +29,11 @@ proof fn is_between_cuts(
     == contents[cut(contents, piece_bytes, number)..cut(contents, piece_bytes, number + 1)]
 
   prove every at in offset..offset + max(own, end) { contents[at] == text[at - offset] }
-  prove cut(contents, piece_bytes, number + 1) == next_line(contents, offset + own)
   if end == 0 {
     same_next_line(contents, offset, offset + own)
   } else {
     same_next_line(contents, offset, offset + start)
     prove cut(contents, piece_bytes, number) == offset + start + Int(number > 0)
-    same_next_line(contents, offset + own, offset + max(own, end - 1))
-    prove next_line(contents, offset + own) == offset + end
   }
 }
 

@@ -31,39 +31,12 @@ proof fn stays_repeated(
   spec position = start_of(batch, ends) + at
   claim position < ends[batch] <= values.size and values[position] == value
   claim if is_elsewhere(all, bucket, batch, at, value) { is_repeated(values, position) }
-
-  prove every other_batch, prints in all {
-    every other_at, other in prints.of_bucket(bucket) {
-      start_of(other_batch, ends) + other_at < ends[other_batch]
-        and values[start_of(other_batch, ends) + other_at] == other
-    }
-  }
 }
 
 spec fn has_equal_neighbor(sorted: [(u32, Size)], at: Int) -> Bool {
   0 <= at < sorted.size
     and ((at > 0 and sorted[at - 1].0 == sorted[at].0)
       or (at + 1 < sorted.size and sorted[at + 1].0 == sorted[at].0))
-}
-
-proof fn repeat_has_neighbor(values: [u32], sorted: [(u32, Size)], at: Size) {
-  require is_repeated(values, at)
-  require every i in 0..values.size {
-    if is_repeated(values, i) {
-      any one in sorted { one.0 == values[i] and one.1 == i }
-    }
-  }
-
-  require every j in 0..sorted.size {
-    every i in 0..j { sorted[i].0 <= sorted[j].0 }
-  }
-
-  claim any i in 0..sorted.size { sorted[i].1 == at and has_equal_neighbor(sorted, i) }
-
-  if sorted.find_where(one => one.0 == values[at] and one.1 == at) is some(i) {
-    prove any j in 0..sorted.size { j != i and sorted[j].0 == values[at] }
-    prove has_equal_neighbor(sorted, i)
-  }
 }
 
 proof fn values_grow(bucket: Int, hashes: [u64], count: Size) {

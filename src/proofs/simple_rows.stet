@@ -27,8 +27,6 @@ proof fn has_no_strays(window: [u8], strays: u64, line_size: Int, row_size: Int)
 
   claim row_size == cells_end(window)
   claim every at in 0..row_size { window[at] != '"' and window[at] != '\r' }
-
-  prove every at in 0..row_size { not is_set(strays, at) }
 }
 
 proof fn has_three_commas(
@@ -72,11 +70,6 @@ proof fn ends_with_days(table: DaysTable, window: [u8], comma: Int, end: Int) {
   require days <= 31 and every at in comma + 1..end { window[at] != ',' }
 
   claim days >= 1 and window[comma + 1..end].parse_digits(10) == Int(days)
-
-  ending = window.load_le16(end - 2)
-  prove ending % 256 == window[end - 2] and ending / 256 == window[end - 1]
-  prove is_right_day(days, window[end - 2], window[end - 1])
-  unfold value_of_digits(window[comma + 1..end], 10) 3
 }
 
 proof fn matches_plan(window: [u8], start: Int, known: KnownPlan, differences: u64) {
@@ -95,21 +88,6 @@ proof fn matches_plan(window: [u8], start: Int, known: KnownPlan, differences: u
   prove every at in start..start + size + 1 { window[at] == known.bytes[at - start] }
   prove window[start + size] == ','
   prove next(',', window, start) == start + size
-}
-
-proof fn one_more_line(
-  rows: [Row],
-  row: Row,
-  text: [u8],
-  start: Size,
-  month_days: MonthDays,
-  known_plans: [KnownPlan],
-) {
-  require are_lines(rows, text, start, month_days, known_plans)
-  require row.name_start == after_rows(text, start, rows)
-  require says(window_at(text, row.name_start), row, month_days, known_plans)
-
-  claim are_lines(rows + [row], text, start, month_days, known_plans)
 }
 
 spec fn value_of_word(word: u64, size: Int) -> Int {
@@ -138,7 +116,4 @@ proof fn eight_more_digits(digits: [u8]) {
   spec cut = digits.size - 8
   claim value_of_digits(digits, 10)
     == value_of_digits(digits[..cut], 10) * 100_000_000 + value_of_digits(digits[cut..], 10)
-
-  unfold value_of_digits(digits, 10) 8
-  unfold value_of_digits(digits[cut..], 10) 9
 }
