@@ -13,8 +13,7 @@ const batches_at_once = 32
 pub fn write(report: Report, batches: [PackedBatch], out: Path?) -> Tally {
   path = out else return print(report, batches)
 
-  // A pipe has no draft to remove, and a write to it may block, so a signal should end that at
-  // once.
+  // A pipe has no draft to remove, and a write to it may block, so signals are left alone.
   if io.stat(path) is some(stat) and stat.kind is not :file { return save(report, batches, path) }
   interrupts.with_clean_stop(() => save(report, batches, path))
 }

@@ -1,6 +1,5 @@
 // The plain version: one bill at a time, worked out as a person would. The command never runs it.
-// It defines the right answer, which the SIMD code is tested against, so it must share none of that
-// code's arithmetic.
+// The SIMD code is proved and tested against it, so it must share none of that code's arithmetic.
 import ./bill { Bill, Line, MonthDays, Usage }
 import ./prices { Plan, Price, Units, millionths_per_cent }
 import ./rules
