@@ -87,6 +87,12 @@ fn make_report(
     read_prices.calls.size == price_files.size and read_prices never failed
   }
 
+  claim before read_prices(file, batches, _) {
+    identical(price_files.get(read_prices.calls.size), some(file))
+      and last held.read_usage returned checked
+      and identical(checked, batches)
+  }
+
   claim output.write.calls.size <= 1
 
   refuse_to_overwrite(usage_file, options.out)

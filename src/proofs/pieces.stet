@@ -25,6 +25,7 @@ proof fn is_between_cuts(
       and (offset + end == contents.size or (end > own and text[end - 1] == '\n'))
   }
 
+  claim cut(contents, piece_bytes, number) <= cut(contents, piece_bytes, number + 1)
   claim text[min(start + Int(number > 0), end)..end]
     == contents[cut(contents, piece_bytes, number)..cut(contents, piece_bytes, number + 1)]
 
