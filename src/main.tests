@@ -1,5 +1,7 @@
 // These tests run the real main on a simulated machine. The example's results were worked out by
 // hand.
+import io
+import sim
 import server/scenarios {
   CommandResult, check_all_or_nothing, check_concurrent, read_file, run_command, write_file,
 }
@@ -142,5 +144,49 @@ test "bad input gives no comparison, and leaves the old one alone" {
     expect (printed.exit_code, printed.stdout) == (1, "")
     expect run_command("{compare_example} -o changes.csv") == printed
     expect read_file("changes.csv") == "old"
+  })
+}
+
+test "usage that changes as it's read is refused, and isn't read again" {
+  out = each("", " -o bills.csv")
+  (kept, added, new_bills) = each(
+    (example_usage.size, "fay,bulk,0,1\n", "{example_bills}fay,bulk,total,0,,0.00\n"),
+    (example_usage.cut_text("eve").0.size, "", Text(example_bills.cut_text("eve").0)),
+  )
+
+  var outcomes = List<Text>()
+  for operation in 1..=60 {
+    with_example(() => {
+      (result, change) = sim.pause_at_file_operation(
+        operation,
+        1m,
+        () => run_command("{bill_example}{out}"),
+        _ => change_usage(kept, added),
+      )
+
+      if operation == 60 { expect change is none }  // So no operation was left out.
+      if result.exit_code != 0 {
+        expect result.exit_code == 2 and result.stderr.contains("changed")
+      }
+
+      outcomes.push(read_file("bills.csv") else result.stdout)
+    })
+  }
+
+  // The change came before the file was opened, while it was being read, or afterward.
+  outcomes.dedup()
+  expect outcomes == [new_bills, "", example_bills]
+}
+
+// Edits the file in place, as a program that's still exporting it would.
+fn change_usage(kept_bytes: Size, added: Str) {
+  scenarios.main_host().run_function(() => {
+    {
+      file = io.open_to_write("usage.csv")
+      file.resize(kept_bytes)
+      file.add(added)
+    } catch _ {
+      panic("it's writable")
+    }
   })
 }
