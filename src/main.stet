@@ -12,7 +12,7 @@ import ./interrupts
 import ./itemize
 import ./one_pass
 import ./output
-import ./pieces
+import ./pieces { Pieces }
 import ./prices { PriceList }
 import ./repeats
 import ./reports { Report, Shelf, Spares }
@@ -94,6 +94,12 @@ fn make_report(
   }
 
   claim output.write.calls.size <= 1
+
+  // However many tries it takes, a usage file is billed only if it's as it was when first opened.
+  claim pieces.open.calls.size <= 1
+  claim before output.write(_, _, _) {
+    pieces.open returned none or last Pieces.fail_if_changed returned _
+  }
 
   refuse_to_overwrite(usage_file, options.out)
   for file in price_files { refuse_to_overwrite(file, options.out) }
