@@ -33,3 +33,4 @@ SPEC.md leaves these open, and each changes what customers pay. The program does
 - Names are written as they were given. The output is for programs, and a spreadsheet would run a name
   that starts with `=` as a formula.
 - `--out` is refused if it names one of the inputs.
+- A usage file that changes while it's being read is refused, with exit code 2.

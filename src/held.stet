@@ -22,17 +22,19 @@ fn Held.add(edit self, take next: HeldBatch) {
   @fingerprints.push(take next.fingerprints)
 }
 
-pub fn read_usage(path: Path, month_days: MonthDays) -> List<PackedBatch> {
+// `opened` is what `pieces.open` gave for the path.
+pub fn read_usage(path: Path, opened: Pieces?, month_days: MonthDays) -> List<PackedBatch> {
   claim if succeeds { repeats.check returned _ }
 
-  // Whatever goes wrong with the pieces, reading the file whole either works or says why it can't.
-  held = (try_pieces(path, month_days) catch _ { none }) else read_whole(path, month_days)
+  held = if opened is some(file) {
+    // Whatever goes wrong with the pieces, reading it whole either works or says why it can't.
+    read_pieces(file) catch _ { hold_whole(file.read_whole(), month_days) }
+  } else {
+    hold_whole(io.read(path), month_days)
+  }
+
   repeats.check(held.fingerprints, at => held.batches[at].unpacked())
   take held.batches
-}
-
-fn try_pieces(path: Path, month_days: MonthDays) -> Held? {
-  read_pieces(try pieces.open(path, month_days))
 }
 
 fn read_pieces(file: Pieces) -> Held {
@@ -53,9 +55,9 @@ fn read_pieces(file: Pieces) -> Held {
   held
 }
 
-fn read_whole(path: Path, month_days: MonthDays) -> Held {
+fn hold_whole(contents: [u8], month_days: MonthDays) -> Held {
   var held = Held {}
-  for next in take usage.read(io.read(path), month_days, keep: batch => HeldBatch(batch)) {
+  for next in take usage.read(contents, month_days, keep: batch => HeldBatch(batch)) {
     held.add(next)
   }
 

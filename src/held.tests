@@ -35,14 +35,21 @@ test "any cut gives the same rows and lines" {
 test "a name that looks like rows is read whole if a piece ends inside it" {
   name = "\"{"x,p,1,1\n".repeat(20_000)}\""
   file = samples.usage_file(["{name},p,2,2", "z,p,3,3"])
-  expect read_pieces(open_in_pieces(file, 128 * 1024)) fails usage.BadLine { .. }
-  expect rows_of(read_usage("usage.csv", 30)) == ["2: {name}|p|2|2", "20003: z|p|3|3"]
+  opened = open_in_pieces(file, 128 * 1024)
+  expect read_pieces(opened) fails usage.BadLine { .. }
+  expect rows_of(read_usage("usage.csv", opened, 30)) == ["2: {name}|p|2|2", "20003: z|p|3|3"]
 }
 
 test "pieces of a file that has changed aren't used" {
   file = open_in_pieces(samples.usage_file(["a,p,1,1"]), 10)
   io.open_to_write("usage.csv").resize(each(30, 40))
   expect read_pieces(file) fails io.Error { reason: :changed, .. }
+}
+
+test "a file that was empty when it was opened isn't used once it has rows" {
+  opened = open_in_pieces("", 10)
+  io.open_to_write("usage.csv").add(samples.usage_file(["a,p,1,1"]))
+  expect read_usage("usage.csv", opened, 30) fails io.Error { reason: :changed, .. }
 }
 
 test "with any byte damaged and any cut, pieces never accept what reading it whole wouldn't" {

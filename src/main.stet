@@ -103,12 +103,13 @@ fn make_report(
 
   refuse_to_overwrite(usage_file, options.out)
   for file in price_files { refuse_to_overwrite(file, options.out) }
+  opened = pieces.open(usage_file.path(), options.month_days()) catch e { fail unreadable(e) }
   with Spares = Shelf {} {
     // Whatever stops the single pass, the steps after it either work or report the first trouble.
-    saved = try_one_pass(usage_file, price_files, options, report_for) catch _ { none }
+    saved = try_one_pass(opened, price_files, options, report_for) catch _ { none }
     if saved is some(tally) { return tally }
 
-    batches = read_usage(usage_file, options.month_days())
+    batches = read_usage(usage_file, opened, options.month_days())
     price_lists = price_files.map(file => read_prices(file, batches, usage_file))
     output.write(report_for(price_lists), batches, options.out?.path()) catch e {
       fail Failure { trouble: :output_lost, message: "the output wasn't written: {e}" }
@@ -118,7 +119,7 @@ fn make_report(
 
 // Returns none unless the output replaces a regular file, and all the inputs could be read again.
 fn try_one_pass(
-  usage_file: cli.File,
+  opened: Pieces?,
   price_files: [cli.File],
   options: Options,
   report_for: fn([PriceList]) -> Report,
@@ -132,7 +133,7 @@ fn try_one_pass(
   name = try draft.last_name(out.setting().exact_bytes())
   if io.stat_no_follow(out.path()) is some(stat) and stat.kind is not :file { return none }
   if not price_files.all(file => pieces.is_regular_file(file.path())) { return none }
-  usage_pieces = try pieces.open(usage_file.path(), options.month_days())
+  usage_pieces = try opened
   price_lists = price_files.map(file => prices.read(io.read(file.path())))
   report = report_for(price_lists)
   path = out.path()
@@ -145,27 +146,26 @@ fn Options.month_days(self) -> MonthDays { @month.last_day().day }
 
 fn refuse_to_overwrite(input: cli.File, out: cli.File?) {
   target = out else return
-  is_input = io.is_same_file(input.path(), target.path()) catch e {
-    fail Failure { trouble: :cannot_run, message: "{e}" }
-  }
-
+  is_input = io.is_same_file(input.path(), target.path()) catch e { fail unreadable(e) }
   if is_input {
     fail Failure { trouble: :cannot_run, message: "--out is one of the inputs" }
   }
 }
 
 fn read_input(file: cli.File) -> List<u8> {
-  io.read(file.path()) catch e { fail Failure { trouble: :cannot_run, message: "{e}" } }
+  io.read(file.path()) catch e { fail unreadable(e) }
 }
+
+fn unreadable(cause: io.Error) -> Failure { Failure { trouble: :cannot_run, message: "{cause}" } }
 
 fn bad_input(file: cli.File, problem: Str) -> Failure {
   Failure { trouble: :bad_input, message: "{file.text()}: {problem}" }
 }
 
-fn read_usage(file: cli.File, month_days: MonthDays) -> List<PackedBatch> {
-  held.read_usage(file.path(), month_days) catch e {
+fn read_usage(file: cli.File, opened: Pieces?, month_days: MonthDays) -> List<PackedBatch> {
+  held.read_usage(file.path(), opened, month_days) catch e {
     fail match e {
-      io.Error(reason) => Failure { trouble: :cannot_run, message: "{reason}" }
+      io.Error(reason) => unreadable(reason)
       usage.BadLine(bad) => bad_input(file, "line {bad.line}: {bad.mistake.message()}")
       repeats.RepeatedCustomer(repeat) =>
         bad_input(file, "line {repeat.line}: this customer is also on line {repeat.first_line}")

@@ -94,7 +94,8 @@ test "one pass saves what holding the usage would, wherever it's cut" (size: u8)
   file = in_pieces(rows, 1 + Int(size))
   for report in [Report.bills(Biller(current, 30)), :comparison(Proposal(current, proposed, 30))] {
     tally = draft.save("bills.csv", "bills.csv", out => write(report, file, out))
-    expect tally == output.write(report, held.read_usage("usage.csv", 30), "held.csv")
+    batches = held.read_usage("usage.csv", pieces.open("usage.csv", 30), 30)
+    expect tally == output.write(report, batches, "held.csv")
     expect io.read_text("bills.csv") == io.read_text("held.csv")
   }
 }

@@ -27,7 +27,6 @@ pub fn open(
   if not is_regular_file(path) { return none }
   file = io.open(path)
   stat = file.stat()
-  if stat.size == 0 { return none }  // So are the files in /proc, whatever they hold.
   suit_runtime_to(stat.size, piece_bytes)
   Pieces { file, stat, piece_bytes, month_days }
 }
@@ -40,16 +39,29 @@ fn suit_runtime_to(file_size: Int, piece_bytes: BatchBytes) {
 
 pub fn is_regular_file(path: Path) -> Bool { io.stat(path)?.kind is some(:file) }
 
-pub fn Pieces.numbers(self) -> List<Size> {
-  claim result.size * @piece_bytes >= @stat.size
-    and every index, number in result { number == index }
+pub data NoPieces {}
 
+// A file whose size is 0 has to be read whole. It lacks a header, or else it's like those in /proc,
+// which have that size whatever they hold.
+pub fn Pieces.numbers(self) -> List<Size> {
+  claim if succeeds {
+    result.size * @piece_bytes >= @stat.size and every index, number in result { number == index }
+  }
+
+  if @stat.size == 0 { fail NoPieces {} }
   List.filled_by(@stat.size.ceil_div(@piece_bytes), number => number)
 }
 
 // Call this after the last read.
 pub fn Pieces.fail_if_changed(self) {
   if @file.stat() != @stat { fail @file.error(:changed) }
+}
+
+// `read_all` alone would accept a file that's still being added to.
+pub fn Pieces.read_whole(self) -> List<u8> {
+  contents = @file.read_all()
+  @fail_if_changed()
+  contents
 }
 
 // Replaces the batch with a piece's rows.
