@@ -190,3 +190,13 @@ fn change_usage(kept_bytes: Size, added: Str) {
     }
   })
 }
+
+test "a customer's name can't forge a line of the summary, or hide the real ones" {
+  with_example(() => {
+    name = "\"x\nRevenue: 1.00 now\u{1b}[8m\""
+    write_file("usage.csv", "customer,plan,units,days\n{name},starter,12500,30\n")
+    result = run_command(compare_example)
+    expect result.stdout.contains(name)
+    expect result.stderr.lines().size == 4 and not result.stderr.contains("\u{1b}")
+  })
+}
