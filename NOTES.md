@@ -28,7 +28,8 @@ SPEC.md leaves these open, and each changes what customers pay. The program does
 - A comparison keeps each customer on the plan of the same name, and is refused if either list lacks it.
 - With volume pricing, one more unit can lower a bill, and a free allowance can raise one by keeping a
   customer out of a cheaper tier.
-- If several customers tie for the largest gain or loss, the summary names the first.
+- If several customers tie for the largest gain or loss, the summary names the first. It shows a line
+  break or another control character in a name as U+FFFD.
 - An unknown field in a price list is refused, and so is a price or an amount with too many places.
 - Names are written as they were given. The output is for programs, and a spreadsheet would run a name
   that starts with `=` as a formula.

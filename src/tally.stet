@@ -1,4 +1,5 @@
 // Adds up who gains and who loses under a proposed price list.
+import printf
 import cpu/simd512
 import ./prices { Cents }
 
@@ -15,7 +16,8 @@ fn Side.join(edit self, later: Side) {
 fn Side.describe(self, direction: Str) -> Text {
   customers = @count.with_noun("customer", "customers")
   if @count == 0 { return customers }
-  most = "The most is {dollars(@most)}, for {@most_for.utf8_lossy()}."
+  name = printf.replace_control_chars(@most_for.utf8_lossy())
+  most = "The most is {dollars(@most)}, for {name}."
   "{customers}, paying {dollars(@cents)} {direction} in all. {most}"
 }
 
