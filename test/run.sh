@@ -26,3 +26,14 @@ for name in "$(printf 'bills\377.csv')" private.csv; do
   test ! -s errors
   test "$(ls -l "$name" | cut -c 1-10)" = -rw-------
 done
+
+# Output that can't be written exits with 3, even if it's only the summary.
+compare() {
+  "$PROGRAM" compare "$example/usage.csv" "$example/current.json" "$example/proposed.json" \
+    -m 2026-11 "$@"
+}
+if [ -e /dev/full ]; then
+  test "$(compare > /dev/full || echo $?)" = 3
+  test "$(compare -o /dev/full || echo $?)" = 3
+  test "$(compare -o changes.csv 2> /dev/full || echo $?)" = 3
+fi
