@@ -56,6 +56,9 @@ fn main() -> u8 {
 }
 
 fn run(command: Command) {
+  // A comparison hasn't succeeded until its summary is out.
+  claim if succeeds and command is :compare(_, _, _, _) { Stderr.write returned :done }
+
   match command {
     :bill(usage_file, prices_file, options) => {
       _ = make_report(usage_file, [prices_file], options, lists => {
