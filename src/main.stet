@@ -70,7 +70,9 @@ fn run(command: Command) {
         :comparison(compare.Proposal(lists[0], lists[1], options.month_days()))
       })
 
-      io.print_error(tally.summary())
+      if Stderr.write("{tally.summary()}\n") is not :done {
+        fail Failure { trouble: :output_lost, message: "the summary wasn't written" }
+      }
     }
   }
 }
