@@ -37,3 +37,7 @@ if [ -e /dev/full ]; then
   test "$(compare -o /dev/full || echo $?)" = 3
   test "$(compare -o changes.csv 2> /dev/full || echo $?)" = 3
 fi
+
+# So does an --out that can't even be looked up.
+ln -s loop loop
+test "$(compare -o loop || echo $?)" = 3
