@@ -38,6 +38,10 @@ if [ -e /dev/full ]; then
   test "$(compare -o changes.csv 2> /dev/full || echo $?)" = 3
 fi
 
-# So does an --out that can't even be looked up.
+# Whatever is wrong with a path, the exit code says whether it was the output's or an input's.
 ln -s loop loop
-test "$(compare -o loop || echo $?)" = 3
+for path in loop loop/x "$(printf '%0300d' 0)" nowhere/x bills.csv/x .; do
+  test "$(compare -o "$path" || echo $?)" = 3
+  test "$("$PROGRAM" bill "$path" "$example/current.json" -m 2026-11 -o bills.csv || echo $?)" = 2
+  test "$("$PROGRAM" bill "$example/usage.csv" "$path" -m 2026-11 -o bills.csv || echo $?)" = 2
+done
