@@ -117,7 +117,7 @@ fn make_report(
     batches = read_usage(usage_file, opened, options.month_days())
     price_lists = price_files.map(file => read_prices(file, batches, usage_file))
     output.write(report_for(price_lists), batches, options.out?.path()) catch e {
-      fail Failure { trouble: :output_lost, message: "the output wasn't written: {e}" }
+      fail unwritable(e)
     }
   }
 }
@@ -151,6 +151,9 @@ fn Options.month_days(self) -> MonthDays { @month.last_day().day }
 
 fn refuse_to_overwrite(input: cli.File, out: cli.File?) {
   target = out else return
+
+  // The output is looked up by itself first, so that its failure isn't taken for the input's.
+  _ = io.stat(target.path()) catch e { fail unwritable(e) }
   is_input = io.is_same_file(input.path(), target.path()) catch e { fail unreadable(e) }
   if is_input {
     fail Failure { trouble: :cannot_run, message: "--out is one of the inputs" }
@@ -162,6 +165,10 @@ fn read_input(file: cli.File) -> List<u8> {
 }
 
 fn unreadable(cause: io.Error) -> Failure { Failure { trouble: :cannot_run, message: "{cause}" } }
+
+fn unwritable(cause: io.Error) -> Failure {
+  Failure { trouble: :output_lost, message: "the output wasn't written: {cause}" }
+}
 
 fn bad_input(file: cli.File, problem: Str) -> Failure {
   Failure { trouble: :bad_input, message: "{file.text()}: {problem}" }
