@@ -90,12 +90,18 @@ pub data UnlistedPlan { line: Int, name: Text }
 
 // Fails at the first row whose plan isn't in the price list.
 pub fn check_plans(batches: [PackedBatch], price_list: PriceList) {
+  claim succeeds == every packed in batches {
+    every name in packed.plans { price_list.has(name) }
+  }
+
   packed = batches.first_where(one => one.plans.any(name => not price_list.has(name))) else return
   batch = packed.unpacked()
   for index, row in batch.rows {
     name = batch.plans.key_at(row.plan)
     if not price_list.has(name) { fail UnlistedPlan { line: batch.line_of(index), name } }
   }
+
+  panic("a batch only has the plans that its rows do")
 }
 
 // Whole rows of the file. Each piece but the first starts with the line break before its first row,

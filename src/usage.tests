@@ -51,6 +51,17 @@ test "bytes that aren't UTF-8 are reported with their line" {
   expect read_batches(file, 30, each(1, 1000)) fails BadLine { line: 3, mistake: :not_utf8 }
 }
 
+test "the first row with an unlisted plan is reported, whichever batch it's in" {
+  first = each(0..10)
+  rows = List.filled_by(10, i => "c{i},{if i < first { "pro" } else { "gold {i}" }},1,1")
+  batches = read_batches(samples.usage_file(rows), 30, each(1, 40, 1000)).map(one => one.pack())
+  price_list = Map.of_pairs([(Text("pro"), samples.three_tiers(:volume))])
+  expect check_plans(batches, price_list) fails UnlistedPlan {
+    line: first + 2,
+    name: "gold {first}",
+  }
+}
+
 // The plain version gives the whole file to the CSV reader, and describes its rows.
 fn plain_read(file: Str, month_days: MonthDays) -> List<Text> {
   var reader = csv.reader(file, ','), rows = List<Text>()
