@@ -174,8 +174,7 @@ pub fn Proposal.write_rows(
   }
 
   claim page.holds(@rows(batch, batch.rows.size))
-  claim @has_totals(batch, batch.rows.size, scratch.current, scratch.proposed)
-    and result.is_of(scratch.current[..batch.rows.size], scratch.proposed[..batch.rows.size])
+  claim @has_tallied(batch, scratch, result)
 
   @charge(batch, groups, edit scratch.blocks)
   plan_cells = @plan_cells(batch)

@@ -42,6 +42,9 @@ pub spec fn Report.rows(self, batch: Batch) -> List<u8> {
 // Every plan in the workspace's batch must be in the report's price lists.
 pub fn Report.section(self, edit workspace: Workspace) -> Section {
   claim result.page.holds(@rows(old workspace.batch))
+  claim if self is :comparison(proposal) {
+    proposal.has_tallied(old workspace.batch, workspace.scratch, result.tally)
+  }
 
   core = ThisCore.me()
   var page = Page { buffer: Spares.take_buffer(core) }, tally = Tally {}

@@ -67,6 +67,12 @@ spec fn Proposal.has_totals(
   }
 }
 
+// Whether the tally is of the totals that the batch's bills would have, which are in the scratch.
+pub spec fn Proposal.has_tallied(self, batch: Batch, scratch: Scratch, tally: Tally) -> Bool {
+  @has_totals(batch, batch.rows.size, scratch.current, scratch.proposed)
+    and tally.is_of(scratch.current[..batch.rows.size], scratch.proposed[..batch.rows.size])
+}
+
 spec fn are_plan_cells(plan_cells: [Snippet?], batch: Batch) -> Bool {
   plan_cells.size == batch.plans.size and every index, cell in plan_cells {
     if cell is some(short) { short.text() == layout.plan_cell(batch.plans.key_at(index)) }
