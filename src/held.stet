@@ -13,9 +13,12 @@ fn HeldBatch.new(batch: Batch) -> HeldBatch {
   HeldBatch { packed: batch.pack(), fingerprints: repeats.fingerprints(batch), lines: batch.lines }
 }
 
-data Held { batches: List<PackedBatch> = [], fingerprints: List<Fingerprints> = [], lines: Int = 0 }
+type Held { batches: List<PackedBatch> = [], fingerprints: List<Fingerprints> = [], lines: Int = 0 }
+  claim @fingerprints.size == @batches.size
 
 fn Held.add(edit self, take next: HeldBatch) {
+  claim @batches.size == old @batches.size + 1
+
   next.packed.move_down(@lines)
   @lines += next.lines
   @batches.push(take next.packed)
@@ -24,7 +27,9 @@ fn Held.add(edit self, take next: HeldBatch) {
 
 // `opened` is what `pieces.open` gave for the path.
 pub fn read_usage(path: Path, opened: Pieces?, month_days: MonthDays) -> List<PackedBatch> {
-  claim if succeeds { repeats.check returned _ }
+  claim if succeeds {
+    any repeats.check(searched, _) returned _ { searched.size == result.size }
+  }
 
   held = if opened is some(file) {
     // Whatever goes wrong with the pieces, reading it whole either works or says why it can't.
@@ -38,7 +43,9 @@ pub fn read_usage(path: Path, opened: Pieces?, month_days: MonthDays) -> List<Pa
 }
 
 fn read_pieces(file: Pieces) -> Held {
-  claim if succeeds { Pieces.fail_if_changed returned _ }
+  claim if succeeds {
+    file.is_covered_by(result.batches.size) and Pieces.fail_if_changed returned _
+  }
 
   held = cores.fold(
     file.numbers(),

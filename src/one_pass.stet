@@ -20,9 +20,10 @@ data Progress { written: Size, tally: Tally = Tally {}, fingerprints: List<Finge
 // first mistake, or have the right line.
 pub fn write(report: Report, file: Pieces, draft: FileId) -> Tally {
   claim if succeeds {
-    repeats.check returned _ and Pieces.fail_if_changed returned _
+    any repeats.check(searched, _) returned _ { file.is_covered_by(searched.size) }
   }
 
+  claim if succeeds { Pieces.fail_if_changed returned _ }
   claim if succeeds { Pieces.read never failed }
 
   draft.write_at(0, report.header())

@@ -39,13 +39,16 @@ fn suit_runtime_to(file_size: Int, piece_bytes: BatchBytes) {
 
 pub fn is_regular_file(path: Path) -> Bool { io.stat(path)?.kind is some(:file) }
 
+// Whether this many pieces reach the end of the file.
+pub spec fn Pieces.is_covered_by(self, count: Size) -> Bool { count * @piece_bytes >= @stat.size }
+
 pub data NoPieces {}
 
 // A file whose size is 0 has to be read whole. It lacks a header, or else it's like those in /proc,
 // which have that size whatever they hold.
 pub fn Pieces.numbers(self) -> List<Size> {
   claim if succeeds {
-    result.size * @piece_bytes >= @stat.size and every index, number in result { number == index }
+    @is_covered_by(result.size) and every index, number in result { number == index }
   }
 
   if @stat.size == 0 { fail NoPieces {} }
@@ -54,6 +57,8 @@ pub fn Pieces.numbers(self) -> List<Size> {
 
 // Call this after the last read.
 pub fn Pieces.fail_if_changed(self) {
+  claim if succeeds { last io.File.stat returned now and now == @stat }
+
   if @file.stat() != @stat { fail @file.error(:changed) }
 }
 
