@@ -47,6 +47,10 @@ fn read_pieces(file: Pieces) -> Held {
     file.is_covered_by(result.batches.size) and Pieces.fail_if_changed returned _
   }
 
+  claim if succeeds {
+    after Pieces.read returned _ { Pieces.fail_if_changed returned _ }
+  }
+
   held = cores.fold(
     file.numbers(),
     :in_order,

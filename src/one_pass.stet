@@ -25,6 +25,9 @@ pub fn write(report: Report, file: Pieces, draft: FileId) -> Tally {
 
   claim if succeeds { Pieces.fail_if_changed returned _ }
   claim if succeeds { Pieces.read never failed }
+  claim if succeeds {
+    after Pieces.read returned _ { Pieces.fail_if_changed returned _ }
+  }
 
   draft.write_at(0, report.header())
   progress = cores.fold(

@@ -64,6 +64,10 @@ pub fn Pieces.fail_if_changed(self) {
 
 // `read_all` alone would accept a file that's still being added to.
 pub fn Pieces.read_whole(self) -> List<u8> {
+  claim if succeeds {
+    after io.File.read_all returned _ { Pieces.fail_if_changed returned _ }
+  }
+
   contents = @file.read_all()
   @fail_if_changed()
   contents
