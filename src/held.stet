@@ -31,6 +31,8 @@ pub fn read_usage(path: Path, opened: Pieces?, month_days: MonthDays) -> List<Pa
     any repeats.check(searched, _) returned _ { searched.size == result.size }
   }
 
+  claim if opened is not none { io.read never called and io.open never called }
+
   held = if opened is some(file) {
     // Whatever goes wrong with the pieces, reading it whole either works or says why it can't.
     read_pieces(file) catch _ { hold_whole(file.read_whole(), month_days) }

@@ -24,6 +24,10 @@ pub fn open(
   month_days: MonthDays,
   piece_bytes: BatchBytes = usual_piece_bytes,
 ) -> Pieces? {
+  claim if succeeds and result is none {
+    last io.stat returned found and found?.kind is not some(:file)
+  }
+
   if not is_regular_file(path) { return none }
   file = io.open(path)
   stat = file.stat()
