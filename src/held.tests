@@ -26,10 +26,23 @@ test "pieces give the whole file's rows, unless one is cut inside quotes" (size:
 }
 
 test "any cut gives the same rows and lines" {
-  file = "\u{feff}customer,plan,units,days\r\na,p,1,2\n\n\n\"b,\",q,3,4\r\n\u{feff}é,p,5,6"
-    + each("", "\n")
+  file = "\u{feff}customer,plan,units,days\r\na,p,1,2\n\n\n\"b,\",q,3,4\r\n\u{feff}é,p,5,6\n"
   expect rows_of(read_pieces(open_in_pieces(file, each(1..70))).batches)
     == ["2: a|p|1|2", "5: \"b,\"|q|3|4", "6: \u{feff}é|p|5|6"]
+}
+
+test "usage that's cut off is refused, wherever its pieces end" {
+  file = open_in_pieces("customer,plan,units,days\na,p,1,2\n\n\"b,\",q,3,4\r\nc,p,5,3", each(1..60))
+  expect read_pieces(file) fails usage.BadLine { mistake: :cut_off, .. }
+  expect read_usage("usage.csv", file, 30) fails usage.BadLine { line: 5, mistake: :cut_off }
+}
+
+test "a generated file that's cut anywhere but after a line break is refused" (size: u8) {
+  whole = samples.any_usage_file(Sim.below(20))
+  file = whole.first_bytes(1 + Sim.below(whole.size)).trim_chars("\n")
+  trace(file)
+  opened = open_in_pieces(file, 1 + Int(size))
+  expect read_usage("usage.csv", opened, 30) fails usage.BadLine { mistake: :cut_off, .. }
 }
 
 test "a name that looks like rows is read whole if a piece ends inside it" {

@@ -67,6 +67,33 @@ test "bad usage gives no bills, and leaves the old ones alone" {
   })
 }
 
+// Both commands must refuse it, whether they print or save.
+fn expect_usage_refused(contents: Str, message: Str) {
+  with_example(() => {
+    write_file("usage.csv", contents)
+    write_file("out.csv", "old")
+    for command in [bill_example, compare_example] {
+      for out in ["", " -o out.csv"] {
+        expect run_command("{command}{out}") == refusal(1, "usage.csv: {message}")
+        expect read_file("out.csv") == "old"
+      }
+    }
+  })
+}
+
+test "usage that doesn't end with a line break gives no bills" {
+  (contents, line) = each(
+    ("customer,plan,units,days\nbo,starter,700,15\nada,starter,12500,3", 3),
+    ("customer,plan,units,days", 1),
+    ("customer,plan,units,days\r\nada,starter,12500,30\r\n\"Dee, Inc.\",bulk,1100,\"30\"", 3),
+  )
+
+  expect_usage_refused(
+    contents,
+    "line {line}: the file may have been cut off, and must end with a line break",
+  )
+}
+
 test "a bad price list is refused, with the place" {
   with_example(() => {
     write_file("current.json", example_prices.replace("200.00", "4.00"))

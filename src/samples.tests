@@ -70,7 +70,7 @@ pub fn any_usage_file(rows: Int) -> Text {
     file.add(row.map(cell => any_spelling(cell)).join(","))
   }
 
-  file + sim.one_of(["\n", "\r\n", ""])
+  file + sim.one_of(["\n", "\r\n"])
 }
 
 fn any_spelling(cell: Str) -> Text {

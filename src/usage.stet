@@ -18,6 +18,7 @@ const usual_batch_bytes = 64 * 1024
 pub type BatchBytes = Int where 0 < it <= 256 * 1024
 
 pub type Mistake =
+  | cut_off
   | not_utf8
   | not_csv(csv.ErrorKind)
   | wrong_header
@@ -28,6 +29,7 @@ pub type Mistake =
 
 pub fn Mistake.message(self) -> Text {
   match self {
+    :cut_off => "the file may have been cut off, and must end with a line break"
     :not_utf8 => "it isn't UTF-8"
     :not_csv(kind) => "{kind.message()}"
     :wrong_header => "the first line must be customer,plan,units,days"
@@ -150,9 +152,35 @@ pub fn Batch.refill<E>(
 
 simd fn count_line_breaks(bytes: [u8]) -> Int { bytes.count(byte => byte == '\n') }
 
-// Reads the rows of the piece that's in the text from `start` to `end`. Runs of simple rows take a
-// quick path, and the CSV reader has the last word on all the others.
+// Reads the rows of the piece that's in the text from `start` to `end`.
 fn Batch.parse(edit self, start: Size, end: Size, has_header: Bool, month_days: MonthDays) {
+  if start == end or @text[end - 1] == '\n' {
+    return @parse_lines(start, end, has_header, month_days)
+  }
+
+  // The unfinished line isn't read, since the cut could look like any other mistake. The lines
+  // before it may have a mistake of their own, or a quote that the cut left open.
+  line = line_of_last_row(@text[start..end])
+  if @text[start..end].find_last('\n') is some(at) {
+    @parse_lines(start, start + at + 1, has_header, month_days) catch e {
+      if e.mistake is not :not_csv(:unclosed_quote) { fail e }
+    }
+  }
+
+  fail BadLine { line, mistake: :cut_off }
+}
+
+fn line_of_last_row(piece: [u8]) -> Int {
+  var start: Size = 0
+  loop {
+    end = end_of_row(piece, start)
+    if end == piece.size { return 1 + count_line_breaks(piece[..start]) }
+    start = end
+  }
+}
+
+// Runs of simple rows take a quick path, and the CSV reader has the last word on all the others.
+fn Batch.parse_lines(edit self, start: Size, end: Size, has_header: Bool, month_days: MonthDays) {
   if @text[start..end].find_invalid_utf8() is some(offset) {
     line = 1 + count_line_breaks(@text[start..start + offset])
     fail BadLine { line, mistake: :not_utf8 }

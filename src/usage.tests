@@ -4,7 +4,7 @@ import ./samples { describe, read_batches }
 const header = "customer,plan,units,days\n"
 
 test "rows keep their order, and share their plans" {
-  batches = read_batches(header + "a,pro,5,30\nb,free,0,1\nc,pro,1000000000000,9", 30)
+  batches = read_batches(header + "a,pro,5,30\nb,free,0,1\nc,pro,1000000000000,9\n", 30)
   expect describe(batches) == ["2: a|pro|5|30", "3: b|free|0|1", "4: c|pro|1000000000000|9"]
   expect batches[0].rows.map(row => row.plan) == [0, 1, 0]
 }
@@ -44,6 +44,44 @@ test "the first mistake is reported with its line, whichever batch it's in" {
 
   file = "{header}a,pro,1,1\nb,pro,1,1\n{row}\nd,pro,x,1\n"
   expect read_batches(file, 28, each(1, 40, 1000)) fails BadLine { line: 4, mistake }
+}
+
+test "a file that's cut inside any line is refused as cut off, with the line that its row starts on" {
+  rows = [
+    (1, "\u{feff}customer,\"plan\",units,days\r\n"),
+    (2, "ada,pro,12500,30\n"),
+    (3, "\r\n"),
+    (4, "é€,pro,1,\"30\"\r\n"),
+    (5, "\"b\nx,p,1,1\n\"\"c\",\"p\nq\",3,4\n"),
+    (9, "z,pro,1,1\n"),
+  ]
+
+  batch_bytes = each(1, 40, 1000)
+  var file = List<u8>()
+  for (line, row) in rows {
+    for byte in row.bytes {
+      file.push(byte)
+      if byte == '\n' { continue }
+      expect read_batches(file, 30, batch_bytes) fails BadLine { line, mistake: :cut_off }
+    }
+
+    expect read_batches(file, 30, batch_bytes) succeeds
+  }
+}
+
+test "a cut just after a line break inside quotes leaves a quote that isn't closed" {
+  expect read_batches("{header}\"a\n", 30) fails BadLine {
+    line: 2,
+    mistake: :not_csv(:unclosed_quote),
+  }
+}
+
+test "a mistake before the cut is reported first" {
+  (row, mistake) = each(("c,pro,x,1", Mistake.bad_units), ("c\"d,pro,1,1", :not_csv(:bare_quote)))
+  expect read_batches("{header}{row}\na,pro,1,1\nb,pro,1,3", 30, each(1, 1000)) fails BadLine {
+    line: 2,
+    mistake,
+  }
 }
 
 test "bytes that aren't UTF-8 are reported with their line" {
@@ -109,9 +147,11 @@ test "a row with any one byte changed, added or dropped is read as the plain ver
 }
 
 test "a row may be as long as a vector, or a little more or less" {
-  ending = each("\n", "\r\n", "")
+  ending = each("\n", "\r\n")
   for size in 48..60 {
-    expect_plain_rows("{header}{"n".repeat(size)},pro,10,2{ending}", 1000)
+    file = "{header}{"n".repeat(size)},pro,10,2"
+    expect_plain_rows(file + ending, 1000)
+    expect read_batches(file, 30) fails BadLine { line: 2, mistake: :cut_off }
   }
 }
 

@@ -45,3 +45,16 @@ for path in loop loop/x "$(printf '%0300d' 0)" nowhere/x bills.csv/x .; do
   test "$("$PROGRAM" bill "$path" "$example/current.json" -m 2026-11 -o bills.csv || echo $?)" = 2
   test "$("$PROGRAM" bill "$example/usage.csv" "$path" -m 2026-11 -o bills.csv || echo $?)" = 2
 done
+
+# Usage that comes through a pipe is refused as a file would be.
+refuses() {
+  echo old > kept.csv
+  for out in "" "-o kept.csv"; do
+    printf "customer,plan,units,days\r\n$1" | "$PROGRAM" compare /dev/stdin "$example/current.json" \
+      "$example/proposed.json" -m 2026-11 $out > printed 2>&1 || echo "exit $?" >> printed
+    printf 'billing: /dev/stdin: %s\nexit 1\n' "$2" | diff - printed
+    test "$(cat kept.csv)" = old
+  done
+}
+refuses 'ada,starter,12500,30\r\n"Dee, Inc.",bulk,1100,"30"' \
+  "line 3: the file may have been cut off, and must end with a line break"
