@@ -94,6 +94,63 @@ test "usage that doesn't end with a line break gives no bills" {
   )
 }
 
+test "a name with a space or a tab at either end gives no bills" {
+  (rows, line) = each(
+    ("ada,starter,10,30\nada ,starter,10,30\n", 3),
+    ("\"\tDee, Inc.\",bulk,10,30\nada,starter,10,30\n", 2),
+  )
+
+  expect_usage_refused(
+    "customer,plan,units,days\n{rows}",
+    "line {line}: the customer can't start or end with a space or a tab",
+  )
+}
+
+test "any other name is billed as it's written" {
+  rows = [
+    "customer,plan,units,days",
+    "ada,starter,12500,30",
+    "Ada,starter,700,15",
+    `"Dee, Inc.",bulk,1100,30`,
+    "a\tb c,bulk,1101,30",
+    "=1+1,bulk,4,1",
+    "+4477009,starter,0,1",
+  ]
+
+  bills = """
+    customer,plan,item,units,unit_price,amount
+    ada,starter,allowance,1000,0.00,0.00
+    ada,starter,tier 1,10000,0.01,100.00
+    ada,starter,tier 2,1500,0.0025,3.75
+    ada,starter,total,12500,,103.75
+    Ada,starter,allowance,500,0.00,0.00
+    Ada,starter,tier 1,200,0.01,2.00
+    Ada,starter,minimum,0,,3.00
+    Ada,starter,total,700,,5.00
+    "Dee, Inc.",bulk,allowance,100,0.00,0.00
+    "Dee, Inc.",bulk,tier 1,1000,0.004,4.00
+    "Dee, Inc.",bulk,total,1100,,4.00
+    a\tb c,bulk,allowance,100,0.00,0.00
+    a\tb c,bulk,tier 2,1001,0.003,3.00
+    a\tb c,bulk,total,1101,,3.00
+    =1+1,bulk,allowance,3,0.00,0.00
+    =1+1,bulk,tier 1,1,0.004,0.00
+    =1+1,bulk,total,4,,0.00
+    +4477009,starter,minimum,0,,5.00
+    +4477009,starter,total,0,,5.00
+
+    """
+
+  with_example(() => {
+    write_file("usage.csv", rows.join("\r\n") + "\r\n")
+    write_file(
+      "current.json",
+      example_prices.replace("100000", "1000").replace(`"volume",`, `"volume", "allowance": 100,`),
+    )
+    expect run_command(bill_example) == CommandResult { stdout: bills }
+  })
+}
+
 test "a bad price list is refused, with the place" {
   with_example(() => {
     write_file("current.json", example_prices.replace("200.00", "4.00"))

@@ -59,7 +59,7 @@ pub fn any_usage_file(rows: Int) -> Text {
   var file = "customer,plan,units,days"
   prefix = sim.one_of(["", "c", "customer_"])
   for number in 0..rows {
-    filler = sim.one_of(["", "", "x", "é", "xx", ",", "\"", "\n"]).repeat(any_number(40))
+    filler = sim.one_of(["", "", "x", "é", "xx", ",", "\"", "\n", " \tx"]).repeat(any_number(40))
     row = [
       "{prefix}{number}{filler}",
       sim.one_of(plan_names),

@@ -24,6 +24,7 @@ pub type Mistake =
   | wrong_header
   | wrong_cell_count
   | no_customer
+  | padded_customer
   | bad_units
   | bad_days(MonthDays)
 
@@ -35,6 +36,7 @@ pub fn Mistake.message(self) -> Text {
     :wrong_header => "the first line must be customer,plan,units,days"
     :wrong_cell_count => "expected four cells: customer,plan,units,days"
     :no_customer => "the customer is empty"
+    :padded_customer => "the customer can't start or end with a space or a tab"
     :bad_units => "units must be a whole number from 0 to {prices.max_units.with_commas()}"
     :bad_days(month_days) => "days must be a whole number from 1 to {month_days}"
   }
@@ -262,6 +264,7 @@ fn Batch.read_any_rows(
       else fail BadLine { line, mistake: :wrong_cell_count }
 
     if customer.is_empty() { fail BadLine { line, mistake: :no_customer } }
+    if is_padded(customer) { fail BadLine { line, mistake: :padded_customer } }
     usage = Usage {
       units: parse_units(units) else fail BadLine { line, mistake: :bad_units },
       days: parse_days(days, month_days) else fail BadLine { line, mistake: :bad_days(month_days) },
@@ -295,6 +298,14 @@ fn add_plan(edit plans: Set<Text>, name: Str) -> u32 {
     plans.add(name)
     plans.size - 1
   })
+}
+
+inline fn is_padded(name: [u8]) -> Bool {
+  require name.size > 0
+
+  (first, last) = (name[0], name[name.size - 1])
+  if first > ' ' and last > ' ' { return false }  // This shortcut keeps the quick reader quick.
+  first is ' ' | '\t' or last is ' ' | '\t'
 }
 
 fn parse_units(cell: [u8]) -> Units? { Units.of(try cell.parse_digits(10)) }

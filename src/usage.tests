@@ -30,6 +30,7 @@ test "the first mistake is reported with its line, whichever batch it's in" {
     ("c,pro,1", Mistake.wrong_cell_count),
     ("c,pro,1,1,", :wrong_cell_count),
     (",pro,1,1", :no_customer),
+    (" ,pro,1,1", :padded_customer),
     ("c,pro,,1", :bad_units),
     ("c,pro,-1,1", :bad_units),
     ("c,pro,1.5,1", :bad_units),
@@ -84,6 +85,20 @@ test "a mistake before the cut is reported first" {
   }
 }
 
+test "a name can't start or end with a space or a tab, whichever reader gets it" {
+  name = each("", "a", "n".repeat(54), "n".repeat(80))
+  (pad, quote) = (each(" ", "\t"), each("", "\""))
+  for padded in ["{pad}{name}", "{name}{pad}"] {
+    file = "{header}x,pro,1,1\n{quote}{padded}{quote},pro,1,1\n"
+    expect read_batches(file, 30) fails BadLine { line: 3, mistake: :padded_customer }
+  }
+}
+
+test "other spaces in a name are kept, and so are a plan's" {
+  name = each("a b", "a\tb", "\u{a0}a\u{a0}", "\u{b}a\u{c}", "\"\n a \n\"", `""" a """`)
+  expect describe(read_batches("{header}{name}, p ,1,1\n", 30)) == ["2: {name}| p |1|1"]
+}
+
 test "bytes that aren't UTF-8 are reported with their line" {
   file = concat([header, "a,pro,1,1\n", [0xff], ",pro,1,1\n"])
   expect read_batches(file, 30, each(1, 1000)) fails BadLine { line: 3, mistake: :not_utf8 }
@@ -110,6 +125,10 @@ fn plain_read(file: Str, month_days: MonthDays) -> List<Text> {
       else fail BadLine { line, mistake: :wrong_cell_count }
 
     if customer.is_empty() { fail BadLine { line, mistake: :no_customer } }
+    if customer.trim_chars(ascii_set(" \t")) != customer {
+      fail BadLine { line, mistake: :padded_customer }
+    }
+
     units = units_cell.parse_digits(10) else -1
     days = days_cell.parse_digits(10) else -1
     if not (0 <= units <= 1_000_000_000_000) { fail BadLine { line, mistake: :bad_units } }
@@ -138,7 +157,7 @@ test "generated files are read as the plain version reads them" (batch_bytes: u8
 test "a row with any one byte changed, added or dropped is read as the plain version reads it" {
   row = each("ab,pro,12345678,30\n", "a,,0,7\r\n")
   for at in 0..row.size {
-    for text in ["", ",", "\"", "\r", "\n", "/", ":", "0", "9", " ", "é", "\u{0}"] {
+    for text in ["", ",", "\"", "\r", "\n", "/", ":", "0", "9", " ", "\t", "é", "\u{0}"] {
       for rest in [row[at..], row[at + 1..]] {
         expect_plain_rows("{header}x,pro,1,1\n{row[..at]}{text}{rest}y,pro,2,2\n", 1000)
       }
@@ -193,7 +212,7 @@ test "a batch may have more plans than the quick reader has guesses" {
 
 // A quick reader that gave up on every row would meet its claims.
 test "ordinary rows take the quick path" {
-  rows = "a,pro,0,1\nb,free,123456789012,30\r\nc,pro,5,07\n"
+  rows = "a,pro,0,1\nb,free,123456789012,30\r\nc,pro,5,07\nd e\tf,pro,1,1\n"
   var reader = SimpleReader {}, plans = Set<Text>(), found = List<Row>()
   expect reader.read(concat([rows, [u8(0); padding]]), 0, rows.size, 30, edit plans, edit found)
     == rows.size

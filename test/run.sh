@@ -58,3 +58,5 @@ refuses() {
 }
 refuses 'ada,starter,12500,30\r\n"Dee, Inc.",bulk,1100,"30"' \
   "line 3: the file may have been cut off, and must end with a line break"
+refuses 'ada,starter,10,30\nada ,starter,10,30\n' \
+  "line 3: the customer can't start or end with a space or a tab"
