@@ -197,6 +197,7 @@ fn read_prices(file: cli.File, batches: [PackedBatch], usage_file: cli.File) -> 
   price_list = prices.read(bytes) catch e {
     fail match e {
       json.Error(reason) => bad_input(file, "{reason}")
+      prices.UnreadablePlan(plan) => bad_input(file, "plan {json.quote(plan.name)}: {plan.error}")
       prices.BadPlan(plan) => bad_input(file, "plan {json.quote(plan.name)}: {plan.flaw.message}")
     }
   }

@@ -157,8 +157,34 @@ test "a bad price list is refused, with the place" {
     expect run_command(bill_example)
       == refusal(1, `current.json: plan "starter": its cap is below its minimum`)
     write_file("current.json", example_prices.replace("0.004", "-1"))
-    expect run_command(bill_example)
-      == refusal(1, `current.json: "plans.*.tiers[0].price, line 12": must be 0 to 10000`)
+    expect run_command(bill_example) == refusal(
+      1,
+      `current.json: plan "bulk": "plans.*.tiers[0].price, line 12": must be 0 to 10000`,
+    )
+  })
+}
+
+test "a mistake in a price list that's all on one line names its plan" {
+  (fields, message) = each(
+    (
+      `"tiers":[{"price":0.0000001}]`,
+      `"plans.*.tiers[0].price": must have at most 6 digits after the point`,
+    ),
+    (
+      `"capp":100,"tiers":[{"price":1}]`,
+      `"plans.*": line 1: capp isn't allowed here. Did you mean cap?`,
+    ),
+  )
+
+  list = `{"plans":{"starter":{"pricing":"volume","tiers":[{"price":1}]},`
+    + `"enterprise":{"pricing":"volume",`
+    + fields
+    + "}}}\n"
+
+  (command, file) = each((bill_example, "current.json"), (compare_example, "proposed.json"))
+  with_example(() => {
+    write_file(file, list)
+    expect run_command(command) == refusal(1, "{file}: plan \"enterprise\": {message}")
   })
 }
 

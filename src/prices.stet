@@ -48,6 +48,9 @@ pub table Flaw      | message: Str {
 
 pub data BadPlan { name: Text, flaw: Flaw }
 
+// The error has the field, the reason and any line, but its message hides the plan's name.
+pub data UnreadablePlan { name: Text, error: json.Error }
+
 type Dollars = Decimal(2)
 type FineDollars = Decimal(6)
 type WrittenAmount = Dollars where 0 <= it <= 10_000_000_000_000_000
@@ -69,12 +72,53 @@ WrittenList is Json
 
 // Reads strictly, so that a misspelled "cap" is an error and not a plan with no cap.
 pub fn read(source: [u8]) -> PriceList {
+  list = json.decode_strict<WrittenList>(source) catch error {
+    name = plan_at_fault(source, error) else fail error
+    fail UnreadablePlan { name, error }
+  }
+
   var plans = PriceList()
-  for name, written in json.decode_strict<WrittenList>(source).plans {
+  for name, written in list.plans {
     plans[name] = check_plan(written) catch flaw { fail BadPlan { name, flaw } }
   }
 
   plans
+}
+
+// Finds the plan that the decoder stopped in. The error's path won't do, since it shortens a long
+// name, and a name may have dots. All that comes before the error was accepted, so two levels down
+// there are only plans.
+fn plan_at_fault(source: [u8], error: json.Error) -> Text? {
+  if error.cause is :not_json { return none }
+  accepted = source[..try error.offset]
+  var at: Size = 0, depth = 0, quoted_name: [u8]? = none
+  while at < accepted.size {
+    var next: Size = at + 1
+    match accepted[at] {
+      '{' | '[' => depth += 1
+      '}' | ']' => depth -= 1
+      ',' if depth <= 2 => quoted_name = none
+      '"' => {
+        next = end_of_string(accepted, at) else break
+        if depth == 2 and quoted_name is none { quoted_name = accepted[at..next] }
+      }
+      else => {}
+    }
+
+    at = next
+  }
+
+  json.unquote(try (try quoted_name).utf8())
+}
+
+// Returns the position after the closing quote of the string that opens at `start`.
+fn end_of_string(text: [u8], start: Size) -> Size? {
+  var at = start + 1
+  while try text.get(at) != '"' {
+    at += if text[at] == '\\' { 2 } else { 1 }
+  }
+
+  at + 1
 }
 
 fn check_plan(written: WrittenPlan) -> Plan {

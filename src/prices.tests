@@ -1,3 +1,5 @@
+import sim
+
 fn read_plan(fields: Str) -> Plan {
   read(`{"plans": {"p": {"pricing": "volume", ` + fields + `}}}`).get("p") else panic("it's there")
 }
@@ -63,10 +65,80 @@ test "a number is never rounded or cut to fit, and no name is ignored" {
     `"caps": 5, "tiers": [{"price": 1}]`,
   )
 
-  expect read_plan(fields) fails json.Error { .. }
+  expect read_plan(fields) fails UnreadablePlan { name: "p", .. }
 }
 
 test "a plan can't be listed twice" {
   plan = `"p": {"pricing": "volume", "tiers": [{"price": 1}]}`
-  expect read(`{"plans": {` + plan + "," + plan + `}}`) fails json.Error { .. }
+  expect read(`{"plans": {` + plan + "," + plan + `}}`) fails UnreadablePlan { name: "p", .. }
+}
+
+const good_fields = `"pricing": "volume", "tiers": [{"up_to": 5, "price": 1}, {"price": 2}]`
+const good_plan = "\{{good_fields}}"
+
+fn list_of(plans: [(Text, Text)]) -> Text {
+  `{"plans": {` + plans.map(((name, plan)) => "{json.quote(name)}: {plan}").join(", ") + "}}"
+}
+
+// The error must be the one that the decoder gives.
+fn expect_plan_named(source: Str, name: Str) {
+  _ = json.decode_strict<WrittenList>(source) catch error {
+    expect read(source) fails UnreadablePlan { name: Text(name), error }
+    return
+  }
+
+  panic("the list has a mistake")
+}
+
+test "each kind of mistake names its plan, wherever that is in the list" {
+  var plans = ["a", "b", "c"].map(name => (Text(name), Text(good_plan)))
+  at = each(0..3)
+  plans[at].1 = each(
+    good_plan.replace("2", "0.0000001"),
+    good_plan.replace("volume", "flat"),
+    good_plan.replace("volume", `\ud800`),
+    good_plan.replace(`"pricing": "volume", `, ""),
+    good_plan.replace(`"price": 2`, ""),
+    good_plan.replace("up_to", "upto"),
+    "\{{good_fields}, \"capp\": 1}",
+    "\{{good_fields}, {good_fields}}",
+    "\{}",
+    "[]",
+    "5",
+    "null",
+    `"other"`,
+  )
+
+  expect_plan_named(
+    each("", "\u{feff}") + list_of(plans).replace(", ", each(",", ",\n")),
+    plans[at].0,
+  )
+}
+
+test "a plan is named exactly, whatever its name and its neighbors' are" (name: Text, other: Text) {
+  odd = sim.one_of(["", ".tiers[0]", `"}, "x": {`, `\`, "\n", "é".repeat(100)])
+  neighbor = ("{name}{odd}{other}!", Text(good_plan))
+  expect_plan_named(list_of([neighbor, (name + odd, "\{}")]), name + odd)
+  expect_plan_named(list_of([neighbor, (name + odd, good_plan), neighbor]), neighbor.0)
+}
+
+test "a plan's name is shown without its escapes" {
+  expect_plan_named(`{"plans": {"caf\u00e9": 5}}`, "café")
+}
+
+test "no plan is blamed for text that isn't JSON, or for a mistake outside the plans" {
+  good = list_of([("p", good_plan)])
+  source = each(
+    good[..good.size - 4],
+    good.replace("5", "05"),
+    good.replace("5", "-5") + "x",
+    good[..good.size - 1] + `, "plans": {"q": 5}}`,
+    good[..good.size - 1] + `, "plans.p": {"q": 5}}`,
+    good[..good.size - 2] + `, "\ud800": 5}}`,
+    `{"other": {"q": 5}, "plans": {"p": 5}}`,
+    `{"plans": ["p"]}`,
+    `{}`,
+  )
+
+  expect read(source) fails json.Error { .. }
 }
