@@ -79,6 +79,17 @@ pub fn Pieces.read_whole(self) -> List<u8> {
 
 // Replaces the batch with a piece's rows.
 pub fn Pieces.read(self, number: Size, edit batch: Batch) {
+  // Rule 8. The piece that has the file's last byte is refused unless that's a line break.
+  claim never uses files except [files.read]
+  claim every contents: List<u8> {
+    if succeeds
+        and io.holds(@file.name, contents)
+        and contents.size == @stat.size
+        and cut(contents, @piece_bytes, number) < cut(contents, @piece_bytes, number + 1) {
+      contents[cut(contents, @piece_bytes, number + 1) - 1] == '\n'
+    }
+  }
+
   batch.refill(number == 0, @month_days, (edit text) => @load(number, edit text))
 }
 

@@ -156,6 +156,9 @@ simd fn count_line_breaks(bytes: [u8]) -> Int { bytes.count(byte => byte == '\n'
 
 // Reads the rows of the piece that's in the text from `start` to `end`.
 fn Batch.parse(edit self, start: Size, end: Size, has_header: Bool, month_days: MonthDays) {
+  // Rule 8.
+  claim if succeeds and start < end { (old @text).get(end - 1) == some('\n') }
+
   if start == end or @text[end - 1] == '\n' {
     return @parse_lines(start, end, has_header, month_days)
   }
@@ -255,6 +258,9 @@ fn Batch.read_any_rows(
   first_line: Int,
   month_days: MonthDays,
 ) -> Int {
+  // Rule 9. A row's name is always a cell that's made by this call.
+  claim before cells.text_cell(name) { has_no_outer_blanks(name) }
+
   // A name's cell is never longer than it was in the file, so the names can overwrite the rows.
   source = @text[start - 1..end].utf8_lossy()
   var reader = csv.reader(source, ','), name_start = start
@@ -300,8 +306,17 @@ fn add_plan(edit plans: Set<Text>, name: Str) -> u32 {
   })
 }
 
+spec fn has_no_outer_blanks(name: [u8]) -> Bool {
+  not (name.starts_with(" ")
+    or name.starts_with("\t")
+    or name.ends_with(" ")
+    or name.ends_with("\t"))
+}
+
 inline fn is_padded(name: [u8]) -> Bool {
   require name.size > 0
+
+  claim result == not has_no_outer_blanks(name)
 
   (first, last) = (name[0], name[name.size - 1])
   if first > ' ' and last > ' ' { return false }  // This shortcut keeps the quick reader quick.
