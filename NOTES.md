@@ -13,12 +13,21 @@ None.
 7. Bad input produces no bills at all, and never some of them.
 8. Usage that's cut off anywhere but just after a line break produces no bills at all.
 9. Nobody is billed under a name that starts or ends with a space or a tab.
+10. Changing plans never doubles a minimum or a cap. If I stay within each part's allowance, I pay no
+    more than the largest of my plans' minimums. If all my plans have caps, I never pay more than the
+    largest.
+
+If I change plans, rules 3 and 5 hold for each part, with its own boundaries, minimum and cap.
 
 ## Other rules that a user would notice
 - Tiers count from the end of the allowance, with either kind of pricing. With 100 units free and a
   first tier up to 1,000, the 1,100th unit is still in the first tier.
-- A partial month shrinks only the allowance, which rounds down to a whole unit. A customer who was
-  active for one day pays the whole minimum, and has the whole cap and the same tier boundaries.
+- For a customer with one row, a partial month shrinks only the allowance, which rounds down to a whole
+  unit. If they were active for one day, they pay the whole minimum, and have the whole cap and the same
+  tier boundaries.
+- A customer who changes plans has a row, called a part, for each plan, and gets one bill. Each part is
+  charged by itself. Its minimum, cap and boundaries shrink to its days out of the customer's active
+  days, rounded down. The last tier has no upper boundary, so it still holds all the rest.
 - A unit may cost less than a cent. Each line is rounded to the cent, with a half going up, and the
   total is the sum of the rounded lines.
 - Usage whose last line doesn't end in LF or CRLF is refused as cut off, whatever is left of that row.
@@ -30,10 +39,14 @@ None.
 - Names are written as given, even `=1+1` or `+4477009`.
 - Customers come out in the order of the usage file. A line with no units and no amount is left out,
   so a bill may be just its total.
-- A customer who's listed twice is refused, even on different plans, so nobody can change plans
-  partway through a month.
+- A customer is refused if they come back after another customer's row, have a plan twice, or have more
+  days than the month or more than a trillion units in all. The earliest row that makes one of these four
+  mistakes is reported, and if it makes several, the first in that order. A row that can't be read is
+  reported before them, and a plan that isn't listed after them, wherever it is.
+- Blank lines may come between a customer's parts, and the name may be quoted in some and not in others.
 - `days` is at least 1. Someone who was never active belongs out of the file, or they'd owe a minimum.
-- A comparison keeps each customer on the plan of the same name, and is refused if either list lacks it.
+- A comparison keeps each customer on the plans of the same names, and is refused if either list lacks
+  one. The message has the line of the first part whose plan is missing.
 - With volume pricing, one more unit can lower a bill, and a free allowance can raise one by keeping a
   customer out of a cheaper tier.
 - If several customers tie for the largest gain or loss, the summary names the first. It shows a line
