@@ -4,8 +4,11 @@ import ./prices { Units }
 pub type MonthDays = Int where 28 <= it <= 31
 pub type Days = Int where 1 <= it <= 31
 
-// One customer's month: the units that they used, and how many days they were active.
+// One customer's time on one plan: the units that they used, and how many days they were active.
 pub data Usage { units: Units, days: Days }
+
+// A customer who changes plans has a part for each. This is one part's days out of all of theirs.
+pub data Portion { days: Days, active_days: Days } where days <= active_days
 
 pub type Item =
   | allowance   // free units

@@ -79,6 +79,7 @@ pub type Tariff {
   }
 
 pub fn Tariff.new(plan: Plan, month_days: MonthDays) -> Tariff {
+  require every tier in plan.tiers { tier.above < tier.up_to }
   claim result.plan == plan and result.month_days == month_days
 
   var steps = List<Step>(), full_tiers = List<Line>(), lower_units = 0, lower_cents = 0

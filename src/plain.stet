@@ -1,7 +1,7 @@
 // The plain version: one bill at a time, worked out as a person would. The command never runs it.
 // The SIMD code is proved and tested against it, so it must share none of that code's arithmetic.
-import ./bill { Bill, Line, MonthDays, Usage }
-import ./prices { Plan, Price, Units, millionths_per_cent }
+import ./bill { Bill, Line, MonthDays, Portion, Usage }
+import ./prices { Cents, Plan, Price, Tier, Units, max_units, millionths_per_cent }
 import ./rules
 
 pub fn bill_for(plan: Plan, month_days: MonthDays, usage: Usage) -> Bill {
@@ -45,6 +45,30 @@ pub fn bill_for(plan: Plan, month_days: MonthDays, usage: Usage) -> Bill {
   Bill { lines, total }
 }
 
+// The plan that one part of a customer's month is charged on.
+pub fn part_plan(plan: Plan, portion: Portion) -> Plan {
+  claim result == rules.part_plan(plan, portion)
+
+  Plan {
+    ..plan,
+    minimum: shrink(plan.minimum, portion),
+    cap: if plan.cap is some(cap) { shrink(cap, portion) } else { none },
+    tiers: plan.tiers.map(tier => Tier {
+      above: shrink_boundary(tier.above, portion),
+      up_to: shrink_boundary(tier.up_to, portion),
+      price: tier.price,
+    }),
+  }
+}
+
+fn shrink_boundary(boundary: Units, portion: Portion) -> Units {
+  if boundary < max_units { shrink(boundary, portion) } else { max_units }
+}
+
+fn shrink(whole: Cents, portion: Portion) -> Cents {
+  Int(i128(whole) * portion.days / portion.active_days)
+}
+
 fn tier_lines(plan: Plan, billable: Units) -> List<Line> {
   claim result == rules.tier_lines(plan, billable, plan.tiers.size)
   claim result.sum(line => line.units) == billable
@@ -71,7 +95,9 @@ fn tier_lines(plan: Plan, billable: Units) -> List<Line> {
       :volume => if billable <= tier.up_to { billable } else { continue }
     }
 
-    lines.push(Line { item: :tier(index), units, cents: cents_for(units, tier.price) })
+    if units > 0 {
+      lines.push(Line { item: :tier(index), units, cents: cents_for(units, tier.price) })
+    }
   }
 
   lines

@@ -19,7 +19,8 @@ pub type Pricing =
   | volume     // the final tier prices everything
 
 // A tier holds the billable units after the first `above`, as far as `up_to` and including it.
-pub data Tier { above: Units, up_to: Units, price: Price } where above < up_to
+// It's empty only if it has shrunk to nothing, for a part of a month.
+pub data Tier { above: Units, up_to: Units, price: Price } where above <= up_to
 
 // The tiers cover every possible amount of usage, in order and with no gap or overlap.
 pub type Tiers = List<Tier>
@@ -131,6 +132,10 @@ fn check_plan(written: WrittenPlan) -> Plan {
 }
 
 fn check_tiers(written: [WrittenTier]) -> Tiers {
+  claim if succeeds {
+    every tier in result { tier.above < tier.up_to }
+  }
+
   last = written.last() else fail Flaw.no_tiers
   if last.up_to is not none { fail Flaw.last_tier_ends }
 

@@ -1,7 +1,7 @@
 // Exactly what a bill has to say, and the promises that follow from that. None of this is run. The
 // plain version and the SIMD code are each proved to give these lines and this total.
-import ./bill { Line, MonthDays, Usage }
-import ./prices { Plan, Price, Pricing, Tier, Units }
+import ./bill { Line, MonthDays, Portion, Usage }
+import ./prices { Cents, Plan, Price, Pricing, Tier, Units, max_units }
 
 // The allowance, shrunk to the days that the customer was active and rounded down.
 pub spec fn share(plan: Plan, month_days: MonthDays, usage: Usage) -> Int {
@@ -81,6 +81,38 @@ pub spec fn lines(plan: Plan, month_days: MonthDays, usage: Usage) -> List<Line>
   allowance_line(free_units(plan, month_days, usage))
     + tier_lines(plan, billable, plan.tiers.size)
     + adjustment_line(total(plan, month_days, usage) - subtotal(plan, billable))
+}
+
+// A part's portion of an amount or a boundary, rounded down.
+pub spec fn portion_of(whole: Cents, portion: Portion) -> Cents {
+  claim result <= whole
+  claim result * portion.active_days <= whole * portion.days < (result + 1) * portion.active_days
+
+  whole * portion.days / portion.active_days
+}
+
+// The last tier ends at `max_units`, which stands for no boundary at all.
+pub spec fn part_boundary(boundary: Units, portion: Portion) -> Units {
+  if boundary == max_units { boundary } else { portion_of(boundary, portion) }
+}
+
+pub spec fn part_tier(tier: Tier, portion: Portion) -> Tier {
+  Tier {
+    above: part_boundary(tier.above, portion),
+    up_to: part_boundary(tier.up_to, portion),
+    price: tier.price,
+  }
+}
+
+// A part is charged as anyone else is, on this version of its plan. So the promises below hold for
+// it too.
+pub spec fn part_plan(plan: Plan, portion: Portion) -> Plan {
+  Plan {
+    ..plan,
+    minimum: portion_of(plan.minimum, portion),
+    cap: if plan.cap is some(cap) { portion_of(cap, portion) } else { none },
+    tiers: plan.tiers.map(tier => part_tier(tier, portion)),
+  }
 }
 
 // Rule 1.
