@@ -3,8 +3,11 @@
 // Every tier below a customer's final one is either full (graduated) or unused (volume), so its
 // line is the same for everyone and is worked out once. That leaves a lane with one search and one
 // multiplication, however many tiers there are, and both kinds of pricing take the same path.
-import ./bill { Bill, Days, Line, MonthDays, Usage }
-import ./lane_math { DailyAllowance, SplitPrice }
+part part_charges
+
+import cpu/simd512
+import ./bill { Bill, Days, Item, Line, MonthDays, Portion, Usage }
+import ./lane_math { DailyAllowance, Shrinker, SplitPrice }
 import ./plain
 import ./prices { Cents, Plan, Units, max_cents, max_units }
 import ./rules

@@ -64,3 +64,45 @@ test "the largest numbers fit" {
 
   expect_plain_bills(plan, 31, List.filled_by(9, i => Usage { units: max_units - i, days: 31 - i }))
 }
+
+// Tries each of the part's boundaries, as well as these units.
+fn expect_plain_parts(plan: Plan, month_days: MonthDays, portion: Portion, units: Units) {
+  tariff = Tariff(plan, month_days)
+  part_plan = plain.part_plan(plan, portion)
+  var bill = Bill { lines: [], total: 0 }
+  on_edges = around_boundaries(part_plan, month_days, portion.days)
+  for usage in on_edges + [Usage { units, days: portion.days }] {
+    tariff.charge_part(usage, portion, edit bill)
+    expect bill == plain.bill_for(part_plan, month_days, usage)
+  }
+}
+
+test "parts of generated plans match the plain version" (month_days: MonthDays) {
+  plan = any_plan()
+  active_days = 1 + Sim.below(month_days)
+  portion = Portion { days: 1 + Sim.below(active_days), active_days }
+  trace((plan, portion))
+  expect_plain_parts(plan, month_days, portion, any_number(max_units))
+}
+
+test "every portion matches the plain version, with empty tiers and the largest numbers" {
+  // There are more tiers than lanes.
+  ends = [0, 1, 2, 3, 30, 35, 1 << 21, 1 << 32, max_units - 2, max_units - 1, max_units]
+  tiers = List.filled_by(ends.size - 1, i => {
+    Tier { above: ends[i], up_to: ends[i + 1], price: max_price - i }
+  })
+
+  plan = Plan {
+    allowance: 100,
+    minimum: max_cents / 1000,
+    cap: max_cents - 1,
+    pricing: each(Pricing.all),
+    tiers,
+  }
+
+  for active_days in 1..=31 {
+    for days in 1..=active_days {
+      expect_plain_parts(plan, 31, Portion { days, active_days }, max_units)
+    }
+  }
+}

@@ -1,7 +1,7 @@
 // Exact arithmetic for one vector lane. Vectors can't divide, and AVX2 only multiplies 32-bit
 // numbers, so each function here is made of shifts, sums and narrow products.
-import ./bill { Days, MonthDays }
-import ./prices { Price, Units, max_price, millionths_per_cent }
+import ./bill { Days, MonthDays, Portion }
+import ./prices { Price, Units, max_price, max_units, millionths_per_cent }
 
 type Factor = Int where 0 <= it <= 1 << 20
 
@@ -62,4 +62,31 @@ pub fn DailyAllowance.new(allowance: Units, month_days: MonthDays) -> DailyAllow
 // Rounds down to a whole unit.
 pub inline fn DailyAllowance.for_days(self, days: Days) -> Int {
   times(@units, days) + Int((u64(@fraction) * u64(u32(days))) >> 16)
+}
+
+// Shrinks boundaries to a portion. The reciprocal is 2^31 over the active days, rounded up.
+pub type Shrinker { pub readonly portion: Portion, reciprocal: u32 }
+  claim @reciprocal == (1 << 31).ceil_div(@portion.active_days)
+
+pub fn Shrinker.new(portion: Portion) -> Shrinker {
+  claim result.portion == portion
+
+  Shrinker { portion, reciprocal: u32((1 << 31).ceil_div(portion.active_days)) }
+}
+
+// Rounds down, in two steps of long division. The last tier's end isn't a boundary, and stays.
+pub inline fn Shrinker.boundary(self, whole: Units) -> Units {
+  claim result
+    == if whole == max_units { whole } else { whole * @portion.days / @portion.active_days }
+
+  product = u64(times(whole, @portion.days))
+  high = @per_active_day(u32(product >> 21))
+  rest = product -% ((u64(u32(high)) * u64(u32(@portion.active_days))) << 21)
+  if whole == max_units { whole } else { Int((high << 21) + @per_active_day(u32.wrap(rest))) }
+}
+
+inline fn Shrinker.per_active_day(self, n: u32) -> u64 {
+  claim if n < 1 << 26 { result == n / @portion.active_days }
+
+  (u64(n) * u64(@reciprocal)) >> 31
 }

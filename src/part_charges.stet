@@ -1,0 +1,74 @@
+// Charges one part of the month of a customer who changed plans.
+//
+// A part has boundaries of its own, so it can't share a vector with the plan's other customers.
+// Here each lane holds one of its tiers.
+part of charges
+
+// The lines of eight consecutive tiers. A tier with no units has none.
+data TierLines { units: [Units; lanes], cents: [Uncapped; lanes] }
+
+// Replaces the bill with the part's, and keeps its memory.
+pub simd fn Tariff.charge_part(self, usage: Usage, portion: Portion, edit bill: Bill) {
+  spec plan = rules.part_plan(@plan, portion)
+  claim bill.lines == rules.lines(plan, @month_days, usage)
+  claim bill.total == rules.total(plan, @month_days, usage)
+
+  simd512.enable()
+  free = min(usage.units, @allowance.for_days(usage.days))
+  billable = usage.units - free
+  bill.lines.clear()
+  if free > 0 {
+    bill.lines.push(Line { item: :allowance, units: free, cents: 0 })
+  }
+
+  var subtotal = 0
+  for first in 0..@steps.size by lanes {
+    tiers = @charge_tiers(first, billable, portion)
+    for k in 0..min(lanes, @steps.size - first) {
+      (units, cents) = (tiers.units[k], tiers.cents[k])
+      if units > 0 {
+        bill.lines.push(Line { item: :tier(first + k), units, cents })
+      }
+
+      subtotal += cents
+    }
+  }
+
+  bill.total = max(subtotal, shrink_amount(@plan.minimum, portion))
+  if @plan.cap is some(cap) { bill.total = min(bill.total, shrink_amount(cap, portion)) }
+  adjustment = bill.total - subtotal
+  if adjustment != 0 {
+    item: Item = if adjustment > 0 { :minimum } else { :cap }
+    bill.lines.push(Line { item, units: 0, cents: adjustment })
+  }
+}
+
+inline fn Tariff.charge_tiers(self, first: Size, billable: Units, portion: Portion) -> TierLines {
+  var above: [Units; lanes] = [0; lanes], up_to = copy above
+  var prices = [@steps[first].price; lanes]
+  for k in 0..min(lanes, @steps.size - first) {
+    tier = @plan.tiers[first + k]
+    (above[k], up_to[k], prices[k]) = (tier.above, tier.up_to, @steps[first + k].price)
+  }
+
+  shrinker = Shrinker(portion)
+  is_graduated = @plan.pricing is :graduated
+  var units: [Units; lanes] = [0; lanes], cents: [Uncapped; lanes] = [0; lanes]
+  for k in 0..lanes {
+    (low, high) = (shrinker.boundary(above[k]), shrinker.boundary(up_to[k]))
+    slice = max(min(billable, high) - low, 0)
+    whole = if (low < billable) & (billable <= high) { billable } else { 0 }
+    units[k] = if is_graduated { slice } else { whole }
+    cents[k] = prices[k].cents_for(units[k])
+  }
+
+  TierLines { units, cents }
+}
+
+// This divides first, since the largest amount times the days wouldn't fit in 64 bits.
+fn shrink_amount(cents: Cents, portion: Portion) -> Cents {
+  claim result == rules.portion_of(cents, portion)
+
+  (days, active_days) = (portion.days, portion.active_days)
+  cents / active_days * days + cents % active_days * days / active_days
+}
