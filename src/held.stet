@@ -7,13 +7,30 @@ import ./repeats { Fingerprints }
 import ./reports
 import ./usage { Batch, PackedBatch }
 
-data HeldBatch { packed: PackedBatch, fingerprints: Fingerprints, lines: Int }
-
-fn HeldBatch.new(batch: Batch) -> HeldBatch {
-  HeldBatch { packed: batch.pack(), fingerprints: repeats.fingerprints(batch), lines: batch.lines }
+// `ends` has the first customer and the last, if there are any.
+data HeldBatch {
+  packed: PackedBatch,
+  fingerprints: Fingerprints,
+  lines: Int,
+  ends: (List<u8>, List<u8>)?,
 }
 
-type Held { batches: List<PackedBatch> = [], fingerprints: List<Fingerprints> = [], lines: Int = 0 }
+fn HeldBatch.new(batch: Batch) -> HeldBatch {
+  HeldBatch {
+    packed: batch.pack(),
+    fingerprints: repeats.fingerprints(batch),
+    lines: batch.lines,
+    ends: batch.rows.last()
+      .map(last => (copy batch.customer(batch.rows[0]), copy batch.customer(last))),
+  }
+}
+
+type Held {
+  batches: List<PackedBatch> = [],
+  fingerprints: List<Fingerprints> = [],
+  lines: Int = 0,
+  last_customer: List<u8> = [],
+}
   claim @fingerprints.size == @batches.size
 
 fn Held.add(edit self, take next: HeldBatch) {
@@ -21,6 +38,7 @@ fn Held.add(edit self, take next: HeldBatch) {
 
   next.packed.move_down(@lines)
   @lines += next.lines
+  if next.ends is some((_, last)) { @last_customer = last }
   @batches.push(take next.packed)
   @fingerprints.push(take next.fingerprints)
 }
@@ -44,6 +62,8 @@ pub fn read_usage(path: Path, opened: Pieces?, month_days: MonthDays) -> List<Pa
   take held.batches
 }
 
+data SplitCustomer {}
+
 fn read_pieces(file: Pieces) -> Held {
   claim if succeeds {
     file.is_covered_by(result.batches.size) and Pieces.fail_if_changed returned _
@@ -61,7 +81,10 @@ fn read_pieces(file: Pieces) -> Held {
       file.read(number, edit workspace.batch)
       HeldBatch(workspace.batch)
     }),
-    (edit so_far, take next) => so_far.add(next),
+    (edit so_far, take next) => {
+      if next.ends is some((first, _)) and first == so_far.last_customer { fail SplitCustomer {} }
+      so_far.add(next)
+    },
   )
 
   file.fail_if_changed()

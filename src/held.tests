@@ -77,3 +77,16 @@ test "with any byte damaged and any cut, pieces never accept what reading it who
     }
   }
 }
+
+test "pieces keep each customer whole, if they're large enough to hold one" (size: u8) {
+  file = samples.usage_file(samples.any_parts(Sim.below(60)))
+  trace(file)
+  batches = read_pieces(open_in_pieces(file, 700 + Int(size))).batches
+  expect rows_of(batches) == describe(samples.read_batches(file, 30))
+  expect samples.keeps_customers_whole(batches.map(one => one.unpacked()))
+}
+
+test "pieces aren't used if one customer is in two, even with empty ones between" {
+  file = samples.usage_file(["a,p,1,1", "\n".repeat(100), "a,q,1,1"])
+  expect read_pieces(open_in_pieces(file, each(1..50))) fails SplitCustomer {}
+}

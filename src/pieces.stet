@@ -4,6 +4,9 @@
 // first piece to end at a wrong guess has a quote that isn't closed. So if every piece can be read,
 // they were all cut between rows. If not, only reading the file whole can tell what's wrong, if
 // anything.
+//
+// A cut is also moved ahead to the end of a customer's rows, if that's near enough to see.
+// Otherwise a customer may be in two pieces, and then too the file has to be read whole.
 part proofs/pieces
 
 import cores
@@ -13,8 +16,8 @@ import ./usage { Batch, BatchBytes }
 
 const usual_piece_bytes = 128 * 1024
 
-// This much more is read with a piece, which nearly always has the end of its last row.
-const overlap = 256
+// This much more is read with a piece, which nearly always has the end of its last customer.
+const lookahead = 4096
 
 pub type Pieces { file: io.File, stat: io.Stat, piece_bytes: BatchBytes, month_days: MonthDays }
 
@@ -98,7 +101,24 @@ spec fn cut(contents: [u8], piece_bytes: BatchBytes, number: Int) -> Int {
   claim 0 <= result <= contents.size
   claim if number * piece_bytes >= contents.size { result == contents.size }
 
-  if number <= 0 { 0 } else { next_line(contents, number * piece_bytes) }
+  offset = number * piece_bytes
+  if number <= 0 { return 0 }
+  if offset >= contents.size { return contents.size }
+  window = contents[offset..min(offset + window_bytes(piece_bytes), contents.size)]
+  next_line(contents, offset + customer_break(window))
+}
+
+// No window is larger than a piece, so the cuts stay in order.
+fn window_bytes(piece_bytes: BatchBytes) -> Size { min(lookahead, piece_bytes) }
+
+// Finds the line break after the rows of the first customer who has a row that starts in the
+// window. If it can't tell, it's a guess. The pieces on both sides of a cut ask about the same
+// bytes, and so agree.
+fn customer_break(window: [u8]) -> Size {
+  claim result < max(window.size, 1)
+
+  line_break = window.find('\n') else return 0
+  line_break + usage.end_of_customer(window[line_break + 1..])
 }
 
 spec fn next_line(contents: [u8], from: Int) -> Int {
@@ -128,17 +148,20 @@ fn Pieces.load(self, number: Size, edit text: List<u8>) -> (Size, Size) {
   offset = number * @piece_bytes
   left = @stat.size - offset
   own = min(@piece_bytes, left)
-  var filled = min(own + overlap, left)
+  window = window_bytes(@piece_bytes)
+  var filled = min(own + window, left)
   @read_into(edit text, offset, 0, filled)
-  start = if number == 0 { 0 } else { text[..own].find('\n') else return (0, 0) }
+  from = if number == 0 { 0 } else { customer_break(text[..min(window, left)]) }
+  to = own + customer_break(text[own..filled])
+  start = if number == 0 { 0 } else { from + (text[from..to].find('\n') else return (0, 0)) }
   loop {
-    invariant own <= filled <= min(left, text.size)
-    invariant number == 0 or text[..own].find('\n') == start
+    invariant to <= filled <= min(left, text.size)
+    invariant number == 0 or text[from..to].find('\n') == start - from
     invariant every contents: List<u8> {
       if io.holds(@file.name, contents) { appears_at(contents, text[..filled], offset) }
     }
 
-    if text[own..filled].find('\n') is some(at) { return (start, own + at + 1) }
+    if text[to..filled].find('\n') is some(at) { return (start, to + at + 1) }
     if filled == left { return (start, filled) }
     more = min(2 * filled, left)
     @read_into(edit text, offset, filled, more)

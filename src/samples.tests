@@ -78,6 +78,25 @@ fn any_spelling(cell: Str) -> Text {
   if needs_quotes or Sim.below(20) == 0 { "\"{cell.replace("\"", "\"\"")}\"" } else { cell }
 }
 
+// The rows of customers who have up to `most_parts` plans each, in a month of 30 days.
+pub fn any_parts(customers: Int, most_parts: Int = 4) -> List<Text> {
+  var rows = List<Text>()
+  for number in 0..customers {
+    name = "c{sim.one_of(["", "", ",", "\"", "x".repeat(40)])}{number}"
+    count = 1 + Sim.below(most_parts)
+    var plans = copy plan_names, days_left = 30 - count, units_left = max_units
+    for _ in 0..count {
+      (units, more_days) = (any_number(units_left), Sim.below(days_left + 1))
+      row = [name, plans.remove(Sim.below(plans.size)), "{units}", "{1 + more_days}"]
+      rows.push(row.map(cell => any_spelling(cell)).join(",") + sim.one_of(["", "", "\r", "\n"]))
+      units_left -= units
+      days_left -= more_days
+    }
+  }
+
+  rows
+}
+
 pub fn usage_file(rows: [Text]) -> Text { "customer,plan,units,days\n{rows.join("\n")}\n" }
 
 // Has every plan that `any_usage_file` uses. Half of them are like real ones, with small numbers.
@@ -109,6 +128,18 @@ pub fn read_batches(file: [u8], month_days: MonthDays, batch_bytes: Int = 1000) 
   }
 
   batches
+}
+
+// Whether no batch starts with the customer that an earlier one ended with.
+pub fn keeps_customers_whole(batches: [Batch]) -> Bool {
+  var last: [u8]? = none
+  for batch in batches {
+    if batch.rows.is_empty() { continue }
+    if last is some(name) and name == batch.customer(batch.rows[0]) { return false }
+    last = batch.customer(batch.rows[batch.rows.size - 1])
+  }
+
+  true
 }
 
 // Each row as "line: customer|plan|units|days".

@@ -112,7 +112,7 @@ pub fn check_plans(batches: [PackedBatch], price_list: PriceList) {
 // so that the CSV reader never takes the start of a name for a byte-order mark.
 data Piece { bytes: [u8], first_line: Int, has_header: Bool }
 
-// Returns what `keep` makes of each batch.
+// Returns what `keep` makes of each batch. Batches are cut between customers.
 pub fn read<T: Owned>(
   file: [u8],
   month_days: MonthDays,
@@ -120,7 +120,9 @@ pub fn read<T: Owned>(
   keep: pure fn(Batch) -> T,
 ) -> List<T> {
   var pieces = List<Piece>(), start = 0, first_line = 1
-  for end in split.split_offsets(file, batch_bytes) + [file.size] {
+  for offset in split.split_offsets(file, batch_bytes) + [file.size] {
+    if start > 0 and offset <= start + 1 { continue }
+    end = offset + end_of_customer(file[offset..])
     pieces.push(Piece { bytes: file[start..end], first_line, has_header: pieces.is_empty() })
     next_start = max(end - 1, 0)
     first_line += count_line_breaks(file[start..next_start])
@@ -231,6 +233,43 @@ fn end_of_row(text: [u8], start: Size) -> Size {
   }
 
   text.size
+}
+
+// Every part has a day, so anyone with this many rows has made a mistake in one of them.
+const too_many_parts = 32
+
+// Returns where the rows of the text's first customer end, or the text's size if no other follows.
+// The text must start at a row, and may stop anywhere.
+pub fn end_of_customer(text: [u8]) -> Size {
+  claim result <= text.size
+
+  var at: Size = 0, first: [u8]? = none, count = 0
+  while at < text.size and count < too_many_parts {
+    end = end_of_row(text, at)
+    if written_name(text[at..end]) is some(name) {
+      if first is some(first_name) and name != first_name { break }
+      first = name
+      count += 1
+    }
+
+    at = end
+  }
+
+  at
+}
+
+// A row's first cell, without any quotes around it. It's none if no comma ends it, as on a blank
+// line.
+fn written_name(row: [u8]) -> [u8]? {
+  var is_quoted = false
+  for at, byte in row {
+    if byte == '"' { is_quoted = not is_quoted }
+    if byte == ',' and not is_quoted {
+      return if row[0] == '"' { row[1..at - 1] } else { row[..at] }
+    }
+  }
+
+  none
 }
 
 const quote_or_line_break = ascii_set("\"\n")

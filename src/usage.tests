@@ -217,3 +217,22 @@ test "ordinary rows take the quick path" {
   expect reader.read(concat([rows, [u8(0); padding]]), 0, rows.size, 30, edit plans, edit found)
     == rows.size
 }
+
+test "a customer's rows end at the next name, however it's quoted" {
+  (rows, rest) = each(
+    ("a,p,1,1\n\"a\",q,1,1\r\n\r\n\na,r,1,1\n", "ab,p,1,1\n"),
+    ("\"a,\n1\",p,1,1\n\"a,\n1\",\"q\n\",1,1\n", "\"a,\n2\",p,1,1\n"),
+    ("a,p,1,1\n", "\"\"\"a\"\"\",p"),
+    ("ab,p,1,1\na", ""),
+    ("a,p,1,1\n".repeat(32), "a,p,1,1\n"),
+  )
+
+  expect end_of_customer("{rows}{rest}") == rows.size
+}
+
+test "no customer is in two batches" (batch_bytes: u8) {
+  file = samples.usage_file(samples.any_parts(Sim.below(20)))
+  trace(file)
+  expect_plain_rows(file, 1 + Int(batch_bytes))
+  expect samples.keeps_customers_whole(read_batches(file, 30, 1 + Int(batch_bytes)))
+}
