@@ -11,10 +11,12 @@ pub type PackedBatch {
   name_sizes: Column,
   usage: Column,  // each row's units, then its days, then its plan in the lowest bits
   plans: Set<Text>,
+  changes: Changes,
   marks: List<LineMark>,
   pub readonly original: ProofOnly<Batch>,
 }
   claim @count == @original.rows.size and identical(@plans, @original.plans)
+  claim @changes == @original.changes
   claim @plans.size.bit_width() <= 16
   claim every index, row in @original.rows {
     if row.is_in_range(@plans) { @usage.has(index, usage_word(row, @plans.size.bit_width())) }
@@ -80,6 +82,7 @@ pub simd fn Batch.pack(self) -> PackedBatch {
     name_sizes: Column.of(rows, longest.bit_width(), row => u64(row.name_size)),
     usage: Column.of(rows, usage_bits, row => usage_word(row, shift)),
     plans: @plans,
+    changes: @changes,
     marks: @marks,
     original: proof_only(self),
   }
@@ -107,12 +110,13 @@ simd fn pack_names(text: [u8], rows: [Row], prefix_size: WordBytes, edit tails: 
 pub fn Batch.unpack(edit self, packed: PackedBatch) {
   // Packing loses nothing, whatever this batch held before.
   claim @rows.size == packed.original.rows.size and identical(@plans, packed.original.plans)
+  claim @changes == packed.original.changes
   claim every index, was in packed.original.rows {
     @name_of(@rows[index]) == packed.original.name_of(was)
       and if was.is_in_range(@plans) { @rows[index].has_usage_of(was) }
   }
 
-  (@plans, @marks) = (packed.plans, packed.marks)
+  (@plans, @changes, @marks) = (packed.plans, packed.changes, packed.marks)
   @text.grow_to(packed.name_tails.size + packed.prefix_size * packed.count + padding, 0)
   @rows.truncate(packed.count)
   @rows.grow_to(packed.count, blank_row)

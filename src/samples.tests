@@ -1,6 +1,7 @@
 // Plans and usage files for the tests of several modules.
 import sim
 import ./bill { MonthDays }
+import ./changes { Part }
 import ./prices { Plan, PriceList, Pricing, Tier, max_cents, max_price, max_units }
 import ./usage { Batch }
 
@@ -142,11 +143,25 @@ pub fn keeps_customers_whole(batches: [Batch]) -> Bool {
   true
 }
 
-// Each row as "line: customer|plan|units|days".
+// Each row as "line: customer|plan|units|days", and then any parts as " (line: plan|units|days)".
 pub fn describe(batches: [Batch]) -> List<Text> {
   batches.flat_map(batch => List.filled_by(batch.rows.size, index => {
     row = batch.rows[index]
     customer = batch.customer(row).utf8_lossy()
-    "{batch.line_of(index)}: {customer}|{batch.plans.key_at(row.plan)}|{row.units}|{row.days}"
+    var text =
+      "{batch.line_of(index)}: {customer}|{batch.plans.key_at(row.plan)}|{row.units}|{row.days}"
+
+    for at, part in parts_of(batch, index) {
+      plan = batch.plans.key_at(part.plan)
+      text.add(" ({batch.line_of(index, at)}: {plan}|{part.usage.units}|{part.usage.days})")
+    }
+
+    text
   }))
+}
+
+// There are none for a customer who was on one plan.
+pub fn parts_of(batch: Batch, row: Size) -> List<Part> {
+  change = batch.changes.list.first_where(one => one.row == row) else return []
+  change.parts
 }

@@ -1,5 +1,5 @@
 // Reads a month's usage from CSV, a batch of rows at a time.
-part packing, simple_rows, proofs/packing, proofs/simple_rows
+part joining, packing, simple_rows, proofs/packing, proofs/simple_rows
 
 import csv
 import masks
@@ -8,6 +8,7 @@ import cpu/simd512
 import csv/split
 import ./bill { Days, MonthDays, Usage }
 import ./cells
+import ./changes { Change, Changes, Part }
 import ./numerals { byte_of, has_put }
 import ./prices { PriceList, Units }
 
@@ -27,6 +28,9 @@ pub type Mistake =
   | padded_customer
   | bad_units
   | bad_days(MonthDays)
+  | plan_twice(earlier_line: Int)
+  | too_many_days(MonthDays)
+  | too_many_units
 
 pub fn Mistake.message(self) -> Text {
   match self {
@@ -39,10 +43,22 @@ pub fn Mistake.message(self) -> Text {
     :padded_customer => "the customer can't start or end with a space or a tab"
     :bad_units => "units must be a whole number from 0 to {prices.max_units.with_commas()}"
     :bad_days(month_days) => "days must be a whole number from 1 to {month_days}"
+    :plan_twice(line) => "this customer has the same plan twice, here and on line {line}"
+    :too_many_days(month_days) =>
+      "this customer's days add up to more than the month's {month_days}"
+    :too_many_units => "this customer's units add up to more than {prices.max_units.with_commas()}"
   }
 }
 
 pub data BadLine { line: Int, mistake: Mistake }
+
+// Accounts for the lines of the batches before the one with the mistake.
+pub fn BadLine.moved_down(self, lines: Int) -> BadLine {
+  BadLine {
+    line: @line + lines,
+    mistake: if @mistake is :plan_twice(earlier) { :plan_twice(earlier + lines) } else { @mistake },
+  }
+}
 
 // Every batch's text is followed by this many bytes, so that a vector can be loaded from anywhere
 // in it.
@@ -53,7 +69,7 @@ pub data Row { name_start: Size, name_size: Size, units: Units, days: u8, plan: 
 
 const blank_row = Row { name_start: 0, name_size: 0, units: 0, days: 0, plan: 0 }
 
-// From this row on, each row is on the line after the one before.
+// From this row of the file on, each is on the line after the one before.
 data LineMark { row: Size, line: Int }
 
 // Consecutive rows of the file. It counts lines as if it were at the top, and `lines` is how far
@@ -62,6 +78,7 @@ pub type Batch {
   pub readonly text: List<u8> = [],
   pub readonly rows: List<Row> = [],
   pub readonly plans: Set<Text> = Set(),
+  pub readonly changes: Changes = Changes(),
   pub readonly lines: Int = 0,
   marks: List<LineMark> = [],
 }
@@ -85,9 +102,23 @@ pub spec fn Row.usage(self) -> Usage { Usage { units: @units, days: Int(@days).c
 
 pub fn Batch.new() -> Batch { Batch {} }
 
-pub fn Batch.line_of(self, row: Size) -> Int {
-  mark = @marks[@marks.partition_point(mark => mark.row <= row) - 1]
-  mark.line + (row - mark.row)
+// The line of a row, or of one of the parts that were joined to make it.
+pub fn Batch.line_of(self, row: Size, part: Size = 0) -> Int {
+  line_at(@marks, @changes.file_row(row) + part)
+}
+
+fn line_at(marks: [LineMark], file_row: Size) -> Int {
+  mark = marks[marks.partition_point(mark => mark.row <= file_row) - 1]
+  mark.line + (file_row - mark.row)
+}
+
+// The plans that a customer was on, in the file's order.
+fn Batch.plans_of(self, row: Size) -> List<u32> {
+  if @changes.first_from(row) is some(change) and change.row == row {
+    return change.parts.map(part => part.plan)
+  }
+
+  [@rows[row].plan]
 }
 
 pub data UnlistedPlan { line: Int, name: Text }
@@ -100,9 +131,11 @@ pub fn check_plans(batches: [PackedBatch], price_list: PriceList) {
 
   packed = batches.first_where(one => one.plans.any(name => not price_list.has(name))) else return
   batch = packed.unpacked()
-  for index, row in batch.rows {
-    name = batch.plans.key_at(row.plan)
-    if not price_list.has(name) { fail UnlistedPlan { line: batch.line_of(index), name } }
+  for row in 0..batch.rows.size {
+    for part, plan in batch.plans_of(row) {
+      name = batch.plans.key_at(plan)
+      if not price_list.has(name) { fail UnlistedPlan { line: batch.line_of(row, part), name } }
+    }
   }
 
   panic("a batch only has the plans that its rows do")
@@ -132,7 +165,7 @@ pub fn read<T: Owned>(
   parallel.map(pieces, piece => {
     var batch = Batch { text: concat([piece.bytes, [u8(0); padding]]) }
     batch.parse(0, piece.bytes.size, piece.has_header, month_days) catch e {
-      fail BadLine { ..e, line: e.line + piece.first_line - 1 }
+      fail e.moved_down(piece.first_line - 1)
     }
 
     keep(batch)
@@ -149,6 +182,7 @@ pub fn Batch.refill<E>(
 ) {
   @rows.clear()
   @plans.clear()
+  @changes.clear()
   @marks.clear()
   (start, end) = load(edit @text)
   @parse(start, end, has_header, month_days)

@@ -236,3 +236,62 @@ test "no customer is in two batches" (batch_bytes: u8) {
   expect_plain_rows(file, 1 + Int(batch_bytes))
   expect samples.keeps_customers_whole(read_batches(file, 30, 1 + Int(batch_bytes)))
 }
+
+fn joined_batch(rows: [Text]) -> Batch {
+  var batch = copy read_batches(samples.usage_file(rows), 30, 100_000)[0]
+  batch.join_parts(30)
+  batch
+}
+
+test "a customer's parts become one row, and keep their lines when it's packed" {
+  batch = joined_batch([
+    "a,p,1,10",
+    "\"a\",q,2,20",
+    "b,p,3,30",
+    "c,q,999999999999,1\n",
+    "c,r,0,2",
+    "c,p,1,3",
+    "d,p,4,1",
+    "d,q,5,1",
+    "e,p,6,30",
+  ])
+
+  expect describe([batch]) == [
+    "2: a|q|3|30 (2: p|1|10) (3: q|2|20)",
+    "4: b|p|3|30",
+    "5: c|p|1000000000000|6 (5: q|999999999999|1) (7: r|0|2) (8: p|1|3)",
+    "9: d|q|9|2 (9: p|4|1) (10: q|5|1)",
+    "11: e|p|6|30",
+  ]
+
+  expect describe([batch.pack().unpacked()]) == describe([batch])
+}
+
+test "rows are joined only if every byte of their names is the same" {
+  for size in 1..70 {
+    name = "n".repeat(size)
+    expect joined_batch(["{name},p,1,1", "{name},q,1,1"]).rows.size == 1
+    for other in List.filled_by(size + 1, at => "{name[..at]}x{name[min(at + 1, size)..]}") {
+      expect joined_batch(["{name},p,1,1", "{other},q,1,1", "{name},r,1,1"]).rows.size == 3
+    }
+  }
+}
+
+test "the first part that makes a mistake is reported" {
+  (row, mistake) = each(
+    ("a,p,1,1", Mistake.plan_twice(4)),
+    ("a,q,1000000000000,30", :plan_twice(5)),
+    ("a,r,1,11", :too_many_days(30)),
+    ("a,r,1000000000000,11", :too_many_days(30)),
+    ("a,r,999999999999,10", :too_many_units),
+  )
+
+  rows: List<Text> = ["z,p,1,1", "z,q,1,1", "a,p,1,10", "a,q,1,10", row, "a,p,1,30"]
+  expect joined_batch(rows) fails BadLine { line: 6, mistake }
+}
+
+test "the first part with an unlisted plan is reported, even if its customer ended on another" {
+  batch = joined_batch(["a,p,1,1", "a,q,1,1", "b,p,1,1", "b,gold,1,1", "b,q,1,1", "c,tin,1,1"])
+  price_list = Map.of(["p", "q"], name => (Text(name), samples.three_tiers(:volume)))
+  expect check_plans([batch.pack()], price_list) fails UnlistedPlan { line: 5, name: "gold" }
+}
