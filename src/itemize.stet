@@ -1,9 +1,10 @@
 // Writes itemized bills as CSV.
-part quick_bills, proofs/quick_bills
+part changed_bills, quick_bills, proofs/quick_bills
 
 import cpu/simd512
-import ./bill { Item, Line, MonthDays, Usage }
+import ./bill { Bill, Item, Line, MonthDays, Portion, Usage }
 import ./cells
+import ./changes { Change }
 import ./charges { Block, Lane, Lanes, Tariff, lanes }
 import ./groups { Groups }
 import ./layout
@@ -14,15 +15,22 @@ import ./numerals {
 import ./page { Page }
 import ./prices { Cents, Plan, PriceList, Units }
 import ./rules
-import ./usage { Batch }
+import ./usage { Batch, Row }
 
 pub const header = "customer,plan,item,units,unit_price,amount\n"
 
 // The cells on either side of a line's units, with their commas.
 data Frame { before: Text, after: Text }
 
-// The text that's the same on every bill for one plan.
-data Frames { allowance: Frame, tiers: List<Frame>, minimum: Frame, cap: Frame, total: Frame }
+// The text that's the same on every bill for one plan. `plan` is its cell, with both commas.
+data Frames {
+  plan: Text,
+  allowance: Frame,
+  tiers: List<Frame>,
+  minimum: Frame,
+  cap: Frame,
+  total: Frame,
+}
 
 spec fn Frame.is_for(self, name: [u8], plan: Plan, item: Item) -> Bool {
   @before.bytes == layout.label(name, layout.item_name(item))
@@ -30,7 +38,8 @@ spec fn Frame.is_for(self, name: [u8], plan: Plan, item: Item) -> Bool {
 }
 
 spec fn Frames.are_for(self, name: [u8], plan: Plan) -> Bool {
-  @allowance.is_for(name, plan, :allowance)
+  @plan.bytes == layout.plan_cell(name)
+    and @allowance.is_for(name, plan, :allowance)
     and @minimum.is_for(name, plan, :minimum)
     and @cap.is_for(name, plan, :cap)
     and @total.before.bytes == layout.label(name, "total")
@@ -44,6 +53,7 @@ fn Frames.new(name: Str, plan: Plan) -> Frames {
 
   plan_cell = cells.text_cell(name)
   Frames {
+    plan: ",{plan_cell},",
     allowance: Frame(plan_cell, "allowance", "0.00"),
     tiers: List.filled_by(plan.tiers.size, index => {
       Frame(plan_cell, "tier {index + 1}", cells.price_cell(plan.tiers[index].price))
@@ -196,25 +206,34 @@ pub fn Biller.write_bills(
   @charge(batch, groups, edit blocks)
   slots = groups.slots[..batch.rows.size]
   var next: Size = 0, bill = List<u8>(), is_narrow = @is_narrow
+  var part_charges = Bill { lines: [], total: 0 }
   loop {
     invariant if is_narrow { @is_narrow }
     invariant next <= batch.rows.size
       and page.holds(layout.bills(batch, next, @price_list, @month_days))
 
+    next_change = batch.changes.first_from(next)
+    end = next_change?.row else batch.rows.size
     page.make_room(room_for_bill(0))
     next = if is_narrow {
-      write_quick_bills<narrow>(self, batch, slots, blocks, next, edit page)
+      write_quick_bills<narrow>(self, batch, slots, blocks, next, end, edit page)
     } else {
-      write_quick_bills<wide>(self, batch, slots, blocks, next, edit page)
+      write_quick_bills<wide>(self, batch, slots, blocks, next, end, edit page)
     }
 
     row = batch.rows.get(next) else break
     if row.name_size > narrow { is_narrow = false }
-    plan = prices.listed(@plans, batch.plans.key_at(row.plan))
-    block = blocks[slots[next] / lanes].charges
     bill.clear()
-    plan.add_bill(edit bill, batch.customer(row), row.units, block, slots[next] % lanes)
-    prove bill == layout.bill_for(batch, row, @price_list, @month_days)
+    if next_change is some(change) and change.row == next {
+      // Their row has been charged in a lane too, as if on one plan, and that's ignored.
+      @add_changed_bill(edit bill, batch, row, change, edit part_charges)
+    } else {
+      plan = prices.listed(@plans, batch.plans.key_at(row.plan))
+      block = blocks[slots[next] / lanes].charges
+      plan.add_bill(edit bill, batch.customer(row), row.units, block, slots[next] % lanes)
+      prove bill == layout.bill_for(batch, row, @price_list, @month_days)
+    }
+
     page.add(bill)
     next += 1
   }

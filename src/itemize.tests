@@ -1,28 +1,33 @@
-import ./bill { Usage }
-import ./plain
 import ./prices { Tier, max_units }
 import ./samples
 
 // The plain version's bills, written a cell at a time.
 fn plain_bills(batch: Batch, price_list: PriceList) -> List<u8> {
   var out = List<u8>()
-  for row in batch.rows {
-    name = batch.plans.key_at(row.plan)
-    plan = price_list[name]
-    start = "{batch.customer(row).utf8_lossy()},{cells.text_cell(name)}"
-    bill = plain.bill_for(plan, 30, Usage { units: row.units, days: row.days })
-    for line in bill.lines {
-      (item, price) = match line.item {
-        :allowance => (Text("allowance"), Text("0.00"))
-        :tier(index) => ("tier {index + 1}", cells.price_cell(plan.tiers[index].price))
-        :minimum => ("minimum", "")
-        :cap => ("cap", "")
+  for at, row in batch.rows {
+    parts = samples.plain_parts(batch, at, price_list)
+    var start = ""
+    for part in parts {
+      start = "{batch.customer(row).utf8_lossy()},{cells.text_cell(part.plan)}"
+      if parts.size > 1 {
+        out.extend("{start},{part.portion.days} of {part.portion.active_days} days,0,,0.00\n")
       }
 
-      out.extend("{start},{item},{line.units},{price},{samples.dollars(line.cents)}\n")
+      for line in part.bill.lines {
+        (item, price) = match line.item {
+          :allowance => (Text("allowance"), Text("0.00"))
+          :tier(index) =>
+            ("tier {index + 1}", cells.price_cell(price_list[part.plan].tiers[index].price))
+          :minimum => ("minimum", "")
+          :cap => ("cap", "")
+        }
+
+        out.extend("{start},{item},{line.units},{price},{samples.dollars(line.cents)}\n")
+      }
     }
 
-    out.extend("{start},total,{row.units},,{samples.dollars(bill.total)}\n")
+    total = parts.sum(part => part.bill.total)
+    out.extend("{start},total,{row.units},,{samples.dollars(total)}\n")
   }
 
   out
@@ -31,7 +36,7 @@ fn plain_bills(batch: Batch, price_list: PriceList) -> List<u8> {
 fn expect_plain_bills(file: Str, price_list: PriceList) {
   biller = Biller(price_list, 30)
   var groups = Groups(), blocks = List<SpelledBlock>(), page = Page {}
-  for batch in samples.read_batches(file, 30, batch_bytes: 2000) {
+  for batch in samples.joined_batches(file, batch_bytes: 2000) {
     groups.fill(batch)
     page.size = 0
     biller.write_bills(batch, groups, edit blocks, edit page)
@@ -46,11 +51,18 @@ test "generated bills are the plain version's, byte for byte" (rows: u8) {
   expect_plain_bills(file, price_list)
 }
 
+test "generated bills with changes of plan are the plain version's, byte for byte" (count: u8) {
+  file = samples.usage_file(samples.any_parts(count % 64))
+  price_list = samples.any_price_list()
+  trace((file, price_list))
+  expect_plain_bills(file, price_list)
+}
+
 test "names and numbers at the limits of the quick way are written in full" {
   plan = Plan { ..samples.three_tiers(each(:graduated, :volume)), minimum: 10, cap: 20_000 }
   for size in 1..70 {
     name = "n".repeat(size)
-    rows = ["{name},p,0,30", "{name},p,99999999,1", "c,p,100000000,30", "c,{name},6000,30"]
+    rows = ["{name},p,0,30", "c,p,100000000,30", "{name},p,99999999,1", "c,{name},6000,30"]
     expect_plain_bills(samples.usage_file(rows), Map.of_pairs([("p", plan), (name, plan)]))
     expect_plain_bills(samples.usage_file(rows[..3]), Map.of_pairs([("p", plan)]))
   }

@@ -1,7 +1,8 @@
 // Exactly what the output has to be, byte for byte. None of this is run. The code that writes the
 // output is proved to give it.
-import ./bill { Item, Line, MonthDays, Usage }
+import ./bill { Item, Line, MonthDays, Portion, Usage }
 import ./cells
+import ./changes { Change }
 import ./prices { Plan, PriceList, Units }
 import ./rules
 import ./usage { Batch, Row }
@@ -74,6 +75,64 @@ pub spec fn bill_for(
   bill_rows(batch.name_of(row), batch.plan_of(row), plan, month_days, row.usage())
 }
 
+// The row that opens one part of a bill.
+pub spec fn days_row(customer: [u8], plan_name: [u8], portion: Portion) -> List<u8> {
+  days = decimal(portion.days) + " of ".bytes + decimal(portion.active_days) + " days".bytes
+  customer + label(plan_name, days) + "0,,0.00\n".bytes
+}
+
+// The rows for a customer's first `count` parts.
+pub spec fn part_rows(
+  batch: Batch,
+  customer: [u8],
+  change: Change,
+  count: Size,
+  price_list: PriceList,
+  month_days: MonthDays,
+) -> List<u8> {
+  require count <= change.parts.size
+
+  if count == 0 { return [] }
+  (part, portion) = (change.parts[count - 1], change.portion(count - 1))
+  plan_name = batch.plan_name(part.plan)
+  plan = price_list.get(plan_name) else return []
+  lines = rules.lines(rules.part_plan(plan, portion), month_days, part.usage)
+  part_rows(batch, customer, change, count - 1, price_list, month_days)
+    + days_row(customer, plan_name, portion)
+    + line_rows(customer, plan_name, plan, lines)
+}
+
+// What a customer owes for their first `count` parts.
+pub spec fn parts_total(
+  batch: Batch,
+  change: Change,
+  count: Size,
+  price_list: PriceList,
+  month_days: MonthDays,
+) -> Int {
+  require count <= change.parts.size
+
+  if count == 0 { return 0 }
+  (part, portion) = (change.parts[count - 1], change.portion(count - 1))
+  plan = price_list.get(batch.plan_name(part.plan)) else return 0
+  parts_total(batch, change, count - 1, price_list, month_days)
+    + rules.total(rules.part_plan(plan, portion), month_days, part.usage)
+}
+
+// The row has the customer's last plan, and all of their units.
+pub spec fn changed_bill(
+  batch: Batch,
+  row: Row,
+  change: Change,
+  price_list: PriceList,
+  month_days: MonthDays,
+) -> List<u8> {
+  opaque
+  total = parts_total(batch, change, change.parts.size, price_list, month_days)
+  part_rows(batch, batch.name_of(row), change, change.parts.size, price_list, month_days)
+    + total_row(batch.name_of(row), batch.plan_of(row), row.units, total)
+}
+
 // One bill for each of the batch's first `count` rows, in order.
 pub spec fn bills(
   batch: Batch,
@@ -84,8 +143,11 @@ pub spec fn bills(
   require count <= batch.rows.size
 
   if count == 0 { return [] }
-  bills(batch, count - 1, price_list, month_days)
-    + bill_for(batch, batch.rows[count - 1], price_list, month_days)
+  row = batch.rows[count - 1]
+  bills(batch, count - 1, price_list, month_days) + match batch.changes.at(count - 1) {
+    some(change) => changed_bill(batch, row, change, price_list, month_days)
+    none => bill_for(batch, row, price_list, month_days)
+  }
 }
 
 // The amount on the total row of this customer's bill.

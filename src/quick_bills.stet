@@ -158,28 +158,31 @@ inline fn spell_block(usage: Lanes, charges: Block, first_tier_text: Size?) -> S
   }
 }
 
-// Writes bills from row `first` on, until one is too long or may not fit, and returns that row.
+// Writes bills from row `first` up to `end`, unless one is too long or may not fit. Returns the row
+// that it stopped at.
 simd fn write_quick_bills<width>(
   biller: Biller,
   batch: Batch,
   slots: [u32],
   blocks: [SpelledBlock],
   first: Size,
+  end: Size,
   edit page: Page,
 ) -> Size {
-  require slots.size == batch.rows.size
+  require slots.size == batch.rows.size, end <= batch.rows.size
   proved require every tier in biller.tiers { tier.fits(width) }
-  proved require biller.has_billed(batch, slots, blocks), first <= batch.rows.size
+  proved require biller.has_billed(batch, slots, blocks), first <= end
+  proved require every index in first..end { batch.changes.at(index) is none }
   proved require page.holds(layout.bills(batch, first, biller.price_list, biller.month_days))
 
-  claim result <= batch.rows.size
+  claim first <= result <= end
     and page.holds(layout.bills(batch, result, biller.price_list, biller.month_days))
 
   simd512.enable()
   (text, rows, tiers) = (batch.text[..], batch.rows[..], biller.tiers[..])
   edit out = page.buffer[..]
   var at = page.size
-  for index in first..rows.size {
+  for index in first..end {
     invariant at == page.size and at <= out.size
 
     // Wide stores leave junk after `at`, but never before it.
@@ -211,7 +214,7 @@ simd fn write_quick_bills<width>(
     page.size = at
   }
 
-  rows.size
+  end
 }
 
 // What the quick way writes for one lane, whose final tier has the text at `position`.

@@ -1,7 +1,8 @@
 // Plans and usage files for the tests of several modules.
 import sim
-import ./bill { MonthDays }
+import ./bill { Bill, MonthDays, Portion, Usage }
 import ./changes { Part }
+import ./plain
 import ./prices { Plan, PriceList, Pricing, Tier, max_cents, max_price, max_units }
 import ./usage { Batch }
 
@@ -129,6 +130,35 @@ pub fn read_batches(file: [u8], month_days: MonthDays, batch_bytes: Int = 1000) 
   }
 
   batches
+}
+
+pub fn joined_batches(file: [u8], batch_bytes: Int = 1000) -> List<Batch> {
+  var batches = read_batches(file, 30, batch_bytes)
+  for edit batch in batches { batch.join_parts(30) }
+  batches
+}
+
+pub data PlainPart { plan: Text, portion: Portion, bill: Bill }
+
+// The plain version's charges for each plan that a customer was on, in a month of 30 days.
+pub fn plain_parts(batch: Batch, index: Size, price_list: PriceList) -> List<PlainPart> {
+  row = batch.rows[index]
+  var parts = parts_of(batch, index)
+  if parts.is_empty() {
+    parts.push(Part { plan: row.plan, usage: Usage { units: row.units, days: row.days } })
+  }
+
+  parts.map(part => {
+    name = batch.plans.key_at(part.plan)
+    portion = Portion { days: part.usage.days, active_days: parts.sum(one => one.usage.days) }
+    plan = if parts.size > 1 {
+      plain.part_plan(price_list[name], portion)
+    } else {
+      copy price_list[name]
+    }
+
+    PlainPart { plan: name, portion, bill: plain.bill_for(plan, 30, part.usage) }
+  })
 }
 
 // Whether no batch starts with the customer that an earlier one ended with.

@@ -94,8 +94,10 @@ pub spec fn Batch.name_of(self, row: Row) -> [u8] {
   @text[row.name_start..row.name_start + row.name_size]
 }
 
-pub spec fn Batch.plan_of(self, row: Row) -> Text {
-  if row.plan < @plans.size { @plans.key_at(row.plan) } else { "" }
+pub spec fn Batch.plan_of(self, row: Row) -> Text { @plan_name(row.plan) }
+
+pub spec fn Batch.plan_name(self, plan: u32) -> Text {
+  if plan < @plans.size { @plans.key_at(plan) } else { "" }
 }
 
 pub spec fn Row.usage(self) -> Usage { Usage { units: @units, days: Int(@days).clamp(1, 31) } }
