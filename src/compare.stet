@@ -2,8 +2,9 @@
 part proofs/compare
 
 import cpu/simd512
-import ./bill { MonthDays, Usage }
+import ./bill { Bill, MonthDays, Usage }
 import ./cells
+import ./changes { Change }
 import ./charges { Lane, Lanes, Tariff, lanes }
 import ./groups { Groups }
 import ./layout
@@ -12,10 +13,10 @@ import ./numerals {
   has_put, snippet, wide, spell, spell_amounts,
 }
 import ./page { Page }
-import ./prices { Cents, PriceList, Units }
+import ./prices { Cents, PriceList, Total, Units }
 import ./rules
 import ./tally { Tally }
-import ./usage { Batch, Row }
+import ./usage { Batch }
 
 pub const header = "customer,plan,units,current,proposed,change,outcome\n"
 
@@ -63,7 +64,7 @@ table Outcome | last_cell: Str {
 }
 
 // This is from the customer's side: to gain is to pay less.
-fn outcome(current: Cents, proposed: Cents) -> Outcome {
+fn outcome(current: Total, proposed: Total) -> Outcome {
   if proposed < current { :gains } else if proposed > current { :loses } else { :same }
 }
 
@@ -81,8 +82,8 @@ pub data ComparedBlock {
 // Memory to compare a batch in. The totals are in the order of its rows.
 pub data Scratch {
   blocks: List<ComparedBlock> = [],
-  current: List<Cents> = [],
-  proposed: List<Cents> = [],
+  current: List<Total> = [],
+  proposed: List<Total> = [],
 }
 
 simd fn ComparedPlan.charge(self, usage: [Lanes], edit blocks: List<ComparedBlock>) {
@@ -181,21 +182,27 @@ pub fn Proposal.write_rows(
   count = batch.rows.size
   scratch.current.grow_to(count, 0)
   scratch.proposed.grow_to(count, 0)
-  var next: Size = 0, text = List<u8>()
+  var next: Size = 0, text = List<u8>(), part_charges = Bill { lines: [], total: 0 }
   var is_narrow = plan_cells.all(cell => cell is some(short) and short.size <= narrow)
   loop {
     invariant if is_narrow { all_fit(plan_cells, narrow) }
     invariant next <= count and page.holds(@rows(batch, next))
 
+    next_change = batch.changes.first_from(next)
+    end = next_change?.row else count
     page.make_room(row_room)
     next = if is_narrow {
-      write_quick_rows<narrow>(self, plan_cells, batch, groups, next, edit scratch, edit page)
+      write_quick_rows<narrow>(self, plan_cells, batch, groups, next, end, edit scratch, edit page)
     } else {
-      write_quick_rows<wide>(self, plan_cells, batch, groups, next, edit scratch, edit page)
+      write_quick_rows<wide>(self, plan_cells, batch, groups, next, end, edit scratch, edit page)
     }
 
     row = batch.rows.get(next) else break
     if row.name_size > narrow { is_narrow = false }
+    if next_change is some(change) and change.row == next {
+      (scratch.current[next], scratch.proposed[next]) = @totals(batch, change, edit part_charges)
+    }
+
     plan = prices.listed(@plans, batch.plans.key_at(row.plan))
     text.clear()
     plan.add_row(
@@ -205,7 +212,7 @@ pub fn Proposal.write_rows(
       scratch.current[next],
       scratch.proposed[next],
     )
-    prove text == layout.comparison_for(batch, row, @current, @proposed, @month_days)
+    prove text == layout.comparison_for(batch, next, @current, @proposed, @month_days)
     page.add(text)
     next += 1
   }
@@ -217,13 +224,31 @@ pub fn Proposal.write_rows(
   )
 }
 
+// The current and proposed totals of a customer who changed plans. `charges` is only memory to work
+// in.
+fn Proposal.totals(self, batch: Batch, change: Change, edit charges: Bill) -> (Total, Total) {
+  claim result.0 == layout.parts_total(batch, change, change.parts.size, @current, @month_days)
+  claim result.1 == layout.parts_total(batch, change, change.parts.size, @proposed, @month_days)
+
+  var current = 0, proposed = 0
+  for index, part in change.parts {
+    plan = prices.listed(@plans, batch.plans.key_at(part.plan))
+    plan.current.charge_part(part.usage, change.portion(index), edit charges)
+    current += charges.total
+    plan.proposed.charge_part(part.usage, change.portion(index), edit charges)
+    proposed += charges.total
+  }
+
+  (current, proposed)
+}
+
 fn ComparedPlan.add_row(
   self,
   edit out: List<u8>,
   customer: [u8],
   units: Units,
-  current: Cents,
-  proposed: Cents,
+  current: Total,
+  proposed: Total,
 ) {
   claim out == old out + customer + @cell.bytes + layout.comparison_end(units, current, proposed)
 
@@ -245,30 +270,27 @@ const row_room = 2048
 const last_cells: List<Snippet> =
   Outcome.all.map(one => snippet(one.last_cell) else panic("it's short"))
 
-// Writes rows from `first` on, until one is too long or may not fit, and returns that row. It notes
-// the totals of every row that it reaches.
+// Writes rows from `first` up to `end`, unless one is too long or may not fit. Returns the row that
+// it stopped at, and notes the totals of every row before `end` that it reaches.
 simd fn write_quick_rows<width>(
   proposal: Proposal,
   plan_cells: [Snippet?],
   batch: Batch,
   groups: Groups,
   first: Size,
+  end: Size,
   edit scratch: Scratch,
   edit page: Page,
 ) -> Size {
   proved require are_plan_cells(plan_cells, batch), all_fit(plan_cells, width)
   proved require proposal.has_compared(batch, groups.slots, scratch.blocks),
-    first <= batch.rows.size
+    first <= end <= batch.rows.size
+  proved require every index in first..end { batch.changes.at(index) is none }
   proved require page.holds(proposal.rows(batch, first))
   proved require proposal.has_totals(batch, first, scratch.current, scratch.proposed)
 
-  claim result <= batch.rows.size and page.holds(proposal.rows(batch, result))
-  claim proposal.has_totals(
-    batch,
-    min(result + 1, batch.rows.size),
-    scratch.current,
-    scratch.proposed,
-  )
+  claim first <= result <= end and page.holds(proposal.rows(batch, result))
+  claim proposal.has_totals(batch, min(result + 1, end), scratch.current, scratch.proposed)
 
   simd512.enable()
   (text, rows) = (batch.text[..], batch.rows[..])
@@ -277,13 +299,13 @@ simd fn write_quick_rows<width>(
   edit proposed = scratch.proposed[..rows.size]
   edit out = page.buffer[..]
   var at = page.size
-  for index in first..rows.size {
+  for index in first..end {
     invariant at == page.size and at <= out.size and out[..at] == proposal.rows(batch, index)
 
     row = rows[index]
     block = blocks[slots[index] / lanes]
     k = slots[index] % lanes
-    proof lane_is_for(proposal, batch, row, block, k)
+    proof lane_is_for(proposal, batch, index, block, k)
     (current[index], proposed[index]) = (block.current[k], block.proposed[k])
     plan_cell = plan_cells[row.plan] else return index
     if not block.is_short[k] or row.name_size > width or at + row_room > out.size { return index }
@@ -291,14 +313,15 @@ simd fn write_quick_rows<width>(
     edit line = out[at..at + row_room]
     line[..width].copy_from(text[row.name_start..row.name_start + width])
     prove line[..row.name_size] == batch.name_of(row)
-    end = block.put(k, edit line, plan_cell.put(width, edit line, row.name_size))
-    prove line[..end]
-      == layout.comparison_for(batch, row, proposal.current, proposal.proposed, proposal.month_days)
-    at += end
+    size = block.put(k, edit line, plan_cell.put(width, edit line, row.name_size))
+    prove line[..size] == layout.comparison_for(
+      batch, index, proposal.current, proposal.proposed, proposal.month_days,
+    )
+    at += size
     page.size = at
   }
 
-  rows.size
+  end
 }
 
 inline fn ComparedBlock.put(self, k: Lane, edit out: [u8], at: Size) -> Size {

@@ -1,5 +1,3 @@
-import ./bill { Usage }
-import ./plain
 import ./samples
 
 // A list with one plan, "p", that has one price.
@@ -44,11 +42,11 @@ test "a month with no customers has a summary" {
 // The plain version's rows and tally, worked out a customer at a time.
 fn plain_comparison(batch: Batch, current: PriceList, proposed: PriceList) -> (Text, Tally) {
   var rows = "", tally = Tally {}
-  for row in batch.rows {
+  for index, row in batch.rows {
     customer = batch.customer(row)
     plan = batch.plans.key_at(row.plan)
-    now = plain.bill_for(current[plan], 30, Usage { units: row.units, days: row.days }).total
-    then = plain.bill_for(proposed[plan], 30, Usage { units: row.units, days: row.days }).total
+    now = samples.plain_parts(batch, index, current).sum(part => part.bill.total)
+    then = samples.plain_parts(batch, index, proposed).sum(part => part.bill.total)
     amounts = [now, then, then - now].map(cents => samples.dollars(cents)).join(",")
     word = if then < now { "gains" } else if then > now { "loses" } else { "same" }
     rows.add("{customer.utf8_lossy()},{cells.text_cell(plan)},{row.units},{amounts},{word}\n")
@@ -73,7 +71,7 @@ fn plain_comparison(batch: Batch, current: PriceList, proposed: PriceList) -> (T
 fn expect_plain_comparison(file: Str, current: PriceList, proposed: PriceList) {
   proposal = Proposal(current, proposed, 30)
   var groups = Groups(), scratch = Scratch {}, page = Page {}
-  for batch in samples.read_batches(file, 30, batch_bytes: 2000) {
+  for batch in samples.joined_batches(file, batch_bytes: 2000) {
     groups.fill(batch)
     page.size = 0
     tally = proposal.write_rows(batch, groups, edit scratch, edit page)
@@ -88,11 +86,34 @@ test "generated comparisons are the plain version's, byte for byte" (rows: u8) {
   expect_plain_comparison(file, current, proposed)
 }
 
+test "generated comparisons with changes of plan are the plain version's, byte for byte" (
+  count: u8,
+) {
+  file = samples.usage_file(samples.any_parts(count % 64))
+  (current, proposed) = (samples.any_price_list(), samples.any_price_list())
+  trace((file, current, proposed))
+  expect_plain_comparison(file, current, proposed)
+}
+
+test "a customer's parts may owe more in all than any one plan could charge" {
+  (free, costly) = (flat_rate("0")["p"], flat_rate("10000")["p"])
+  current =
+    Map.of_pairs([(Text("p"), prices.Plan { ..free, minimum: prices.max_cents }), ("q", costly)])
+  proposed = Map.of_pairs([(Text("p"), free), ("q", free)])
+  file = samples.usage_file(["a,p,0,29", "a,q,{prices.max_units},1"])
+  expect plain_comparison(samples.joined_batches(file)[0], current, proposed).0
+    == "a,q,1000000000000,19666666666666666.66,0.00,-19666666666666666.66,gains\n"
+
+  expect_plain_comparison(file, current, proposed)
+  expect_plain_comparison(file, proposed, current)
+}
+
 test "names and numbers at the limits of the quick way are written in full" {
   (current, proposed) = (flat_rate(each("1", "0.01"))["p"], flat_rate(each("1", "0.01"))["p"])
   for size in 28..68 {
     name = "n".repeat(size)
-    rows = [42_949_672, 42_949_673, 99_999_999, 100_000_000].map(units => "c,p,{units},30")
+    sizes = [42_949_672, 42_949_673, 99_999_999, 100_000_000]
+    rows = sizes.map(units => "c{units},p,{units},30")
     expect_plain_comparison(
       samples.usage_file(rows + ["{name},p,1,30", "c,{name},1,30"]),
       Map.of_pairs([("p", current), (name, current)]),

@@ -151,8 +151,18 @@ pub spec fn bills(
 }
 
 // The amount on the total row of this customer's bill.
-pub spec fn total_for(batch: Batch, row: Row, price_list: PriceList, month_days: MonthDays) -> Int {
+pub spec fn total_for(
+  batch: Batch,
+  index: Size,
+  price_list: PriceList,
+  month_days: MonthDays,
+) -> Int {
   opaque
+  row = batch.rows.get(index) else return 0
+  if batch.changes.at(index) is some(change) {
+    return parts_total(batch, change, change.parts.size, price_list, month_days)
+  }
+
   plan = price_list.get(batch.plan_of(row)) else return 0
   rules.total(plan, month_days, row.usage())
 }
@@ -177,14 +187,15 @@ pub spec fn outcome_cell(now: Int, then: Int) -> [u8] {
 
 pub spec fn comparison_for(
   batch: Batch,
-  row: Row,
+  index: Size,
   current: PriceList,
   proposed: PriceList,
   month_days: MonthDays,
 ) -> List<u8> {
   opaque
-  now = total_for(batch, row, current, month_days)
-  then = total_for(batch, row, proposed, month_days)
+  row = batch.rows.get(index) else return []
+  now = total_for(batch, index, current, month_days)
+  then = total_for(batch, index, proposed, month_days)
   batch.name_of(row) + plan_cell(batch.plan_of(row)) + comparison_end(row.units, now, then)
 }
 
@@ -200,5 +211,5 @@ pub spec fn comparison(
 
   if count == 0 { return [] }
   comparison(batch, count - 1, current, proposed, month_days)
-    + comparison_for(batch, batch.rows[count - 1], current, proposed, month_days)
+    + comparison_for(batch, count - 1, current, proposed, month_days)
 }

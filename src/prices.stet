@@ -1,7 +1,7 @@
 // Price lists, and the JSON that they're written in.
 import json { Json }
 
-// These two limits keep any bill within 10^18 cents, which fits in a 64-bit lane.
+// These two limits keep the charges on one plan within 10^18 cents, which fits in a 64-bit lane.
 pub const max_units = 1_000_000_000_000
 pub const max_price = 10_000_000_000  // $10,000 a unit
 
@@ -10,6 +10,9 @@ pub const max_cents = max_units * (max_price / millionths_per_cent)
 
 pub type Units = Int where 0 <= it <= max_units
 pub type Cents = Int where 0 <= it <= max_cents
+
+// A whole bill. One part may owe nearly the largest minimum, and another for all the units.
+pub type Total = Int where 0 <= it <= 2 * max_cents
 
 // The price of one unit, in millionths of a dollar.
 pub type Price = Int where 0 <= it <= max_price

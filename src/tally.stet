@@ -1,7 +1,7 @@
 // Adds up who gains and who loses under a proposed price list.
 import printf
 import cpu/simd512
-import ./prices { Cents }
+import ./prices { Total }
 
 // The customers who gain, or those who lose. A sum of many bills may not fit in an Int.
 pub data Side { count: Int = 0, cents: i128 = 0, most: Int = 0, most_for: List<u8> = [] }
@@ -30,7 +30,7 @@ pub data Tally {
 }
 
 // Whether the numbers are right for customers with these totals. The names are only tested.
-pub spec fn Tally.is_of(self, current: [Cents], proposed: [Cents]) -> Bool {
+pub spec fn Tally.is_of(self, current: [Total], proposed: [Total]) -> Bool {
   proposed.size == current.size
     and are_savings(@gains.count, @gains.cents, @gains.most, current, proposed)
     and are_savings(@loses.count, @loses.cents, @loses.most, proposed, current)
@@ -39,7 +39,7 @@ pub spec fn Tally.is_of(self, current: [Cents], proposed: [Cents]) -> Bool {
     and @proposed == proposed.sum()
 }
 
-spec fn are_savings(count: Int, cents: Int, most: Int, before: [Cents], after: [Cents]) -> Bool {
+spec fn are_savings(count: Int, cents: Int, most: Int, before: [Total], after: [Total]) -> Bool {
   after.size == before.size
     and count == savers(before, after, before.size)
     and cents == saved_by(before, after, before.size)
@@ -47,19 +47,19 @@ spec fn are_savings(count: Int, cents: Int, most: Int, before: [Cents], after: [
 }
 
 // These three are about the first `count` customers.
-spec fn savers(before: [Cents], after: [Cents], count: Int) -> Int {
+spec fn savers(before: [Total], after: [Total], count: Int) -> Int {
   require count <= before.size, count <= after.size
 
   range_list(0, count).count(i => after[i] < before[i])
 }
 
-spec fn saved_by(before: [Cents], after: [Cents], count: Int) -> Int {
+spec fn saved_by(before: [Total], after: [Total], count: Int) -> Int {
   require count <= before.size, count <= after.size
 
   range_list(0, count).sum(i => max(before[i] - after[i], 0))
 }
 
-spec fn most_saved(before: [Cents], after: [Cents], count: Int) -> Int {
+spec fn most_saved(before: [Total], after: [Total], count: Int) -> Int {
   require count <= before.size, count <= after.size
 
   if count <= 0 { return 0 }
@@ -67,7 +67,7 @@ spec fn most_saved(before: [Cents], after: [Cents], count: Int) -> Int {
 }
 
 // Everyone gains, loses or pays the same, and the revenue changes by what they gain and lose.
-proof fn sides_add_up(current: [Cents], proposed: [Cents], count: Size) {
+proof fn sides_add_up(current: [Total], proposed: [Total], count: Size) {
   require count <= current.size, count <= proposed.size
 
   claim range_list(0, count).count(i => current[i] == proposed[i])
@@ -81,7 +81,7 @@ proof fn sides_add_up(current: [Cents], proposed: [Cents], count: Size) {
 }
 
 // Tallies customers by their current and proposed totals. `name_at` gives the one at a position.
-pub fn Tally.of(current: [Cents], proposed: [Cents], name_at: fn(Size) -> List<u8>) -> Tally {
+pub fn Tally.of(current: [Total], proposed: [Total], name_at: fn(Size) -> List<u8>) -> Tally {
   require proposed.size == current.size
   claim result.is_of(current, proposed) by { sides_add_up(current, proposed, current.size) }
 
@@ -100,7 +100,7 @@ pub fn Tally.of(current: [Cents], proposed: [Cents], name_at: fn(Size) -> List<u
 data Savings { count: Int, cents: i128, most: Int }
 
 // Vectors have no 128-bit sums, so the high and low halves are added up separately.
-simd fn savings(before: [Cents], after: [Cents]) -> Savings {
+simd fn savings(before: [Total], after: [Total]) -> Savings {
   require after.size == before.size, before.size < 1 << 30
   claim are_savings(result.count, result.cents, result.most, before, after)
 
@@ -119,7 +119,7 @@ simd fn savings(before: [Cents], after: [Cents]) -> Savings {
   Savings { count, cents: (i128(high) << 32) + low, most }
 }
 
-simd fn sum_of(amounts: [Cents]) -> i128 {
+simd fn sum_of(amounts: [Total]) -> i128 {
   require amounts.size < 1 << 30
   claim result == amounts.sum()
 
@@ -133,7 +133,7 @@ simd fn sum_of(amounts: [Cents]) -> i128 {
   (i128(high) << 32) + low
 }
 
-simd fn first_to_save(before: [Cents], after: [Cents], cents: Int) -> Size? {
+simd fn first_to_save(before: [Total], after: [Total], cents: Int) -> Size? {
   require after.size == before.size
 
   simd512.enable()
@@ -144,7 +144,7 @@ simd fn first_to_save(before: [Cents], after: [Cents], cents: Int) -> Size? {
   none
 }
 
-fn Savings.side(self, before: [Cents], after: [Cents], name_at: fn(Size) -> List<u8>) -> Side {
+fn Savings.side(self, before: [Total], after: [Total], name_at: fn(Size) -> List<u8>) -> Side {
   claim result.count == @count and result.cents == @cents and result.most == @most
 
   var side = Side { count: @count, cents: @cents, most: @most }

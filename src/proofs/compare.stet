@@ -58,12 +58,12 @@ spec fn Proposal.has_totals(
   self,
   batch: Batch,
   count: Int,
-  current: [Cents],
-  proposed: [Cents],
+  current: [Total],
+  proposed: [Total],
 ) -> Bool {
   count <= min(batch.rows.size, min(current.size, proposed.size)) and every index in 0..count {
-    current[index] == layout.total_for(batch, batch.rows[index], @current, @month_days)
-      and proposed[index] == layout.total_for(batch, batch.rows[index], @proposed, @month_days)
+    current[index] == layout.total_for(batch, index, @current, @month_days)
+      and proposed[index] == layout.total_for(batch, index, @proposed, @month_days)
   }
 }
 
@@ -85,12 +85,16 @@ spec fn all_fit(plan_cells: [Snippet?], width: Int) -> Bool {
   }
 }
 
-proof fn lane_is_for(proposal: Proposal, batch: Batch, row: Row, block: ComparedBlock, k: Lane) {
+proof fn lane_is_for(proposal: Proposal, batch: Batch, index: Size, block: ComparedBlock, k: Lane) {
+  require index < batch.rows.size and batch.changes.at(index) is none
+
+  spec row = batch.rows[index]
+
   require proposal.plans.get(batch.plan_of(row)) is some(plan)
     and plan.has_compared(row.usage(), block, k)
 
-  claim block.current[k] == layout.total_for(batch, row, proposal.current, proposal.month_days)
-  claim block.proposed[k] == layout.total_for(batch, row, proposal.proposed, proposal.month_days)
+  claim block.current[k] == layout.total_for(batch, index, proposal.current, proposal.month_days)
+  claim block.proposed[k] == layout.total_for(batch, index, proposal.proposed, proposal.month_days)
   claim if block.is_short[k] {
     block.text(k) == layout.comparison_end(row.units, block.current[k], block.proposed[k])
   }
