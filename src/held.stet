@@ -5,7 +5,7 @@ import ./bill { MonthDays }
 import ./pieces { Pieces }
 import ./repeats { Fingerprints }
 import ./reports
-import ./usage { Batch, PackedBatch }
+import ./usage { BadLine, Batch, PackedBatch }
 
 // `ends` has the first customer and the last, if there are any.
 data HeldBatch {
@@ -93,9 +93,25 @@ fn read_pieces(file: Pieces) -> Held {
 
 fn hold_whole(contents: [u8], month_days: MonthDays) -> Held {
   var held = Held {}
-  for next in take usage.read(contents, month_days, keep: batch => HeldBatch(batch)) {
+  for (next, mistake) in take usage.read(
+    contents,
+    month_days,
+    keep: (edit batch) => hold(edit batch, month_days),
+  ) {
+    lines_before = held.lines
     held.add(next)
+    if mistake is some(bad) {
+      // What's held stops short of this mistake, so anyone who has come back did so before it.
+      repeats.check(held.fingerprints, at => held.batches[at].unpacked())
+      fail bad.moved_down(lines_before)
+    }
   }
 
   held
+}
+
+// Also returns the first mistake in a customer's parts, which has to wait its turn to be reported.
+fn hold(edit batch: Batch, month_days: MonthDays) -> (HeldBatch, BadLine?) {
+  batch.join_parts(month_days) catch mistake { return (HeldBatch(batch), mistake) }
+  (HeldBatch(batch), none)
 }

@@ -82,11 +82,61 @@ test "pieces keep each customer whole, if they're large enough to hold one" (siz
   file = samples.usage_file(samples.any_parts(Sim.below(60)))
   trace(file)
   batches = read_pieces(open_in_pieces(file, 700 + Int(size))).batches
-  expect rows_of(batches) == describe(samples.read_batches(file, 30))
+  expect rows_of(batches) == describe(samples.joined_batches(file))
   expect samples.keeps_customers_whole(batches.map(one => one.unpacked()))
 }
 
 test "pieces aren't used if one customer is in two, even with empty ones between" {
   file = samples.usage_file(["a,p,1,1", "\n".repeat(100), "a,q,1,1"])
   expect read_pieces(open_in_pieces(file, each(1..50))) fails SplitCustomer {}
+}
+
+test "parts are joined however small the pieces are" (size: u8) {
+  file = samples.usage_file(samples.any_parts(Sim.below(12)))
+  trace(file)
+  expect rows_of(read_usage("usage.csv", open_in_pieces(file, 1 + Int(size)), 30))
+    == describe(samples.joined_batches(file))
+}
+
+// Goes down the rows, as a person would. Each is (customer, plan, units, days).
+fn first_mistake(rows: [(Int, Int, Int, Int)]) -> Text? {
+  for at, (customer, plan, _, _) in rows {
+    first = rows.find_where(row => row.0 == customer) else panic("this row is theirs")
+    if first < at and rows[at - 1].0 != customer { return "{at + 2}: back from {first + 2}" }
+    theirs = rows[first..at + 1]
+    earlier = first + (theirs.find_where(row => row.1 == plan) else panic("this row has it"))
+    if earlier < at { return "{at + 2}: {usage.Mistake.plan_twice(earlier + 2)}" }
+    if theirs.sum(row => row.3) > 30 { return "{at + 2}: {usage.Mistake.too_many_days(30)}" }
+    if theirs.sum(row => row.2) > 1_000_000_000_000 {
+      return "{at + 2}: {usage.Mistake.too_many_units}"
+    }
+  }
+
+  none
+}
+
+fn reported_mistake(take file: Pieces) -> Text? {
+  _ = read_usage("usage.csv", file, 30) catch e {
+    return match e {
+      usage.BadLine(bad) => "{bad.line}: {bad.mistake}"
+      repeats.RepeatedCustomer(repeat) => "{repeat.line}: back from {repeat.first_line}"
+      io.Error(_) => panic("it can be read")
+    }
+  }
+
+  none
+}
+
+test "of the mistakes in customers' parts, the earliest is reported" (size: u8) {
+  var customer = 0
+  rows = List.filled_by(Sim.below(14), _ => {
+    customer += sim.one_of([0, 0, 0, 1, 1, 1, 1, -2])
+    (customer, Sim.below(6), sim.one_of([0, 1, 500_000_000_000]), sim.one_of([1, 1, 14, 15]))
+  })
+
+  // The long names spread the rows over several batches, even when the file is read whole.
+  filler = "n".repeat(sim.one_of([1, 1, 1, 20_000]))
+  trace(rows)
+  file = samples.usage_file(rows.map(row => "{filler}{row.0},{row.1},{row.2},{row.3}"))
+  expect reported_mistake(open_in_pieces(file, filler.size + Int(size))) == first_mistake(rows)
 }

@@ -179,13 +179,16 @@ fn read_usage(file: cli.File, opened: Pieces?, month_days: MonthDays) -> List<Pa
     fail match e {
       io.Error(reason) => unreadable(reason)
       usage.BadLine(bad) => bad_input(file, "line {bad.line}: {bad.mistake.message()}")
-      repeats.RepeatedCustomer(repeat) =>
-        bad_input(file, "line {repeat.line}: this customer is also on line {repeat.first_line}")
+      repeats.RepeatedCustomer(repeat) => {
+        reason =
+          "this customer is also on line {repeat.first_line}, and their rows must be together"
+        bad_input(file, "line {repeat.line}: {reason}")
+      }
     }
   }
 }
 
-// Also checks that the list has a plan for every customer.
+// Also checks that the list has every plan that a customer was on.
 fn read_prices(file: cli.File, batches: [PackedBatch], usage_file: cli.File) -> PriceList {
   claim if succeeds {
     any usage.check_plans(checked, price_list) returned _ {

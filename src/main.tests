@@ -54,7 +54,7 @@ test "bad usage gives no bills, and leaves the old ones alone" {
     ("fay,starter,lots,1", "units must be a whole number from 0 to 1,000,000,000,000"),
     ("fay,starter,1", "expected four cells: customer,plan,units,days"),
     (",starter,1,1", "the customer is empty"),
-    ("bo,bulk,1,1", "this customer is also on line 3"),
+    ("bo,bulk,1,1", "this customer is also on line 3, and their rows must be together"),
     ("fay,gold,1,1", `plan "gold" isn't in current.json`),
   )
 
@@ -308,5 +308,193 @@ test "a customer's name can't forge a line of the summary, or hide the real ones
     result = run_command(compare_example)
     expect result.stdout.contains(name)
     expect result.stderr.lines().size == 4 and not result.stderr.contains("\u{1b}")
+  })
+}
+
+const four_plans = """
+  \{"plans": \{
+    "starter": \{"allowance": 1000, "minimum": 5.00, "cap": 200.00, "pricing": "graduated",
+      "tiers": [\{"up_to": 10000, "price": 0.01}, \{"price": 0.0025}]},
+    "pro": \{"allowance": 6000, "minimum": 50.00, "pricing": "graduated",
+      "tiers": [\{"up_to": 30000, "price": 0.004}, \{"price": 0.002}]},
+    "bulk": \{"pricing": "volume", "tiers": [\{"up_to": 100000, "price": 0.004}, \{"price": 0.003}]},
+    "seats": \{"pricing": "graduated", "tiers": [\{"up_to": 2, "price": 9.00},
+      \{"up_to": 30, "price": 5.00}, \{"up_to": 35, "price": 4.00}, \{"price": 1.00}]}
+  }}
+  """
+
+// The command must give this result when it prints, and save the same.
+fn expect_output(rows: Str, command: Str, result: CommandResult) {
+  with_example(() => {
+    write_file("usage.csv", "customer,plan,units,days\n{rows}")
+    write_file("current.json", four_plans)
+    write_file(
+      "proposed.json",
+      four_plans.replace(`"minimum": 5.00`, `"minimum": 8.00`).replace("6000", "9000"),
+    )
+    expect run_command(command) == result
+    expect run_command("{command} -o out.csv") == CommandResult { ..result, stdout: "" }
+    expect read_file("out.csv") == result.stdout
+  })
+}
+
+test "a customer who changes plans gets one bill, with each part on its own plan" {
+  rows = """
+    ada,starter,5000,10
+    ada,pro,30000,20
+    bo,starter,700,15
+    cy,starter,90000,5
+    cy,pro,0,10
+
+    """
+
+  bills = """
+    customer,plan,item,units,unit_price,amount
+    ada,starter,10 of 30 days,0,,0.00
+    ada,starter,allowance,333,0.00,0.00
+    ada,starter,tier 1,3333,0.01,33.33
+    ada,starter,tier 2,1334,0.0025,3.34
+    ada,pro,20 of 30 days,0,,0.00
+    ada,pro,allowance,4000,0.00,0.00
+    ada,pro,tier 1,20000,0.004,80.00
+    ada,pro,tier 2,6000,0.002,12.00
+    ada,pro,total,35000,,128.67
+    bo,starter,allowance,500,0.00,0.00
+    bo,starter,tier 1,200,0.01,2.00
+    bo,starter,minimum,0,,3.00
+    bo,starter,total,700,,5.00
+    cy,starter,5 of 15 days,0,,0.00
+    cy,starter,allowance,166,0.00,0.00
+    cy,starter,tier 1,3333,0.01,33.33
+    cy,starter,tier 2,86501,0.0025,216.25
+    cy,starter,cap,0,,-182.92
+    cy,pro,10 of 15 days,0,,0.00
+    cy,pro,minimum,0,,33.33
+    cy,pro,total,90000,,99.99
+
+    """
+
+  expect_output(rows, bill_example, CommandResult { stdout: bills })
+}
+
+test "a part's volume tiers shrink, and a name is the same with or without quotes" {
+  rows = """
+    "Dee, Inc.",bulk,50000,15
+    "Dee, Inc.",starter,100,15
+    eve,starter,0,15
+    "eve",bulk,50001,15
+
+    """
+
+  bills = """
+    customer,plan,item,units,unit_price,amount
+    "Dee, Inc.",bulk,15 of 30 days,0,,0.00
+    "Dee, Inc.",bulk,tier 1,50000,0.004,200.00
+    "Dee, Inc.",starter,15 of 30 days,0,,0.00
+    "Dee, Inc.",starter,allowance,100,0.00,0.00
+    "Dee, Inc.",starter,minimum,0,,2.50
+    "Dee, Inc.",starter,total,50100,,202.50
+    eve,starter,15 of 30 days,0,,0.00
+    eve,starter,minimum,0,,2.50
+    eve,bulk,15 of 30 days,0,,0.00
+    eve,bulk,tier 2,50001,0.003,150.00
+    eve,bulk,total,50001,,152.50
+
+    """
+
+  expect_output(rows, bill_example, CommandResult { stdout: bills })
+}
+
+test "a part with no lines still has its days, and a tier may shrink to nothing" {
+  rows = "fay,seats,5,3\r\nfay,bulk,0,7\r\nfay,pro,4100,21\r\n"
+
+  bills = """
+    customer,plan,item,units,unit_price,amount
+    fay,seats,3 of 31 days,0,,0.00
+    fay,seats,tier 2,2,5.00,10.00
+    fay,seats,tier 3,1,4.00,4.00
+    fay,seats,tier 4,2,1.00,2.00
+    fay,bulk,7 of 31 days,0,,0.00
+    fay,pro,21 of 31 days,0,,0.00
+    fay,pro,allowance,4064,0.00,0.00
+    fay,pro,tier 1,36,0.004,0.14
+    fay,pro,minimum,0,,33.73
+    fay,pro,total,4105,,49.87
+
+    """
+
+  expect_output(rows, "bill usage.csv current.json -m 2027-01", CommandResult { stdout: bills })
+}
+
+test "a comparison has one row for a customer who changes plans, and counts them once" {
+  rows = """
+    ada,starter,0,10
+    ada,pro,30000,20
+    bo,starter,700,15
+    gus,pro,0,15
+    gus,bulk,1000,15
+
+    """
+
+  comparison = """
+    customer,plan,units,current,proposed,change,outcome
+    ada,pro,30000,93.66,90.66,-3.00,gains
+    bo,starter,700,5.00,8.00,3.00,loses
+    gus,bulk,1000,29.00,29.00,0.00,same
+
+    """
+
+  summary = """
+    Gain:    1 customer, paying 3.00 less in all. The most is 3.00, for ada.
+    Lose:    1 customer, paying 3.00 more in all. The most is 3.00, for bo.
+    Same:    1 customer
+    Revenue: 127.66 now, 127.66 proposed (+0.00)
+
+    """
+
+  expect_output(rows, compare_example, CommandResult { stdout: comparison, stderr: summary })
+}
+
+test "a mistake in a customer's parts gives no bills" {
+  (rows, message) = each(
+    (
+      "ada,starter,10,10\nbo,starter,10,30\nada,pro,10,20\n",
+      "line 4: this customer is also on line 2, and their rows must be together",
+    ),
+    (
+      "ada,starter,10,10\nada,pro,10,10\nada,starter,10,10\nbo,starter,10,30\n",
+      "line 4: this customer has the same plan twice, here and on line 2",
+    ),
+    (
+      "bo,starter,10,30\nada,starter,10,15\nada,pro,10,16\nada,bulk,10,1\n",
+      "line 4: this customer's days add up to more than the month's 30",
+    ),
+    (
+      "ada,starter,1000000000000,10\nada,pro,1,20\n",
+      "line 3: this customer's units add up to more than 1,000,000,000,000",
+    ),
+  )
+
+  expect_usage_refused("customer,plan,units,days\n{rows}", message)
+}
+
+test "a customer's days must fit the month that's billed" {
+  rows = "bo,starter,10,28\nada,starter,10,14\nada,pro,10,15\nada,bulk,10,1\n"
+  with_example(() => {
+    write_file("usage.csv", "customer,plan,units,days\n{rows}")
+    expect run_command("compare usage.csv current.json proposed.json --month 2027-02")
+      == refusal(1, "usage.csv: line 4: this customer's days add up to more than the month's 28")
+  })
+}
+
+test "both lists must have a plan that a customer has left" {
+  (list, out) = (each("current.json", "proposed.json"), each("", " -o out.csv"))
+  with_example(() => {
+    write_file("usage.csv", "customer,plan,units,days\nada,bulk,1,1\nada,starter,1,1\n")
+    write_file(list, example_prices.replace("bulk", "wholesale"))
+    expect run_command("{compare_example}{out}")
+      == refusal(1, "usage.csv: line 2: plan \"bulk\" isn't in {list}")
+
+    expect read_file("out.csv") is none
   })
 }

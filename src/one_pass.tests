@@ -7,6 +7,7 @@ import ./draft
 import ./held
 import ./itemize { Biller }
 import ./output
+import ./prices { PriceList }
 import ./reports { Shelf, Spares }
 import ./samples
 
@@ -79,7 +80,12 @@ test "a customer on any two lines saves nothing, even if one has quotes" {
   later = each(1..10)
   earlier = each(0..later)
   rows[later] = each("c{earlier},p,1,1", "\"c{earlier}\",p,1,1")
-  expect save_bills(in_pieces(rows)) fails repeats.RepeatedCustomer { .. }
+  if earlier + 1 < later {
+    expect save_bills(in_pieces(rows)) fails repeats.RepeatedCustomer { .. }
+  } else {
+    expect save_bills(in_pieces(rows)) fails usage.BadLine { mistake: :plan_twice(_), .. }
+  }
+
   expect_nothing_saved()
 }
 
@@ -91,11 +97,33 @@ test "one pass saves what holding the usage would, wherever it's cut" (size: u8)
 
   (current, proposed) = (samples.any_price_list(), samples.any_price_list())
   trace((rows, current, proposed))
-  file = in_pieces(rows, 1 + Int(size))
+  expect_same_as_held(in_pieces(rows, 1 + Int(size)), current, proposed)
+}
+
+fn expect_same_as_held(file: Pieces, current: PriceList, proposed: PriceList) {
   for report in [Report.bills(Biller(current, 30)), :comparison(Proposal(current, proposed, 30))] {
     tally = draft.save("bills.csv", "bills.csv", out => write(report, file, out))
     batches = held.read_usage("usage.csv", pieces.open("usage.csv", 30), 30)
     expect tally == output.write(report, batches, "held.csv")
     expect io.read_text("bills.csv") == io.read_text("held.csv")
   }
+}
+
+test "one pass saves what holding the usage would, for customers who change plans" (size: u8) {
+  rows = samples.any_parts(Sim.below(60))
+  (current, proposed) = (samples.any_price_list(), samples.any_price_list())
+  trace((rows, current, proposed))
+  expect_same_as_held(in_pieces(rows, 700 + Int(size)), current, proposed)
+}
+
+test "a customer who's in two pieces isn't billed twice" {
+  report =
+    Report.bills(Biller(Map.of(["p", "q"], name => (Text(name), samples.three_tiers(:volume))), 30))
+  file = in_pieces(["a,p,1,1", "\n".repeat(100), "a,q,1,1"])
+  expect draft.save(
+    "bills.csv",
+    "bills.csv",
+    out => write(report, file, out),
+  ) fails repeats.RepeatedCustomer { .. }
+  expect_nothing_saved()
 }

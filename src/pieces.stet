@@ -80,8 +80,10 @@ pub fn Pieces.read_whole(self) -> List<u8> {
   contents
 }
 
-// Replaces the batch with a piece's rows.
+// Replaces the batch with a piece's customers.
 pub fn Pieces.read(self, number: Size, edit batch: Batch) {
+  claim if succeeds { Batch.join_parts returned _ }
+
   // Rule 8. The piece that has the file's last byte is refused unless that's a line break.
   claim never uses files except [files.read]
   claim every contents: List<u8> {
@@ -94,6 +96,7 @@ pub fn Pieces.read(self, number: Size, edit batch: Batch) {
   }
 
   batch.refill(number == 0, @month_days, (edit text) => @load(number, edit text))
+  batch.join_parts(@month_days)
 }
 
 // Where in the file a piece's lines start, which is also where those of the piece before it end.

@@ -1,4 +1,5 @@
-// Finds a customer who's listed twice, and so would get two allowances and pay two minimums.
+// Finds a customer who comes back after another's row, and so would get two bills. It takes batches
+// whose parts have been joined.
 //
 // Each name is boiled down to a 40-bit fingerprint. Eight of its bits pick a bucket, which is small
 // enough to search in a core's cache, and only the other 32 are kept. Names are compared only where

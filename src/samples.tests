@@ -122,7 +122,7 @@ pub fn dollars(cents: Int) -> Text {
 // The batches have their lines in the whole file.
 pub fn read_batches(file: [u8], month_days: MonthDays, batch_bytes: Int = 1000) -> List<Batch> {
   var batches = List<Batch>(), lines = 0
-  for batch in usage.read(file, month_days, batch_bytes, batch => copy batch) {
+  for batch in usage.read(file, month_days, batch_bytes, (edit batch) => copy batch) {
     var packed = batch.pack()
     packed.move_down(lines)
     batches.push(packed.unpacked())

@@ -152,7 +152,7 @@ pub fn read<T: Owned>(
   file: [u8],
   month_days: MonthDays,
   batch_bytes: BatchBytes = usual_batch_bytes,
-  keep: pure fn(Batch) -> T,
+  keep: pure fn(edit Batch) -> T,
 ) -> List<T> {
   var pieces = List<Piece>(), start = 0, first_line = 1
   for offset in split.split_offsets(file, batch_bytes) + [file.size] {
@@ -170,7 +170,7 @@ pub fn read<T: Owned>(
       fail e.moved_down(piece.first_line - 1)
     }
 
-    keep(batch)
+    keep(edit batch)
   })
 }
 

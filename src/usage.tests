@@ -183,7 +183,7 @@ test "plans that differ in just one byte are told apart" {
 
 fn expect_unpacked_as_packed(file: Str, batch_bytes: BatchBytes) {
   var unpacked = Batch()
-  for batch in read(file, 30, batch_bytes, batch => copy batch) {
+  for batch in read(file, 30, batch_bytes, (edit batch) => copy batch) {
     unpacked.unpack(batch.pack())
     expect describe([unpacked]) == describe([batch])
   }

@@ -128,7 +128,8 @@ def check_late_repeat(name):
     with open("usage.csv", "a") as file:
         file.write(f"{name},free,1,1\n")
 
-    message = f"billing: usage.csv: line {CUSTOMERS + 2}: this customer is also on line 2\n"
+    message = (f"billing: usage.csv: line {CUSTOMERS + 2}: this customer is also on line 2, "
+               "and their rows must be together\n")
     before = os.listdir()
     for out in [[], ["-o", "refused.csv"]]:
         command = [os.environ["PROGRAM"], "bill", "usage.csv", "current.json", "-m", MONTH, *out]
