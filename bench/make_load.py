@@ -1,8 +1,9 @@
 """Writes the load that the program is timed on: usage.csv, current.json and proposed.json.
 
-    python3 bench/make_load.py FOLDER [CUSTOMERS]
+    python3 bench/make_load.py FOLDER [CUSTOMERS [ONE_IN]]
 
-Twenty million customers take about a minute and 660 MB.
+Twenty million customers take about a minute and 660 MB. With ONE_IN, such as 30, one in that many
+changes plans.
 """
 import json
 import random
@@ -37,7 +38,7 @@ PROPOSED = {
 SHARES = [38, 27, 16, 10, 6, 3]
 
 
-def main(folder, customers=20_000_000):
+def main(folder, customers=20_000_000, one_in=None):
     folder = Path(folder)
     folder.mkdir(parents=True, exist_ok=True)
     for name, plans in [("current", CURRENT), ("proposed", PROPOSED)]:
@@ -52,6 +53,12 @@ def main(folder, customers=20_000_000):
             customer = f"cus_{scrambled:013x}{'xy'[:rng.getrandbits(8) % 3]}"
             units = 0 if rng.random() < 0.04 else min(int(rng.lognormvariate(7.5, 3)), 900_000_000)
             days = rng.randint(1, 30) if rng.random() < 0.1 else 31
+            if one_in and days > 1 and rng.randrange(int(one_in)) == 0:
+                earlier_plan = rng.choice([other for other in CURRENT if other != name])
+                earlier_days = rng.randint(1, days - 1)
+                earlier_units = units * earlier_days // days
+                file.write(f"{customer},{earlier_plan},{earlier_units},{earlier_days}\n")
+                units, days = units - earlier_units, days - earlier_days
             file.write(f"{customer},{name},{units},{days}\n")
 
 

@@ -5,9 +5,8 @@
 // multiplication, however many tiers there are, and both kinds of pricing take the same path.
 part part_charges
 
-import cpu/simd512
 import ./bill { Bill, Days, Item, Line, MonthDays, Portion, Usage }
-import ./lane_math { DailyAllowance, Shrinker, SplitPrice }
+import ./lane_math { DailyAllowance, Millionths, Shrinker, SplitPrice, WholeCents }
 import ./plain
 import ./prices { Cents, Plan, Units, max_cents, max_units }
 import ./rules

@@ -15,10 +15,10 @@ data HeldBatch {
   ends: (List<u8>, List<u8>)?,
 }
 
-fn HeldBatch.new(batch: Batch) -> HeldBatch {
+fn HeldBatch.new(batch: Batch, take fingerprints: Fingerprints) -> HeldBatch {
   HeldBatch {
     packed: batch.pack(),
-    fingerprints: repeats.fingerprints(batch),
+    fingerprints,
     lines: batch.lines,
     ends: batch.rows.last()
       .map(last => (copy batch.customer(batch.rows[0]), copy batch.customer(last))),
@@ -78,8 +78,8 @@ fn read_pieces(file: Pieces) -> Held {
     :in_order,
     Held {},
     number => reports.with_workspace((edit workspace) => {
-      file.read(number, edit workspace.batch)
-      HeldBatch(workspace.batch)
+      fingerprints = file.read(number, edit workspace.batch)
+      HeldBatch(workspace.batch, fingerprints)
     }),
     (edit so_far, take next) => {
       if next.ends is some((first, _)) and first == so_far.last_customer { fail SplitCustomer {} }
@@ -112,6 +112,9 @@ fn hold_whole(contents: [u8], month_days: MonthDays) -> Held {
 
 // Also returns the first mistake in a customer's parts, which has to wait its turn to be reported.
 fn hold(edit batch: Batch, month_days: MonthDays) -> (HeldBatch, BadLine?) {
-  batch.join_parts(month_days) catch mistake { return (HeldBatch(batch), mistake) }
-  (HeldBatch(batch), none)
+  fingerprints = repeats.join_and_fingerprint(edit batch, month_days) catch mistake {
+    return (HeldBatch(batch, repeats.fingerprints(batch)), mistake)
+  }
+
+  (HeldBatch(batch, fingerprints), none)
 }

@@ -2,53 +2,56 @@
 part of usage
 
 // A joined row has the customer's last plan and all of their units and days. Their parts go in the
-// batch's changes. Call this once, on a batch that has just been read.
+// batch's changes. Call this once, on a batch that has just been read. `hashes` has a hash of each
+// row's customer, both before and after.
 //
 // If it fails, the batch ends with the first row of the customer at fault.
-pub fn Batch.join_parts(edit self, month_days: MonthDays) {
-  var next = end_of_singles(@text, @rows, 0), kept = next
+pub fn Batch.join_parts(edit self, edit hashes: List<u64>, month_days: MonthDays) {
+  require hashes.size == @rows.size
+
+  var next = end_of_singles(hashes, 0), kept = next
   while next < @rows.size {
-    var end = next + 2
+    var end = next + 1
     while end < @rows.size and @customer(@rows[end]) == @customer(@rows[next]) { end += 1 }
-    row = joined(@rows[next..end], month_days, part => line_at(@marks, next + part)) catch e {
-      @rows[kept] = @rows[next]
-      @rows.truncate(kept + 1)
-      fail e
+    (@rows[kept], hashes[kept]) = (@rows[next], hashes[next])
+    if end > next + 1 {
+      @join(kept, next, end, month_days) catch e {
+        @rows.truncate(kept + 1)
+        fail e
+      }
     }
 
-    parts = @rows[next..end].map(one => Part {
-      plan: one.plan,
-      usage: Usage { units: one.units, days: one.days },
-    })
-
-    @changes.push(Change { row: kept, rows_joined: end - kept - 1, parts, active_days: row.days })
-    @rows[kept] = row
     kept += 1
-    next = end_of_singles(@text, @rows, end)
-    for index in end..next { @rows[kept + index - end] = @rows[index] }
-    kept += next - end
+    next = end_of_singles(hashes, end)
+    for index in end..next {
+      (@rows[kept], hashes[kept]) = (@rows[index], hashes[index])
+      kept += 1
+    }
   }
 
   @rows.truncate(kept)
+  hashes.truncate(kept)
 }
 
-const compared_at_once = 32
-
-// Returns the first row from `first` on whose customer also has the next, or else the rows' end.
-simd fn end_of_singles(text: [u8], rows: [Row], first: Size) -> Size {
-  for index in first + 1..rows.size {
-    (before, row) = (rows[index - 1], rows[index])
-    a = text[before.name_start..before.name_start + compared_at_once]
-    b = text[row.name_start..row.name_start + compared_at_once]
-    alike = masks.bitmask_x32(k => a[k] != b[k]).trailing_zeros()
-    if alike < min(row.name_size, compared_at_once) { continue }
-    if text[before.name_start..before.name_start + before.name_size]
-        == text[row.name_start..row.name_start + row.name_size] {
-      return index - 1
-    }
+// Returns the first position from `first` on whose hash is also the next one's, or else their end.
+simd fn end_of_singles(hashes: [u64], first: Size) -> Size {
+  for index in first + 1..hashes.size {
+    if hashes[index] == hashes[index - 1] { return index - 1 }
   }
 
-  rows.size
+  hashes.size
+}
+
+// Joins the file's rows from `first` up to `end`, and puts the result at `row`.
+fn Batch.join(edit self, row: Size, first: Size, end: Size, month_days: MonthDays) {
+  whole = joined(@rows[first..end], month_days, part => line_at(@marks, first + part))
+  parts = @rows[first..end].map(one => Part {
+    plan: one.plan,
+    usage: Usage { units: one.units, days: one.days },
+  })
+
+  @changes.push(Change { row, rows_joined: end - row - 1, parts, active_days: whole.days })
+  @rows[row] = whole
 }
 
 // Fails at the first part that makes a mistake. `line_of` gives the line of the part at a position.

@@ -82,7 +82,8 @@ pub inline fn Shrinker.boundary(self, whole: Units) -> Units {
   product = u64(times(whole, @portion.days))
   high = @per_active_day(u32(product >> 21))
   rest = product -% ((u64(u32(high)) * u64(u32(@portion.active_days))) << 21)
-  if whole == max_units { whole } else { Int((high << 21) + @per_active_day(u32.wrap(rest))) }
+  shrunk = Int((high << 21) + @per_active_day(u32.wrap(rest)))
+  if whole == max_units { whole } else { shrunk }
 }
 
 inline fn Shrinker.per_active_day(self, n: u32) -> u64 {

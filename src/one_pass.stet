@@ -36,9 +36,9 @@ pub fn write(report: Report, file: Pieces, draft: FileId) -> Tally {
     Progress { written: report.header().size },
     number => reports.with_workspace((edit workspace) => {
       if not tasks.yield_now() { fail Canceled {} }
-      file.read(number, edit workspace.batch)
+      fingerprints = file.read(number, edit workspace.batch)
       if not workspace.batch.plans.all(name => report.has_plan(name)) { fail MissingPlan {} }
-      (report.section(edit workspace), repeats.fingerprints(workspace.batch))
+      (report.section(edit workspace), fingerprints)
     }),
     (edit so_far, take next) => {
       (section, fingerprints) = take next
@@ -51,7 +51,7 @@ pub fn write(report: Report, file: Pieces, draft: FileId) -> Tally {
 
   repeats.check(progress.fingerprints, number => {
     var batch = Batch()
-    file.read(number, edit batch)
+    _ = file.read(number, edit batch)
     batch
   })
 

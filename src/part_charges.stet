@@ -13,7 +13,6 @@ pub simd fn Tariff.charge_part(self, usage: Usage, portion: Portion, edit bill: 
   claim bill.lines == rules.lines(plan, @month_days, usage)
   claim bill.total == rules.total(plan, @month_days, usage)
 
-  simd512.enable()
   free = min(usage.units, @allowance.for_days(usage.days))
   billable = usage.units - free
   bill.lines.clear()
@@ -45,10 +44,11 @@ pub simd fn Tariff.charge_part(self, usage: Usage, portion: Portion, edit bill: 
 
 inline fn Tariff.charge_tiers(self, first: Size, billable: Units, portion: Portion) -> TierLines {
   var above: [Units; lanes] = [0; lanes], up_to = copy above
-  var prices = [@steps[first].price; lanes]
+  var whole_cents: [WholeCents; lanes] = [0; lanes], millionths: [Millionths; lanes] = [0; lanes]
   for k in 0..min(lanes, @steps.size - first) {
-    tier = @plan.tiers[first + k]
-    (above[k], up_to[k], prices[k]) = (tier.above, tier.up_to, @steps[first + k].price)
+    (tier, price) = (@plan.tiers[first + k], @steps[first + k].price)
+    (above[k], up_to[k]) = (tier.above, tier.up_to)
+    (whole_cents[k], millionths[k]) = (price.cents, price.millionths)
   }
 
   shrinker = Shrinker(portion)
@@ -59,7 +59,7 @@ inline fn Tariff.charge_tiers(self, first: Size, billable: Units, portion: Porti
     slice = max(min(billable, high) - low, 0)
     whole = if (low < billable) & (billable <= high) { billable } else { 0 }
     units[k] = if is_graduated { slice } else { whole }
-    cents[k] = prices[k].cents_for(units[k])
+    cents[k] = SplitPrice { cents: whole_cents[k], millionths: millionths[k] }.cents_for(units[k])
   }
 
   TierLines { units, cents }

@@ -12,6 +12,7 @@ part proofs/pieces
 import cores
 import io
 import ./bill { MonthDays }
+import ./repeats { Fingerprints }
 import ./usage { Batch, BatchBytes }
 
 const usual_piece_bytes = 128 * 1024
@@ -80,8 +81,8 @@ pub fn Pieces.read_whole(self) -> List<u8> {
   contents
 }
 
-// Replaces the batch with a piece's customers.
-pub fn Pieces.read(self, number: Size, edit batch: Batch) {
+// Replaces the batch with a piece's customers, and returns their fingerprints.
+pub fn Pieces.read(self, number: Size, edit batch: Batch) -> Fingerprints {
   claim if succeeds { Batch.join_parts returned _ }
 
   // Rule 8. The piece that has the file's last byte is refused unless that's a line break.
@@ -96,7 +97,7 @@ pub fn Pieces.read(self, number: Size, edit batch: Batch) {
   }
 
   batch.refill(number == 0, @month_days, (edit text) => @load(number, edit text))
-  batch.join_parts(@month_days)
+  repeats.join_and_fingerprint(edit batch, @month_days)
 }
 
 // Where in the file a piece's lines start, which is also where those of the piece before it end.

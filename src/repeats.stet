@@ -8,6 +8,7 @@ part proofs/repeats
 
 import cores
 import parallel
+import ./bill { MonthDays }
 import ./usage { Batch }
 
 pub data RepeatedCustomer { line: Int, first_line: Int }
@@ -24,6 +25,16 @@ inline fn Fingerprint.of(hash: u64) -> Fingerprint {
 pub type Fingerprints { values: List<u32>, starts: [u16; buckets + 1] }
 
 pub fn fingerprints(batch: Batch) -> Fingerprints { fingerprints_by(batch, hash_name) }
+
+// Joins the parts in a batch that has just been read, and returns its fingerprints. Both jobs use
+// the same hashes, so that looking for parts costs next to nothing.
+pub fn join_and_fingerprint(edit batch: Batch, month_days: MonthDays) -> Fingerprints {
+  claim if succeeds { Batch.join_parts returned _ }
+
+  var hashes = batch.rows.map(row => hash_name(batch.customer(row)))
+  batch.join_parts(edit hashes, month_days)
+  into_buckets(hashes)
+}
 
 inline fn fingerprints_by(batch: Batch, hash: fn([u8]) -> u64) -> Fingerprints {
   into_buckets(batch.rows.map(row => hash(batch.customer(row))))

@@ -53,3 +53,12 @@ test "each byte of a name counts in its hash, so that like names aren't all susp
 
   expect prints.size == count
 }
+
+test "a joined batch has the fingerprints of its customers" (count: u8) {
+  file = samples.usage_file(samples.any_parts(count % 32))
+  var batches = samples.read_batches(file, 30)
+  for edit batch in batches {
+    prints = join_and_fingerprint(edit batch, 30)
+    expect prints == fingerprints(batch)
+  }
+}

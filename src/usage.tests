@@ -237,9 +237,11 @@ test "no customer is in two batches" (batch_bytes: u8) {
   expect samples.keeps_customers_whole(read_batches(file, 30, 1 + Int(batch_bytes)))
 }
 
+// Every name has the same hash here, so only their bytes can tell them apart.
 fn joined_batch(rows: [Text]) -> Batch {
   var batch = copy read_batches(samples.usage_file(rows), 30, 100_000)[0]
-  batch.join_parts(30)
+  var hashes = List.filled(batch.rows.size, u64(0))
+  batch.join_parts(edit hashes, 30)
   batch
 }
 

@@ -56,24 +56,46 @@ def save_prices(path, plans):
         file.write('{"plans": {' + ", ".join(f'"{n}": {plan_json(p)}' for n, p in plans.items()) + "}}")
 
 
+def part_plan(p, days, active_days):
+    def shrink(whole):
+        return None if whole is None else whole * days // active_days
+
+    tiers = [(shrink(up_to), price) for up_to, price in p["tiers"]]
+    return dict(p, tiers=tiers, minimum=shrink(p["minimum"]), cap=shrink(p["cap"]))
+
+
 def make_customers():
-    """A third of them are on a boundary or next to one, and a few have names that need quotes."""
+    """Yields a name and its parts, as (plan, units, days).
+
+    A third of the customers are on a boundary or next to one, and a few have names that need quotes.
+    One in thirty changes plans, and so do all of the last 30,000, so that cuts fall among their rows.
+    """
     rng = random.Random(1)
     for number in range(CUSTOMERS):
         name = f'"Shop, ""{number}"""' if number % 50_000 == 7 else f"cus_{number:08}"
-        plan_name = rng.choice(["free", "free", "free", "team", "team", "bulk", "bulk", "huge"])
-        p = CURRENT[plan_name]
-        days = MONTH_DAYS if rng.random() < 0.8 else rng.randint(1, MONTH_DAYS)
-        if number % 3 == 0:
-            boundary = rng.choice(p["tiers"])[0] or 0
-            units = p["allowance"] * days // MONTH_DAYS + boundary + rng.randint(-1, 1)
+        active_days = MONTH_DAYS if rng.random() < 0.8 else rng.randint(1, MONTH_DAYS)
+        if rng.random() < 1 / 30 or number >= CUSTOMERS - 30_000:
+            plan_names = rng.sample(list(CURRENT), min(rng.randint(2, 4), active_days))
         else:
-            units = int(10 ** (rng.random() * (12 if plan_name == "huge" else 7))) - 1
-        yield name, plan_name, min(max(units, 0), MAX_UNITS), days
+            plan_names = [rng.choice(["free", "free", "free", "team", "team", "bulk", "bulk", "huge"])]
+
+        ends = sorted(rng.sample(range(1, active_days), len(plan_names) - 1)) + [active_days]
+        parts, units_left = [], MAX_UNITS
+        for plan_name, start, end in zip(plan_names, [0] + ends, ends):
+            p, days = CURRENT[plan_name], end - start
+            if number % 3 == 0:
+                boundary = (rng.choice(p["tiers"])[0] or 0) * days // active_days
+                units = p["allowance"] * days // MONTH_DAYS + boundary + rng.randint(-1, 1)
+            else:
+                units = int(10 ** (rng.random() * (12 if plan_name == "huge" else 7))) - 1
+            units = min(max(units, 0), units_left)
+            parts.append((plan_name, units, days))
+            units_left -= units
+        yield name, parts
 
 
-def bill(p, units, days):
-    """Returns the lines as (item, units, price or None, cents), with the total last."""
+def charges(p, units, days):
+    """Returns the lines as (item, units, price or None, cents)."""
     free = min(units, p["allowance"] * days // MONTH_DAYS)
     lines = [("allowance", free, 0, 0)] if free else []
     billable, below = units - free, 0
@@ -94,7 +116,23 @@ def bill(p, units, days):
         lines.append(("minimum", 0, None, p["minimum"] - subtotal))
     if p["cap"] is not None and subtotal > p["cap"]:
         lines.append(("cap", 0, None, p["cap"] - subtotal))
-    return lines + [("total", units, None, sum(line[3] for line in lines))]
+    return lines
+
+
+def bill(plans, parts):
+    """Returns the lines with their plans in front, and the total last."""
+    if len(parts) == 1:
+        [(name, units, days)] = parts
+        lines = [(name, *line) for line in charges(plans[name], units, days)]
+    else:
+        lines, active_days = [], sum(days for _, _, days in parts)
+        for name, units, days in parts:
+            lines.append((name, f"{days} of {active_days} days", 0, None, 0))
+            p = part_plan(plans[name], days, active_days)
+            lines += [(name, *line) for line in charges(p, units, days)]
+
+    all_units = sum(units for _, units, _ in parts)
+    return lines + [(parts[-1][0], "total", all_units, None, sum(line[4] for line in lines))]
 
 
 def run(*arguments):
@@ -123,19 +161,34 @@ def check_other_routes(arguments, saved, summary):
             assert filecmp.cmp("printed.csv", saved, shallow=False)
 
 
-def check_late_repeat(name):
-    """The customer on line 2 comes again at the very end, when all the others could be billed."""
+def check_late_mistake(rows, message):
+    """The rows come at the very end, when all the others could be billed."""
+    size = os.path.getsize("usage.csv")
     with open("usage.csv", "a") as file:
-        file.write(f"{name},free,1,1\n")
+        file.write(rows)
 
-    message = (f"billing: usage.csv: line {CUSTOMERS + 2}: this customer is also on line 2, "
-               "and their rows must be together\n")
     before = os.listdir()
     for out in [[], ["-o", "refused.csv"]]:
         command = [os.environ["PROGRAM"], "bill", "usage.csv", "current.json", "-m", MONTH, *out]
         done = subprocess.run(command, capture_output=True, text=True)
-        assert (done.returncode, done.stdout, done.stderr) == (1, "", message), done.stderr
+        expected = (1, "", f"billing: usage.csv: {message}\n")
+        assert (done.returncode, done.stdout, done.stderr) == expected, done.stderr
         assert sorted(os.listdir()) == sorted(before)
+    os.truncate("usage.csv", size)
+
+
+def check_late_mistakes(first_name, line):
+    """`line` is the one after the usage's last."""
+    check_late_mistake(f"{first_name},free,1,1\n",
+                       f"line {line}: this customer is also on line 2, and their rows must be together")
+    check_late_mistake(f"z,free,{MAX_UNITS},1\nz,team,1,1\n",
+                       f"line {line + 1}: this customer's units add up to more than {MAX_UNITS:,}")
+
+    # These rows are further apart than a piece is long, and then more than a batch could hold.
+    check_late_mistake("z,free,1,31\n" + "\n" * 300_000 + "z,team,1,1\n",
+                       f"line {line + 300_001}: this customer's days add up to more than the month's 31")
+    check_late_mistake("z,free,1,1\n" * 100_000,
+                       f"line {line + 1}: this customer has the same plan twice, here and on line {line}")
 
 
 def main():
@@ -144,7 +197,7 @@ def main():
     save_prices("proposed.json", PROPOSED)
     with open("usage.csv", "w") as file:
         file.write("customer,plan,units,days\n")
-        file.writelines("%s,%s,%d,%d\n" % customer for customer in customers)
+        file.writelines("%s,%s,%d,%d\n" % (name, *part) for name, parts in customers for part in parts)
 
     run("bill", "usage.csv", "current.json", "-o", "bills.csv")
     summary = run("compare", "usage.csv", "current.json", "proposed.json", "-o", "changes.csv")
@@ -153,13 +206,14 @@ def main():
     with open("bills.csv") as bills, open("changes.csv") as changes:
         expect_line(bills, "customer,plan,item,units,unit_price,amount")
         expect_line(changes, "customer,plan,units,current,proposed,change,outcome")
-        for name, plan_name, units, days in customers:
-            lines = bill(CURRENT[plan_name], units, days)
-            for item, count, price, cents in lines:
+        for name, parts in customers:
+            lines = bill(CURRENT, parts)
+            for plan_name, item, count, price, cents in lines:
                 price_cell = "" if price is None else price_text(price)
                 expect_line(bills, f"{name},{plan_name},{item},{count},{price_cell},{dollars(cents)}")
 
-            now, then = lines[-1][3], bill(PROPOSED[plan_name], units, days)[-1][3]
+            plan_name, _, units, _, now = lines[-1]
+            then = bill(PROPOSED, parts)[-1][4]
             outcome = "gains" if then < now else "loses" if then > now else "same"
             amounts = f"{dollars(now)},{dollars(then)},{dollars(then - now)}"
             expect_line(changes, f"{name},{plan_name},{units},{amounts},{outcome}")
@@ -180,7 +234,7 @@ def main():
 
     check_other_routes(["bill", "current.json"], "bills.csv", "")
     check_other_routes(["compare", "current.json", "proposed.json"], "changes.csv", summary)
-    check_late_repeat(customers[0][0])
+    check_late_mistakes(customers[0][0], 2 + sum(len(parts) for _, parts in customers))
 
 
 main()
