@@ -15,6 +15,10 @@ fn Biller.add_changed_bill(
   customer = batch.customer(row)
   var units = 0, cents = 0
   for index, part in change.parts {
+    invariant out
+      == old out + layout.part_rows(batch, customer, change, index, @price_list, @month_days)
+    invariant cents == layout.parts_total(batch, change, index, @price_list, @month_days)
+
     plan = prices.listed(@plans, batch.plans.key_at(part.plan))
     plan.tariff.charge_part(part.usage, change.portion(index), edit charges)
     plan.add_part(edit out, customer, change.portion(index), charges.lines)

@@ -11,6 +11,10 @@ pub data Change { row: Size, rows_joined: Size, parts: List<Part>, active_days: 
     and every part in parts { part.usage.days <= active_days }
 
 pub fn Change.portion(self, index: Size) -> Portion {
+  require index < @parts.size
+  claim result.days == @parts[index].usage.days
+  claim result.active_days == @parts.sum(part => part.usage.days)
+
   Portion { days: @parts[index].usage.days, active_days: @active_days }
 }
 
@@ -25,6 +29,7 @@ pub fn Changes.clear(edit self) { @list.clear() }
 
 pub fn Changes.push(edit self, take change: Change) {
   require @list.is_empty() or @list[@list.size - 1].row < change.row
+  claim @list == old @list + [change]
 
   @list.push(change)
 }

@@ -8,7 +8,7 @@ part part_charges
 import ./bill { Bill, Days, Item, Line, MonthDays, Portion, Usage }
 import ./lane_math { DailyAllowance, Millionths, Shrinker, SplitPrice, WholeCents }
 import ./plain
-import ./prices { Cents, Plan, Units, max_cents, max_units }
+import ./prices { Cents, Plan, Pricing, Tier, Units, max_cents, max_units }
 import ./rules
 
 pub const lanes = 8

@@ -282,9 +282,9 @@ simd fn write_quick_rows<width>(
   edit scratch: Scratch,
   edit page: Page,
 ) -> Size {
+  require end <= batch.rows.size
   proved require are_plan_cells(plan_cells, batch), all_fit(plan_cells, width)
-  proved require proposal.has_compared(batch, groups.slots, scratch.blocks),
-    first <= end <= batch.rows.size
+  proved require proposal.has_compared(batch, groups.slots, scratch.blocks), first <= end
   proved require every index in first..end { batch.changes.at(index) is none }
   proved require page.holds(proposal.rows(batch, first))
   proved require proposal.has_totals(batch, first, scratch.current, scratch.proposed)

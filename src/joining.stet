@@ -56,8 +56,23 @@ fn Batch.join(edit self, row: Size, first: Size, end: Size, month_days: MonthDay
 
 // Fails at the first part that makes a mistake. `line_of` gives the line of the part at a position.
 fn joined(parts: [Row], month_days: MonthDays, line_of: fn(Size) -> Int) -> Row {
+  claim succeeds
+    == (has_no_plan_twice(parts)
+      and parts.sum(part => Int(part.days)) <= month_days
+      and parts.sum(part => part.units) <= 1_000_000_000_000)
+
+  claim if succeeds {
+    result.plan == parts[parts.size - 1].plan
+      and result.units == parts.sum(part => part.units)
+      and result.days == parts.sum(part => Int(part.days))
+  }
+
   var units = 0, days = 0
   for index, part in parts {
+    invariant has_no_plan_twice(parts[..index])
+    invariant units == parts[..index].sum(one => one.units) and units <= prices.max_units
+    invariant days == parts[..index].sum(one => Int(one.days)) and days <= month_days
+
     if parts[..index].find_where(other => other.plan == part.plan) is some(earlier) {
       fail BadLine { line: line_of(index), mistake: :plan_twice(line_of(earlier)) }
     }
@@ -74,4 +89,10 @@ fn joined(parts: [Row], month_days: MonthDays, line_of: fn(Size) -> Int) -> Row 
   }
 
   Row { ..parts[parts.size - 1], units, days: u8(days) }
+}
+
+spec fn has_no_plan_twice(parts: [Row]) -> Bool {
+  every j in 0..parts.size {
+    every i in 0..j { parts[i].plan != parts[j].plan }
+  }
 }

@@ -1,9 +1,11 @@
 // Exactly what the output has to be, byte for byte. None of this is run. The code that writes the
 // output is proved to give it.
+part promises
+
 import ./bill { Item, Line, MonthDays, Portion, Usage }
 import ./cells
 import ./changes { Change }
-import ./prices { Plan, PriceList, Units }
+import ./prices { Cents, Plan, PriceList, Units }
 import ./rules
 import ./usage { Batch, Row }
 

@@ -15,15 +15,25 @@ pub simd fn Tariff.charge_part(self, usage: Usage, portion: Portion, edit bill: 
 
   free = min(usage.units, @allowance.for_days(usage.days))
   billable = usage.units - free
+  prove free == rules.free_units(plan, @month_days, usage)
   bill.lines.clear()
   if free > 0 {
     bill.lines.push(Line { item: :allowance, units: free, cents: 0 })
   }
 
-  var subtotal = 0
-  for first in 0..@steps.size by lanes {
+  var subtotal = 0, first: Size = 0
+  while first < @steps.size {
+    invariant first <= @steps.size
+    invariant bill.lines == rules.allowance_line(free) + rules.tier_lines(plan, billable, first)
+    invariant subtotal == rules.tier_lines(plan, billable, first).sum(line => line.cents)
+
+    count = min(lanes, @steps.size - first)
     tiers = @charge_tiers(first, billable, portion)
-    for k in 0..min(lanes, @steps.size - first) {
+    for k in 0..count {
+      invariant bill.lines
+        == rules.allowance_line(free) + rules.tier_lines(plan, billable, first + k)
+      invariant subtotal == rules.tier_lines(plan, billable, first + k).sum(line => line.cents)
+
       (units, cents) = (tiers.units[k], tiers.cents[k])
       if units > 0 {
         bill.lines.push(Line { item: :tier(first + k), units, cents })
@@ -31,10 +41,14 @@ pub simd fn Tariff.charge_part(self, usage: Usage, portion: Portion, edit bill: 
 
       subtotal += cents
     }
+
+    first += count
   }
 
+  prove subtotal == rules.subtotal(plan, billable)
   bill.total = max(subtotal, shrink_amount(@plan.minimum, portion))
   if @plan.cap is some(cap) { bill.total = min(bill.total, shrink_amount(cap, portion)) }
+  prove bill.total == rules.total(plan, @month_days, usage)
   adjustment = bill.total - subtotal
   if adjustment != 0 {
     item: Item = if adjustment > 0 { :minimum } else { :cap }
@@ -43,9 +57,25 @@ pub simd fn Tariff.charge_part(self, usage: Usage, portion: Portion, edit bill: 
 }
 
 inline fn Tariff.charge_tiers(self, first: Size, billable: Units, portion: Portion) -> TierLines {
+  claim every k in 0..min(lanes, @steps.size - first) {
+    is_line(
+      rules.part_tier(@plan.tiers[first + k], portion),
+      @plan.pricing,
+      billable,
+      result.units[k],
+      result.cents[k],
+    )
+  }
+
   var above: [Units; lanes] = [0; lanes], up_to = copy above
   var whole_cents: [WholeCents; lanes] = [0; lanes], millionths: [Millionths; lanes] = [0; lanes]
   for k in 0..min(lanes, @steps.size - first) {
+    invariant every j in 0..k {
+      above[j] == @plan.tiers[first + j].above
+        and up_to[j] == @plan.tiers[first + j].up_to
+        and whole_cents[j] * 10_000 + millionths[j] == @plan.tiers[first + j].price
+    }
+
     (tier, price) = (@plan.tiers[first + k], @steps[first + k].price)
     (above[k], up_to[k]) = (tier.above, tier.up_to)
     (whole_cents[k], millionths[k]) = (price.cents, price.millionths)
@@ -55,6 +85,16 @@ inline fn Tariff.charge_tiers(self, first: Size, billable: Units, portion: Porti
   is_graduated = @plan.pricing is :graduated
   var units: [Units; lanes] = [0; lanes], cents: [Uncapped; lanes] = [0; lanes]
   for k in 0..lanes {
+    invariant every j in 0..min(k, @steps.size - first) {
+      is_line(
+        rules.part_tier(@plan.tiers[first + j], portion),
+        @plan.pricing,
+        billable,
+        units[j],
+        cents[j],
+      )
+    }
+
     (low, high) = (shrinker.boundary(above[k]), shrinker.boundary(up_to[k]))
     slice = max(min(billable, high) - low, 0)
     whole = if (low < billable) & (billable <= high) { billable } else { 0 }
@@ -63,6 +103,10 @@ inline fn Tariff.charge_tiers(self, first: Size, billable: Units, portion: Porti
   }
 
   TierLines { units, cents }
+}
+
+spec fn is_line(tier: Tier, pricing: Pricing, billable: Units, units: Units, cents: Int) -> Bool {
+  units == rules.units_in(tier, pricing, billable) and cents == rules.cents_for(units, tier.price)
 }
 
 // This divides first, since the largest amount times the days wouldn't fit in 64 bits.

@@ -105,11 +105,23 @@ spec fn cut(contents: [u8], piece_bytes: BatchBytes, number: Int) -> Int {
   claim 0 <= result <= contents.size
   claim if number * piece_bytes >= contents.size { result == contents.size }
 
+  if number <= 0 {
+    0
+  } else {
+    next_line(contents, search_start(contents, piece_bytes, number))
+  }
+}
+
+// A cut is after the first line break from here on.
+spec fn search_start(contents: [u8], piece_bytes: BatchBytes, number: Int) -> Int {
+  claim 0 <= result <= contents.size
+  claim if number > 0 and number * piece_bytes >= contents.size { result == contents.size }
+
   offset = number * piece_bytes
   if number <= 0 { return 0 }
   if offset >= contents.size { return contents.size }
   window = contents[offset..min(offset + window_bytes(piece_bytes), contents.size)]
-  next_line(contents, offset + customer_break(window))
+  offset + (customer_break(window) else 0)
 }
 
 // No window is larger than a piece, so the cuts stay in order.
@@ -118,10 +130,10 @@ fn window_bytes(piece_bytes: BatchBytes) -> Size { min(lookahead, piece_bytes) }
 // Finds the line break after the rows of the first customer who has a row that starts in the
 // window. If it can't tell, it's a guess. The pieces on both sides of a cut ask about the same
 // bytes, and so agree.
-fn customer_break(window: [u8]) -> Size {
-  claim result < max(window.size, 1)
+fn customer_break(window: [u8]) -> Size? {
+  claim if result is some(at) { at < window.size }
 
-  line_break = window.find('\n') else return 0
+  line_break = try window.find('\n')
   line_break + usage.end_of_customer(window[line_break + 1..])
 }
 
@@ -155,8 +167,20 @@ fn Pieces.load(self, number: Size, edit text: List<u8>) -> (Size, Size) {
   window = window_bytes(@piece_bytes)
   var filled = min(own + window, left)
   @read_into(edit text, offset, 0, filled)
-  from = if number == 0 { 0 } else { customer_break(text[..min(window, left)]) }
-  to = own + customer_break(text[own..filled])
+  from = if number == 0 { 0 } else { customer_break(text[..min(window, left)]) else 0 }
+  to = own + (customer_break(text[own..filled]) else 0)
+  prove every contents: List<u8> {
+    if io.holds(@file.name, contents) and contents.size == @stat.size {
+      search_start(contents, @piece_bytes, number) == offset + from
+        and search_start(contents, @piece_bytes, number + 1) == offset + to
+        and cut(contents, @piece_bytes, number) <= cut(contents, @piece_bytes, number + 1)
+    }
+  } by {
+    prove text[..min(window, left)] == contents[offset..offset + min(window, left)]
+    prove text[own..filled] == contents[offset + own..offset + filled]
+    next_line_rises(contents, offset + from, offset + to)
+  }
+
   start = if number == 0 { 0 } else { from + (text[from..to].find('\n') else return (0, 0)) }
   loop {
     invariant to <= filled <= min(left, text.size)
