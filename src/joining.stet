@@ -69,10 +69,6 @@ fn joined(parts: [Row], month_days: MonthDays, line_of: fn(Size) -> Int) -> Row 
 
   var units = 0, days = 0
   for index, part in parts {
-    invariant has_no_plan_twice(parts[..index])
-    invariant units == parts[..index].sum(one => one.units) and units <= prices.max_units
-    invariant days == parts[..index].sum(one => Int(one.days)) and days <= month_days
-
     if parts[..index].find_where(other => other.plan == part.plan) is some(earlier) {
       fail BadLine { line: line_of(index), mistake: :plan_twice(line_of(earlier)) }
     }

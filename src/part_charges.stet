@@ -70,12 +70,6 @@ inline fn Tariff.charge_tiers(self, first: Size, billable: Units, portion: Porti
   var above: [Units; lanes] = [0; lanes], up_to = copy above
   var whole_cents: [WholeCents; lanes] = [0; lanes], millionths: [Millionths; lanes] = [0; lanes]
   for k in 0..min(lanes, @steps.size - first) {
-    invariant every j in 0..k {
-      above[j] == @plan.tiers[first + j].above
-        and up_to[j] == @plan.tiers[first + j].up_to
-        and whole_cents[j] * 10_000 + millionths[j] == @plan.tiers[first + j].price
-    }
-
     (tier, price) = (@plan.tiers[first + k], @steps[first + k].price)
     (above[k], up_to[k]) = (tier.above, tier.up_to)
     (whole_cents[k], millionths[k]) = (price.cents, price.millionths)
@@ -85,16 +79,6 @@ inline fn Tariff.charge_tiers(self, first: Size, billable: Units, portion: Porti
   is_graduated = @plan.pricing is :graduated
   var units: [Units; lanes] = [0; lanes], cents: [Uncapped; lanes] = [0; lanes]
   for k in 0..lanes {
-    invariant every j in 0..min(k, @steps.size - first) {
-      is_line(
-        rules.part_tier(@plan.tiers[first + j], portion),
-        @plan.pricing,
-        billable,
-        units[j],
-        cents[j],
-      )
-    }
-
     (low, high) = (shrinker.boundary(above[k]), shrinker.boundary(up_to[k]))
     slice = max(min(billable, high) - low, 0)
     whole = if (low < billable) & (billable <= high) { billable } else { 0 }

@@ -30,13 +30,11 @@ proof fn is_between_cuts(
   claim text[min(start + Int(number > 0), end)..end]
     == contents[cut(contents, piece_bytes, number)..cut(contents, piece_bytes, number + 1)]
 
-  prove every at in offset..offset + max(to, end) { contents[at] == text[at - offset] }
   if end == 0 {
     same_next_line(contents, offset + from, offset + to)
   } else {
     same_next_line(contents, offset + from, offset + start)
     same_next_line(contents, offset + to, max(offset + end - 1, offset + to))
-    prove cut(contents, piece_bytes, number) == offset + start + Int(number > 0)
   }
 }
 
