@@ -297,3 +297,14 @@ test "the first part with an unlisted plan is reported, even if its customer end
   price_list = Map.of(["p", "q"], name => (Text(name), samples.three_tiers(:volume)))
   expect check_plans([batch.pack()], price_list) fails UnlistedPlan { line: 5, name: "gold" }
 }
+
+test "a customer may be on a different plan every day, wherever the file is cut" {
+  rows = ["a", "b", "c"].flat_map(name => List.filled_by(31, plan => "{name},{plan},1,1"))
+  var batches = read_batches(samples.usage_file(rows), 31, each(1, 20, 300))
+  for edit batch in batches {
+    var hashes = List.filled(batch.rows.size, u64(0))
+    batch.join_parts(edit hashes, 31)
+  }
+
+  expect batches.flat_map(batch => batch.rows.map(row => row.days)) == [31, 31, 31]
+}

@@ -7,6 +7,10 @@ example=$(dirname "$0")/../example
 "$PROGRAM" bill "$example/usage.csv" "$example/current.json" --month 2026-11 -o bills.csv
 diff "$example/bills.csv" bills.csv
 
+# This is README.md's change of plan.
+"$PROGRAM" bill "$example/change.csv" "$example/current.json" -m 2026-11 > change.csv
+diff "$example/change_bills.csv" change.csv
+
 # Usage may come through a pipe.
 cat "$example/usage.csv" | "$PROGRAM" bill /dev/stdin "$example/current.json" -m 2026-11 > piped.csv
 diff bills.csv piped.csv
@@ -60,3 +64,7 @@ refuses 'ada,starter,12500,30\r\n"Dee, Inc.",bulk,1100,"30"' \
   "line 3: the file may have been cut off, and must end with a line break"
 refuses 'ada,starter,10,30\nada ,starter,10,30\n' \
   "line 3: the customer can't start or end with a space or a tab"
+refuses 'ada,starter,10,10\nbo,starter,10,30\nada,bulk,10,20\n' \
+  "line 4: this customer is also on line 2, and their rows must be together"
+refuses 'ada,starter,10,10\nada,bulk,10,21\n' \
+  "line 3: this customer's days add up to more than the month's 30"
