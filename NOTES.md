@@ -1,7 +1,11 @@
 # Notes
 
 ## Open questions
-None.
+- **Should `waive_under` write off a bill that has a minimum?** Waiving it would leave the customer paying
+  less than their minimum, against rule 5, which the request for waiving didn't mention. So such a bill is
+  left as it is, even if it's too small to collect. That takes a minimum below `waive_under`, or one that
+  shrinks below it: one day of 30 on a plan with a minimum of 5.00, and the rest free on another, is 0.16.
+  If these should be waived too, rule 5 needs that exception.
 
 ## Rules that must always hold
 1. My bill's lines add up to its total.
@@ -16,6 +20,8 @@ None.
 10. Changing plans never doubles a minimum or a cap. If I stay within each part's allowance, I pay no
     more than the largest of my plans' minimums. If all my plans have caps, I never pay more than the
     largest.
+11. If my bill comes to `waive_under` or more, or the price list has none, waiving leaves it exactly as
+    it was.
 
 If I change plans, rules 3 and 5 hold for each part, with its own boundaries, minimum and cap.
 
@@ -30,6 +36,10 @@ If I change plans, rules 3 and 5 hold for each part, with its own boundaries, mi
   days, rounded down. The last tier has no upper boundary, so it still holds all the rest.
 - A unit may cost less than a cent. Each line is rounded to the cent, with a half going up, and the
   total is the sum of the rounded lines.
+- A whole bill of more than 0.00 and less than `waive_under` is written off by one `waived` line, unless
+  the customer has a minimum above 0.00, whether or not it's on the bill. With a change of plan, that's
+  the shrunk minimum of any part, so one that rounds down to 0.00 doesn't count. No bill is partly waived.
+- `"waive_under": null` is the same as leaving it out, as it is for a cap.
 - Usage whose last line doesn't end in LF or CRLF is refused as cut off, whatever is left of that row.
   The message gives the line that the row starts on. A mistake on an earlier line may be reported first.
 - A file that's empty, or that's cut just after a line break inside quotes, has no unfinished line. It's
