@@ -43,8 +43,8 @@ pub fn Proposal.new(current: PriceList, proposed: PriceList, month_days: MonthDa
   claim result.month_days == month_days
 
   var plans = Map<Text, ComparedPlan>()
-  for name, current_plan in current {
-    proposed_plan = proposed.get(name) else continue
+  for name, current_plan in current.plans {
+    proposed_plan = proposed.plans.get(name) else continue
     plans[name] = ComparedPlan {
       current: Tariff(current_plan, month_days),
       proposed: Tariff(proposed_plan, month_days),
@@ -171,7 +171,7 @@ pub fn Proposal.write_rows(
 ) -> Tally {
   proved require groups.holds(batch), page.size == 0
   claim every row in batch.rows {
-    @current.has(batch.plan_of(row)) and @proposed.has(batch.plan_of(row))
+    @current.plans.has(batch.plan_of(row)) and @proposed.plans.has(batch.plan_of(row))
   }
 
   claim page.holds(@rows(batch, batch.rows.size))

@@ -96,10 +96,12 @@ test "generated comparisons with changes of plan are the plain version's, byte f
 }
 
 test "a customer's parts may owe more in all than any one plan could charge" {
-  (free, costly) = (flat_rate("0")["p"], flat_rate("10000")["p"])
-  current =
-    Map.of_pairs([(Text("p"), prices.Plan { ..free, minimum: prices.max_cents }), ("q", costly)])
-  proposed = Map.of_pairs([(Text("p"), free), ("q", free)])
+  (free, costly) = (flat_rate("0").plans["p"], flat_rate("10000").plans["p"])
+  current = samples.price_list([
+    (Text("p"), prices.Plan { ..free, minimum: prices.max_cents }),
+    ("q", costly),
+  ])
+  proposed = samples.price_list([(Text("p"), free), ("q", free)])
   file = samples.usage_file(["a,p,0,29", "a,q,{prices.max_units},1"])
   expect plain_comparison(samples.joined_batches(file)[0], current, proposed).0
     == "a,q,1000000000000,19666666666666666.66,0.00,-19666666666666666.66,gains\n"
@@ -109,15 +111,16 @@ test "a customer's parts may owe more in all than any one plan could charge" {
 }
 
 test "names and numbers at the limits of the quick way are written in full" {
-  (current, proposed) = (flat_rate(each("1", "0.01"))["p"], flat_rate(each("1", "0.01"))["p"])
+  (current, proposed) =
+    (flat_rate(each("1", "0.01")).plans["p"], flat_rate(each("1", "0.01")).plans["p"])
   for size in 28..68 {
     name = "n".repeat(size)
     sizes = [42_949_672, 42_949_673, 99_999_999, 100_000_000]
     rows = sizes.map(units => "c{units},p,{units},30")
     expect_plain_comparison(
       samples.usage_file(rows + ["{name},p,1,30", "c,{name},1,30"]),
-      Map.of_pairs([("p", current), (name, current)]),
-      Map.of_pairs([("p", proposed), (name, proposed)]),
+      samples.price_list([("p", current), (name, current)]),
+      samples.price_list([("p", proposed), (name, proposed)]),
     )
   }
 }

@@ -101,14 +101,14 @@ pub type Biller {
   claim every name, billed in @plans { billed.is_for(name, @price_list, @month_days) }
 
 spec fn BilledPlan.is_for(self, name: Str, price_list: PriceList, month_days: MonthDays) -> Bool {
-  @name == name and price_list.get(name) == @tariff.plan and @tariff.month_days == month_days
+  @name == name and price_list.plans.get(name) == @tariff.plan and @tariff.month_days == month_days
 }
 
 pub fn Biller.new(price_list: PriceList, month_days: MonthDays) -> Biller {
   claim identical(result.price_list, price_list) and result.month_days == month_days
 
   var plans = Map<Text, BilledPlan>(), tiers = List<TierText>()
-  for name, plan in price_list {
+  for name, plan in price_list.plans {
     invariant every tier in tiers { tier.fits(wide) }
     invariant every _, billed in plans { billed.has_texts_in(tiers) }
     invariant every key, billed in plans { billed.is_for(key, price_list, month_days) }
@@ -200,7 +200,7 @@ pub fn Biller.write_bills(
   edit page: Page,
 ) {
   proved require groups.holds(batch), page.size == 0
-  claim every row in batch.rows { @price_list.has(batch.plan_of(row)) }
+  claim every row in batch.rows { @price_list.plans.has(batch.plan_of(row)) }
   claim page.holds(layout.bills(batch, batch.rows.size, @price_list, @month_days))
 
   @charge(batch, groups, edit blocks)

@@ -17,7 +17,7 @@ fn plain_bills(batch: Batch, price_list: PriceList) -> List<u8> {
         (item, price) = match line.item {
           :allowance => (Text("allowance"), Text("0.00"))
           :tier(index) =>
-            ("tier {index + 1}", cells.price_cell(price_list[part.plan].tiers[index].price))
+            ("tier {index + 1}", cells.price_cell(price_list.plans[part.plan].tiers[index].price))
           :minimum => ("minimum", "")
           :cap => ("cap", "")
         }
@@ -63,8 +63,8 @@ test "names and numbers at the limits of the quick way are written in full" {
   for size in 1..70 {
     name = "n".repeat(size)
     rows = ["{name},p,0,30", "c,p,100000000,30", "{name},p,99999999,1", "c,{name},6000,30"]
-    expect_plain_bills(samples.usage_file(rows), Map.of_pairs([("p", plan), (name, plan)]))
-    expect_plain_bills(samples.usage_file(rows[..3]), Map.of_pairs([("p", plan)]))
+    expect_plain_bills(samples.usage_file(rows), samples.price_list([("p", plan), (name, plan)]))
+    expect_plain_bills(samples.usage_file(rows[..3]), samples.price_list([("p", plan)]))
   }
 
   // At a dollar a unit, this crosses 2^32 cents.
@@ -72,7 +72,7 @@ test "names and numbers at the limits of the quick way are written in full" {
   rows: List<Text> = ["a,p,42949772,30", "b,p,42949773,30"]
   expect_plain_bills(
     samples.usage_file(rows),
-    Map.of_pairs([("p", Plan { ..costly, cap: each(none, 10) })]),
+    samples.price_list([("p", Plan { ..costly, cap: each(none, 10) })]),
   )
 }
 
@@ -85,5 +85,5 @@ test "a bill may have hundreds of lines" {
 
   plan = Plan { ..samples.three_tiers(:graduated), tiers }
   rows = List.filled_by(9, i => "c{i},p,{i * 53},30")
-  expect_plain_bills(samples.usage_file(rows), Map.of_pairs([("p", plan)]))
+  expect_plain_bills(samples.usage_file(rows), samples.price_list([("p", plan)]))
 }

@@ -73,7 +73,7 @@ pub spec fn bill_for(
   month_days: MonthDays,
 ) -> List<u8> {
   opaque
-  plan = price_list.get(batch.plan_of(row)) else return []
+  plan = price_list.plans.get(batch.plan_of(row)) else return []
   bill_rows(batch.name_of(row), batch.plan_of(row), plan, month_days, row.usage())
 }
 
@@ -97,7 +97,7 @@ pub spec fn part_rows(
   if count == 0 { return [] }
   (part, portion) = (change.parts[count - 1], change.portion(count - 1))
   plan_name = batch.plan_name(part.plan)
-  plan = price_list.get(plan_name) else return []
+  plan = price_list.plans.get(plan_name) else return []
   lines = rules.lines(rules.part_plan(plan, portion), month_days, part.usage)
   part_rows(batch, customer, change, count - 1, price_list, month_days)
     + days_row(customer, plan_name, portion)
@@ -116,7 +116,7 @@ pub spec fn parts_total(
 
   if count == 0 { return 0 }
   (part, portion) = (change.parts[count - 1], change.portion(count - 1))
-  plan = price_list.get(batch.plan_name(part.plan)) else return 0
+  plan = price_list.plans.get(batch.plan_name(part.plan)) else return 0
   parts_total(batch, change, count - 1, price_list, month_days)
     + rules.total(rules.part_plan(plan, portion), month_days, part.usage)
 }
@@ -165,7 +165,7 @@ pub spec fn total_for(
     return parts_total(batch, change, change.parts.size, price_list, month_days)
   }
 
-  plan = price_list.get(batch.plan_of(row)) else return 0
+  plan = price_list.plans.get(batch.plan_of(row)) else return 0
   rules.total(plan, month_days, row.usage())
 }
 

@@ -26,7 +26,7 @@ fn good_rows(count: Int) -> List<Text> { List.filled_by(count, i => "c{i},p,0,30
 fn usage_ending_with(last_row: Str) -> Pieces { in_pieces(good_rows(40) + [Text(last_row)]) }
 
 fn save_bills(file: Pieces) -> Tally {
-  report = Report.bills(Biller(Map.of_pairs([("p", samples.three_tiers(:volume))]), 30))
+  report = Report.bills(Biller(samples.price_list([("p", samples.three_tiers(:volume))]), 30))
   draft.save("bills.csv", "bills.csv", out => write(report, file, out))
 }
 
@@ -117,8 +117,12 @@ test "one pass saves what holding the usage would, for customers who change plan
 }
 
 test "a customer who's in two pieces isn't billed twice" {
-  report =
-    Report.bills(Biller(Map.of(["p", "q"], name => (Text(name), samples.three_tiers(:volume))), 30))
+  report = Report.bills(
+    Biller(
+      samples.price_list(["p", "q"].map(name => (Text(name), samples.three_tiers(:volume)))),
+      30,
+    )
+  )
   file = in_pieces(["a,p,1,1", "\n".repeat(100), "a,q,1,1"])
   expect draft.save(
     "bills.csv",

@@ -35,7 +35,8 @@ pub type Tiers = List<Tier>
 pub data Plan { allowance: Units, minimum: Cents, cap: Cents?, pricing: Pricing, tiers: Tiers }
   where minimum <= (cap else minimum)
 
-pub type PriceList = Map<Text, Plan>
+// A `waive_under` of 0 waives nothing.
+pub data PriceList { plans: Map<Text, Plan>, waive_under: Cents = 0 }
 
 // Finds what has been worked out for a plan of the price list.
 pub fn listed<T>(by_plan: Map<Text, T>, name: Str) -> read T {
@@ -71,7 +72,7 @@ data WrittenPlan {
   tiers: List<WrittenTier>,
 }
 
-data WrittenList { plans: Map<Text, WrittenPlan> }
+data WrittenList { plans: Map<Text, WrittenPlan>, waive_under: WrittenAmount? }
 WrittenList is Json
 
 // Reads strictly, so that a misspelled "cap" is an error and not a plan with no cap.
@@ -81,12 +82,12 @@ pub fn read(source: [u8]) -> PriceList {
     fail UnreadablePlan { name, error }
   }
 
-  var plans = PriceList()
+  var plans = Map<Text, Plan>()
   for name, written in list.plans {
     plans[name] = check_plan(written) catch flaw { fail BadPlan { name, flaw } }
   }
 
-  plans
+  PriceList { plans, waive_under: list.waive_under?.units else 0 }
 }
 
 // Finds the plan that the decoder stopped in. The error's path won't do, since it shortens a long

@@ -1,7 +1,7 @@
 import sim
 
 fn read_plan(fields: Str) -> Plan {
-  read(`{"plans": {"p": {"pricing": "volume", ` + fields + `}}}`).get("p") else panic("it's there")
+  read(`{"plans": {"p": {"pricing": "volume", ` + fields + `}}}`).plans["p"]
 }
 
 test "a plan is read exactly" {
@@ -141,4 +141,45 @@ test "no plan is blamed for text that isn't JSON, or for a mistake outside the p
   )
 
   expect read(source) fails json.Error { .. }
+}
+
+// The field may come before the plans or after them.
+fn list_waiving(amount: Str) -> Text {
+  (plans, field) = ("\"plans\": \{\"p\": {good_plan}}", "\"waive_under\": {amount}")
+  each("\{{field}, {plans}}", "\{{plans}, {field}}")
+}
+
+test "waive_under is read as a cap is, and is 0 if it's left out" {
+  (amount, cents) = each(
+    ("0.50", 50),
+    ("0.5", 50),
+    ("3", 300),
+    ("0", 0),
+    ("null", 0),
+    ("10000000000000000", max_cents),
+  )
+
+  expect read(list_waiving(amount)).waive_under == cents
+  expect read(list_of([("p", good_plan)])).waive_under == 0
+}
+
+test "a bad waive_under is named, and no plan is blamed for it" {
+  amount = each(
+    "0.505",
+    "-0.50",
+    "10000000000000000.01",
+    "1e99",
+    "true",
+    `"half"`,
+    `["p"]`,
+    `{"p": 1}`,
+    `1, "waive_under": 2`,
+  )
+
+  _ = read(list_waiving(amount)) catch json.Error(error) {
+    expect "{error}".contains("waive_under")
+    return
+  }
+
+  panic("the list has a mistake")
 }

@@ -10,7 +10,7 @@ pub proof fn minimum_is_not_doubled(
   largest: Cents,
 ) {
   require every part in change.parts {
-    price_list.get(batch.plan_name(part.plan)) is some(plan)
+    price_list.plans.get(batch.plan_name(part.plan)) is some(plan)
       and plan.minimum <= largest
       and part.usage.units * month_days <= plan.allowance * part.usage.days
   }
@@ -29,7 +29,7 @@ pub proof fn cap_is_not_doubled(
   largest: Cents,
 ) {
   require every part in change.parts {
-    price_list.get(batch.plan_name(part.plan)) is some(plan)
+    price_list.plans.get(batch.plan_name(part.plan)) is some(plan)
       and plan.cap is some(cap)
       and cap <= largest
   }
@@ -55,7 +55,7 @@ proof fn portions_add_up(
 ) {
   require count <= change.parts.size
   require every part in change.parts {
-    price_list.get(batch.plan_name(part.plan)) is some(plan)
+    price_list.plans.get(batch.plan_name(part.plan)) is some(plan)
       and is_limited(plan, month_days, part.usage, limit)
   }
 
@@ -66,7 +66,7 @@ proof fn portions_add_up(
     portions_add_up(batch, change, count - 1, price_list, month_days, limit)
     part = change.parts[count - 1]
     part_is_limited(
-      price_list[batch.plan_name(part.plan)],
+      price_list.plans[batch.plan_name(part.plan)],
       change.portion(count - 1),
       month_days,
       part.usage,

@@ -104,7 +104,7 @@ pub fn usage_file(rows: [Text]) -> Text { "customer,plan,units,days\n{rows.join(
 
 // Has every plan that `any_usage_file` uses. Half of them are like real ones, with small numbers.
 pub fn any_price_list() -> PriceList {
-  Map.of(plan_names, name => {
+  plans = Map.of(plan_names, name => {
     minimum = any_number(1000)
     small = Plan {
       ..three_tiers(sim.one_of(Pricing.all)),
@@ -114,7 +114,11 @@ pub fn any_price_list() -> PriceList {
 
     (name, if Sim.below(2) == 0 { small } else { any_plan() })
   })
+
+  PriceList { plans }
 }
+
+pub fn price_list(plans: [(Text, Plan)]) -> PriceList { PriceList { plans: Map.of_pairs(plans) } }
 
 pub fn dollars(cents: Int) -> Text {
   "{if cents < 0 { "-" } else { "" }}{cents.abs() / 100}.{(cents.abs() % 100).zero_pad(2)}"
@@ -153,9 +157,9 @@ pub fn plain_parts(batch: Batch, index: Size, price_list: PriceList) -> List<Pla
     name = batch.plans.key_at(part.plan)
     portion = Portion { days: part.usage.days, active_days: parts.sum(one => one.usage.days) }
     plan = if parts.size > 1 {
-      plain.part_plan(price_list[name], portion)
+      plain.part_plan(price_list.plans[name], portion)
     } else {
-      copy price_list[name]
+      copy price_list.plans[name]
     }
 
     PlainPart { plan: name, portion, bill: plain.bill_for(plan, 30, part.usage) }

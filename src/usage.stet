@@ -128,15 +128,18 @@ pub data UnlistedPlan { line: Int, name: Text }
 // Fails at the first row whose plan isn't in the price list.
 pub fn check_plans(batches: [PackedBatch], price_list: PriceList) {
   claim succeeds == every packed in batches {
-    every name in packed.plans { price_list.has(name) }
+    every name in packed.plans { price_list.plans.has(name) }
   }
 
-  packed = batches.first_where(one => one.plans.any(name => not price_list.has(name))) else return
+  packed =
+    batches.first_where(one => one.plans.any(name => not price_list.plans.has(name))) else return
   batch = packed.unpacked()
   for row in 0..batch.rows.size {
     for part, plan in batch.plans_of(row) {
       name = batch.plans.key_at(plan)
-      if not price_list.has(name) { fail UnlistedPlan { line: batch.line_of(row, part), name } }
+      if not price_list.plans.has(name) {
+        fail UnlistedPlan { line: batch.line_of(row, part), name }
+      }
     }
   }
 

@@ -8,8 +8,8 @@ spec fn ComparedPlan.is_for(
   proposed: PriceList,
   month_days: MonthDays,
 ) -> Bool {
-  current.get(name) == @current.plan
-    and proposed.get(name) == @proposed.plan
+  current.plans.get(name) == @current.plan
+    and proposed.plans.get(name) == @proposed.plan
     and @current.month_days == month_days
     and @proposed.month_days == month_days
     and @cell.bytes == layout.plan_cell(name)
