@@ -13,11 +13,12 @@ fn Biller.add_changed_bill(
   claim out == old out + layout.changed_bill(batch, row, change, @price_list, @month_days)
 
   customer = batch.customer(row)
-  var units = 0, cents = 0
+  var units = 0, cents = 0, minimum = 0
   for index, part in change.parts {
     invariant out
       == old out + layout.part_rows(batch, customer, change, index, @price_list, @month_days)
     invariant cents == layout.parts_total(batch, change, index, @price_list, @month_days)
+    invariant minimum == layout.parts_minimum(batch, change, index, @price_list)
 
     plan = prices.listed(@plans, batch.plans.key_at(part.plan))
     plan.tariff.charge_part(part.usage, change.portion(index), edit charges)
@@ -28,11 +29,12 @@ fn Biller.add_changed_bill(
 
     units += charges.lines.sum(line => line.units)
     cents += charges.total
+    minimum += plan.tariff.part_minimum(change.portion(index))
   }
 
   if units != row.units { panic("a bill's lines don't count each unit once") }
   last_plan = prices.listed(@plans, batch.plans.key_at(row.plan))
-  add_row(edit out, customer, last_plan.frames.total, units, cents)
+  last_plan.add_closing(edit out, customer, units, cents, last_plan.tariff.waived(cents, minimum))
 }
 
 fn BilledPlan.add_part(self, edit out: List<u8>, customer: [u8], portion: Portion, lines: [Line]) {

@@ -8,7 +8,7 @@ part part_charges
 import ./bill { Bill, Days, Item, Line, MonthDays, Portion, Usage }
 import ./lane_math { DailyAllowance, Millionths, Shrinker, SplitPrice, WholeCents }
 import ./plain
-import ./prices { Cents, Plan, Pricing, Tier, Units, max_cents, max_units }
+import ./prices { Cents, Plan, Pricing, Tier, Total, Units, max_cents, max_units }
 import ./rules
 
 pub const lanes = 8
@@ -65,6 +65,7 @@ spec fn Step.is_for(self, plan: Plan, index: Size) -> Bool {
 pub type Tariff {
   pub readonly plan: Plan,
   pub readonly month_days: MonthDays,
+  pub readonly waive_under: Cents,  // its price list's
   pub readonly full_tiers: List<Line>,
   allowance: DailyAllowance,
   steps: List<Step>,
@@ -80,9 +81,10 @@ pub type Tariff {
     @full_tiers.first_items(index) == lines_below(@plan, index)
   }
 
-pub fn Tariff.new(plan: Plan, month_days: MonthDays) -> Tariff {
+pub fn Tariff.new(plan: Plan, month_days: MonthDays, waive_under: Cents) -> Tariff {
   require every tier in plan.tiers { tier.above < tier.up_to }
   claim result.plan == plan and result.month_days == month_days
+  claim result.waive_under == waive_under
 
   var steps = List<Step>(), full_tiers = List<Line>(), lower_units = 0, lower_cents = 0
   for index, tier in plan.tiers {
@@ -110,6 +112,7 @@ pub fn Tariff.new(plan: Plan, month_days: MonthDays) -> Tariff {
   Tariff {
     plan,
     month_days,
+    waive_under,
     full_tiers,
     allowance: DailyAllowance(plan.allowance, month_days),
     steps,
@@ -296,6 +299,14 @@ proof fn lower_lines_are_shared(plan: Plan, billable: Units, index: Size) {
   if index > 0 { lower_lines_are_shared(plan, billable, index - 1) }
 }
 
+// What's written off a whole bill, whose plan or parts have this minimum in all.
+pub inline fn Tariff.waived(self, charged: Total, minimum: Total) -> Total {
+  claim result == rules.waived(charged, minimum, @waive_under)
+
+  limit = if minimum == 0 { @waive_under } else { 0 }
+  if charged < limit { charged } else { 0 }
+}
+
 // Passes on the lines of one customer's bill, in order. A line with nothing on it is left out.
 pub inline fn Tariff.each_line(self, block: Block, k: Lane, add: fn(Line)) {
   if block.free[k] > 0 {
@@ -313,7 +324,8 @@ pub inline fn Tariff.each_line(self, block: Block, k: Lane, add: fn(Line)) {
   }
 }
 
-// Takes the three steps above as the command does, so that one claim covers them all.
+// Makes a tariff, charges it and lists the lines as the command does, so that one claim covers all
+// three.
 fn bills_for(plan: Plan, month_days: MonthDays, usage: Lanes) -> List<Bill> {
   require usage.days.all(days => days <= month_days)
 
@@ -322,7 +334,7 @@ fn bills_for(plan: Plan, month_days: MonthDays, usage: Lanes) -> List<Bill> {
       == plain.bill_for(plan, month_days, Usage { units: usage.units[k], days: usage.days[k] })
   }
 
-  tariff = Tariff(plan, month_days)
+  tariff = Tariff(plan, month_days, waive_under: 0)
   block = tariff.charge(usage)
   List.filled_by(lanes, k => tariff.bill(block, k))
 }

@@ -67,7 +67,7 @@ test "the largest numbers fit" {
 
 // Tries each of the part's boundaries, as well as these units.
 fn expect_plain_parts(plan: Plan, month_days: MonthDays, portion: Portion, units: Units) {
-  tariff = Tariff(plan, month_days)
+  tariff = Tariff(plan, month_days, waive_under: 0)
   part_plan = plain.part_plan(plan, portion)
   var bill = Bill { lines: [], total: 0 }
   on_edges = around_boundaries(part_plan, month_days, portion.days)

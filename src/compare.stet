@@ -46,8 +46,8 @@ pub fn Proposal.new(current: PriceList, proposed: PriceList, month_days: MonthDa
   for name, current_plan in current.plans {
     proposed_plan = proposed.plans.get(name) else continue
     plans[name] = ComparedPlan {
-      current: Tariff(current_plan, month_days),
-      proposed: Tariff(proposed_plan, month_days),
+      current: Tariff(current_plan, month_days, current.waive_under),
+      proposed: Tariff(proposed_plan, month_days, proposed.waive_under),
       cell: ",{cells.text_cell(name)},",
     }
   }

@@ -13,7 +13,7 @@ import ./numerals {
   has_put, snippet, wide, spell, spell_amounts,
 }
 import ./page { Page }
-import ./prices { Cents, Plan, PriceList, Units }
+import ./prices { Cents, Plan, PriceList, Total, Units }
 import ./rules
 import ./usage { Batch, Row }
 
@@ -29,6 +29,7 @@ data Frames {
   tiers: List<Frame>,
   minimum: Frame,
   cap: Frame,
+  waived: Frame,
   total: Frame,
 }
 
@@ -42,6 +43,8 @@ spec fn Frames.are_for(self, name: [u8], plan: Plan) -> Bool {
     and @allowance.is_for(name, plan, :allowance)
     and @minimum.is_for(name, plan, :minimum)
     and @cap.is_for(name, plan, :cap)
+    and @waived.before.bytes == layout.label(name, "waived")
+    and @waived.after == ",,"
     and @total.before.bytes == layout.label(name, "total")
     and @total.after == ",,"
     and @tiers.size == plan.tiers.size
@@ -60,6 +63,7 @@ fn Frames.new(name: Str, plan: Plan) -> Frames {
     }),
     minimum: Frame(plan_cell, "minimum", ""),
     cap: Frame(plan_cell, "cap", ""),
+    waived: Frame(plan_cell, "waived", ""),
     total: Frame(plan_cell, "total", ""),
   }
 }
@@ -82,8 +86,9 @@ type BilledPlan { name: Text, tariff: Tariff, frames: Frames, first_tier_text: S
 
 // The rows for the charges in one lane.
 spec fn BilledPlan.rows(self, customer: [u8], used: Units, block: Block, k: Lane) -> List<u8> {
+  waived = @tariff.waived(block.total[k], @tariff.plan.minimum)
   layout.line_rows(customer, @name, @tariff.plan, @tariff.lines(block, k))
-    + layout.total_row(customer, @name, used, block.total[k])
+    + layout.closing_rows(customer, @name, used, block.total[k], waived)
 }
 
 // A price list that's ready to bill with.
@@ -101,7 +106,10 @@ pub type Biller {
   claim every name, billed in @plans { billed.is_for(name, @price_list, @month_days) }
 
 spec fn BilledPlan.is_for(self, name: Str, price_list: PriceList, month_days: MonthDays) -> Bool {
-  @name == name and price_list.plans.get(name) == @tariff.plan and @tariff.month_days == month_days
+  @name == name
+    and price_list.plans.get(name) == @tariff.plan
+    and @tariff.month_days == month_days
+    and @tariff.waive_under == price_list.waive_under
 }
 
 pub fn Biller.new(price_list: PriceList, month_days: MonthDays) -> Biller {
@@ -113,7 +121,8 @@ pub fn Biller.new(price_list: PriceList, month_days: MonthDays) -> Biller {
     invariant every _, billed in plans { billed.has_texts_in(tiers) }
     invariant every key, billed in plans { billed.is_for(key, price_list, month_days) }
 
-    var billed = BilledPlan { name, tariff: Tariff(plan, month_days), frames: Frames(name, plan) }
+    tariff = Tariff(plan, month_days, price_list.waive_under)
+    var billed = BilledPlan { name, tariff, frames: Frames(name, plan) }
     if billed.tier_texts() is some(texts) {
       billed.first_tier_text = tiers.size
       tiers.extend(texts)
@@ -141,6 +150,7 @@ spec fn BilledPlan.has_billed(self, used: Usage, block: SpelledBlock, k: Lane) -
       @first_tier_text is some(first)
         and block.tier_text[k] == first + block.charges.tier[k]
         and block.is_spelled(k, used.units)
+        and @tariff.waived(block.charges.total[k], @tariff.plan.minimum) == 0
     }
 }
 
@@ -167,7 +177,7 @@ simd fn BilledPlan.charge(self, usage: [Lanes], edit blocks: List<SpelledBlock>)
   for index, vector in usage {
     invariant blocks.size == old blocks.size + index and (old blocks).is_prefix_of(blocks)
 
-    blocks.push(spell_block(vector, @tariff.charge(vector), @first_tier_text))
+    blocks.push(spell_block(@tariff, vector, @tariff.charge(vector), @first_tier_text))
   }
 }
 
@@ -265,7 +275,21 @@ fn BilledPlan.add_bill(
   prove done == @tariff.lines(block, k)
   if cents != block.total[k] { panic("a bill's lines don't add up to its total") }
   if units != used { panic("a bill's lines don't count each unit once") }
-  add_row(edit out, customer, @frames.total, units, cents)
+  @add_closing(edit out, customer, units, cents, @tariff.waived(cents, @tariff.plan.minimum))
+}
+
+fn BilledPlan.add_closing(
+  self,
+  edit out: List<u8>,
+  customer: [u8],
+  units: Units,
+  charged: Total,
+  waived: Total,
+) {
+  claim out == old out + layout.closing_rows(customer, @name, units, charged, waived)
+
+  if waived > 0 { add_row(edit out, customer, @frames.waived, 0, -waived) }
+  add_row(edit out, customer, @frames.total, units, charged - waived)
 }
 
 fn add_row(edit out: List<u8>, customer: [u8], frame: Frame, units: Units, cents: Int) {

@@ -26,7 +26,9 @@ fn plain_bills(batch: Batch, price_list: PriceList) -> List<u8> {
       }
     }
 
-    total = parts.sum(part => part.bill.total)
+    waived = samples.plain_waived(parts, price_list)
+    if waived > 0 { out.extend("{start},waived,0,,{samples.dollars(-waived)}\n") }
+    total = parts.sum(part => part.bill.total) - waived
     out.extend("{start},total,{row.units},,{samples.dollars(total)}\n")
   }
 
@@ -54,6 +56,13 @@ test "generated bills are the plain version's, byte for byte" (rows: u8) {
 test "generated bills with changes of plan are the plain version's, byte for byte" (count: u8) {
   file = samples.usage_file(samples.any_parts(count % 64))
   price_list = samples.any_price_list()
+  trace((file, price_list))
+  expect_plain_bills(file, price_list)
+}
+
+test "generated bills are waived as the plain version's are" (count: u8) {
+  file = samples.usage_file(samples.any_parts(count % 64, most_parts: 3))
+  price_list = samples.any_waiving_list()
   trace((file, price_list))
   expect_plain_bills(file, price_list)
 }

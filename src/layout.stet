@@ -55,15 +55,32 @@ pub spec fn total_row(customer: [u8], plan_name: [u8], units: Units, cents: Int)
   customer + row_end(label(plan_name, "total"), units, ",,", cents)
 }
 
+// The end of a bill whose other lines come to `charged`.
+pub spec fn closing_rows(
+  customer: [u8],
+  plan_name: [u8],
+  units: Units,
+  charged: Int,
+  waived: Int,
+) -> List<u8> {
+  if waived == 0 { return total_row(customer, plan_name, units, charged) }
+  customer
+    + row_end(label(plan_name, "waived"), 0, ",,", -waived)
+    + total_row(customer, plan_name, units, charged - waived)
+}
+
 pub spec fn bill_rows(
   customer: [u8],
   plan_name: [u8],
   plan: Plan,
   month_days: MonthDays,
   used: Usage,
+  waive_under: Cents,
 ) -> List<u8> {
+  charged = rules.total(plan, month_days, used)
+  waived = rules.waived(charged, plan.minimum, waive_under)
   line_rows(customer, plan_name, plan, rules.lines(plan, month_days, used))
-    + total_row(customer, plan_name, used.units, rules.total(plan, month_days, used))
+    + closing_rows(customer, plan_name, used.units, charged, waived)
 }
 
 pub spec fn bill_for(
@@ -74,7 +91,14 @@ pub spec fn bill_for(
 ) -> List<u8> {
   opaque
   plan = price_list.plans.get(batch.plan_of(row)) else return []
-  bill_rows(batch.name_of(row), batch.plan_of(row), plan, month_days, row.usage())
+  bill_rows(
+    batch.name_of(row),
+    batch.plan_of(row),
+    plan,
+    month_days,
+    row.usage(),
+    price_list.waive_under,
+  )
 }
 
 // The row that opens one part of a bill.
@@ -104,7 +128,7 @@ pub spec fn part_rows(
     + line_rows(customer, plan_name, plan, lines)
 }
 
-// What a customer owes for their first `count` parts.
+// What a customer is charged for their first `count` parts, before any waiving.
 pub spec fn parts_total(
   batch: Batch,
   change: Change,
@@ -121,6 +145,30 @@ pub spec fn parts_total(
     + rules.total(rules.part_plan(plan, portion), month_days, part.usage)
 }
 
+// The sum of the minimums of a customer's first `count` parts.
+pub spec fn parts_minimum(batch: Batch, change: Change, count: Size, price_list: PriceList) -> Int {
+  require count <= change.parts.size
+
+  if count == 0 { return 0 }
+  plan = price_list.plans.get(batch.plan_name(change.parts[count - 1].plan)) else return 0
+  parts_minimum(batch, change, count - 1, price_list)
+    + rules.part_plan(plan, change.portion(count - 1)).minimum
+}
+
+// It's the whole bill that's waived, and never one part.
+pub spec fn parts_waived(
+  batch: Batch,
+  change: Change,
+  price_list: PriceList,
+  month_days: MonthDays,
+) -> Int {
+  rules.waived(
+    parts_total(batch, change, change.parts.size, price_list, month_days),
+    parts_minimum(batch, change, change.parts.size, price_list),
+    price_list.waive_under,
+  )
+}
+
 // The row has the customer's last plan, and all of their units.
 pub spec fn changed_bill(
   batch: Batch,
@@ -130,9 +178,10 @@ pub spec fn changed_bill(
   month_days: MonthDays,
 ) -> List<u8> {
   opaque
-  total = parts_total(batch, change, change.parts.size, price_list, month_days)
+  charged = parts_total(batch, change, change.parts.size, price_list, month_days)
+  waived = parts_waived(batch, change, price_list, month_days)
   part_rows(batch, batch.name_of(row), change, change.parts.size, price_list, month_days)
-    + total_row(batch.name_of(row), batch.plan_of(row), row.units, total)
+    + closing_rows(batch.name_of(row), batch.plan_of(row), row.units, charged, waived)
 }
 
 // One bill for each of the batch's first `count` rows, in order.

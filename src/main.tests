@@ -323,15 +323,21 @@ const four_plans = """
   }}
   """
 
+const four_proposed =
+  four_plans.replace(`"minimum": 5.00`, `"minimum": 8.00`).replace("6000", "9000")
+
 // The command must give this result when it prints, and save the same.
-fn expect_output(rows: Str, command: Str, result: CommandResult) {
+fn expect_output(
+  rows: Str,
+  command: Str,
+  result: CommandResult,
+  current: Str = four_plans,
+  proposed: Str = four_proposed,
+) {
   with_example(() => {
     write_file("usage.csv", "customer,plan,units,days\n{rows}")
-    write_file("current.json", four_plans)
-    write_file(
-      "proposed.json",
-      four_plans.replace(`"minimum": 5.00`, `"minimum": 8.00`).replace("6000", "9000"),
-    )
+    write_file("current.json", current)
+    write_file("proposed.json", proposed)
     expect run_command(command) == result
     expect run_command("{command} -o out.csv") == CommandResult { ..result, stdout: "" }
     expect read_file("out.csv") == result.stdout
@@ -494,6 +500,159 @@ test "both lists must have a plan that a customer has left" {
     write_file(list, example_prices.replace("bulk", "wholesale"))
     expect run_command("{compare_example}{out}")
       == refusal(1, "usage.csv: line 2: plan \"bulk\" isn't in {list}")
+
+    expect read_file("out.csv") is none
+  })
+}
+
+const small_plans = """
+  "plans": \{
+    "payg": \{"allowance": 100, "pricing": "graduated",
+      "tiers": [\{"up_to": 1000, "price": 0.01}, \{"price": 0.005}]},
+    "bulk": \{"pricing": "volume", "tiers": [\{"up_to": 100000, "price": 0.004}, \{"price": 0.003}]},
+    "trial": \{"cap": 0.40, "pricing": "graduated", "tiers": [\{"price": 0.01}]},
+    "tiny": \{"minimum": 0.20, "pricing": "graduated", "tiers": [\{"price": 0.01}]},
+    "starter": \{"allowance": 1000, "minimum": 5.00, "cap": 200.00, "pricing": "graduated",
+      "tiers": [\{"up_to": 10000, "price": 0.01}, \{"price": 0.0025}]}
+  }
+  """
+
+fn waiving(amount: Str) -> Text { "\{\"waive_under\": {amount}, {small_plans}}" }
+
+fn expect_waived_bills(rows: Str, bills: Str) {
+  expect_output(rows, bill_example, CommandResult { stdout: bills }, current: waiving("0.50"))
+}
+
+test "a bill of more than nothing and less than waive_under is written off" {
+  rows = """
+    hal,payg,130,30
+    ivy,payg,150,30
+    jo,payg,99,15
+    kit,payg,100,30
+    ada,starter,12500,30
+
+    """
+
+  bills = """
+    customer,plan,item,units,unit_price,amount
+    hal,payg,allowance,100,0.00,0.00
+    hal,payg,tier 1,30,0.01,0.30
+    hal,payg,waived,0,,-0.30
+    hal,payg,total,130,,0.00
+    ivy,payg,allowance,100,0.00,0.00
+    ivy,payg,tier 1,50,0.01,0.50
+    ivy,payg,total,150,,0.50
+    jo,payg,allowance,50,0.00,0.00
+    jo,payg,tier 1,49,0.01,0.49
+    jo,payg,waived,0,,-0.49
+    jo,payg,total,99,,0.00
+    kit,payg,allowance,100,0.00,0.00
+    kit,payg,total,100,,0.00
+    ada,starter,allowance,1000,0.00,0.00
+    ada,starter,tier 1,10000,0.01,100.00
+    ada,starter,tier 2,1500,0.0025,3.75
+    ada,starter,total,12500,,103.75
+
+    """
+
+  expect_waived_bills(rows, bills)
+}
+
+test "it's the total after rounding and the cap that's waived" {
+  bills = """
+    customer,plan,item,units,unit_price,amount
+    lou,bulk,tier 1,123,0.004,0.49
+    lou,bulk,waived,0,,-0.49
+    lou,bulk,total,123,,0.00
+    max,bulk,tier 1,124,0.004,0.50
+    max,bulk,total,124,,0.50
+    ned,bulk,tier 1,1,0.004,0.00
+    ned,bulk,total,1,,0.00
+    oz,trial,tier 1,500,0.01,5.00
+    oz,trial,cap,0,,-4.60
+    oz,trial,waived,0,,-0.40
+    oz,trial,total,500,,0.00
+
+    """
+
+  expect_waived_bills("lou,bulk,123,30\nmax,bulk,124,30\nned,bulk,1,30\noz,trial,500,30\n", bills)
+}
+
+test "it's the whole bill that's waived, and never one part" {
+  rows = """
+    "Dee, Inc.",payg,70,15
+    "Dee, Inc.",bulk,50,15
+    eve,bulk,75,15
+    eve,payg,80,15
+
+    """
+
+  bills = """
+    customer,plan,item,units,unit_price,amount
+    "Dee, Inc.",payg,15 of 30 days,0,,0.00
+    "Dee, Inc.",payg,allowance,50,0.00,0.00
+    "Dee, Inc.",payg,tier 1,20,0.01,0.20
+    "Dee, Inc.",bulk,15 of 30 days,0,,0.00
+    "Dee, Inc.",bulk,tier 1,50,0.004,0.20
+    "Dee, Inc.",bulk,waived,0,,-0.40
+    "Dee, Inc.",bulk,total,120,,0.00
+    eve,bulk,15 of 30 days,0,,0.00
+    eve,bulk,tier 1,75,0.004,0.30
+    eve,payg,15 of 30 days,0,,0.00
+    eve,payg,allowance,50,0.00,0.00
+    eve,payg,tier 1,30,0.01,0.30
+    eve,payg,total,155,,0.60
+
+    """
+
+  expect_waived_bills(rows, bills)
+}
+
+// Each is charged less than 0.50. Only sy has no minimum, since it shrinks to nothing.
+const rows_with_minimums = """
+  pam,tiny,5,30
+  quin,tiny,45,30
+  ro,starter,0,1
+  ro,payg,0,29
+  sy,tiny,3,1
+  sy,payg,0,29
+
+  """
+
+test "waiving leaves nobody paying less than their minimum" {
+  bills = """
+    customer,plan,item,units,unit_price,amount
+    pam,tiny,tier 1,5,0.01,0.05
+    pam,tiny,minimum,0,,0.15
+    pam,tiny,total,5,,0.20
+    quin,tiny,tier 1,45,0.01,0.45
+    quin,tiny,total,45,,0.45
+    ro,starter,1 of 30 days,0,,0.00
+    ro,starter,minimum,0,,0.16
+    ro,payg,29 of 30 days,0,,0.00
+    ro,payg,total,0,,0.16
+    sy,tiny,1 of 30 days,0,,0.00
+    sy,tiny,tier 1,3,0.01,0.03
+    sy,payg,29 of 30 days,0,,0.00
+    sy,payg,waived,0,,-0.03
+    sy,payg,total,3,,0.00
+
+    """
+
+  expect_waived_bills(rows_with_minimums, bills)
+}
+
+test "a bad waive_under gives no rows" {
+  (command, file) = each((bill_example, "current.json"), (compare_example, "proposed.json"))
+  (amount, reason) = each(
+    ("0.505", "must have at most 2 digits after the point"),
+    ("-0.50", "must be 0 to 10000000000000000"),
+  )
+
+  with_example(() => {
+    write_file(file, example_prices.replace(`"plans"`, "\"waive_under\": {amount}, \"plans\""))
+    expect run_command("{command}{each("", " -o out.csv")}")
+      == refusal(1, "{file}: \"waive_under\": {reason}")
 
     expect read_file("out.csv") is none
   })

@@ -46,7 +46,7 @@ pub simd fn Tariff.charge_part(self, usage: Usage, portion: Portion, edit bill: 
   }
 
   prove subtotal == rules.subtotal(plan, billable)
-  bill.total = max(subtotal, shrink_amount(@plan.minimum, portion))
+  bill.total = max(subtotal, @part_minimum(portion))
   if @plan.cap is some(cap) { bill.total = min(bill.total, shrink_amount(cap, portion)) }
   prove bill.total == rules.total(plan, @month_days, usage)
   adjustment = bill.total - subtotal
@@ -54,6 +54,12 @@ pub simd fn Tariff.charge_part(self, usage: Usage, portion: Portion, edit bill: 
     item: Item = if adjustment > 0 { :minimum } else { :cap }
     bill.lines.push(Line { item, units: 0, cents: adjustment })
   }
+}
+
+pub fn Tariff.part_minimum(self, portion: Portion) -> Cents {
+  claim result == rules.part_plan(@plan, portion).minimum
+
+  shrink_amount(@plan.minimum, portion)
 }
 
 inline fn Tariff.charge_tiers(self, first: Size, billable: Units, portion: Portion) -> TierLines {

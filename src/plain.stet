@@ -1,7 +1,7 @@
 // The plain version: one bill at a time, worked out as a person would. The command never runs it.
 // The SIMD code is proved and tested against it, so it must share none of that code's arithmetic.
 import ./bill { Bill, Line, MonthDays, Portion, Usage }
-import ./prices { Cents, Plan, Price, Tier, Units, max_units, millionths_per_cent }
+import ./prices { Cents, Plan, Price, Tier, Total, Units, max_units, millionths_per_cent }
 import ./rules
 
 pub fn bill_for(plan: Plan, month_days: MonthDays, usage: Usage) -> Bill {
@@ -59,6 +59,14 @@ pub fn part_plan(plan: Plan, portion: Portion) -> Plan {
       price: tier.price,
     }),
   }
+}
+
+// What's written off a whole bill. There's a minimum for each plan or part that's on it.
+pub fn waived(charged: Total, minimums: [Cents], waive_under: Cents) -> Total {
+  claim result == rules.waived(charged, minimums.sum(), waive_under)
+
+  if charged >= waive_under or minimums.any(minimum => minimum > 0) { return 0 }
+  charged
 }
 
 fn shrink_boundary(boundary: Units, portion: Portion) -> Units {

@@ -71,3 +71,14 @@ test cents_for {
   5, 5000              => 3
   max_units, max_price => 1_000_000_000_000_000_000
 }
+
+test waived {
+  0, [0], 50         => 0
+  1, [0], 50         => 1
+  49, [0, 0], 50     => 49
+  50, [0], 50        => 0
+  1, [0], 0          => 0
+  30, [30], 50       => 0
+  49, [1], 50        => 0
+  16, [0, 16, 0], 50 => 0
+}

@@ -1,5 +1,6 @@
 // The quick way to write a bill, from text that's prepared for each tier and numbers that are
-// spelled in vectors. It leaves a bill to `add_bill` if a name or a number is too long.
+// spelled in vectors. It leaves a bill to `add_bill` if it's waived, or a name or a number is too
+// long.
 part of itemize
 
 // No line takes more room than this, even with sizes as large as their types allow.
@@ -11,7 +12,7 @@ const price_width = 16
 // The charges of eight customers, and their numbers as text.
 pub data SpelledBlock {
   charges: Block,
-  // A position in the Biller's `tiers`, or -1 if the bill is too long for the quick way.
+  // A position in the Biller's `tiers`, or -1 if the bill is waived or too long for the quick way.
   tier_text: [Int; lanes],
   units: Numerals,
   free: Numerals,
@@ -103,7 +104,12 @@ spec fn SpelledBlock.is_spelled(self, k: Lane, used: Units) -> Bool {
 }
 
 // A number that's too long is spelled as the longest that isn't, and then never used.
-inline fn spell_block(usage: Lanes, charges: Block, first_tier_text: Size?) -> SpelledBlock {
+inline fn spell_block(
+  tariff: Tariff,
+  usage: Lanes,
+  charges: Block,
+  first_tier_text: Size?,
+) -> SpelledBlock {
   proved require every k in 0..lanes { charges.is_within(k, usage.units[k]) }
   claim result.charges == charges
   claim every k in 0..lanes {
@@ -111,6 +117,7 @@ inline fn spell_block(usage: Lanes, charges: Block, first_tier_text: Size?) -> S
       first_tier_text is some(first)
         and result.tier_text[k] == first + charges.tier[k]
         and result.is_spelled(k, usage.units[k])
+        and tariff.waived(charges.total[k], tariff.plan.minimum) == 0
     }
   }
 
@@ -132,12 +139,14 @@ inline fn spell_block(usage: Lanes, charges: Block, first_tier_text: Size?) -> S
           and tier_cents[j] == charges.tier_cents[j]
           and adjustment[j] == (charges.total[j] - charges.subtotal[j]).abs()
           and total[j] == charges.total[j]
+          and tariff.waived(charges.total[j], tariff.plan.minimum) == 0
       }
     }
 
     excess =
       max(usage.units[k] - most_units, max(charges.subtotal[k], charges.total[k]) - max_short_cents)
-    tier_text[k] = if excess > 0 { -1 } else { first + charges.tier[k] }
+    waived = tariff.waived(charges.total[k], tariff.plan.minimum)
+    tier_text[k] = if max(excess, waived) > 0 { -1 } else { first + charges.tier[k] }
     units[k] = min(usage.units[k], max_short_number)
     free[k] = min(charges.free[k], max_short_number)
     tier_units[k] = min(charges.tier_units[k], max_short_number)
@@ -158,8 +167,8 @@ inline fn spell_block(usage: Lanes, charges: Block, first_tier_text: Size?) -> S
   }
 }
 
-// Writes bills from row `first` up to `end`, unless one is too long or may not fit. Returns the row
-// that it stopped at.
+// Writes bills from row `first` up to `end`, unless one is waived, is too long or may not fit.
+// Returns the row that it stopped at.
 simd fn write_quick_bills<width>(
   biller: Biller,
   batch: Batch,

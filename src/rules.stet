@@ -60,6 +60,7 @@ pub spec fn subtotal(plan: Plan, billable: Units) -> Int {
   tier_lines(plan, billable, plan.tiers.size).sum(line => line.cents)
 }
 
+// What the plan charges, before any waiving.
 pub spec fn total(plan: Plan, month_days: MonthDays, usage: Usage) -> Int {
   owed = max(subtotal(plan, billable_units(plan, month_days, usage)), plan.minimum)
   if plan.cap is some(cap) { min(owed, cap) } else { owed }
@@ -113,6 +114,18 @@ pub spec fn part_plan(plan: Plan, portion: Portion) -> Plan {
     cap: if plan.cap is some(cap) { portion_of(cap, portion) } else { none },
     tiers: plan.tiers.map(tier => part_tier(tier, portion)),
   }
+}
+
+// What's written off a whole bill that comes to `charged`. Nobody may pay less than their minimum
+// (rule 5), so nothing is if they have one. With parts, `minimum` is the sum of the parts' own.
+pub spec fn waived(charged: Int, minimum: Int, waive_under: Cents) -> Int {
+  if 0 < charged < waive_under and minimum == 0 { charged } else { 0 }
+}
+
+// What a customer who was on one plan has to pay, after waiving.
+pub spec fn due(plan: Plan, month_days: MonthDays, usage: Usage, waive_under: Cents) -> Int {
+  charged = total(plan, month_days, usage)
+  charged - waived(charged, plan.minimum, waive_under)
 }
 
 // Rule 1.

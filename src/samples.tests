@@ -3,7 +3,7 @@ import sim
 import ./bill { Bill, MonthDays, Portion, Usage }
 import ./changes { Part }
 import ./plain
-import ./prices { Plan, PriceList, Pricing, Tier, max_cents, max_price, max_units }
+import ./prices { Cents, Plan, PriceList, Pricing, Tier, max_cents, max_price, max_units }
 import ./repeats
 import ./usage { Batch }
 
@@ -118,6 +118,15 @@ pub fn any_price_list() -> PriceList {
   PriceList { plans }
 }
 
+// Few of its plans have a minimum, and those are small enough to shrink to nothing.
+pub fn any_waiving_list() -> PriceList {
+  var list = any_price_list()
+  for _, edit plan in list.plans { plan.minimum = min(plan.minimum, sim.one_of([0, 0, 1, 20])) }
+
+  list.waive_under = sim.one_of([50, any_number(1_000_000), any_number(max_cents)])
+  list
+}
+
 pub fn price_list(plans: [(Text, Plan)]) -> PriceList { PriceList { plans: Map.of_pairs(plans) } }
 
 pub fn dollars(cents: Int) -> Text {
@@ -143,7 +152,7 @@ pub fn joined_batches(file: [u8], batch_bytes: Int = 1000) -> List<Batch> {
   batches
 }
 
-pub data PlainPart { plan: Text, portion: Portion, bill: Bill }
+pub data PlainPart { plan: Text, portion: Portion, minimum: Cents, bill: Bill }
 
 // The plain version's charges for each plan that a customer was on, in a month of 30 days.
 pub fn plain_parts(batch: Batch, index: Size, price_list: PriceList) -> List<PlainPart> {
@@ -162,8 +171,14 @@ pub fn plain_parts(batch: Batch, index: Size, price_list: PriceList) -> List<Pla
       copy price_list.plans[name]
     }
 
-    PlainPart { plan: name, portion, bill: plain.bill_for(plan, 30, part.usage) }
+    bill = plain.bill_for(plan, 30, part.usage)
+    PlainPart { plan: name, portion, minimum: plan.minimum, bill }
   })
+}
+
+pub fn plain_waived(parts: [PlainPart], price_list: PriceList) -> Int {
+  charged = parts.sum(part => part.bill.total)
+  plain.waived(charged, parts.map(part => part.minimum), price_list.waive_under)
 }
 
 // Whether no batch starts with the customer that an earlier one ended with.
