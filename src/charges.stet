@@ -307,6 +307,18 @@ pub inline fn Tariff.waived(self, charged: Total, minimum: Total) -> Total {
   if charged < limit { charged } else { 0 }
 }
 
+// What each of eight customers has to pay, after waiving. Call this from a `simd fn`.
+pub inline fn Tariff.due(self, usage: Lanes) -> [Cents; lanes] {
+  claim every k in 0..lanes {
+    result[k] == rules.due(@plan, @month_days, usage.at(k), @waive_under)
+  }
+
+  charged = @charge(usage).total
+  var due: [Cents; lanes] = [0; lanes]
+  for k in 0..lanes { due[k] = charged[k] - @waived(charged[k], @plan.minimum) }
+  due
+}
+
 // Passes on the lines of one customer's bill, in order. A line with nothing on it is left out.
 pub inline fn Tariff.each_line(self, block: Block, k: Lane, add: fn(Line)) {
   if block.free[k] > 0 {

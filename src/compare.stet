@@ -16,7 +16,7 @@ import ./page { Page }
 import ./prices { Cents, PriceList, Total, Units }
 import ./rules
 import ./tally { Tally }
-import ./usage { Batch }
+import ./usage { Batch, Row }
 
 pub const header = "customer,plan,units,current,proposed,change,outcome\n"
 
@@ -99,8 +99,8 @@ simd fn ComparedPlan.charge(self, usage: [Lanes], edit blocks: List<ComparedBloc
 inline fn ComparedPlan.compare(self, vector: Lanes) -> ComparedBlock {
   claim @has_compared_all(vector, result)
 
-  current: [Cents; lanes] = @current.charge(vector).total
-  proposed: [Cents; lanes] = @proposed.charge(vector).total
+  current = @current.due(vector)
+  proposed = @proposed.due(vector)
   var is_short = [false; lanes], units: [ShortNumber; lanes] = [0; lanes]
   var now: [ShortCents; lanes] = [0; lanes], then = copy now, change = copy now
   for k in 0..lanes {
@@ -200,7 +200,8 @@ pub fn Proposal.write_rows(
     row = batch.rows.get(next) else break
     if row.name_size > narrow { is_narrow = false }
     if next_change is some(change) and change.row == next {
-      (scratch.current[next], scratch.proposed[next]) = @totals(batch, change, edit part_charges)
+      (scratch.current[next], scratch.proposed[next]) =
+        @totals(batch, row, change, edit part_charges)
     }
 
     plan = prices.listed(@plans, batch.plans.key_at(row.plan))
@@ -226,19 +227,31 @@ pub fn Proposal.write_rows(
 
 // The current and proposed totals of a customer who changed plans. `charges` is only memory to work
 // in.
-fn Proposal.totals(self, batch: Batch, change: Change, edit charges: Bill) -> (Total, Total) {
-  claim result.0 == layout.parts_total(batch, change, change.parts.size, @current, @month_days)
-  claim result.1 == layout.parts_total(batch, change, change.parts.size, @proposed, @month_days)
+fn Proposal.totals(
+  self,
+  batch: Batch,
+  row: Row,
+  change: Change,
+  edit charges: Bill,
+) -> (Total, Total) {
+  claim result.0 == layout.parts_due(batch, change, @current, @month_days)
+  claim result.1 == layout.parts_due(batch, change, @proposed, @month_days)
 
-  var current = 0, proposed = 0
+  var current = 0, proposed = 0, current_minimum = 0, proposed_minimum = 0
   for index, part in change.parts {
     plan = prices.listed(@plans, batch.plans.key_at(part.plan))
-    plan.current.charge_part(part.usage, change.portion(index), edit charges)
+    portion = change.portion(index)
+    plan.current.charge_part(part.usage, portion, edit charges)
     current += charges.total
-    plan.proposed.charge_part(part.usage, change.portion(index), edit charges)
+    current_minimum += plan.current.part_minimum(portion)
+    plan.proposed.charge_part(part.usage, portion, edit charges)
     proposed += charges.total
+    proposed_minimum += plan.proposed.part_minimum(portion)
   }
 
+  last_plan = prices.listed(@plans, batch.plans.key_at(row.plan))
+  current -= last_plan.current.waived(current, current_minimum)
+  proposed -= last_plan.proposed.waived(proposed, proposed_minimum)
   (current, proposed)
 }
 

@@ -39,14 +39,18 @@ test "a month with no customers has a summary" {
   expect summary_of([], "1", "2")[3] == "Revenue: 0.00 now, 0.00 proposed (+0.00)"
 }
 
+fn plain_total(batch: Batch, index: Size, price_list: PriceList) -> Int {
+  parts = samples.plain_parts(batch, index, price_list)
+  parts.sum(part => part.bill.total) - samples.plain_waived(parts, price_list)
+}
+
 // The plain version's rows and tally, worked out a customer at a time.
 fn plain_comparison(batch: Batch, current: PriceList, proposed: PriceList) -> (Text, Tally) {
   var rows = "", tally = Tally {}
   for index, row in batch.rows {
     customer = batch.customer(row)
     plan = batch.plans.key_at(row.plan)
-    now = samples.plain_parts(batch, index, current).sum(part => part.bill.total)
-    then = samples.plain_parts(batch, index, proposed).sum(part => part.bill.total)
+    (now, then) = (plain_total(batch, index, current), plain_total(batch, index, proposed))
     amounts = [now, then, then - now].map(cents => samples.dollars(cents)).join(",")
     word = if then < now { "gains" } else if then > now { "loses" } else { "same" }
     rows.add("{customer.utf8_lossy()},{cells.text_cell(plan)},{row.units},{amounts},{word}\n")
@@ -91,6 +95,13 @@ test "generated comparisons with changes of plan are the plain version's, byte f
 ) {
   file = samples.usage_file(samples.any_parts(count % 64))
   (current, proposed) = (samples.any_price_list(), samples.any_price_list())
+  trace((file, current, proposed))
+  expect_plain_comparison(file, current, proposed)
+}
+
+test "generated comparisons come after waiving, as the plain version's do" (count: u8) {
+  file = samples.usage_file(samples.any_parts(count % 64, most_parts: 3))
+  (current, proposed) = (samples.any_waiving_list(), samples.any_waiving_list())
   trace((file, current, proposed))
   expect_plain_comparison(file, current, proposed)
 }

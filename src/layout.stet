@@ -169,6 +169,17 @@ pub spec fn parts_waived(
   )
 }
 
+// What a customer who changed plans has to pay, after waiving.
+pub spec fn parts_due(
+  batch: Batch,
+  change: Change,
+  price_list: PriceList,
+  month_days: MonthDays,
+) -> Int {
+  parts_total(batch, change, change.parts.size, price_list, month_days)
+    - parts_waived(batch, change, price_list, month_days)
+}
+
 // The row has the customer's last plan, and all of their units.
 pub spec fn changed_bill(
   batch: Batch,
@@ -211,11 +222,11 @@ pub spec fn total_for(
   opaque
   row = batch.rows.get(index) else return 0
   if batch.changes.at(index) is some(change) {
-    return parts_total(batch, change, change.parts.size, price_list, month_days)
+    return parts_due(batch, change, price_list, month_days)
   }
 
   plan = price_list.plans.get(batch.plan_of(row)) else return 0
-  rules.total(plan, month_days, row.usage())
+  rules.due(plan, month_days, row.usage(), price_list.waive_under)
 }
 
 pub spec fn plan_cell(plan_name: [u8]) -> List<u8> { [','] + cells.quoted(plan_name) + [','] }

@@ -642,6 +642,90 @@ test "waiving leaves nobody paying less than their minimum" {
   expect_waived_bills(rows_with_minimums, bills)
 }
 
+test "a comparison shows what waiving would cost" {
+  rows = """
+    hal,payg,130,30
+    ivy,payg,150,30
+    jo,payg,99,15
+    kit,payg,100,30
+    ada,starter,12500,30
+    "Dee, Inc.",payg,70,15
+    "Dee, Inc.",bulk,50,15
+    eve,bulk,75,15
+    eve,payg,80,15
+
+    """
+
+  stdout = """
+    customer,plan,units,current,proposed,change,outcome
+    hal,payg,130,0.30,0.00,-0.30,gains
+    ivy,payg,150,0.50,0.50,0.00,same
+    jo,payg,99,0.49,0.00,-0.49,gains
+    kit,payg,100,0.00,0.00,0.00,same
+    ada,starter,12500,103.75,103.75,0.00,same
+    "Dee, Inc.",bulk,120,0.40,0.00,-0.40,gains
+    eve,payg,155,0.60,0.60,0.00,same
+
+    """
+
+  stderr = """
+    Gain:    3 customers, paying 1.19 less in all. The most is 0.49, for jo.
+    Lose:    0 customers
+    Same:    4 customers
+    Revenue: 106.04 now, 104.85 proposed (-1.19)
+
+    """
+
+  result = CommandResult { stdout, stderr }
+  expect_output(rows, compare_example, result, waiving("0.00"), waiving("0.50"))
+}
+
+test "each list in a comparison has its own waive_under" {
+  rows = "hal,payg,110,30\nivy,payg,149,30\njo,payg,150,30\nkit,payg,120,30\nlou,bulk,200,30\n"
+  stdout = """
+    customer,plan,units,current,proposed,change,outcome
+    hal,payg,110,0.00,0.00,0.00,same
+    ivy,payg,149,0.49,0.00,-0.49,gains
+    jo,payg,150,0.50,1.00,0.50,loses
+    kit,payg,120,0.00,0.00,0.00,same
+    lou,bulk,200,0.80,0.00,-0.80,gains
+
+    """
+
+  stderr = """
+    Gain:    2 customers, paying 1.29 less in all. The most is 0.80, for lou.
+    Lose:    1 customer, paying 0.50 more in all. The most is 0.50, for jo.
+    Same:    2 customers
+    Revenue: 1.79 now, 1.00 proposed (-0.79)
+
+    """
+
+  proposed = waiving("1.00").replace(`1000, "price": 0.01`, `1000, "price": 0.02`)
+  expect_output(rows, compare_example, CommandResult { stdout, stderr }, waiving("0.25"), proposed)
+}
+
+test "a comparison doesn't waive a bill that has a minimum either" {
+  stdout = """
+    customer,plan,units,current,proposed,change,outcome
+    pam,tiny,5,0.20,0.20,0.00,same
+    quin,tiny,45,0.45,0.45,0.00,same
+    ro,payg,0,0.16,0.16,0.00,same
+    sy,payg,3,0.03,0.00,-0.03,gains
+
+    """
+
+  stderr = """
+    Gain:    1 customer, paying 0.03 less in all. The most is 0.03, for sy.
+    Lose:    0 customers
+    Same:    3 customers
+    Revenue: 0.84 now, 0.81 proposed (-0.03)
+
+    """
+
+  result = CommandResult { stdout, stderr }
+  expect_output(rows_with_minimums, compare_example, result, waiving("0"), waiving("0.50"))
+}
+
 test "a bad waive_under gives no rows" {
   (command, file) = each((bill_example, "current.json"), (compare_example, "proposed.json"))
   (amount, reason) = each(

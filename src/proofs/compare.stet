@@ -12,6 +12,8 @@ spec fn ComparedPlan.is_for(
     and proposed.plans.get(name) == @proposed.plan
     and @current.month_days == month_days
     and @proposed.month_days == month_days
+    and @current.waive_under == current.waive_under
+    and @proposed.waive_under == proposed.waive_under
     and @cell.bytes == layout.plan_cell(name)
 }
 
@@ -33,8 +35,9 @@ spec fn sign(change: Int) -> List<u8> {
 // Whether a lane has both totals for this usage, and their text if it's for the quick way.
 spec fn ComparedPlan.has_compared(self, used: Usage, block: ComparedBlock, k: Lane) -> Bool {
   opaque
-  block.current[k] == rules.total(@current.plan, @current.month_days, used)
-    and block.proposed[k] == rules.total(@proposed.plan, @proposed.month_days, used)
+  block.current[k] == rules.due(@current.plan, @current.month_days, used, @current.waive_under)
+    and block.proposed[k]
+      == rules.due(@proposed.plan, @proposed.month_days, used, @proposed.waive_under)
     and if block.is_short[k] {
       block.text(k) == layout.comparison_end(used.units, block.current[k], block.proposed[k])
     }
