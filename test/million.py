@@ -32,6 +32,7 @@ PROPOSED = {
     "bulk": plan("graduated", [(10**4, 3000), (None, 1250)], 0, 1500),
     "huge": plan("volume", [(10**9, 10**10), (None, 10**10 - 5000)]),
 }
+CURRENT_WAIVE_UNDER, PROPOSED_WAIVE_UNDER = 50, 1200  # in cents
 
 
 def dollars(cents, commas=""):
@@ -42,7 +43,7 @@ def price_text(millionths):
     return f"{millionths // 10**6}." + f"{millionths % 10**6:06}".rstrip("0").ljust(2, "0")
 
 
-def save_prices(path, plans):
+def save_prices(path, plans, waive_under):
     def tier_json(up_to, price):
         return f'{{"up_to": {up_to or "null"}, "price": {price_text(price)}}}'
 
@@ -53,7 +54,8 @@ def save_prices(path, plans):
                 f'"minimum": {dollars(p["minimum"])}, "cap": {cap}, "tiers": [{tiers}]}}')
 
     with open(path, "w") as file:
-        file.write('{"plans": {' + ", ".join(f'"{n}": {plan_json(p)}' for n, p in plans.items()) + "}}")
+        file.write(f'{{"waive_under": {dollars(waive_under)}, ')
+        file.write('"plans": {' + ", ".join(f'"{n}": {plan_json(p)}' for n, p in plans.items()) + "}}")
 
 
 def part_plan(p, days, active_days):
@@ -119,17 +121,23 @@ def charges(p, units, days):
     return lines
 
 
-def bill(plans, parts):
+def bill(plans, waive_under, parts):
     """Returns the lines with their plans in front, and the total last."""
     if len(parts) == 1:
         [(name, units, days)] = parts
         lines = [(name, *line) for line in charges(plans[name], units, days)]
+        minimums = [plans[name]["minimum"]]
     else:
-        lines, active_days = [], sum(days for _, _, days in parts)
+        lines, minimums, active_days = [], [], sum(days for _, _, days in parts)
         for name, units, days in parts:
             lines.append((name, f"{days} of {active_days} days", 0, None, 0))
             p = part_plan(plans[name], days, active_days)
             lines += [(name, *line) for line in charges(p, units, days)]
+            minimums.append(p["minimum"])
+
+    charged = sum(line[4] for line in lines)
+    if 0 < charged < waive_under and not any(minimums):
+        lines.append((parts[-1][0], "waived", 0, None, -charged))
 
     all_units = sum(units for _, units, _ in parts)
     return lines + [(parts[-1][0], "total", all_units, None, sum(line[4] for line in lines))]
@@ -193,8 +201,8 @@ def check_late_mistakes(first_name, line):
 
 def main():
     customers = list(make_customers())
-    save_prices("current.json", CURRENT)
-    save_prices("proposed.json", PROPOSED)
+    save_prices("current.json", CURRENT, CURRENT_WAIVE_UNDER)
+    save_prices("proposed.json", PROPOSED, PROPOSED_WAIVE_UNDER)
     with open("usage.csv", "w") as file:
         file.write("customer,plan,units,days\n")
         file.writelines("%s,%s,%d,%d\n" % (name, *part) for name, parts in customers for part in parts)
@@ -207,22 +215,25 @@ def main():
         expect_line(bills, "customer,plan,item,units,unit_price,amount")
         expect_line(changes, "customer,plan,units,current,proposed,change,outcome")
         for name, parts in customers:
-            lines = bill(CURRENT, parts)
+            lines = bill(CURRENT, CURRENT_WAIVE_UNDER, parts)
             for plan_name, item, count, price, cents in lines:
                 price_cell = "" if price is None else price_text(price)
                 expect_line(bills, f"{name},{plan_name},{item},{count},{price_cell},{dollars(cents)}")
 
             plan_name, _, units, _, now = lines[-1]
-            then = bill(PROPOSED, parts)[-1][4]
+            then = bill(PROPOSED, PROPOSED_WAIVE_UNDER, parts)[-1][4]
             outcome = "gains" if then < now else "loses" if then > now else "same"
             amounts = f"{dollars(now)},{dollars(then)},{dollars(then - now)}"
             expect_line(changes, f"{name},{plan_name},{units},{amounts},{outcome}")
             counts[outcome] += 1
+            counts["waived"] += any(line[1] == "waived" for line in lines)
+            counts["small, with a minimum"] += 0 < now < CURRENT_WAIVE_UNDER
             sums[outcome] += abs(then - now)
             sums["now"] += now
             sums["then"] += then
 
         assert bills.read() == "" and changes.read() == "", "there are extra lines"
+        assert counts["waived"] and counts["small, with a minimum"], counts
 
     for expected in [
         f"Gain:    {counts['gains']:,} customers, paying {dollars(sums['gains'], ',')} less in all.",

@@ -11,6 +11,10 @@ diff "$example/bills.csv" bills.csv
 "$PROGRAM" bill "$example/change.csv" "$example/current.json" -m 2026-11 > change.csv
 diff "$example/change_bills.csv" change.csv
 
+# This is README.md's bill that's too small to collect.
+cat "$example/small.csv" | "$PROGRAM" bill /dev/stdin "$example/waiving.json" -m 2026-11 > small.csv
+diff "$example/small_bills.csv" small.csv
+
 # Usage may come through a pipe.
 cat "$example/usage.csv" | "$PROGRAM" bill /dev/stdin "$example/current.json" -m 2026-11 > piped.csv
 diff bills.csv piped.csv

@@ -1,0 +1,3 @@
+customer,plan,units,days
+hal,payg,130,30
+ivy,payg,150,30
