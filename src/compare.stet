@@ -239,6 +239,11 @@ fn Proposal.totals(
 
   var current = 0, proposed = 0, current_minimum = 0, proposed_minimum = 0
   for index, part in change.parts {
+    invariant current == layout.parts_total(batch, change, index, @current, @month_days)
+    invariant proposed == layout.parts_total(batch, change, index, @proposed, @month_days)
+    invariant current_minimum == layout.parts_minimum(batch, change, index, @current)
+    invariant proposed_minimum == layout.parts_minimum(batch, change, index, @proposed)
+
     plan = prices.listed(@plans, batch.plans.key_at(part.plan))
     portion = change.portion(index)
     plan.current.charge_part(part.usage, portion, edit charges)

@@ -1,4 +1,5 @@
-// Rule 10: what the total on a bill with several parts can never be.
+// Rules 10 and 11: what the total on a bill with several parts can never be, and what waiving never
+// does.
 part of layout
 
 // `largest` is the largest of the customer's minimums, or anything above it.
@@ -16,6 +17,7 @@ pub proof fn minimum_is_not_doubled(
   }
 
   claim parts_total(batch, change, change.parts.size, price_list, month_days) <= largest
+  claim parts_due(batch, change, price_list, month_days) <= largest
 
   portions_add_up(batch, change, change.parts.size, price_list, month_days, largest)
 }
@@ -35,8 +37,93 @@ pub proof fn cap_is_not_doubled(
   }
 
   claim parts_total(batch, change, change.parts.size, price_list, month_days) <= largest
+  claim parts_due(batch, change, price_list, month_days) <= largest
 
   portions_add_up(batch, change, change.parts.size, price_list, month_days, largest)
+}
+
+// Rule 5 still holds after waiving, and only a minimum can leave a bill too small to collect.
+pub proof fn minimums_are_not_waived(
+  batch: Batch,
+  change: Change,
+  price_list: PriceList,
+  month_days: MonthDays,
+) {
+  require every part in change.parts { price_list.plans.has(batch.plan_name(part.plan)) }
+
+  spec owed = parts_due(batch, change, price_list, month_days)
+  spec minimum = parts_minimum(batch, change, change.parts.size, price_list)
+  claim owed >= minimum
+  claim every index, part in change.parts {
+    owed >= rules.portion_of(
+      price_list.plans[batch.plan_name(part.plan)].minimum,
+      change.portion(index),
+    )
+  }
+
+  claim if 0 < owed < price_list.waive_under { minimum > 0 }
+
+  minimums_add_up(batch, change, change.parts.size, price_list, month_days)
+}
+
+// Rule 11. The bill has its plan's lines and their total, and nothing else.
+pub proof fn large_bill_is_left_alone(
+  customer: [u8],
+  plan_name: [u8],
+  plan: Plan,
+  month_days: MonthDays,
+  used: Usage,
+  waive_under: Cents,
+) {
+  spec charged = rules.total(plan, month_days, used)
+
+  require charged >= waive_under or waive_under == 0
+
+  claim bill_rows(customer, plan_name, plan, month_days, used, waive_under)
+    == line_rows(customer, plan_name, plan, rules.lines(plan, month_days, used))
+      + total_row(customer, plan_name, used.units, charged)
+}
+
+// Rule 11, however little any one part comes to.
+pub proof fn large_changed_bill_is_left_alone(
+  batch: Batch,
+  row: Row,
+  change: Change,
+  price_list: PriceList,
+  month_days: MonthDays,
+) {
+  spec charged = parts_total(batch, change, change.parts.size, price_list, month_days)
+
+  require charged >= price_list.waive_under or price_list.waive_under == 0
+
+  claim changed_bill(batch, row, change, price_list, month_days)
+    == part_rows(batch, batch.name_of(row), change, change.parts.size, price_list, month_days)
+      + total_row(batch.name_of(row), batch.plan_of(row), row.units, charged)
+}
+
+// The first `count` parts are charged at least the sum of their minimums, which leaves none out.
+proof fn minimums_add_up(
+  batch: Batch,
+  change: Change,
+  count: Size,
+  price_list: PriceList,
+  month_days: MonthDays,
+) {
+  require count <= change.parts.size
+  require every part in change.parts { price_list.plans.has(batch.plan_name(part.plan)) }
+
+  spec minimum = parts_minimum(batch, change, count, price_list)
+  claim 0 <= minimum <= parts_total(batch, change, count, price_list, month_days)
+  claim every index in 0..count {
+    minimum >= rules.portion_of(
+      price_list.plans[batch.plan_name(change.parts[index].plan)].minimum,
+      change.portion(index),
+    )
+  }
+
+  if count > 0 {
+    minimums_add_up(batch, change, count - 1, price_list, month_days)
+  }
 }
 
 spec fn is_limited(plan: Plan, month_days: MonthDays, used: Usage, limit: Cents) -> Bool {

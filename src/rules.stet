@@ -171,6 +171,20 @@ pub proof fn total_is_within_limits(plan: Plan, month_days: MonthDays, usage: Us
   }
 }
 
+// Rule 5 still holds after waiving, and only a minimum can leave a bill too small to collect.
+pub proof fn due_is_within_limits(
+  plan: Plan,
+  month_days: MonthDays,
+  usage: Usage,
+  waive_under: Cents,
+) {
+  spec owed = due(plan, month_days, usage, waive_under)
+  claim plan.minimum <= owed <= total(plan, month_days, usage)
+  claim if 0 < owed < waive_under { plan.minimum > 0 }
+
+  total_is_within_limits(plan, month_days, usage)
+}
+
 pub proof fn tiers_rise(plan: Plan) {
   claim every j in 0..plan.tiers.size {
     every i in 0..j { plan.tiers[i].up_to <= plan.tiers[j].above }
