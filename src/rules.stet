@@ -181,8 +181,6 @@ pub proof fn due_is_within_limits(
   spec owed = due(plan, month_days, usage, waive_under)
   claim plan.minimum <= owed <= total(plan, month_days, usage)
   claim if 0 < owed < waive_under { plan.minimum > 0 }
-
-  total_is_within_limits(plan, month_days, usage)
 }
 
 pub proof fn tiers_rise(plan: Plan) {
