@@ -106,6 +106,38 @@ test "a name with a space or a tab at either end gives no bills" {
   )
 }
 
+test "usage that's damaged by zero bytes gives no bills" {
+  (contents, line) = each(
+    (example_usage.replace("ada,starter,12500,30\nbo,starter,700,15\n", "\u{0}".repeat(39)), 2),
+    (example_usage.replace("Dee,", "Dee,\u{0}"), 5),
+    (
+      "customer,plan,units,days\nada,starter,1,30\nbo,gone,1,30\n\"cy\nand co\u{0}\",starter,1,30\n",
+      4,
+    ),
+  )
+
+  expect_usage_refused(
+    contents,
+    "line {line}: the customer has a zero byte, so the file may be damaged",
+  )
+}
+
+test "a name may have other control characters" {
+  bills = """
+    customer,plan,item,units,unit_price,amount
+    a\u{1}b,starter,allowance,1000,0.00,0.00
+    a\u{1}b,starter,tier 1,10000,0.01,100.00
+    a\u{1}b,starter,tier 2,1500,0.0025,3.75
+    a\u{1}b,starter,total,12500,,103.75
+    c\td\u{7f},bulk,tier 1,1000,0.004,4.00
+    c\td\u{7f},bulk,total,1000,,4.00
+
+    """
+
+  rows = "a\u{1}b,starter,12500,30\nc\td\u{7f},bulk,1000,30\n"
+  expect_output(rows, bill_example, CommandResult { stdout: bills })
+}
+
 test "any other name is billed as it's written" {
   rows = [
     "customer,plan,units,days",

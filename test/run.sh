@@ -68,6 +68,8 @@ refuses 'ada,starter,12500,30\r\n"Dee, Inc.",bulk,1100,"30"' \
   "line 3: the file may have been cut off, and must end with a line break"
 refuses 'ada,starter,10,30\nada ,starter,10,30\n' \
   "line 3: the customer can't start or end with a space or a tab"
+refuses 'ada,starter,12500,30\n"Dee,\000 Inc.",bulk,100000,30\n' \
+  "line 3: the customer has a zero byte, so the file may be damaged"
 refuses 'ada,starter,10,10\nbo,starter,10,30\nada,bulk,10,20\n' \
   "line 4: this customer is also on line 2, and their rows must be together"
 refuses 'ada,starter,10,10\nada,bulk,10,21\n' \
