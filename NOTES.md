@@ -22,6 +22,7 @@
     largest.
 11. If my bill comes to `waive_under` or more, or the price list has none, waiving leaves it exactly as
     it was.
+12. Nobody is billed under a name with a zero byte, and such usage produces no bills at all.
 
 If I change plans, rules 3 and 5 hold for each part, with its own boundaries, minimum and cap.
 

@@ -52,6 +52,7 @@ spec fn says(window: [u8], row: Row, month_days: MonthDays, known_plans: [KnownP
     and (every at in 0..days_end { window[at] != '"' and window[at] != '\r' })
     and row.name_size == name_end
     and has_no_outer_blanks(window[..name_end])
+    and has_no_zero_byte(window[..name_end])
     and (any known in known_plans {
       known.plan == row.plan and known.name() == window[name_end + 1..plan_end]
     })

@@ -336,8 +336,8 @@ fn Batch.read_any_rows(
   first_line: Int,
   month_days: MonthDays,
 ) -> Int {
-  // Rule 9. A row's name is always a cell that's made by this call.
-  claim before cells.text_cell(name) { has_no_outer_blanks(name) }
+  // Rules 9 and 12. A row's name is always a cell that's made by this call.
+  claim before cells.text_cell(name) { has_no_outer_blanks(name) and has_no_zero_byte(name) }
 
   // A name's cell is never longer than it was in the file, so the names can overwrite the rows.
   source = @text[start - 1..end].utf8_lossy()
@@ -389,6 +389,10 @@ spec fn has_no_outer_blanks(name: [u8]) -> Bool {
     or name.starts_with("\t")
     or name.ends_with(" ")
     or name.ends_with("\t"))
+}
+
+spec fn has_no_zero_byte(name: [u8]) -> Bool {
+  every byte in name { byte != 0 }
 }
 
 inline fn is_padded(name: [u8]) -> Bool {

@@ -94,6 +94,17 @@ test "a name can't start or end with a space or a tab, whichever reader gets it"
   }
 }
 
+test "a run of zero bytes never leaves usage that could be billed" (batch_bytes: u8) {
+  var file = samples.any_usage_file(1 + Sim.below(10)).into_bytes()
+  start = Sim.below(file.size)
+  for at in start..=start + samples.any_number(file.size - 1 - start) { file[at] = 0 }
+  trace(file.utf8_lossy())
+
+  // Zeros within a plan's cell leave rows that can be read, and a plan that isn't listed.
+  batches = read_batches(file, 30, 1 + 4 * Int(batch_bytes)) catch BadLine(_) { return }
+  expect check_plans(batches.map(one => one.pack()), samples.any_price_list()) fails _
+}
+
 test "other spaces in a name are kept, and so are a plan's" {
   name = each("a b", "a\tb", "\u{a0}a\u{a0}", "\u{b}a\u{c}", "\"\n a \n\"", `""" a """`)
   expect describe(read_batches("{header}{name}, p ,1,1\n", 30)) == ["2: {name}| p |1|1"]
