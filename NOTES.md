@@ -47,6 +47,8 @@ If I change plans, rules 3 and 5 hold for each part, with its own boundaries, mi
   refused for its missing header or its unclosed quote.
 - A name that starts or ends with a space or a tab is refused, quoted or not, and is never trimmed.
   Otherwise names are compared byte for byte, so other spaces, such as U+00A0, count as letters do.
+- A zero byte in a name is reported before the row's other mistakes, unless the row isn't CSV or UTF-8
+  or is cut off. A plan's name may have one.
 - Names are written as given, even `=1+1` or `+4477009`.
 - Customers come out in the order of the usage file. A line with no units and no amount is left out,
   so a bill may be just its total.

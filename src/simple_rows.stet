@@ -176,6 +176,7 @@ simd fn find_rows(
     units_end = masks.first_set_bit(masks.clear_first_set_bit(later_commas))
     if name_size == 0 or row_size < 2 or row_size - units_end > 3 { break }
     if is_padded(window[..name_size]) { break }
+    if masks.first_set_bit(masks.bitmask_x64(k => window[k] == 0)) < name_size { break }
 
     days = days_by_ending.days[window.load_le16(row_size - 2)]
     if days > month_days { break }

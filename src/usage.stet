@@ -26,6 +26,7 @@ pub type Mistake =
   | wrong_cell_count
   | no_customer
   | padded_customer
+  | zero_in_customer
   | bad_units
   | bad_days(MonthDays)
   | plan_twice(earlier_line: Int)
@@ -41,6 +42,7 @@ pub fn Mistake.message(self) -> Text {
     :wrong_cell_count => "expected four cells: customer,plan,units,days"
     :no_customer => "the customer is empty"
     :padded_customer => "the customer can't start or end with a space or a tab"
+    :zero_in_customer => "the customer has a zero byte, so the file may be damaged"
     :bad_units => "units must be a whole number from 0 to {prices.max_units.with_commas()}"
     :bad_days(month_days) => "days must be a whole number from 1 to {month_days}"
     :plan_twice(line) => "this customer has the same plan twice, here and on line {line}"
@@ -344,6 +346,9 @@ fn Batch.read_any_rows(
   var reader = csv.reader(source, ','), name_start = start
   while next_row(edit reader, first_line - 1) {
     line = first_line + reader.line - 2
+
+    // This comes first, since the damage could look like any other mistake.
+    if reader.row[0].has(0) { fail BadLine { line, mistake: :zero_in_customer } }
     [customer, plan, units, days] = reader.row
       else fail BadLine { line, mistake: :wrong_cell_count }
 

@@ -31,6 +31,8 @@ test "the first mistake is reported with its line, whichever batch it's in" {
     ("c,pro,1,1,", :wrong_cell_count),
     (",pro,1,1", :no_customer),
     (" ,pro,1,1", :padded_customer),
+    ("\u{0},pro,1,1", :zero_in_customer),
+    (" \u{0},1", :zero_in_customer),
     ("c,pro,,1", :bad_units),
     ("c,pro,-1,1", :bad_units),
     ("c,pro,1.5,1", :bad_units),
@@ -132,6 +134,7 @@ fn plain_read(file: Str, month_days: MonthDays) -> List<Text> {
   while (reader.next() catch e { fail BadLine { line: e.line, mistake: :not_csv(e.kind) } }) {
     line = reader.line
     if line == 1 { continue }
+    if reader.row[0].contains("\u{0}") { fail BadLine { line, mistake: :zero_in_customer } }
     [customer, plan, units_cell, days_cell] = reader.row
       else fail BadLine { line, mistake: :wrong_cell_count }
 
