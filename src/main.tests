@@ -773,3 +773,44 @@ test "a bad waive_under gives no rows" {
     expect read_file("out.csv") is none
   })
 }
+
+// Usage in a regular file is saved in one pass. A device can be read only once, as a pipe can, so
+// its usage is held.
+const saves: List<Text> = [
+  "{bill_example} -o out.csv",
+  "{compare_example} -o out.csv",
+  "bill /dev/usage current.json -m 2026-11 -o out.csv",
+]
+
+fn with_old_output(scene: fn()) {
+  with_example(() => {
+    write_file("/dev/usage", example_usage)
+    write_file("out.csv", "old")
+    scene()
+  })
+}
+
+fn output_of(save: Str) -> Str {
+  if save.starts_with("bill") { example_bills } else { example_comparison }
+}
+
+test "a save whose folder can't be synced says that the file was replaced" {
+  save = saves[each(0..saves.size)]
+  with_old_output(() => {
+    scenarios.main_host().edit_disk((edit disk) => disk.syncs_before_failure = 1)
+    result = run_command(save)
+    expect read_file("out.csv") == output_of(save)
+    expect result.exit_code == 3
+    expect result.stderr.contains("out.csv was replaced, but may not survive a power cut")
+    expect not result.stderr.contains("wasn't written")
+  })
+}
+
+test "a disk that never syncs folders is saved to as usual" {
+  save = saves[each(0..saves.size)]
+  with_old_output(() => {
+    scenarios.main_host().edit_disk((edit disk) => disk.can_sync_folders = false)
+    expect run_command(save).exit_code == 0
+    expect read_file("out.csv") == output_of(save)
+  })
+}
