@@ -23,6 +23,7 @@
 11. If my bill comes to `waive_under` or more, or the price list has none, waiving leaves it exactly as
     it was.
 12. Nobody is billed under a name with a zero byte, and such usage produces no bills at all.
+13. If a save says that the output wasn't written, my old file is as it was.
 
 If I change plans, rules 3 and 5 hold for each part, with its own boundaries, minimum and cap.
 

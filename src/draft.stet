@@ -16,6 +16,9 @@ pub fn last_name(path: [u8]) -> List<u8>? {
 
 // `fill` writes the new contents. `name` is the path's `last_name`.
 pub fn save<R: Owned, E>(path: Path, name: [u8], fill: fn(FileId) -> R fails E) -> R {
+  // Rule 13. A failure is taken to mean that the old file is still there.
+  claim if fails { publish never returned _ }
+
   check_path(path)
   :ok(folder) = Disk.open_to_change(:path(path)) else fail NotSaved {}
   :ok(draft) = Disk.draft(folder, name, :writable, none) else fail NotSaved {}

@@ -814,3 +814,46 @@ test "a disk that never syncs folders is saved to as usual" {
     expect read_file("out.csv") == output_of(save)
   })
 }
+
+// Rule 13. Only a rename that fails, and then can't be looked into, leaves the command in doubt.
+fn expect_true_report(save: Str, result: CommandResult) {
+  is_saved = result.exit_code == 0 or result.stderr.contains("the summary wasn't written")
+  if is_saved or result.stderr.contains("was replaced") {
+    expect read_file("out.csv") == output_of(save)
+    expect not result.stderr.contains("the output wasn't written")
+  } else if result.stderr.contains("may have been replaced") {
+    expect read_file("out.csv") == output_of(save) or read_file("out.csv") == "old"
+  } else {
+    expect read_file("out.csv") == "old"
+  }
+}
+
+test "whichever calls on the disk fail, a save says which file it left" {
+  set_time_limit(120s)
+  save = saves[each(0..saves.size)]
+  failures = each(1, 2, 100)
+  var calls = 0, has_failed = true
+  while has_failed {
+    with_old_output(() => {
+      failing = [calls] + List.filled(failures - 1, 0)
+      scenarios.main_host().edit_disk((edit disk) => disk.failing_calls = failing)
+      result = run_command(save)
+      left = scenarios.main_host().edit_disk((edit disk) => replace(edit disk.failing_calls, []))
+      has_failed = left.size < failures
+      expect_true_report(save, result)
+      if failures == 1 { expect not result.stderr.contains("may have been") }
+    })
+
+    calls += 1
+  }
+
+  expect calls > 30
+}
+
+test "whatever faults it meets, a save says which file it left" {
+  save = saves[each(0..saves.size)]
+  with_old_output(() => {
+    result = simulate(() => run_command(save))
+    if result.exit_code != 137 { expect_true_report(save, result) }  // A killed save says nothing.
+  })
+}
