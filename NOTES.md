@@ -69,6 +69,10 @@ If I change plans, rules 3 and 5 hold for each part, with its own boundaries, mi
 - The message for a mistake in a plan names that plan. Text that isn't JSON is reported by its place.
 - Printing may hold the usage in memory, so that bad input prints nothing.
 - A signal that README.md doesn't list may leave the draft of `--out` behind.
+- If the rename that replaces `--out` reports a failure, and the file then can't be looked at either, the
+  message says that it "may have been replaced", with exit code 3.
+- A pipe, a device or an open descriptor that's given as `--out` is written in place, as standard output is.
+  It has no old file to keep, so it may have had part of an output that "wasn't written".
 - `--out` is refused if it names one of the inputs.
 - A usage file whose size or modification time changes while it's being read is refused, with exit
   code 2.

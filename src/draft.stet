@@ -1,46 +1,96 @@
-// Saves a file all or nothing, by the same steps as `io.save_with`. The difference is that the disk
-// works while the file is still being written, and so the last sync has little left to do.
+// Saves a file all or nothing, by the same steps as `io.save_with`. But the disk works while the
+// file is still being written, so the last sync has little left to do. And a failure always means
+// that the old file is still there.
+import file_details
 import io
-import system { FileId }
+import system { FileId, FsError, OpenFile }
 import tasks
+import unix { FileInfo }
 
 const time_between_syncs = 20ms
 
-pub data NotSaved {}
-
-// The last part of a path, or none if it has a backslash, which is a separator on Windows.
-pub fn last_name(path: [u8]) -> List<u8>? {
-  name = path.cut_last('/').1 else path
-  if name.has('\\') { none } else { copy name }
+// The file that a save to `out` would replace or create. It's none for what `io` has to write in
+// place or refuse, such as a pipe, or a link to standard output.
+pub fn target(out: Path) -> Path? {
+  if io.stat(out) is some(stat) and stat.kind is not :file { return none }
+  path = file_details.resolve_link(out) catch io.Error { reason: :denied, .. } { return none }
+  if io.stat_no_follow(path)?.kind is some(:link) { none } else { path }
 }
 
-// `fill` writes the new contents. `name` is the path's `last_name`.
-pub fn save<R: Owned, E>(path: Path, name: [u8], fill: fn(FileId) -> R fails E) -> R {
+// What's left unsure by trouble that came too late to keep the old file.
+pub type Doubt = is_durable(FsError) | is_replaced(FsError)
+
+pub fn Doubt.message(self) -> Text {
+  match self {
+    :is_durable(reason) => "the output file was replaced, but may not survive a power cut: {reason}"
+    :is_replaced(reason) => "the output file may have been replaced: {reason}"
+  }
+}
+
+pub data Saved<R> { result: R, doubt: Doubt? = none }
+
+// `fill` writes the new contents, and `path` is a `target`.
+pub fn save<R: Owned, E>(path: Path, fill: fn(FileId) -> R fails E) -> Saved<R> {
   // Rule 13. A failure is taken to mean that the old file is still there.
   claim if fails { publish never returned _ }
 
   check_path(path)
-  :ok(folder) = Disk.open_to_change(:path(path)) else fail NotSaved {}
-  :ok(draft) = Disk.draft(folder, name, :writable, none) else fail NotSaved {}
+  name = path.name() else fail FsError.invalid
+  folder = match Disk.open_to_change(:path(path)) {
+    :ok(opened) => opened
+    :failed(reason) => fail reason
+  }
+
+  draft = match Disk.draft(folder, name.bytes, :writable, none) {
+    :ok(opened) => opened
+    :failed(reason) => fail reason
+  }
+
   result = fill_and_sync(draft.id(), fill) catch e {
-    _ = Disk.unlink(draft)
+    discard(draft)
     fail e
   }
 
-  publish(draft)
-  sync_whole(folder.id())
-  result
+  Saved { result, doubt: publish(draft, path) }
 }
+
+data GivenUp {}
 
 // Starts a save and gives it up, so that a path which `io` refuses is refused here too.
 fn check_path(path: Path) {
-  io.save_with(path, _ => fail NotSaved {}) catch NotSaved(_) {}
+  io.save_with(path, _ => fail GivenUp {}) catch GivenUp(_) {}
 }
 
-fn publish(draft: system.OpenFile) {
-  if Disk.publish(draft, false, false) is not :done {
-    _ = Disk.unlink(draft)
-    fail NotSaved {}
+fn discard(draft: OpenFile) {
+  _ = Disk.unlink(draft)
+  _ = Disk.close(draft)
+}
+
+// Gives the draft the file's name, and makes that durable.
+fn publish(draft: OpenFile, path: Path) -> Doubt? {
+  claim if fails { Disk.publish never returned :done }
+  claim if succeeds and result is none { Disk.publish returned :done and io.sync_parent returned _ }
+
+  drafted = file_details.metadata_of(draft) catch e {
+    discard(draft)
+    fail e.reason
+  }
+
+  reason: FsError = match Disk.publish(draft, false, false) {
+    :done => {
+      tasks.uncanceled(forever, () => io.sync_parent(path)) catch e { return :is_durable(e.reason) }
+      return none
+    }
+    :failed(reason) => reason
+    else => :canceled
+  }
+
+  // A rename that seems to have failed may have been made, so look at what has the name.
+  discard(draft)
+  match FileInfo.stat(:path(path), false) {
+    :ok(named) if named.is_same_file(drafted) => :is_durable(reason)
+    :ok(_) | :failed(:missing) => fail reason
+    :failed(_) => :is_replaced(reason)
   }
 }
 
@@ -53,16 +103,18 @@ fn fill_and_sync<R: Owned, E>(draft: FileId, fill: fn(FileId) -> R fails E) -> R
     },
     // A sync is never abandoned, so that its failure can't be missed.
     () => while tasks.sleep(time_between_syncs) is :woke {
-      if tasks.uncanceled(forever, () => Disk.sync_yielding(draft, false)) is not :done {
-        fail NotSaved {}
-      }
+      tasks.uncanceled(forever, () => sync(draft, false))
     },
   )
 
-  sync_whole(draft)
+  sync(draft, true)
   result
 }
 
-fn sync_whole(file: FileId) {
-  if Disk.sync(file, true) is not :done { fail NotSaved {} }
+fn sync(draft: FileId, whole: Bool) {
+  match Disk.sync_yielding(draft, whole) {
+    :done => {}
+    :failed(reason) => fail reason
+    else => fail FsError.canceled
+  }
 }

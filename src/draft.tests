@@ -4,23 +4,22 @@ import system { FakeDisk }
 with Fs, Disk, FileInfo, FileControl = FakeDisk.new()
 
 // It's slow enough to be synced several times on the way.
-fn save_slowly() {
+fn save_slowly() -> Doubt? {
   save(
-    "bills.csv",
     "bills.csv",
     file => for at, byte in "new".bytes {
       file.write_at(at, [byte])
       _ = tasks.sleep(time_between_syncs * 2)
     },
-  )
+  ).doubt
 }
 
 test "whatever fails, the file is the old one or the new, and is the new if the save succeeded" {
   io.save("bills.csv", "old")
   var is_saved = false
   simulate(() => {
-    save_slowly() catch _ { return }
-    is_saved = true
+    doubt = save_slowly() catch _ { return }
+    is_saved = doubt is none
   })
 
   Disk.restart(Sim.below(9))  // The power fails.
@@ -37,7 +36,7 @@ test "a sync that fails on the way fails the save, and leaves no draft" {
 }
 
 test "the draft is synced while it's written" {
-  save_slowly()
+  expect save_slowly() is none
   expect io.read_text("bills.csv") == "new"
   expect Disk.sync_yielding.calls.size > 3
 }

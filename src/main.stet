@@ -6,7 +6,7 @@ import system
 import time
 import ./bill { MonthDays }
 import ./compare
-import ./draft
+import ./draft { Saved }
 import ./held
 import ./interrupts
 import ./itemize
@@ -111,14 +111,16 @@ fn make_report(
   opened = pieces.open(usage_file.path(), options.month_days()) catch e { fail unreadable(e) }
   with Spares = Shelf {} {
     // Whatever stops the single pass, the steps after it either work or report the first trouble.
-    saved = try_one_pass(opened, price_files, options, report_for) catch _ { none }
-    if saved is some(tally) { return tally }
+    in_one_pass = try_one_pass(opened, price_files, options, report_for) catch _ { none }
+    if in_one_pass is some(saved) { return fail_if_in_doubt(saved) }
 
     batches = read_usage(usage_file, opened, options.month_days())
     price_lists = price_files.map(file => read_prices(file, batches, usage_file))
-    output.write(report_for(price_lists), batches, options.out?.path()) catch e {
+    saved = output.write(report_for(price_lists), batches, options.out?.path()) catch e {
       fail unwritable(e)
     }
+
+    fail_if_in_doubt(saved)
   }
 }
 
@@ -128,22 +130,22 @@ fn try_one_pass(
   price_files: [cli.File],
   options: Options,
   report_for: fn([PriceList]) -> Report,
-) -> Tally? {
+) -> Saved<Tally>? {
   // Rule 7. The draft gets its name only once the whole pass has succeeded.
-  claim before draft.publish(_) { one_pass.write returned _ }
+  claim before draft.publish(_, _) { one_pass.write returned _ }
   claim never uses Disk.publish except [draft.publish, draft.check_path]
   claim never uses files except [files.read, draft.save, one_pass.write]
 
-  out = try options.out
-  name = try draft.last_name(out.setting().exact_bytes())
-  if io.stat_no_follow(out.path()) is some(stat) and stat.kind is not :file { return none }
+  // Rule 13. Nothing is tried again once the file may have been replaced.
+  claim if fails or result is none { draft.save never returned _ }
+
+  path = try draft.target(try options.out?.path())
   if not price_files.all(file => pieces.is_regular_file(file.path())) { return none }
   usage_pieces = try opened
   price_lists = price_files.map(file => prices.read(io.read(file.path())))
   report = report_for(price_lists)
-  path = out.path()
   interrupts.with_clean_stop(() => {
-    draft.save(path, name, file => one_pass.write(report, usage_pieces, file))
+    draft.save(path, file => one_pass.write(report, usage_pieces, file))
   })
 }
 
@@ -168,6 +170,14 @@ fn unreadable(cause: io.Error) -> Failure { Failure { trouble: :cannot_run, mess
 
 fn unwritable(cause: io.Error) -> Failure {
   Failure { trouble: :output_lost, message: "the output wasn't written: {cause}" }
+}
+
+fn fail_if_in_doubt(take saved: Saved<Tally>) -> Tally {
+  if saved.doubt is some(doubt) {
+    fail Failure { trouble: :output_lost, message: doubt.message() }
+  }
+
+  take saved.result
 }
 
 fn bad_input(file: cli.File, problem: Str) -> Failure {

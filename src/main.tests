@@ -801,7 +801,7 @@ test "a save whose folder can't be synced says that the file was replaced" {
     result = run_command(save)
     expect read_file("out.csv") == output_of(save)
     expect result.exit_code == 3
-    expect result.stderr.contains("out.csv was replaced, but may not survive a power cut")
+    expect result.stderr.contains("the output file was replaced, but may not survive a power cut")
     expect not result.stderr.contains("wasn't written")
   })
 }
@@ -816,15 +816,15 @@ test "a disk that never syncs folders is saved to as usual" {
 }
 
 // Rule 13. Only a rename that fails, and then can't be looked into, leaves the command in doubt.
-fn expect_true_report(save: Str, result: CommandResult) {
+fn expect_true_report(save: Str, result: CommandResult, left: Text?) {
   is_saved = result.exit_code == 0 or result.stderr.contains("the summary wasn't written")
   if is_saved or result.stderr.contains("was replaced") {
-    expect read_file("out.csv") == output_of(save)
+    expect left == output_of(save)
     expect not result.stderr.contains("the output wasn't written")
   } else if result.stderr.contains("may have been replaced") {
-    expect read_file("out.csv") == output_of(save) or read_file("out.csv") == "old"
+    expect left == output_of(save) or left == "old"
   } else {
-    expect read_file("out.csv") == "old"
+    expect left == "old"
   }
 }
 
@@ -838,9 +838,9 @@ test "whichever calls on the disk fail, a save says which file it left" {
       failing = [calls] + List.filled(failures - 1, 0)
       scenarios.main_host().edit_disk((edit disk) => disk.failing_calls = failing)
       result = run_command(save)
-      left = scenarios.main_host().edit_disk((edit disk) => replace(edit disk.failing_calls, []))
-      has_failed = left.size < failures
-      expect_true_report(save, result)
+      unused = scenarios.main_host().edit_disk((edit disk) => replace(edit disk.failing_calls, []))
+      has_failed = unused.size < failures
+      expect_true_report(save, result, read_file("out.csv"))
       if failures == 1 { expect not result.stderr.contains("may have been") }
     })
 
@@ -853,7 +853,10 @@ test "whichever calls on the disk fail, a save says which file it left" {
 test "whatever faults it meets, a save says which file it left" {
   save = saves[each(0..saves.size)]
   with_old_output(() => {
-    result = simulate(() => run_command(save))
-    if result.exit_code != 137 { expect_true_report(save, result) }  // A killed save says nothing.
+    // The file is read at once, since a simulation ends with a power cut if a sync has failed.
+    (result, left) = simulate(() => (run_command(save), read_file("out.csv")))
+
+    // A killed save says nothing.
+    if result.exit_code != 137 { expect_true_report(save, result, left) }
   })
 }

@@ -25,9 +25,9 @@ fn good_rows(count: Int) -> List<Text> { List.filled_by(count, i => "c{i},p,0,30
 
 fn usage_ending_with(last_row: Str) -> Pieces { in_pieces(good_rows(40) + [Text(last_row)]) }
 
-fn save_bills(file: Pieces) -> Tally {
+fn save_bills(file: Pieces) -> draft.Saved<Tally> {
   report = Report.bills(Biller(samples.price_list([("p", samples.three_tiers(:volume))]), 30))
-  draft.save("bills.csv", "bills.csv", out => write(report, file, out))
+  draft.save("bills.csv", out => write(report, file, out))
 }
 
 test "the pieces are saved in order, however the cores take turns" {
@@ -35,8 +35,8 @@ test "the pieces are saved in order, however the cores take turns" {
   var is_saved = false
   new = itemize.header + List.filled_by(41, i => "c{i},p,total,0,,0.00\n").join("")
   simulate(() => {
-    _ = save_bills(file) catch _ { return }
-    is_saved = true
+    saved = save_bills(file) catch _ { return }
+    is_saved = saved.doubt is none
   })
 
   expect Fs.files["bills.csv"] == new.bytes
@@ -102,9 +102,9 @@ test "one pass saves what holding the usage would, wherever it's cut" (size: u8)
 
 fn expect_same_as_held(file: Pieces, current: PriceList, proposed: PriceList) {
   for report in [Report.bills(Biller(current, 30)), :comparison(Proposal(current, proposed, 30))] {
-    tally = draft.save("bills.csv", "bills.csv", out => write(report, file, out))
+    saved = draft.save("bills.csv", out => write(report, file, out))
     batches = held.read_usage("usage.csv", pieces.open("usage.csv", 30), 30)
-    expect tally == output.write(report, batches, "held.csv")
+    expect saved == output.write(report, batches, "held.csv")
     expect io.read_text("bills.csv") == io.read_text("held.csv")
   }
 }
@@ -124,10 +124,9 @@ test "a customer who's in two pieces isn't billed twice" {
     )
   )
   file = in_pieces(["a,p,1,1", "\n".repeat(100), "a,q,1,1"])
-  expect draft.save(
-    "bills.csv",
-    "bills.csv",
-    out => write(report, file, out),
-  ) fails repeats.RepeatedCustomer { .. }
+  expect draft.save("bills.csv", out => write(report, file, out)) fails repeats.RepeatedCustomer {
+    ..,
+  }
+
   expect_nothing_saved()
 }

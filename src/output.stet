@@ -1,7 +1,9 @@
 // Writes a report's sections in order, while other cores work on the ones that follow.
 import cores
 import io
+import system { FsError }
 import tasks
+import ./draft { Saved }
 import ./interrupts
 import ./reports { Report, Section }
 import ./tally { Tally }
@@ -10,27 +12,42 @@ import ./usage { PackedBatch }
 // This many batches are written out before the next are started, to limit the memory they take.
 const batches_at_once = 32
 
-pub fn write(report: Report, batches: [PackedBatch], out: Path?) -> Tally {
-  path = out else return print(report, batches)
+pub fn write(report: Report, batches: [PackedBatch], out: Path?) -> Saved<Tally> {
+  // Rule 13.
+  claim if fails { draft.save never returned _ }
+
+  path = out else return Saved { result: print(report, batches) }
 
   // A pipe has no draft to remove, and a write to it may block, so signals are left alone.
-  if io.stat(path) is some(stat) and stat.kind is not :file { return save(report, batches, path) }
-  interrupts.with_clean_stop(() => save(report, batches, path))
+  target = draft.target(path) else return Saved { result: stream(report, batches, path) }
+  interrupts.with_clean_stop(() => draft.save(target, file => {
+    var written = 0
+    add_report(report, batches, bytes => {
+      if not tasks.yield_now() { fail FsError.canceled }
+      file.write_at(written, bytes)
+      written += bytes.size
+    })
+  })) catch FsError(reason) {
+    fail io.error(path, reason)
+  }
 }
 
-fn save(report: Report, batches: [PackedBatch], out: Path) -> Tally {
-  // Only this core may call `add`, so here the cores take turns with the writing.
+fn stream(report: Report, batches: [PackedBatch], out: Path) -> Tally {
   var tally = Tally {}
-  io.save_or_print(out, add => {
-    add(report.header())
-    for some_batches in batches.chunks(batches_at_once) {
-      if not tasks.yield_now() { fail io.error(out, :canceled) }
-      for section in take cores.map(some_batches, batch => section_of(report, batch)) {
-        add(section.page.bytes())
-        section.finish(edit tally)
-      }
+  io.save_or_print(out, add => tally = add_report(report, batches, add))
+  tally
+}
+
+// Only this core may call `add`, so here the cores take turns with the writing.
+fn add_report<E>(report: Report, batches: [PackedBatch], add: fn([u8]) fails E) -> Tally {
+  var tally = Tally {}
+  add(report.header())
+  for some_batches in batches.chunks(batches_at_once) {
+    for section in take cores.map(some_batches, batch => section_of(report, batch)) {
+      add(section.page.bytes())
+      section.finish(edit tally)
     }
-  })
+  }
 
   tally
 }

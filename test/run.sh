@@ -35,6 +35,17 @@ for name in "$(printf 'bills\377.csv')" private.csv; do
   test "$(ls -l "$name" | cut -c 1-10)" = -rw-------
 done
 
+# A link stays a link, and one to standard output is written in place.
+mkdir linked
+ln -s linked/bills.csv link.csv
+ln -s /dev/stdout stdout.csv
+for name in link.csv stdout.csv; do
+  "$PROGRAM" bill "$example/usage.csv" "$example/current.json" -m 2026-11 -o $name >> printed.csv
+  test -L $name
+done
+diff bills.csv linked/bills.csv
+diff bills.csv printed.csv
+
 # Output that can't be written exits with 3, even if it's only the summary.
 compare() {
   "$PROGRAM" compare "$example/usage.csv" "$example/current.json" "$example/proposed.json" \
