@@ -24,6 +24,8 @@
     it was.
 12. Nobody is billed under a name with a zero byte, and such usage produces no bills at all.
 13. If a save says that the output wasn't written, my old file is as it was.
+14. If Ctrl-C, SIGTERM or SIGHUP ends a save, it leaves no draft, however slow the disk is. My old file is
+    as it was, unless the command says that it was replaced. Only a second Ctrl-C overrides this.
 
 If I change plans, rules 3 and 5 hold for each part, with its own boundaries, minimum and cap.
 

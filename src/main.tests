@@ -2,6 +2,7 @@
 // hand.
 import io
 import sim
+import unix { SignalKind }
 import server/scenarios {
   CommandResult, check_all_or_nothing, check_concurrent, read_file, run_command, write_file,
 }
@@ -859,4 +860,51 @@ test "whatever faults it meets, a save says which file it left" {
     // A killed save says nothing.
     if result.exit_code != 137 { expect_true_report(save, result, left) }
   })
+}
+
+fn drafts() -> List<Text> {
+  scenarios.main_host()
+    .edit_disk((edit disk) => { disk.files.keys().filter(name => name.ends_with(".saving~")) })
+}
+
+// Rule 14.
+test "whenever a signal comes, a save leaves no draft, and says so if it replaced the file" {
+  set_time_limit(120s)
+  save = saves[each(0..saves.size)]
+  signal = each(SignalKind.int, :term, :hup)
+  sync_time = each(3s, 10m)
+  var operation = 0, is_running = true, late_signals = 0
+  while is_running {
+    operation += 1
+    with_old_output(() => {
+      scenarios.set_disk_fault(:slow(sync_time), optional: true, checks_next_run: false)
+      (started, command) = (Clock.monotonic(), scenarios.start_command(save))
+      (exit_code, signaled) = sim.pause_at_file_operation(
+        operation,
+        1m,
+        () => command.wait_for_exit(1h),
+        _ => {
+          command.signal(signal)
+          Clock.monotonic() - started
+        },
+      )
+
+      is_running = signaled is not none
+      expect drafts() == []
+      if read_file("out.csv") == "old" {
+        expect (exit_code, command.stderr()) == (Int(signal.exit_code()), "")
+        return
+      }
+
+      // The signal must have come after the draft was synced.
+      expect read_file("out.csv") == output_of(save) and (signaled else forever) >= sync_time
+      if exit_code != 0 {
+        expect exit_code == Int(signal.exit_code())
+        expect command.stderr() == "billing: the output file was replaced\n"
+        late_signals += 1
+      }
+    })
+  }
+
+  expect late_signals > 0
 }
