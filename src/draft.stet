@@ -20,14 +20,16 @@ pub fn target(out: Path) -> Path? {
 // What's left unsure by trouble that came too late to keep the old file.
 pub type Doubt = is_durable(FsError) | is_replaced(FsError)
 
-pub fn Doubt.message(self) -> Text {
-  match self {
-    :is_durable(reason) => "the output file was replaced, but may not survive a power cut: {reason}"
-    :is_replaced(reason) => "the output file may have been replaced: {reason}"
+pub data Saved<R> { result: R, doubt: Doubt? = none }
+
+pub fn Saved.message(self) -> Text {
+  match @doubt {
+    none => "the output file was replaced"
+    some(:is_durable(reason)) =>
+      "the output file was replaced, but may not survive a power cut: {reason}"
+    some(:is_replaced(reason)) => "the output file may have been replaced: {reason}"
   }
 }
-
-pub data Saved<R> { result: R, doubt: Doubt? = none }
 
 // `fill` writes the new contents, and `path` is a `target`.
 pub fn save<R: Owned, E>(path: Path, fill: fn(FileId) -> R fails E) -> Saved<R> {
@@ -108,6 +110,9 @@ fn fill_and_sync<R: Owned, E>(draft: FileId, fill: fn(FileId) -> R fails E) -> R
   )
 
   sync(draft, true)
+
+  // A signal that came as the sync ended only cancels this task at its next wait.
+  if tasks.sleep(0s) is not :woke { fail FsError.canceled }
   result
 }
 

@@ -1,25 +1,36 @@
-// Lets a save remove its draft before Ctrl-C, or a signal like it, ends the program.
-import sockets
+// Lets a save remove its draft, or say that it's too late to, before Ctrl-C or a signal like it
+// ends the program.
+import sockets { Signals }
+import system
 import tasks
+import ./draft { Saved }
 
-// A save that's still running this long after the signal is killed, and leaves its draft.
-const time_to_clean_up = 5s
-
-// Cancels `save` if a signal comes, and ends the program by that signal once it has returned.
-pub fn with_clean_stop<R: Owned, E>(save: fn() -> R fails E) -> R {
-  (outcome, received) = sockets.until_signal([:int, :term, :hup], time_to_clean_up, () => {
-    Outcome<R, E>.saved(save()) catch e { :failed(e) }
-  })
-
-  if received is some(signal) {
-    Signals.exit_with_signal(signal)
-    tasks.quit(signal.exit_code())
+// Cancels `save` if a signal comes, and ends the program by that signal once it has returned,
+// however long that takes. Only a second Ctrl-C ends it sooner.
+//
+// If it's done before any comes, signals stay caught and the program runs to its end. That's why
+// this isn't `sockets.until_signal`, after which one could end it with no word of the new file.
+pub fn with_clean_stop<R: Owned, E>(save: fn() -> Saved<R> fails E) -> Saved<R> {
+  :held(level, _) = Signals.catch([:int, :term, :hup], false, forever.ms()) else return save()
+  saved = tasks.cancel_when(
+    save,
+    () => while Signals.received(level, forever.ms()) is :quiet {},
+  ) catch e {
+    stop_catching(level)
+    fail e
   }
 
-  match take outcome {
-    :saved(result) => result
-    :failed(e) => fail e
+  if Signals.received(level, 0) is :ok(_) {
+    Log.line("billing: {system.unquoted_line(saved.message())}")
+    stop_catching(level)
   }
+
+  saved
 }
 
-type Outcome<R, E> = saved(R) | failed(E)
+// Ends the program if a signal has come.
+fn stop_catching(level: Int) {
+  signal = Signals.release(level, false) else return
+  Signals.exit_with_signal(signal)
+  tasks.quit(signal.exit_code())
+}

@@ -173,8 +173,8 @@ fn unwritable(cause: io.Error) -> Failure {
 }
 
 fn fail_if_in_doubt(take saved: Saved<Tally>) -> Tally {
-  if saved.doubt is some(doubt) {
-    fail Failure { trouble: :output_lost, message: doubt.message() }
+  if saved.doubt is not none {
+    fail Failure { trouble: :output_lost, message: saved.message() }
   }
 
   take saved.result

@@ -55,7 +55,11 @@ def is_replaced(out):
 def expect_end(child, out, code, message):
     """What strace says of a process that ends during a delay is left out."""
     said = "".join(line for line in child.stderr if not line.startswith("strace: "))
-    assert (child.wait(), said) == (code, message), (child.args, child.returncode, said)
+
+    # A traced program can outrun the signal that it sends itself, and then exits with 128 plus its
+    # number, which a shell can't tell apart. interrupt.py checks that an untraced one doesn't.
+    in_shell = child.wait() if child.wait() >= 0 else 128 - child.wait()
+    assert (in_shell, said) == (code, message), (child.args, child.returncode, said)
     assert list(out.parent.iterdir()) == [out], child.args
 
 
@@ -65,7 +69,7 @@ def signal_during_drafts_sync(number, is_piped):
         wait_until(child, lambda: has_begun_draft(out))
         time.sleep(1)
         child.send_signal(number)
-        expect_end(child, out, -number, "")
+        expect_end(child, out, 128 + number, "")
     assert out.read_text() == "old"
 
 
@@ -74,7 +78,7 @@ def signal_during_folders_sync(number, is_piped):
     with start(out, is_piped, SLOW, only_at=out.parent) as child:
         wait_until(child, lambda: is_replaced(out))
         child.send_signal(number)
-        expect_end(child, out, -number, "billing: the output file was replaced\n")
+        expect_end(child, out, 128 + number, "billing: the output file was replaced\n")
 
 
 def folders_sync_fails(is_piped):
