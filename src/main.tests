@@ -908,3 +908,29 @@ test "whenever a signal comes, a save leaves no draft, and says so if it replace
 
   expect late_signals > 0
 }
+
+// The saves have all written their drafts, and will be syncing them for a minute.
+fn start_slow_saves(count: Int) -> List<scenarios.HostProcess> {
+  scenarios.set_disk_fault(:slow(1m), optional: true, checks_next_run: false)
+  var commands = List<scenarios.HostProcess>()
+  for _ in 0..count {
+    commands.push(scenarios.start_command("{bill_example} -o out.csv"))
+    scenarios.wait(100ms)
+  }
+
+  scenarios.set_disk_fault(:ok)
+  expect drafts().size == count
+  commands
+}
+
+test "the next save removes the draft of one that was killed beside another" {
+  save = saves[each(0..saves.size)]
+  with_old_output(() => {
+    commands = start_slow_saves(2)
+    commands[1].signal(:kill)
+    expect commands[0].wait_for_exit(1h) == 0
+    expect drafts().size == 1
+    expect run_command(save).exit_code == 0
+    expect drafts() == []
+  })
+}
