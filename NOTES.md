@@ -26,6 +26,7 @@
 13. If a save says that the output wasn't written, my old file is as it was.
 14. If Ctrl-C, SIGTERM or SIGHUP ends a save, it leaves no draft, however slow the disk is. My old file is
     as it was, unless the command says that it was replaced. Only a second Ctrl-C overrides this.
+15. A save removes all of its file's dead drafts. It never removes a running save's draft, or any other file.
 
 If I change plans, rules 3 and 5 hold for each part, with its own boundaries, minimum and cap.
 
