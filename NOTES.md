@@ -71,6 +71,8 @@ If I change plans, rules 3 and 5 hold for each part, with its own boundaries, mi
 - An unknown field in a price list is refused, and so is a price or an amount with too many places.
 - The message for a mistake in a plan names that plan. Text that isn't JSON is reported by its place.
 - Printing may hold the usage in memory, so that bad input prints nothing.
+- Dead drafts are removed as a save begins to write. They stay, with no warning, if this user can't list the
+  folder or write the draft, or the disk has no locks. Another file's drafts wait for that file's next save.
 - Once a save has finished, Ctrl-C, SIGTERM and SIGHUP have nothing left to stop. The command writes any
   summary, and exits as usual.
 - If the rename that replaces `--out` reports a failure, and the file then can't be looked at either, the

@@ -6,6 +6,7 @@ import io
 import system { FileId, FsError, OpenFile }
 import tasks
 import unix { FileInfo }
+import ./dead_drafts
 
 const time_between_syncs = 20ms
 
@@ -48,6 +49,7 @@ pub fn save<R: Owned, E>(path: Path, fill: fn(FileId) -> R fails E) -> Saved<R> 
     :failed(reason) => fail reason
   }
 
+  dead_drafts.remove(path, folder, draft)
   result = fill_and_sync(draft.id(), fill) catch e {
     discard(draft)
     fail e

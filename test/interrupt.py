@@ -16,9 +16,9 @@ def drafts():
     return [path for path in FOLDER.iterdir() if path != OUT]
 
 
-def has_begun_draft():
+def has_begun_draft(count=1):
     try:
-        return any(path.stat().st_size > 0 for path in drafts())
+        return sum(path.stat().st_size > 0 for path in drafts()) >= count
     except FileNotFoundError:  # The program makes an empty draft first, and removes it.
         return False
 
@@ -63,6 +63,38 @@ def interrupt_blocked_write():
     OUT.unlink()
 
 
+def start_and_freeze():
+    """Returns a save that's stopped halfway, and its draft."""
+    others = drafts()
+    child = start(is_piped=False)
+    while not has_begun_draft(len(others) + 1):
+        assert child.poll() is None, "it ended before it could be stopped"
+        time.sleep(0.001)
+    child.send_signal(signal.SIGSTOP)
+    (draft,) = set(drafts()) - set(others)
+    return child, draft
+
+
+def kill_among_others():
+    """The dead drafts come on both sides of a live one, and after a number that's free again."""
+    saves = []
+    try:
+        for _ in range(4):
+            saves.append(start_and_freeze())
+        (first, _), (second, _), (third, live_draft), (fourth, _) = saves
+        second.kill()
+        fourth.kill()
+        first.send_signal(signal.SIGCONT)
+        assert [child.wait() for child in [first, second, fourth]] == [0, -9, -9]
+        assert start(is_piped=True).wait() == 0
+        assert drafts() == [live_draft]
+        third.send_signal(signal.SIGCONT)
+        assert (third.wait(), third.stderr.read(), drafts()) == (0, b"", [])
+    finally:
+        for child, _ in saves:
+            child.kill()
+
+
 def main():
     FOLDER.mkdir()
     with open("usage.csv", "w") as file:
@@ -77,6 +109,7 @@ def main():
     interrupt_blocked_write()
 
     # Nothing can clean up after SIGKILL, but the next save of the same file does.
+    kill_among_others()
     interrupt(signal.SIGKILL, is_piped=False)
     assert len(drafts()) == 1
     Path("usage.csv").write_text("customer,plan,units,days\n")
