@@ -539,6 +539,49 @@ test "both lists must have a plan that a customer has left" {
   })
 }
 
+fn free_plans(names: [Text]) -> Text {
+  plans = names.map(name => "\"{name}\": " + `{"pricing": "volume", "tiers": [{"price": 0}]}`)
+  "\{\"plans\": \{{plans.join(", ")}}}"
+}
+
+// The comparison must be refused with this message, from a file or a device, printed or saved.
+fn expect_missing_plan(rows: Str, current: [Text], proposed: [Text], message: Str) {
+  with_example(() => {
+    write_file("current.json", free_plans(current))
+    write_file("proposed.json", free_plans(proposed))
+    for file in ["usage.csv", "/dev/usage"] {
+      for out in ["", " -o out.csv"] {
+        write_file(file, "customer,plan,units,days\n{rows}")
+        expect run_command("compare {file} current.json proposed.json -m 2026-11{out}")
+          == refusal(1, "{file}: {message}")
+      }
+    }
+  })
+}
+
+test "a comparison reports the first plan that's missing from either list" {
+  expect_missing_plan(
+    "ada,starter,1,30\nhal,payg,1,30\n",
+    ["starter"],
+    ["payg"],
+    `line 2: plan "starter" isn't in proposed.json`,
+  )
+
+  expect_missing_plan(
+    "ada,bulk,1,10\nada,starter,1,10\nada,payg,1,10\n",
+    ["starter", "bulk"],
+    ["bulk", "payg"],
+    `line 3: plan "starter" isn't in proposed.json`,
+  )
+
+  expect_missing_plan(
+    "ada,bulk,1,30\nbo,gone,1,30\ncy,starter,1,30\n",
+    ["starter", "bulk"],
+    ["bulk"],
+    `line 3: plan "gone" isn't in current.json`,
+  )
+}
+
 const small_plans = """
   "plans": \{
     "payg": \{"allowance": 100, "pricing": "graduated",
