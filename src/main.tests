@@ -582,6 +582,29 @@ test "a comparison reports the first plan that's missing from either list" {
   )
 }
 
+test "whichever plans each list lacks, the first part that's on one is reported" (_seed: u8) {
+  set_time_limit(120s)
+  names: List<Text> = ["a", "b", "c", "d"]
+  (current, proposed) = (names.filter(_ => Sim.below(4) > 0), names.filter(_ => Sim.below(4) > 0))
+  var parts = List<(Int, Text)>()
+  for customer in 0..Sim.below(4) {
+    var unused = copy names
+    for _ in 0..=Sim.below(3) {
+      parts.push((customer, unused.remove(Sim.below(unused.size))))
+    }
+  }
+
+  parts.push((4, "unlisted"))
+  rows = parts.map(((customer, plan)) => "{customer},{plan},1,1\n").join("")
+  trace((rows, current, proposed))
+  for index, (_, plan) in parts {
+    if current.has(plan) and proposed.has(plan) { continue }
+    list = if current.has(plan) { "proposed.json" } else { "current.json" }
+    message = "line {index + 2}: plan \"{plan}\" isn't in {list}"
+    return expect_missing_plan(rows, current + ["unused"], proposed + ["unused"], message)
+  }
+}
+
 const small_plans = """
   "plans": \{
     "payg": \{"allowance": 100, "pricing": "graduated",
