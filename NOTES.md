@@ -63,7 +63,8 @@ If I change plans, rules 3 and 5 hold for each part, with its own boundaries, mi
 - Blank lines may come between a customer's parts, and the name may be quoted in some and not in others.
 - `days` is at least 1. Someone who was never active belongs out of the file, or they'd owe a minimum.
 - A comparison keeps each customer on the plans of the same names, and is refused if either list lacks
-  one. The message has the line of the first part whose plan is missing.
+  one. The message has the line of the first part whose plan is missing from either, and names the list that
+  lacks it, or the current one if both do. A list that can't be read, or has a mistake, is reported first.
 - With volume pricing, one more unit can lower a bill, and a free allowance can raise one by keeping a
   customer out of a cheaper tier.
 - If several customers tie for the largest gain or loss, the summary names the first. It shows a line

@@ -88,13 +88,9 @@ fn make_report(
     last held.read_usage returned checked and identical(checked, batches)
   }
 
-  claim before output.write(_, _, _) {
-    read_prices.calls.size == price_files.size and read_prices never failed
-  }
-
-  claim before read_prices(file, batches, _) {
-    identical(price_files.get(read_prices.calls.size), some(file))
-      and last held.read_usage returned checked
+  claim before output.write(_, batches, _) {
+    last read_price_lists(files, checked, _) returned _
+      and identical(files, price_files)
       and identical(checked, batches)
   }
 
@@ -115,7 +111,7 @@ fn make_report(
     if in_one_pass is some(saved) { return fail_if_in_doubt(saved) }
 
     batches = read_usage(usage_file, opened, options.month_days())
-    price_lists = price_files.map(file => read_prices(file, batches, usage_file))
+    price_lists = read_price_lists(price_files, batches, usage_file)
     saved = output.write(report_for(price_lists), batches, options.out?.path()) catch e {
       fail unwritable(e)
     }
@@ -198,26 +194,39 @@ fn read_usage(file: cli.File, opened: Pieces?, month_days: MonthDays) -> List<Pa
   }
 }
 
-// Also checks that the list has every plan that a customer was on.
-fn read_prices(file: cli.File, batches: [PackedBatch], usage_file: cli.File) -> PriceList {
+// Also checks that each list has every plan that a customer was on.
+fn read_price_lists(
+  files: [cli.File],
+  batches: [PackedBatch],
+  usage_file: cli.File,
+) -> List<PriceList> {
+  claim before read_prices(file) { identical(files.get(read_prices.calls.size), some(file)) }
   claim if succeeds {
-    any usage.check_plans(checked, price_list) returned _ {
-      identical(checked, batches) and identical(price_list, result)
+    result.size == files.size and read_prices.calls.size == files.size and read_prices never failed
+  }
+
+  claim if succeeds {
+    any usage.check_plans(checked, price_lists) returned _ {
+      identical(checked, batches) and identical(price_lists, result)
     }
   }
 
+  price_lists = files.map(file => read_prices(file))
+  usage.check_plans(batches, price_lists) catch e {
+    problem = "plan {json.quote(e.name)} isn't in {files[e.list].text()}"
+    fail bad_input(usage_file, "line {e.line}: {problem}")
+  }
+
+  price_lists
+}
+
+fn read_prices(file: cli.File) -> PriceList {
   bytes = read_input(file)
-  price_list = prices.read(bytes) catch e {
+  prices.read(bytes) catch e {
     fail match e {
       json.Error(reason) => bad_input(file, "{reason}")
       prices.UnreadablePlan(plan) => bad_input(file, "plan {json.quote(plan.name)}: {plan.error}")
       prices.BadPlan(plan) => bad_input(file, "plan {json.quote(plan.name)}: {plan.flaw.message}")
     }
   }
-
-  usage.check_plans(batches, price_list) catch e {
-    fail bad_input(usage_file, "line {e.line}: plan {json.quote(e.name)} isn't in {file.text()}")
-  }
-
-  price_list
 }

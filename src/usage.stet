@@ -125,22 +125,27 @@ fn Batch.plans_of(self, row: Size) -> List<u32> {
   [@rows[row].plan]
 }
 
-pub data UnlistedPlan { line: Int, name: Text }
+// `list` is the position of the first price list that lacks it.
+pub data UnlistedPlan { line: Int, name: Text, list: Size }
 
-// Fails at the first row whose plan isn't in the price list.
-pub fn check_plans(batches: [PackedBatch], price_list: PriceList) {
+// Fails at the first part whose plan is missing from any of the price lists.
+pub fn check_plans(batches: [PackedBatch], price_lists: [PriceList]) {
   claim succeeds == every packed in batches {
-    every name in packed.plans { price_list.plans.has(name) }
+    every name in packed.plans {
+      every price_list in price_lists { price_list.plans.has(name) }
+    }
   }
 
-  packed =
-    batches.first_where(one => one.plans.any(name => not price_list.plans.has(name))) else return
+  packed = batches.first_where(one => {
+    one.plans.any(name => price_lists.any(price_list => not price_list.plans.has(name)))
+  }) else return
+
   batch = packed.unpacked()
   for row in 0..batch.rows.size {
     for part, plan in batch.plans_of(row) {
       name = batch.plans.key_at(plan)
-      if not price_list.plans.has(name) {
-        fail UnlistedPlan { line: batch.line_of(row, part), name }
+      if price_lists.find_where(price_list => not price_list.plans.has(name)) is some(list) {
+        fail UnlistedPlan { line: batch.line_of(row, part), name, list }
       }
     }
   }

@@ -104,7 +104,7 @@ test "a run of zero bytes never leaves usage that could be billed" (batch_bytes:
 
   // Zeros within a plan's cell leave rows that can be read, and a plan that isn't listed.
   batches = read_batches(file, 30, 1 + 4 * Int(batch_bytes)) catch BadLine(_) { return }
-  expect check_plans(batches.map(one => one.pack()), samples.any_price_list()) fails _
+  expect check_plans(batches.map(one => one.pack()), [samples.any_price_list()]) fails _
 }
 
 test "other spaces in a name are kept, and so are a plan's" {
@@ -122,10 +122,18 @@ test "the first row with an unlisted plan is reported, whichever batch it's in" 
   rows = List.filled_by(10, i => "c{i},{if i < first { "pro" } else { "gold {i}" }},1,1")
   batches = read_batches(samples.usage_file(rows), 30, each(1, 40, 1000)).map(one => one.pack())
   price_list = samples.price_list([("pro", samples.three_tiers(:volume))])
-  expect check_plans(batches, price_list) fails UnlistedPlan {
+  expect check_plans(batches, [price_list]) fails UnlistedPlan {
     line: first + 2,
     name: "gold {first}",
+    list: 0,
   }
+}
+
+test "a plan that the second list lacks comes before a later one that the first does" {
+  rows: List<Text> = ["a,p,1,1", "b,p,1,1", "c,q,1,1"]
+  batches = read_batches(samples.usage_file(rows), 30, each(1, 1000)).map(one => one.pack())
+  lists = ["p", "q"].map(name => samples.price_list([(Text(name), samples.three_tiers(:volume))]))
+  expect check_plans(batches, lists) fails UnlistedPlan { line: 2, name: "p", list: 1 }
 }
 
 // The plain version gives the whole file to the CSV reader, and describes its rows.
@@ -310,7 +318,11 @@ test "the first part with an unlisted plan is reported, even if its customer end
   batch = joined_batch(["a,p,1,1", "a,q,1,1", "b,p,1,1", "b,gold,1,1", "b,q,1,1", "c,tin,1,1"])
   price_list =
     samples.price_list(["p", "q"].map(name => (Text(name), samples.three_tiers(:volume))))
-  expect check_plans([batch.pack()], price_list) fails UnlistedPlan { line: 5, name: "gold" }
+  expect check_plans([batch.pack()], [price_list]) fails UnlistedPlan {
+    line: 5,
+    name: "gold",
+    list: 0,
+  }
 }
 
 test "a customer may be on a different plan every day, wherever the file is cut" {
