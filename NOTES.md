@@ -1,12 +1,5 @@
 # Notes
 
-## Open questions
-- **Should `waive_under` write off a bill that has a minimum?** Waiving it would leave the customer paying
-  less than their minimum, against rule 5, which the request for waiving didn't mention. So such a bill is
-  left as it is, even if it's too small to collect. That takes a minimum below `waive_under`, or one that
-  shrinks below it: one day of 30 on a plan with a minimum of 5.00, and the rest free on another, is 0.16.
-  If these should be waived too, rule 5 needs that exception.
-
 ## Rules that must always hold
 1. My bill's lines add up to its total.
 2. Every unit that I used is counted in exactly one line.

@@ -466,6 +466,22 @@ test "a part with no lines still has its days, and a tier may shrink to nothing"
   expect_output(rows, "bill usage.csv current.json -m 2027-01", CommandResult { stdout: bills })
 }
 
+test "a short part's cap shrinks by its days, however much was used" {
+  bills = """
+    customer,plan,item,units,unit_price,amount
+    b,starter,1 of 30 days,0,,0.00
+    b,starter,allowance,33,0.00,0.00
+    b,starter,tier 1,333,0.01,3.33
+    b,starter,tier 2,89634,0.0025,224.09
+    b,starter,cap,0,,-220.76
+    b,bulk,29 of 30 days,0,,0.00
+    b,bulk,total,90000,,6.66
+
+    """
+
+  expect_waived_bills("b,starter,90000,1\nb,bulk,0,29\n", bills)
+}
+
 test "a comparison has one row for a customer who changes plans, and counts them once" {
   rows = """
     ada,starter,0,10
