@@ -1,4 +1,5 @@
 # Reviews
+All that's below has since been fixed or settled. README.md and NOTES.md say what holds today.
 
 ## 2027-01-07, at df228c1
 **No bug found.**

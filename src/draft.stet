@@ -18,17 +18,17 @@ pub fn target(out: Path) -> Path? {
   if io.stat_no_follow(path)?.kind is some(:link) { none } else { path }
 }
 
-// What's left unsure by trouble that came too late to keep the old file.
-pub type Doubt = is_durable(FsError) | is_replaced(FsError)
+// Trouble that came too late to be sure of keeping the old file.
+pub type Doubt = maybe_not_durable(FsError) | maybe_replaced(FsError)
 
 pub data Saved<R> { result: R, doubt: Doubt? = none }
 
 pub fn Saved.message(self) -> Text {
   match @doubt {
     none => "the output file was replaced"
-    some(:is_durable(reason)) =>
+    some(:maybe_not_durable(reason)) =>
       "the output file was replaced, but may not survive a power cut: {reason}"
-    some(:is_replaced(reason)) => "the output file may have been replaced: {reason}"
+    some(:maybe_replaced(reason)) => "the output file may have been replaced: {reason}"
   }
 }
 
@@ -82,7 +82,10 @@ fn publish(draft: OpenFile, path: Path) -> Doubt? {
 
   reason: FsError = match Disk.publish(draft, false, false) {
     :done => {
-      tasks.uncanceled(forever, () => io.sync_parent(path)) catch e { return :is_durable(e.reason) }
+      tasks.uncanceled(forever, () => io.sync_parent(path)) catch e {
+        return :maybe_not_durable(e.reason)
+      }
+
       return none
     }
     :failed(reason) => reason
@@ -92,9 +95,9 @@ fn publish(draft: OpenFile, path: Path) -> Doubt? {
   // A rename that seems to have failed may have been made, so look at what has the name.
   discard(draft)
   match FileInfo.stat(:path(path), false) {
-    :ok(named) if named.is_same_file(drafted) => :is_durable(reason)
+    :ok(named) if named.is_same_file(drafted) => :maybe_not_durable(reason)
     :ok(_) | :failed(:missing) => fail reason
-    :failed(_) => :is_replaced(reason)
+    :failed(_) => :maybe_replaced(reason)
   }
 }
 
