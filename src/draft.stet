@@ -34,7 +34,7 @@ pub fn Saved.message(self) -> Text {
 
 // `fill` writes the new contents, and `path` is a `target`.
 pub fn save<R: Owned, E>(path: Path, fill: fn(FileId) -> R fails E) -> Saved<R> {
-  // Rule 13. A failure is taken to mean that the old file is still there.
+  // Rule 10. A failure is taken to mean that the old file is still there.
   claim if fails { publish never returned _ }
 
   check_path(path)

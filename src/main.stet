@@ -132,7 +132,7 @@ fn try_one_pass(
   claim never uses Disk.publish except [draft.publish, draft.check_path]
   claim never uses files except [files.read, draft.save, one_pass.write]
 
-  // Rule 13. Nothing is tried again once the file may have been replaced.
+  // Rule 10. Nothing is tried again once the file may have been replaced.
   claim if fails or result is none { draft.save never returned _ }
 
   path = try draft.target(try options.out?.path())

@@ -899,7 +899,7 @@ test "a disk that never syncs folders is saved to as usual" {
   })
 }
 
-// Rule 13. Only a rename that fails, and then can't be looked into, leaves the command in doubt.
+// Rule 10. Only a rename that fails, and then can't be looked into, leaves the command in doubt.
 fn expect_true_report(save: Str, result: CommandResult, left: Text?) {
   is_saved = result.exit_code == 0 or result.stderr.contains("the summary wasn't written")
   if is_saved or result.stderr.contains("was replaced") {
@@ -950,7 +950,7 @@ fn drafts() -> List<Text> {
     .edit_disk((edit disk) => { disk.files.keys().filter(name => name.ends_with(".saving~")) })
 }
 
-// Rule 14.
+// Rule 10.
 test "whenever a signal comes, a save leaves no draft, and says so if it replaced the file" {
   set_time_limit(120s)
   save = saves[each(0..saves.size)]
@@ -1022,7 +1022,7 @@ test "the next save removes the draft of one that was killed beside another" {
 
 type Fate = finishes | is_killed | keeps_running
 
-// Rule 15.
+// Rule 11.
 test "a save leaves just the drafts of running saves, however the earlier ones ended" (_seed: u8) {
   set_time_limit(120s)
   fates = List.filled_by(Sim.below(13), _ => sim.one_of(Fate.all))

@@ -13,7 +13,7 @@ import ./usage { PackedBatch }
 const batches_at_once = 32
 
 pub fn write(report: Report, batches: [PackedBatch], out: Path?) -> Saved<Tally> {
-  // Rule 13.
+  // Rule 10.
   claim if fails { draft.save never returned _ }
 
   path = out else return Saved { result: print(report, batches) }

@@ -85,7 +85,7 @@ pub fn Pieces.read_whole(self) -> List<u8> {
 pub fn Pieces.read(self, number: Size, edit batch: Batch) -> Fingerprints {
   claim if succeeds { Batch.join_parts returned _ }
 
-  // Rule 8. The piece that has the file's last byte is refused unless that's a line break.
+  // Rule 7. The piece that has the file's last byte is refused unless that's a line break.
   claim never uses files except [files.read]
   claim every contents: List<u8> {
     if succeeds

@@ -1,4 +1,4 @@
-// Rules 10 and 11: what the total on a bill with several parts can never be, and what waiving never
+// Rules 8 and 9: what the total on a bill with several parts can never be, and what waiving never
 // does.
 part of layout
 
@@ -66,7 +66,7 @@ pub proof fn minimums_are_not_waived(
   minimums_add_up(batch, change, change.parts.size, price_list, month_days)
 }
 
-// Rule 11. The bill has its plan's lines and their total, and nothing else.
+// Rule 9. The bill has its plan's lines and their total, and nothing else.
 pub proof fn large_bill_is_left_alone(
   customer: [u8],
   plan_name: [u8],
@@ -84,7 +84,7 @@ pub proof fn large_bill_is_left_alone(
       + total_row(customer, plan_name, used.units, charged)
 }
 
-// Rule 11, however little any one part comes to.
+// Rule 9, however little any one part comes to.
 pub proof fn large_changed_bill_is_left_alone(
   batch: Batch,
   row: Row,

@@ -204,7 +204,7 @@ simd fn count_line_breaks(bytes: [u8]) -> Int { bytes.count(byte => byte == '\n'
 
 // Reads the rows of the piece that's in the text from `start` to `end`.
 fn Batch.parse(edit self, start: Size, end: Size, has_header: Bool, month_days: MonthDays) {
-  // Rule 8.
+  // Rule 7.
   claim if succeeds and start < end { (old @text).get(end - 1) == some('\n') }
 
   if start == end or @text[end - 1] == '\n' {
@@ -343,7 +343,7 @@ fn Batch.read_any_rows(
   first_line: Int,
   month_days: MonthDays,
 ) -> Int {
-  // Rules 9 and 12. A row's name is always a cell that's made by this call.
+  // Rule 7. A row's name is always a cell that's made by this call.
   claim before cells.text_cell(name) { has_no_outer_blanks(name) and has_no_zero_byte(name) }
 
   // A name's cell is never longer than it was in the file, so the names can overwrite the rows.
