@@ -32,8 +32,18 @@ pub fn Saved.message(self) -> Text {
   }
 }
 
+// A file's new contents, as far as they've been written.
+pub type Draft { file: FileId, size: Size = 0 }
+
+// This is also where the syncs get their turn, and where a save that has been canceled stops.
+pub fn Draft.add(edit self, bytes: [u8]) {
+  if not tasks.yield_now() { fail FsError.canceled }
+  @file.write_at(@size, bytes)
+  @size += bytes.size
+}
+
 // `fill` writes the new contents, and `path` is a `target`.
-pub fn save<R: Owned, E>(path: Path, fill: fn(FileId) -> R fails E) -> Saved<R> {
+pub fn save<R: Owned, E>(path: Path, fill: fn(take Draft) -> R fails E) -> Saved<R> {
   // Rule 10. A failure is taken to mean that the old file is still there.
   claim if fails { publish never returned _ }
 
@@ -101,10 +111,10 @@ fn publish(draft: OpenFile, path: Path) -> Doubt? {
   }
 }
 
-fn fill_and_sync<R: Owned, E>(draft: FileId, fill: fn(FileId) -> R fails E) -> R {
+fn fill_and_sync<R: Owned, E>(draft: FileId, fill: fn(take Draft) -> R fails E) -> R {
   (result, _) = tasks.all(
     () => {
-      filled = fill(draft)
+      filled = fill(Draft { file: draft })
       tasks.cancel_siblings()
       filled
     },

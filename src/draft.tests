@@ -7,8 +7,8 @@ with Fs, Disk, FileInfo, FileControl = FakeDisk.new()
 fn save_slowly() -> Doubt? {
   save(
     "bills.csv",
-    file => for at, byte in "new".bytes {
-      file.write_at(at, [byte])
+    (take draft) => for byte in "new".bytes {
+      draft.add([byte])
       _ = tasks.sleep(time_between_syncs * 2)
     },
   ).doubt

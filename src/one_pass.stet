@@ -3,8 +3,7 @@
 // That's safe only for a file that's saved all or nothing. If the input turns out to be bad, the
 // save fails, and nobody has seen any of it.
 import cores
-import system { FileId }
-import tasks
+import ./draft { Draft }
 import ./pieces { Pieces }
 import ./repeats { Fingerprints }
 import ./reports { Report }
@@ -12,13 +11,12 @@ import ./tally { Tally }
 import ./usage { Batch }
 
 pub data MissingPlan {}
-pub data Canceled {}
 
-data Progress { written: Size, tally: Tally = Tally {}, fingerprints: List<Fingerprints> = [] }
+data Progress { draft: Draft, tally: Tally = Tally {}, fingerprints: List<Fingerprints> = [] }
 
 // Writes into a draft, which must be dropped if this fails. The failure needn't be the input's
 // first mistake, or have the right line.
-pub fn write(report: Report, file: Pieces, draft: FileId) -> Tally {
+pub fn write(report: Report, file: Pieces, take draft: Draft) -> Tally {
   claim if succeeds {
     any repeats.check(searched, _) returned _ { file.is_covered_by(searched.size) }
   }
@@ -29,21 +27,19 @@ pub fn write(report: Report, file: Pieces, draft: FileId) -> Tally {
     after Pieces.read returned _ { Pieces.fail_if_changed returned _ }
   }
 
-  draft.write_at(0, report.header())
+  draft.add(report.header())
   progress = cores.fold(
     file.numbers(),
     :in_order,
-    Progress { written: report.header().size },
+    Progress { draft },
     number => reports.with_workspace((edit workspace) => {
-      if not tasks.yield_now() { fail Canceled {} }
       fingerprints = file.read(number, edit workspace.batch)
       if not workspace.batch.plans.all(name => report.has_plan(name)) { fail MissingPlan {} }
       (report.section(edit workspace), fingerprints)
     }),
     (edit so_far, take next) => {
       (section, fingerprints) = take next
-      draft.write_at(so_far.written, section.page.bytes())
-      so_far.written += section.page.size
+      so_far.draft.add(section.page.bytes())
       so_far.fingerprints.push(fingerprints)
       section.finish(edit so_far.tally)
     },

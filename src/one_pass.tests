@@ -3,7 +3,6 @@ import sim
 import sockets
 import system { FakeDisk }
 import ./compare { Proposal }
-import ./draft
 import ./held
 import ./itemize { Biller }
 import ./output

@@ -2,7 +2,6 @@
 import cores
 import io
 import system { FsError }
-import tasks
 import ./draft { Saved }
 import ./interrupts
 import ./reports { Report, Section }
@@ -20,13 +19,8 @@ pub fn write(report: Report, batches: [PackedBatch], out: Path?) -> Saved<Tally>
 
   // A pipe has no draft to remove, and a write to it may block, so signals are left alone.
   target = draft.target(path) else return Saved { result: stream(report, batches, path) }
-  interrupts.with_clean_stop(() => draft.save(target, file => {
-    var written = 0
-    add_report(report, batches, bytes => {
-      if not tasks.yield_now() { fail FsError.canceled }
-      file.write_at(written, bytes)
-      written += bytes.size
-    })
+  interrupts.with_clean_stop(() => draft.save(target, (take file) => {
+    add_report(report, batches, bytes => file.add(bytes))
   })) catch FsError(reason) {
     fail io.error(path, reason)
   }
