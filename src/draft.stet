@@ -10,27 +10,10 @@ import ./dead_drafts
 
 const time_between_syncs = 20ms
 
-// The file that a save to `out` would replace or create. It's none for what `io` has to write in
-// place or refuse, such as a pipe, or a link to standard output.
-pub fn target(out: Path) -> Path? {
-  if io.stat(out) is some(stat) and stat.kind is not :file { return none }
-  path = file_details.resolve_link(out) catch io.Error { reason: :denied, .. } { return none }
-  if io.stat_no_follow(path)?.kind is some(:link) { none } else { path }
-}
-
 // Trouble that came too late to be sure of keeping the old file.
 pub type Doubt = maybe_not_durable(FsError) | maybe_replaced(FsError)
 
-pub data Saved<R> { result: R, doubt: Doubt? = none }
-
-pub fn Saved.message(self) -> Text {
-  match @doubt {
-    none => "the output file was replaced"
-    some(:maybe_not_durable(reason)) =>
-      "the output file was replaced, but may not survive a power cut: {reason}"
-    some(:maybe_replaced(reason)) => "the output file may have been replaced: {reason}"
-  }
-}
+pub data Saved<R> { result: R, doubt: Doubt? }
 
 // A file's new contents, as far as they've been written.
 pub type Draft { file: FileId, size: Size = 0 }
@@ -42,7 +25,7 @@ pub fn Draft.add(edit self, bytes: [u8]) {
   @size += bytes.size
 }
 
-// `fill` writes the new contents, and `path` is a `target`.
+// `fill` writes the new contents. `path` must be a regular file or a free name, and not a link.
 pub fn save<R: Owned, E>(path: Path, fill: fn(take Draft) -> R fails E) -> Saved<R> {
   // Rule 10. A failure is taken to mean that the old file is still there.
   claim if fails { publish never returned _ }

@@ -50,6 +50,7 @@ pub fn read_usage(path: Path, opened: Pieces?, month_days: MonthDays) -> List<Pa
   }
 
   claim if opened is not none { io.read never called and io.open never called }
+  claim if succeeds and opened is not none { last Pieces.fail_if_changed returned _ }
 
   held = if opened is some(file) {
     // Whatever goes wrong with the pieces, reading it whole either works or says why it can't.

@@ -1,16 +1,15 @@
 // Lets a save remove its draft, or say that it's too late to, before Ctrl-C or a signal like it
 // ends the program.
 import sockets { Signals }
-import system
 import tasks
-import ./draft { Saved }
 
 // Cancels `save` if a signal comes, and ends the program by that signal once it has returned,
-// however long that takes. Only a second Ctrl-C ends it sooner.
+// however long that takes. If it succeeded all the same, `if_too_late` gets its result first. Only
+// a second Ctrl-C ends the program sooner.
 //
 // If it's done before any comes, signals stay caught and the program runs to its end. That's why
 // this isn't `sockets.until_signal`, after which one could end it with no word of the new file.
-pub fn with_clean_stop<R: Owned, E>(save: fn() -> Saved<R> fails E) -> Saved<R> {
+pub fn with_clean_stop<R: Owned, E>(save: fn() -> R fails E, if_too_late: fn(R)) -> R {
   :held(level, _) = Signals.catch([:int, :term, :hup], false, forever.ms()) else return save()
   saved = tasks.cancel_when(
     save,
@@ -21,7 +20,7 @@ pub fn with_clean_stop<R: Owned, E>(save: fn() -> Saved<R> fails E) -> Saved<R> 
   }
 
   if Signals.received(level, 0) is :ok(_) {
-    Log.line("billing: {system.unquoted_line(saved.message())}")
+    if_too_late(saved)
     stop_catching(level)
   }
 

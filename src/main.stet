@@ -2,13 +2,12 @@
 import cli
 import io
 import json
-import system
 import time
 import ./bill { MonthDays }
 import ./compare
-import ./draft { Saved }
+import ./draft { Draft }
+import ./failures { Failure }
 import ./held
-import ./interrupts
 import ./itemize
 import ./one_pass
 import ./output
@@ -16,6 +15,7 @@ import ./pieces { Pieces }
 import ./prices { PriceList }
 import ./repeats
 import ./reports { Report, Shelf, Spares }
+import ./saving
 import ./tally { Tally }
 import ./usage { PackedBatch }
 
@@ -32,14 +32,6 @@ data Options {
 Command is cli.Cli
 Options is cli.Cli { month as "-m --month YYYY-MM", out as "-o --out FILE" }
 
-table Trouble | exit_code: u8 {
-  bad_input   | 1
-  cannot_run  | 2
-  output_lost | 3
-}
-
-data Failure { trouble: Trouble, message: Text }
-
 // Output leaves only by these two ways, and each has a claim below about what's checked first.
 claim never uses Stdout except [output.write, cli.read, cli.report]
 claim never uses files except [files.read, output.write, try_one_pass]
@@ -48,8 +40,8 @@ claim never uses output.write except [make_report]
 fn main() -> u8 {
   command = cli.read<Command>("billing") catch e { return cli.report(e) }
   run(command) catch failure {
-    message = system.unquoted_line(failure.message)
-    return io.report(failure.trouble.exit_code, "billing: {message}")
+    failures.say(failure.message)
+    return failure.trouble.exit_code
   }
 
   0
@@ -102,21 +94,29 @@ fn make_report(
     pieces.open returned none or last Pieces.fail_if_changed returned _
   }
 
+  // Rule 10. Once the file may have been replaced, nothing is tried again or said to be unwritten,
+  // and only a doubt about that can fail the command.
+  claim before output.write(_, _, _) { draft.publish never returned _ }
+  claim before saving.not_written(_) { draft.publish never returned _ }
+  claim if fails { draft.publish never returned none }
+
   refuse_to_overwrite(usage_file, options.out)
   for file in price_files { refuse_to_overwrite(file, options.out) }
   opened = pieces.open(usage_file.path(), options.month_days()) catch e { fail unreadable(e) }
   with Spares = Shelf {} {
-    // Whatever stops the single pass, the steps after it either work or report the first trouble.
-    in_one_pass = try_one_pass(opened, price_files, options, report_for) catch _ { none }
-    if in_one_pass is some(saved) { return fail_if_in_doubt(saved) }
+    // Whatever else stops the single pass, the steps after it work or report the first trouble.
+    in_one_pass = try_one_pass(opened, price_files, options, report_for) catch e {
+      if e is Failure(failure) { fail failure }
+      none
+    }
+
+    if in_one_pass is some(tally) { return tally }
 
     batches = read_usage(usage_file, opened, options.month_days())
     price_lists = read_price_lists(price_files, batches, usage_file)
-    saved = output.write(report_for(price_lists), batches, options.out?.path()) catch e {
-      fail unwritable(e)
+    output.write(report_for(price_lists), batches, options.out?.path()) catch io.Error(cause) {
+      fail saving.not_written(cause)
     }
-
-    fail_if_in_doubt(saved)
   }
 }
 
@@ -126,23 +126,18 @@ fn try_one_pass(
   price_files: [cli.File],
   options: Options,
   report_for: fn([PriceList]) -> Report,
-) -> Saved<Tally>? {
+) -> Tally? {
   // Rule 7. The draft gets its name only once the whole pass has succeeded.
   claim before draft.publish(_, _) { one_pass.write returned _ }
   claim never uses Disk.publish except [draft.publish, draft.check_path]
-  claim never uses files except [files.read, draft.save, one_pass.write]
+  claim never uses files except [files.read, draft.save, Draft.add]
 
-  // Rule 10. Nothing is tried again once the file may have been replaced.
-  claim if fails or result is none { draft.save never returned _ }
-
-  path = try draft.target(try options.out?.path())
+  target = try saving.target(try options.out?.path())
   if not price_files.all(file => pieces.is_regular_file(file.path())) { return none }
   usage_pieces = try opened
   price_lists = price_files.map(file => prices.read(io.read(file.path())))
   report = report_for(price_lists)
-  interrupts.with_clean_stop(() => {
-    draft.save(path, file => one_pass.write(report, usage_pieces, file))
-  })
+  target.save((take out) => one_pass.write(report, usage_pieces, out))
 }
 
 fn Options.month_days(self) -> MonthDays { @month.last_day().day }
@@ -151,7 +146,7 @@ fn refuse_to_overwrite(input: cli.File, out: cli.File?) {
   target = out else return
 
   // The output is looked up by itself first, so that its failure isn't taken for the input's.
-  _ = io.stat(target.path()) catch e { fail unwritable(e) }
+  _ = io.stat(target.path()) catch e { fail saving.not_written(e) }
   is_input = io.is_same_file(input.path(), target.path()) catch e { fail unreadable(e) }
   if is_input {
     fail Failure { trouble: :cannot_run, message: "--out is one of the inputs" }
@@ -163,18 +158,6 @@ fn read_input(file: cli.File) -> List<u8> {
 }
 
 fn unreadable(cause: io.Error) -> Failure { Failure { trouble: :cannot_run, message: "{cause}" } }
-
-fn unwritable(cause: io.Error) -> Failure {
-  Failure { trouble: :output_lost, message: "the output wasn't written: {cause}" }
-}
-
-fn fail_if_in_doubt(take saved: Saved<Tally>) -> Tally {
-  if saved.doubt is not none {
-    fail Failure { trouble: :output_lost, message: saved.message() }
-  }
-
-  take saved.result
-}
 
 fn bad_input(file: cli.File, problem: Str) -> Failure {
   Failure { trouble: :bad_input, message: "{file.text()}: {problem}" }

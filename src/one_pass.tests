@@ -103,7 +103,7 @@ fn expect_same_as_held(file: Pieces, current: PriceList, proposed: PriceList) {
   for report in [Report.bills(Biller(current, 30)), :comparison(Proposal(current, proposed, 30))] {
     saved = draft.save("bills.csv", out => write(report, file, out))
     batches = held.read_usage("usage.csv", pieces.open("usage.csv", 30), 30)
-    expect saved == output.write(report, batches, "held.csv")
+    expect saved == draft.Saved { result: output.write(report, batches, "held.csv"), doubt: none }
     expect io.read_text("bills.csv") == io.read_text("held.csv")
   }
 }

@@ -1,29 +1,20 @@
 // Writes a report's sections in order, while other cores work on the ones that follow.
 import cores
 import io
-import system { FsError }
-import ./draft { Saved }
-import ./interrupts
 import ./reports { Report, Section }
+import ./saving
 import ./tally { Tally }
 import ./usage { PackedBatch }
 
 // This many batches are written out before the next are started, to limit the memory they take.
 const batches_at_once = 32
 
-pub fn write(report: Report, batches: [PackedBatch], out: Path?) -> Saved<Tally> {
-  // Rule 10.
-  claim if fails { draft.save never returned _ }
-
-  path = out else return Saved { result: print(report, batches) }
+pub fn write(report: Report, batches: [PackedBatch], out: Path?) -> Tally {
+  path = out else return print(report, batches)
 
   // A pipe has no draft to remove, and a write to it may block, so signals are left alone.
-  target = draft.target(path) else return Saved { result: stream(report, batches, path) }
-  interrupts.with_clean_stop(() => draft.save(target, (take file) => {
-    add_report(report, batches, bytes => file.add(bytes))
-  })) catch FsError(reason) {
-    fail io.error(path, reason)
-  }
+  target = saving.target(path) else return stream(report, batches, path)
+  target.save((take draft) => add_report(report, batches, bytes => draft.add(bytes)))
 }
 
 fn stream(report: Report, batches: [PackedBatch], out: Path) -> Tally {
