@@ -26,6 +26,10 @@ pub fn target(out: Path) -> Target? {
 // `fill` writes the new contents. A `Failure` means that the file may have been replaced. Any other
 // failure has left the old file, so the caller may try again, or report it by `not_written`.
 pub fn Target.save<R: Owned, E>(self, fill: fn(take Draft) -> R fails E | FsError) -> R {
+  // Rule 10.
+  claim if fails { draft.publish never returned none }
+  claim if fails and draft.publish returned _ { fails Failure }
+
   saved = interrupts.with_clean_stop(
     () => draft.save(@file, fill),
     if_too_late: late => failures.say(replaced(late.doubt)),
