@@ -1,36 +1,17 @@
-// These tests run the real main on a simulated machine. The example's results were worked out by
-// hand.
-import file_details
+// Lets the tests in end_to_end/ run main.
 import io
 import sim
-import unix { SignalKind }
-import server/scenarios {
-  CommandResult, check_all_or_nothing, check_concurrent, read_file, run_command, write_file,
+import server/scenarios { CommandResult, read_file, run_command, write_file }
+import ./end_to_end/commands {
+  bill_example, compare_example, example_bills, example_comparison, example_prices,
+  example_proposal, example_usage, refusal, with_example,
 }
 
-const example_usage: Str = embed "../example/usage.csv"
-const example_prices: Str = embed "../example/current.json"
-const example_bills: Str = embed "../example/bills.csv"
-const example_proposal: Str = embed "../example/proposed.json"
-const example_comparison: Str = embed "../example/comparison.csv"
-
-const bill_example = "bill usage.csv current.json --month 2026-11"
-const compare_example = "compare usage.csv current.json proposed.json --month 2026-11"
-
-with scenarios
-
-fn with_example(scene: fn()) {
-  files = [
-    ("usage.csv", example_usage.bytes),
-    ("current.json", example_prices.bytes),
-    ("proposed.json", example_proposal.bytes),
-  ]
+pub fn run_main(files: [(Str, [u8])], scene: fn()) {
   scenarios.run(main, autostart: false, files: files, scene)
 }
 
-fn refusal(exit_code: Int, message: Str) -> CommandResult {
-  CommandResult { exit_code, stderr: "billing: {message}\n" }
-}
+with scenarios
 
 test "the example's bills are printed or saved" {
   with_example(() => {
@@ -234,13 +215,6 @@ test "a command that can't run exits with 2, and one that can't write with 3" {
   })
 }
 
-test "whatever fails, the saved bills are the old ones or all of the new ones" {
-  with_example(() => {
-    write_file("bills.csv", "old")
-    check_all_or_nothing("{bill_example} -o bills.csv")
-  })
-}
-
 test "the example's comparison says who gains and who loses" {
   summary = """
     Gain:    2 customers, paying 52.50 less in all. The most is 50.00, for "Dee, Inc.".
@@ -266,10 +240,6 @@ test "a proposal must have every plan that's in use, and can't be overwritten" {
     expect run_command(compare_example)
       == refusal(1, `usage.csv: line 5: plan "bulk" isn't in proposed.json`)
   })
-}
-
-test "two runs that save the same file leave all of one's output" {
-  with_example(() => check_concurrent("{bill_example} -o out.csv", "{compare_example} -o out.csv"))
 }
 
 test "bad input gives no comparison, and leaves the old one alone" {
@@ -855,252 +825,5 @@ test "a bad waive_under gives no rows" {
       == refusal(1, "{file}: \"waive_under\": {reason}")
 
     expect read_file("out.csv") is none
-  })
-}
-
-// Usage in a regular file is saved in one pass. A device can be read only once, as a pipe can, so
-// its usage is held.
-const saves: List<Text> = [
-  "{bill_example} -o out.csv",
-  "{compare_example} -o out.csv",
-  "bill /dev/usage current.json -m 2026-11 -o out.csv",
-]
-
-fn with_old_output(scene: fn()) {
-  with_example(() => {
-    write_file("/dev/usage", example_usage)
-    write_file("out.csv", "old")
-    scene()
-  })
-}
-
-fn output_of(save: Str) -> Str {
-  if save.starts_with("bill") { example_bills } else { example_comparison }
-}
-
-test "a save whose folder can't be synced says that the file was replaced" {
-  save = saves[each(0..saves.size)]
-  with_old_output(() => {
-    scenarios.main_host().edit_disk((edit disk) => disk.syncs_before_failure = 1)
-    result = run_command(save)
-    expect read_file("out.csv") == output_of(save)
-    expect result.exit_code == 3
-    expect result.stderr.contains("the output file was replaced, but may not survive a power cut")
-    expect not result.stderr.contains("wasn't written")
-  })
-}
-
-test "a disk that never syncs folders is saved to as usual" {
-  save = saves[each(0..saves.size)]
-  with_old_output(() => {
-    scenarios.main_host().edit_disk((edit disk) => disk.can_sync_folders = false)
-    expect run_command(save).exit_code == 0
-    expect read_file("out.csv") == output_of(save)
-  })
-}
-
-// Rule 10. Only a rename that fails, and then can't be looked into, leaves the command in doubt.
-fn expect_true_report(save: Str, result: CommandResult, left: Text?) {
-  is_saved = result.exit_code == 0 or result.stderr.contains("the summary wasn't written")
-  if is_saved or result.stderr.contains("was replaced") {
-    expect left == output_of(save)
-    expect not result.stderr.contains("the output wasn't written")
-  } else if result.stderr.contains("may have been replaced") {
-    expect left == output_of(save) or left == "old"
-  } else {
-    expect left == "old"
-  }
-}
-
-test "whichever calls on the disk fail, a save says which file it left" {
-  set_time_limit(120s)
-  save = saves[each(0..saves.size)]
-  failures = each(1, 2, 100)
-  var calls = 0, has_failed = true
-  while has_failed {
-    with_old_output(() => {
-      failing = [calls] + List.filled(failures - 1, 0)
-      scenarios.main_host().edit_disk((edit disk) => disk.failing_calls = failing)
-      result = run_command(save)
-      unused = scenarios.main_host().edit_disk((edit disk) => replace(edit disk.failing_calls, []))
-      has_failed = unused.size < failures
-      expect_true_report(save, result, read_file("out.csv"))
-      if failures == 1 { expect not result.stderr.contains("may have been") }
-    })
-
-    calls += 1
-  }
-
-  expect calls > 30
-}
-
-test "whatever faults it meets, a save says which file it left" {
-  save = saves[each(0..saves.size)]
-  with_old_output(() => {
-    // The file is read at once, since a simulation ends with a power cut if a sync has failed.
-    (result, left) = simulate(() => (run_command(save), read_file("out.csv")))
-
-    // A killed save says nothing.
-    if result.exit_code != 137 { expect_true_report(save, result, left) }
-  })
-}
-
-fn drafts() -> List<Text> {
-  scenarios.main_host()
-    .edit_disk((edit disk) => { disk.files.keys().filter(name => name.ends_with(".saving~")) })
-}
-
-// Rule 10.
-test "whenever a signal comes, a save leaves no draft, and says so if it replaced the file" {
-  set_time_limit(120s)
-  save = saves[each(0..saves.size)]
-  signal = each(SignalKind.int, :term, :hup)
-  sync_time = each(3s, 10m)
-  var operation = 0, is_running = true, late_signals = 0
-  while is_running {
-    operation += 1
-    with_old_output(() => {
-      scenarios.set_disk_fault(:slow(sync_time), optional: true, checks_next_run: false)
-      (started, command) = (Clock.monotonic(), scenarios.start_command(save))
-      (exit_code, signaled) = sim.pause_at_file_operation(
-        operation,
-        1m,
-        () => command.wait_for_exit(1h),
-        _ => {
-          command.signal(signal)
-          Clock.monotonic() - started
-        },
-      )
-
-      is_running = signaled is not none
-      expect drafts() == []
-      if read_file("out.csv") == "old" {
-        expect (exit_code, command.stderr()) == (Int(signal.exit_code()), "")
-        return
-      }
-
-      // The signal must have come after the draft was synced.
-      expect read_file("out.csv") == output_of(save) and (signaled else forever) >= sync_time
-      if exit_code != 0 {
-        expect exit_code == Int(signal.exit_code())
-        expect command.stderr() == "billing: the output file was replaced\n"
-        late_signals += 1
-      }
-    })
-  }
-
-  expect late_signals > 0
-}
-
-// Returns a save that has written its draft, and that will be syncing it for a while. Its usage is
-// held, so it wouldn't start again if it lost that draft.
-fn start_slow_save(sync_time: Duration, out: Str = "out.csv") -> scenarios.HostProcess {
-  scenarios.set_disk_fault(:slow(sync_time), optional: true, checks_next_run: false)
-  command = scenarios.start_command("bill /dev/usage current.json -m 2026-11 -o {out}")
-  scenarios.wait(100ms)
-  scenarios.set_disk_fault(:ok)
-  command
-}
-
-fn leave_dead_drafts(count: Int, out: Str = "out.csv") {
-  commands = List.filled_by(count, _ => start_slow_save(1m, out))
-  for command in commands { command.signal(:kill) }
-  for command in commands { expect command.wait_for_exit(1h) == 137 }
-}
-
-test "the next save removes the draft of one that was killed beside another" {
-  save = saves[each(0..saves.size)]
-  with_old_output(() => {
-    (first, second) = (start_slow_save(1m), start_slow_save(1m))
-    second.signal(:kill)
-    expect (first.wait_for_exit(1h), second.wait_for_exit(1h)) == (0, 137)
-    expect drafts().size == 1
-    expect run_command(save).exit_code == 0
-    expect drafts() == []
-  })
-}
-
-type Fate = finishes | is_killed | keeps_running
-
-// Rule 11.
-test "a save leaves just the drafts of running saves, however the earlier ones ended" (_seed: u8) {
-  set_time_limit(120s)
-  fates = List.filled_by(Sim.below(13), _ => sim.one_of(Fate.all))
-  trace(fates)
-  with_old_output(() => {
-    var commands = List<scenarios.HostProcess>(), live_drafts = List<Text>()
-    for fate in fates {
-      before = drafts()
-      commands.push(start_slow_save(if fate is :keeps_running { 10m } else { 1m }))
-      if fate is :keeps_running {
-        live_drafts.extend(drafts().filter(name => not before.has(name)))
-      }
-    }
-
-    for index, fate in fates {
-      if fate is :is_killed { commands[index].signal(:kill) }
-    }
-
-    scenarios.wait(2m)
-    expect run_command(sim.one_of(saves)).exit_code == 0
-    expect drafts().sorted() == live_drafts.sorted()
-    for index, fate in fates {
-      expect commands[index].wait_for_exit(1h) == if fate is :is_killed { 137 } else { 0 }
-    }
-  })
-}
-
-test "a save that begins at any point of another keeps its draft, and so does the other" {
-  set_time_limit(120s)
-  var operation = 0, is_running = true
-  while is_running {
-    operation += 1
-    with_old_output(() => {
-      leave_dead_drafts(3)
-      (result, other) = sim.pause_at_file_operation(
-        operation,
-        1m,
-        () => run_command(saves[2]),
-        _ => [start_slow_save(1m), start_slow_save(1m)],
-      )
-
-      is_running = other is not none
-      expect result == CommandResult {}
-      if other is some(commands) {
-        for command in commands { expect command.wait_for_exit(1h) == 0 }
-      }
-
-      expect drafts() == []
-    })
-  }
-}
-
-test "a save removes nothing but its own file's drafts" {
-  with_old_output(() => {
-    leave_dead_drafts(2, "out.csv.2")
-    others = drafts()
-    leave_dead_drafts(1)
-    stem = drafts().filter(name => not others.has(name))[0].trim_suffix(".saving~")
-    endings = ["-0", "-1", "-02", "-+2", "-", "-x", "-2-2", "2", "-2.saving~"]
-    names = endings.map(ending => "{stem}{ending}.saving~") + [
-      "{stem}-2.saving",
-      "{stem}-2.saving~.bak",
-      "{stem}-3.saving~/kept",
-      "x{stem}-2.saving~",
-      ".out.csv.notes.saving~",
-      ".out.csv.0123456789abcdef-2.saving~",
-    ]
-
-    for name in names { write_file(name, "mine") }
-    scenarios.main_host().run_function(() => {
-      file_details.make_symlink("usage.csv", "./{stem}-4.saving~") catch _ { panic("it's new") }
-    })
-
-    expect run_command(saves[0]) == CommandResult {}
-    for name in names { expect read_file(name) == "mine" }
-    link =
-      scenarios.main_host().run_function(() => io.read_text("./{stem}-4.saving~") catch _ { "" })
-    expect link == example_usage
-    expect others.size == 2 and others.all(name => read_file(name) is not none)
   })
 }
