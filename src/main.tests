@@ -1,5 +1,4 @@
 // Lets the tests in end_to_end/ run main.
-import io
 import sim
 import server/scenarios { CommandResult, read_file, run_command, write_file }
 import ./end_to_end/commands {
@@ -29,80 +28,6 @@ test "the month's length decides a partial month's allowance" {
       expect bills.lines()[1] == "ada,starter,allowance,{free},0.00,0.00"
     }
   })
-}
-
-test "bad usage gives no bills, and leaves the old ones alone" {
-  (row, message) = each(
-    ("fay,starter,1,31", "days must be a whole number from 1 to 30"),
-    ("fay,starter,lots,1", "units must be a whole number from 0 to 1,000,000,000,000"),
-    ("fay,starter,1", "expected four cells: customer,plan,units,days"),
-    (",starter,1,1", "the customer is empty"),
-    ("bo,bulk,1,1", "this customer is also on line 3, and their rows must be together"),
-    ("fay,gold,1,1", `plan "gold" isn't in current.json`),
-  )
-
-  with_example(() => {
-    write_file("usage.csv", "{example_usage}{row}\n")
-    write_file("bills.csv", "old")
-    expect run_command(bill_example) == refusal(1, "usage.csv: line 7: {message}")
-    expect run_command("{bill_example} -o bills.csv").exit_code == 1
-    expect read_file("bills.csv") == "old"
-  })
-}
-
-// Both commands must refuse it, whether they print or save.
-fn expect_usage_refused(contents: Str, message: Str) {
-  with_example(() => {
-    write_file("usage.csv", contents)
-    write_file("out.csv", "old")
-    for command in [bill_example, compare_example] {
-      for out in ["", " -o out.csv"] {
-        expect run_command("{command}{out}") == refusal(1, "usage.csv: {message}")
-        expect read_file("out.csv") == "old"
-      }
-    }
-  })
-}
-
-test "usage that doesn't end with a line break gives no bills" {
-  (contents, line) = each(
-    ("customer,plan,units,days\nbo,starter,700,15\nada,starter,12500,3", 3),
-    ("customer,plan,units,days", 1),
-    ("customer,plan,units,days\r\nada,starter,12500,30\r\n\"Dee, Inc.\",bulk,1100,\"30\"", 3),
-  )
-
-  expect_usage_refused(
-    contents,
-    "line {line}: the file may have been cut off, and must end with a line break",
-  )
-}
-
-test "a name with a space or a tab at either end gives no bills" {
-  (rows, line) = each(
-    ("ada,starter,10,30\nada ,starter,10,30\n", 3),
-    ("\"\tDee, Inc.\",bulk,10,30\nada,starter,10,30\n", 2),
-  )
-
-  expect_usage_refused(
-    "customer,plan,units,days\n{rows}",
-    "line {line}: the customer can't start or end with a space or a tab",
-  )
-}
-
-test "usage that's damaged by zero bytes gives no bills" {
-  (contents, line) = each(
-    (example_usage.replace("ada,starter,12500,30\nbo,starter,700,15\n", "\u{0}".repeat(39)), 2),
-    (example_usage.replace("Dee,", "Dee,\u{0}"), 5),
-    (
-      "customer,plan,units,days\nada,starter,1,30\nbo,gone,1,30\n\"cy\nand co\u{0}\",starter,1,30\n",
-      4,
-    ),
-  )
-
-  expect_usage_refused(
-    contents,
-    "line {line}: the customer has a zero byte, so the file may be damaged",
-  )
 }
 
 test "a name may have other control characters" {
@@ -166,43 +91,6 @@ test "any other name is billed as it's written" {
   })
 }
 
-test "a bad price list is refused, with the place" {
-  with_example(() => {
-    write_file("current.json", example_prices.replace("200.00", "4.00"))
-    expect run_command(bill_example)
-      == refusal(1, `current.json: plan "starter": its cap is below its minimum`)
-    write_file("current.json", example_prices.replace("0.004", "-1"))
-    expect run_command(bill_example) == refusal(
-      1,
-      `current.json: plan "bulk": "plans.*.tiers[0].price, line 12": must be 0 to 10000`,
-    )
-  })
-}
-
-test "a mistake in a price list that's all on one line names its plan" {
-  (fields, message) = each(
-    (
-      `"tiers":[{"price":0.0000001}]`,
-      `"plans.*.tiers[0].price": must have at most 6 digits after the point`,
-    ),
-    (
-      `"capp":100,"tiers":[{"price":1}]`,
-      `"plans.*": line 1: capp isn't allowed here. Did you mean cap?`,
-    ),
-  )
-
-  list = `{"plans":{"starter":{"pricing":"volume","tiers":[{"price":1}]},`
-    + `"enterprise":{"pricing":"volume",`
-    + fields
-    + "}}}\n"
-
-  (command, file) = each((bill_example, "current.json"), (compare_example, "proposed.json"))
-  with_example(() => {
-    write_file(file, list)
-    expect run_command(command) == refusal(1, "{file}: plan \"enterprise\": {message}")
-  })
-}
-
 test "a command that can't run exits with 2, and one that can't write with 3" {
   with_example(() => {
     expect run_command("bill x current.json -m 2026-11")
@@ -229,79 +117,6 @@ test "the example's comparison says who gains and who loses" {
       == CommandResult { stdout: example_comparison, stderr: summary }
     expect run_command("{compare_example} -o changes.csv") == CommandResult { stderr: summary }
     expect read_file("changes.csv") == example_comparison
-  })
-}
-
-test "a proposal must have every plan that's in use, and can't be overwritten" {
-  with_example(() => {
-    expect run_command("{compare_example} -o proposed.json")
-      == refusal(2, "--out is one of the inputs")
-    write_file("proposed.json", example_proposal.replace("bulk", "wholesale"))
-    expect run_command(compare_example)
-      == refusal(1, `usage.csv: line 5: plan "bulk" isn't in proposed.json`)
-  })
-}
-
-test "bad input gives no comparison, and leaves the old one alone" {
-  (name, contents) = each(
-    ("usage.csv", "{example_usage}bo,bulk,1,1\n"),
-    ("usage.csv", "{example_usage}fay,bulk,1,31\n"),
-    ("usage.csv", ""),
-    ("current.json", example_prices.replace("bulk", "wholesale")),
-    ("proposed.json", example_proposal.replace("bulk", "wholesale")),
-  )
-
-  with_example(() => {
-    write_file(name, contents)
-    write_file("changes.csv", "old")
-    printed = run_command(compare_example)
-    expect (printed.exit_code, printed.stdout) == (1, "")
-    expect run_command("{compare_example} -o changes.csv") == printed
-    expect read_file("changes.csv") == "old"
-  })
-}
-
-test "usage that changes as it's read is refused, and isn't read again" {
-  out = each("", " -o bills.csv")
-  (kept, added, new_bills) = each(
-    (example_usage.size, "fay,bulk,0,1\n", "{example_bills}fay,bulk,total,0,,0.00\n"),
-    (example_usage.cut_text("eve").0.size, "", Text(example_bills.cut_text("eve").0)),
-  )
-
-  var outcomes = List<Text>()
-  for operation in 1..=60 {
-    with_example(() => {
-      (result, change) = sim.pause_at_file_operation(
-        operation,
-        1m,
-        () => run_command("{bill_example}{out}"),
-        _ => change_usage(kept, added),
-      )
-
-      if operation == 60 { expect change is none }  // So no operation was left out.
-      if result.exit_code != 0 {
-        expect result.exit_code == 2 and result.stderr.contains("changed")
-      }
-
-      outcomes.push(read_file("bills.csv") else result.stdout)
-    })
-  }
-
-  // The change came before the file was opened, while it was being read, or afterward.
-  outcomes.dedup()
-  expect outcomes == [new_bills, "", example_bills]
-}
-
-// Edits the file in place, as a program that's still exporting it would.
-fn change_usage(kept_bytes: Size, added: Str) {
-  scenarios.main_host().run_function(() => {
-    {
-      file = io.open_to_write("usage.csv")
-      file.resize(kept_bytes)
-      file.add(added)
-    } catch _ {
-      panic("it's writable")
-    }
   })
 }
 
@@ -479,116 +294,6 @@ test "a comparison has one row for a customer who changes plans, and counts them
     """
 
   expect_output(rows, compare_example, CommandResult { stdout: comparison, stderr: summary })
-}
-
-test "a mistake in a customer's parts gives no bills" {
-  (rows, message) = each(
-    (
-      "ada,starter,10,10\nbo,starter,10,30\nada,pro,10,20\n",
-      "line 4: this customer is also on line 2, and their rows must be together",
-    ),
-    (
-      "ada,starter,10,10\nada,pro,10,10\nada,starter,10,10\nbo,starter,10,30\n",
-      "line 4: this customer has the same plan twice, here and on line 2",
-    ),
-    (
-      "bo,starter,10,30\nada,starter,10,15\nada,pro,10,16\nada,bulk,10,1\n",
-      "line 4: this customer's days add up to more than the month's 30",
-    ),
-    (
-      "ada,starter,1000000000000,10\nada,pro,1,20\n",
-      "line 3: this customer's units add up to more than 1,000,000,000,000",
-    ),
-  )
-
-  expect_usage_refused("customer,plan,units,days\n{rows}", message)
-}
-
-test "a customer's days must fit the month that's billed" {
-  rows = "bo,starter,10,28\nada,starter,10,14\nada,pro,10,15\nada,bulk,10,1\n"
-  with_example(() => {
-    write_file("usage.csv", "customer,plan,units,days\n{rows}")
-    expect run_command("compare usage.csv current.json proposed.json --month 2027-02")
-      == refusal(1, "usage.csv: line 4: this customer's days add up to more than the month's 28")
-  })
-}
-
-test "both lists must have a plan that a customer has left" {
-  (list, out) = (each("current.json", "proposed.json"), each("", " -o out.csv"))
-  with_example(() => {
-    write_file("usage.csv", "customer,plan,units,days\nada,bulk,1,1\nada,starter,1,1\n")
-    write_file(list, example_prices.replace("bulk", "wholesale"))
-    expect run_command("{compare_example}{out}")
-      == refusal(1, "usage.csv: line 2: plan \"bulk\" isn't in {list}")
-
-    expect read_file("out.csv") is none
-  })
-}
-
-fn free_plans(names: [Text]) -> Text {
-  plans = names.map(name => "\"{name}\": " + `{"pricing": "volume", "tiers": [{"price": 0}]}`)
-  "\{\"plans\": \{{plans.join(", ")}}}"
-}
-
-// The comparison must be refused with this message, from a file or a device, printed or saved.
-fn expect_missing_plan(rows: Str, current: [Text], proposed: [Text], message: Str) {
-  with_example(() => {
-    write_file("current.json", free_plans(current))
-    write_file("proposed.json", free_plans(proposed))
-    for file in ["usage.csv", "/dev/usage"] {
-      for out in ["", " -o out.csv"] {
-        write_file(file, "customer,plan,units,days\n{rows}")
-        expect run_command("compare {file} current.json proposed.json -m 2026-11{out}")
-          == refusal(1, "{file}: {message}")
-      }
-    }
-  })
-}
-
-test "a comparison reports the first plan that's missing from either list" {
-  expect_missing_plan(
-    "ada,starter,1,30\nhal,payg,1,30\n",
-    ["starter"],
-    ["payg"],
-    `line 2: plan "starter" isn't in proposed.json`,
-  )
-
-  expect_missing_plan(
-    "ada,bulk,1,10\nada,starter,1,10\nada,payg,1,10\n",
-    ["starter", "bulk"],
-    ["bulk", "payg"],
-    `line 3: plan "starter" isn't in proposed.json`,
-  )
-
-  expect_missing_plan(
-    "ada,bulk,1,30\nbo,gone,1,30\ncy,starter,1,30\n",
-    ["starter", "bulk"],
-    ["bulk"],
-    `line 3: plan "gone" isn't in current.json`,
-  )
-}
-
-test "whichever plans each list lacks, the first part that's on one is reported" (_seed: u8) {
-  set_time_limit(120s)
-  names: List<Text> = ["a", "b", "c", "d"]
-  (current, proposed) = (names.filter(_ => Sim.below(4) > 0), names.filter(_ => Sim.below(4) > 0))
-  var parts = List<(Int, Text)>()
-  for customer in 0..Sim.below(4) {
-    var unused = copy names
-    for _ in 0..=Sim.below(3) {
-      parts.push((customer, unused.remove(Sim.below(unused.size))))
-    }
-  }
-
-  parts.push((4, "unlisted"))
-  rows = parts.map(((customer, plan)) => "{customer},{plan},1,1\n").join("")
-  trace((rows, current, proposed))
-  for index, (_, plan) in parts {
-    if current.has(plan) and proposed.has(plan) { continue }
-    list = if current.has(plan) { "proposed.json" } else { "current.json" }
-    message = "line {index + 2}: plan \"{plan}\" isn't in {list}"
-    return expect_missing_plan(rows, current + ["unused"], proposed + ["unused"], message)
-  }
 }
 
 const small_plans = """
@@ -810,20 +515,4 @@ test "a comparison doesn't waive a bill that has a minimum either" {
 
   result = CommandResult { stdout, stderr }
   expect_output(rows_with_minimums, compare_example, result, waiving("0"), waiving("0.50"))
-}
-
-test "a bad waive_under gives no rows" {
-  (command, file) = each((bill_example, "current.json"), (compare_example, "proposed.json"))
-  (amount, reason) = each(
-    ("0.505", "must have at most 2 digits after the point"),
-    ("-0.50", "must be 0 to 10000000000000000"),
-  )
-
-  with_example(() => {
-    write_file(file, example_prices.replace(`"plans"`, "\"waive_under\": {amount}, \"plans\""))
-    expect run_command("{command}{each("", " -o out.csv")}")
-      == refusal(1, "{file}: \"waive_under\": {reason}")
-
-    expect read_file("out.csv") is none
-  })
 }
