@@ -17,6 +17,8 @@ test "a command that can't run exits with 2, and one that can't write with 3" {
     expect run_command("bill usage.csv current.json -m 2026-13").exit_code == 2
     expect run_command("{bill_example} -o usage.csv") == refusal(2, "--out is one of the inputs")
     expect read_file("usage.csv") == example_usage
-    expect run_command("{bill_example} -o nowhere/bills.csv").exit_code == 3
+    expect run_command("{bill_example} -o current.json") == refusal(2, "--out is one of the inputs")
+    expect run_command("{bill_example} -o nowhere/bills.csv")
+      == refusal(3, `the output wasn't written: "nowhere/bills.csv": no such file or folder`)
   })
 }

@@ -1,7 +1,7 @@
 // Rule 7: usage with a mistake gives no bills.
 import io
 import sim
-import server/scenarios { read_file, run_command, write_file }
+import server/scenarios { CommandResult, read_file, run_command, write_file }
 import ./commands {
   bill_example, compare_example, example_bills, example_prices, example_proposal, example_usage,
   refusal, with_example,
@@ -50,6 +50,25 @@ test "bad usage gives no bills, and leaves the old ones alone" {
     expect run_command(bill_example) == refusal(1, "usage.csv: line 7: {message}")
     expect run_command("{bill_example} -o bills.csv").exit_code == 1
     expect read_file("bills.csv") == "old"
+  })
+}
+
+test "the file that a refused save would have replaced can still be billed" {
+  bills = """
+    customer,plan,item,units,unit_price,amount
+    bo,starter,allowance,500,0.00,0.00
+    bo,starter,tier 1,200,0.01,2.00
+    bo,starter,minimum,0,,3.00
+    bo,starter,total,700,,5.00
+
+    """
+
+  with_example(() => {
+    write_file("usage.csv", "customer,plan,units,days\nada,starter,12500,30\ncy,starter,1,31\n")
+    write_file("old.csv", "customer,plan,units,days\nbo,starter,700,15\n")
+    expect run_command("{bill_example} --out old.csv")
+      == refusal(1, "usage.csv: line 3: days must be a whole number from 1 to 30")
+    expect run_command("bill old.csv current.json -m 2026-11") == CommandResult { stdout: bills }
   })
 }
 

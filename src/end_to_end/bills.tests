@@ -1,6 +1,8 @@
 // Rules 1 to 6: the bills of customers who were on one plan.
 import server/scenarios { CommandResult, read_file, run_command, write_file }
-import ./commands { bill_example, example_bills, example_prices, expect_bills, with_example }
+import ./commands {
+  bill_example, example_bills, example_prices, expect_bills, expect_output, with_example,
+}
 
 with scenarios
 
@@ -80,4 +82,35 @@ test "any other name is billed as it's written" {
     )
     expect run_command(bill_example) == CommandResult { stdout: bills }
   })
+}
+
+test "a boundary, a half cent and a cap are billed exactly, in a leap February" {
+  prices = `{"plans": {`
+    + `"bulk": {"allowance": 1000, "pricing": "volume",`
+    + `  "tiers": [{"up_to": 100000, "price": 0.004}, {"price": 0.003}]},`
+    + `"half": {"pricing": "graduated", "tiers": [{"up_to": 1, "price": 0.005}, {"price": 0.005}]},`
+    + `"flat": {"minimum": 9.00, "cap": 9.00, "pricing": "graduated", "tiers": [{"price": 0.01}]}}}`
+
+  rows = "a,bulk,101000,29\nb,bulk,100966,28\nc,half,2,29\nd,flat,900,1\ne,flat,901,1\n"
+  bills = """
+    customer,plan,item,units,unit_price,amount
+    a,bulk,allowance,1000,0.00,0.00
+    a,bulk,tier 1,100000,0.004,400.00
+    a,bulk,total,101000,,400.00
+    b,bulk,allowance,965,0.00,0.00
+    b,bulk,tier 2,100001,0.003,300.00
+    b,bulk,total,100966,,300.00
+    c,half,tier 1,1,0.005,0.01
+    c,half,tier 2,1,0.005,0.01
+    c,half,total,2,,0.02
+    d,flat,tier 1,900,0.01,9.00
+    d,flat,total,900,,9.00
+    e,flat,tier 1,901,0.01,9.01
+    e,flat,cap,0,,-0.01
+    e,flat,total,901,,9.00
+
+    """
+
+  in_february = "bill usage.csv current.json -m 2028-02"
+  expect_output(rows, in_february, CommandResult { stdout: bills }, prices)
 }

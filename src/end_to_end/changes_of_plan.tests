@@ -1,6 +1,8 @@
 // Rule 8: the bills and comparisons of customers who change plans.
-import server/scenarios { CommandResult }
-import ./commands { compare_example, expect_bills, expect_output }
+import server/scenarios { CommandResult, run_command, write_file }
+import ./commands {
+  bill_example, compare_example, example_prices, expect_bills, expect_output, with_example,
+}
 
 with scenarios
 
@@ -152,4 +154,25 @@ test "a comparison has one row for a customer who changes plans, and counts them
 
   result = CommandResult { stdout: comparison, stderr: summary }
   expect_output(rows, compare_example, result, four_plans, four_proposed)
+}
+
+test "a long name's parts are joined across a blank line, on a plan that needs quotes" {
+  name = "Northern and Southern Widgets and Sprockets Holdings International Limited"
+  rows = "{name},starter,400,12\n\n\"{name}\",\"bulk, 2027\",60001,18\n"
+  bills = """
+    customer,plan,item,units,unit_price,amount
+    {name},starter,12 of 30 days,0,,0.00
+    {name},starter,allowance,400,0.00,0.00
+    {name},starter,minimum,0,,2.00
+    {name},"bulk, 2027",18 of 30 days,0,,0.00
+    {name},"bulk, 2027",tier 2,60001,0.003,180.00
+    {name},"bulk, 2027",total,60401,,182.00
+
+    """
+
+  with_example(() => {
+    write_file("usage.csv", "\u{feff}customer,plan,units,days\n{rows}")
+    write_file("current.json", example_prices.replace("bulk", "bulk, 2027"))
+    expect run_command(bill_example) == CommandResult { stdout: bills }
+  })
 }
