@@ -2,10 +2,11 @@
 import cores
 import io
 import ./bill { MonthDays }
+import ./mistakes { BadLine }
 import ./pieces { Pieces }
 import ./repeats { Fingerprints }
 import ./reports
-import ./usage { BadLine, Batch, PackedBatch }
+import ./usage { Batch, PackedBatch }
 
 // `ends` has the first customer and the last, if there are any.
 data HeldBatch {

@@ -1,5 +1,6 @@
 import sim
 import system { FakeDisk }
+import ./mistakes { Mistake }
 import ./reports { Shelf, Spares }
 import ./samples { describe }
 
@@ -33,8 +34,8 @@ test "any cut gives the same rows and lines" {
 
 test "usage that's cut off is refused, wherever its pieces end" {
   file = open_in_pieces("customer,plan,units,days\na,p,1,2\n\n\"b,\",q,3,4\r\nc,p,5,3", each(1..60))
-  expect read_pieces(file) fails usage.BadLine { mistake: :cut_off, .. }
-  expect read_usage("usage.csv", file, 30) fails usage.BadLine { line: 5, mistake: :cut_off }
+  expect read_pieces(file) fails BadLine { mistake: :cut_off, .. }
+  expect read_usage("usage.csv", file, 30) fails BadLine { line: 5, mistake: :cut_off }
 }
 
 test "a generated file that's cut anywhere but after a line break is refused" (size: u8) {
@@ -42,14 +43,14 @@ test "a generated file that's cut anywhere but after a line break is refused" (s
   file = whole.first_bytes(1 + Sim.below(whole.size)).trim_chars("\n")
   trace(file)
   opened = open_in_pieces(file, 1 + Int(size))
-  expect read_usage("usage.csv", opened, 30) fails usage.BadLine { mistake: :cut_off, .. }
+  expect read_usage("usage.csv", opened, 30) fails BadLine { mistake: :cut_off, .. }
 }
 
 test "a name that looks like rows is read whole if a piece ends inside it" {
   name = "\"{"x,p,1,1\n".repeat(20_000)}\""
   file = samples.usage_file(["{name},p,2,2", "z,p,3,3"])
   opened = open_in_pieces(file, 128 * 1024)
-  expect read_pieces(opened) fails usage.BadLine { .. }
+  expect read_pieces(opened) fails BadLine { .. }
   expect rows_of(read_usage("usage.csv", opened, 30)) == ["2: {name}|p|2|2", "20003: z|p|3|3"]
 }
 
@@ -105,11 +106,9 @@ fn first_mistake(rows: [(Int, Int, Int, Int)]) -> Text? {
     if first < at and rows[at - 1].0 != customer { return "{at + 2}: back from {first + 2}" }
     theirs = rows[first..at + 1]
     earlier = first + (theirs.find_where(row => row.1 == plan) else panic("this row has it"))
-    if earlier < at { return "{at + 2}: {usage.Mistake.plan_twice(earlier + 2)}" }
-    if theirs.sum(row => row.3) > 30 { return "{at + 2}: {usage.Mistake.too_many_days(30)}" }
-    if theirs.sum(row => row.2) > 1_000_000_000_000 {
-      return "{at + 2}: {usage.Mistake.too_many_units}"
-    }
+    if earlier < at { return "{at + 2}: {Mistake.plan_twice(earlier + 2)}" }
+    if theirs.sum(row => row.3) > 30 { return "{at + 2}: {Mistake.too_many_days(30)}" }
+    if theirs.sum(row => row.2) > 1_000_000_000_000 { return "{at + 2}: {Mistake.too_many_units}" }
   }
 
   none
@@ -118,7 +117,7 @@ fn first_mistake(rows: [(Int, Int, Int, Int)]) -> Text? {
 fn reported_mistake(take file: Pieces) -> Text? {
   _ = read_usage("usage.csv", file, 30) catch e {
     return match e {
-      usage.BadLine(bad) => "{bad.line}: {bad.mistake}"
+      BadLine(bad) => "{bad.line}: {bad.mistake}"
       repeats.RepeatedCustomer(repeat) => "{repeat.line}: back from {repeat.first_line}"
       io.Error(_) => panic("it can be read")
     }

@@ -5,7 +5,9 @@ import json
 import ./bill { MonthDays }
 import ./failures { Failure }
 import ./held
+import ./mistakes
 import ./pieces { Pieces }
+import ./plan_check
 import ./prices { PriceList }
 import ./repeats
 import ./saving
@@ -30,7 +32,7 @@ pub fn read_usage(file: cli.File, opened: Pieces?, month_days: MonthDays) -> Lis
   held.read_usage(file.path(), opened, month_days) catch e {
     fail match e {
       io.Error(reason) => unreadable(reason)
-      usage.BadLine(bad) => bad_input(file, "line {bad.line}: {bad.mistake.message()}")
+      mistakes.BadLine(bad) => bad_input(file, "line {bad.line}: {bad.mistake.message()}")
       repeats.RepeatedCustomer(repeat) => {
         reason =
           "this customer is also on line {repeat.first_line}, and their rows must be together"
@@ -52,13 +54,13 @@ pub fn read_price_lists(
   }
 
   claim if succeeds {
-    any usage.check_plans(checked, price_lists) returned _ {
+    any plan_check.check_plans(checked, price_lists) returned _ {
       identical(checked, batches) and identical(price_lists, result)
     }
   }
 
   price_lists = files.map(file => read_prices(file))
-  usage.check_plans(batches, price_lists) catch e {
+  plan_check.check_plans(batches, price_lists) catch e {
     problem = "plan {json.quote(e.name)} isn't in {files[e.list].text()}"
     fail bad_input(usage_file, "line {e.line}: {problem}")
   }

@@ -5,6 +5,7 @@ import system { FakeDisk }
 import ./compare { Proposal }
 import ./held
 import ./itemize { Biller }
+import ./mistakes { BadLine }
 import ./output
 import ./prices { PriceList }
 import ./reports { Shelf, Spares }
@@ -82,7 +83,7 @@ test "a customer on any two lines saves nothing, even if one has quotes" {
   if earlier + 1 < later {
     expect save_bills(in_pieces(rows)) fails repeats.RepeatedCustomer { .. }
   } else {
-    expect save_bills(in_pieces(rows)) fails usage.BadLine { mistake: :plan_twice(_), .. }
+    expect save_bills(in_pieces(rows)) fails BadLine { mistake: :plan_twice(_), .. }
   }
 
   expect_nothing_saved()

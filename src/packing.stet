@@ -10,7 +10,7 @@ pub type PackedBatch {
   name_tails: List<u8>,
   name_sizes: Column,
   usage: Column,  // each row's units, then its days, then its plan in the lowest bits
-  plans: Set<Text>,
+  pub readonly plans: Set<Text>,
   changes: Changes,
   marks: List<LineMark>,
   pub readonly original: ProofOnly<Batch>,

@@ -12,6 +12,7 @@ part proofs/pieces
 import cores
 import io
 import ./bill { MonthDays }
+import ./cuts
 import ./repeats { Fingerprints }
 import ./usage { Batch, BatchBytes }
 
@@ -134,7 +135,7 @@ fn customer_break(window: [u8]) -> Size? {
   claim if result is some(at) { at < window.size }
 
   line_break = try window.find('\n')
-  line_break + usage.end_of_customer(window[line_break + 1..])
+  line_break + cuts.end_of_customer(window[line_break + 1..])
 }
 
 spec fn next_line(contents: [u8], from: Int) -> Int {

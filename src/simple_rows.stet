@@ -123,7 +123,7 @@ fn SimpleReader.learn(edit self, row: [u8], start: Size, edit plans: Set<Text>) 
   var bytes = [u8(0); longest_simple_row]
   bytes.copy_from(row[start..start + longest_simple_row])
   size = bytes[..63].find(',') else panic("a simple row has a comma after its plan")
-  plan = add_plan(edit plans, bytes[..size].utf8() else panic("the piece was checked"))
+  plan = add_plan(edit plans, bytes[..size].utf8() else panic("the text was checked"))
   @guesses[plan_hash(row, start, start + size)] = u16(@known_plans.size)
   @known_plans.push(KnownPlan { bytes, mask: (u64(2) << size) - 1, plan })
 }

@@ -5,62 +5,19 @@ import csv
 import masks
 import parallel
 import cpu/simd512
-import csv/split
 import ./bill { Days, MonthDays, Usage }
 import ./cells
 import ./changes { Change, Changes, Part }
+import ./cuts { count_line_breaks, end_of_row, line_of_last_row, quote_or_line_break }
+import ./mistakes { BadLine }
 import ./numerals { byte_of, has_put }
-import ./prices { PriceList, Units }
+import ./prices { Units }
 
 // A batch of this much input stays in a core's cache while it's charged and written.
 const usual_batch_bytes = 64 * 1024
 
 // A row has at least six bytes, so this keeps a batch under 2^16 rows.
 pub type BatchBytes = Int where 0 < it <= 256 * 1024
-
-pub type Mistake =
-  | cut_off
-  | not_utf8
-  | not_csv(csv.ErrorKind)
-  | wrong_header
-  | wrong_cell_count
-  | no_customer
-  | padded_customer
-  | zero_in_customer
-  | bad_units
-  | bad_days(MonthDays)
-  | plan_twice(earlier_line: Int)
-  | too_many_days(MonthDays)
-  | too_many_units
-
-pub fn Mistake.message(self) -> Text {
-  match self {
-    :cut_off => "the file may have been cut off, and must end with a line break"
-    :not_utf8 => "it isn't UTF-8"
-    :not_csv(kind) => "{kind.message()}"
-    :wrong_header => "the first line must be customer,plan,units,days"
-    :wrong_cell_count => "expected four cells: customer,plan,units,days"
-    :no_customer => "the customer is empty"
-    :padded_customer => "the customer can't start or end with a space or a tab"
-    :zero_in_customer => "the customer has a zero byte, so the file may be damaged"
-    :bad_units => "units must be a whole number from 0 to {prices.max_units.with_commas()}"
-    :bad_days(month_days) => "days must be a whole number from 1 to {month_days}"
-    :plan_twice(line) => "this customer has the same plan twice, here and on line {line}"
-    :too_many_days(month_days) =>
-      "this customer's days add up to more than the month's {month_days}"
-    :too_many_units => "this customer's units add up to more than {prices.max_units.with_commas()}"
-  }
-}
-
-pub data BadLine { line: Int, mistake: Mistake }
-
-// Accounts for the lines of the batches before the one with the mistake.
-pub fn BadLine.moved_down(self, lines: Int) -> BadLine {
-  BadLine {
-    line: @line + lines,
-    mistake: if @mistake is :plan_twice(earlier) { :plan_twice(earlier + lines) } else { @mistake },
-  }
-}
 
 // Every batch's text is followed by this many bytes, so that a vector can be loaded from anywhere
 // in it.
@@ -116,47 +73,6 @@ fn line_at(marks: [LineMark], file_row: Size) -> Int {
   mark.line + (file_row - mark.row)
 }
 
-// The plans that a customer was on, in the file's order.
-fn Batch.plans_of(self, row: Size) -> List<u32> {
-  if @changes.first_from(row) is some(change) and change.row == row {
-    return change.parts.map(part => part.plan)
-  }
-
-  [@rows[row].plan]
-}
-
-// `list` is the position of the first price list that lacks it.
-pub data UnlistedPlan { line: Int, name: Text, list: Size }
-
-// Fails at the first part whose plan is missing from any of the price lists.
-pub fn check_plans(batches: [PackedBatch], price_lists: [PriceList]) {
-  claim succeeds == every packed in batches {
-    every name in packed.plans {
-      every price_list in price_lists { price_list.plans.has(name) }
-    }
-  }
-
-  packed = batches.first_where(one => {
-    one.plans.any(name => price_lists.any(price_list => not price_list.plans.has(name)))
-  }) else return
-
-  batch = packed.unpacked()
-  for row in 0..batch.rows.size {
-    for part, plan in batch.plans_of(row) {
-      name = batch.plans.key_at(plan)
-      if price_lists.find_where(price_list => not price_list.plans.has(name)) is some(list) {
-        fail UnlistedPlan { line: batch.line_of(row, part), name, list }
-      }
-    }
-  }
-
-  panic("a batch only has the plans that its rows do")
-}
-
-// Whole rows of the file. Each piece but the first starts with the line break before its first row,
-// so that the CSV reader never takes the start of a name for a byte-order mark.
-data Piece { bytes: [u8], first_line: Int, has_header: Bool }
-
 // Returns what `keep` makes of each batch. Batches are cut between customers.
 pub fn read<T: Owned>(
   file: [u8],
@@ -164,28 +80,18 @@ pub fn read<T: Owned>(
   batch_bytes: BatchBytes = usual_batch_bytes,
   keep: pure fn(edit Batch) -> T,
 ) -> List<T> {
-  var pieces = List<Piece>(), start = 0, first_line = 1
-  for offset in split.split_offsets(file, batch_bytes) + [file.size] {
-    if start > 0 and offset <= start + 1 { continue }
-    end = offset + end_of_customer(file[offset..])
-    pieces.push(Piece { bytes: file[start..end], first_line, has_header: pieces.is_empty() })
-    next_start = max(end - 1, 0)
-    first_line += count_line_breaks(file[start..next_start])
-    start = next_start
-  }
-
-  parallel.map(pieces, piece => {
-    var batch = Batch { text: concat([piece.bytes, [u8(0); padding]]) }
-    batch.parse(0, piece.bytes.size, piece.has_header, month_days) catch e {
-      fail e.moved_down(piece.first_line - 1)
+  parallel.map(cuts.stretches(file, batch_bytes), stretch => {
+    var batch = Batch { text: concat([stretch.bytes, [u8(0); padding]]) }
+    batch.parse(0, stretch.bytes.size, stretch.has_header, month_days) catch e {
+      fail e.moved_down(stretch.first_line - 1)
     }
 
     keep(edit batch)
   })
 }
 
-// Replaces this batch with another piece, and keeps its memory. `load` puts the piece in the text,
-// with padding, and returns where it starts and ends.
+// Replaces this batch, and keeps its memory. `load` puts other lines in the text, with padding, and
+// returns where they start and end.
 pub fn Batch.refill<E>(
   edit self,
   has_header: Bool,
@@ -200,9 +106,7 @@ pub fn Batch.refill<E>(
   @parse(start, end, has_header, month_days)
 }
 
-simd fn count_line_breaks(bytes: [u8]) -> Int { bytes.count(byte => byte == '\n') }
-
-// Reads the rows of the piece that's in the text from `start` to `end`.
+// Reads the rows that are in the text from `start` to `end`.
 fn Batch.parse(edit self, start: Size, end: Size, has_header: Bool, month_days: MonthDays) {
   // Rule 7.
   claim if succeeds and start < end { (old @text).get(end - 1) == some('\n') }
@@ -221,15 +125,6 @@ fn Batch.parse(edit self, start: Size, end: Size, has_header: Bool, month_days: 
   }
 
   fail BadLine { line, mistake: :cut_off }
-}
-
-fn line_of_last_row(piece: [u8]) -> Int {
-  var start: Size = 0
-  loop {
-    end = end_of_row(piece, start)
-    if end == piece.size { return 1 + count_line_breaks(piece[..start]) }
-    start = end
-  }
 }
 
 // Runs of simple rows take a quick path, and the CSV reader has the last word on all the others.
@@ -270,62 +165,12 @@ fn Batch.mark_line(edit self, line: Int) {
   @marks.push(LineMark { row: @rows.size, line })
 }
 
-// Returns where the next row starts, which is after the first line break that's outside quotes.
-fn end_of_row(text: [u8], start: Size) -> Size {
-  var at = start, is_quoted = false
-  while text[at..].find_in(quote_or_line_break) is some(offset) {
-    at += offset + 1
-    if text[at - 1] == '"' { is_quoted = not is_quoted } else if not is_quoted { return at }
-  }
-
-  text.size
-}
-
-// Every part has a day, so anyone with this many rows has made a mistake in one of them.
-const too_many_parts = 32
-
-// Returns where the rows of the text's first customer end, or the text's size if no other follows.
-// The text must start at a row, and may stop anywhere.
-pub fn end_of_customer(text: [u8]) -> Size {
-  claim result <= text.size
-
-  var at: Size = 0, first: [u8]? = none, count = 0
-  while at < text.size and count < too_many_parts {
-    end = end_of_row(text, at)
-    if written_name(text[at..end]) is some(name) {
-      if first is some(first_name) and name != first_name { break }
-      first = name
-      count += 1
-    }
-
-    at = end
-  }
-
-  at
-}
-
-// A row's first cell, without any quotes around it. It's none if no comma ends it, as on a blank
-// line.
-fn written_name(row: [u8]) -> [u8]? {
-  var is_quoted = false
-  for at, byte in row {
-    if byte == '"' { is_quoted = not is_quoted }
-    if byte == ',' and not is_quoted {
-      return if row[0] == '"' { row[1..at - 1] } else { row[..at] }
-    }
-  }
-
-  none
-}
-
-const quote_or_line_break = ascii_set("\"\n")
-
 fn looks_simple(text: [u8]) -> Bool {
   text[..longest_simple_row].find_in(quote_or_line_break) is some(at) and text[at] == '\n'
 }
 
-fn check_header(piece: [u8]) {
-  var reader = csv.reader(piece.utf8() else panic("it was checked"), ',')
+fn check_header(text: [u8]) {
+  var reader = csv.reader(text.utf8() else panic("it was checked"), ',')
   if not (next_row(edit reader, 1) and is_header(reader)) {
     fail BadLine { line: 1, mistake: :wrong_header }
   }

@@ -1,4 +1,6 @@
 import sim
+import ./mistakes { Mistake }
+import ./plan_check { check_plans }
 import ./samples { describe, read_batches }
 
 const header = "customer,plan,units,days\n"
@@ -117,25 +119,6 @@ test "bytes that aren't UTF-8 are reported with their line" {
   expect read_batches(file, 30, each(1, 1000)) fails BadLine { line: 3, mistake: :not_utf8 }
 }
 
-test "the first row with an unlisted plan is reported, whichever batch it's in" {
-  first = each(0..10)
-  rows = List.filled_by(10, i => "c{i},{if i < first { "pro" } else { "gold {i}" }},1,1")
-  batches = read_batches(samples.usage_file(rows), 30, each(1, 40, 1000)).map(one => one.pack())
-  price_list = samples.price_list([("pro", samples.three_tiers(:volume))])
-  expect check_plans(batches, [price_list]) fails UnlistedPlan {
-    line: first + 2,
-    name: "gold {first}",
-    list: 0,
-  }
-}
-
-test "a plan that the second list lacks comes before a later one that the first does" {
-  rows: List<Text> = ["a,p,1,1", "b,p,1,1", "c,q,1,1"]
-  batches = read_batches(samples.usage_file(rows), 30, each(1, 1000)).map(one => one.pack())
-  lists = ["p", "q"].map(name => samples.price_list([(Text(name), samples.three_tiers(:volume))]))
-  expect check_plans(batches, lists) fails UnlistedPlan { line: 2, name: "p", list: 1 }
-}
-
 // The plain version gives the whole file to the CSV reader, and describes its rows.
 fn plain_read(file: Str, month_days: MonthDays) -> List<Text> {
   var reader = csv.reader(file, ','), rows = List<Text>()
@@ -240,18 +223,6 @@ test "ordinary rows take the quick path" {
     == rows.size
 }
 
-test "a customer's rows end at the next name, however it's quoted" {
-  (rows, rest) = each(
-    ("a,p,1,1\n\"a\",q,1,1\r\n\r\n\na,r,1,1\n", "ab,p,1,1\n"),
-    ("\"a,\n1\",p,1,1\n\"a,\n1\",\"q\n\",1,1\n", "\"a,\n2\",p,1,1\n"),
-    ("a,p,1,1\n", "\"\"\"a\"\"\",p"),
-    ("ab,p,1,1\na", ""),
-    ("a,p,1,1\n".repeat(32), "a,p,1,1\n"),
-  )
-
-  expect end_of_customer("{rows}{rest}") == rows.size
-}
-
 test "no customer is in two batches" (batch_bytes: u8) {
   file = samples.usage_file(samples.any_parts(Sim.below(20)))
   trace(file)
@@ -312,17 +283,6 @@ test "the first part that makes a mistake is reported" {
 
   rows: List<Text> = ["z,p,1,1", "z,q,1,1", "a,p,1,10", "a,q,1,10", row, "a,p,1,30"]
   expect joined_batch(rows) fails BadLine { line: 6, mistake }
-}
-
-test "the first part with an unlisted plan is reported, even if its customer ended on another" {
-  batch = joined_batch(["a,p,1,1", "a,q,1,1", "b,p,1,1", "b,gold,1,1", "b,q,1,1", "c,tin,1,1"])
-  price_list =
-    samples.price_list(["p", "q"].map(name => (Text(name), samples.three_tiers(:volume))))
-  expect check_plans([batch.pack()], [price_list]) fails UnlistedPlan {
-    line: 5,
-    name: "gold",
-    list: 0,
-  }
 }
 
 test "a customer may be on a different plan every day, wherever the file is cut" {
