@@ -6,9 +6,19 @@ pub data Part { plan: u32, usage: Usage }
 
 // `row` is the customer's position in the batch. `rows_joined` is how many more rows the file has
 // than the batch, as far as the end of this customer.
-pub data Change { row: Size, rows_joined: Size, parts: List<Part>, active_days: Days }
-  where active_days == parts.sum(part => part.usage.days)
-    and every part in parts { part.usage.days <= active_days }
+pub type Change {
+  pub readonly row: Size,
+  pub readonly rows_joined: Size,
+  pub readonly parts: List<Part>,
+  pub readonly active_days: Days,
+}
+  claim @active_days == @parts.sum(part => part.usage.days)
+  claim every part in @parts { part.usage.days <= @active_days }
+
+pub fn Change.new(row: Size, rows_joined: Size, take parts: List<Part>) -> Change {
+  active_days: Days = parts.sum(part => part.usage.days)
+  Change { row, rows_joined, parts, active_days }
+}
 
 pub fn Change.portion(self, index: Size) -> Portion {
   require index < @parts.size

@@ -114,9 +114,11 @@ fn hold_whole(contents: [u8], month_days: MonthDays) -> Held {
 
 // Also returns the first mistake in a customer's parts, which has to wait its turn to be reported.
 fn hold(edit batch: Batch, month_days: MonthDays) -> (HeldBatch, BadLine?) {
-  fingerprints = repeats.join_and_fingerprint(edit batch, month_days) catch mistake {
+  claim Batch.join_parts called
+
+  hashes = batch.join_parts(month_days) catch mistake {
     return (HeldBatch(batch, repeats.fingerprints(batch)), mistake)
   }
 
-  (HeldBatch(batch, fingerprints), none)
+  (HeldBatch(batch, repeats.into_buckets(hashes)), none)
 }

@@ -2,13 +2,21 @@
 part of usage
 
 // A joined row has the customer's last plan and all of their units and days. Their parts go in the
-// batch's changes. Call this once, on a batch that has just been read. `hashes` has a hash of each
-// row's customer, both before and after.
+// batch's changes. Call this once, on a batch that has just been read.
 //
-// If it fails, the batch ends with the first row of the customer at fault.
-pub fn Batch.join_parts(edit self, edit hashes: List<u64>, month_days: MonthDays) {
-  require hashes.size == @rows.size
+// Returns the hash of each customer's name. The search for repeats needs those anyway, so looking
+// for parts costs next to nothing. If it fails, the batch ends with the first row of the customer
+// at fault.
+pub fn Batch.join_parts(edit self, month_days: MonthDays) -> List<u64> {
+  @join_parts_by(month_days, hash_name)
+}
 
+inline fn Batch.join_parts_by(
+  edit self,
+  month_days: MonthDays,
+  hash: fn([u8]) -> u64,
+) -> List<u64> {
+  var hashes = @rows.map(row => hash(@customer(row)))
   var next = end_of_singles(hashes, 0), kept = next
   while next < @rows.size {
     var end = next + 1
@@ -31,6 +39,7 @@ pub fn Batch.join_parts(edit self, edit hashes: List<u64>, month_days: MonthDays
 
   @rows.truncate(kept)
   hashes.truncate(kept)
+  hashes
 }
 
 // Returns the first position from `first` on whose hash is also the next one's, or else their end.
@@ -50,7 +59,7 @@ fn Batch.join(edit self, row: Size, first: Size, end: Size, month_days: MonthDay
     usage: Usage { units: one.units, days: one.days },
   })
 
-  @changes.push(Change { row, rows_joined: end - row - 1, parts, active_days: whole.days })
+  @changes.push(Change(row, rows_joined: end - row - 1, parts: parts))
   @rows[row] = whole
 }
 

@@ -98,7 +98,7 @@ pub fn Pieces.read(self, number: Size, edit batch: Batch) -> Fingerprints {
   }
 
   batch.refill(number == 0, @month_days, (edit text) => @load(number, edit text))
-  repeats.join_and_fingerprint(edit batch, @month_days)
+  repeats.into_buckets(batch.join_parts(@month_days))
 }
 
 // Where in the file a piece's lines start, which is also where those of the piece before it end.

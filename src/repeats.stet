@@ -8,7 +8,7 @@ part proofs/repeats
 
 import cores
 import parallel
-import ./bill { MonthDays }
+import ./names { hash_name }
 import ./usage { Batch }
 
 pub data RepeatedCustomer { line: Int, first_line: Int }
@@ -26,21 +26,12 @@ pub type Fingerprints { values: List<u32>, starts: [u16; buckets + 1] }
 
 pub fn fingerprints(batch: Batch) -> Fingerprints { fingerprints_by(batch, hash_name) }
 
-// Joins the parts in a batch that has just been read, and returns its fingerprints. Both jobs use
-// the same hashes, so that looking for parts costs next to nothing.
-pub fn join_and_fingerprint(edit batch: Batch, month_days: MonthDays) -> Fingerprints {
-  claim if succeeds { Batch.join_parts returned _ }
-
-  var hashes = batch.rows.map(row => hash_name(batch.customer(row)))
-  batch.join_parts(edit hashes, month_days)
-  into_buckets(hashes)
-}
-
 inline fn fingerprints_by(batch: Batch, hash: fn([u8]) -> u64) -> Fingerprints {
   into_buckets(batch.rows.map(row => hash(batch.customer(row))))
 }
 
-inline fn into_buckets(hashes: [u64]) -> Fingerprints {
+// `hashes` has the hash of each name in a batch.
+pub inline fn into_buckets(hashes: [u64]) -> Fingerprints {
   claim every bucket in 0..buckets { result.of_bucket(u8(bucket)) == values_for(bucket, hashes) }
 
   var next = [u16(0); buckets], starts = [u16(0); buckets + 1]
@@ -83,25 +74,6 @@ spec fn values_for(bucket: Int, hashes: [u64]) -> List<u32> {
   print = Fingerprint.of(last)
   values_for(bucket, hashes[..hashes.size - 1])
     + if print.bucket == bucket { [print.value] } else { [] }
-}
-
-// A poor hash would only make the check slower. The last 24 bytes are read as three words, which
-// overlap in a shorter name.
-inline fn hash_name(name: [u8]) -> u64 {
-  var state = u64(name.size), rest = name
-  if name.size < 8 { return mix(mix(name.load_le64_padded(), 0), state) }
-  while rest.size > 24 {
-    state = mix(rest.load_le64(0) ^ state.rotate_left(8), rest.load_le64(8)) +% state
-    rest = rest[16..]
-  }
-
-  last = rest.size - 8
-  mix(mix(rest.load_le64(0), rest.load_le64(last >> 1)) +% state, rest.load_le64(last))
-}
-
-inline fn mix(left: u64, right: u64) -> u64 {
-  (a, b) = (left ^ 0x9e37_79b9_7f4a_7c15, right ^ 0xd6e8_feb8_6659_fd93)
-  a.mul_high(b) ^ (a *% b)
 }
 
 // Fails at the first row whose customer has an earlier row. `batch_at` gives the batch that the

@@ -58,7 +58,7 @@ test "a joined batch has the fingerprints of its customers" (count: u8) {
   file = samples.usage_file(samples.any_parts(count % 32))
   var batches = samples.read_batches(file, 30)
   for edit batch in batches {
-    prints = join_and_fingerprint(edit batch, 30)
+    prints = into_buckets(batch.join_parts(30))
     expect prints == fingerprints(batch)
   }
 }

@@ -4,7 +4,6 @@ import ./bill { Bill, MonthDays, Portion, Usage }
 import ./changes { Part }
 import ./plain
 import ./prices { Cents, Plan, PriceList, Pricing, Tier, max_cents, max_price, max_units }
-import ./repeats
 import ./usage { Batch }
 
 // The first 1,000 billable units cost 10 cents each, the next 4,000 cost 5, and the rest half a
@@ -148,7 +147,7 @@ pub fn read_batches(file: [u8], month_days: MonthDays, batch_bytes: Int = 1000) 
 
 pub fn joined_batches(file: [u8], batch_bytes: Int = 1000) -> List<Batch> {
   var batches = read_batches(file, 30, batch_bytes)
-  for edit batch in batches { _ = repeats.join_and_fingerprint(edit batch, 30) }
+  for edit batch in batches { _ = batch.join_parts(30) }
   batches
 }
 

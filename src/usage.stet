@@ -10,6 +10,7 @@ import ./cells
 import ./changes { Change, Changes, Part }
 import ./cuts { count_line_breaks, end_of_row, line_of_last_row, quote_or_line_break }
 import ./mistakes { BadLine }
+import ./names { hash_name }
 import ./numerals { byte_of, has_put }
 import ./prices { Units }
 

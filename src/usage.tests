@@ -233,8 +233,7 @@ test "no customer is in two batches" (batch_bytes: u8) {
 // Every name has the same hash here, so only their bytes can tell them apart.
 fn joined_batch(rows: [Text]) -> Batch {
   var batch = copy read_batches(samples.usage_file(rows), 30, 100_000)[0]
-  var hashes = List.filled(batch.rows.size, u64(0))
-  batch.join_parts(edit hashes, 30)
+  _ = batch.join_parts_by(30, _ => 0)
   batch
 }
 
@@ -288,10 +287,7 @@ test "the first part that makes a mistake is reported" {
 test "a customer may be on a different plan every day, wherever the file is cut" {
   rows = ["a", "b", "c"].flat_map(name => List.filled_by(31, plan => "{name},{plan},1,1"))
   var batches = read_batches(samples.usage_file(rows), 31, each(1, 20, 300))
-  for edit batch in batches {
-    var hashes = List.filled(batch.rows.size, u64(0))
-    batch.join_parts(edit hashes, 31)
-  }
+  for edit batch in batches { _ = batch.join_parts_by(31, _ => 0) }
 
   expect batches.flat_map(batch => batch.rows.map(row => row.days)) == [31, 31, 31]
 }
