@@ -6,13 +6,13 @@ fn Biller.add_changed_bill(
   self,
   edit out: List<u8>,
   batch: Batch,
-  row: Row,
+  row: Customer,
   change: Change,
   edit charges: Bill,
 ) {
   claim out == old out + layout.changed_bill(batch, row, change, @price_list, @month_days)
 
-  customer = batch.customer(row)
+  customer = batch.name(row)
   var units = 0, cents = 0, minimum = 0
   for index, part in change.parts {
     invariant out

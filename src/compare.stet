@@ -2,6 +2,7 @@
 part proofs/compare
 
 import cpu/simd512
+import ./batch { Batch, Customer }
 import ./bill { Bill, MonthDays, Usage }
 import ./cells
 import ./changes { Change }
@@ -16,7 +17,6 @@ import ./page { Page }
 import ./prices { Cents, PriceList, Total, Units }
 import ./rules
 import ./tally { Tally }
-import ./usage { Batch, Row }
 
 pub const header = "customer,plan,units,current,proposed,change,outcome\n"
 
@@ -33,7 +33,7 @@ pub type Proposal {
   claim every name, plan in @plans { plan.is_for(name, @current, @proposed, @month_days) }
 
 pub spec fn Proposal.rows(self, batch: Batch, count: Size) -> List<u8> {
-  require count <= batch.rows.size
+  require count <= batch.customers.size
 
   layout.comparison(batch, count, @current, @proposed, @month_days)
 }
@@ -170,16 +170,16 @@ pub fn Proposal.write_rows(
   edit page: Page,
 ) -> Tally {
   proved require groups.holds(batch), page.size == 0
-  claim every row in batch.rows {
+  claim every row in batch.customers {
     @current.plans.has(batch.plan_of(row)) and @proposed.plans.has(batch.plan_of(row))
   }
 
-  claim page.holds(@rows(batch, batch.rows.size))
+  claim page.holds(@rows(batch, batch.customers.size))
   claim @has_tallied(batch, scratch, result)
 
   @charge(batch, groups, edit scratch.blocks)
   plan_cells = @plan_cells(batch)
-  count = batch.rows.size
+  count = batch.customers.size
   scratch.current.grow_to(count, 0)
   scratch.proposed.grow_to(count, 0)
   var next: Size = 0, text = List<u8>(), part_charges = Bill { lines: [], total: 0 }
@@ -189,7 +189,7 @@ pub fn Proposal.write_rows(
     invariant next <= count and page.holds(@rows(batch, next))
 
     next_change = batch.changes.first_from(next)
-    end = next_change?.row else count
+    end = next_change?.customer else count
     page.make_room(row_room)
     next = if is_narrow {
       write_quick_rows<narrow>(self, plan_cells, batch, groups, next, end, edit scratch, edit page)
@@ -197,9 +197,9 @@ pub fn Proposal.write_rows(
       write_quick_rows<wide>(self, plan_cells, batch, groups, next, end, edit scratch, edit page)
     }
 
-    row = batch.rows.get(next) else break
+    row = batch.customers.get(next) else break
     if row.name_size > narrow { is_narrow = false }
-    if next_change is some(change) and change.row == next {
+    if next_change is some(change) and change.customer == next {
       (scratch.current[next], scratch.proposed[next]) =
         @totals(batch, row, change, edit part_charges)
     }
@@ -208,7 +208,7 @@ pub fn Proposal.write_rows(
     text.clear()
     plan.add_row(
       edit text,
-      batch.customer(row),
+      batch.name(row),
       row.units,
       scratch.current[next],
       scratch.proposed[next],
@@ -221,7 +221,7 @@ pub fn Proposal.write_rows(
   Tally.of(
     scratch.current[..count],
     scratch.proposed[..count],
-    index => copy batch.customer(batch.rows[index]),
+    index => copy batch.name(batch.customers[index]),
   )
 }
 
@@ -230,7 +230,7 @@ pub fn Proposal.write_rows(
 fn Proposal.totals(
   self,
   batch: Batch,
-  row: Row,
+  row: Customer,
   change: Change,
   edit charges: Bill,
 ) -> (Total, Total) {
@@ -300,7 +300,7 @@ simd fn write_quick_rows<width>(
   edit scratch: Scratch,
   edit page: Page,
 ) -> Size {
-  require end <= batch.rows.size
+  require end <= batch.customers.size
   proved require are_plan_cells(plan_cells, batch), all_fit(plan_cells, width)
   proved require proposal.has_compared(batch, groups.slots, scratch.blocks), first <= end
   proved require every index in first..end { batch.changes.at(index) is none }
@@ -311,7 +311,7 @@ simd fn write_quick_rows<width>(
   claim proposal.has_totals(batch, min(result + 1, end), scratch.current, scratch.proposed)
 
   simd512.enable()
-  (text, rows) = (batch.text[..], batch.rows[..])
+  (text, rows) = (batch.text[..], batch.customers[..])
   (slots, blocks) = (groups.slots[..rows.size], scratch.blocks[..])
   edit current = scratch.current[..rows.size]
   edit proposed = scratch.proposed[..rows.size]

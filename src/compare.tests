@@ -47,8 +47,8 @@ fn plain_total(batch: Batch, index: Size, price_list: PriceList) -> Int {
 // The plain version's rows and tally, worked out a customer at a time.
 fn plain_comparison(batch: Batch, current: PriceList, proposed: PriceList) -> (Text, Tally) {
   var rows = "", tally = Tally {}
-  for index, row in batch.rows {
-    customer = batch.customer(row)
+  for index, row in batch.customers {
+    customer = batch.name(row)
     plan = batch.plans.key_at(row.plan)
     (now, then) = (plain_total(batch, index, current), plain_total(batch, index, proposed))
     amounts = [now, then, then - now].map(cents => samples.dollars(cents)).join(",")

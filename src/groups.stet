@@ -1,6 +1,6 @@
 // Groups a batch's usage by plan, so that all the lanes of a vector have the same prices.
+import ./batch { Batch, Customer }
 import ./charges { Lanes, lanes }
-import ./usage { Batch, Row }
 
 // A row's usage is in lane `slot % lanes` of `blocks[slot / lanes]`. The lanes after a plan's last
 // customer hold leftovers, which are charged and then ignored. The lists are kept from one batch to
@@ -15,21 +15,21 @@ pub type Groups {
 // Whether every row's usage is in its slot, which is in one of its own plan's blocks.
 pub spec fn Groups.holds(self, batch: Batch) -> Bool {
   @first_blocks.size == batch.plans.size + 1
-    and @slots.size >= batch.rows.size
-    and every index, row in batch.rows {
+    and @slots.size >= batch.customers.size
+    and every index, row in batch.customers {
       row.plan < batch.plans.size
         and @first_blocks[row.plan] <= @slots[index] / lanes < @first_blocks[row.plan + 1]
         and is_in_slot(row, @blocks, @slots[index])
     }
 }
 
-spec fn is_in_slot(row: Row, blocks: [Lanes], slot: u32) -> Bool {
+spec fn is_in_slot(row: Customer, blocks: [Lanes], slot: u32) -> Bool {
   slot / lanes < blocks.size
     and blocks[slot / lanes].units[slot % lanes] == row.units
     and blocks[slot / lanes].days[slot % lanes] == row.days
 }
 
-spec fn count_on(plan: Int, rows: [Row]) -> Int { rows.count(row => row.plan == plan) }
+spec fn count_on(plan: Int, rows: [Customer]) -> Int { rows.count(row => row.plan == plan) }
 
 pub fn Groups.new() -> Groups { Groups {} }
 
@@ -44,8 +44,8 @@ pub fn Groups.fill(edit self, batch: Batch) {
   claim @holds(batch)
 
   var next_slots = List.filled(batch.plans.size, 0)
-  for index, row in batch.rows {
-    invariant every plan, count in next_slots { count == count_on(plan, batch.rows[..index]) }
+  for index, row in batch.customers {
+    invariant every plan, count in next_slots { count == count_on(plan, batch.customers[..index]) }
 
     next_slots[row.plan] += 1
   }
@@ -57,7 +57,9 @@ pub fn Groups.fill(edit self, batch: Batch) {
       every i in 0..j { @first_blocks[i] <= @first_blocks[j] }
     }
 
-    invariant every done in 0..plan { has_room(@first_blocks, done, next_slots[done], batch.rows) }
+    invariant every done in 0..plan {
+      has_room(@first_blocks, done, next_slots[done], batch.customers)
+    }
 
     first_block = @block_count()
     @first_blocks.push(first_block + next_slots[plan].ceil_div(lanes))
@@ -65,21 +67,21 @@ pub fn Groups.fill(edit self, batch: Batch) {
   }
 
   @blocks.grow_to(@block_count(), Lanes {})
-  @slots.grow_to(batch.rows.size, 0)
-  edit slots = @slots[..batch.rows.size]
-  for index, row in batch.rows {
+  @slots.grow_to(batch.customers.size, 0)
+  edit slots = @slots[..batch.customers.size]
+  for index, row in batch.customers {
     invariant every plan, next in next_slots {
-      has_room(@first_blocks, plan, next, batch.rows[index..])
+      has_room(@first_blocks, plan, next, batch.customers[index..])
     }
 
-    invariant every i, done in batch.rows[..index] {
+    invariant every i, done in batch.customers[..index] {
       done.plan < next_slots.size
         and @first_blocks[done.plan] * lanes <= slots[i] < next_slots[done.plan]
         and is_in_slot(done, @blocks, slots[i])
     }
 
     slot = u32(next_slots[row.plan])
-    prove batch.rows[index..] == [row] + batch.rows[index + 1..]
+    prove batch.customers[index..] == [row] + batch.customers[index + 1..]
 
     // No earlier row has this slot, so nobody's usage is written over.
     prove every i in 0..index { slots[i] != slot }
@@ -92,7 +94,7 @@ pub fn Groups.fill(edit self, batch: Batch) {
 }
 
 // Whether a plan's blocks have a slot for each of its customers among these rows, from `next` on.
-spec fn has_room(first_blocks: [Size], plan: Int, next: Int, rows: [Row]) -> Bool {
+spec fn has_room(first_blocks: [Size], plan: Int, next: Int, rows: [Customer]) -> Bool {
   0 <= plan < first_blocks.size - 1
     and first_blocks[plan] * lanes <= next
     and next + count_on(plan, rows) <= first_blocks[plan + 1] * lanes

@@ -5,8 +5,8 @@ test "each row has a slot of its own, among its plan's blocks" (_seed: u8) {
   var groups = Groups()
   for batch in samples.read_batches(samples.any_usage_file(Sim.below(60)), 30, batch_bytes: 1000) {
     groups.fill(batch)
-    expect Set.of(groups.slots[..batch.rows.size]).size == batch.rows.size
-    for index, row in batch.rows {
+    expect Set.of(groups.slots[..batch.customers.size]).size == batch.customers.size
+    for index, row in batch.customers {
       slot = Int(groups.slots[index])
       (first, end) = groups.blocks_of(row.plan)
       block = groups.blocks[slot / lanes]

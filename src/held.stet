@@ -1,12 +1,13 @@
 // Reads a whole month's usage into memory, so that all of it can be checked before any is billed.
 import cores
 import io
+import ./batch { Batch, PackedBatch }
 import ./bill { MonthDays }
 import ./mistakes { BadLine }
 import ./pieces { Pieces }
 import ./repeats { Fingerprints }
 import ./reports
-import ./usage { Batch, PackedBatch }
+import ./usage { Rows }
 
 // `ends` has the first customer and the last, if there are any.
 data HeldBatch {
@@ -21,8 +22,8 @@ fn HeldBatch.new(batch: Batch, take fingerprints: Fingerprints) -> HeldBatch {
     packed: batch.pack(),
     fingerprints,
     lines: batch.lines,
-    ends: batch.rows.last()
-      .map(last => (copy batch.customer(batch.rows[0]), copy batch.customer(last))),
+    ends: batch.customers.last()
+      .map(last => (copy batch.name(batch.customers[0]), copy batch.name(last))),
   }
 }
 
@@ -98,7 +99,7 @@ fn hold_whole(contents: [u8], month_days: MonthDays) -> Held {
   for (next, mistake) in take usage.read(
     contents,
     month_days,
-    keep: (edit batch) => hold(edit batch, month_days),
+    keep: (take rows) => hold(rows, month_days),
   ) {
     lines_before = held.lines
     held.add(next)
@@ -113,10 +114,11 @@ fn hold_whole(contents: [u8], month_days: MonthDays) -> Held {
 }
 
 // Also returns the first mistake in a customer's parts, which has to wait its turn to be reported.
-fn hold(edit batch: Batch, month_days: MonthDays) -> (HeldBatch, BadLine?) {
+fn hold(take rows: Rows, month_days: MonthDays) -> (HeldBatch, BadLine?) {
   claim Batch.join_parts called
 
-  hashes = batch.join_parts(month_days) catch mistake {
+  var batch = Batch()
+  hashes = batch.join_parts(rows, month_days) catch mistake {
     return (HeldBatch(batch, repeats.fingerprints(batch)), mistake)
   }
 

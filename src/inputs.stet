@@ -2,6 +2,7 @@
 import cli
 import io
 import json
+import ./batch { PackedBatch }
 import ./bill { MonthDays }
 import ./failures { Failure }
 import ./held
@@ -11,7 +12,6 @@ import ./plan_check
 import ./prices { PriceList }
 import ./repeats
 import ./saving
-import ./usage { PackedBatch }
 
 pub fn refuse_to_overwrite(input: cli.File, out: Path?) {
   target = out else return

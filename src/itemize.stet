@@ -2,6 +2,7 @@
 part changed_bills, quick_bills, proofs/quick_bills
 
 import cpu/simd512
+import ./batch { Batch, Customer }
 import ./bill { Bill, Item, Line, MonthDays, Portion, Usage }
 import ./cells
 import ./changes { Change }
@@ -15,7 +16,6 @@ import ./numerals {
 import ./page { Page }
 import ./prices { Cents, Plan, PriceList, Total, Units }
 import ./rules
-import ./usage { Batch, Row }
 
 pub const header = "customer,plan,item,units,unit_price,amount\n"
 
@@ -160,7 +160,7 @@ spec fn BilledPlan.has_billed_all(self, vector: Lanes, block: SpelledBlock) -> B
 
 // Whether every row's slot has its bill.
 spec fn Biller.has_billed(self, batch: Batch, slots: [u32], blocks: [SpelledBlock]) -> Bool {
-  slots.size == batch.rows.size and every index, row in batch.rows {
+  slots.size == batch.customers.size and every index, row in batch.customers {
     slots[index] / lanes < blocks.size
       and @plans.get(batch.plan_of(row)) is some(billed)
       and billed.has_billed(row.usage(), blocks[slots[index] / lanes], slots[index] % lanes)
@@ -183,7 +183,7 @@ simd fn BilledPlan.charge(self, usage: [Lanes], edit blocks: List<SpelledBlock>)
 
 fn Biller.charge(self, batch: Batch, groups: Groups, edit blocks: List<SpelledBlock>) {
   proved require groups.holds(batch)
-  claim @has_billed(batch, groups.slots[..batch.rows.size], blocks)
+  claim @has_billed(batch, groups.slots[..batch.customers.size], blocks)
 
   blocks.clear()
   for plan in 0..batch.plans.size {
@@ -210,20 +210,20 @@ pub fn Biller.write_bills(
   edit page: Page,
 ) {
   proved require groups.holds(batch), page.size == 0
-  claim every row in batch.rows { @price_list.plans.has(batch.plan_of(row)) }
-  claim page.holds(layout.bills(batch, batch.rows.size, @price_list, @month_days))
+  claim every row in batch.customers { @price_list.plans.has(batch.plan_of(row)) }
+  claim page.holds(layout.bills(batch, batch.customers.size, @price_list, @month_days))
 
   @charge(batch, groups, edit blocks)
-  slots = groups.slots[..batch.rows.size]
+  slots = groups.slots[..batch.customers.size]
   var next: Size = 0, bill = List<u8>(), is_narrow = @is_narrow
   var part_charges = Bill { lines: [], total: 0 }
   loop {
     invariant if is_narrow { @is_narrow }
-    invariant next <= batch.rows.size
+    invariant next <= batch.customers.size
       and page.holds(layout.bills(batch, next, @price_list, @month_days))
 
     next_change = batch.changes.first_from(next)
-    end = next_change?.row else batch.rows.size
+    end = next_change?.customer else batch.customers.size
     page.make_room(room_for_bill(0))
     next = if is_narrow {
       write_quick_bills<narrow>(self, batch, slots, blocks, next, end, edit page)
@@ -231,16 +231,16 @@ pub fn Biller.write_bills(
       write_quick_bills<wide>(self, batch, slots, blocks, next, end, edit page)
     }
 
-    row = batch.rows.get(next) else break
+    row = batch.customers.get(next) else break
     if row.name_size > narrow { is_narrow = false }
     bill.clear()
-    if next_change is some(change) and change.row == next {
+    if next_change is some(change) and change.customer == next {
       // Their row has been charged in a lane too, as if on one plan, and that's ignored.
       @add_changed_bill(edit bill, batch, row, change, edit part_charges)
     } else {
       plan = prices.listed(@plans, batch.plans.key_at(row.plan))
       block = blocks[slots[next] / lanes].charges
-      plan.add_bill(edit bill, batch.customer(row), row.units, block, slots[next] % lanes)
+      plan.add_bill(edit bill, batch.name(row), row.units, block, slots[next] % lanes)
       prove bill == layout.bill_for(batch, row, @price_list, @month_days)
     }
 

@@ -4,11 +4,11 @@ import ./samples
 // The plain version's bills, written a cell at a time.
 fn plain_bills(batch: Batch, price_list: PriceList) -> List<u8> {
   var out = List<u8>()
-  for at, row in batch.rows {
+  for at, row in batch.customers {
     parts = samples.plain_parts(batch, at, price_list)
     var start = ""
     for part in parts {
-      start = "{batch.customer(row).utf8_lossy()},{cells.text_cell(part.plan)}"
+      start = "{batch.name(row).utf8_lossy()},{cells.text_cell(part.plan)}"
       if parts.size > 1 {
         out.extend("{start},{part.portion.days} of {part.portion.active_days} days,0,,0.00\n")
       }

@@ -1,30 +1,34 @@
-// Joins the rows of a customer who changed plans, so that a batch has one row for each bill.
-part of usage
+// Makes a batch's customers from the file's rows, by joining those of anyone who changed plans.
+part of batch
 
-// A joined row has the customer's last plan and all of their units and days. Their parts go in the
-// batch's changes. Call this once, on a batch that has just been read.
+// Replaces this batch with the customers of these rows.
 //
 // Returns the hash of each customer's name. The search for repeats needs those anyway, so looking
-// for parts costs next to nothing. If it fails, the batch ends with the first row of the customer
-// at fault.
-pub fn Batch.join_parts(edit self, month_days: MonthDays) -> List<u64> {
-  @join_parts_by(month_days, hash_name)
+// for parts costs next to nothing. If it fails, the batch ends with the customer at fault, as if
+// they had only their first row.
+pub fn Batch.join_parts(edit self, take rows: Rows, month_days: MonthDays) -> List<u64> {
+  @join_parts_by(rows, month_days, hash_name)
 }
 
 inline fn Batch.join_parts_by(
   edit self,
+  take rows: Rows,
   month_days: MonthDays,
   hash: fn([u8]) -> u64,
 ) -> List<u64> {
-  var hashes = @rows.map(row => hash(@customer(row)))
+  // Each row starts out as a customer of its own.
+  Rows { text, list, plans, marks, lines } = take rows
+  (@customers, @text, @plans, @marks, @lines) = (list, text, plans, marks, lines)
+  @changes.clear()
+  var hashes = @customers.map(customer => hash(@name(customer)))
   var next = end_of_singles(hashes, 0), kept = next
-  while next < @rows.size {
+  while next < @customers.size {
     var end = next + 1
-    while end < @rows.size and @customer(@rows[end]) == @customer(@rows[next]) { end += 1 }
-    (@rows[kept], hashes[kept]) = (@rows[next], hashes[next])
+    while end < @customers.size and @name(@customers[end]) == @name(@customers[next]) { end += 1 }
+    (@customers[kept], hashes[kept]) = (@customers[next], hashes[next])
     if end > next + 1 {
       @join(kept, next, end, month_days) catch e {
-        @rows.truncate(kept + 1)
+        @customers.truncate(kept + 1)
         fail e
       }
     }
@@ -32,12 +36,12 @@ inline fn Batch.join_parts_by(
     kept += 1
     next = end_of_singles(hashes, end)
     for index in end..next {
-      (@rows[kept], hashes[kept]) = (@rows[index], hashes[index])
+      (@customers[kept], hashes[kept]) = (@customers[index], hashes[index])
       kept += 1
     }
   }
 
-  @rows.truncate(kept)
+  @customers.truncate(kept)
   hashes.truncate(kept)
   hashes
 }
@@ -51,20 +55,18 @@ simd fn end_of_singles(hashes: [u64], first: Size) -> Size {
   hashes.size
 }
 
-// Joins the file's rows from `first` up to `end`, and puts the result at `row`.
-fn Batch.join(edit self, row: Size, first: Size, end: Size, month_days: MonthDays) {
-  whole = joined(@rows[first..end], month_days, part => line_at(@marks, first + part))
-  parts = @rows[first..end].map(one => Part {
-    plan: one.plan,
-    usage: Usage { units: one.units, days: one.days },
-  })
-
-  @changes.push(Change(row, rows_joined: end - row - 1, parts: parts))
-  @rows[row] = whole
+// Joins the rows from `first` up to `end`, which haven't been moved yet, into the customer at `at`.
+fn Batch.join(edit self, at: Size, first: Size, end: Size, month_days: MonthDays) {
+  rows: [Row] = @customers[first..end]
+  whole = joined(rows, month_days, part => @marks.line_of(first + part))
+  parts =
+    rows.map(row => Part { plan: row.plan, usage: Usage { units: row.units, days: row.days } })
+  @changes.push(Change(at, extra_rows: end - at - 1, parts: parts))
+  @customers[at] = whole
 }
 
 // Fails at the first part that makes a mistake. `line_of` gives the line of the part at a position.
-fn joined(parts: [Row], month_days: MonthDays, line_of: fn(Size) -> Int) -> Row {
+fn joined(parts: [Row], month_days: MonthDays, line_of: fn(Size) -> Int) -> Customer {
   claim succeeds
     == (has_no_plan_twice(parts)
       and parts.sum(part => Int(part.days)) <= month_days
@@ -93,7 +95,7 @@ fn joined(parts: [Row], month_days: MonthDays, line_of: fn(Size) -> Int) -> Row 
     }
   }
 
-  Row { ..parts[parts.size - 1], units, days: u8(days) }
+  Customer { ..parts[parts.size - 1], units, days: u8(days) }
 }
 
 spec fn has_no_plan_twice(parts: [Row]) -> Bool {

@@ -2,12 +2,12 @@
 // output is proved to give it.
 part promises
 
+import ./batch { Batch, Customer }
 import ./bill { Item, Line, MonthDays, Portion, Usage }
 import ./cells
 import ./changes { Change }
 import ./prices { Cents, Plan, PriceList, Units }
 import ./rules
-import ./usage { Batch, Row }
 
 // The cells between a row's customer and its units, with their commas.
 pub spec fn label(plan_name: [u8], item: [u8]) -> List<u8> {
@@ -85,7 +85,7 @@ pub spec fn bill_rows(
 
 pub spec fn bill_for(
   batch: Batch,
-  row: Row,
+  row: Customer,
   price_list: PriceList,
   month_days: MonthDays,
 ) -> List<u8> {
@@ -183,7 +183,7 @@ pub spec fn parts_due(
 // The row has the customer's last plan, and all of their units.
 pub spec fn changed_bill(
   batch: Batch,
-  row: Row,
+  row: Customer,
   change: Change,
   price_list: PriceList,
   month_days: MonthDays,
@@ -202,10 +202,10 @@ pub spec fn bills(
   price_list: PriceList,
   month_days: MonthDays,
 ) -> List<u8> {
-  require count <= batch.rows.size
+  require count <= batch.customers.size
 
   if count == 0 { return [] }
-  row = batch.rows[count - 1]
+  row = batch.customers[count - 1]
   bills(batch, count - 1, price_list, month_days) + match batch.changes.at(count - 1) {
     some(change) => changed_bill(batch, row, change, price_list, month_days)
     none => bill_for(batch, row, price_list, month_days)
@@ -220,7 +220,7 @@ pub spec fn total_for(
   month_days: MonthDays,
 ) -> Int {
   opaque
-  row = batch.rows.get(index) else return 0
+  row = batch.customers.get(index) else return 0
   if batch.changes.at(index) is some(change) {
     return parts_due(batch, change, price_list, month_days)
   }
@@ -255,7 +255,7 @@ pub spec fn comparison_for(
   month_days: MonthDays,
 ) -> List<u8> {
   opaque
-  row = batch.rows.get(index) else return []
+  row = batch.customers.get(index) else return []
   now = total_for(batch, index, current, month_days)
   then = total_for(batch, index, proposed, month_days)
   batch.name_of(row) + plan_cell(batch.plan_of(row)) + comparison_end(row.units, now, then)
@@ -269,7 +269,7 @@ pub spec fn comparison(
   proposed: PriceList,
   month_days: MonthDays,
 ) -> List<u8> {
-  require count <= batch.rows.size
+  require count <= batch.customers.size
 
   if count == 0 { return [] }
   comparison(batch, count - 1, current, proposed, month_days)

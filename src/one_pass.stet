@@ -3,12 +3,12 @@
 // That's safe only for a file that's saved all or nothing. If the input turns out to be bad, the
 // save fails, and nobody has seen any of it.
 import cores
+import ./batch { Batch }
 import ./draft { Draft }
 import ./pieces { Pieces }
 import ./repeats { Fingerprints }
 import ./reports { Report }
 import ./tally { Tally }
-import ./usage { Batch }
 
 pub data MissingPlan {}
 

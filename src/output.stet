@@ -1,10 +1,10 @@
 // Writes a report's sections in order, while other cores work on the ones that follow.
 import cores
 import io
+import ./batch { PackedBatch }
 import ./reports { Report, Section }
 import ./saving
 import ./tally { Tally }
-import ./usage { PackedBatch }
 
 // This many batches are written out before the next are started, to limit the memory they take.
 const batches_at_once = 32

@@ -1,6 +1,6 @@
 // A batch in as little memory as is quick to manage, to hold it until the whole file has been
 // checked.
-part of usage
+part of batch
 
 // The start that all the names share, such as "cus_", is kept once, up to a word of it.
 pub type PackedBatch {
@@ -12,25 +12,18 @@ pub type PackedBatch {
   usage: Column,  // each row's units, then its days, then its plan in the lowest bits
   pub readonly plans: Set<Text>,
   changes: Changes,
-  marks: List<LineMark>,
+  marks: LineMarks,
   pub readonly original: ProofOnly<Batch>,
 }
-  claim @count == @original.rows.size and identical(@plans, @original.plans)
+  claim @count == @original.customers.size and identical(@plans, @original.plans)
   claim @changes == @original.changes
   claim @plans.size.bit_width() <= 16
-  claim every index, row in @original.rows {
+  claim every index, row in @original.customers {
     if row.is_in_range(@plans) { @usage.has(index, usage_word(row, @plans.size.bit_width())) }
   }
-  claim every index, row in @original.rows { @name_sizes.has(index, row.name_size) }
-  claim every row in @original.rows { has_prefix(@original.text, row, @prefix, @prefix_size) }
-  claim has_tails(@name_tails, @original.text, @original.rows, @prefix_size, @count)
-
-// The reader makes no other kind of row.
-pub spec fn Row.is_in_range(self, plans: Set<Text>) -> Bool { @days <= 31 and @plan < plans.size }
-
-pub spec fn Row.has_usage_of(self, other: Row) -> Bool {
-  @units == other.units and @days == other.days and @plan == other.plan
-}
+  claim every index, row in @original.customers { @name_sizes.has(index, row.name_size) }
+  claim every row in @original.customers { has_prefix(@original.text, row, @prefix, @prefix_size) }
+  claim has_tails(@name_tails, @original.text, @original.customers, @prefix_size, @count)
 
 type WordBytes = Int where 0 <= it <= 8
 
@@ -44,7 +37,7 @@ fn plan_bits(plans: Set<Text>) -> PlanBits { plans.size.bit_width() }
 pub simd fn Batch.pack(self) -> PackedBatch {
   claim identical(result.original, self)
 
-  (text, rows) = (@text[..], @rows[..])
+  (text, rows) = (@text[..], @customers[..])
   prefix = text.load_le64(rows.first()?.name_start else 0)
   var differences: u64 = 0, shortest = 8, longest = 0, name_bytes = 0, most_units = 0
   for index, row in rows {
@@ -88,11 +81,11 @@ pub simd fn Batch.pack(self) -> PackedBatch {
   }
 }
 
-inline fn usage_word(row: Row, shift: PlanBits) -> u64 {
+inline fn usage_word(row: Customer, shift: PlanBits) -> u64 {
   (((u64(row.units) << day_bits) | row.days) << shift) | row.plan
 }
 
-simd fn pack_names(text: [u8], rows: [Row], prefix_size: WordBytes, edit tails: [u8]) {
+simd fn pack_names(text: [u8], rows: [Customer], prefix_size: WordBytes, edit tails: [u8]) {
   proved require every row in rows { row.name_size >= prefix_size }
   claim has_tails(tails, text, rows, prefix_size, rows.size)
 
@@ -109,25 +102,26 @@ simd fn pack_names(text: [u8], rows: [Row], prefix_size: WordBytes, edit tails: 
 // Replaces this batch's rows, and keeps its memory.
 pub fn Batch.unpack(edit self, packed: PackedBatch) {
   // Packing loses nothing, whatever this batch held before.
-  claim @rows.size == packed.original.rows.size and identical(@plans, packed.original.plans)
+  claim @customers.size == packed.original.customers.size
+    and identical(@plans, packed.original.plans)
   claim @changes == packed.original.changes
-  claim every index, was in packed.original.rows {
-    @name_of(@rows[index]) == packed.original.name_of(was)
-      and if was.is_in_range(@plans) { @rows[index].has_usage_of(was) }
+  claim every index, was in packed.original.customers {
+    @name_of(@customers[index]) == packed.original.name_of(was)
+      and if was.is_in_range(@plans) { @customers[index].has_usage_of(was) }
   }
 
   (@plans, @changes, @marks) = (packed.plans, packed.changes, packed.marks)
   @text.grow_to(packed.name_tails.size + packed.prefix_size * packed.count + padding, 0)
-  @rows.truncate(packed.count)
-  @rows.grow_to(packed.count, blank_row)
-  packed.unpack_usage(edit @rows)
-  packed.unpack_names(edit @rows, edit @text)
+  @customers.truncate(packed.count)
+  @customers.grow_to(packed.count, blank_entry)
+  packed.unpack_usage(edit @customers)
+  packed.unpack_names(edit @customers, edit @text)
 }
 
 // The packed bytes are long gone from the caches, so these ask for them ahead of time.
-simd fn PackedBatch.unpack_usage(self, edit rows: [Row]) {
+simd fn PackedBatch.unpack_usage(self, edit rows: [Customer]) {
   proved require rows.size == @count
-  claim every index, was in @original.rows {
+  claim every index, was in @original.customers {
     if was.is_in_range(@plans) { rows[index].has_usage_of(was) }
   }
 
@@ -140,7 +134,7 @@ simd fn PackedBatch.unpack_usage(self, edit rows: [Row]) {
     @name_tails.prefetch(16 * index)
     usage = numbers.at(offset)
     offset += numbers.width
-    spec was = @original.rows[index]
+    spec was = @original.customers[index]
     proof word_has_usage(was, shift)
     proof reads_back(@usage, numbers, index, usage_word(was, shift))
     edit row = rows[index]
@@ -150,11 +144,11 @@ simd fn PackedBatch.unpack_usage(self, edit rows: [Row]) {
   }
 }
 
-simd fn PackedBatch.unpack_names(self, edit rows: [Row], edit text: [u8]) {
+simd fn PackedBatch.unpack_names(self, edit rows: [Customer], edit text: [u8]) {
   proved require rows.size == @count
   claim every index, row in rows {
     row.has_usage_of((old rows)[index])
-      and has_name(text, row, @original.name_of(@original.rows[index]))
+      and has_name(text, row, @original.name_of(@original.customers[index]))
   }
 
   (tails, prefix, prefix_size) = (@name_tails[..], @prefix, @prefix_size)
@@ -162,15 +156,15 @@ simd fn PackedBatch.unpack_names(self, edit rows: [Row], edit text: [u8]) {
   var offset = 0, from = 0, at = 0
   for index in 0..rows.size {
     invariant offset == index * sizes.width
-    invariant from == tail_start(@original.rows, prefix_size, index)
+    invariant from == tail_start(@original.customers, prefix_size, index)
     invariant every done in 0..index {
       rows[done].name_start + rows[done].name_size <= at
-        and has_name(text, rows[done], @original.name_of(@original.rows[done]))
+        and has_name(text, rows[done], @original.name_of(@original.customers[done]))
     }
 
     size = sizes.at(offset)
     offset += sizes.width
-    spec was = @original.rows[index]
+    spec was = @original.customers[index]
     prove size == was.name_size by { reads_back(@name_sizes, sizes, index, was.name_size) }
     text.store_le64(at, prefix)
     prove every i in 0..8 { text[at + i] == byte_of(prefix, i) }
@@ -188,9 +182,7 @@ pub fn PackedBatch.unpacked(self) -> Batch {
 }
 
 // Accounts for the lines of the batches before this one.
-pub fn PackedBatch.move_down(edit self, lines: Int) {
-  for edit mark in @marks { mark.line += lines }
-}
+pub fn PackedBatch.move_down(edit self, lines: Int) { @marks.move_down(lines) }
 
 const copied_at_once = 32
 
@@ -214,7 +206,7 @@ inline fn copy_name(source: [u8], from: Int, edit target: [u8], to: Int, size: I
 // A number for each row, in only as many bytes as the largest needs.
 type Column { bytes: List<u8>, width: WordBytes }
 
-inline fn Column.of(rows: [Row], bits: Size, number: fn(Row) -> u64) -> Column {
+inline fn Column.of(rows: [Customer], bits: Size, number: fn(Customer) -> u64) -> Column {
   claim every index, row in rows {
     if number(row) < 1 << bits { result.has(index, number(row)) }
   }

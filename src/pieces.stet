@@ -11,10 +11,11 @@ part proofs/pieces
 
 import cores
 import io
+import ./batch { Batch }
 import ./bill { MonthDays }
 import ./cuts
 import ./repeats { Fingerprints }
-import ./usage { Batch, BatchBytes }
+import ./usage { BatchBytes }
 
 const usual_piece_bytes = 128 * 1024
 
@@ -97,8 +98,10 @@ pub fn Pieces.read(self, number: Size, edit batch: Batch) -> Fingerprints {
     }
   }
 
-  batch.refill(number == 0, @month_days, (edit text) => @load(number, edit text))
-  repeats.into_buckets(batch.join_parts(@month_days))
+  var rows = batch.recycle()
+  (start, end) = @load(number, edit rows.text)
+  rows.parse(start, end, number == 0, @month_days)
+  repeats.into_buckets(batch.join_parts(rows, @month_days))
 }
 
 // Where in the file a piece's lines start, which is also where those of the piece before it end.

@@ -1,6 +1,6 @@
 // Checks that the price lists have every plan that a customer was on.
+import ./batch { Batch, PackedBatch }
 import ./prices { PriceList }
-import ./usage { Batch, PackedBatch }
 
 // `list` is the position of the first price list that lacks it.
 pub data UnlistedPlan { line: Int, name: Text, list: Size }
@@ -18,7 +18,7 @@ pub fn check_plans(batches: [PackedBatch], price_lists: [PriceList]) {
   }) else return
 
   batch = packed.unpacked()
-  for row in 0..batch.rows.size {
+  for row in 0..batch.customers.size {
     for part, plan in plans_of(batch, row) {
       name = batch.plans.key_at(plan)
       if price_lists.find_where(price_list => not price_list.plans.has(name)) is some(list) {
@@ -32,9 +32,9 @@ pub fn check_plans(batches: [PackedBatch], price_lists: [PriceList]) {
 
 // The plans that a customer was on, in the file's order.
 fn plans_of(batch: Batch, row: Size) -> List<u32> {
-  if batch.changes.first_from(row) is some(change) and change.row == row {
+  if batch.changes.first_from(row) is some(change) and change.customer == row {
     return change.parts.map(part => part.plan)
   }
 
-  [batch.rows[row].plan]
+  [batch.customers[row].plan]
 }

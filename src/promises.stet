@@ -87,7 +87,7 @@ pub proof fn large_bill_is_left_alone(
 // Rule 9, however little any one part comes to.
 pub proof fn large_changed_bill_is_left_alone(
   batch: Batch,
-  row: Row,
+  row: Customer,
   change: Change,
   price_list: PriceList,
   month_days: MonthDays,

@@ -178,7 +178,7 @@ simd fn write_quick_bills<width>(
   end: Size,
   edit page: Page,
 ) -> Size {
-  require slots.size == batch.rows.size, end <= batch.rows.size
+  require slots.size == batch.customers.size, end <= batch.customers.size
   proved require every tier in biller.tiers { tier.fits(width) }
   proved require biller.has_billed(batch, slots, blocks), first <= end
   proved require every index in first..end { batch.changes.at(index) is none }
@@ -188,7 +188,7 @@ simd fn write_quick_bills<width>(
     and page.holds(layout.bills(batch, result, biller.price_list, biller.month_days))
 
   simd512.enable()
-  (text, rows, tiers) = (batch.text[..], batch.rows[..], biller.tiers[..])
+  (text, rows, tiers) = (batch.text[..], batch.customers[..], biller.tiers[..])
   edit out = page.buffer[..]
   var at = page.size
   for index in first..end {

@@ -8,8 +8,8 @@ part proofs/repeats
 
 import cores
 import parallel
+import ./batch { Batch }
 import ./names { hash_name }
-import ./usage { Batch }
 
 pub data RepeatedCustomer { line: Int, first_line: Int }
 
@@ -27,7 +27,7 @@ pub type Fingerprints { values: List<u32>, starts: [u16; buckets + 1] }
 pub fn fingerprints(batch: Batch) -> Fingerprints { fingerprints_by(batch, hash_name) }
 
 inline fn fingerprints_by(batch: Batch, hash: fn([u8]) -> u64) -> Fingerprints {
-  into_buckets(batch.rows.map(row => hash(batch.customer(row))))
+  into_buckets(batch.customers.map(row => hash(batch.name(row))))
 }
 
 // `hashes` has the hash of each name in a batch.
@@ -114,10 +114,10 @@ fn suspected_rows(
   prints = Set.of(suspects.map(suspect => suspect.print))
   var has_suspect = [false; buckets], found = List<(List<u8>, Int)>()
   for suspect in suspects { has_suspect[suspect.print.bucket] = true }
-  for index, row in batch.rows {
-    print = Fingerprint.of(hash(batch.customer(row)))
+  for index, row in batch.customers {
+    print = Fingerprint.of(hash(batch.name(row)))
     if has_suspect[print.bucket] and prints.has(print) {
-      found.push((copy batch.customer(row), batch.line_of(index)))
+      found.push((copy batch.name(row), batch.line_of(index)))
     }
   }
 

@@ -56,9 +56,9 @@ test "each byte of a name counts in its hash, so that like names aren't all susp
 
 test "a joined batch has the fingerprints of its customers" (count: u8) {
   file = samples.usage_file(samples.any_parts(count % 32))
-  var batches = samples.read_batches(file, 30)
-  for edit batch in batches {
-    prints = into_buckets(batch.join_parts(30))
+  var batch = Batch()
+  for rows in samples.read_rows(file, 30) {
+    prints = into_buckets(batch.join_parts(rows, 30))
     expect prints == fingerprints(batch)
   }
 }

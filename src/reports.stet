@@ -1,11 +1,11 @@
 // What a command makes of each batch, and the memory that it does that in.
+import ./batch { Batch }
 import ./compare { Proposal }
 import ./groups { Groups }
 import ./itemize { Biller, SpelledBlock }
 import ./layout
 import ./page { Page }
 import ./tally { Tally }
-import ./usage { Batch }
 
 pub type Report = bills(Biller) | comparison(Proposal)
 
@@ -34,8 +34,9 @@ pub fn Section.finish(take self, edit tally: Tally) {
 
 pub spec fn Report.rows(self, batch: Batch) -> List<u8> {
   match self {
-    :bills(biller) => layout.bills(batch, batch.rows.size, biller.price_list, biller.month_days)
-    :comparison(proposal) => proposal.rows(batch, batch.rows.size)
+    :bills(biller) =>
+      layout.bills(batch, batch.customers.size, biller.price_list, biller.month_days)
+    :comparison(proposal) => proposal.rows(batch, batch.customers.size)
   }
 }
 

@@ -1,10 +1,11 @@
 // Plans and usage files for the tests of several modules.
 import sim
+import ./batch { Batch, unjoined }
 import ./bill { Bill, MonthDays, Portion, Usage }
 import ./changes { Part }
 import ./plain
 import ./prices { Cents, Plan, PriceList, Pricing, Tier, max_cents, max_price, max_units }
-import ./usage { Batch }
+import ./usage { Rows }
 
 // The first 1,000 billable units cost 10 cents each, the next 4,000 cost 5, and the rest half a
 // cent.
@@ -132,30 +133,35 @@ pub fn dollars(cents: Int) -> Text {
   "{if cents < 0 { "-" } else { "" }}{cents.abs() / 100}.{(cents.abs() % 100).zero_pad(2)}"
 }
 
-// The batches have their lines in the whole file.
-pub fn read_batches(file: [u8], month_days: MonthDays, batch_bytes: Int = 1000) -> List<Batch> {
-  var batches = List<Batch>(), lines = 0
-  for batch in usage.read(file, month_days, batch_bytes, (edit batch) => copy batch) {
-    var packed = batch.pack()
-    packed.move_down(lines)
-    batches.push(packed.unpacked())
-    lines += batch.lines
+// The rows have their lines in the whole file.
+pub fn read_rows(file: [u8], month_days: MonthDays, batch_bytes: Int = 1000) -> List<Rows> {
+  var stretches = usage.read(file, month_days, batch_bytes, (take rows) => rows), lines = 0
+  for edit rows in stretches {
+    rows.marks.move_down(lines)
+    lines += rows.lines
   }
 
-  batches
+  stretches
+}
+
+// Each row is a customer of its own, and has been packed and unpacked.
+pub fn read_batches(file: [u8], month_days: MonthDays, batch_bytes: Int = 1000) -> List<Batch> {
+  read_rows(file, month_days, batch_bytes).map(rows => unjoined(rows).pack().unpacked())
 }
 
 pub fn joined_batches(file: [u8], batch_bytes: Int = 1000) -> List<Batch> {
-  var batches = read_batches(file, 30, batch_bytes)
-  for edit batch in batches { _ = batch.join_parts(30) }
-  batches
+  read_rows(file, 30, batch_bytes).map(rows => {
+    var batch = Batch()
+    _ = batch.join_parts(rows, 30)
+    batch
+  })
 }
 
 pub data PlainPart { plan: Text, portion: Portion, minimum: Cents, bill: Bill }
 
 // The plain version's charges for each plan that a customer was on, in a month of 30 days.
 pub fn plain_parts(batch: Batch, index: Size, price_list: PriceList) -> List<PlainPart> {
-  row = batch.rows[index]
+  row = batch.customers[index]
   var parts = parts_of(batch, index)
   if parts.is_empty() {
     parts.push(Part { plan: row.plan, usage: Usage { units: row.units, days: row.days } })
@@ -184,9 +190,9 @@ pub fn plain_waived(parts: [PlainPart], price_list: PriceList) -> Int {
 pub fn keeps_customers_whole(batches: [Batch]) -> Bool {
   var last: [u8]? = none
   for batch in batches {
-    if batch.rows.is_empty() { continue }
-    if last is some(name) and name == batch.customer(batch.rows[0]) { return false }
-    last = batch.customer(batch.rows[batch.rows.size - 1])
+    if batch.customers.is_empty() { continue }
+    if last is some(name) and name == batch.name(batch.customers[0]) { return false }
+    last = batch.name(batch.customers[batch.customers.size - 1])
   }
 
   true
@@ -194,9 +200,9 @@ pub fn keeps_customers_whole(batches: [Batch]) -> Bool {
 
 // Each row as "line: customer|plan|units|days", and then any parts as " (line: plan|units|days)".
 pub fn describe(batches: [Batch]) -> List<Text> {
-  batches.flat_map(batch => List.filled_by(batch.rows.size, index => {
-    row = batch.rows[index]
-    customer = batch.customer(row).utf8_lossy()
+  batches.flat_map(batch => List.filled_by(batch.customers.size, index => {
+    row = batch.customers[index]
+    customer = batch.name(row).utf8_lossy()
     var text =
       "{batch.line_of(index)}: {customer}|{batch.plans.key_at(row.plan)}|{row.units}|{row.days}"
 
@@ -211,6 +217,6 @@ pub fn describe(batches: [Batch]) -> List<Text> {
 
 // There are none for a customer who was on one plan.
 pub fn parts_of(batch: Batch, row: Size) -> List<Part> {
-  change = batch.changes.list.first_where(one => one.row == row) else return []
+  change = batch.changes.list.first_where(one => one.customer == row) else return []
   change.parts
 }

@@ -6,7 +6,7 @@ const longest_simple_row = 64
 const rows_at_once = 256
 
 type SimpleReader {
-  found: [Row; rows_at_once] = [blank_row; rows_at_once],
+  found: [Row; rows_at_once] = [blank_entry; rows_at_once],
   // A hash of a plan's name picks a guess, which is a position in `known_plans`, and is then
   // checked.
   guesses: [u16; 1 << guess_bits] = [0; 1 << guess_bits],

@@ -1,5 +1,5 @@
-// Reads a month's usage from CSV, a batch of rows at a time.
-part joining, packing, simple_rows, proofs/packing, proofs/simple_rows
+// Reads the rows of the usage file, a batch's worth at a time.
+part simple_rows, proofs/simple_rows
 
 import csv
 import masks
@@ -7,11 +7,11 @@ import parallel
 import cpu/simd512
 import ./bill { Days, MonthDays, Usage }
 import ./cells
-import ./changes { Change, Changes, Part }
 import ./cuts { count_line_breaks, end_of_row, line_of_last_row, quote_or_line_break }
+import ./entry { Entry, blank_entry }
+import ./line_marks { LineMarks }
 import ./mistakes { BadLine }
-import ./names { hash_name }
-import ./numerals { byte_of, has_put }
+import ./numerals { byte_of }
 import ./prices { Units }
 
 // A batch of this much input stays in a core's cache while it's charged and written.
@@ -20,95 +20,45 @@ const usual_batch_bytes = 64 * 1024
 // A row has at least six bytes, so this keeps a batch under 2^16 rows.
 pub type BatchBytes = Int where 0 < it <= 256 * 1024
 
-// Every batch's text is followed by this many bytes, so that a vector can be loaded from anywhere
-// in it.
+// The rows' text is followed by this many bytes, so that a vector can be loaded from anywhere in
+// it.
 pub const padding = 160
 
-// The customer is in the batch's text, and `plan` is a position in the batch's plans.
-pub data Row { name_start: Size, name_size: Size, units: Units, days: u8, plan: u32 }
+// One row of the file. A customer who changed plans has several.
+pub type Row = Entry
 
-const blank_row = Row { name_start: 0, name_size: 0, units: 0, days: 0, plan: 0 }
-
-// From this row of the file on, each is on the line after the one before.
-data LineMark { row: Size, line: Int }
-
-// Consecutive rows of the file. It counts lines as if it were at the top, and `lines` is how far
-// below it the next batch is.
-pub type Batch {
-  pub readonly text: List<u8> = [],
-  pub readonly rows: List<Row> = [],
-  pub readonly plans: Set<Text> = Set(),
-  pub readonly changes: Changes = Changes(),
-  pub readonly lines: Int = 0,
-  marks: List<LineMark> = [],
+// Consecutive rows of the file. Lines are counted as if these were at the top, and `lines` is how
+// far below them the next rows are.
+pub data Rows {
+  text: List<u8> = [],
+  list: List<Row> = [],
+  plans: Set<Text> = Set(),
+  marks: LineMarks = LineMarks(),
+  lines: Int = 0,
 }
 
-// The customer as a CSV cell, which is spelled in just one way however the file quoted it.
-pub fn Batch.customer(self, row: Row) -> [u8] {
-  @text[row.name_start..row.name_start + row.name_size]
-}
+// The name as a CSV cell, which is spelled in just one way however the file quoted it.
+pub fn Rows.name(self, row: Row) -> [u8] { @text[row.name_start..row.name_start + row.name_size] }
 
-// These say what a row stands for. Their defaults are for rows that the code would panic at.
-pub spec fn Batch.name_of(self, row: Row) -> [u8] {
-  if row.name_start + row.name_size > @text.size { return [] }
-  @text[row.name_start..row.name_start + row.name_size]
-}
-
-pub spec fn Batch.plan_of(self, row: Row) -> Text { @plan_name(row.plan) }
-
-pub spec fn Batch.plan_name(self, plan: u32) -> Text {
-  if plan < @plans.size { @plans.key_at(plan) } else { "" }
-}
-
-pub spec fn Row.usage(self) -> Usage { Usage { units: @units, days: Int(@days).clamp(1, 31) } }
-
-pub fn Batch.new() -> Batch { Batch {} }
-
-// The line of a row, or of one of the parts that were joined to make it.
-pub fn Batch.line_of(self, row: Size, part: Size = 0) -> Int {
-  line_at(@marks, @changes.file_row(row) + part)
-}
-
-fn line_at(marks: [LineMark], file_row: Size) -> Int {
-  mark = marks[marks.partition_point(mark => mark.row <= file_row) - 1]
-  mark.line + (file_row - mark.row)
-}
-
-// Returns what `keep` makes of each batch. Batches are cut between customers.
+// Returns what `keep` makes of each stretch of the file.
 pub fn read<T: Owned>(
   file: [u8],
   month_days: MonthDays,
   batch_bytes: BatchBytes = usual_batch_bytes,
-  keep: pure fn(edit Batch) -> T,
+  keep: pure fn(take Rows) -> T,
 ) -> List<T> {
   parallel.map(cuts.stretches(file, batch_bytes), stretch => {
-    var batch = Batch { text: concat([stretch.bytes, [u8(0); padding]]) }
-    batch.parse(0, stretch.bytes.size, stretch.has_header, month_days) catch e {
+    var rows = Rows { text: concat([stretch.bytes, [u8(0); padding]]) }
+    rows.parse(0, stretch.bytes.size, stretch.has_header, month_days) catch e {
       fail e.moved_down(stretch.first_line - 1)
     }
 
-    keep(edit batch)
+    keep(rows)
   })
 }
 
-// Replaces this batch, and keeps its memory. `load` puts other lines in the text, with padding, and
-// returns where they start and end.
-pub fn Batch.refill<E>(
-  edit self,
-  has_header: Bool,
-  month_days: MonthDays,
-  load: fn(edit List<u8>) -> (Size, Size) fails E,
-) {
-  @rows.clear()
-  @plans.clear()
-  @changes.clear()
-  @marks.clear()
-  (start, end) = load(edit @text)
-  @parse(start, end, has_header, month_days)
-}
-
-// Reads the rows that are in the text from `start` to `end`.
-fn Batch.parse(edit self, start: Size, end: Size, has_header: Bool, month_days: MonthDays) {
+// Reads the rows that are in the text from `start` to `end`. There must be none yet.
+pub fn Rows.parse(edit self, start: Size, end: Size, has_header: Bool, month_days: MonthDays) {
   // Rule 7.
   claim if succeeds and start < end { (old @text).get(end - 1) == some('\n') }
 
@@ -129,7 +79,7 @@ fn Batch.parse(edit self, start: Size, end: Size, has_header: Bool, month_days: 
 }
 
 // Runs of simple rows take a quick path, and the CSV reader has the last word on all the others.
-fn Batch.parse_lines(edit self, start: Size, end: Size, has_header: Bool, month_days: MonthDays) {
+fn Rows.parse_lines(edit self, start: Size, end: Size, has_header: Bool, month_days: MonthDays) {
   if @text[start..end].find_invalid_utf8() is some(offset) {
     line = 1 + count_line_breaks(@text[start..start + offset])
     fail BadLine { line, mistake: :not_utf8 }
@@ -142,10 +92,10 @@ fn Batch.parse_lines(edit self, start: Size, end: Size, has_header: Bool, month_
   }
 
   while at < end {
-    rows_before = @rows.size
-    @mark_line(line)
-    at = simple.read(@text, at, end, month_days, edit @plans, edit @rows)
-    line += @rows.size - rows_before
+    rows_before = @list.size
+    @marks.mark(@list.size, line)
+    at = simple.read(@text, at, end, month_days, edit @plans, edit @list)
+    line += @list.size - rows_before
     if at >= end { break }
 
     var run_end = end_of_row(@text[..end], at)
@@ -158,12 +108,6 @@ fn Batch.parse_lines(edit self, start: Size, end: Size, has_header: Bool, month_
   }
 
   @lines = line - 2
-}
-
-// Records the line that the next row is on.
-fn Batch.mark_line(edit self, line: Int) {
-  if @marks.last() is some(mark) and mark.line + (@rows.size - mark.row) == line { return }
-  @marks.push(LineMark { row: @rows.size, line })
 }
 
 fn looks_simple(text: [u8]) -> Bool {
@@ -182,7 +126,7 @@ fn is_header(reader: csv.Reader) -> Bool {
 }
 
 // Reads rows of any shape, which start on `first_line`, and returns how many line breaks they have.
-fn Batch.read_any_rows(
+fn Rows.read_any_rows(
   edit self,
   start: Size,
   end: Size,
@@ -212,8 +156,8 @@ fn Batch.read_any_rows(
 
     name = cells.text_cell(customer)
     @text[name_start..name_start + name.size].copy_from(name.bytes)
-    @mark_line(line)
-    @rows.push(Row {
+    @marks.mark(@list.size, line)
+    @list.push(Row {
       name_start,
       name_size: name.size,
       units: usage.units,

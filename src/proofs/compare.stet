@@ -49,7 +49,7 @@ spec fn ComparedPlan.has_compared_all(self, vector: Lanes, block: ComparedBlock)
 
 // Whether every row's slot has its totals.
 spec fn Proposal.has_compared(self, batch: Batch, slots: [u32], blocks: [ComparedBlock]) -> Bool {
-  slots.size >= batch.rows.size and every index, row in batch.rows {
+  slots.size >= batch.customers.size and every index, row in batch.customers {
     slots[index] / lanes < blocks.size
       and @plans.get(batch.plan_of(row)) is some(plan)
       and plan.has_compared(row.usage(), blocks[slots[index] / lanes], slots[index] % lanes)
@@ -64,7 +64,7 @@ spec fn Proposal.has_totals(
   current: [Total],
   proposed: [Total],
 ) -> Bool {
-  count <= min(batch.rows.size, min(current.size, proposed.size)) and every index in 0..count {
+  count <= min(batch.customers.size, min(current.size, proposed.size)) and every index in 0..count {
     current[index] == layout.total_for(batch, index, @current, @month_days)
       and proposed[index] == layout.total_for(batch, index, @proposed, @month_days)
   }
@@ -72,8 +72,11 @@ spec fn Proposal.has_totals(
 
 // Whether the tally is of the totals that the batch's bills would have, which are in the scratch.
 pub spec fn Proposal.has_tallied(self, batch: Batch, scratch: Scratch, tally: Tally) -> Bool {
-  @has_totals(batch, batch.rows.size, scratch.current, scratch.proposed)
-    and tally.is_of(scratch.current[..batch.rows.size], scratch.proposed[..batch.rows.size])
+  @has_totals(batch, batch.customers.size, scratch.current, scratch.proposed)
+    and tally.is_of(
+      scratch.current[..batch.customers.size],
+      scratch.proposed[..batch.customers.size],
+    )
 }
 
 spec fn are_plan_cells(plan_cells: [Snippet?], batch: Batch) -> Bool {
@@ -89,9 +92,9 @@ spec fn all_fit(plan_cells: [Snippet?], width: Int) -> Bool {
 }
 
 proof fn lane_is_for(proposal: Proposal, batch: Batch, index: Size, block: ComparedBlock, k: Lane) {
-  require index < batch.rows.size and batch.changes.at(index) is none
+  require index < batch.customers.size and batch.changes.at(index) is none
 
-  spec row = batch.rows[index]
+  spec row = batch.customers[index]
 
   require proposal.plans.get(batch.plan_of(row)) is some(plan)
     and plan.has_compared(row.usage(), block, k)

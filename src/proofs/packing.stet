@@ -1,5 +1,5 @@
 // Where each part of a row is in a packed batch, and why it reads back.
-part of usage
+part of batch
 
 spec fn offset_of(index: Int, width: Int) -> Int {
   opaque
@@ -32,7 +32,7 @@ proof fn reads_back(column: Column, reader: ColumnReader, index: Size, number: I
   }
 }
 
-proof fn word_fits(row: Row, shift: PlanBits, unit_bits: Int) {
+proof fn word_fits(row: Customer, shift: PlanBits, unit_bits: Int) {
   require 0 <= unit_bits <= 40
     and row.units < 1 << unit_bits
     and row.days <= 31
@@ -41,7 +41,7 @@ proof fn word_fits(row: Row, shift: PlanBits, unit_bits: Int) {
   claim usage_word(row, shift) < 1 << (unit_bits + day_bits + shift) by bits
 }
 
-proof fn word_has_usage(row: Row, shift: PlanBits) {
+proof fn word_has_usage(row: Customer, shift: PlanBits) {
   spec word = Int(usage_word(row, shift))
   claim if row.days <= 31 and row.plan < 1 << shift {
     word < 1 << most_bits
@@ -52,13 +52,13 @@ proof fn word_has_usage(row: Row, shift: PlanBits) {
 }
 
 // Whether a name starts as the prefix does, in each byte where no difference has been seen.
-spec fn agrees(text: [u8], row: Row, prefix: u64, differences: u64) -> Bool {
+spec fn agrees(text: [u8], row: Customer, prefix: u64, differences: u64) -> Bool {
   row.name_start + 8 <= text.size and every i in 0..8 {
     if byte_of(differences, i) == 0 { text[row.name_start + i] == byte_of(prefix, i) }
   }
 }
 
-proof fn adds_differences(text: [u8], row: Row, prefix: u64, before: u64) {
+proof fn adds_differences(text: [u8], row: Customer, prefix: u64, before: u64) {
   claim if row.name_start + 8 <= text.size {
     every i in 0..8 {
       if byte_of(before | (text.load_le64(row.name_start) ^ prefix), i) == 0 {
@@ -74,18 +74,18 @@ proof fn low_bytes_are_zero(word: u64) {
   }
 }
 
-spec fn has_prefix(text: [u8], row: Row, prefix: u64, size: WordBytes) -> Bool {
+spec fn has_prefix(text: [u8], row: Customer, prefix: u64, size: WordBytes) -> Bool {
   size <= row.name_size and has_number(text, row.name_start, size, prefix)
 }
 
-spec fn tail_start(rows: [Row], prefix_size: Int, index: Int) -> Int {
+spec fn tail_start(rows: [Customer], prefix_size: Int, index: Int) -> Int {
   require index <= rows.size
 
   if index <= 0 { return 0 }
   tail_start(rows, prefix_size, index - 1) + rows[index - 1].name_size - prefix_size
 }
 
-spec fn has_tail(tails: [u8], at: Int, text: [u8], row: Row, prefix_size: WordBytes) -> Bool {
+spec fn has_tail(tails: [u8], at: Int, text: [u8], row: Customer, prefix_size: WordBytes) -> Bool {
   (start, size) = (row.name_start + prefix_size, row.name_size - prefix_size)
   0 <= size <= text.size - start
     and 0 <= at <= tails.size - size
@@ -95,7 +95,7 @@ spec fn has_tail(tails: [u8], at: Int, text: [u8], row: Row, prefix_size: WordBy
 spec fn has_tails(
   tails: [u8],
   text: [u8],
-  rows: [Row],
+  rows: [Customer],
   prefix_size: WordBytes,
   count: Int,
 ) -> Bool {
@@ -104,7 +104,7 @@ spec fn has_tails(
   }
 }
 
-spec fn has_name(text: [u8], row: Row, name: [u8]) -> Bool {
+spec fn has_name(text: [u8], row: Customer, name: [u8]) -> Bool {
   row.name_start + row.name_size <= text.size
     and text[row.name_start..row.name_start + row.name_size] == name
 }

@@ -8,7 +8,13 @@ spec fn BilledPlan.has_texts_in(self, tiers: [TierText]) -> Bool {
     and every index in 0..@tariff.plan.tiers.size { tiers[first + index].is_for(self, index) }
 }
 
-proof fn quick_rows_are_for(biller: Biller, batch: Batch, row: Row, block: SpelledBlock, k: Lane) {
+proof fn quick_rows_are_for(
+  biller: Biller,
+  batch: Batch,
+  row: Customer,
+  block: SpelledBlock,
+  k: Lane,
+) {
   require block.tier_text[k] >= 0
   require biller.plans.get(batch.plan_of(row)) is some(plan)
     and plan.has_billed(row.usage(), block, k)
