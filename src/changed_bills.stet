@@ -6,23 +6,23 @@ fn Biller.add_changed_bill(
   self,
   edit out: List<u8>,
   batch: Batch,
-  row: Customer,
+  customer: Customer,
   change: Change,
   edit charges: Bill,
 ) {
-  claim out == old out + layout.changed_bill(batch, row, change, @price_list, @month_days)
+  claim out == old out + layout.changed_bill(batch, customer, change, @price_list, @month_days)
 
-  customer = batch.name(row)
+  name = batch.name(customer)
   var units = 0, cents = 0, minimum = 0
   for index, part in change.parts {
     invariant out
-      == old out + layout.part_rows(batch, customer, change, index, @price_list, @month_days)
+      == old out + layout.part_rows(batch, name, change, index, @price_list, @month_days)
     invariant cents == layout.parts_total(batch, change, index, @price_list, @month_days)
     invariant minimum == layout.parts_minimum(batch, change, index, @price_list)
 
     plan = prices.listed(@plans, batch.plans.key_at(part.plan))
     plan.tariff.charge_part(part.usage, change.portion(index), edit charges)
-    plan.add_part(edit out, customer, change.portion(index), charges.lines)
+    plan.add_part(edit out, name, change.portion(index), charges.lines)
     if charges.lines.sum(line => line.cents) != charges.total {
       panic("a bill's lines don't add up to its total")
     }
@@ -32,9 +32,9 @@ fn Biller.add_changed_bill(
     minimum += plan.tariff.part_minimum(change.portion(index))
   }
 
-  if units != row.units { panic("a bill's lines don't count each unit once") }
-  last_plan = prices.listed(@plans, batch.plans.key_at(row.plan))
-  last_plan.add_closing(edit out, customer, units, cents, last_plan.tariff.waived(cents, minimum))
+  if units != customer.units { panic("a bill's lines don't count each unit once") }
+  last_plan = prices.listed(@plans, batch.plans.key_at(customer.plan))
+  last_plan.add_closing(edit out, name, units, cents, last_plan.tariff.waived(cents, minimum))
 }
 
 fn BilledPlan.add_part(self, edit out: List<u8>, customer: [u8], portion: Portion, lines: [Line]) {

@@ -79,7 +79,7 @@ pub data ComparedBlock {
   change_text: Amounts,
 }
 
-// Memory to compare a batch in. The totals are in the order of its rows.
+// Memory to compare a batch in. The totals are in the order of its customers.
 pub data Scratch {
   blocks: List<ComparedBlock> = [],
   current: List<Total> = [],
@@ -170,8 +170,8 @@ pub fn Proposal.write_rows(
   edit page: Page,
 ) -> Tally {
   proved require groups.holds(batch), page.size == 0
-  claim every row in batch.customers {
-    @current.plans.has(batch.plan_of(row)) and @proposed.plans.has(batch.plan_of(row))
+  claim every customer in batch.customers {
+    @current.plans.has(batch.plan_of(customer)) and @proposed.plans.has(batch.plan_of(customer))
   }
 
   claim page.holds(@rows(batch, batch.customers.size))
@@ -197,19 +197,19 @@ pub fn Proposal.write_rows(
       write_quick_rows<wide>(self, plan_cells, batch, groups, next, end, edit scratch, edit page)
     }
 
-    row = batch.customers.get(next) else break
-    if row.name_size > narrow { is_narrow = false }
+    customer = batch.customers.get(next) else break
+    if customer.name_size > narrow { is_narrow = false }
     if next_change is some(change) and change.customer == next {
       (scratch.current[next], scratch.proposed[next]) =
-        @totals(batch, row, change, edit part_charges)
+        @totals(batch, customer, change, edit part_charges)
     }
 
-    plan = prices.listed(@plans, batch.plans.key_at(row.plan))
+    plan = prices.listed(@plans, batch.plans.key_at(customer.plan))
     text.clear()
     plan.add_row(
       edit text,
-      batch.name(row),
-      row.units,
+      batch.name(customer),
+      customer.units,
       scratch.current[next],
       scratch.proposed[next],
     )
@@ -230,7 +230,7 @@ pub fn Proposal.write_rows(
 fn Proposal.totals(
   self,
   batch: Batch,
-  row: Customer,
+  customer: Customer,
   change: Change,
   edit charges: Bill,
 ) -> (Total, Total) {
@@ -254,7 +254,7 @@ fn Proposal.totals(
     proposed_minimum += plan.proposed.part_minimum(portion)
   }
 
-  last_plan = prices.listed(@plans, batch.plans.key_at(row.plan))
+  last_plan = prices.listed(@plans, batch.plans.key_at(customer.plan))
   current -= last_plan.current.waived(current, current_minimum)
   proposed -= last_plan.proposed.waived(proposed, proposed_minimum)
   (current, proposed)
@@ -288,8 +288,8 @@ const row_room = 2048
 const last_cells: List<Snippet> =
   Outcome.all.map(one => snippet(one.last_cell) else panic("it's short"))
 
-// Writes rows from `first` up to `end`, unless one is too long or may not fit. Returns the row that
-// it stopped at, and notes the totals of every row before `end` that it reaches.
+// Writes rows from `first` up to `end`, unless one is too long or may not fit. Returns where it
+// stopped, and notes the totals of every customer before `end` that it reaches.
 simd fn write_quick_rows<width>(
   proposal: Proposal,
   plan_cells: [Snippet?],
@@ -311,27 +311,29 @@ simd fn write_quick_rows<width>(
   claim proposal.has_totals(batch, min(result + 1, end), scratch.current, scratch.proposed)
 
   simd512.enable()
-  (text, rows) = (batch.text[..], batch.customers[..])
-  (slots, blocks) = (groups.slots[..rows.size], scratch.blocks[..])
-  edit current = scratch.current[..rows.size]
-  edit proposed = scratch.proposed[..rows.size]
+  (text, customers) = (batch.text[..], batch.customers[..])
+  (slots, blocks) = (groups.slots[..customers.size], scratch.blocks[..])
+  edit current = scratch.current[..customers.size]
+  edit proposed = scratch.proposed[..customers.size]
   edit out = page.buffer[..]
   var at = page.size
   for index in first..end {
     invariant at == page.size and at <= out.size and out[..at] == proposal.rows(batch, index)
 
-    row = rows[index]
+    customer = customers[index]
     block = blocks[slots[index] / lanes]
     k = slots[index] % lanes
     proof lane_is_for(proposal, batch, index, block, k)
     (current[index], proposed[index]) = (block.current[k], block.proposed[k])
-    plan_cell = plan_cells[row.plan] else return index
-    if not block.is_short[k] or row.name_size > width or at + row_room > out.size { return index }
+    plan_cell = plan_cells[customer.plan] else return index
+    if not block.is_short[k] or customer.name_size > width or at + row_room > out.size {
+      return index
+    }
 
     edit line = out[at..at + row_room]
-    line[..width].copy_from(text[row.name_start..row.name_start + width])
-    prove line[..row.name_size] == batch.name_of(row)
-    size = block.put(k, edit line, plan_cell.put(width, edit line, row.name_size))
+    line[..width].copy_from(text[customer.name_start..customer.name_start + width])
+    prove line[..customer.name_size] == batch.name_of(customer)
+    size = block.put(k, edit line, plan_cell.put(width, edit line, customer.name_size))
     prove line[..size] == layout.comparison_for(
       batch, index, proposal.current, proposal.proposed, proposal.month_days,
     )

@@ -47,13 +47,13 @@ fn plain_total(batch: Batch, index: Size, price_list: PriceList) -> Int {
 // The plain version's rows and tally, worked out a customer at a time.
 fn plain_comparison(batch: Batch, current: PriceList, proposed: PriceList) -> (Text, Tally) {
   var rows = "", tally = Tally {}
-  for index, row in batch.customers {
-    customer = batch.name(row)
-    plan = batch.plans.key_at(row.plan)
+  for index, customer in batch.customers {
+    name = batch.name(customer)
+    plan = batch.plans.key_at(customer.plan)
     (now, then) = (plain_total(batch, index, current), plain_total(batch, index, proposed))
     amounts = [now, then, then - now].map(cents => samples.dollars(cents)).join(",")
     word = if then < now { "gains" } else if then > now { "loses" } else { "same" }
-    rows.add("{customer.utf8_lossy()},{cells.text_cell(plan)},{row.units},{amounts},{word}\n")
+    rows.add("{name.utf8_lossy()},{cells.text_cell(plan)},{customer.units},{amounts},{word}\n")
 
     tally.current += now
     tally.proposed += then
@@ -66,7 +66,7 @@ fn plain_comparison(batch: Batch, current: PriceList, proposed: PriceList) -> (T
     difference = (then - now).abs()
     side.count += 1
     side.cents += difference
-    if difference > side.most { (side.most, side.most_for) = (difference, copy customer) }
+    if difference > side.most { (side.most, side.most_for) = (difference, copy name) }
   }
 
   (rows, tally)

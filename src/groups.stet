@@ -2,9 +2,9 @@
 import ./batch { Batch, Customer }
 import ./charges { Lanes, lanes }
 
-// A row's usage is in lane `slot % lanes` of `blocks[slot / lanes]`. The lanes after a plan's last
-// customer hold leftovers, which are charged and then ignored. The lists are kept from one batch to
-// the next, so they may be longer than it needs.
+// A customer's usage is in lane `slot % lanes` of `blocks[slot / lanes]`. The lanes after a plan's
+// last customer hold leftovers, which are charged and then ignored. The lists are kept from one
+// batch to the next, so they may be longer than it needs.
 pub type Groups {
   pub readonly blocks: List<Lanes> = [],
   pub readonly slots: List<u32> = [],
@@ -12,24 +12,26 @@ pub type Groups {
 }
   claim @first_blocks.size > 0 and @first_blocks[0] == 0
 
-// Whether every row's usage is in its slot, which is in one of its own plan's blocks.
+// Whether every customer's usage is in their slot, which is in one of their own plan's blocks.
 pub spec fn Groups.holds(self, batch: Batch) -> Bool {
   @first_blocks.size == batch.plans.size + 1
     and @slots.size >= batch.customers.size
-    and every index, row in batch.customers {
-      row.plan < batch.plans.size
-        and @first_blocks[row.plan] <= @slots[index] / lanes < @first_blocks[row.plan + 1]
-        and is_in_slot(row, @blocks, @slots[index])
+    and every index, customer in batch.customers {
+      customer.plan < batch.plans.size
+        and @first_blocks[customer.plan] <= @slots[index] / lanes < @first_blocks[customer.plan + 1]
+        and is_in_slot(customer, @blocks, @slots[index])
     }
 }
 
-spec fn is_in_slot(row: Customer, blocks: [Lanes], slot: u32) -> Bool {
+spec fn is_in_slot(customer: Customer, blocks: [Lanes], slot: u32) -> Bool {
   slot / lanes < blocks.size
-    and blocks[slot / lanes].units[slot % lanes] == row.units
-    and blocks[slot / lanes].days[slot % lanes] == row.days
+    and blocks[slot / lanes].units[slot % lanes] == customer.units
+    and blocks[slot / lanes].days[slot % lanes] == customer.days
 }
 
-spec fn count_on(plan: Int, rows: [Customer]) -> Int { rows.count(row => row.plan == plan) }
+spec fn count_on(plan: Int, customers: [Customer]) -> Int {
+  customers.count(customer => customer.plan == plan)
+}
 
 pub fn Groups.new() -> Groups { Groups {} }
 
@@ -44,10 +46,10 @@ pub fn Groups.fill(edit self, batch: Batch) {
   claim @holds(batch)
 
   var next_slots = List.filled(batch.plans.size, 0)
-  for index, row in batch.customers {
+  for index, customer in batch.customers {
     invariant every plan, count in next_slots { count == count_on(plan, batch.customers[..index]) }
 
-    next_slots[row.plan] += 1
+    next_slots[customer.plan] += 1
   }
 
   @first_blocks.truncate(1)
@@ -69,7 +71,7 @@ pub fn Groups.fill(edit self, batch: Batch) {
   @blocks.grow_to(@block_count(), Lanes {})
   @slots.grow_to(batch.customers.size, 0)
   edit slots = @slots[..batch.customers.size]
-  for index, row in batch.customers {
+  for index, customer in batch.customers {
     invariant every plan, next in next_slots {
       has_room(@first_blocks, plan, next, batch.customers[index..])
     }
@@ -80,22 +82,22 @@ pub fn Groups.fill(edit self, batch: Batch) {
         and is_in_slot(done, @blocks, slots[i])
     }
 
-    slot = u32(next_slots[row.plan])
-    prove batch.customers[index..] == [row] + batch.customers[index + 1..]
+    slot = u32(next_slots[customer.plan])
+    prove batch.customers[index..] == [customer] + batch.customers[index + 1..]
 
-    // No earlier row has this slot, so nobody's usage is written over.
+    // No earlier customer has this slot, so nobody's usage is written over.
     prove every i in 0..index { slots[i] != slot }
-    next_slots[row.plan] = Int(slot) + 1
+    next_slots[customer.plan] = Int(slot) + 1
     slots[index] = slot
     edit block = @blocks[slot / lanes]
-    block.units[slot % lanes] = row.units
-    block.days[slot % lanes] = row.days
+    block.units[slot % lanes] = customer.units
+    block.days[slot % lanes] = customer.days
   }
 }
 
-// Whether a plan's blocks have a slot for each of its customers among these rows, from `next` on.
-spec fn has_room(first_blocks: [Size], plan: Int, next: Int, rows: [Customer]) -> Bool {
+// Whether a plan's blocks have a slot for each of these customers who's on it, from `next` on.
+spec fn has_room(first_blocks: [Size], plan: Int, next: Int, customers: [Customer]) -> Bool {
   0 <= plan < first_blocks.size - 1
     and first_blocks[plan] * lanes <= next
-    and next + count_on(plan, rows) <= first_blocks[plan + 1] * lanes
+    and next + count_on(plan, customers) <= first_blocks[plan + 1] * lanes
 }

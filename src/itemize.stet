@@ -158,12 +158,12 @@ spec fn BilledPlan.has_billed_all(self, vector: Lanes, block: SpelledBlock) -> B
   every k in 0..lanes { @has_billed(vector.at(k), block, k) }
 }
 
-// Whether every row's slot has its bill.
+// Whether every customer's slot has their bill.
 spec fn Biller.has_billed(self, batch: Batch, slots: [u32], blocks: [SpelledBlock]) -> Bool {
-  slots.size == batch.customers.size and every index, row in batch.customers {
+  slots.size == batch.customers.size and every index, customer in batch.customers {
     slots[index] / lanes < blocks.size
-      and @plans.get(batch.plan_of(row)) is some(billed)
-      and billed.has_billed(row.usage(), blocks[slots[index] / lanes], slots[index] % lanes)
+      and @plans.get(batch.plan_of(customer)) is some(billed)
+      and billed.has_billed(customer.usage(), blocks[slots[index] / lanes], slots[index] % lanes)
   }
 }
 
@@ -210,7 +210,7 @@ pub fn Biller.write_bills(
   edit page: Page,
 ) {
   proved require groups.holds(batch), page.size == 0
-  claim every row in batch.customers { @price_list.plans.has(batch.plan_of(row)) }
+  claim every customer in batch.customers { @price_list.plans.has(batch.plan_of(customer)) }
   claim page.holds(layout.bills(batch, batch.customers.size, @price_list, @month_days))
 
   @charge(batch, groups, edit blocks)
@@ -231,17 +231,17 @@ pub fn Biller.write_bills(
       write_quick_bills<wide>(self, batch, slots, blocks, next, end, edit page)
     }
 
-    row = batch.customers.get(next) else break
-    if row.name_size > narrow { is_narrow = false }
+    customer = batch.customers.get(next) else break
+    if customer.name_size > narrow { is_narrow = false }
     bill.clear()
     if next_change is some(change) and change.customer == next {
-      // Their row has been charged in a lane too, as if on one plan, and that's ignored.
-      @add_changed_bill(edit bill, batch, row, change, edit part_charges)
+      // They've been charged in a lane too, as if on one plan, and that's ignored.
+      @add_changed_bill(edit bill, batch, customer, change, edit part_charges)
     } else {
-      plan = prices.listed(@plans, batch.plans.key_at(row.plan))
+      plan = prices.listed(@plans, batch.plans.key_at(customer.plan))
       block = blocks[slots[next] / lanes].charges
-      plan.add_bill(edit bill, batch.name(row), row.units, block, slots[next] % lanes)
-      prove bill == layout.bill_for(batch, row, @price_list, @month_days)
+      plan.add_bill(edit bill, batch.name(customer), customer.units, block, slots[next] % lanes)
+      prove bill == layout.bill_for(batch, customer, @price_list, @month_days)
     }
 
     page.add(bill)

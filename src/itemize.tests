@@ -4,11 +4,11 @@ import ./samples
 // The plain version's bills, written a cell at a time.
 fn plain_bills(batch: Batch, price_list: PriceList) -> List<u8> {
   var out = List<u8>()
-  for at, row in batch.customers {
+  for at, customer in batch.customers {
     parts = samples.plain_parts(batch, at, price_list)
     var start = ""
     for part in parts {
-      start = "{batch.name(row).utf8_lossy()},{cells.text_cell(part.plan)}"
+      start = "{batch.name(customer).utf8_lossy()},{cells.text_cell(part.plan)}"
       if parts.size > 1 {
         out.extend("{start},{part.portion.days} of {part.portion.active_days} days,0,,0.00\n")
       }
@@ -29,7 +29,7 @@ fn plain_bills(batch: Batch, price_list: PriceList) -> List<u8> {
     waived = samples.plain_waived(parts, price_list)
     if waived > 0 { out.extend("{start},waived,0,,{samples.dollars(-waived)}\n") }
     total = parts.sum(part => part.bill.total) - waived
-    out.extend("{start},total,{row.units},,{samples.dollars(total)}\n")
+    out.extend("{start},total,{customer.units},,{samples.dollars(total)}\n")
   }
 
   out

@@ -85,18 +85,18 @@ pub spec fn bill_rows(
 
 pub spec fn bill_for(
   batch: Batch,
-  row: Customer,
+  customer: Customer,
   price_list: PriceList,
   month_days: MonthDays,
 ) -> List<u8> {
   opaque
-  plan = price_list.plans.get(batch.plan_of(row)) else return []
+  plan = price_list.plans.get(batch.plan_of(customer)) else return []
   bill_rows(
-    batch.name_of(row),
-    batch.plan_of(row),
+    batch.name_of(customer),
+    batch.plan_of(customer),
     plan,
     month_days,
-    row.usage(),
+    customer.usage(),
     price_list.waive_under,
   )
 }
@@ -180,10 +180,10 @@ pub spec fn parts_due(
     - parts_waived(batch, change, price_list, month_days)
 }
 
-// The row has the customer's last plan, and all of their units.
+// The closing rows have the last plan, and the total has all of the units.
 pub spec fn changed_bill(
   batch: Batch,
-  row: Customer,
+  customer: Customer,
   change: Change,
   price_list: PriceList,
   month_days: MonthDays,
@@ -191,11 +191,17 @@ pub spec fn changed_bill(
   opaque
   charged = parts_total(batch, change, change.parts.size, price_list, month_days)
   waived = parts_waived(batch, change, price_list, month_days)
-  part_rows(batch, batch.name_of(row), change, change.parts.size, price_list, month_days)
-    + closing_rows(batch.name_of(row), batch.plan_of(row), row.units, charged, waived)
+  part_rows(batch, batch.name_of(customer), change, change.parts.size, price_list, month_days)
+    + closing_rows(
+      batch.name_of(customer),
+      batch.plan_of(customer),
+      customer.units,
+      charged,
+      waived,
+    )
 }
 
-// One bill for each of the batch's first `count` rows, in order.
+// One bill for each of the batch's first `count` customers, in order.
 pub spec fn bills(
   batch: Batch,
   count: Size,
@@ -205,10 +211,10 @@ pub spec fn bills(
   require count <= batch.customers.size
 
   if count == 0 { return [] }
-  row = batch.customers[count - 1]
+  customer = batch.customers[count - 1]
   bills(batch, count - 1, price_list, month_days) + match batch.changes.at(count - 1) {
-    some(change) => changed_bill(batch, row, change, price_list, month_days)
-    none => bill_for(batch, row, price_list, month_days)
+    some(change) => changed_bill(batch, customer, change, price_list, month_days)
+    none => bill_for(batch, customer, price_list, month_days)
   }
 }
 
@@ -220,13 +226,13 @@ pub spec fn total_for(
   month_days: MonthDays,
 ) -> Int {
   opaque
-  row = batch.customers.get(index) else return 0
+  customer = batch.customers.get(index) else return 0
   if batch.changes.at(index) is some(change) {
     return parts_due(batch, change, price_list, month_days)
   }
 
-  plan = price_list.plans.get(batch.plan_of(row)) else return 0
-  rules.due(plan, month_days, row.usage(), price_list.waive_under)
+  plan = price_list.plans.get(batch.plan_of(customer)) else return 0
+  rules.due(plan, month_days, customer.usage(), price_list.waive_under)
 }
 
 pub spec fn plan_cell(plan_name: [u8]) -> List<u8> { [','] + cells.quoted(plan_name) + [','] }
@@ -255,13 +261,15 @@ pub spec fn comparison_for(
   month_days: MonthDays,
 ) -> List<u8> {
   opaque
-  row = batch.customers.get(index) else return []
+  customer = batch.customers.get(index) else return []
   now = total_for(batch, index, current, month_days)
   then = total_for(batch, index, proposed, month_days)
-  batch.name_of(row) + plan_cell(batch.plan_of(row)) + comparison_end(row.units, now, then)
+  batch.name_of(customer)
+    + plan_cell(batch.plan_of(customer))
+    + comparison_end(customer.units, now, then)
 }
 
-// One row for each of the batch's first `count` rows, in order.
+// One row for each of the batch's first `count` customers, in order.
 pub spec fn comparison(
   batch: Batch,
   count: Size,

@@ -9,7 +9,7 @@ pub type PackedBatch {
   prefix_size: WordBytes,
   name_tails: List<u8>,
   name_sizes: Column,
-  usage: Column,  // each row's units, then its days, then its plan in the lowest bits
+  usage: Column,  // each one's units, then days, then plan in the lowest bits
   pub readonly plans: Set<Text>,
   changes: Changes,
   marks: LineMarks,
@@ -18,18 +18,22 @@ pub type PackedBatch {
   claim @count == @original.customers.size and identical(@plans, @original.plans)
   claim @changes == @original.changes
   claim @plans.size.bit_width() <= 16
-  claim every index, row in @original.customers {
-    if row.is_in_range(@plans) { @usage.has(index, usage_word(row, @plans.size.bit_width())) }
+  claim every index, customer in @original.customers {
+    if customer.is_in_range(@plans) {
+      @usage.has(index, usage_word(customer, @plans.size.bit_width()))
+    }
   }
-  claim every index, row in @original.customers { @name_sizes.has(index, row.name_size) }
-  claim every row in @original.customers { has_prefix(@original.text, row, @prefix, @prefix_size) }
+  claim every index, customer in @original.customers { @name_sizes.has(index, customer.name_size) }
+  claim every customer in @original.customers {
+    has_prefix(@original.text, customer, @prefix, @prefix_size)
+  }
   claim has_tails(@name_tails, @original.text, @original.customers, @prefix_size, @count)
 
 type WordBytes = Int where 0 <= it <= 8
 
 const day_bits = 5
 
-// A batch has fewer than 2^16 rows, and so fewer plans.
+// A batch has fewer than 2^16 customers, and so fewer plans.
 type PlanBits = Int where 0 <= it <= 16
 
 fn plan_bits(plans: Set<Text>) -> PlanBits { plans.size.bit_width() }
@@ -37,43 +41,43 @@ fn plan_bits(plans: Set<Text>) -> PlanBits { plans.size.bit_width() }
 pub simd fn Batch.pack(self) -> PackedBatch {
   claim identical(result.original, self)
 
-  (text, rows) = (@text[..], @customers[..])
-  prefix = text.load_le64(rows.first()?.name_start else 0)
+  (text, customers) = (@text[..], @customers[..])
+  prefix = text.load_le64(customers.first()?.name_start else 0)
   var differences: u64 = 0, shortest = 8, longest = 0, name_bytes = 0, most_units = 0
-  for index, row in rows {
-    invariant every done in rows[..index] {
+  for index, customer in customers {
+    invariant every done in customers[..index] {
       shortest <= done.name_size <= longest
         and done.units <= most_units
         and agrees(text, done, prefix, differences)
     }
 
-    proof adds_differences(text, row, prefix, differences)
-    differences |= text.load_le64(row.name_start) ^ prefix
-    shortest = min(shortest, row.name_size)
-    longest = max(longest, row.name_size)
-    name_bytes += row.name_size
-    most_units = max(most_units, row.units)
+    proof adds_differences(text, customer, prefix, differences)
+    differences |= text.load_le64(customer.name_start) ^ prefix
+    shortest = min(shortest, customer.name_size)
+    longest = max(longest, customer.name_size)
+    name_bytes += customer.name_size
+    most_units = max(most_units, customer.units)
   }
 
   prefix_size: WordBytes = min(differences.trailing_zeros() / 8, shortest)
   proof low_bytes_are_zero(differences)
-  var name_tails = List.filled(name_bytes - prefix_size * rows.size + copied_at_once, u8(0))
-  pack_names(text, rows, prefix_size, edit name_tails)
+  var name_tails = List.filled(name_bytes - prefix_size * customers.size + copied_at_once, u8(0))
+  pack_names(text, customers, prefix_size, edit name_tails)
   shift = plan_bits(@plans)
   usage_bits = most_units.bit_width() + day_bits + shift
-  prove every row in rows {
-    if row.is_in_range(@plans) { usage_word(row, shift) < 1 << usage_bits }
+  prove every customer in customers {
+    if customer.is_in_range(@plans) { usage_word(customer, shift) < 1 << usage_bits }
   } by {
-    word_fits(row, shift, most_units.bit_width())
+    word_fits(customer, shift, most_units.bit_width())
   }
 
   PackedBatch {
-    count: rows.size,
+    count: customers.size,
     prefix,
     prefix_size,
     name_tails,
-    name_sizes: Column.of(rows, longest.bit_width(), row => u64(row.name_size)),
-    usage: Column.of(rows, usage_bits, row => usage_word(row, shift)),
+    name_sizes: Column.of(customers, longest.bit_width(), customer => u64(customer.name_size)),
+    usage: Column.of(customers, usage_bits, customer => usage_word(customer, shift)),
     plans: @plans,
     changes: @changes,
     marks: @marks,
@@ -81,25 +85,31 @@ pub simd fn Batch.pack(self) -> PackedBatch {
   }
 }
 
-inline fn usage_word(row: Customer, shift: PlanBits) -> u64 {
-  (((u64(row.units) << day_bits) | row.days) << shift) | row.plan
+inline fn usage_word(customer: Customer, shift: PlanBits) -> u64 {
+  (((u64(customer.units) << day_bits) | customer.days) << shift) | customer.plan
 }
 
-simd fn pack_names(text: [u8], rows: [Customer], prefix_size: WordBytes, edit tails: [u8]) {
-  proved require every row in rows { row.name_size >= prefix_size }
-  claim has_tails(tails, text, rows, prefix_size, rows.size)
+simd fn pack_names(text: [u8], customers: [Customer], prefix_size: WordBytes, edit tails: [u8]) {
+  proved require every customer in customers { customer.name_size >= prefix_size }
+  claim has_tails(tails, text, customers, prefix_size, customers.size)
 
   var at = 0
-  for index, row in rows {
-    invariant at == tail_start(rows, prefix_size, index)
-      and has_tails(tails, text, rows, prefix_size, index)
+  for index, customer in customers {
+    invariant at == tail_start(customers, prefix_size, index)
+      and has_tails(tails, text, customers, prefix_size, index)
 
-    copy_name(text, row.name_start + prefix_size, edit tails, at, row.name_size - prefix_size)
-    at += row.name_size - prefix_size
+    copy_name(
+      text,
+      customer.name_start + prefix_size,
+      edit tails,
+      at,
+      customer.name_size - prefix_size,
+    )
+    at += customer.name_size - prefix_size
   }
 }
 
-// Replaces this batch's rows, and keeps its memory.
+// Replaces this batch's customers, and keeps its memory.
 pub fn Batch.unpack(edit self, packed: PackedBatch) {
   // Packing loses nothing, whatever this batch held before.
   claim @customers.size == packed.original.customers.size
@@ -119,16 +129,16 @@ pub fn Batch.unpack(edit self, packed: PackedBatch) {
 }
 
 // The packed bytes are long gone from the caches, so these ask for them ahead of time.
-simd fn PackedBatch.unpack_usage(self, edit rows: [Customer]) {
-  proved require rows.size == @count
+simd fn PackedBatch.unpack_usage(self, edit customers: [Customer]) {
+  proved require customers.size == @count
   claim every index, was in @original.customers {
-    if was.is_in_range(@plans) { rows[index].has_usage_of(was) }
+    if was.is_in_range(@plans) { customers[index].has_usage_of(was) }
   }
 
   shift = plan_bits(@plans)
   numbers = @usage.reader()
   var offset = 0
-  for index in 0..rows.size {
+  for index in 0..customers.size {
     invariant offset == index * numbers.width
 
     @name_tails.prefetch(16 * index)
@@ -137,29 +147,29 @@ simd fn PackedBatch.unpack_usage(self, edit rows: [Customer]) {
     spec was = @original.customers[index]
     proof word_has_usage(was, shift)
     proof reads_back(@usage, numbers, index, usage_word(was, shift))
-    edit row = rows[index]
-    row.units = usage >> shift >> day_bits
-    row.days = u8((usage >> shift) & ((1 << day_bits) - 1))
-    row.plan = u32(usage & ((1 << shift) - 1))
+    edit customer = customers[index]
+    customer.units = usage >> shift >> day_bits
+    customer.days = u8((usage >> shift) & ((1 << day_bits) - 1))
+    customer.plan = u32(usage & ((1 << shift) - 1))
   }
 }
 
-simd fn PackedBatch.unpack_names(self, edit rows: [Customer], edit text: [u8]) {
-  proved require rows.size == @count
-  claim every index, row in rows {
-    row.has_usage_of((old rows)[index])
-      and has_name(text, row, @original.name_of(@original.customers[index]))
+simd fn PackedBatch.unpack_names(self, edit customers: [Customer], edit text: [u8]) {
+  proved require customers.size == @count
+  claim every index, customer in customers {
+    customer.has_usage_of((old customers)[index])
+      and has_name(text, customer, @original.name_of(@original.customers[index]))
   }
 
   (tails, prefix, prefix_size) = (@name_tails[..], @prefix, @prefix_size)
   sizes = @name_sizes.reader()
   var offset = 0, from = 0, at = 0
-  for index in 0..rows.size {
+  for index in 0..customers.size {
     invariant offset == index * sizes.width
     invariant from == tail_start(@original.customers, prefix_size, index)
     invariant every done in 0..index {
-      rows[done].name_start + rows[done].name_size <= at
-        and has_name(text, rows[done], @original.name_of(@original.customers[done]))
+      customers[done].name_start + customers[done].name_size <= at
+        and has_name(text, customers[done], @original.name_of(@original.customers[done]))
     }
 
     size = sizes.at(offset)
@@ -169,7 +179,7 @@ simd fn PackedBatch.unpack_names(self, edit rows: [Customer], edit text: [u8]) {
     text.store_le64(at, prefix)
     prove every i in 0..8 { text[at + i] == byte_of(prefix, i) }
     copy_name(tails, from, edit text, at + prefix_size, size - prefix_size)
-    (rows[index].name_start, rows[index].name_size) = (at, size)
+    (customers[index].name_start, customers[index].name_size) = (at, size)
     from += size - prefix_size
     at += size
   }
@@ -203,24 +213,24 @@ inline fn copy_name(source: [u8], from: Int, edit target: [u8], to: Int, size: I
   }
 }
 
-// A number for each row, in only as many bytes as the largest needs.
+// A number for each customer, in only as many bytes as the largest needs.
 type Column { bytes: List<u8>, width: WordBytes }
 
-inline fn Column.of(rows: [Customer], bits: Size, number: fn(Customer) -> u64) -> Column {
-  claim every index, row in rows {
-    if number(row) < 1 << bits { result.has(index, number(row)) }
+inline fn Column.of(customers: [Customer], bits: Size, number: fn(Customer) -> u64) -> Column {
+  claim every index, customer in customers {
+    if number(customer) < 1 << bits { result.has(index, number(customer)) }
   }
 
   width: WordBytes = bits.ceil_div(8)
-  var bytes = List.filled(rows.size * width + 8, u8(0)), at = 0
-  for index, row in rows {
+  var bytes = List.filled(customers.size * width + 8, u8(0)), at = 0
+  for index, customer in customers {
     invariant at == offset_of(index, width)
     invariant every done in 0..index {
       offset_of(done, width) + width <= at
-        and has_number(bytes, offset_of(done, width), width, number(rows[done]))
+        and has_number(bytes, offset_of(done, width), width, number(customers[done]))
     }
 
-    bytes.store_le64(at, number(row))  // The next one writes over the spare bytes.
+    bytes.store_le64(at, number(customer))  // The next one writes over the spare bytes.
     at += width
   }
 

@@ -18,23 +18,23 @@ pub fn check_plans(batches: [PackedBatch], price_lists: [PriceList]) {
   }) else return
 
   batch = packed.unpacked()
-  for row in 0..batch.customers.size {
-    for part, plan in plans_of(batch, row) {
+  for customer in 0..batch.customers.size {
+    for part, plan in plans_of(batch, customer) {
       name = batch.plans.key_at(plan)
       if price_lists.find_where(price_list => not price_list.plans.has(name)) is some(list) {
-        fail UnlistedPlan { line: batch.line_of(row, part), name, list }
+        fail UnlistedPlan { line: batch.line_of(customer, part), name, list }
       }
     }
   }
 
-  panic("a batch only has the plans that its rows do")
+  panic("a batch only has the plans that its customers do")
 }
 
 // The plans that a customer was on, in the file's order.
-fn plans_of(batch: Batch, row: Size) -> List<u32> {
-  if batch.changes.first_from(row) is some(change) and change.customer == row {
+fn plans_of(batch: Batch, customer: Size) -> List<u32> {
+  if batch.changes.first_from(customer) is some(change) and change.customer == customer {
     return change.parts.map(part => part.plan)
   }
 
-  [batch.customers[row].plan]
+  [batch.customers[customer].plan]
 }

@@ -87,7 +87,7 @@ pub proof fn large_bill_is_left_alone(
 // Rule 9, however little any one part comes to.
 pub proof fn large_changed_bill_is_left_alone(
   batch: Batch,
-  row: Customer,
+  customer: Customer,
   change: Change,
   price_list: PriceList,
   month_days: MonthDays,
@@ -96,9 +96,9 @@ pub proof fn large_changed_bill_is_left_alone(
 
   require charged >= price_list.waive_under or price_list.waive_under == 0
 
-  claim changed_bill(batch, row, change, price_list, month_days)
-    == part_rows(batch, batch.name_of(row), change, change.parts.size, price_list, month_days)
-      + total_row(batch.name_of(row), batch.plan_of(row), row.units, charged)
+  claim changed_bill(batch, customer, change, price_list, month_days)
+    == part_rows(batch, batch.name_of(customer), change, change.parts.size, price_list, month_days)
+      + total_row(batch.name_of(customer), batch.plan_of(customer), customer.units, charged)
 }
 
 // The first `count` parts are charged at least the sum of their minimums, which leaves none out.

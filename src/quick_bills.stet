@@ -167,8 +167,8 @@ inline fn spell_block(
   }
 }
 
-// Writes bills from row `first` up to `end`, unless one is waived, is too long or may not fit.
-// Returns the row that it stopped at.
+// Writes bills from customer `first` up to `end`, unless one is waived, is too long or may not fit.
+// Returns where it stopped.
 simd fn write_quick_bills<width>(
   biller: Biller,
   batch: Batch,
@@ -188,7 +188,7 @@ simd fn write_quick_bills<width>(
     and page.holds(layout.bills(batch, result, biller.price_list, biller.month_days))
 
   simd512.enable()
-  (text, rows, tiers) = (batch.text[..], batch.customers[..], biller.tiers[..])
+  (text, customers, tiers) = (batch.text[..], batch.customers[..], biller.tiers[..])
   edit out = page.buffer[..]
   var at = page.size
   for index in first..end {
@@ -197,28 +197,28 @@ simd fn write_quick_bills<width>(
     // Wide stores leave junk after `at`, but never before it.
     invariant out[..at] == layout.bills(batch, index, biller.price_list, biller.month_days)
 
-    row = rows[index]
+    customer = customers[index]
     block = blocks[slots[index] / lanes]
     k = slots[index] % lanes
     position = block.tier_text[k]
-    if position < 0 or row.name_size > width { return index }
+    if position < 0 or customer.name_size > width { return index }
     tier = tiers[position]
     if at + room_for_bill(tier.full_count) > out.size { return index }
 
     var name = [u8(0); width]
-    name.copy_from(text[row.name_start..row.name_start + width])
-    name_size = row.name_size
+    name.copy_from(text[customer.name_start..customer.name_start + width])
+    name_size = customer.name_size
     charges = block.charges
     adjustment = charges.total[k] - charges.subtotal[k]
     if tier.full_cents + charges.tier_cents[k] + adjustment != charges.total[k] {
       panic("a bill's lines don't add up to its total")
     }
 
-    if charges.free[k] + tier.full_units + charges.tier_units[k] != row.units {
+    if charges.free[k] + tier.full_units + charges.tier_units[k] != customer.units {
       panic("a bill's lines don't count each unit once")
     }
 
-    proof quick_rows_are_for(biller, batch, row, block, k)
+    proof quick_rows_are_for(biller, batch, customer, block, k)
     at = put_bill(name, name_size, tiers, position, block, k, edit out, at)
     page.size = at
   }

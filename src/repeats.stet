@@ -1,5 +1,4 @@
-// Finds a customer who comes back after another's row, and so would get two bills. It takes batches
-// whose parts have been joined.
+// Finds a customer who comes back after another's row, and so would get two bills.
 //
 // Each name is boiled down to a 40-bit fingerprint. Eight of its bits pick a bucket, which is small
 // enough to search in a core's cache, and only the other 32 are kept. Names are compared only where
@@ -27,7 +26,7 @@ pub type Fingerprints { values: List<u32>, starts: [u16; buckets + 1] }
 pub fn fingerprints(batch: Batch) -> Fingerprints { fingerprints_by(batch, hash_name) }
 
 inline fn fingerprints_by(batch: Batch, hash: fn([u8]) -> u64) -> Fingerprints {
-  into_buckets(batch.customers.map(row => hash(batch.name(row))))
+  into_buckets(batch.customers.map(customer => hash(batch.name(customer))))
 }
 
 // `hashes` has the hash of each name in a batch.
@@ -76,7 +75,7 @@ spec fn values_for(bucket: Int, hashes: [u64]) -> List<u32> {
     + if print.bucket == bucket { [print.value] } else { [] }
 }
 
-// Fails at the first row whose customer has an earlier row. `batch_at` gives the batch that the
+// Fails at the first customer whose name has come before. `batch_at` gives the batch that the
 // fingerprints at a position came from, and is only called for a few.
 pub fn check<E: Copy>(all: [Fingerprints], batch_at: concurrent fn(Size) -> Batch fails E) {
   check_by(all, batch_at, hash_name)
@@ -96,8 +95,8 @@ fn check_by<E: Copy>(
     by_batch,
     :in_order,
     Map<List<u8>, Int>(),
-    some_suspects => suspected_rows(batch_at(some_suspects[0].batch), some_suspects, hash),
-    (edit first_lines, take rows) => for (name, line) in take rows {
+    some_suspects => suspected_names(batch_at(some_suspects[0].batch), some_suspects, hash),
+    (edit first_lines, take found) => for (name, line) in take found {
       if first_lines.put(name, line) is some(first_line) {
         fail RepeatedCustomer { line, first_line }
       }
@@ -105,8 +104,8 @@ fn check_by<E: Copy>(
   )
 }
 
-// Returns the name and line of each row that has one of the suspects' fingerprints.
-fn suspected_rows(
+// Returns the name and line of each customer who has one of the suspects' fingerprints.
+fn suspected_names(
   batch: Batch,
   suspects: [Suspect],
   hash: pure fn([u8]) -> u64,
@@ -114,10 +113,10 @@ fn suspected_rows(
   prints = Set.of(suspects.map(suspect => suspect.print))
   var has_suspect = [false; buckets], found = List<(List<u8>, Int)>()
   for suspect in suspects { has_suspect[suspect.print.bucket] = true }
-  for index, row in batch.customers {
-    print = Fingerprint.of(hash(batch.name(row)))
+  for index, customer in batch.customers {
+    print = Fingerprint.of(hash(batch.name(customer)))
     if has_suspect[print.bucket] and prints.has(print) {
-      found.push((copy batch.name(row), batch.line_of(index)))
+      found.push((copy batch.name(customer), batch.line_of(index)))
     }
   }
 

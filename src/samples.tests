@@ -161,10 +161,13 @@ pub data PlainPart { plan: Text, portion: Portion, minimum: Cents, bill: Bill }
 
 // The plain version's charges for each plan that a customer was on, in a month of 30 days.
 pub fn plain_parts(batch: Batch, index: Size, price_list: PriceList) -> List<PlainPart> {
-  row = batch.customers[index]
+  customer = batch.customers[index]
   var parts = parts_of(batch, index)
   if parts.is_empty() {
-    parts.push(Part { plan: row.plan, usage: Usage { units: row.units, days: row.days } })
+    parts.push(Part {
+      plan: customer.plan,
+      usage: Usage { units: customer.units, days: customer.days },
+    })
   }
 
   parts.map(part => {
@@ -198,13 +201,12 @@ pub fn keeps_customers_whole(batches: [Batch]) -> Bool {
   true
 }
 
-// Each row as "line: customer|plan|units|days", and then any parts as " (line: plan|units|days)".
+// Each customer as "line: name|plan|units|days", and then any parts as " (line: plan|units|days)".
 pub fn describe(batches: [Batch]) -> List<Text> {
   batches.flat_map(batch => List.filled_by(batch.customers.size, index => {
-    row = batch.customers[index]
-    customer = batch.name(row).utf8_lossy()
-    var text =
-      "{batch.line_of(index)}: {customer}|{batch.plans.key_at(row.plan)}|{row.units}|{row.days}"
+    customer = batch.customers[index]
+    (name, last_plan) = (batch.name(customer).utf8_lossy(), batch.plans.key_at(customer.plan))
+    var text = "{batch.line_of(index)}: {name}|{last_plan}|{customer.units}|{customer.days}"
 
     for at, part in parts_of(batch, index) {
       plan = batch.plans.key_at(part.plan)
@@ -216,7 +218,7 @@ pub fn describe(batches: [Batch]) -> List<Text> {
 }
 
 // There are none for a customer who was on one plan.
-pub fn parts_of(batch: Batch, row: Size) -> List<Part> {
-  change = batch.changes.list.first_where(one => one.customer == row) else return []
+pub fn parts_of(batch: Batch, customer: Size) -> List<Part> {
+  change = batch.changes.list.first_where(one => one.customer == customer) else return []
   change.parts
 }

@@ -47,16 +47,16 @@ spec fn ComparedPlan.has_compared_all(self, vector: Lanes, block: ComparedBlock)
   every k in 0..lanes { @has_compared(vector.at(k), block, k) }
 }
 
-// Whether every row's slot has its totals.
+// Whether every customer's slot has their totals.
 spec fn Proposal.has_compared(self, batch: Batch, slots: [u32], blocks: [ComparedBlock]) -> Bool {
-  slots.size >= batch.customers.size and every index, row in batch.customers {
+  slots.size >= batch.customers.size and every index, customer in batch.customers {
     slots[index] / lanes < blocks.size
-      and @plans.get(batch.plan_of(row)) is some(plan)
-      and plan.has_compared(row.usage(), blocks[slots[index] / lanes], slots[index] % lanes)
+      and @plans.get(batch.plan_of(customer)) is some(plan)
+      and plan.has_compared(customer.usage(), blocks[slots[index] / lanes], slots[index] % lanes)
   }
 }
 
-// Whether the totals of the first `count` rows have been noted.
+// Whether the totals of the first `count` customers have been noted.
 spec fn Proposal.has_totals(
   self,
   batch: Batch,
@@ -94,14 +94,14 @@ spec fn all_fit(plan_cells: [Snippet?], width: Int) -> Bool {
 proof fn lane_is_for(proposal: Proposal, batch: Batch, index: Size, block: ComparedBlock, k: Lane) {
   require index < batch.customers.size and batch.changes.at(index) is none
 
-  spec row = batch.customers[index]
+  spec customer = batch.customers[index]
 
-  require proposal.plans.get(batch.plan_of(row)) is some(plan)
-    and plan.has_compared(row.usage(), block, k)
+  require proposal.plans.get(batch.plan_of(customer)) is some(plan)
+    and plan.has_compared(customer.usage(), block, k)
 
   claim block.current[k] == layout.total_for(batch, index, proposal.current, proposal.month_days)
   claim block.proposed[k] == layout.total_for(batch, index, proposal.proposed, proposal.month_days)
   claim if block.is_short[k] {
-    block.text(k) == layout.comparison_end(row.units, block.current[k], block.proposed[k])
+    block.text(k) == layout.comparison_end(customer.units, block.current[k], block.proposed[k])
   }
 }

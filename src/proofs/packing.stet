@@ -1,4 +1,4 @@
-// Where each part of a row is in a packed batch, and why it reads back.
+// Where each field of a customer is in a packed batch, and why it reads back.
 part of batch
 
 spec fn offset_of(index: Int, width: Int) -> Int {
@@ -32,37 +32,37 @@ proof fn reads_back(column: Column, reader: ColumnReader, index: Size, number: I
   }
 }
 
-proof fn word_fits(row: Customer, shift: PlanBits, unit_bits: Int) {
+proof fn word_fits(customer: Customer, shift: PlanBits, unit_bits: Int) {
   require 0 <= unit_bits <= 40
-    and row.units < 1 << unit_bits
-    and row.days <= 31
-    and row.plan < 1 << shift
+    and customer.units < 1 << unit_bits
+    and customer.days <= 31
+    and customer.plan < 1 << shift
 
-  claim usage_word(row, shift) < 1 << (unit_bits + day_bits + shift) by bits
+  claim usage_word(customer, shift) < 1 << (unit_bits + day_bits + shift) by bits
 }
 
-proof fn word_has_usage(row: Customer, shift: PlanBits) {
-  spec word = Int(usage_word(row, shift))
-  claim if row.days <= 31 and row.plan < 1 << shift {
+proof fn word_has_usage(customer: Customer, shift: PlanBits) {
+  spec word = Int(usage_word(customer, shift))
+  claim if customer.days <= 31 and customer.plan < 1 << shift {
     word < 1 << most_bits
-      and word >> shift >> day_bits == row.units
-      and (word >> shift) & 31 == row.days
-      and word & ((1 << shift) - 1) == row.plan
+      and word >> shift >> day_bits == customer.units
+      and (word >> shift) & 31 == customer.days
+      and word & ((1 << shift) - 1) == customer.plan
   }
 }
 
 // Whether a name starts as the prefix does, in each byte where no difference has been seen.
-spec fn agrees(text: [u8], row: Customer, prefix: u64, differences: u64) -> Bool {
-  row.name_start + 8 <= text.size and every i in 0..8 {
-    if byte_of(differences, i) == 0 { text[row.name_start + i] == byte_of(prefix, i) }
+spec fn agrees(text: [u8], customer: Customer, prefix: u64, differences: u64) -> Bool {
+  customer.name_start + 8 <= text.size and every i in 0..8 {
+    if byte_of(differences, i) == 0 { text[customer.name_start + i] == byte_of(prefix, i) }
   }
 }
 
-proof fn adds_differences(text: [u8], row: Customer, prefix: u64, before: u64) {
-  claim if row.name_start + 8 <= text.size {
+proof fn adds_differences(text: [u8], customer: Customer, prefix: u64, before: u64) {
+  claim if customer.name_start + 8 <= text.size {
     every i in 0..8 {
-      if byte_of(before | (text.load_le64(row.name_start) ^ prefix), i) == 0 {
-        byte_of(before, i) == 0 and text[row.name_start + i] == byte_of(prefix, i)
+      if byte_of(before | (text.load_le64(customer.name_start) ^ prefix), i) == 0 {
+        byte_of(before, i) == 0 and text[customer.name_start + i] == byte_of(prefix, i)
       }
     }
   }
@@ -74,19 +74,25 @@ proof fn low_bytes_are_zero(word: u64) {
   }
 }
 
-spec fn has_prefix(text: [u8], row: Customer, prefix: u64, size: WordBytes) -> Bool {
-  size <= row.name_size and has_number(text, row.name_start, size, prefix)
+spec fn has_prefix(text: [u8], customer: Customer, prefix: u64, size: WordBytes) -> Bool {
+  size <= customer.name_size and has_number(text, customer.name_start, size, prefix)
 }
 
-spec fn tail_start(rows: [Customer], prefix_size: Int, index: Int) -> Int {
-  require index <= rows.size
+spec fn tail_start(customers: [Customer], prefix_size: Int, index: Int) -> Int {
+  require index <= customers.size
 
   if index <= 0 { return 0 }
-  tail_start(rows, prefix_size, index - 1) + rows[index - 1].name_size - prefix_size
+  tail_start(customers, prefix_size, index - 1) + customers[index - 1].name_size - prefix_size
 }
 
-spec fn has_tail(tails: [u8], at: Int, text: [u8], row: Customer, prefix_size: WordBytes) -> Bool {
-  (start, size) = (row.name_start + prefix_size, row.name_size - prefix_size)
+spec fn has_tail(
+  tails: [u8],
+  at: Int,
+  text: [u8],
+  customer: Customer,
+  prefix_size: WordBytes,
+) -> Bool {
+  (start, size) = (customer.name_start + prefix_size, customer.name_size - prefix_size)
   0 <= size <= text.size - start
     and 0 <= at <= tails.size - size
     and tails[at..at + size] == text[start..start + size]
@@ -95,16 +101,16 @@ spec fn has_tail(tails: [u8], at: Int, text: [u8], row: Customer, prefix_size: W
 spec fn has_tails(
   tails: [u8],
   text: [u8],
-  rows: [Customer],
+  customers: [Customer],
   prefix_size: WordBytes,
   count: Int,
 ) -> Bool {
-  count <= rows.size and every index in 0..count {
-    has_tail(tails, tail_start(rows, prefix_size, index), text, rows[index], prefix_size)
+  count <= customers.size and every index in 0..count {
+    has_tail(tails, tail_start(customers, prefix_size, index), text, customers[index], prefix_size)
   }
 }
 
-spec fn has_name(text: [u8], row: Customer, name: [u8]) -> Bool {
-  row.name_start + row.name_size <= text.size
-    and text[row.name_start..row.name_start + row.name_size] == name
+spec fn has_name(text: [u8], customer: Customer, name: [u8]) -> Bool {
+  customer.name_start + customer.name_size <= text.size
+    and text[customer.name_start..customer.name_start + customer.name_size] == name
 }

@@ -11,19 +11,19 @@ spec fn BilledPlan.has_texts_in(self, tiers: [TierText]) -> Bool {
 proof fn quick_rows_are_for(
   biller: Biller,
   batch: Batch,
-  row: Customer,
+  customer: Customer,
   block: SpelledBlock,
   k: Lane,
 ) {
   require block.tier_text[k] >= 0
-  require biller.plans.get(batch.plan_of(row)) is some(plan)
-    and plan.has_billed(row.usage(), block, k)
+  require biller.plans.get(batch.plan_of(customer)) is some(plan)
+    and plan.has_billed(customer.usage(), block, k)
 
-  claim quick_rows(batch.name_of(row), biller.tiers, block.tier_text[k], block, k)
-    == layout.bill_for(batch, row, biller.price_list, biller.month_days)
+  claim quick_rows(batch.name_of(customer), biller.tiers, block.tier_text[k], block, k)
+    == layout.bill_for(batch, customer, biller.price_list, biller.month_days)
 
-  billed = biller.plans[batch.plan_of(row)]
-  quick_rows_are_the_bill(batch.name_of(row), row.units, billed, biller.tiers, block, k)
+  billed = biller.plans[batch.plan_of(customer)]
+  quick_rows_are_the_bill(batch.name_of(customer), customer.units, billed, biller.tiers, block, k)
 }
 
 proof fn quick_rows_are_the_bill(
