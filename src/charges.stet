@@ -300,11 +300,18 @@ proof fn lower_lines_are_shared(plan: Plan, billable: Units, index: Size) {
 }
 
 // What's written off a whole bill, whose plan or parts have this minimum in all.
-pub inline fn Tariff.waived(self, charged: Total, minimum: Total) -> Total {
-  claim result == rules.waived(charged, minimum, @waive_under)
+pub inline fn waived(charged: Total, minimum: Total, waive_under: Cents) -> Total {
+  claim result == rules.waived(charged, minimum, waive_under)
 
-  limit = if minimum == 0 { @waive_under } else { 0 }
+  limit = if minimum == 0 { waive_under } else { 0 }
   if charged < limit { charged } else { 0 }
+}
+
+// What's written off the bill of a customer who was on just this plan.
+pub inline fn Tariff.waived(self, charged: Total) -> Total {
+  claim result == rules.waived(charged, @plan.minimum, @waive_under)
+
+  waived(charged, @plan.minimum, @waive_under)
 }
 
 // What each of eight customers has to pay, after waiving. Call this from a `simd fn`.
@@ -315,7 +322,7 @@ pub inline fn Tariff.due(self, usage: Lanes) -> [Cents; lanes] {
 
   charged = @charge(usage).total
   var due: [Cents; lanes] = [0; lanes]
-  for k in 0..lanes { due[k] = charged[k] - @waived(charged[k], @plan.minimum) }
+  for k in 0..lanes { due[k] = charged[k] - @waived(charged[k]) }
   due
 }
 

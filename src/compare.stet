@@ -3,7 +3,7 @@ part proofs/compare
 
 import cpu/simd512
 import ./batch { Batch, Customer }
-import ./bill { Bill, MonthDays, Usage }
+import ./bill { MonthDays, Usage }
 import ./cells
 import ./changes { Change }
 import ./charges { Lane, Lanes, Tariff, lanes }
@@ -16,6 +16,7 @@ import ./numerals {
 import ./page { Page }
 import ./prices { Cents, PriceList, Total, Units }
 import ./rules
+import ./running_bill { RunningBill }
 import ./tally { Tally }
 
 pub const header = "customer,plan,units,current,proposed,change,outcome\n"
@@ -182,7 +183,8 @@ pub fn Proposal.write_rows(
   count = batch.customers.size
   scratch.current.grow_to(count, 0)
   scratch.proposed.grow_to(count, 0)
-  var next: Size = 0, text = List<u8>(), part_charges = Bill { lines: [], total: 0 }
+  var next: Size = 0, text = List<u8>()
+  var current_bill = RunningBill(), proposed_bill = RunningBill()
   var is_narrow = plan_cells.all(cell => cell is some(short) and short.size <= narrow)
   loop {
     invariant if is_narrow { all_fit(plan_cells, narrow) }
@@ -201,7 +203,7 @@ pub fn Proposal.write_rows(
     if customer.name_size > narrow { is_narrow = false }
     if next_change is some(change) and change.customer == next {
       (scratch.current[next], scratch.proposed[next]) =
-        @totals(batch, customer, change, edit part_charges)
+        @totals(batch, change, edit current_bill, edit proposed_bill)
     }
 
     plan = prices.listed(@plans, batch.plans.key_at(customer.plan))
@@ -225,39 +227,29 @@ pub fn Proposal.write_rows(
   )
 }
 
-// The current and proposed totals of a customer who changed plans. `charges` is only memory to work
-// in.
+// The two totals of a customer who changed plans. The running bills are only memory to work in.
 fn Proposal.totals(
   self,
   batch: Batch,
-  customer: Customer,
   change: Change,
-  edit charges: Bill,
+  edit current: RunningBill,
+  edit proposed: RunningBill,
 ) -> (Total, Total) {
   claim result.0 == layout.parts_due(batch, change, @current, @month_days)
   claim result.1 == layout.parts_due(batch, change, @proposed, @month_days)
 
-  var current = 0, proposed = 0, current_minimum = 0, proposed_minimum = 0
+  current.clear()
+  proposed.clear()
   for index, part in change.parts {
-    invariant current == layout.parts_total(batch, change, index, @current, @month_days)
-    invariant proposed == layout.parts_total(batch, change, index, @proposed, @month_days)
-    invariant current_minimum == layout.parts_minimum(batch, change, index, @current)
-    invariant proposed_minimum == layout.parts_minimum(batch, change, index, @proposed)
+    invariant current.has_parts(batch, change, index, @current, @month_days)
+    invariant proposed.has_parts(batch, change, index, @proposed, @month_days)
 
     plan = prices.listed(@plans, batch.plans.key_at(part.plan))
-    portion = change.portion(index)
-    plan.current.charge_part(part.usage, portion, edit charges)
-    current += charges.total
-    current_minimum += plan.current.part_minimum(portion)
-    plan.proposed.charge_part(part.usage, portion, edit charges)
-    proposed += charges.total
-    proposed_minimum += plan.proposed.part_minimum(portion)
+    current.add_part(plan.current, change, index)
+    proposed.add_part(plan.proposed, change, index)
   }
 
-  last_plan = prices.listed(@plans, batch.plans.key_at(customer.plan))
-  current -= last_plan.current.waived(current, current_minimum)
-  proposed -= last_plan.proposed.waived(proposed, proposed_minimum)
-  (current, proposed)
+  (current.due(), proposed.due())
 }
 
 fn ComparedPlan.add_row(

@@ -3,7 +3,7 @@ part changed_bills, quick_bills, proofs/quick_bills
 
 import cpu/simd512
 import ./batch { Batch, Customer }
-import ./bill { Bill, Item, Line, MonthDays, Portion, Usage }
+import ./bill { Item, Line, MonthDays, Portion, Usage }
 import ./cells
 import ./changes { Change }
 import ./charges { Block, Lane, Lanes, Tariff, lanes }
@@ -16,6 +16,7 @@ import ./numerals {
 import ./page { Page }
 import ./prices { Cents, Plan, PriceList, Total, Units }
 import ./rules
+import ./running_bill { RunningBill }
 
 pub const header = "customer,plan,item,units,unit_price,amount\n"
 
@@ -86,7 +87,7 @@ type BilledPlan { name: Text, tariff: Tariff, frames: Frames, first_tier_text: S
 
 // The rows for the charges in one lane.
 spec fn BilledPlan.rows(self, customer: [u8], used: Units, block: Block, k: Lane) -> List<u8> {
-  waived = @tariff.waived(block.total[k], @tariff.plan.minimum)
+  waived = @tariff.waived(block.total[k])
   layout.line_rows(customer, @name, @tariff.plan, @tariff.lines(block, k))
     + layout.closing_rows(customer, @name, used, block.total[k], waived)
 }
@@ -150,7 +151,7 @@ spec fn BilledPlan.has_billed(self, used: Usage, block: SpelledBlock, k: Lane) -
       @first_tier_text is some(first)
         and block.tier_text[k] == first + block.charges.tier[k]
         and block.is_spelled(k, used.units)
-        and @tariff.waived(block.charges.total[k], @tariff.plan.minimum) == 0
+        and @tariff.waived(block.charges.total[k]) == 0
     }
 }
 
@@ -216,7 +217,7 @@ pub fn Biller.write_bills(
   @charge(batch, groups, edit blocks)
   slots = groups.slots[..batch.customers.size]
   var next: Size = 0, bill = List<u8>(), is_narrow = @is_narrow
-  var part_charges = Bill { lines: [], total: 0 }
+  var running = RunningBill()
   loop {
     invariant if is_narrow { @is_narrow }
     invariant next <= batch.customers.size
@@ -236,7 +237,7 @@ pub fn Biller.write_bills(
     bill.clear()
     if next_change is some(change) and change.customer == next {
       // They've been charged in a lane too, as if on one plan, and that's ignored.
-      @add_changed_bill(edit bill, batch, customer, change, edit part_charges)
+      @add_changed_bill(edit bill, batch, customer, change, edit running)
     } else {
       plan = prices.listed(@plans, batch.plans.key_at(customer.plan))
       block = blocks[slots[next] / lanes].charges
@@ -275,7 +276,7 @@ fn BilledPlan.add_bill(
   prove done == @tariff.lines(block, k)
   if cents != block.total[k] { panic("a bill's lines don't add up to its total") }
   if units != used { panic("a bill's lines don't count each unit once") }
-  @add_closing(edit out, customer, units, cents, @tariff.waived(cents, @tariff.plan.minimum))
+  @add_closing(edit out, customer, units, cents, @tariff.waived(cents))
 }
 
 fn BilledPlan.add_closing(

@@ -117,7 +117,7 @@ inline fn spell_block(
       first_tier_text is some(first)
         and result.tier_text[k] == first + charges.tier[k]
         and result.is_spelled(k, usage.units[k])
-        and tariff.waived(charges.total[k], tariff.plan.minimum) == 0
+        and tariff.waived(charges.total[k]) == 0
     }
   }
 
@@ -139,13 +139,13 @@ inline fn spell_block(
           and tier_cents[j] == charges.tier_cents[j]
           and adjustment[j] == (charges.total[j] - charges.subtotal[j]).abs()
           and total[j] == charges.total[j]
-          and tariff.waived(charges.total[j], tariff.plan.minimum) == 0
+          and tariff.waived(charges.total[j]) == 0
       }
     }
 
     excess =
       max(usage.units[k] - most_units, max(charges.subtotal[k], charges.total[k]) - max_short_cents)
-    waived = tariff.waived(charges.total[k], tariff.plan.minimum)
+    waived = tariff.waived(charges.total[k])
     tier_text[k] = if max(excess, waived) > 0 { -1 } else { first + charges.tier[k] }
     units[k] = min(usage.units[k], max_short_number)
     free[k] = min(charges.free[k], max_short_number)

@@ -35,7 +35,7 @@ proof fn quick_rows_are_the_bill(
   k: Lane,
 ) {
   require billed.has_texts_in(tiers) and block.is_spelled(k, used)
-  require billed.tariff.waived(block.charges.total[k], billed.tariff.plan.minimum) == 0
+  require billed.tariff.waived(block.charges.total[k]) == 0
   require block.charges.tier[k] < billed.tariff.plan.tiers.size
   require billed.first_tier_text is some(first)
     and block.tier_text[k] == first + block.charges.tier[k]
