@@ -18,3 +18,13 @@ pub type Item =
 
 pub data Line { item: Item, units: Units, cents: Int }
 pub data Bill { lines: List<Line>, total: Int }
+
+// Rules 1 and 2 are proved. But a wrong bill would be costly, so every bill that's written goes
+// through these two checks as well.
+pub inline fn check_total(cents_on_lines: Int, total: Int) {
+  if cents_on_lines != total { panic("a bill's lines don't add up to its total") }
+}
+
+pub inline fn check_units(units_on_lines: Int, used: Int) {
+  if units_on_lines != used { panic("a bill's lines don't count each unit once") }
+}

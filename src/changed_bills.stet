@@ -24,14 +24,11 @@ fn Biller.add_changed_bill(
     running.add_part(plan.tariff, change, index)
     lines = running.last_part.lines
     plan.add_part(edit out, name, change.portion(index), lines)
-    if lines.sum(line => line.cents) != running.last_part.total {
-      panic("a bill's lines don't add up to its total")
-    }
-
+    check_total(lines.sum(line => line.cents), running.last_part.total)
     units += lines.sum(line => line.units)
   }
 
-  if units != customer.units { panic("a bill's lines don't count each unit once") }
+  check_units(units, customer.units)
   last_plan = prices.listed(@plans, batch.plans.key_at(customer.plan))
   last_plan.add_closing(edit out, name, units, running.charged, running.waived())
 }

@@ -3,7 +3,7 @@ part changed_bills, quick_bills, proofs/quick_bills
 
 import cpu/simd512
 import ./batch { Batch, Customer }
-import ./bill { Item, Line, MonthDays, Portion, Usage }
+import ./bill { Item, Line, MonthDays, Portion, Usage, check_total, check_units }
 import ./cells
 import ./changes { Change }
 import ./charges { Block, Lane, Lanes, Tariff, lanes }
@@ -274,8 +274,8 @@ fn BilledPlan.add_bill(
   })
 
   prove done == @tariff.lines(block, k)
-  if cents != block.total[k] { panic("a bill's lines don't add up to its total") }
-  if units != used { panic("a bill's lines don't count each unit once") }
+  check_total(cents, block.total[k])
+  check_units(units, used)
   @add_closing(edit out, customer, units, cents, @tariff.waived(cents))
 }
 

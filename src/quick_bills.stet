@@ -210,13 +210,8 @@ simd fn write_quick_bills<width>(
     name_size = customer.name_size
     charges = block.charges
     adjustment = charges.total[k] - charges.subtotal[k]
-    if tier.full_cents + charges.tier_cents[k] + adjustment != charges.total[k] {
-      panic("a bill's lines don't add up to its total")
-    }
-
-    if charges.free[k] + tier.full_units + charges.tier_units[k] != customer.units {
-      panic("a bill's lines don't count each unit once")
-    }
+    check_total(tier.full_cents + charges.tier_cents[k] + adjustment, charges.total[k])
+    check_units(charges.free[k] + tier.full_units + charges.tier_units[k], customer.units)
 
     proof quick_rows_are_for(biller, batch, customer, block, k)
     at = put_bill(name, name_size, tiers, position, block, k, edit out, at)
