@@ -103,13 +103,14 @@ inline fn ComparedPlan.compare(self, vector: Lanes) -> ComparedBlock {
   current = @current.due(vector)
   proposed = @proposed.due(vector)
   var is_short = [false; lanes], units: [ShortNumber; lanes] = [0; lanes]
-  var now: [ShortCents; lanes] = [0; lanes], then = copy now, change = copy now
+  var short_current: [ShortCents; lanes] = [0; lanes]
+  var short_proposed = copy short_current, change = copy short_current
   for k in 0..lanes {
     invariant every j in 0..k {
       if is_short[j] {
         units[j] == vector.units[j]
-          and now[j] == current[j]
-          and then[j] == proposed[j]
+          and short_current[j] == current[j]
+          and short_proposed[j] == proposed[j]
           and change[j] == (proposed[j] - current[j]).abs()
       }
     }
@@ -117,9 +118,9 @@ inline fn ComparedPlan.compare(self, vector: Lanes) -> ComparedBlock {
     is_short[k] =
       (vector.units[k] <= max_short_number) & (max(current[k], proposed[k]) <= max_short_cents)
     units[k] = min(vector.units[k], max_short_number)
-    now[k] = min(current[k], max_short_cents)
-    then[k] = min(proposed[k], max_short_cents)
-    change[k] = (then[k] - now[k]).abs()
+    short_current[k] = min(current[k], max_short_cents)
+    short_proposed[k] = min(proposed[k], max_short_cents)
+    change[k] = (short_proposed[k] - short_current[k]).abs()
   }
 
   ComparedBlock {
@@ -127,8 +128,8 @@ inline fn ComparedPlan.compare(self, vector: Lanes) -> ComparedBlock {
     proposed,
     is_short,
     units: spell(units),
-    current_text: spell_amounts(now, ','),
-    proposed_text: spell_amounts(then, ','),
+    current_text: spell_amounts(short_current, ','),
+    proposed_text: spell_amounts(short_proposed, ','),
     change_text: spell_amounts(change, ','),
   }
 }
@@ -339,15 +340,15 @@ simd fn write_quick_rows<width>(
 inline fn ComparedBlock.put(self, k: Lane, edit out: [u8], at: Size) -> Size {
   claim has_put(old out, out, at, result, @text(k))
 
-  (now, then) = (@current[k], @proposed[k])
+  (current, proposed) = (@current[k], @proposed[k])
   var end = @units.put(k, edit out, at)
   out[end] = ','
   end = @proposed_text.put(k, edit out, @current_text.put(k, edit out, end + 1))
 
   // The outcome is hard to predict, so the sign is always written, and then kept or written over.
   out[end] = '-'
-  end = @change_text.put(k, edit out, end + Int(then < now))
-  last_cell = last_cells[1 + Int(then > now) - Int(then < now)]
-  prove last_cell.text() == layout.outcome_cell(now, then)
+  end = @change_text.put(k, edit out, end + Int(proposed < current))
+  last_cell = last_cells[1 + Int(proposed > current) - Int(proposed < current)]
+  prove last_cell.text() == layout.outcome_cell(current, proposed)
   last_cell.put(8, edit out, end)
 }

@@ -45,25 +45,30 @@ fn plain_total(batch: Batch, index: Size, price_list: PriceList) -> Int {
 }
 
 // The plain version's rows and tally, worked out a customer at a time.
-fn plain_comparison(batch: Batch, current: PriceList, proposed: PriceList) -> (Text, Tally) {
+fn plain_comparison(
+  batch: Batch,
+  current_list: PriceList,
+  proposed_list: PriceList,
+) -> (Text, Tally) {
   var rows = "", tally = Tally {}
   for index, customer in batch.customers {
     name = batch.name(customer)
     plan = batch.plans.key_at(customer.plan)
-    (now, then) = (plain_total(batch, index, current), plain_total(batch, index, proposed))
-    amounts = [now, then, then - now].map(cents => samples.dollars(cents)).join(",")
-    word = if then < now { "gains" } else if then > now { "loses" } else { "same" }
+    (current, proposed) =
+      (plain_total(batch, index, current_list), plain_total(batch, index, proposed_list))
+    amounts = [current, proposed, proposed - current].map(cents => samples.dollars(cents)).join(",")
+    word = if proposed < current { "gains" } else if proposed > current { "loses" } else { "same" }
     rows.add("{name.utf8_lossy()},{cells.text_cell(plan)},{customer.units},{amounts},{word}\n")
 
-    tally.current += now
-    tally.proposed += then
-    if then == now {
+    tally.current += current
+    tally.proposed += proposed
+    if proposed == current {
       tally.same += 1
       continue
     }
 
-    edit side = if then < now { tally.gains } else { tally.loses }
-    difference = (then - now).abs()
+    edit side = if proposed < current { tally.gains } else { tally.loses }
+    difference = (proposed - current).abs()
     side.count += 1
     side.cents += difference
     if difference > side.most { (side.most, side.most_for) = (difference, copy name) }

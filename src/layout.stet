@@ -238,19 +238,25 @@ pub spec fn total_for(
 pub spec fn plan_cell(plan_name: [u8]) -> List<u8> { [','] + cells.quoted(plan_name) + [','] }
 
 // A row of a comparison, after its plan.
-pub spec fn comparison_end(units: Units, now: Int, then: Int) -> List<u8> {
+pub spec fn comparison_end(units: Units, current: Int, proposed: Int) -> List<u8> {
   decimal(units)
     + [',']
-    + amount_cell(now)
-    + amount_cell(then)
-    + amount_cell(then - now)
-    + outcome_cell(now, then)
+    + amount_cell(current)
+    + amount_cell(proposed)
+    + amount_cell(proposed - current)
+    + outcome_cell(current, proposed)
 }
 
 pub spec fn amount_cell(cents: Int) -> List<u8> { cells.dollars(cents) + [','] }
 
-pub spec fn outcome_cell(now: Int, then: Int) -> [u8] {
-  if then == now { "same\n".bytes } else if then > now { "loses\n".bytes } else { "gains\n".bytes }
+pub spec fn outcome_cell(current: Int, proposed: Int) -> [u8] {
+  if proposed == current {
+    "same\n".bytes
+  } else if proposed > current {
+    "loses\n".bytes
+  } else {
+    "gains\n".bytes
+  }
 }
 
 pub spec fn comparison_for(
@@ -262,11 +268,11 @@ pub spec fn comparison_for(
 ) -> List<u8> {
   opaque
   customer = batch.customers.get(index) else return []
-  now = total_for(batch, index, current, month_days)
-  then = total_for(batch, index, proposed, month_days)
+  current_total = total_for(batch, index, current, month_days)
+  proposed_total = total_for(batch, index, proposed, month_days)
   batch.name_of(customer)
     + plan_cell(batch.plan_of(customer))
-    + comparison_end(customer.units, now, then)
+    + comparison_end(customer.units, current_total, proposed_total)
 }
 
 // One row for each of the batch's first `count` customers, in order.
