@@ -9,10 +9,14 @@ const line_room = 1536
 // A price and its commas always fit in this many bytes.
 const price_width = 16
 
+// Stands for the position of a bill that's waived, or too long for the quick way. A vector lane
+// can't hold an optional.
+const not_quick = -1
+
 // The charges of eight customers, and their numbers as text.
 pub data SpelledBlock {
   charges: Block,
-  // A position in the Biller's `tiers`, or -1 if the bill is waived or too long for the quick way.
+  // A position in the Biller's `tiers`, or `not_quick`.
   tier_text: [Int; lanes],
   units: Numerals,
   free: Numerals,
@@ -127,7 +131,7 @@ inline fn spell_block(
   var adjustment = copy tier_cents
   var total = copy tier_cents
   first = first_tier_text else 0
-  most_units = if first_tier_text is none { -1 } else { max_short_number }
+  has_text = first_tier_text is not none
   for k in 0..lanes {
     invariant every j in 0..k {
       if tier_text[j] >= 0 {
@@ -143,10 +147,11 @@ inline fn spell_block(
       }
     }
 
-    excess =
-      max(usage.units[k] - most_units, max(charges.subtotal[k], charges.total[k]) - max_short_cents)
-    waived = tariff.waived(charges.total[k])
-    tier_text[k] = if max(excess, waived) > 0 { -1 } else { first + charges.tier[k] }
+    // Unlike `and`, `&` needs no branch, so it makes shorter vector code.
+    most_cents = max(charges.subtotal[k], charges.total[k])
+    is_short = (usage.units[k] <= max_short_number) & (most_cents <= max_short_cents)
+    is_quick = has_text & is_short & (tariff.waived(charges.total[k]) == 0)
+    tier_text[k] = if is_quick { first + charges.tier[k] } else { not_quick }
     units[k] = min(usage.units[k], max_short_number)
     free[k] = min(charges.free[k], max_short_number)
     tier_units[k] = min(charges.tier_units[k], max_short_number)
