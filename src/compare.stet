@@ -236,8 +236,8 @@ fn Proposal.totals(
   edit current: RunningBill,
   edit proposed: RunningBill,
 ) -> (Total, Total) {
-  claim result.0 == layout.parts_due(batch, change, @current, @month_days)
-  claim result.1 == layout.parts_due(batch, change, @proposed, @month_days)
+  claim result.0 == rules.parts_due(batch, change, @current, @month_days)
+  claim result.1 == rules.parts_due(batch, change, @proposed, @month_days)
 
   current.clear()
   proposed.clear()

@@ -128,58 +128,6 @@ pub spec fn part_rows(
     + line_rows(customer, plan_name, plan, lines)
 }
 
-// What a customer is charged for their first `count` parts, before any waiving.
-pub spec fn parts_total(
-  batch: Batch,
-  change: Change,
-  count: Size,
-  price_list: PriceList,
-  month_days: MonthDays,
-) -> Int {
-  require count <= change.parts.size
-
-  if count == 0 { return 0 }
-  (part, portion) = (change.parts[count - 1], change.portion(count - 1))
-  plan = price_list.plans.get(batch.plan_name(part.plan)) else return 0
-  parts_total(batch, change, count - 1, price_list, month_days)
-    + rules.total(rules.part_plan(plan, portion), month_days, part.usage)
-}
-
-// The sum of the minimums of a customer's first `count` parts.
-pub spec fn parts_minimum(batch: Batch, change: Change, count: Size, price_list: PriceList) -> Int {
-  require count <= change.parts.size
-
-  if count == 0 { return 0 }
-  plan = price_list.plans.get(batch.plan_name(change.parts[count - 1].plan)) else return 0
-  parts_minimum(batch, change, count - 1, price_list)
-    + rules.part_plan(plan, change.portion(count - 1)).minimum
-}
-
-// It's the whole bill that's waived, and never one part.
-pub spec fn parts_waived(
-  batch: Batch,
-  change: Change,
-  price_list: PriceList,
-  month_days: MonthDays,
-) -> Int {
-  rules.waived(
-    parts_total(batch, change, change.parts.size, price_list, month_days),
-    parts_minimum(batch, change, change.parts.size, price_list),
-    price_list.waive_under,
-  )
-}
-
-// What a customer who changed plans has to pay, after waiving.
-pub spec fn parts_due(
-  batch: Batch,
-  change: Change,
-  price_list: PriceList,
-  month_days: MonthDays,
-) -> Int {
-  parts_total(batch, change, change.parts.size, price_list, month_days)
-    - parts_waived(batch, change, price_list, month_days)
-}
-
 // The closing rows have the last plan, and the total has all of the units.
 pub spec fn changed_bill(
   batch: Batch,
@@ -189,8 +137,8 @@ pub spec fn changed_bill(
   month_days: MonthDays,
 ) -> List<u8> {
   opaque
-  charged = parts_total(batch, change, change.parts.size, price_list, month_days)
-  waived = parts_waived(batch, change, price_list, month_days)
+  charged = rules.parts_total(batch, change, change.parts.size, price_list, month_days)
+  waived = rules.parts_waived(batch, change, price_list, month_days)
   part_rows(batch, batch.name_of(customer), change, change.parts.size, price_list, month_days)
     + closing_rows(
       batch.name_of(customer),
@@ -216,23 +164,6 @@ pub spec fn bills(
     some(change) => changed_bill(batch, customer, change, price_list, month_days)
     none => bill_for(batch, customer, price_list, month_days)
   }
-}
-
-// The amount on the total row of this customer's bill.
-pub spec fn total_for(
-  batch: Batch,
-  index: Size,
-  price_list: PriceList,
-  month_days: MonthDays,
-) -> Int {
-  opaque
-  customer = batch.customers.get(index) else return 0
-  if batch.changes.at(index) is some(change) {
-    return parts_due(batch, change, price_list, month_days)
-  }
-
-  plan = price_list.plans.get(batch.plan_of(customer)) else return 0
-  rules.due(plan, month_days, customer.usage(), price_list.waive_under)
 }
 
 pub spec fn plan_cell(plan_name: [u8]) -> List<u8> { [','] + cells.quoted(plan_name) + [','] }
@@ -268,8 +199,8 @@ pub spec fn comparison_for(
 ) -> List<u8> {
   opaque
   customer = batch.customers.get(index) else return []
-  current_total = total_for(batch, index, current, month_days)
-  proposed_total = total_for(batch, index, proposed, month_days)
+  current_total = rules.total_for(batch, index, current, month_days)
+  proposed_total = rules.total_for(batch, index, proposed, month_days)
   batch.name_of(customer)
     + plan_cell(batch.plan_of(customer))
     + comparison_end(customer.units, current_total, proposed_total)

@@ -16,8 +16,8 @@ pub proof fn minimum_is_not_doubled(
       and part.usage.units * month_days <= plan.allowance * part.usage.days
   }
 
-  claim parts_total(batch, change, change.parts.size, price_list, month_days) <= largest
-  claim parts_due(batch, change, price_list, month_days) <= largest
+  claim rules.parts_total(batch, change, change.parts.size, price_list, month_days) <= largest
+  claim rules.parts_due(batch, change, price_list, month_days) <= largest
 
   portions_add_up(batch, change, change.parts.size, price_list, month_days, largest)
 }
@@ -36,8 +36,8 @@ pub proof fn cap_is_not_doubled(
       and cap <= largest
   }
 
-  claim parts_total(batch, change, change.parts.size, price_list, month_days) <= largest
-  claim parts_due(batch, change, price_list, month_days) <= largest
+  claim rules.parts_total(batch, change, change.parts.size, price_list, month_days) <= largest
+  claim rules.parts_due(batch, change, price_list, month_days) <= largest
 
   portions_add_up(batch, change, change.parts.size, price_list, month_days, largest)
 }
@@ -51,8 +51,8 @@ pub proof fn minimums_are_not_waived(
 ) {
   require every part in change.parts { price_list.plans.has(batch.plan_name(part.plan)) }
 
-  spec owed = parts_due(batch, change, price_list, month_days)
-  spec minimum = parts_minimum(batch, change, change.parts.size, price_list)
+  spec owed = rules.parts_due(batch, change, price_list, month_days)
+  spec minimum = rules.parts_minimum(batch, change, change.parts.size, price_list)
   claim owed >= minimum
   claim every index, part in change.parts {
     owed >= rules.portion_of(
@@ -92,7 +92,7 @@ pub proof fn large_changed_bill_is_left_alone(
   price_list: PriceList,
   month_days: MonthDays,
 ) {
-  spec charged = parts_total(batch, change, change.parts.size, price_list, month_days)
+  spec charged = rules.parts_total(batch, change, change.parts.size, price_list, month_days)
 
   require charged >= price_list.waive_under or price_list.waive_under == 0
 
@@ -112,8 +112,8 @@ proof fn minimums_add_up(
   require count <= change.parts.size
   require every part in change.parts { price_list.plans.has(batch.plan_name(part.plan)) }
 
-  spec minimum = parts_minimum(batch, change, count, price_list)
-  claim 0 <= minimum <= parts_total(batch, change, count, price_list, month_days)
+  spec minimum = rules.parts_minimum(batch, change, count, price_list)
+  claim 0 <= minimum <= rules.parts_total(batch, change, count, price_list, month_days)
   claim every index in 0..count {
     minimum >= rules.portion_of(
       price_list.plans[batch.plan_name(change.parts[index].plan)].minimum,
@@ -146,7 +146,7 @@ proof fn portions_add_up(
       and is_limited(plan, month_days, part.usage, limit)
   }
 
-  claim parts_total(batch, change, count, price_list, month_days) * change.active_days
+  claim rules.parts_total(batch, change, count, price_list, month_days) * change.active_days
     <= limit * change.parts[..count].sum(part => part.usage.days)
 
   if count > 0 {

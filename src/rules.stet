@@ -1,7 +1,9 @@
 // Exactly what a bill has to say, and the promises that follow from that. None of this is run. The
 // plain version and the SIMD code are each proved to give these lines and this total.
+import ./batch { Batch }
 import ./bill { Line, MonthDays, Portion, Usage }
-import ./prices { Cents, Plan, Price, Pricing, Tier, Units, max_units }
+import ./changes { Change }
+import ./prices { Cents, Plan, Price, PriceList, Pricing, Tier, Units, max_units }
 
 // The allowance, shrunk to the days that the customer was active and rounded down.
 pub spec fn share(plan: Plan, month_days: MonthDays, usage: Usage) -> Int {
@@ -126,6 +128,75 @@ pub spec fn waived(charged: Int, minimum: Int, waive_under: Cents) -> Int {
 pub spec fn due(plan: Plan, month_days: MonthDays, usage: Usage, waive_under: Cents) -> Int {
   charged = total(plan, month_days, usage)
   charged - waived(charged, plan.minimum, waive_under)
+}
+
+// What a customer is charged for their first `count` parts, before any waiving.
+pub spec fn parts_total(
+  batch: Batch,
+  change: Change,
+  count: Size,
+  price_list: PriceList,
+  month_days: MonthDays,
+) -> Int {
+  require count <= change.parts.size
+
+  if count == 0 { return 0 }
+  (part, portion) = (change.parts[count - 1], change.portion(count - 1))
+  plan = price_list.plans.get(batch.plan_name(part.plan)) else return 0
+  parts_total(batch, change, count - 1, price_list, month_days)
+    + total(part_plan(plan, portion), month_days, part.usage)
+}
+
+// The sum of the minimums of a customer's first `count` parts.
+pub spec fn parts_minimum(batch: Batch, change: Change, count: Size, price_list: PriceList) -> Int {
+  require count <= change.parts.size
+
+  if count == 0 { return 0 }
+  plan = price_list.plans.get(batch.plan_name(change.parts[count - 1].plan)) else return 0
+  parts_minimum(batch, change, count - 1, price_list)
+    + part_plan(plan, change.portion(count - 1)).minimum
+}
+
+// It's the whole bill that's waived, and never one part.
+pub spec fn parts_waived(
+  batch: Batch,
+  change: Change,
+  price_list: PriceList,
+  month_days: MonthDays,
+) -> Int {
+  waived(
+    parts_total(batch, change, change.parts.size, price_list, month_days),
+    parts_minimum(batch, change, change.parts.size, price_list),
+    price_list.waive_under,
+  )
+}
+
+// What a customer who changed plans has to pay, after waiving.
+pub spec fn parts_due(
+  batch: Batch,
+  change: Change,
+  price_list: PriceList,
+  month_days: MonthDays,
+) -> Int {
+  parts_total(batch, change, change.parts.size, price_list, month_days)
+    - parts_waived(batch, change, price_list, month_days)
+}
+
+// What the customer at this position has to pay, whether or not they changed plans.
+pub spec fn total_for(
+  batch: Batch,
+  index: Size,
+  price_list: PriceList,
+  month_days: MonthDays,
+) -> Int {
+  opaque
+  customer = batch.customers.get(index) else return 0
+  if batch.changes.at(index) is some(change) {
+    return parts_due(batch, change, price_list, month_days)
+  }
+
+  plan = price_list.plans.get(batch.plan_of(customer)) else return 0
+  due(plan, month_days, customer.usage(), price_list.waive_under)
 }
 
 // Rule 1.

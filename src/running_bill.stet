@@ -3,8 +3,8 @@ import ./batch { Batch }
 import ./bill { Bill, MonthDays }
 import ./changes { Change }
 import ./charges { Tariff }
-import ./layout
 import ./prices { Cents, PriceList, Total }
+import ./rules
 
 // `charged` and `minimum` are the sums of the parts so far.
 pub type RunningBill {
@@ -42,7 +42,7 @@ pub spec fn RunningBill.has_parts(
   month_days: MonthDays,
 ) -> Bool {
   count <= change.parts.size
-    and @charged == layout.parts_total(batch, change, count, price_list, month_days)
-    and @minimum == layout.parts_minimum(batch, change, count, price_list)
+    and @charged == rules.parts_total(batch, change, count, price_list, month_days)
+    and @minimum == rules.parts_minimum(batch, change, count, price_list)
     and (count == 0 or @waive_under == price_list.waive_under)
 }

@@ -65,8 +65,8 @@ spec fn Proposal.has_totals(
   proposed: [Total],
 ) -> Bool {
   count <= min(batch.customers.size, min(current.size, proposed.size)) and every index in 0..count {
-    current[index] == layout.total_for(batch, index, @current, @month_days)
-      and proposed[index] == layout.total_for(batch, index, @proposed, @month_days)
+    current[index] == rules.total_for(batch, index, @current, @month_days)
+      and proposed[index] == rules.total_for(batch, index, @proposed, @month_days)
   }
 }
 
@@ -99,8 +99,8 @@ proof fn lane_is_for(proposal: Proposal, batch: Batch, index: Size, block: Compa
   require proposal.plans.get(batch.plan_of(customer)) is some(plan)
     and plan.has_compared(customer.usage(), block, k)
 
-  claim block.current[k] == layout.total_for(batch, index, proposal.current, proposal.month_days)
-  claim block.proposed[k] == layout.total_for(batch, index, proposal.proposed, proposal.month_days)
+  claim block.current[k] == rules.total_for(batch, index, proposal.current, proposal.month_days)
+  claim block.proposed[k] == rules.total_for(batch, index, proposal.proposed, proposal.month_days)
   claim if block.is_short[k] {
     block.text(k) == layout.comparison_end(customer.units, block.current[k], block.proposed[k])
   }
