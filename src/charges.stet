@@ -7,7 +7,6 @@ part part_charges
 
 import ./bill { Bill, Days, Item, Line, MonthDays, Portion, Usage }
 import ./lane_math { DailyAllowance, Millionths, Shrinker, SplitPrice, WholeCents }
-import ./plain
 import ./prices { Cents, Plan, Pricing, Tier, Total, Units, max_cents, max_units }
 import ./rules
 
@@ -341,27 +340,4 @@ pub inline fn Tariff.each_line(self, block: Block, k: Lane, add: fn(Line)) {
   if adjustment != 0 {
     add(Line { item: if adjustment > 0 { :minimum } else { :cap }, units: 0, cents: adjustment })
   }
-}
-
-// Makes a tariff, charges it and lists the lines as the command does, so that one claim covers all
-// three.
-fn bills_for(plan: Plan, month_days: MonthDays, usage: Lanes) -> List<Bill> {
-  require usage.days.all(days => days <= month_days)
-
-  claim result.size == lanes and every k in 0..lanes {
-    result[k]
-      == plain.bill_for(plan, month_days, Usage { units: usage.units[k], days: usage.days[k] })
-  }
-
-  tariff = Tariff(plan, month_days, waive_under: 0)
-  block = tariff.charge(usage)
-  List.filled_by(lanes, k => tariff.bill(block, k))
-}
-
-fn Tariff.bill(self, block: Block, k: Lane) -> Bill {
-  claim result.lines == @lines(block, k) and result.total == block.total[k]
-
-  var lines = List<Line>()
-  @each_line(block, k, line => lines.push(line))
-  Bill { lines, total: block.total[k] }
 }

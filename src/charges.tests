@@ -1,5 +1,7 @@
 import sim
+import ./plain
 import ./prices { Pricing, Tier, max_price, max_units }
+import ./promises { bills_for }
 import ./samples { any_number, any_plan, three_tiers }
 
 fn expect_plain_bills(plan: Plan, month_days: MonthDays, usage: [Usage]) {

@@ -1,7 +1,5 @@
 // Exactly what the output has to be, byte for byte. None of this is run. The code that writes the
 // output is proved to give it.
-part promises
-
 import ./batch { Batch, Customer }
 import ./bill { Item, Line, MonthDays, Portion, Usage }
 import ./cells

@@ -1,5 +1,8 @@
-// Exactly what a bill has to say, and the promises that follow from that. None of this is run. The
-// plain version and the SIMD code are each proved to give these lines and this total.
+// Exactly what a bill's lines and total have to be, with or without a change of plan. None of this
+// is run. The plain version and the SIMD code are each proved to give them, and promises.stet
+// says what follows from that.
+part proofs/rules
+
 import ./batch { Batch }
 import ./bill { Line, MonthDays, Portion, Usage }
 import ./changes { Change }
@@ -107,8 +110,8 @@ pub spec fn part_tier(tier: Tier, portion: Portion) -> Tier {
   }
 }
 
-// A part is charged as anyone else is, on this version of its plan. So the promises below hold for
-// it too.
+// A part is charged as anyone else is, on this version of its plan. So the promises about a plan
+// hold for it too.
 pub spec fn part_plan(plan: Plan, portion: Portion) -> Plan {
   Plan {
     ..plan,
@@ -197,110 +200,4 @@ pub spec fn total_for(
 
   plan = price_list.plans.get(batch.plan_of(customer)) else return 0
   due(plan, month_days, customer.usage(), price_list.waive_under)
-}
-
-// Rule 1.
-pub proof fn lines_add_up(plan: Plan, month_days: MonthDays, usage: Usage) {
-  claim lines(plan, month_days, usage).sum(line => line.cents) == total(plan, month_days, usage)
-}
-
-// Rule 2.
-pub proof fn units_are_counted_once(plan: Plan, month_days: MonthDays, usage: Usage) {
-  claim lines(plan, month_days, usage).sum(line => line.units) == usage.units
-
-  tiers_add_up(plan, billable_units(plan, month_days, usage), plan.tiers.size)
-}
-
-// Rule 3. From one unit past a tier's lower boundary to exactly on its upper one, that tier is on
-// the bill, and no higher one is.
-pub proof fn boundary_belongs_to_lower_tier(
-  plan: Plan,
-  month_days: MonthDays,
-  usage: Usage,
-  index: Size,
-) {
-  require index < plan.tiers.size
-  require plan.tiers[index].above
-    < usage.units - share(plan, month_days, usage)
-    <= plan.tiers[index].up_to
-
-  claim any line in lines(plan, month_days, usage) { line.item == :tier(index) }
-  claim every line in lines(plan, month_days, usage) {
-    if line.item is :tier(other) { other <= index }
-  }
-
-  tiers_rise(plan)
-  tiers_with_lines(plan, billable_units(plan, month_days, usage), plan.tiers.size, index)
-}
-
-// Rule 5.
-pub proof fn total_is_within_limits(plan: Plan, month_days: MonthDays, usage: Usage) {
-  claim total(plan, month_days, usage) >= plan.minimum
-  claim if plan.cap is some(cap) { total(plan, month_days, usage) <= cap }
-  claim if usage.units * month_days <= plan.allowance * usage.days {
-    total(plan, month_days, usage) == plan.minimum
-  }
-}
-
-// Rule 5 still holds after waiving, and only a minimum can leave a bill too small to collect.
-pub proof fn due_is_within_limits(
-  plan: Plan,
-  month_days: MonthDays,
-  usage: Usage,
-  waive_under: Cents,
-) {
-  spec owed = due(plan, month_days, usage, waive_under)
-  claim plan.minimum <= owed <= total(plan, month_days, usage)
-  claim if 0 < owed < waive_under { plan.minimum > 0 }
-}
-
-pub proof fn tiers_rise(plan: Plan) {
-  claim every j in 0..plan.tiers.size {
-    every i in 0..j { plan.tiers[i].up_to <= plan.tiers[j].above }
-  }
-}
-
-pub proof fn no_lines_from(plan: Plan, billable: Units, index: Size) {
-  require index == plan.tiers.size
-    or (index < plan.tiers.size and billable <= plan.tiers[index].above)
-  decreases plan.tiers.size - index
-
-  claim tier_lines(plan, billable, plan.tiers.size) == tier_lines(plan, billable, index)
-
-  if index < plan.tiers.size { no_lines_from(plan, billable, index + 1) }
-}
-
-// The first `count` tiers hold the units up to their end, and charge at most the top price for
-// them.
-proof fn tiers_add_up(plan: Plan, billable: Units, count: Size) {
-  require count <= plan.tiers.size
-
-  spec end = if count == 0 { 0 } else { plan.tiers[count - 1].up_to }
-  spec units = if billable <= end { billable } else if plan.pricing is :graduated { end } else { 0 }
-  claim tier_lines(plan, billable, count).sum(line => line.units) == units
-  claim 0 <= tier_lines(plan, billable, count).sum(line => line.cents) <= units * 1_000_000
-
-  if count > 0 {
-    tiers_add_up(plan, billable, count - 1)
-    tier = plan.tiers[count - 1]
-    cents_are_bounded(units_in(tier, plan.pricing, billable), tier.price)
-  }
-}
-
-proof fn cents_are_bounded(units: Units, price: Price) {
-  claim 0 <= cents_for(units, price) <= units * 1_000_000
-}
-
-proof fn tiers_with_lines(plan: Plan, billable: Units, count: Size, index: Size) {
-  require count <= plan.tiers.size
-
-  claim if index < count and units_in(plan.tiers[index], plan.pricing, billable) > 0 {
-    any line in tier_lines(plan, billable, count) { line.item == :tier(index) }
-  }
-
-  claim every line in tier_lines(plan, billable, count) {
-    line.item is :tier(other) and other < count and billable > plan.tiers[other].above
-  }
-
-  if count > 0 { tiers_with_lines(plan, billable, count - 1, index) }
 }
