@@ -40,7 +40,7 @@ pub fn Batch.recycle(edit self) -> Rows {
   }
 }
 
-// The name as a CSV cell.
+// The name as a CSV cell, which is spelled in just one way however the file quoted it.
 pub fn Batch.name(self, customer: Customer) -> [u8] {
   @text[customer.name_start..customer.name_start + customer.name_size]
 }

@@ -37,9 +37,6 @@ pub data Rows {
   lines: Int = 0,
 }
 
-// The name as a CSV cell, which is spelled in just one way however the file quoted it.
-pub fn Rows.name(self, row: Row) -> [u8] { @text[row.name_start..row.name_start + row.name_size] }
-
 // Returns what `keep` makes of each stretch of the file.
 pub fn read<T: Owned>(
   file: [u8],
