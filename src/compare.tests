@@ -6,9 +6,8 @@ fn flat_rate(price: Str) -> PriceList {
 }
 
 fn summary_of(units: [Int], current: Str, proposed: Str) -> List<Text> {
-  rows = List.filled_by(units.size, i => "c{i},p,{units[i]},30\n").join("")
-  batches =
-    samples.read_batches("customer,plan,units,days\n{rows}", 30, batch_bytes: each(1, 40, 1000))
+  file = samples.usage_file(List.filled_by(units.size, i => "c{i},p,{units[i]},30"))
+  batches = samples.read_batches(file, 30, batch_bytes: each(1, 40, 1000))
   proposal = Proposal(flat_rate(current), flat_rate(proposed), 30)
   var tally = Tally {}, groups = Groups(), scratch = Scratch {}, page = Page {}
   for batch in batches {

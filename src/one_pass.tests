@@ -30,6 +30,11 @@ fn save_bills(file: Pieces) -> draft.Saved<Tally> {
   draft.save("bills.csv", out => write(report, file, out))
 }
 
+fn expect_nothing_saved() {
+  expect io.read_text("bills.csv") == "old"
+  expect io.list_names(".") == ["bills.csv", "usage.csv"]
+}
+
 test "the pieces are saved in order, however the cores take turns" {
   file = usage_ending_with("c40,p,0,30")
   var is_saved = false
@@ -52,20 +57,14 @@ test "good usage is saved" {
 test "a mistake in the last piece saves nothing" {
   file = usage_ending_with(each("c0,p,1,1", "z,gold,1,1", "z,p,1,31"))
   expect save_bills(file) fails _
-  expect io.read_text("bills.csv") == "old"
-  expect io.list_names(".") == ["bills.csv", "usage.csv"]
+  expect_nothing_saved()
 }
 
 test "usage that changes meanwhile saves nothing" {
   file = usage_ending_with("z,p,1,1")
   io.open_to_write("usage.csv").add("late,p,1,1\n")
   expect save_bills(file) fails io.Error { reason: :changed, .. }
-  expect io.read_text("bills.csv") == "old"
-}
-
-fn expect_nothing_saved() {
-  expect io.read_text("bills.csv") == "old"
-  expect io.list_names(".") == ["bills.csv", "usage.csv"]
+  expect_nothing_saved()
 }
 
 test "a mistake on any line saves nothing" {

@@ -1,8 +1,8 @@
 import ./samples
 
 fn batches_of(names: [Text]) -> List<Batch> {
-  rows = names.map(name => "{name},pro,1,1\n").join("")
-  samples.read_batches("customer,plan,units,days\n{rows}", 30, batch_bytes: 32)
+  file = samples.usage_file(names.map(name => "{name},pro,1,1"))
+  samples.read_batches(file, 30, batch_bytes: 32)
 }
 
 fn check_all(batches: [Batch]) { check(batches.map(fingerprints), at => copy batches[at]) }

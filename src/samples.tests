@@ -100,7 +100,9 @@ pub fn any_parts(customers: Int, most_parts: Int = 4) -> List<Text> {
   rows
 }
 
-pub fn usage_file(rows: [Text]) -> Text { "customer,plan,units,days\n{rows.join("\n")}\n" }
+pub fn usage_file(rows: [Text]) -> Text {
+  "customer,plan,units,days\n" + rows.map(row => "{row}\n").join("")
+}
 
 // Has every plan that `any_usage_file` uses. Half of them are like real ones, with small numbers.
 pub fn any_price_list() -> PriceList {

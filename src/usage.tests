@@ -11,7 +11,9 @@ test "rows keep their order, and share their plans" {
   expect batches[0].customers.map(row => row.plan) == [0, 1, 0]
 }
 
-test "a month may have no customers" { expect describe(read_batches(header, 30)) == [] }
+test "a month may have no customers" {
+  expect describe(read_batches(header + each("", "\n"), 30)) == []
+}
 
 test "any CSV reads the same, wherever it's cut into batches" {
   file =
