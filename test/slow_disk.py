@@ -2,7 +2,6 @@
 """Signals the built program while its syncs are slow, or fails one. strace plays the disk."""
 import os
 import shutil
-import signal
 import subprocess
 import sys
 import tempfile
@@ -10,8 +9,8 @@ import time
 from concurrent.futures import ThreadPoolExecutor
 from pathlib import Path
 
-EXAMPLE = Path(__file__).parent.parent / "example"
-STOP_SIGNALS = [signal.SIGINT, signal.SIGTERM, signal.SIGHUP]
+from saves import STOP_SIGNALS, accept_signals, has_begun_draft, start, wait_until, write_usage
+
 SLOW = "fsync,fdatasync:delay_enter=8s"
 
 
@@ -21,31 +20,10 @@ def old_file():
     return out
 
 
-def start(out, is_piped, fault, only_at=None):
+def strace(fault, only_at=None):
     """With -D the program is this script's own child, so that it can be signaled."""
-    strace = ["strace", "-D", "-f", "-qq", "-o", os.devnull, "-e", "trace=" + fault.split(":")[0],
-              "-e", "inject=" + fault, *(["-P", only_at] if only_at else [])]
-    usage = "/dev/stdin" if is_piped else "usage.csv"
-    command = [os.environ["PROGRAM"], "bill", usage, EXAMPLE / "current.json", "-m", "2026-11"]
-    child = subprocess.Popen(
-        [*strace, *command, "-o", out], stdin=subprocess.PIPE, stderr=subprocess.PIPE, text=True)
-    with child.stdin:
-        if is_piped:
-            child.stdin.write(Path("usage.csv").read_text())
-    return child
-
-
-def wait_until(child, condition):
-    while not condition():
-        assert child.poll() is None, "it ended before it could be interrupted"
-        time.sleep(0.01)
-
-
-def has_begun_draft(out):
-    try:
-        return any(path != out and path.stat().st_size > 0 for path in out.parent.iterdir())
-    except FileNotFoundError:  # The program makes an empty draft first, and removes it.
-        return False
+    return ["strace", "-D", "-f", "-qq", "-o", os.devnull, "-e", "trace=" + fault.split(":")[0],
+            "-e", "inject=" + fault, *(["-P", only_at] if only_at else [])]
 
 
 def is_replaced(out):
@@ -54,7 +32,7 @@ def is_replaced(out):
 
 def expect_end(child, out, code, message):
     """What strace says of a process that ends during a delay is left out."""
-    said = "".join(line for line in child.stderr if not line.startswith("strace: "))
+    said = "".join(line.decode() for line in child.stderr if not line.startswith(b"strace: "))
 
     # A traced program can outrun the signal that it sends itself, and then exits with 128 plus its
     # number, which a shell can't tell apart. interrupt.py checks that an untraced one doesn't.
@@ -65,7 +43,7 @@ def expect_end(child, out, code, message):
 
 def signal_during_drafts_sync(number, is_piped):
     out = old_file()
-    with start(out, is_piped, SLOW) as child:
+    with start(out, is_piped, strace(SLOW)) as child:
         wait_until(child, lambda: has_begun_draft(out))
         time.sleep(1)
         child.send_signal(number)
@@ -75,7 +53,7 @@ def signal_during_drafts_sync(number, is_piped):
 
 def signal_during_folders_sync(number, is_piped):
     out = old_file()
-    with start(out, is_piped, SLOW, only_at=out.parent) as child:
+    with start(out, is_piped, strace(SLOW, only_at=out.parent)) as child:
         wait_until(child, lambda: is_replaced(out))
         child.send_signal(number)
         expect_end(child, out, 128 + number, "billing: the output file was replaced\n")
@@ -83,7 +61,7 @@ def signal_during_folders_sync(number, is_piped):
 
 def folders_sync_fails(is_piped):
     out = old_file()
-    with start(out, is_piped, "fsync:error=EIO", only_at=out.parent) as child:
+    with start(out, is_piped, strace("fsync:error=EIO", only_at=out.parent)) as child:
         expect_end(child, out, 3, "billing: the output file was replaced, but may not survive a "
                    "power cut: the system reported an error\n")
     assert is_replaced(out)
@@ -94,12 +72,8 @@ def main():
         Path(os.environ["SKIP_FILE"]).write_text("strace can't run here")
         sys.exit()
 
-    # A signal that whoever runs this script ignores would be ignored by the program too.
-    for number in STOP_SIGNALS:
-        signal.signal(number, signal.SIG_DFL)
-
-    rows = "".join(f"c{number},starter,90000,30\n" for number in range(100_000))
-    Path("usage.csv").write_text("customer,plan,units,days\n" + rows)
+    accept_signals()
+    write_usage(f"c{number}" for number in range(100_000))
     cases = [(folders_sync_fails, is_piped) for is_piped in [False, True]] + [
         (case, number, is_piped)
         for case in [signal_during_drafts_sync, signal_during_folders_sync]
