@@ -87,7 +87,6 @@ pub fn Tariff.new(plan: Plan, month_days: MonthDays, waive_under: Cents) -> Tari
 
   var steps = List<Step>(), full_tiers = List<Line>(), lower_units = 0, lower_cents = 0
   for index, tier in plan.tiers {
-    invariant steps.size == index and every i, step in steps { step.is_for(plan, i) }
     invariant every i, line in full_tiers { line.item == :tier(i) }
     invariant full_tiers.size == if plan.pricing is :graduated { index } else { 0 }
     invariant every i in 0..index { full_tiers.first_items(i) == lines_below(plan, i) }

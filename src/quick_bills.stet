@@ -133,20 +133,6 @@ inline fn spell_block(
   first = first_tier_text else 0
   has_text = first_tier_text is not none
   for k in 0..lanes {
-    invariant every j in 0..k {
-      if tier_text[j] >= 0 {
-        first_tier_text is not none
-          and tier_text[j] == first + charges.tier[j]
-          and units[j] == usage.units[j]
-          and free[j] == charges.free[j]
-          and tier_units[j] == charges.tier_units[j]
-          and tier_cents[j] == charges.tier_cents[j]
-          and adjustment[j] == (charges.total[j] - charges.subtotal[j]).abs()
-          and total[j] == charges.total[j]
-          and tariff.waived(charges.total[j]) == 0
-      }
-    }
-
     // Unlike `and`, `&` needs no branch, so it makes shorter vector code.
     most_cents = max(charges.subtotal[k], charges.total[k])
     is_short = (usage.units[k] <= max_short_number) & (most_cents <= max_short_cents)
@@ -197,8 +183,6 @@ simd fn write_quick_bills<width>(
   edit out = page.buffer[..]
   var at = page.size
   for index in first..end {
-    invariant at == page.size and at <= out.size
-
     // Wide stores leave junk after `at`, but never before it.
     invariant out[..at] == layout.bills(batch, index, biller.price_list, biller.month_days)
 

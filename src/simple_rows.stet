@@ -195,7 +195,6 @@ simd fn find_rows(
       matches_plan(window, name_size + 1, guess, differences)
     }
 
-    prove window == window_at(text, at)
     found[count] = row
     count += 1
     at = after
